@@ -1,0 +1,13 @@
+# Notes
+
+## Open questions about the spec
+- Are mirror images one shape or two? The spec says "under rotation", so they're two unless a rotation turns one into the other. That gives its "about two and a half million" for eleven cubes.
+- Does the memory budget cover the whole process? Here it covers the keys that wait in partitions, which is the only memory that grows with the count. Each thread's buffers and hash table come on top.
+
+## Rules that must always hold
+1. Every shape is counted exactly once, however it's turned or moved.
+2. Two different shapes are never taken for one, even if their hashes collide.
+3. The counts are those of a simple in-memory enumeration, whatever the thread count and the memory budget.
+4. A truncated or damaged spill file stops the run, and no count that depends on it is printed.
+5. The partitions never hold more keys in memory than the budget allows.
+6. Duplicates are only ever removed in a cache-sized table. A partition that doesn't fit is split.
