@@ -1,0 +1,57 @@
+// Polycubes done the slow and obvious way, for tests to compare with. It shares no logic with the
+// program, and only uses its types to pass shapes in and out.
+import ./shape { Shape }
+
+pub type Point = (Int, Int, Int)
+
+pub fn neighbors(point: Point) -> List<Point> {
+  (x, y, z) = point
+  [(x + 1, y, z), (x - 1, y, z), (x, y + 1, z), (x, y - 1, z), (x, y, z + 1), (x, y, z - 1)]
+}
+
+// Returns the empty cells that share a face with the shape.
+pub fn free_cells(points: [Point]) -> List<Point> {
+  var free = List<Point>()
+  for point in points {
+    for next in neighbors(point) {
+      if not points.has(next) { free.push_unique(next) }
+    }
+  }
+
+  free
+}
+
+// Sorts the points, and moves them so that the first is at (0, 0, 0).
+pub fn normalized(points: [Point]) -> List<Point> {
+  sorted = points.sorted()
+  (x0, y0, z0) = sorted[0]
+  sorted.map(((x, y, z)) => (x - x0, y - y0, z - z0))
+}
+
+// Builds a shape from generated numbers, each of which picks where the next cube goes.
+pub fn built_from(choices: [u8], cubes: Int) -> List<Point> {
+  var points: List<Point> = [(0, 0, 0)]
+  for i in 1..cubes {
+    free = free_cells(points)
+    choice = if choices.is_empty() { 0 } else { Int(choices[i % choices.size]) }
+    points.push(free[free.size - 1 - choice % free.size])
+  }
+
+  points
+}
+
+pub fn to_shape(points: [Point]) -> Shape {
+  (x0, y0, z0) = points[0]
+  var made = Shape.one_cube()
+  for (x, y, z) in points[1..] {
+    made.add(u16((x - x0 + 20) * 1600 + (y - y0 + 20) * 40 + z - z0 + 20))
+  }
+
+  made
+}
+
+pub fn to_points(given: Shape) -> List<Point> {
+  given.cells[..given.size].map(cell => {
+    (Int(cell) / 1600 - 20, Int(cell) / 40 % 40 - 20, Int(cell) % 40 - 20)
+  })
+}

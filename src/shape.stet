@@ -1,0 +1,58 @@
+// A polycube, as cells of a grid that's large enough for any shape that a key can describe.
+
+// The most cubes whose key fits in 64 bits (see packing.stet).
+pub const max_cubes = 18
+
+pub type Cubes = Int where 1 <= it <= max_cubes
+
+// A cell's number is x * x_stride + y * y_stride + z, so a step to a neighbor is one addition.
+pub type Cell = u16
+
+pub const y_stride = 40
+pub const x_stride = y_stride * y_stride
+
+// Every shape has a cube in the middle of the grid, so neither it nor its neighbors reach an edge.
+pub const middle = y_stride / 2
+pub const origin: Cell = middle * x_stride + middle * y_stride + middle
+
+// Direction 2 * axis leads up that axis, and 2 * axis + 1 leads down it.
+pub const directions = 6
+pub const steps: [Int; directions] = [x_stride, -x_stride, y_stride, -y_stride, 1, -1]
+
+// A whole number of vectors, with room for max_cubes.
+pub const lanes = 32
+
+// The first cell is the origin, and so are the unused ones. That lets vector code work on every
+// lane, since they add nothing to a sum of coordinates and don't change a minimum.
+pub data Shape { cells: [Cell; lanes], size: Cubes }
+
+pub fn Shape.one_cube() -> Shape { Shape { cells: [origin; lanes], size: 1 } }
+
+// The cell has to be empty, and to share a face with one of the shape's cubes.
+pub fn Shape.add(edit self, cell: Cell) {
+  require @size < max_cubes
+
+  @cells[@size] = cell
+  @size += 1
+}
+
+// A byte for each cell, as scratch space. Whoever marks it leaves it all zeros again.
+pub type Grid = [u8; 1 << 16]
+
+pub fn empty_grid() -> Box<Grid> { Box.of([u8(0); 1 << 16]) }
+
+// The edges are out of reach, so this never wraps.
+pub inline fn neighbor(cell: Cell, direction: Int) -> Cell {
+  require 0 <= direction < directions
+
+  cell +% u16.wrap(steps[direction])
+}
+
+// Returns x, y and z, measured from the origin.
+pub inline fn coordinates(cell: Cell) -> (i16, i16, i16) {
+  x = cell / x_stride
+  row = cell / y_stride
+  y = row -% x *% y_stride
+  z = cell -% row *% y_stride
+  (i16.wrap(x) -% middle, i16.wrap(y) -% middle, i16.wrap(z) -% middle)
+}
