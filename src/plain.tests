@@ -28,6 +28,31 @@ pub fn normalized(points: [Point]) -> List<Point> {
   sorted.map(((x, y, z)) => (x - x0, y - y0, z - z0))
 }
 
+// Returns the shape in all 24 orientations: each of six faces on top, turned four ways.
+pub fn rotations(points: [Point]) -> List<List<Point>> {
+  var all = List<List<Point>>(), turned = copy points
+  for face in 0..6 {
+    for _ in 0..4 {
+      turned = turned.map(((x, y, z)) => (-y, x, z))
+      all.push(turned)
+    }
+
+    turned = if face % 2 == 0 {
+      turned.map(((x, y, z)) => (x, -z, y))
+    } else {
+      turned.map(((x, y, z)) => (z, y, -x))
+    }
+  }
+
+  all
+}
+
+pub fn canonical(points: [Point]) -> List<Point> {
+  rotations(points).map(turned => normalized(turned)).min() else panic("there are 24")
+}
+
+pub fn mirrored(points: [Point]) -> List<Point> { points.map(((x, y, z)) => (-x, y, z)) }
+
 // Builds a shape from generated numbers, each of which picks where the next cube goes.
 pub fn built_from(choices: [u8], cubes: Int) -> List<Point> {
   var points: List<Point> = [(0, 0, 0)]
