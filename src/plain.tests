@@ -53,6 +53,21 @@ pub fn canonical(points: [Point]) -> List<Point> {
 
 pub fn mirrored(points: [Point]) -> List<Point> { points.map(((x, y, z)) => (-x, y, z)) }
 
+// The simple in-memory enumeration. Returns the shapes of each size from 1 to `cubes`.
+pub fn enumerate(cubes: Int) -> List<Set<List<Point>>> {
+  var by_size: List<Set<List<Point>>> = [Set.of([canonical([(0, 0, 0)])])]
+  for size in 1..cubes {
+    var larger = Set<List<Point>>()
+    for points in by_size[size - 1] {
+      for cell in free_cells(points) { larger.add(canonical(points + [cell])) }
+    }
+
+    by_size.push(larger)
+  }
+
+  by_size
+}
+
 // Builds a shape from generated numbers, each of which picks where the next cube goes.
 pub fn built_from(choices: [u8], cubes: Int) -> List<Point> {
   var points: List<Point> = [(0, 0, 0)]

@@ -1,0 +1,20 @@
+#!/bin/sh
+# Compares the built program's counts with the published ones (OEIS A000162).
+set -eu
+
+cat > published <<END
+1 1
+2 1
+3 2
+4 8
+5 29
+6 166
+7 1023
+8 6922
+9 48311
+10 346543
+11 2522522
+END
+
+"$PROGRAM" 11 > out
+diff published out
