@@ -1,0 +1,68 @@
+// A hash table that removes duplicate keys. It never grows, so that it stays in the cache, and it
+// stores whole keys, so a collision only costs another probe.
+import splitmix
+import ./packing { ShapeKey }
+
+const empty: ShapeKey = 0
+
+pub type Slots = Size where it >= 2 and it.is_power_of_two()
+
+// Partitions are chosen by a hash's top bits, and slots by its bottom ones. No two keys have the
+// same 64 bits, so enough splitting separates any keys.
+pub inline fn hash(key: ShapeKey) -> u64 { splitmix.mix(key) }
+
+// At least half of the slots stay empty, so a search soon ends.
+pub fn capacity(slots: Slots) -> Size { slots / 2 }
+
+pub type KeyTable { slots: List<ShapeKey>, pub readonly size: Size }
+  where slots.size >= 2 and slots.size.is_power_of_two()
+
+// Makes the smallest table that has room for that many keys, or else one of max_slots.
+pub fn KeyTable.new(expected_keys: Size, max_slots: Slots) -> KeyTable {
+  var slots: Slots = max_slots
+  while slots > 2 and capacity(slots / 2) >= expected_keys { slots /= 2 }
+  KeyTable { slots: List.filled(slots, empty), size: 0 }
+}
+
+// Adds keys until it meets a new one that there's no room for. Returns how many it got through.
+pub fn KeyTable.add_all(edit self, keys: [ShapeKey]) -> Size {
+  room = capacity(@slots.size)
+  for i, key in keys {
+    if key == empty { panic("0 is never a key") }
+    slot = find_slot(@slots, key)
+    if @slots[slot] == key { continue }
+    if @size == room { return i }
+    @slots[slot] = key
+    @size += 1
+  }
+
+  keys.size
+}
+
+// Returns each key once, in no useful order.
+pub fn KeyTable.into_keys(take self) -> List<ShapeKey> {
+  var keys = take @slots, kept = 0
+  for i in 0..keys.size {
+    key = keys[i]
+    keys[kept] = key
+    kept += Int(key != empty)
+  }
+
+  keys.truncate(kept)
+  keys
+}
+
+// Returns the slot that holds the key, or else the empty one where it belongs.
+inline fn find_slot(slots: [ShapeKey], key: ShapeKey) -> Size {
+  require slots.size.is_power_of_two()
+
+  var slot = home_slot(key, slots.size)
+  while slots[slot] != empty and slots[slot] != key { slot = (slot + 1) & (slots.size - 1) }
+  slot
+}
+
+inline fn home_slot(key: ShapeKey, slots: Size) -> Size {
+  require slots > 0
+
+  Int(hash(key) & u64(slots - 1))
+}
