@@ -1,0 +1,75 @@
+// Keeps the keys of every partition, in memory up to a budget and on disk beyond it. All threads
+// share one ledger, and read and write the files outside its lock.
+import io
+import ./packing { ShapeKey }
+import ./partition { Partition }
+import ./spill { Block, key_bytes }
+
+pub locked port Store = Ledger { add, key_count, take_block, close, total_spilled }
+
+type Contents { blocks: List<Block> = [], spilled_bytes: Size = 0, key_count: Size = 0 }
+
+// A block that there's no room for, and the place that's been reserved for it in its file.
+pub data Overflow { offset: Size, keys: Block }
+
+pub type Ledger {
+  budget_bytes: Size,
+  held_bytes: Size = 0,
+  spilled_bytes: Size = 0,
+  partitions: Map<Partition, Contents> = Map(),
+}
+
+pub fn Ledger.new(budget_bytes: Size) -> Ledger { Ledger { budget_bytes } }
+
+// Keeps the block if the budget allows. Otherwise the caller has to write it.
+pub fn Ledger.add(edit self, to: Partition, take keys: Block) -> Overflow? {
+  edit contents = @partitions.get_or_insert(to, Contents {})
+  contents.key_count += keys.size
+  if key_bytes * keys.size <= @budget_bytes - @held_bytes {
+    @held_bytes += key_bytes * keys.size
+    contents.blocks.push(keys)
+    return none
+  }
+
+  offset = contents.spilled_bytes
+  contents.spilled_bytes += spill.block_bytes(keys.size)
+  @spilled_bytes += spill.block_bytes(keys.size)
+  Overflow { offset, keys }
+}
+
+// Returns how many keys the partition was given, counting duplicates.
+pub fn Ledger.key_count(self, source: Partition) -> Size {
+  @partitions.get(source)?.key_count else 0
+}
+
+// Removes one of the partition's blocks from memory, which frees its share of the budget.
+pub fn Ledger.take_block(edit self, source: Partition) -> Block? {
+  edit contents = @partitions.get(source) else return none
+  keys = try contents.blocks.pop()
+  @held_bytes -= key_bytes * keys.size
+  keys
+}
+
+// Forgets a partition whose blocks have been taken, and returns the length of its file.
+pub fn Ledger.close(edit self, source: Partition) -> Size {
+  contents = @partitions.swap_remove(source) else return 0
+  if not contents.blocks.is_empty() { panic("a partition is emptied before it's closed") }
+  contents.spilled_bytes
+}
+
+// Returns the bytes that have been sent to disk since the run began.
+pub fn Ledger.total_spilled(self) -> Size { @spilled_bytes }
+
+pub fn put(folder: io.Folder, to: Partition, take keys: Block) {
+  if Store.add(to, keys) is some(overflow) {
+    spill.write_block(folder, to, overflow.offset, overflow.keys)
+  }
+}
+
+// Passes on all of a partition's keys, and frees its memory and its file. Every `put` to it has to
+// have returned.
+pub fn drain<E>(folder: io.Folder, source: Partition, visit: fn([ShapeKey]) fails E) {
+  while Store.take_block(source) is some(keys) { visit(keys) }
+  length = Store.close(source)
+  if length > 0 { spill.consume(folder, source, length, visit) }
+}
