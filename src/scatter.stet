@@ -18,7 +18,7 @@ type Filled = u8 where it < line_keys
 pub unique type Scatter {
   folder: read io.Folder,
   whole: Partition,
-  bits: SplitBits,
+  pub readonly bits: SplitBits,
   lines: [[ShapeKey; line_keys]; max_parts] = [[0; line_keys]; max_parts],
   filled: [Filled; max_parts] = [0; max_parts],
   blocks: List<List<ShapeKey>>,
