@@ -1,0 +1,81 @@
+// Counts the shapes of each size, in one pass for each. In a pass, threads take whole partitions,
+// remove their duplicates, and grow each distinct shape into the next size's partitions. So a shape
+// is stored once, and only until it has been counted.
+import cores
+import io
+import ./dedupe
+import ./growth
+import ./key_table { Slots }
+import ./packing
+import ./partition { Part, Partition, max_parts, max_split_bits }
+import ./scatter { Scatter }
+import ./shape { Cubes }
+import ./store { Ledger, Store }
+
+pub const max_threads = max_parts
+
+pub type Threads = Int where 1 <= it <= max_threads
+
+pub data Plan { cubes: Cubes, threads: Threads, budget_bytes: Size, table_slots: Slots }
+
+// Hands out one size's partitions, and adds up their counts.
+locked port Pass = Tally { next_part, add, shapes }
+
+type Tally { handed_out: Size = 0, shapes: Size = 0 }
+
+fn Tally.next_part(edit self) -> Part? {
+  part = try Part.of(@handed_out)
+  @handed_out += 1
+  part
+}
+
+fn Tally.add(edit self, shapes: Size) { @shapes += shapes }
+
+fn Tally.shapes(self) -> Size { @shapes }
+
+// Reports each size's count as soon as it's complete. Spill files go in `folder`.
+pub fn run<E>(folder: io.Folder, plan: Plan, report: fn(Cubes, Size) fails E) {
+  with Store = Ledger.new(plan.budget_bytes) {
+    var seed = Scatter.new(folder, Partition.whole(1), max_split_bits)
+    seed.add(packing.one_cube_key)
+    seed.finish()
+
+    for cubes in 1..=plan.cubes {
+      with Pass = Tally {} {
+        cores.each(plan.threads, _ => work(folder, plan, cubes))
+        report(cubes, Pass.shapes())
+      }
+    }
+  }
+}
+
+// One thread's share of a pass.
+fn work(folder: io.Folder, plan: Plan, cubes: Cubes) {
+  if cubes == plan.cubes {
+    return count_partitions(folder, plan, cubes, _ => {})
+  }
+
+  var grid = shape.empty_grid()
+  var children = Scatter.new(folder, Partition.whole(cubes + 1), max_split_bits)
+  count_partitions(folder, plan, cubes, keys => {
+    for key in keys {
+      growth.each_child(key, cubes, edit grid, child => children.add(child))
+    }
+  })
+
+  children.finish()
+}
+
+// Takes partitions until none is left, and passes on their distinct keys.
+fn count_partitions<E>(folder: io.Folder, plan: Plan, cubes: Cubes, visit: fn([u64]) fails E) {
+  while Pass.next_part() is some(part) {
+    var shapes: Size = 0
+    source = Partition.whole(cubes).part(max_split_bits, part)
+    dedupe.each_distinct(folder, source, plan.table_slots, keys => {
+      shapes += keys.size
+      visit(keys)
+    })
+
+    Pass.add(shapes)
+  }
+}
