@@ -2,30 +2,69 @@
 //
 // Prints how many shapes can be made of 1, 2 and so on up to CUBES cubes.
 import cli
-import ./growth
-import ./packing { ShapeKey }
+import cores
+import file_changes
+import io
+import settings
+import system
+import ./census { Plan }
 import ./shape
+import ./spill { Damaged, key_bytes }
 
 type Cubes = Int where 1 <= it <= shape.max_cubes, "has to be from 1 to 18"
+type Threads = Int where 1 <= it <= census.max_threads, "has to be from 1 to 256"
 
 // Counts the shapes that can be made by gluing cubes face to face, for each size up to CUBES.
-data Options { cubes: Cubes }
+data Options {
+  cubes: Cubes,
+  threads: Threads?,    // how many threads to use (default: one for each core)
+  memory: Text = "1G",  // how much of the partitions to keep in memory before spilling to disk
+  table: Text = "1M",   // the size of each thread's hash table, which should fit its cache
+  spill: cli.File?,     // the folder to spill in (default: the temporary folder)
+}
 
-Options is cli.Cli { cubes as "CUBES" }
+Options is cli.Cli {
+  cubes as "CUBES",
+  threads as "-j --threads",
+  memory as "-m --memory SIZE",
+  table as "--table SIZE",
+  spill as "--spill FOLDER"
+}
 
-fn main() -> u8 {
-  options = cli.read<Options>("polycubes") catch e { return cli.report(e) }
-  var keys = Set.of([packing.one_cube_key]), grid = shape.empty_grid()
-  for size in 1..=options.cubes {
-    Console.print("{size} {keys.size}")
-    if size == options.cubes { break }
-    var larger = Set<ShapeKey>()
-    for key in keys {
-      growth.each_child(key, size, edit grid, child => { larger.add(child) })
+const program = "polycubes"
+
+fn parse_size(text: Str) -> Size? { Size.of(try settings.SizeBase.binary.parse_size(text)) }
+
+fn plan_for(options: Options) -> Plan {
+  budget_bytes = parse_size(options.memory)
+    else fail cli.invalid(program, "--memory has to be a size, such as 0, 512M or 8G")
+  table_bytes = parse_size(options.table) else 0
+  if not (table_bytes.is_power_of_two() and table_bytes >= 2 * key_bytes) {
+    fail cli.invalid(program, "--table has to be a power of two from 16 up, such as 256K or 1M")
+  }
+
+  threads = options.threads else cores.count()
+  Plan { cubes: options.cubes, threads, budget_bytes, table_slots: table_bytes / key_bytes }
+}
+
+// Each run has a spill folder of its own, which is removed however the count ends.
+fn count(plan: Plan, spill_in: Path) -> u8 {
+  file_changes.with_temp_folder_in(spill_in, (_, folder) => {
+    census.run(folder, plan, (cubes, shapes) => io.write_stdout("{cubes} {shapes}\n"))
+  }) catch failure {
+    return match failure {
+      Damaged(found) => report_error("spill file {found.file} {found.damage.message}")
+      io.Error(error) => report_error(error.unquoted())
     }
-
-    keys = larger
   }
 
   0
+}
+
+fn report_error(message: Str) -> u8 { io.report(1, "polycubes: {system.unquoted_line(message)}") }
+
+fn main() -> u8 {
+  options = cli.read<Options>(program) catch e { return cli.report(e) }
+  plan = plan_for(options) catch e { return cli.report(e) }
+  count(plan, options.spill?.path() else io.temp_folder())
 }

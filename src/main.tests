@@ -1,9 +1,15 @@
 // These tests run the real main on a simulated machine.
-import server/scenarios { CommandResult, run_command }
+import server/scenarios { CommandResult, main_host, run_command, start_command }
 
 const up_to_six = "1 1\n2 1\n3 2\n4 8\n5 29\n6 166\n"
 
-fn with_tool(scene: fn()) { scenarios.run(main, autostart: false, scene) }
+fn with_tool(scene: fn()) {
+  scenarios.run(main, autostart: false, files: [("big/notes", "mine")], scene)
+}
+
+fn is_tidy() -> Bool {
+  main_host().run_function(() => io.list_names("big") == ["notes"])
+}
 
 test "it prints a count for each size" with scenarios {
   with_tool(() => {
@@ -15,9 +21,48 @@ test "it prints a count for each size" with scenarios {
 
 test "a wrong command line is refused" with scenarios {
   with_tool(() => {
-    for arguments in ["", "0", "-1", "19", "six", "4 5"] {
+    for arguments in [
+      "", "0", "-1", "19", "six", "4 5", "4 -j 0", "4 -j 257", "4 -m lots", "4 -m -1",
+      "4 -m 99999P", "4 --table 8", "4 --table 3K", "4 --table big",
+    ] {
       refusal = run_command(arguments)
       expect refusal.exit_code == 2 and refusal.stdout == ""
     }
+  })
+}
+
+test "no option changes the counts, and no spill file is left" with scenarios {
+  options = each("-j 1", "-j 3 -m 0", "--threads 2 --memory 1K --table 16")
+  with_tool(() => {
+    expect run_command("6 --spill big {options}") == CommandResult { stdout: up_to_six }
+    expect is_tidy()
+  })
+}
+
+test "two runs can spill in one folder at the same time" with scenarios {
+  with_tool(() => {
+    runs = [start_command("6 -m 0 --spill big"), start_command("6 -m 0 --spill big")]
+    for run in runs {
+      expect run.wait_for_exit(1h) == 0 and run.stdout() == up_to_six
+    }
+
+    expect is_tidy()
+  })
+}
+
+test "a spill folder that's missing is reported before any counting" with scenarios {
+  with_tool(() => {
+    expect run_command("6 --spill nowhere")
+      == CommandResult { exit_code: 1, stderr: "polycubes: nowhere: no such file or folder\n" }
+  })
+}
+
+test "a disk that fills stops the run, after the counts that were complete" with scenarios {
+  with_tool(() => {
+    main_host().edit_disk(disk => { disk.free_bytes = 1500 })
+    stopped = run_command("6 -m 0 --spill big")
+    expect stopped.exit_code == 1 and stopped.stderr.contains("full")
+    expect stopped.stdout == "1 1\n2 1\n3 2\n4 8\n"
+    expect is_tidy()
   })
 }

@@ -18,3 +18,13 @@ END
 
 "$PROGRAM" 11 > out
 diff published out
+
+"$PROGRAM" 11 --threads 1 --memory 0 --spill . > out
+diff published out
+
+# This table is small enough that every partition is split twice.
+"$PROGRAM" 11 --threads 7 --memory 5M --table 512 --spill . > out
+diff published out
+
+# No spill folder is left.
+[ "$(ls -A | tr '\n' ' ')" = "out published " ]
