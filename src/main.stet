@@ -6,10 +6,12 @@ import cores
 import file_changes
 import io
 import settings
+import sockets
 import system
 import ./census { Plan }
 import ./shape
 import ./spill { Damaged, key_bytes }
+import ./store { Canceled }
 
 type Cubes = Int where 1 <= it <= shape.max_cubes, "has to be from 1 to 18"
 type Threads = Int where 1 <= it <= census.max_threads, "has to be from 1 to 256"
@@ -33,6 +35,12 @@ Options is cli.Cli {
 
 const program = "polycubes"
 
+// What a shell reports for a program whose reader has gone, as after `| head`.
+const closed_pipe_code = 141
+
+// After a signal, removing hundreds of gigabytes of spill files can take minutes.
+const cleanup_time = 10m
+
 fn parse_size(text: Str) -> Size? { Size.of(try settings.SizeBase.binary.parse_size(text)) }
 
 fn plan_for(options: Options) -> Plan {
@@ -54,6 +62,8 @@ fn count(plan: Plan, spill_in: Path) -> u8 {
   }) catch failure {
     return match failure {
       Damaged(found) => report_error("spill file {found.file} {found.damage.message}")
+      Canceled(_) | io.Error(io.Error { reason: :canceled, .. }) => report_error("interrupted")
+      io.Error(io.Error { reason: :closed, .. }) => closed_pipe_code
       io.Error(error) => report_error(error.unquoted())
     }
   }
@@ -66,5 +76,9 @@ fn report_error(message: Str) -> u8 { io.report(1, "polycubes: {system.unquoted_
 fn main() -> u8 {
   options = cli.read<Options>(program) catch e { return cli.report(e) }
   plan = plan_for(options) catch e { return cli.report(e) }
-  count(plan, options.spill?.path() else io.temp_folder())
+  spill_in = options.spill?.path() else io.temp_folder()
+  (exit_code, received) =
+    sockets.until_signal([:int, :term, :hup], cleanup_time, () => count(plan, spill_in))
+  if received is some(signal) { Signals.exit_with_signal(signal) }
+  exit_code
 }

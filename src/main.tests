@@ -66,3 +66,12 @@ test "a disk that fills stops the run, after the counts that were complete" with
     expect is_tidy()
   })
 }
+
+test "a reader that goes away ends the run quietly" with scenarios {
+  with_tool(() => {
+    run = start_command("6 -m 0 --spill big")
+    run.close_output()
+    expect run.wait_for_exit(1h) == 141 and run.stderr() == ""
+    expect is_tidy()
+  })
+}

@@ -1,6 +1,7 @@
 // Keeps the keys of every partition, in memory up to a budget and on disk beyond it. All threads
 // share one ledger, and read and write the files outside its lock.
 import io
+import tasks
 import ./packing { ShapeKey }
 import ./partition { Partition }
 import ./spill { Block, key_bytes }
@@ -60,7 +61,16 @@ pub fn Ledger.close(edit self, source: Partition) -> Size {
 // Returns the bytes that have been sent to disk since the run began.
 pub fn Ledger.total_spilled(self) -> Size { @spilled_bytes }
 
+// The run was told to stop, or another thread failed.
+pub data Canceled {}
+
+// All long work puts or drains a block every few milliseconds, so that's where it looks.
+fn stop_if_canceled() {
+  if not tasks.yield_now() { fail Canceled {} }
+}
+
 pub fn put(folder: io.Folder, to: Partition, take keys: Block) {
+  stop_if_canceled()
   if Store.add(to, keys) is some(overflow) {
     spill.write_block(folder, to, overflow.offset, overflow.keys)
   }
@@ -69,7 +79,16 @@ pub fn put(folder: io.Folder, to: Partition, take keys: Block) {
 // Passes on all of a partition's keys, and frees its memory and its file. Every `put` to it has to
 // have returned.
 pub fn drain<E>(folder: io.Folder, source: Partition, visit: fn([ShapeKey]) fails E) {
-  while Store.take_block(source) is some(keys) { visit(keys) }
+  while Store.take_block(source) is some(keys) {
+    stop_if_canceled()
+    visit(keys)
+  }
+
   length = Store.close(source)
-  if length > 0 { spill.consume(folder, source, length, visit) }
+  if length > 0 {
+    spill.consume(folder, source, length, keys => {
+      stop_if_canceled()
+      visit(keys)
+    })
+  }
 }
