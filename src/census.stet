@@ -16,12 +16,25 @@ pub const max_threads = max_parts
 
 pub type Threads = Int where 1 <= it <= max_threads
 
-pub data Plan { cubes: Cubes, threads: Threads, budget_bytes: Size, table_slots: Slots }
+pub data Plan {
+  cubes: Cubes,
+  threads: Threads,
+  budget_bytes: Size,
+  table_slots: Slots,
+  progress_interval: Duration? = none,  // how often to say how far a pass has got, if at all
+}
 
 // Hands out one size's partitions, and adds up their counts.
-locked port Pass = Tally { next_part, add, shapes }
+locked port Pass = Tally { next_part, add, shapes, progress_if_due }
 
-type Tally { handed_out: Size = 0, shapes: Size = 0 }
+type Tally {
+  handed_out: Size = 0,
+  finished: Size = 0,
+  shapes: Size = 0,
+  last_report: MonotonicTime,
+}
+
+data Progress { finished: Size, shapes: Size }
 
 fn Tally.next_part(edit self) -> Part? {
   part = try Part.of(@handed_out)
@@ -29,9 +42,18 @@ fn Tally.next_part(edit self) -> Part? {
   part
 }
 
-fn Tally.add(edit self, shapes: Size) { @shapes += shapes }
+fn Tally.add(edit self, shapes: Size) {
+  @finished += 1
+  @shapes += shapes
+}
 
 fn Tally.shapes(self) -> Size { @shapes }
+
+fn Tally.progress_if_due(edit self, now: MonotonicTime, interval: Duration) -> Progress? {
+  if now - @last_report < interval { return none }
+  @last_report = now
+  Progress { finished: @finished, shapes: @shapes }
+}
 
 // Reports each size's count as soon as it's complete. Spill files go in `folder`.
 pub fn run<E>(folder: io.Folder, plan: Plan, report: fn(Cubes, Size) fails E) {
@@ -41,7 +63,7 @@ pub fn run<E>(folder: io.Folder, plan: Plan, report: fn(Cubes, Size) fails E) {
     seed.finish()
 
     for cubes in 1..=plan.cubes {
-      with Pass = Tally {} {
+      with Pass = Tally { last_report: Clock.monotonic() } {
         cores.each(plan.threads, _ => work(folder, plan, cubes))
         report(cubes, Pass.shapes())
       }
@@ -77,5 +99,15 @@ fn count_partitions<E>(folder: io.Folder, plan: Plan, cubes: Cubes, visit: fn([u
     })
 
     Pass.add(shapes)
+    if plan.progress_interval is some(interval) { log_progress(cubes, interval) }
   }
+}
+
+fn log_progress(cubes: Cubes, interval: Duration) {
+  progress = Pass.progress_if_due(Clock.monotonic(), interval) else return
+  percent = 100 * progress.finished / max_parts
+  megabytes = Store.total_spilled() >> 20
+  Log.line(
+    "{cubes} cubes: {percent}% done, {progress.shapes} shapes so far, {megabytes} MiB spilled in all"
+  )
 }

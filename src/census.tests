@@ -1,4 +1,4 @@
-import system { FakeDisk }
+import system { FakeDisk, FakeLog }
 import ./plain
 import ./spill
 
@@ -73,4 +73,19 @@ test "whatever the disk does, a count that's reported is right" {
   })
 
   expect counts == published[..counts.size]
+}
+
+test "progress is due once in each interval" {
+  start = Clock.monotonic()
+  var tally = Tally { last_report: start }
+  tally.add(40)
+  expect tally.progress_if_due(start + 4s, 5s) is none
+  expect tally.progress_if_due(start + 5s, 5s) == Progress { finished: 1, shapes: 40 }
+  expect tally.progress_if_due(start + 9s, 5s) is none
+}
+
+test "progress is only logged if the plan asks for it" with Log = FakeLog.new() {
+  expect counts_of(Plan { ..roomy, cubes: 4 }) == published[..4] and Log.lines.is_empty()
+  expect counts_of(Plan { ..roomy, cubes: 4, progress_interval: 0s }) == published[..4]
+  expect Log.lines.last() == "4 cubes: 100% done, 8 shapes so far, 0 MiB spilled in all"
 }

@@ -23,6 +23,7 @@ data Options {
   memory: Text = "1G",  // how much of the partitions to keep in memory before spilling to disk
   table: Text = "1M",   // the size of each thread's hash table, which should fit its cache
   spill: cli.File?,     // the folder to spill in (default: the temporary folder)
+  progress: Bool,       // report progress on standard error every few seconds
 }
 
 Options is cli.Cli {
@@ -30,7 +31,8 @@ Options is cli.Cli {
   threads as "-j --threads",
   memory as "-m --memory SIZE",
   table as "--table SIZE",
-  spill as "--spill FOLDER"
+  spill as "--spill FOLDER",
+  progress as "-p --progress"
 }
 
 const program = "polycubes"
@@ -51,8 +53,13 @@ fn plan_for(options: Options) -> Plan {
     fail cli.invalid(program, "--table has to be a power of two from 16 up, such as 256K or 1M")
   }
 
-  threads = options.threads else cores.count()
-  Plan { cubes: options.cubes, threads, budget_bytes, table_slots: table_bytes / key_bytes }
+  Plan {
+    cubes: options.cubes,
+    threads: options.threads else cores.count(),
+    budget_bytes,
+    table_slots: table_bytes / key_bytes,
+    progress_interval: if options.progress { 5s } else { none },
+  }
 }
 
 // Each run has a spill folder of its own, which is removed however the count ends.
