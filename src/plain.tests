@@ -21,6 +21,19 @@ pub fn free_cells(points: [Point]) -> List<Point> {
   free
 }
 
+pub fn is_joined(points: [Point]) -> Bool {
+  var reached: List<Point> = [points[0]], at = 0
+  while at < reached.size {
+    for next in neighbors(reached[at]) {
+      if points.has(next) { reached.push_unique(next) }
+    }
+
+    at += 1
+  }
+
+  reached.size == points.size
+}
+
 // Sorts the points, and moves them so that the first is at (0, 0, 0).
 pub fn normalized(points: [Point]) -> List<Point> {
   sorted = points.sorted()
