@@ -4,105 +4,209 @@
 // direction by how the shape's mass lies along it, and pack only the rotations whose first two axes
 // score best. Scores turn with the shape, so every copy of it picks the same ones. There's usually
 // just one.
+//
+// Shapes are handled in batches, with one in each lane of a vector.
 import masks
 import ./packing { ShapeKey }
-import ./shape { Grid, Shape, coordinates, directions, lanes, origin, steps, x_stride, y_stride }
+import ./shape {
+  Cell, Cubes, Rows, Shape, coordinates, directions, lanes, max_cubes, origin, steps,
+}
 
-// A set of directions, with a bit for each.
-type Directions = u64
+// Rotation number 4 * first + turn takes direction `first` to x, and across[first][turn] to y.
+const rotations = 24
+type Rotation = Int where 0 <= it < rotations
 
-const all_directions: Directions = (1 << directions) - 1
+// A set of rotations, with a bit for each.
+type RotationSet = u32
 
-// cross[a][b] is the direction that makes a right-handed frame with a and b. Taking the third axis
-// from here is what keeps mirror images apart. Parallel pairs aren't used.
-const cross: [[u8; directions]; directions] = [
-  [0, 0, 4, 5, 3, 2],
-  [0, 0, 5, 4, 2, 3],
-  [5, 4, 0, 0, 0, 1],
-  [4, 5, 0, 0, 1, 0],
-  [2, 3, 1, 0, 0, 0],
-  [3, 2, 0, 1, 0, 0],
+const across: [[Int; 4]; directions] = [
+  [2, 3, 4, 5],
+  [2, 3, 4, 5],
+  [0, 1, 4, 5],
+  [0, 1, 4, 5],
+  [0, 1, 2, 3],
+  [0, 1, 2, 3],
 ]
 
-pub simd fn key_of(given: Shape, edit grid: Grid) -> ShapeKey {
-  var axes = [[i16(0); lanes]; 3]
-  for i in 0..lanes {
-    (axes[0][i], axes[1][i], axes[2][i]) = coordinates(given.cells[i])
+// The direction that goes to z, which makes a right-handed frame with the other two. That's what
+// keeps mirror images apart.
+const third: [[Int; 4]; directions] = [
+  [4, 5, 3, 2],
+  [5, 4, 2, 3],
+  [5, 4, 0, 1],
+  [4, 5, 1, 0],
+  [2, 3, 1, 0],
+  [3, 2, 0, 1],
+]
+
+// In each rotation, a step along x, y or z becomes a step of this many cells.
+const strides = rotated_strides()
+
+fn rotated_strides() -> [[i16; 3]; rotations] {
+  var all = [[i16(0); 3]; rotations]
+  for rotation in 0..rotations {
+    (first, turn) = (rotation / 4, rotation % 4)
+    for axis, direction in [first, across[first][turn], third[first][turn]] {
+      all[rotation][direction / 2] = i16(steps[2 * axis + direction % 2])
+    }
   }
 
-  var scores = [0; directions]
+  all
+}
+
+// A batch is large enough that few lanes go to waste, and small enough for the L1 cache.
+pub const batch_capacity = 512
+
+// Shapes of one size that are waiting for their keys. Row i has cube i of each, and the spare
+// lanes at its end let it be written a whole vector at a time.
+pub type Batch {
+  cubes: Cubes,
+  rows: [[Cell; batch_capacity + lanes]; max_cubes] = [[origin; batch_capacity + lanes]; max_cubes],
+  pub readonly size: Size = 0,
+} where size <= batch_capacity
+
+pub fn Batch.new(cubes: Cubes) -> Batch { Batch { cubes } }
+
+// Adds a shape for each cell, which is the parent with a cube there.
+pub inline fn Batch.add_children(edit self, parent: Shape, cells: [Cell]) {
+  require parent.size + 1 == @cubes, @size + cells.size <= batch_capacity
+
+  for first in @size..@size + cells.size by lanes {
+    for cube in 0..parent.size { @rows[cube][first..first + lanes].fill(parent.cells[cube]) }
+  }
+
+  @rows[parent.size][@size..@size + cells.size].copy_from(cells)
+  @size += cells.size
+}
+
+// Returns the shapes' keys, in order, and empties the batch.
+pub simd fn Batch.take_keys(edit self) -> List<ShapeKey> {
+  var keys = List.filled(@size, u64.max_value()), group = Trials {}, ties = Trials {}
+  for first in 0..@size by lanes {
+    for cube in 0..@cubes {
+      group.cells[cube].copy_from(@rows[cube][first..first + lanes])
+    }
+
+    group.size = min(lanes, @size - first)
+
+    // A shape's first rotation is tried where it lies. Its others are gathered from many groups.
+    best = best_rotations(group.cells, @cubes)
+    for k in 0..group.size {
+      (group.rotations[k], group.owners[k]) = (best[k].trailing_zeros(), first + k)
+      var others = masks.clear_first_set_bit(best[k])
+      while others != 0 {
+        ties.add(group, k, @cubes, masks.first_set_bit(others))
+        if ties.size == lanes { ties.run(@cubes, edit keys) }
+        others = masks.clear_first_set_bit(others)
+      }
+    }
+
+    group.run(@cubes, edit keys)
+  }
+
+  ties.run(@cubes, edit keys)
+  @size = 0
+  keys
+}
+
+// Shapes that are each to be packed in one rotation. An owner is the shape's place in its batch.
+type Trials {
+  cells: Rows = [[origin; lanes]; max_cubes],
+  rotations: [Rotation; lanes] = [0; lanes],
+  owners: [Size; lanes] = [0; lanes],
+  size: Size = 0,
+} where size <= lanes
+
+inline fn Trials.add(edit self, source: Trials, lane: Size, cubes: Cubes, rotation: Rotation) {
+  require @size < lanes, lane < lanes
+
+  for cube in 0..cubes { @cells[cube][@size] = source.cells[cube][lane] }
+  (@rotations[@size], @owners[@size]) = (rotation, source.owners[lane])
+  @size += 1
+}
+
+// Uses up the trials, and leaves each owner with the least key that it has had.
+simd fn Trials.run(edit self, cubes: Cubes, edit keys: [ShapeKey]) {
+  var per_x = [i16(0); lanes], per_y = [i16(0); lanes], per_z = [i16(0); lanes]
+  for k in 0..lanes {
+    stride = strides[@rotations[k]]
+    (per_x[k], per_y[k], per_z[k]) = (stride[0], stride[1], stride[2])
+  }
+
+  for cube in 0..cubes {
+    var row = @cells[cube]
+    for k in 0..lanes {
+      (x, y, z) = coordinates(row[k])
+      row[k] = origin +% u16.wrap(x *% per_x[k] +% y *% per_y[k] +% z *% per_z[k])
+    }
+
+    @cells[cube] = row
+  }
+
+  var packed = [u64(0); lanes]
+  packing.pack(edit @cells, cubes, edit packed[..@size])
+  for k in 0..@size { keys[@owners[k]] = min(keys[@owners[k]], packed[k]) }
+  @size = 0
+}
+
+// Returns, for each shape, the rotations that take a direction with the top score to x, and one
+// with the top score of those across it to y.
+inline fn best_rotations(cells: Rows, cubes: Cubes) -> [RotationSet; lanes] {
+  scores = score_directions(cells, cubes)
+  var best = [u32(0); lanes]
+  for first in 0..directions {
+    (a, b, c, d) = (across[first][0], across[first][1], across[first][2], across[first][3])
+    for k in 0..lanes {
+      top_across = max(max(scores[a][k], scores[b][k]), max(scores[c][k], scores[d][k]))
+      turns = bit_if(scores[a][k] == top_across, 0)
+        | bit_if(scores[b][k] == top_across, 1)
+        | bit_if(scores[c][k] == top_across, 2)
+        | bit_if(scores[d][k] == top_across, 3)
+      is_top = scores[first][k] >= max(top_across, scores[first ^ 1][k])
+      best[k] |= if is_top { turns <<% (4 * first) } else { 0 }
+    }
+  }
+
+  best
+}
+
+inline fn bit_if(is_set: Bool, bit: Rotation) -> RotationSet {
+  if is_set { 1 << bit } else { 0 }
+}
+
+// Scores each direction by the shape's skew along it, and then by its spread. Both are taken about
+// the center of mass, so they don't depend on where the shape is. A score may wrap, since all that
+// matters is that every copy of the shape gets the same one.
+inline fn score_directions(cells: Rows, cubes: Cubes) -> [[i32; lanes]; directions] {
+  // These add up each coordinate's first three powers. A rod has the most, 23,409, so none wraps.
+  var sums = [[[i16(0); lanes]; 3]; 3]
+  for cube in 0..cubes {
+    var axes = [[i16(0); lanes]; 3]
+    for k in 0..lanes {
+      (axes[0][k], axes[1][k], axes[2][k]) = coordinates(cells[cube][k])
+    }
+
+    for axis in 0..3 {
+      for k in 0..lanes {
+        along = axes[axis][k]
+        sums[axis][0][k] +%= along
+        sums[axis][1][k] +%= along *% along
+        sums[axis][2][k] +%= along *% along *% along
+      }
+    }
+  }
+
+  n = i32(cubes)
+  var scores = [[i32(0); lanes]; directions]
   for axis in 0..3 {
-    (scores[2 * axis], scores[2 * axis + 1]) = score(axes[axis], given.size)
+    for k in 0..lanes {
+      (s1, s2, s3) = (i32(sums[axis][0][k]), i32(sums[axis][1][k]), i32(sums[axis][2][k]))
+      spread = n *% s2 -% s1 *% s1
+      skew = n *% n *% s3 -% 3 *% n *% s1 *% s2 +% 2 *% s1 *% s1 *% s1
+      scores[2 * axis][k] = spread +% 4096 *% skew
+      scores[2 * axis + 1][k] = spread -% 4096 *% skew
+    }
   }
 
-  var least = u64.max_value()
-  each_best(scores, all_directions, first => {
-    each_best(scores, across(first), second => {
-      least = min(least, rotated_key(axes, given.size, first, second, edit grid))
-    })
-  })
-
-  least
-}
-
-// Scores the two directions of an axis, by skew and then by spread. Both are taken about the center
-// of mass, so they don't depend on where the shape is.
-inline fn score(along: [i16; lanes], size: shape.Cubes) -> (Int, Int) {
-  // A rod has the largest sums, and its cubes add up to 23,409, so nothing wraps.
-  var sum = i16(0), squares = i16(0), cubes = i16(0)
-  for i in 0..lanes {
-    sum +%= along[i]
-    squares +%= along[i] *% along[i]
-    cubes +%= along[i] *% along[i] *% along[i]
-  }
-
-  (s1, s2, s3) = (Int(sum), Int(squares), Int(cubes))
-  spread = size * s2 - s1 * s1
-  skew = size * size * s3 - 3 * size * s1 * s2 + 2 * s1 * s1 * s1
-  (skew * 65_536 + spread, -skew * 65_536 + spread)
-}
-
-// Returns the four directions that are at right angles to this one.
-inline fn across(direction: Int) -> Directions { all_directions & ~(u64(0b11) << (direction & 6)) }
-
-// Visits each of the allowed directions that has the highest score among them.
-inline fn each_best(scores: [Int; directions], allowed: Directions, visit: fn(Int)) {
-  var highest = Int.min_value()
-  for direction in 0..directions {
-    is_allowed = (allowed >> direction) & 1 == 1
-    highest = max(highest, if is_allowed { scores[direction] } else { Int.min_value() })
-  }
-
-  var best: Directions = 0
-  for direction in 0..directions { best |= u64(Int(scores[direction] == highest)) << direction }
-
-  best &= allowed
-  while best != 0 {
-    visit(masks.first_set_bit(best))
-    best = masks.clear_first_set_bit(best)
-  }
-}
-
-// Turns `first` to x and `second` to y, and packs the shape from its lowest cell.
-inline fn rotated_key(
-  axes: [[i16; lanes]; 3],
-  size: shape.Cubes,
-  first: Int,
-  second: Int,
-  edit grid: Grid,
-) -> ShapeKey {
-  // A step along each old axis becomes a step of this many cells.
-  var strides = [i16(0); 3]
-  for axis, direction in [first, second, Int(cross[first][second])] {
-    strides[direction >> 1] = i16(steps[2 * axis + (direction & 1)])
-  }
-
-  var cells = [origin; lanes], lowest = origin
-  for i in 0..lanes {
-    offset = axes[0][i] *% strides[0] +% axes[1][i] *% strides[1] +% axes[2][i] *% strides[2]
-    cells[i] = origin +% u16.wrap(offset)
-    lowest = min(lowest, cells[i])
-  }
-
-  packing.pack(cells, size, lowest, edit grid)
+  scores
 }

@@ -1,22 +1,30 @@
 import ./plain { Point }
-import ./shape { Cubes, max_cubes }
+
+type ChildCubes = Int where 2 <= it <= max_cubes
 
 const screw: List<Point> = [(0, 0, 0), (1, 0, 0), (1, 1, 0), (1, 1, 1)]
 
-fn key(points: [Point]) -> ShapeKey {
-  var grid = shape.empty_grid()
-  key_of(plain.to_shape(points), edit grid)
+// The shapes have to be of one size, and have at least two cubes.
+fn keys_of(shapes: [List<Point>]) -> List<ShapeKey> {
+  cubes = shapes[0].size
+  var batch = Batch.new(cubes)
+  for points in shapes {
+    cells = plain.to_shape(points).cells
+    batch.add_children(Shape { cells, size: cubes - 1 }, [cells[cubes - 1]])
+  }
+
+  batch.take_keys()
 }
+
+fn key(points: [Point]) -> ShapeKey { keys_of([copy points])[0] }
 
 // Together these say that two shapes get one key exactly when one is a rotation of the other.
 fn check_key(points: [Point], first: Int) {
+  // Starting from another cube moves the shape in the grid.
+  var turned = plain.rotations(points)
+  for edit each in turned { each.swap(0, first % points.size) }
   expected = key(points)
-  for turned in plain.rotations(points) {
-    // Starting from another cube moves the shape in the grid.
-    var reordered = copy turned
-    reordered.swap(0, first % points.size)
-    expect key(reordered) == expected
-  }
+  expect keys_of(turned) == List.filled(24, expected)
 
   unpacked = plain.to_points(packing.unpack(expected, points.size))
   expect plain.canonical(unpacked) == plain.canonical(points)
@@ -29,7 +37,7 @@ test "the plain version has 24 rotations, and no reflection" {
 
 test "every rotation has one key, which describes the shape" (
   choices: List<u8>,
-  cubes: Cubes,
+  cubes: ChildCubes,
   first: u8,
 ) {
   check_key(plain.built_from(choices, cubes), first)
@@ -47,4 +55,11 @@ test "so do shapes that have ties between their directions, or the largest coord
 
 test "a screw and its mirror image are two shapes" {
   expect key(screw) != key(plain.mirrored(screw))
+}
+
+test "a full batch gives each shape the key that it would get alone" {
+  kinds = List.filled_by(37, i => plain.built_from([u8(i), u8(i / 5)], 7))
+  alone = kinds.map(points => key(points))
+  expect keys_of(List.filled_by(batch_capacity, i => copy kinds[i % 37]))
+    == List.filled_by(batch_capacity, i => alone[i % 37])
 }

@@ -4,7 +4,7 @@
 import cores
 import io
 import ./dedupe
-import ./growth
+import ./growth { Grower }
 import ./key_table { Slots }
 import ./packing
 import ./partition { Part, Partition, max_parts, max_split_bits }
@@ -77,14 +77,9 @@ fn work(folder: io.Folder, plan: Plan, cubes: Cubes) {
     return count_partitions(folder, plan, cubes, _ => {})
   }
 
-  var grid = shape.empty_grid()
+  var grower = Grower.new(cubes)
   var children = Scatter.new(folder, Partition.whole(cubes + 1), max_split_bits)
-  count_partitions(folder, plan, cubes, keys => {
-    for key in keys {
-      growth.each_child(key, cubes, edit grid, child => children.add(child))
-    }
-  })
-
+  count_partitions(folder, plan, cubes, keys => grower.grow(keys, grown => children.add_all(grown)))
   children.finish()
 }
 

@@ -6,14 +6,16 @@
 // always be made by adding the tip that's farthest from its center of mass, and every other way to
 // make it is skipped. Duplicates still come from ties, symmetric parents and shapes with no tips.
 import masks
-import ./canonical
+import ./canonical { Batch, batch_capacity }
 import ./packing { ShapeKey }
-import ./shape { Cell, Cubes, Grid, Shape, coordinates, directions, max_cubes, neighbor, origin }
+import ./shape { Cell, Cubes, Shape, coordinates, directions, lanes, max_cubes, neighbor, origin }
 
 // A shape of n cubes has at most 4 * n + 2 free faces, and a parent has at most 17 cubes.
 const max_spots = 80
-const spots_at_once = 16
-const zeros = [i16(0); spots_at_once]
+const zeros = [i16(0); lanes]
+
+// A byte for each cell, as scratch space. It's all zeros between surveys.
+type Grid = [u8; 1 << 16]
 
 // What a new cube has to be compared with.
 type Survey {
@@ -25,39 +27,46 @@ type Survey {
   tip_count: Size = 0,
 }
 
-// Passes on keys of shapes that are the parent with one more cube. Every shape of that size comes
-// from at least one parent, and may come more than once.
-pub inline fn each_child<E>(
-  parent_key: ShapeKey,
-  size: Cubes,
-  edit grid: Grid,
-  visit: fn(ShapeKey) fails E,
-) {
-  require size < max_cubes
+// One thread's working space for growing shapes of one size.
+pub type Grower { parent_cubes: Cubes, grid: Box<Grid>, children: Box<Batch> }
 
-  parent = packing.unpack(parent_key, size)
-  var cells = [origin; max_spots]
-  count = choose_spots(parent, edit grid, edit cells)
-  for cell in cells[..count] {
-    var child = copy parent
-    child.add(cell)
-    visit(canonical.key_of(child, edit grid))
+pub fn Grower.new(parent_cubes: Cubes) -> Grower {
+  require parent_cubes < max_cubes
+
+  Grower {
+    parent_cubes,
+    grid: Box.of([u8(0); 1 << 16]),
+    children: Box.of(Batch.new(parent_cubes + 1)),
   }
+}
+
+// Passes on keys of shapes that are one of the parents with one more cube. Given every shape of
+// the parents' size, that's every shape of the next size, though some come more than once.
+pub fn Grower.grow<E>(edit self, parents: [ShapeKey], visit: fn([ShapeKey]) fails E) {
+  var cells = [origin; max_spots]
+  for key in parents {
+    parent = packing.unpack(key, @parent_cubes)
+    count = choose_spots(parent, edit @grid, edit cells)
+    if @children.size + count > batch_capacity { visit(@children.take_keys()) }
+    @children.add_children(parent, cells[..count])
+  }
+
+  if @children.size > 0 { visit(@children.take_keys()) }
 }
 
 // Lists the cells where a new cube wouldn't lose to one of the parent's tips, and returns how many.
 simd fn choose_spots(parent: Shape, edit grid: Grid, edit chosen: [Cell; max_spots]) -> Size {
   found = survey(parent, edit grid)
   var sum_x = i16(0), sum_y = i16(0), sum_z = i16(0)
-  for cell in parent.cells {
+  for cell in parent.cells[..parent.size] {
     (x, y, z) = coordinates(cell)
     (sum_x, sum_y, sum_z) = (sum_x +% x, sum_y +% y, sum_z +% z)
   }
 
   var count: Size = 0
-  for first in 0..found.spot_count by spots_at_once {
+  for first in 0..found.spot_count by lanes {
     var winners = u64(find_winners(found, first, i16(parent.size + 1), (sum_x, sum_y, sum_z)))
-    winners &= (1 << min(found.spot_count - first, spots_at_once)) - 1
+    winners &= (1 << min(found.spot_count - first, lanes)) - 1
     while winners != 0 {
       chosen[count] = found.spots[first + masks.first_set_bit(winners)]
       count += 1
@@ -74,10 +83,10 @@ simd fn choose_spots(parent: Shape, edit grid: Grid, edit chosen: [Cell; max_spo
 // the greater its reach is, which is n * p·p - 2 * p·s. Here s is the parent's sum plus the spot.
 // Coordinates are below 18 and their sums below 154, so no reach is beyond 12,000 and none wraps.
 inline fn find_winners(found: Survey, first: Size, n: i16, sum: (i16, i16, i16)) -> u16 {
-  require first + spots_at_once <= max_spots
+  require first + lanes <= max_spots
 
   var xs = zeros, ys = zeros, zs = zeros, squares = zeros, reaches = zeros, lost = zeros
-  for k in 0..spots_at_once {
+  for k in 0..lanes {
     spot = coordinates(found.spots[first + k])
     (xs[k], ys[k], zs[k]) = spot
     squares[k] = dot(spot, spot)
@@ -91,7 +100,7 @@ inline fn find_winners(found: Survey, first: Size, n: i16, sum: (i16, i16, i16))
     tip = coordinates(cell)
     square = dot(tip, tip)
     reach_in_parent = n *% square -% 2 *% dot(tip, sum)
-    for k in 0..spots_at_once {
+    for k in 0..lanes {
       overlap = 2 *% dot(tip, (xs[k], ys[k], zs[k]))
 
       // That's its distance from the spot, squared.

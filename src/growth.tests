@@ -2,15 +2,18 @@ import ./plain { Point }
 
 type ParentCubes = Int where 1 <= it < max_cubes
 
-fn children(parent_key: ShapeKey, size: Cubes) -> List<ShapeKey> {
-  var grid = shape.empty_grid(), keys = List<ShapeKey>()
-  each_child(parent_key, size, edit grid, key => keys.push(key))
+fn children(parents: [ShapeKey], size: Cubes) -> List<ShapeKey> {
+  var grower = Grower.new(size), keys = List<ShapeKey>()
+  grower.grow(parents, grown => keys.extend(grown))
   keys
 }
 
 fn key(points: [Point]) -> ShapeKey {
-  var grid = shape.empty_grid()
-  canonical.key_of(plain.to_shape(points), edit grid)
+  if points.size == 1 { return packing.one_cube_key }
+  cells = plain.to_shape(points).cells
+  var batch = Batch.new(points.size)
+  batch.add_children(Shape { cells, size: points.size - 1 }, [cells[points.size - 1]])
+  batch.take_keys()[0]
 }
 
 test "growing finds each shape of the plain enumeration under exactly one key" {
@@ -19,7 +22,7 @@ test "growing finds each shape of the plain enumeration under exactly one key" {
     size = i + 1
     found = keys.map(each => plain.canonical(plain.to_points(packing.unpack(each, size))))
     expect found.size == expected.size and Set.of(found) == expected
-    keys = Set.of(keys.keys().flat_map(each => children(each, size)))
+    keys = Set.of(children(keys.keys(), size))
   }
 }
 
@@ -42,14 +45,14 @@ fn check_children(points: [Point]) {
   expected = plain.free_cells(points)
     .filter(cell => not is_skipped(points + [cell]))
     .map(cell => key(points + [cell]))
-  expect children(key(points), points.size).sorted() == expected.sorted()
+  expect children([key(points)], points.size).sorted() == expected.sorted()
 }
 
 // Whatever the rule skips, taking some cube away has to leave a parent that makes the shape.
 fn check_is_grown(points: [Point]) {
   parents =
     points.map(gone => points.filter(point => point != gone)).filter(rest => plain.is_joined(rest))
-  expect parents.any(parent => children(key(parent), parent.size).has(key(points)))
+  expect parents.any(parent => children([key(parent)], parent.size).has(key(points)))
 }
 
 test "a shape's children have a cube on a free face, unless the rule skips them" (
@@ -76,5 +79,5 @@ test "nor is one that has no tips, or tips that tie, or the largest reaches" {
 
 test "the longest rod, which has the most free faces, grows into the longest shape" {
   rod = List.filled_by(max_cubes, i => (i, 0, 0))
-  expect children(key(rod[1..]), max_cubes - 1).has(key(rod))
+  expect children([key(rod[1..])], max_cubes - 1).has(key(rod))
 }

@@ -1,18 +1,31 @@
 import ./plain { Point }
 
-fn key_of(points: [Point]) -> ShapeKey {
-  var grid = shape.empty_grid()
-  key = pack(plain.to_shape(points).cells, points.size, origin, edit grid)
-  expect not grid.has(1)
-  key
+fn keys_of(shapes: [List<Point>]) -> List<ShapeKey> {
+  var rows: Rows = [[origin; lanes]; max_cubes], keys = List.filled(shapes.size, u64(0))
+  for k, points in shapes {
+    for cube, cell in plain.to_shape(points).cells { rows[cube][k] = cell }
+  }
+
+  pack(edit rows, shapes[0].size, edit keys)
+  keys
 }
 
+fn key_of(points: [Point]) -> ShapeKey { keys_of([copy points])[0] }
+
 fn comes_back(points: [Point]) -> Bool {
-  plain.to_points(unpack(key_of(points), points.size)).sorted() == points.sorted()
+  plain.to_points(unpack(key_of(points), points.size)).sorted() == plain.normalized(points)
 }
 
 test "a key gives back the shape that was packed" (choices: List<u8>, cubes: Cubes) {
   expect comes_back(plain.built_from(choices, cubes))
+}
+
+test "a shape's key doesn't depend on its lane, or on the other lanes" (
+  choices: List<u8>,
+  cubes: Cubes,
+) {
+  shapes = List.filled_by(lanes, k => plain.built_from(choices + [u8(5 * k)], cubes))
+  expect keys_of(shapes) == shapes.map(points => key_of(points))
 }
 
 test "the longest rods fit, in each direction" {

@@ -93,14 +93,15 @@ pub fn built_from(choices: [u8], cubes: Int) -> List<Point> {
   points
 }
 
+// The shape is placed so that its first point is at the origin.
 pub fn to_shape(points: [Point]) -> Shape {
   (x0, y0, z0) = points[0]
-  var made = Shape.one_cube()
-  for (x, y, z) in points[1..] {
-    made.add(u16((x - x0 + 20) * 1600 + (y - y0 + 20) * 40 + z - z0 + 20))
+  var cells = [shape.origin; shape.max_cubes]
+  for i, (x, y, z) in points {
+    cells[i] = u16((x - x0 + 20) * 1600 + (y - y0 + 20) * 40 + z - z0 + 20)
   }
 
-  made
+  Shape { cells, size: points.size }
 }
 
 pub fn to_points(given: Shape) -> List<Point> {

@@ -19,27 +19,14 @@ pub const origin: Cell = middle * x_stride + middle * y_stride + middle
 pub const directions = 6
 pub const steps: [Int; directions] = [x_stride, -x_stride, y_stride, -y_stride, 1, -1]
 
-// A whole number of vectors, with room for max_cubes.
-pub const lanes = 32
+// The first cell is the origin, and so are the unused ones.
+pub data Shape { cells: [Cell; max_cubes], size: Cubes }
 
-// The first cell is the origin, and so are the unused ones. That lets vector code work on every
-// lane, since they add nothing to a sum of coordinates and don't change a minimum.
-pub data Shape { cells: [Cell; lanes], size: Cubes }
+// Vector code works on this many shapes or cells at once.
+pub const lanes = 16
 
-pub fn Shape.one_cube() -> Shape { Shape { cells: [origin; lanes], size: 1 } }
-
-// The cell has to be empty, and to share a face with one of the shape's cubes.
-pub fn Shape.add(edit self, cell: Cell) {
-  require @size < max_cubes
-
-  @cells[@size] = cell
-  @size += 1
-}
-
-// A byte for each cell, as scratch space. Whoever marks it leaves it all zeros again.
-pub type Grid = [u8; 1 << 16]
-
-pub fn empty_grid() -> Box<Grid> { Box.of([u8(0); 1 << 16]) }
+// Shapes of one size, side by side. Row i has cube i of each, and lane k of every row is one shape.
+pub type Rows = [[Cell; lanes]; max_cubes]
 
 // The edges are out of reach, so this never wraps.
 pub inline fn neighbor(cell: Cell, direction: Int) -> Cell {
