@@ -74,19 +74,57 @@ fn place_checksum(name: Str, offset: Size) -> u32 {
   crc.crc32(crc.crc32(0, name), u64(offset).le_bytes())
 }
 
+// Whether the bytes begin with a block of these keys, whose checksum is right for its place.
+spec fn starts_with_block(bytes: [u8], keys: [ShapeKey], place: u32) -> Bool {
+  1 <= keys.size <= 4096
+    and 8 + 8 * keys.size <= bytes.size
+    and bytes.load_le32(0) == crc.crc32_of(place, bytes[4..8 + 8 * keys.size])
+    and Int(bytes.load_le32(4)) == keys.size
+    and every i in 0..keys.size { bytes.load_le64(8 + 8 * i) == keys[i] }
+}
+
 fn encode(keys: Block, place: u32) -> List<u8> {
+  claim starts_with_block(result, keys, place) and result.size == 8 + 8 * keys.size
+
   var bytes = List.filled(block_bytes(keys.size), u8(0))
   bytes.store_le32(checksum_bytes, u32(keys.size))
-  for i, key in keys { bytes.store_le64(header_bytes + key_bytes * i, key) }
+  for i, key in keys {
+    invariant Int(bytes.load_le32(4)) == keys.size
+    invariant every j in 0..i { bytes.load_le64(8 + 8 * j) == keys[j] }
+
+    bytes.store_le64(header_bytes + key_bytes * i, key)
+  }
+
   bytes.store_le32(0, crc.crc32(place, bytes[checksum_bytes..]))
   bytes
 }
 
 // Reads the block at the start of the bytes. Returns none if it's damaged.
 fn decode(bytes: [u8], place: u32) -> Block? {
+  claim never panics
+  claim if result is some(keys) { starts_with_block(bytes, keys, place) }
+
   count = Int(try bytes.le32(checksum_bytes))
   if not (1 <= count <= max_block_keys) or block_bytes(count) > bytes.size { return none }
   end = block_bytes(count)
   if crc.crc32(place, bytes[checksum_bytes..end]) != bytes.load_le32(0) { return none }
   bytes[header_bytes..end].load_le64s(key => key)
+}
+
+pub proof fn a_block_reads_back(keys: Block, place: u32) {
+  claim decode(encode(keys, place), place) == keys
+}
+
+// Bytes 4 to 7 are left out. They say how much the checksum covers, so there it's only very likely
+// to notice.
+pub proof fn a_changed_byte_is_refused(bytes: [u8], keys: Block, place: u32, at: Size, byte: u8) {
+  require starts_with_block(bytes, keys, place)
+  require at < 4 or 8 <= at < 8 + 8 * keys.size, byte != bytes[at]
+  claim decode(bytes.with_item_at(at, byte), place) is none
+
+  spec end = 8 + 8 * keys.size
+  if at >= 8 {
+    crc.crc32_shows_change(place, bytes[4..end], at - 4, byte)
+    prove bytes.with_item_at(at, byte)[4..end] == bytes[4..end].with_item_at(at - 4, byte)
+  }
 }

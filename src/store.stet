@@ -19,11 +19,30 @@ pub type Ledger {
   spilled_bytes: Size = 0,
   partitions: Map<Partition, Contents> = Map(),
 }
+  // The keys that are in memory never exceed the budget.
+  claim @held_bytes <= @budget_bytes
+  claim @held_bytes == 8 * @partitions.values().sum(contents => keys_in_memory(contents))
+
+spec fn keys_in_memory(contents: Contents) -> Int { contents.blocks.sum(block => block.size) }
 
 pub fn Ledger.new(budget_bytes: Size) -> Ledger { Ledger { budget_bytes } }
 
 // Keeps the block if the budget allows. Otherwise the caller has to write it.
 pub fn Ledger.add(edit self, to: Partition, take keys: Block) -> Overflow? {
+  claim @budget_bytes == old @budget_bytes
+  claim (result is none) == (old @held_bytes + 8 * (old keys).size <= @budget_bytes)
+
+  // The block is kept whole, or handed back whole with a place that no other block has.
+  spec before = (old @partitions).get(to) else Contents {}
+  claim @partitions.get(to) is some(after) and match result {
+    none =>
+      after.blocks == before.blocks + [old keys] and after.spilled_bytes == before.spilled_bytes
+    some(overflow) => overflow.keys == old keys
+      and overflow.offset == before.spilled_bytes
+      and after.spilled_bytes == overflow.offset + 8 + 8 * overflow.keys.size
+      and after.blocks == before.blocks
+  }
+
   edit contents = @partitions.get_or_insert(to, Contents {})
   contents.key_count += keys.size
   if key_bytes * keys.size <= @budget_bytes - @held_bytes {
