@@ -89,12 +89,7 @@ inline fn find_slot(slots: [ShapeKey], key: ShapeKey) -> Size {
   claim is_path_to(slots, key, result)
 
   var slot = home_slot(key, slots.size)
-  while slots[slot] != empty and slots[slot] != key {
-    invariant slot < slots.size and is_path_to(slots, key, slot)
-
-    slot = (slot + 1) & (slots.size - 1)
-  }
-
+  while slots[slot] != empty and slots[slot] != key { slot = (slot + 1) & (slots.size - 1) }
   slot
 }
 

@@ -122,9 +122,7 @@ pub proof fn a_changed_byte_is_refused(bytes: [u8], keys: Block, place: u32, at:
   require at < 4 or 8 <= at < 8 + 8 * keys.size, byte != bytes[at]
   claim decode(bytes.with_item_at(at, byte), place) is none
 
-  spec end = 8 + 8 * keys.size
   if at >= 8 {
-    crc.crc32_shows_change(place, bytes[4..end], at - 4, byte)
-    prove bytes.with_item_at(at, byte)[4..end] == bytes[4..end].with_item_at(at - 4, byte)
+    crc.crc32_shows_change(place, bytes[4..8 + 8 * keys.size], at - 4, byte)
   }
 }
