@@ -14,16 +14,17 @@ cat > published <<END
 9 48311
 10 346543
 11 2522522
+12 18598427
 END
 
-"$PROGRAM" 11 > out
+"$PROGRAM" 12 > out
 diff published out
 
-"$PROGRAM" 11 --threads 1 --memory 0 --spill . > out
+"$PROGRAM" 12 --threads 1 --memory 0 --spill . > out
 diff published out
 
 # This table is small enough that every partition is split twice.
-"$PROGRAM" 11 --threads 7 --memory 5M --table 512 --spill . > out
+"$PROGRAM" 12 --threads 7 --memory 50M --table 2K --spill . > out
 diff published out
 
 # No spill folder is left.
