@@ -11,3 +11,10 @@
 4. A truncated or damaged spill file stops the run, and no count that depends on it is printed.
 5. The partitions never hold more keys in memory than the budget allows.
 6. Duplicates are only ever removed in a cache-sized table. A partition that doesn't fit is split.
+
+## Other rules
+- Sizes are in powers of 1,024, so `1G` is 1 GiB.
+- Each run spills in a private folder of its own inside the spill folder, so runs can share one. It's made at the start, so a spill folder that can't be written fails at once, even if nothing would have spilled.
+- A partition's file is removed as soon as it has been read. The run's folder is removed at the end, after a failure, and after SIGINT, SIGTERM or SIGHUP. A kill or a crash leaves it behind.
+- A stopped run can't be resumed. It starts again from one cube.
+- If the reader of the counts goes away, the run ends quietly with 141 at the next count.
