@@ -1,16 +1,17 @@
 import system { FakeDisk }
+import ./spill
 import ./store { Ledger }
 
 with Fs, Disk, FileInfo, FileControl = FakeDisk.new()
 
-// Returns the tablefuls that come of these blocks, and checks that nothing is left behind.
-fn tablefuls(blocks: [List<ShapeKey>], slots: Slots, budget_bytes: Size) -> List<List<ShapeKey>> {
+// Returns the tablefuls that come of these keys, and checks that nothing is left behind.
+fn tablefuls(batches: [List<ShapeKey>], slots: Slots, budget_bytes: Size) -> List<List<ShapeKey>> {
   folder = io.Folder.open_or_create("spill")
   source = Partition.whole(7)
   var found = List<List<ShapeKey>>()
   with Store = Ledger.new(budget_bytes) {
-    for block in blocks {
-      if not block.is_empty() { store.put(folder, source, block) }
+    for batch in batches {
+      for block in batch.chunks(spill.max_block_keys) { store.put(folder, source, copy block) }
     }
 
     each_distinct(folder, source, slots, keys => found.push(copy keys))
@@ -44,7 +45,7 @@ test "a partition that needs more than 256 parts is split again" {
 }
 
 test "a partition of many keys isn't split if its distinct ones fit" {
-  keys = List.filled_by(4000, i => u64(i % 8 + 1))
+  keys = List.filled_by(4097, i => u64(i % 8 + 1))
   expect tablefuls([keys, keys], 16, 0).map(found => found.size) == [8]
 }
 
