@@ -32,6 +32,8 @@ spec fn is_path_to(slots: [ShapeKey], key: ShapeKey, end: Int) -> Bool {
 
 // Makes the smallest table that has room for that many keys, or else one of max_slots.
 pub fn KeyTable.new(expected_keys: Size, max_slots: Slots) -> KeyTable {
+  claim result.size == 0 and result.slots.size <= max_slots
+
   var slots: Slots = max_slots
   while slots > 2 and capacity(slots / 2) >= expected_keys { slots /= 2 }
   KeyTable { slots: List.filled(slots, empty), size: 0 }

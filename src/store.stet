@@ -25,7 +25,11 @@ pub type Ledger {
 
 spec fn keys_in_memory(contents: Contents) -> Int { contents.blocks.sum(block => block.size) }
 
-pub fn Ledger.new(budget_bytes: Size) -> Ledger { Ledger { budget_bytes } }
+pub fn Ledger.new(budget_bytes: Size) -> Ledger {
+  claim result.budget_bytes == budget_bytes and result.partitions.size == 0
+
+  Ledger { budget_bytes }
+}
 
 // Keeps the block if the budget allows. Otherwise the caller has to write it.
 pub fn Ledger.add(edit self, to: Partition, take keys: Block) -> Overflow? {
@@ -64,6 +68,8 @@ pub fn Ledger.key_count(self, source: Partition) -> Size {
 
 // Removes one of the partition's blocks from memory, which frees its share of the budget.
 pub fn Ledger.take_block(edit self, source: Partition) -> Block? {
+  claim @budget_bytes == old @budget_bytes
+
   edit contents = @partitions.get(source) else return none
   keys = try contents.blocks.pop()
   @held_bytes -= key_bytes * keys.size
@@ -72,6 +78,8 @@ pub fn Ledger.take_block(edit self, source: Partition) -> Block? {
 
 // Forgets a partition whose blocks have been taken, and returns the length of its file.
 pub fn Ledger.close(edit self, source: Partition) -> Size {
+  claim @budget_bytes == old @budget_bytes
+
   contents = @partitions.swap_remove(source) else return 0
   if not contents.blocks.is_empty() { panic("a partition is emptied before it's closed") }
   contents.spilled_bytes
