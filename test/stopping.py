@@ -3,6 +3,7 @@
 import os
 import signal
 import subprocess
+import time
 
 PUBLISHED = [1, 1, 2, 8, 29, 166, 1023, 6922, 48311, 346543, 2522522, 18598427]
 LINES = [f"{i + 1} {count}\n" for i, count in enumerate(PUBLISHED)]
@@ -27,11 +28,18 @@ def finish(run):
 
 
 def last_file(run):
-    """Pauses the run, and returns the spill file that its current pass will read last."""
-    run.send_signal(signal.SIGSTOP)
-    os.waitpid(run.pid, os.WUNTRACED)
-    return min(f"{folder}/{name}" for folder in os.listdir(".") for name in os.listdir(folder)
-               if name.endswith("-8-ff.keys"))
+    """Pauses the run partway through a pass, and returns the file that the pass will read last."""
+    while True:
+        run.send_signal(signal.SIGSTOP)
+        os.waitpid(run.pid, os.WUNTRACED)
+        [folder] = os.listdir(".")
+        names = [name for name in os.listdir(folder) if "-8-" in name]
+        cubes = min((name.split("-")[0] for name in names), default="")
+        unread = [name for name in names if name.startswith(f"{cubes}-")]
+        if 32 < len(unread) < 256 and f"{cubes}-8-ff.keys" in unread:
+            return f"{folder}/{cubes}-8-ff.keys"
+        run.send_signal(signal.SIGCONT)
+        time.sleep(0.01)
 
 
 def truncate(path):
@@ -45,6 +53,9 @@ def flip_a_bit(path):
         file.seek(100)
         file.write(bytes([byte ^ 4]))
 
+
+# A shell's background job ignores SIGINT, and the program would inherit that.
+signal.signal(signal.SIGINT, signal.default_int_handler)
 
 for kind in [signal.SIGINT, signal.SIGTERM]:
     for budget in ["0", "1G"]:
