@@ -11,6 +11,7 @@ import ./packing { ShapeKey }
 import ./shape {
   Cell, Cubes, Rows, Shape, coordinates, directions, lanes, max_cubes, origin, steps,
 }
+import ./walk
 
 // Rotation number 4 * first + turn takes direction `first` to x, and across[first][turn] to y.
 const rotations = 24
@@ -143,9 +144,12 @@ simd fn Trials.run(edit self, cubes: Cubes, edit keys: [ShapeKey]) {
     @cells[cube] = row
   }
 
-  var packed = [u64(0); lanes]
-  packing.pack(edit @cells, cubes, edit packed[..@size])
-  for k in 0..@size { keys[@owners[k]] = min(keys[@owners[k]], packed[k]) }
+  faces = walk.find_faces(edit @cells, cubes)
+  for k in 0..@size {
+    key = packing.pack(cubes, cube => faces[cube][k])
+    keys[@owners[k]] = min(keys[@owners[k]], key)
+  }
+
   @size = 0
 }
 

@@ -26,7 +26,7 @@ fn check_key(points: [Point], first: Int) {
   expected = key(points)
   expect keys_of(turned) == List.filled(24, expected)
 
-  unpacked = plain.to_points(packing.unpack(expected, points.size))
+  unpacked = plain.points_of_key(expected, points.size)
   expect plain.canonical(unpacked) == plain.canonical(points)
 }
 

@@ -7,7 +7,7 @@
 // make it is skipped. Duplicates still come from ties, symmetric parents and shapes with no tips.
 import masks
 import ./canonical { Batch, batch_capacity }
-import ./packing { ShapeKey }
+import ./packing { ShapeKey, Trees, row_lanes }
 import ./shape { Cell, Cubes, Shape, coordinates, directions, lanes, max_cubes, neighbor, origin }
 
 // A shape of n cubes has at most 4 * n + 2 free faces, and a parent has at most 17 cubes.
@@ -43,15 +43,30 @@ pub fn Grower.new(parent_cubes: Cubes) -> Grower {
 // Passes on keys of shapes that are one of the parents with one more cube. Given every shape of
 // the parents' size, that's every shape of the next size, though some come more than once.
 pub fn Grower.grow<E>(edit self, parents: [ShapeKey], visit: fn([ShapeKey]) fails E) {
-  var cells = [origin; max_spots]
-  for key in parents {
-    parent = packing.unpack(key, @parent_cubes)
-    count = choose_spots(parent, edit @grid, edit cells)
-    if @children.size + count > batch_capacity { visit(@children.take_keys()) }
-    @children.add_children(parent, cells[..count])
+  var cells = [origin; max_spots], trees: Trees = [packing.zeros; max_cubes]
+  for group in parents.chunks(row_lanes) {
+    var keys = [group[0]; row_lanes]
+    keys[..group.size].copy_from(group)
+    packing.unpack(keys, @parent_cubes, edit trees)
+    for lane in 0..group.size {
+      parent = lay_out(trees, lane, @parent_cubes)
+      count = choose_spots(parent, edit @grid, edit cells)
+      if @children.size + count > batch_capacity { visit(@children.take_keys()) }
+      @children.add_children(parent, cells[..count])
+    }
   }
 
   if @children.size > 0 { visit(@children.take_keys()) }
+}
+
+fn lay_out(trees: Trees, lane: Size, size: Cubes) -> Shape {
+  var cells = [origin; max_cubes]
+  for cube in 1..size {
+    face = Int(trees[cube][lane])
+    cells[cube] = neighbor(cells[face / directions], face % directions)
+  }
+
+  Shape { cells, size }
 }
 
 // Lists the cells where a new cube wouldn't lose to one of the parent's tips, and returns how many.

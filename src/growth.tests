@@ -20,7 +20,7 @@ test "growing finds each shape of the plain enumeration under exactly one key" {
   var keys = Set.of([packing.one_cube_key])
   for i, expected in plain.enumerate(6) {
     size = i + 1
-    found = keys.map(each => plain.canonical(plain.to_points(packing.unpack(each, size))))
+    found = keys.map(each => plain.canonical(plain.points_of_key(each, size)))
     expect found.size == expected.size and Set.of(found) == expected
     keys = Set.of(children(keys.keys(), size))
   }

@@ -1,105 +1,120 @@
-// Packs a shape into 64 bits, and unpacks it. Nothing is lost, so equal keys mean equal shapes.
+// Packs a shape into at most 64 bits, and unpacks it. Nothing is lost, so equal keys mean equal
+// shapes.
 //
-// A breadth-first walk numbers the cubes. Each cube after the first is found on some face of an
-// earlier one, which is face number 6 * cube + direction. The walk meets those faces in rising
-// order, so a shape of n cubes is a choice of n - 1 faces out of 6 * (n - 1). Its key is that
-// choice's rank in the combinatorial number system, which takes under 4 bits a cube.
-import ./shape {
-  Cubes, Rows, Shape, directions, lanes, max_cubes, neighbor, origin, x_stride, y_stride,
-}
+// A shape is described by a tree, whose cubes are numbered breadth first. Each cube after the first
+// is on some face of an earlier one, which is face number 6 * cube + direction, and those numbers
+// rise. So a tree is a rising list of faces, and its rank is its place among all such lists.
+//
+// A key has the rank of a tree, which is the shape's body, and the face that one more cube is on.
+// That may be any face of the body, so the shapes that are grown from one body share its rank.
+import ./shape { Cubes, directions, max_cubes }
 
-// A key is the rank plus one, which leaves 0 for an empty slot in a hash table.
+// A key is one more than the number that it holds, which leaves 0 for an empty slot in a hash
+// table.
 pub type ShapeKey = u64
 
 pub const one_cube_key: ShapeKey = 1
 
-const max_faces = directions * (max_cubes - 1)
+// Vector code works on this many shapes at once, with a byte of each in a row.
+pub const row_lanes = 64
+pub type Row = [u8; row_lanes]
+pub const zeros: Row = [0; row_lanes]
 
-// This is above every face, so looking it up panics, as it would for a shape that's in pieces.
-const unseen: i16 = 1000
+// Trees of one size, side by side. Row i has the face that cube i is on, and row 0 isn't used.
+pub type Trees = [Row; max_cubes]
 
-// binomials[k][n] is the number of ways to choose k things out of n.
-const binomials = pascals_triangle()
+// There are at most 102 faces. Tables have room for any 7 bits.
+const face_slots = 128
 
-fn pascals_triangle() -> [[u64; max_faces + 1]; max_cubes] {
-  var ways = [[u64(0); max_faces + 1]; max_cubes]
-  ways[0] = [1; max_faces + 1]
-  for k in 1..max_cubes {
-    for n in 1..=max_faces { ways[k][n] = ways[k][n - 1] + ways[k - 1][n - 1] }
+// earlier[i][face] is the number of ways to place cubes 1 to i so that the last comes before that
+// face. A tree's rank is the sum of those for its own faces.
+const earlier = count_trees()
+
+fn count_trees() -> [[u64; face_slots]; max_cubes - 1] {
+  var ways = [[u64(0); face_slots]; max_cubes - 1]
+  ways[0] = [1; face_slots]
+  for cube in 1..max_cubes - 1 {
+    for face in 1..face_slots {
+      on_previous = if face <= directions * cube { ways[cube - 1][face - 1] } else { 0 }
+      ways[cube][face] = ways[cube][face - 1] + on_previous
+    }
   }
 
   ways
 }
 
-// Writes the keys of the shapes in the first keys.size lanes, walking each from its lowest cell.
-//
-// A queue would differ from lane to lane. So the walk is a selection sort instead: each waiting
-// cube keeps the earliest face that it's been seen on, and the earliest of those goes next.
-pub inline fn pack(edit cells: Rows, size: Cubes, edit keys: [ShapeKey]) {
-  require keys.size <= lanes
+// A rank's magnitude is its width and its top five bits, as in a float. No two faces of a cube have
+// counts that are so close that they share one.
+const magnitudes = 1024
 
-  var current = copy cells[0]
-  for waiting in 1..size {
-    row = cells[waiting]
-    for k in 0..lanes { cells[waiting][k] = max(row[k], current[k]) }
-    for k in 0..lanes { current[k] = min(row[k], current[k]) }
-  }
-
-  var faces = [[unseen; lanes]; max_cubes]
-  for cube in 1..size {
-    first_face = i16(directions * (cube - 1))
-    var next = cells[cube], next_face = faces[cube]
-    for k in 0..lanes {
-      next_face[k] = min(next_face[k], first_face +% direction_between(current[k], next[k]))
-    }
-
-    for waiting in cube + 1..size {
-      var cell = cells[waiting], face = faces[waiting]
-      for k in 0..lanes {
-        seen_on = min(face[k], first_face +% direction_between(current[k], cell[k]))
-        is_earlier = seen_on < next_face[k]
-        (next[k], cell[k]) =
-          (if is_earlier { cell[k] } else { next[k] }, if is_earlier { next[k] } else { cell[k] })
-        (next_face[k], face[k]) = (min(seen_on, next_face[k]), max(seen_on, next_face[k]))
-      }
-
-      (cells[waiting], faces[waiting]) = (cell, face)
-    }
-
-    (current, faces[cube]) = (next, next_face)
-  }
-
-  for k, edit key in keys {
-    var rank: u64 = 0
-    for cube in 1..size { rank += binomials[cube][faces[cube][k]] }
-    key = rank + 1
-  }
+inline fn magnitude(rank: u64) -> Int {
+  shift = (rank | 16).bit_width() - 5
+  16 * shift + Int(rank >> shift)
 }
 
-// Returns at least `unseen` if the cells don't share a face.
-inline fn direction_between(from: shape.Cell, to: shape.Cell) -> i16 {
-  step = i16.wrap(to -% from)
-  length = max(step, 0 -% step)
-  along_x: i16 = if length == x_stride { 0 } else { unseen }
-  along_y: i16 = if length == y_stride { 2 } else { unseen }
-  along_z: i16 = if length == 1 { 4 } else { unseen }
-  min(along_x, min(along_y, along_z)) -% (step >> 15)
+// guesses[i][m] is cube i's face in the least rank of magnitude m. In others it may be the next.
+const guesses = guess_faces()
+
+fn guess_faces() -> [[u8; magnitudes]; max_cubes - 1] {
+  var faces = [[u8(0); magnitudes]; max_cubes - 1]
+  for cube in 1..max_cubes - 1 {
+    var face = 0
+    for m in 0..=magnitude(earlier[cube][face_slots - 1]) {
+      shift = max(m / 16 - 1, 0)
+      least = u64(m - 16 * shift) << shift
+      while face + 1 < directions * cube and earlier[cube][face + 1] <= least { face += 1 }
+      faces[cube][m] = u8(face)
+    }
+  }
+
+  faces
 }
 
-// Returns the shape that `pack` was given, with the walk's first cube at the origin.
-pub fn unpack(key: ShapeKey, size: Cubes) -> Shape {
-  var faces = [0; max_cubes], rank = key - 1, face = directions * (size - 1)
-  for cube in reverse 1..size {
-    face -= 1
-    while binomials[cube][face] > rank { face -= 1 }
-    rank -= binomials[cube][face]
-    faces[cube] = face
+// Returns the key of a tree of at least two cubes, given the face that each is on.
+pub inline fn pack(cubes: Cubes, face_of: fn(Int) -> Int) -> ShapeKey {
+  var rank: u64 = 0
+  for cube in 1..cubes - 1 { rank += earlier[cube][face_of(cube)] }
+  rank * u64(directions * (cubes - 1)) + u64(face_of(cubes - 1)) + 1
+}
+
+// Writes each shape's whole tree, in which its last cube has been given its place among the others.
+pub simd fn unpack(keys: [ShapeKey; row_lanes], cubes: Cubes, edit trees: Trees) {
+  if cubes == 1 { return }
+
+  body_faces = u64(directions * (cubes - 1))
+  var ranks = [u64(0); row_lanes], last = zeros
+  for k, key in keys {
+    (ranks[k], last[k]) = ((key - 1) / body_faces, u8((key - 1) % body_faces))
   }
 
-  var cells = [origin; max_cubes]
-  for cube in 1..size {
-    cells[cube] = neighbor(cells[faces[cube] / directions], faces[cube] % directions)
+  for cube in reverse 1..cubes - 1 {
+    for k in 0..row_lanes {
+      rank = ranks[k]
+      guess = Int(guesses[cube][magnitude(rank)])
+      face = guess + Int(earlier[cube][guess + 1] <= rank)
+      ranks[k] = rank - earlier[cube][face]
+      trees[cube][k] = u8.wrap(face)
+    }
   }
 
-  Shape { cells, size }
+  insert_cube(edit trees, cubes, last)
+}
+
+// Sorts the last cube's face in among the others. The cubes after it move up by one, and so do the
+// numbers of their faces.
+inline fn insert_cube(edit trees: Trees, cubes: Cubes, last: Row) {
+  var carried = last, first_moved = [u8(directions); row_lanes]
+  trees[cubes - 1] = [u8.max_value(); row_lanes]
+  for cube in 1..cubes {
+    row = trees[cube]
+    var placed = zeros
+    for k in 0..row_lanes {
+      first_moved[k] +%= if row[k] < last[k] { directions } else { 0 }
+      face = min(row[k], carried[k])
+      carried[k] = max(row[k], carried[k])
+      placed[k] = if face >= first_moved[k] { face +% directions } else { face }
+    }
+
+    trees[cube] = placed
+  }
 }

@@ -1,45 +1,62 @@
-import ./plain { Point }
+import ./plain
 
-fn keys_of(shapes: [List<Point>]) -> List<ShapeKey> {
-  var rows: Rows = [[origin; lanes]; max_cubes], keys = List.filled(shapes.size, u64(0))
-  for k, points in shapes {
-    for cube, cell in plain.to_shape(points).cells { rows[cube][k] = cell }
+type ChildCubes = Int where 2 <= it <= max_cubes
+
+fn key_of(faces: [Int]) -> ShapeKey { pack(faces.size + 1, cube => faces[cube - 1]) }
+
+fn unpacked(keys: [ShapeKey], cubes: Cubes) -> List<List<Int>> {
+  var row = [keys[0]; row_lanes], trees: Trees = [zeros; max_cubes]
+  row[..keys.size].copy_from(keys)
+  unpack(row, cubes, edit trees)
+  List.filled_by(keys.size, k => trees[1..cubes].map(faces => Int(faces[k])))
+}
+
+// Builds a body from generated numbers, and puts the last cube on any of its free faces.
+fn any_faces(choices: [u8], cubes: Cubes) -> List<Int> {
+  var faces = List<Int>()
+  for cube in 1..cubes {
+    first = if cube == cubes - 1 { 0 } else { (faces.last() else -1) + 1 }
+    free =
+      List.filled_by(directions * cube, face => face)[first..].filter(face => not faces.has(face))
+    choice = if choices.is_empty() { 0 } else { Int(choices[cube % choices.size]) }
+    faces.push(free[choice % free.size])
   }
 
-  pack(edit rows, shapes[0].size, edit keys)
-  keys
+  faces
 }
 
-fn key_of(points: [Point]) -> ShapeKey { keys_of([copy points])[0] }
-
-fn comes_back(points: [Point]) -> Bool {
-  plain.to_points(unpack(key_of(points), points.size)).sorted() == plain.normalized(points)
+// Unpacking renumbers the cubes, so that their faces rise, but doesn't move any.
+fn check_unpacked(faces: [Int], whole: [Int]) {
+  expect whole.is_sorted() and Set.of(whole).size == whole.size
+  expect plain.points_of_tree(whole).sorted() == plain.points_of_tree(faces).sorted()
 }
 
-test "a key gives back the shape that was packed" (choices: List<u8>, cubes: Cubes) {
-  expect comes_back(plain.built_from(choices, cubes))
-}
-
-test "a shape's key doesn't depend on its lane, or on the other lanes" (
+test "keys give back the trees that were packed, in any lane" (
   choices: List<u8>,
-  cubes: Cubes,
+  cubes: ChildCubes,
 ) {
-  shapes = List.filled_by(lanes, k => plain.built_from(choices + [u8(5 * k)], cubes))
-  expect keys_of(shapes) == shapes.map(points => key_of(points))
+  trees = List.filled_by(row_lanes, k => any_faces(choices + [u8(k)], cubes))
+  keys = trees.map(faces => key_of(faces))
+  for k, whole in unpacked(keys, cubes) {
+    expect plain.faces_of_key(keys[k], cubes) == trees[k]
+    check_unpacked(trees[k], whole)
+  }
 }
 
-test "the longest rods fit, in each direction" {
-  (x, y, z) = plain.neighbors((0, 0, 0))[each(0..6)]
-  expect comes_back(List.filled_by(max_cubes, i => (i * x, i * y, i * z)))
+test "a guess is right or one short, for the least and the greatest rank of every face" {
+  for cube in 1..max_cubes - 1 {
+    for face in cube - 1..directions * cube {
+      for rank in [earlier[cube][face], earlier[cube][face + 1] - 1] {
+        expect face - Int(guesses[cube][magnitude(rank)]) is 0 | 1
+      }
+    }
+  }
 }
 
-test "a solid block comes back, though the walk meets its cubes many times" {
-  expect comes_back(List.filled_by(18, i => (i / 9, i / 3 % 3, i % 3)))
-}
+test "the first key is that of one cube" { expect unpacked([one_cube_key], 1) == [[]] }
 
-test "the first key is that of one cube" { expect key_of([(0, 0, 0)]) == one_cube_key }
-
-// No key is above the number of ways to choose the faces.
-test "the largest key fits in 64 bits" {
-  expect binomials[max_cubes - 1][max_faces] == 9_595_194_602_380_819_740
+test "the largest key fits in 64 bits, and comes back" {
+  faces = List.filled_by(max_cubes - 1, i => directions * i + 5)
+  expect key_of(faces) == 11_380_347_086_544_693_180
+  expect unpacked([key_of(faces)], max_cubes) == [faces]
 }

@@ -104,8 +104,40 @@ pub fn to_shape(points: [Point]) -> Shape {
   Shape { cells, size: points.size }
 }
 
-pub fn to_points(given: Shape) -> List<Point> {
-  given.cells[..given.size].map(cell => {
-    (Int(cell) / 1600 - 20, Int(cell) / 40 % 40 - 20, Int(cell) % 40 - 20)
-  })
+// Returns the points of a tree, given the face that each cube after the first is on.
+pub fn points_of_tree(faces: [Int]) -> List<Point> {
+  var points: List<Point> = [(0, 0, 0)]
+  for face in faces { points.push(neighbors(points[face / 6])[face % 6]) }
+  points
+}
+
+// tree_counts[cubes][face] is how many rising lists of that many faces end before that face, where
+// the first is below 6, the second below 12 and so on.
+const tree_counts = count_lists()
+
+fn count_lists() -> List<List<Int>> {
+  var counts: List<List<Int>> = [List.filled(103, 1)]
+  for cubes in 1..17 {
+    counts.push(List.filled_by(103, end => counts[cubes - 1][..min(end, 6 * cubes)].sum()))
+  }
+
+  counts
+}
+
+// Returns the faces in a key, with the last cube's at the end.
+pub fn faces_of_key(key: u64, cubes: Int) -> List<Int> {
+  if cubes == 1 { return [] }
+  body_faces = u64(6 * (cubes - 1))
+  var rank = Int((key - 1) / body_faces), faces: List<Int> = [Int((key - 1) % body_faces)]
+  for cube in reverse 1..cubes - 1 {
+    face = tree_counts[cube].find_last_where(count => count <= rank) else panic("the first is 0")
+    rank -= tree_counts[cube][face]
+    faces.push(face)
+  }
+
+  faces.reversed()
+}
+
+pub fn points_of_key(key: u64, cubes: Int) -> List<Point> {
+  points_of_tree(faces_of_key(key, cubes))
 }

@@ -1,0 +1,40 @@
+import ./plain { Point }
+
+fn trees_of(shapes: [List<Point>]) -> List<List<Int>> {
+  var rows: Rows = [[shape.origin; lanes]; max_cubes]
+  for k, points in shapes {
+    for cube, cell in plain.to_shape(points).cells { rows[cube][k] = cell }
+  }
+
+  cubes = shapes[0].size
+  faces = find_faces(edit rows, cubes)
+  List.filled_by(shapes.size, k => faces[1..cubes].map(row => Int(row[k])))
+}
+
+fn tree_of(points: [Point]) -> List<Int> { trees_of([copy points])[0] }
+
+fn comes_back(points: [Point]) -> Bool {
+  faces = tree_of(points)
+  faces.is_sorted() and plain.points_of_tree(faces).sorted() == plain.normalized(points)
+}
+
+test "a tree gives back the shape that was walked" (choices: List<u8>, cubes: Cubes) {
+  expect comes_back(plain.built_from(choices, cubes))
+}
+
+test "a shape's tree doesn't depend on its lane, or on the other lanes" (
+  choices: List<u8>,
+  cubes: Cubes,
+) {
+  shapes = List.filled_by(lanes, k => plain.built_from(choices + [u8(5 * k)], cubes))
+  expect trees_of(shapes) == shapes.map(points => tree_of(points))
+}
+
+test "the longest rods fit, in each direction" {
+  (x, y, z) = plain.neighbors((0, 0, 0))[each(0..6)]
+  expect comes_back(List.filled_by(max_cubes, i => (i * x, i * y, i * z)))
+}
+
+test "a solid block comes back, though the walk meets its cubes many times" {
+  expect comes_back(List.filled_by(18, i => (i / 9, i / 3 % 3, i % 3)))
+}
