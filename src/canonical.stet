@@ -8,9 +8,7 @@
 // Shapes are handled in batches, with one in each lane of a vector.
 import masks
 import ./packing { ShapeKey }
-import ./shape {
-  Cell, Cubes, Rows, Shape, coordinates, directions, lanes, max_cubes, origin, steps,
-}
+import ./shape { Cell, Cubes, Rows, coordinates, directions, lanes, max_cubes, origin, steps }
 import ./walk
 
 // Rotation number 4 * first + turn takes direction `first` to x, and across[first][turn] to y.
@@ -68,16 +66,14 @@ pub type Batch {
 
 pub fn Batch.new(cubes: Cubes) -> Batch { Batch { cubes } }
 
-// Adds a shape for each cell, which is the parent with a cube there.
-pub inline fn Batch.add_children(edit self, parent: Shape, cells: [Cell]) {
-  require parent.size + 1 == @cubes, @size + cells.size <= batch_capacity
+// Adds a shape, given the cell of each of its parent's cubes, and that of the new one.
+pub inline fn Batch.add(edit self, parent_cell: fn(Int) -> Cell, new_cell: Cell) {
+  require @size < batch_capacity
 
-  for first in @size..@size + cells.size by lanes {
-    for cube in 0..parent.size { @rows[cube][first..first + lanes].fill(parent.cells[cube]) }
-  }
-
-  @rows[parent.size][@size..@size + cells.size].copy_from(cells)
-  @size += cells.size
+  at = @size
+  for cube in 0..@cubes - 1 { @rows[cube][at] = parent_cell(cube) }
+  @rows[@cubes - 1][at] = new_cell
+  @size = at + 1
 }
 
 // Returns the shapes' keys, in order, and empties the batch.

@@ -9,8 +9,8 @@ fn keys_of(shapes: [List<Point>]) -> List<ShapeKey> {
   cubes = shapes[0].size
   var batch = Batch.new(cubes)
   for points in shapes {
-    cells = plain.to_shape(points).cells
-    batch.add_children(Shape { cells, size: cubes - 1 }, [cells[cubes - 1]])
+    cells = plain.to_cells(points)
+    batch.add(cube => cells[cube], cells[cubes - 1])
   }
 
   batch.take_keys()

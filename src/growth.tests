@@ -10,9 +10,9 @@ fn children(parents: [ShapeKey], size: Cubes) -> List<ShapeKey> {
 
 fn key(points: [Point]) -> ShapeKey {
   if points.size == 1 { return packing.one_cube_key }
-  cells = plain.to_shape(points).cells
+  cells = plain.to_cells(points)
   var batch = Batch.new(points.size)
-  batch.add_children(Shape { cells, size: points.size - 1 }, [cells[points.size - 1]])
+  batch.add(cube => cells[cube], cells[points.size - 1])
   batch.take_keys()[0]
 }
 
@@ -26,25 +26,33 @@ test "growing finds each shape of the plain enumeration under exactly one key" {
   }
 }
 
-// The rule for skipping, in exact arithmetic. The last point is the new cube.
+// The rule for skipping, worked out on the whole child. The last point is the new cube.
 fn is_skipped(points: [Point]) -> Bool {
-  tips = points.filter(point => plain.neighbors(point).count(next => points.has(next)) == 1)
+  tips = points.filter(point => touches(points, point) == 1)
   added = points[points.size - 1]
-  tips.any(tip => not tips.has(added) or remoteness(points, tip) > remoteness(points, added))
+  tips.any(tip => not tips.has(added) or score(points, tip) > score(points, added))
 }
 
-// A point's distance from the center of mass, times the number of cubes, squared.
-fn remoteness(points: [Point], of: Point) -> Int {
-  x = points.sum(point => of.0 - point.0)
-  y = points.sum(point => of.1 - point.1)
-  z = points.sum(point => of.2 - point.2)
-  x * x + y * y + z * z
+fn touches(points: [Point], point: Point) -> Int {
+  plain.neighbors(point).count(next => points.has(next))
 }
 
+fn score(points: [Point], of: Point) -> Int {
+  points.sum(((x, y, z)) => weight(of.0 - x) + weight(of.1 - y) + weight(of.2 - z)) % 256
+}
+
+fn weight(difference: Int) -> Int {
+  [0, 37, 151, 94, 203, 18, 171, 120, 229, 120, 171, 18, 203, 94, 151, 37, 0, 37][difference.abs()]
+}
+
+// A parent with no tips makes a child once for each face that the new cube covers.
 fn check_children(points: [Point]) {
+  has_tips = points.any(point => touches(points, point) == 1)
   expected = plain.free_cells(points)
     .filter(cell => not is_skipped(points + [cell]))
-    .map(cell => key(points + [cell]))
+    .flat_map(
+      cell => List.filled(if has_tips { 1 } else { touches(points, cell) }, key(points + [cell]))
+    )
   expect children([key(points)], points.size).sorted() == expected.sorted()
 }
 
@@ -66,7 +74,7 @@ test "no shape is skipped by all of its parents" (choices: List<u8>, cubes: Pare
   check_is_grown(plain.built_from(choices, cubes + 1))
 }
 
-test "nor is one that has no tips, or tips that tie, or the largest reaches" {
+test "nor is one that has no tips, or tips that tie, or the largest distances" {
   block = List.filled_by(18, i => (i / 9, i / 3 % 3, i % 3))
   ring = block[..9].filter(point => point != (0, 1, 1))
   star = plain.neighbors((0, 0, 0)) + [(0, 0, 0)]
@@ -80,4 +88,21 @@ test "nor is one that has no tips, or tips that tie, or the largest reaches" {
 test "the longest rod, which has the most free faces, grows into the longest shape" {
   rod = List.filled_by(max_cubes, i => (i, 0, 0))
   expect children([key(rod[1..])], max_cubes - 1).has(key(rod))
+}
+
+test "parents have the same children together as they do alone" (
+  choices: List<u8>,
+  cubes: ParentCubes,
+) {
+  parents = List.filled_by(row_lanes + 3, i => key(plain.built_from(choices + [u8(i)], cubes)))
+  alone = parents[..3].flat_map(parent => children([parent], cubes))
+  expect children(parents, cubes).sorted() == (alone + children(parents[3..], cubes)).sorted()
+}
+
+test "a cube that closes a ring leaves no tips, so it's never skipped" {
+  ring = List.filled_by(9, i => (i / 3, i % 3, 0)).filter(point => point != (1, 1, 0))
+  tail: List<Point> = each([], [(0, 0, 1)], [(0, 0, 1), (0, 1, 1)])
+  gap = ring[each(0..8)]
+  parent = ring.filter(point => point != gap) + tail
+  if plain.is_joined(parent) { check_children(parent) }
 }

@@ -1,6 +1,5 @@
 // Polycubes done the slow and obvious way, for tests to compare with. It shares no logic with the
-// program, and only uses its types to pass shapes in and out.
-import ./shape { Shape }
+// program.
 
 pub type Point = (Int, Int, Int)
 
@@ -94,14 +93,9 @@ pub fn built_from(choices: [u8], cubes: Int) -> List<Point> {
 }
 
 // The shape is placed so that its first point is at the origin.
-pub fn to_shape(points: [Point]) -> Shape {
+pub fn to_cells(points: [Point]) -> List<u16> {
   (x0, y0, z0) = points[0]
-  var cells = [shape.origin; shape.max_cubes]
-  for i, (x, y, z) in points {
-    cells[i] = u16((x - x0 + 20) * 1600 + (y - y0 + 20) * 40 + z - z0 + 20)
-  }
-
-  Shape { cells, size: points.size }
+  points.map(((x, y, z)) => u16((x - x0 + 20) * 1600 + (y - y0 + 20) * 40 + z - z0 + 20))
 }
 
 // Returns the points of a tree, given the face that each cube after the first is on.

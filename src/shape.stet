@@ -19,9 +19,6 @@ pub const origin: Cell = middle * x_stride + middle * y_stride + middle
 pub const directions = 6
 pub const steps: [Int; directions] = [x_stride, -x_stride, y_stride, -y_stride, 1, -1]
 
-// The first cell is the origin, and so are the unused ones.
-pub data Shape { cells: [Cell; max_cubes], size: Cubes }
-
 // Vector code works on this many shapes or cells at once.
 pub const lanes = 16
 

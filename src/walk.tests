@@ -3,7 +3,7 @@ import ./plain { Point }
 fn trees_of(shapes: [List<Point>]) -> List<List<Int>> {
   var rows: Rows = [[shape.origin; lanes]; max_cubes]
   for k, points in shapes {
-    for cube, cell in plain.to_shape(points).cells { rows[cube][k] = cell }
+    for cube, cell in plain.to_cells(points) { rows[cube][k] = cell }
   }
 
   cubes = shapes[0].size

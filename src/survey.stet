@@ -1,0 +1,281 @@
+// Decides which faces of a parent are to get a new cube, for 64 parents at once.
+//
+// A shape can be grown from several smaller ones, and each copy would cost a key, a place in a
+// partition and perhaps a trip to the disk. So most copies are never made. Call a cube that touches
+// just one other a tip. Taking a tip away leaves a shape in one piece, so a shape that has tips can
+// always be made by adding the tip with the top score, and every other way to make it is skipped.
+// A shape with no tips is made from every parent that it has.
+//
+// A cube's score is the sum, over the shape's cubes and the three axes, of a weight for how far
+// apart the two are along that axis. It's a byte, and wraps: all that matters is that it doesn't
+// change when the shape is turned or moved, and that two tips seldom get the same one.
+import masks
+import ./packing { Row, Trees, row_lanes, zeros }
+import ./shape { Cubes, directions, max_cubes }
+
+// A set of one cube's faces has a bit for each direction. This has one set for each cube and lane.
+pub type FaceSets = [Row; max_cubes]
+
+// A place in each lane, measured from that lane's first cube. Negative coordinates wrap.
+pub type Places = [Row; 3]
+
+// A byte for each direction, in each lane.
+type Around = [Row; directions]
+
+const no_faces: FaceSets = [zeros; max_cubes]
+const all_faces: u8 = (1 << directions) - 1
+
+// These tables are indexed by a difference of coordinates, modulo 16. A difference and its negative
+// have the same weight, and the weights are otherwise arbitrary.
+const weights: [u8; 16] = [0, 37, 151, 94, 203, 18, 171, 120, 229, 120, 171, 18, 203, 94, 151, 37]
+const gains_up = gains(1)
+const gains_down = gains(15)
+
+// How the weight changes when the difference grows by `step`.
+fn gains(step: Int) -> [u8; 16] {
+  var changes = [u8(0); 16]
+  for i in 0..16 { changes[i] = weights[(i + step) % 16] -% weights[i] }
+  changes
+}
+
+// The face that looks toward a cube that's one or two steps away, along x, y and z.
+const facing_x = facing(0)
+const facing_y = facing(1)
+const facing_z = facing(2)
+
+fn facing(axis: Int) -> [u8; 16] {
+  (up, down) = (u8(1 << (2 * axis)), u8(2 << (2 * axis)))
+  [0, down, down, 0, 0, 0, 0, 0, 0, 0, 0, 0, 0, 0, up, up]
+}
+
+// What a step in each direction adds to x, y and z.
+const x_steps: [u8; 8] = [1, 255, 0, 0, 0, 0, 0, 0]
+const y_steps: [u8; 8] = [0, 0, 1, 255, 0, 0, 0, 0]
+const z_steps: [u8; 8] = [0, 0, 0, 0, 1, 255, 0, 0]
+
+const not_a_tip: u8 = 255
+
+pub type Survey {
+  cubes: Cubes,
+  pub readonly places: [Places; max_cubes] = [[zeros; 3]; max_cubes],
+  // The faces that are to get a cube.
+  pub readonly chosen: FaceSets = no_faces,
+  // The faces that have a cube on them, and those where a new cube would touch a second one.
+  covered: FaceSets = no_faces,
+  crowded: FaceSets = no_faces,
+  // Each cube's score in the parent, and how much more a new cube on each of its faces would have.
+  scores: [Row; max_cubes] = [zeros; max_cubes],
+  gains: [Around; max_cubes] = [[zeros; directions]; max_cubes],
+  // Each lane's tips are numbered from 0, and listed in that order.
+  tip_numbers: [Row; max_cubes] = [zeros; max_cubes],
+  tip_counts: Row = zeros,
+  most_tips: Size = 0,
+  tip_places: [Places; max_cubes] = [[zeros; 3]; max_cubes],
+  tip_scores: [Row; max_cubes] = [zeros; max_cubes],
+} where most_tips <= max_cubes
+
+pub fn Survey.new(cubes: Cubes) -> Survey { Survey { cubes } }
+
+pub fn Survey.run(edit self, parents: Trees) {
+  @lay_out(parents)
+  @compare_pairs()
+  @list_tips()
+  @choose_top_tips()
+  @choose_tipless()
+}
+
+// Each lane's cube is on a different earlier one, so all of those are tried, and the last whose
+// faces don't begin after this one is kept.
+simd fn Survey.lay_out(edit self, parents: Trees) {
+  for cube in 1..@cubes {
+    face = parents[cube]
+    var x = zeros, y = zeros, z = zeros, first_face = zeros
+    for owner in 1..cube {
+      [owner_x, owner_y, owner_z] = @places[owner]
+      first = u8(directions * owner)
+      for k in 0..row_lanes {
+        is_reached = face[k] >= first
+        x[k] = if is_reached { owner_x[k] } else { x[k] }
+        y[k] = if is_reached { owner_y[k] } else { y[k] }
+        z[k] = if is_reached { owner_z[k] } else { z[k] }
+        first_face[k] = if is_reached { first } else { first_face[k] }
+      }
+    }
+
+    for k in 0..row_lanes {
+      direction = (face[k] -% first_face[k]) & 7
+      x[k] +%= x_steps[direction]
+      y[k] +%= y_steps[direction]
+      z[k] +%= z_steps[direction]
+    }
+
+    @places[cube] = [x, y, z]
+  }
+}
+
+// Finds the covered and crowded faces, the scores and the gains. Each pair counts for both cubes.
+simd fn Survey.compare_pairs(edit self) {
+  for cube in 0..@cubes {
+    place = @places[cube]
+    var covered = zeros, crowded = zeros, score = zeros
+    var gains = [[weights[1]; row_lanes]; directions]
+    for other in 0..cube {
+      apart = difference(place, @places[other])
+      for k in 0..row_lanes {
+        (steps, faces) = (distance(apart, k), faces_toward(apart, k))
+        covered[k] |= if steps == 1 { faces } else { 0 }
+        crowded[k] |= if steps == 2 { faces } else { 0 }
+        @covered[other][k] |= if steps == 1 { opposite(faces) } else { 0 }
+        @crowded[other][k] |= if steps == 2 { opposite(faces) } else { 0 }
+        score[k] +%= weight(apart, k)
+        @scores[other][k] +%= weight(apart, k)
+      }
+
+      for axis in 0..3 {
+        for k in 0..row_lanes {
+          (up, down) = (gains_up[apart[axis][k] & 15], gains_down[apart[axis][k] & 15])
+          gains[2 * axis][k] +%= up
+          gains[2 * axis + 1][k] +%= down
+          @gains[other][2 * axis][k] +%= down
+          @gains[other][2 * axis + 1][k] +%= up
+        }
+      }
+    }
+
+    @covered[cube] = covered
+    @crowded[cube] = crowded
+    @scores[cube] = score
+    @gains[cube] = gains
+  }
+}
+
+// Moves each lane's tips to the first rows, so that only about half as many rows have to be tried.
+simd fn Survey.list_tips(edit self) {
+  var counts = zeros
+  for cube in 0..@cubes {
+    for k in 0..row_lanes {
+      covered = @covered[cube][k]
+      is_tip = (covered != 0) & (covered & (covered -% 1) == 0)
+      @tip_numbers[cube][k] = if is_tip { counts[k] } else { not_a_tip }
+      counts[k] +%= if is_tip { 1 } else { 0 }
+    }
+  }
+
+  var most: u8 = 0
+  for k in 0..row_lanes { most = max(most, counts[k]) }
+  @tip_counts = counts
+  @most_tips = most
+
+  for tip in 0..most {
+    var place = [zeros; 3], score = zeros
+    for cube in tip..@cubes {
+      ([x, y, z], scores) = (@places[cube], @scores[cube])
+      for k in 0..row_lanes {
+        is_it = @tip_numbers[cube][k] == u8(tip)
+        place[0][k] = if is_it { x[k] } else { place[0][k] }
+        place[1][k] = if is_it { y[k] } else { place[1][k] }
+        place[2][k] = if is_it { z[k] } else { place[2][k] }
+        score[k] = if is_it { scores[k] } else { score[k] }
+      }
+    }
+
+    @tip_places[tip] = place
+    @tip_scores[tip] = score
+  }
+}
+
+// Chooses the faces where a new cube would be a tip, and no other tip would outscore it.
+simd fn Survey.choose_top_tips(edit self) {
+  for cube in 0..@cubes {
+    rivals = @top_rivals(cube)
+    var unbeaten = zeros
+    for direction in 0..directions {
+      for k in 0..row_lanes {
+        score = @scores[cube][k] +% @gains[cube][direction][k]
+        unbeaten[k] |= if score >= rivals[direction][k] { u8(1) << direction } else { 0 }
+      }
+    }
+
+    for k in 0..row_lanes {
+      @chosen[cube][k] = unbeaten[k] & ~(@covered[cube][k] | @crowded[cube][k])
+    }
+  }
+}
+
+// Returns the top score among the other tips, if a new tip were put on each of the cube's faces.
+// Those are the parent's tips, apart from this cube.
+inline fn Survey.top_rivals(self, cube: Int) -> Around {
+  require 0 <= cube < max_cubes
+
+  (place, own_number, counts) = (@places[cube], @tip_numbers[cube], @tip_counts)
+  var rivals = [zeros; directions]
+  for tip in 0..@most_tips {
+    apart = difference(place, @tip_places[tip])
+    for k in 0..row_lanes {
+      is_rival = (u8(tip) < counts[k]) & (u8(tip) != own_number[k])
+      score = @tip_scores[tip][k] +% weight(apart, k)
+      (x, y, z) = (apart[0][k] & 15, apart[1][k] & 15, apart[2][k] & 15)
+      rivals[0][k] = max_if(is_rival, rivals[0][k], score +% gains_up[x])
+      rivals[1][k] = max_if(is_rival, rivals[1][k], score +% gains_down[x])
+      rivals[2][k] = max_if(is_rival, rivals[2][k], score +% gains_up[y])
+      rivals[3][k] = max_if(is_rival, rivals[3][k], score +% gains_down[y])
+      rivals[4][k] = max_if(is_rival, rivals[4][k], score +% gains_up[z])
+      rivals[5][k] = max_if(is_rival, rivals[5][k], score +% gains_down[z])
+    }
+  }
+
+  rivals
+}
+
+// Chooses the faces where a new cube would leave no tips. It has to touch two cubes, and every tip
+// of the parent, so if there are any, it's enough to try the faces of the first.
+simd fn Survey.choose_tipless(edit self) {
+  counts = @tip_counts
+  var by_all_tips = [all_faces; row_lanes]
+  for tip in 1..@most_tips {
+    apart = difference(@tip_places[0], @tip_places[tip])
+    for k in 0..row_lanes {
+      by_tip = if distance(apart, k) == 2 { faces_toward(apart, k) } else { 0 }
+      by_all_tips[k] &= if u8(tip) < counts[k] { by_tip } else { all_faces }
+    }
+  }
+
+  for cube in 0..@cubes {
+    for k in 0..row_lanes {
+      is_tried = (counts[k] == 0) | (@tip_numbers[cube][k] == 0)
+      closing = @crowded[cube][k] & ~@covered[cube][k] & by_all_tips[k]
+      @chosen[cube][k] |= if is_tried { closing } else { 0 }
+    }
+  }
+}
+
+inline fn difference(a: Places, b: Places) -> Places {
+  var apart = [zeros; 3]
+  for axis in 0..3 {
+    for k in 0..row_lanes { apart[axis][k] = a[axis][k] -% b[axis][k] }
+  }
+
+  apart
+}
+
+// The number of steps between two cubes, which is at most 17.
+inline fn distance(apart: Places, k: masks.Lane64) -> u8 {
+  length(apart[0][k]) +% length(apart[1][k]) +% length(apart[2][k])
+}
+
+inline fn length(offset: u8) -> u8 { u8.wrap(max(i8.wrap(offset), 0 -% i8.wrap(offset))) }
+
+// Returns the faces of one cube that look toward another, if that's within two steps.
+inline fn faces_toward(apart: Places, k: masks.Lane64) -> u8 {
+  facing_x[apart[0][k] & 15] | facing_y[apart[1][k] & 15] | facing_z[apart[2][k] & 15]
+}
+
+inline fn opposite(faces: u8) -> u8 { ((faces & 0b010101) << 1) | ((faces >> 1) & 0b010101) }
+
+inline fn weight(apart: Places, k: masks.Lane64) -> u8 {
+  weights[apart[0][k] & 15] +% weights[apart[1][k] & 15] +% weights[apart[2][k] & 15]
+}
+
+inline fn max_if(is_counted: Bool, top: u8, score: u8) -> u8 {
+  if is_counted { max(top, score) } else { top }
+}
