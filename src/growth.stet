@@ -1,12 +1,44 @@
-// Grows shapes by one cube, on the faces that a survey chooses.
+// Grows shapes by one cube, on the faces that a survey chooses, and gives each child the key of its
+// canonical form.
+//
+// Most shapes have one top tip, and what's left without it has no symmetry. Such a shape's
+// canonical form is that of what's left, with the tip put back. Its parent is already in that form,
+// so the child needs no turning, and its key is the parent's rank and the tip's face. Any other
+// shape can be reached in several ways, so it's turned and walked afresh, which gives them all one
+// key.
 import masks
 import ./canonical { Batch, batch_capacity }
 import ./packing { ShapeKey, Trees, row_lanes, zeros }
 import ./shape { Cell, Cubes, directions, max_cubes, neighbor, origin, x_stride, y_stride }
 import ./survey { Survey }
 
+// This has room for a child on every face of a row of parents, and a vector more.
+type KeyBuffer = [ShapeKey; key_room]
+const key_room = row_lanes * directions * max_cubes + 8
+
+// The directions in each set of a cube's faces, and then zeros.
+const members = list_members()
+
+fn list_members() -> [[u8; 8]; 1 << directions] {
+  var lists = [[u8(0); 8]; 1 << directions]
+  for set in 0..1 << directions {
+    for direction in 0..directions {
+      if (set >> direction) & 1 == 1 {
+        lists[set][(set % (1 << direction)).count_ones()] = u8(direction)
+      }
+    }
+  }
+
+  lists
+}
+
 // One thread's working space for growing shapes of one size.
-pub type Grower { parent_cubes: Cubes, survey: Box<Survey>, children: Box<Batch> }
+pub type Grower {
+  parent_cubes: Cubes,
+  survey: Box<Survey>,
+  to_turn: Box<Batch>,
+  keys: Box<KeyBuffer>,
+}
 
 pub fn Grower.new(parent_cubes: Cubes) -> Grower {
   require parent_cubes < max_cubes
@@ -14,12 +46,14 @@ pub fn Grower.new(parent_cubes: Cubes) -> Grower {
   Grower {
     parent_cubes,
     survey: Box.of(Survey.new(parent_cubes)),
-    children: Box.of(Batch.new(parent_cubes + 1)),
+    to_turn: Box.of(Batch.new(parent_cubes + 1)),
+    keys: Box.of([u64(0); key_room]),
   }
 }
 
-// Passes on keys of shapes that are one of the parents with one more cube. Given every shape of
-// the parents' size, that's every shape of the next size, though some come more than once.
+// Passes on keys of shapes that are one of the parents with one more cube. Given one key for
+// each shape of the parents' size, that's one key for each shape of the next, though some come more
+// than once.
 pub fn Grower.grow<E>(edit self, parents: [ShapeKey], visit: fn([ShapeKey]) fails E) {
   var trees: Trees = [zeros; max_cubes]
   for group in parents.chunks(row_lanes) {
@@ -27,13 +61,38 @@ pub fn Grower.grow<E>(edit self, parents: [ShapeKey], visit: fn([ShapeKey]) fail
     keys[..group.size].copy_from(group)
     packing.unpack(keys, @parent_cubes, edit trees)
     @survey.run(trees)
-    @add_to_batch(u64.max_value() >> (row_lanes - group.size), visit)
+    used_lanes = u64.max_value() >> (row_lanes - group.size)
+    count = @list_sole_children(packing.body_keys(trees, @parent_cubes), used_lanes)
+    visit(@keys[..count])
+    @add_to_batch(used_lanes, visit)
   }
 
-  if @children.size > 0 { visit(@children.take_keys()) }
+  if @to_turn.size > 0 { visit(@to_turn.take_keys()) }
 }
 
-// Adds the chosen children of the parents in some lanes.
+// Writes the keys of the children that need no turning, and returns how many there are. All of a
+// cube's keys are written as one vector, whose spare lanes the next cube's overwrite.
+simd fn Grower.list_sole_children(
+  edit self,
+  bodies: [ShapeKey; row_lanes],
+  used_lanes: u64,
+) -> Size {
+  var count: Size = 0
+  edit keys = @keys[..]
+  for cube in 0..@parent_cubes {
+    sole = @survey.sole[cube]
+    each_bit(used_lanes & masks.bitmask_x64(k => sole[k] != 0), lane => {
+      (faces, first_key) = (sole[lane] % 64, bodies[lane] +% u64(directions * cube))
+      edit vector = keys[count..count + 8]
+      for k in 0..8 { vector[k] = first_key +% u64(members[faces][k]) }
+      count += faces.count_ones()
+    })
+  }
+
+  count
+}
+
+// Adds the children that have to be turned, for the parents in some lanes.
 simd fn Grower.add_to_batch<E>(edit self, used_lanes: u64, visit: fn([ShapeKey]) fails E) {
   var cells = [[origin; row_lanes]; max_cubes]
   for cube in 1..@parent_cubes {
@@ -42,11 +101,11 @@ simd fn Grower.add_to_batch<E>(edit self, used_lanes: u64, visit: fn([ShapeKey])
   }
 
   for cube in 0..@parent_cubes {
-    chosen = @survey.chosen[cube]
-    each_bit(used_lanes & masks.bitmask_x64(k => chosen[k] != 0), lane => {
-      if @children.size + directions > batch_capacity { visit(@children.take_keys()) }
-      each_bit(chosen[lane], direction => {
-        @children.add(old_cube => cells[old_cube][lane], neighbor(cells[cube][lane], direction))
+    repeated = @survey.repeated[cube]
+    each_bit(used_lanes & masks.bitmask_x64(k => repeated[k] != 0), lane => {
+      if @to_turn.size + directions > batch_capacity { visit(@to_turn.take_keys()) }
+      each_bit(repeated[lane], direction => {
+        @to_turn.add(old_cube => cells[old_cube][lane], neighbor(cells[cube][lane], direction))
       })
     })
   }

@@ -8,6 +8,7 @@ fn children(parents: [ShapeKey], size: Cubes) -> List<ShapeKey> {
   keys
 }
 
+// Returns a key that describes the shape, and is the same for all of its rotations.
 fn key(points: [Point]) -> ShapeKey {
   if points.size == 1 { return packing.one_cube_key }
   cells = plain.to_cells(points)
@@ -53,14 +54,30 @@ fn check_children(points: [Point]) {
     .flat_map(
       cell => List.filled(if has_tips { 1 } else { touches(points, cell) }, key(points + [cell]))
     )
-  expect children([key(points)], points.size).sorted() == expected.sorted()
+  found = children([key(points)], points.size)
+  expect found.map(child => key(plain.points_of_key(child, points.size + 1))).sorted()
+    == expected.sorted()
 }
 
-// Whatever the rule skips, taking some cube away has to leave a parent that makes the shape.
+// Whatever the rule skips, the shape's parents have to make it, and agree on its key.
 fn check_is_grown(points: [Point]) {
   parents =
     points.map(gone => points.filter(point => point != gone)).filter(rest => plain.is_joined(rest))
-  expect parents.any(parent => children([key(parent)], parent.size).has(key(points)))
+  grown = children(Set.of(parents.map(parent => key(parent))).keys(), points.size - 1)
+  var batch = Batch.new(points.size), found = Set<ShapeKey>()
+  wanted = key(points)
+  for some_grown in grown.chunks(batch_capacity) {
+    for child in some_grown {
+      cells = plain.to_cells(plain.points_of_key(child, points.size))
+      batch.add(cube => cells[cube], cells[points.size - 1])
+    }
+
+    for i, turned in batch.take_keys() {
+      if turned == wanted { found.add(some_grown[i]) }
+    }
+  }
+
+  expect found.size == 1
 }
 
 test "a shape's children have a cube on a free face, unless the rule skips them" (
@@ -70,7 +87,10 @@ test "a shape's children have a cube on a free face, unless the rule skips them"
   check_children(plain.built_from(choices, cubes))
 }
 
-test "no shape is skipped by all of its parents" (choices: List<u8>, cubes: ParentCubes) {
+test "no shape is skipped by all of its parents, or gets two keys from them" (
+  choices: List<u8>,
+  cubes: ParentCubes,
+) {
   check_is_grown(plain.built_from(choices, cubes + 1))
 }
 
@@ -88,6 +108,21 @@ test "nor is one that has no tips, or tips that tie, or the largest distances" {
 test "the longest rod, which has the most free faces, grows into the longest shape" {
   rod = List.filled_by(max_cubes, i => (i, 0, 0))
   expect children([key(rod[1..])], max_cubes - 1).has(key(rod))
+}
+
+// Each rotation is one of a kind: a half turn about an axis or a diagonal, or a third of a turn.
+fn turn(kind: Int, point: Point) -> Point {
+  (x, y, z) = point
+  [(-x, -y, z), (1 - x, -y, z), (y, x, -z), (y, z, x)][kind]
+}
+
+test "a symmetric parent gives one key to the children on its matching faces" (choices: List<u8>) {
+  kind = each(0..4)
+  arm = plain.built_from(choices, each(3, 6))
+  turned = arm.map(point => turn(kind, point))
+  parent = Set.of(arm + turned + turned.map(point => turn(kind, point))).keys()
+  keys = Set.of(children([key(parent)], parent.size))
+  expect Set.of(keys.map(child => key(plain.points_of_key(child, parent.size + 1)))) == keys
 }
 
 test "parents have the same children together as they do alone" (

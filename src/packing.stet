@@ -77,6 +77,28 @@ pub inline fn pack(cubes: Cubes, face_of: fn(Int) -> Int) -> ShapeKey {
   rank * u64(directions * (cubes - 1)) + u64(face_of(cubes - 1)) + 1
 }
 
+// Returns, for each body, the key of the shape that has one more cube on face 0. Adding a face's
+// number to that gives the key for that face.
+pub simd fn body_keys(bodies: Trees, body_cubes: Cubes) -> [ShapeKey; row_lanes] {
+  require body_cubes < max_cubes
+
+  var keys = [u64(0); row_lanes]
+  for first in 0..row_lanes by 8 {
+    var ranks = [u64(0); 8]
+    for cube in 1..body_cubes {
+      for k in 0..8 {
+        ranks[k] +%= earlier[cube][bodies[cube][first + k] % face_slots]
+      }
+    }
+
+    for k in 0..8 {
+      keys[first + k] = ranks[k] *% u64(directions * body_cubes) +% 1
+    }
+  }
+
+  keys
+}
+
 // Writes each shape's whole tree, in which its last cube has been given its place among the others.
 pub simd fn unpack(keys: [ShapeKey; row_lanes], cubes: Cubes, edit trees: Trees) {
   if cubes == 1 { return }

@@ -58,8 +58,10 @@ const not_a_tip: u8 = 255
 pub type Survey {
   cubes: Cubes,
   pub readonly places: [Places; max_cubes] = [[zeros; 3]; max_cubes],
-  // The faces that are to get a cube.
-  pub readonly chosen: FaceSets = no_faces,
+  // The faces that are to get a cube. A child that's `sole` is sure to be made on no other face of
+  // any parent. One that's `repeated` may be.
+  pub readonly sole: FaceSets = no_faces,
+  pub readonly repeated: FaceSets = no_faces,
   // The faces that have a cube on them, and those where a new cube would touch a second one.
   covered: FaceSets = no_faces,
   crowded: FaceSets = no_faces,
@@ -184,22 +186,59 @@ simd fn Survey.list_tips(edit self) {
   }
 }
 
-// Chooses the faces where a new cube would be a tip, and no other tip would outscore it.
+// Chooses the faces where a new cube would be a tip, and no other tip would outscore it. If none
+// would tie with it either, the child has no other parent. It then comes from just one face, unless
+// a rotation of the parent onto itself takes that face to another.
 simd fn Survey.choose_top_tips(edit self) {
+  unmatched = @faces_if_asymmetric()
   for cube in 0..@cubes {
     rivals = @top_rivals(cube)
-    var unbeaten = zeros
+    var unbeaten = zeros, ahead = zeros
     for direction in 0..directions {
       for k in 0..row_lanes {
         score = @scores[cube][k] +% @gains[cube][direction][k]
         unbeaten[k] |= if score >= rivals[direction][k] { u8(1) << direction } else { 0 }
+        ahead[k] |= if score > rivals[direction][k] { u8(1) << direction } else { 0 }
       }
     }
 
     for k in 0..row_lanes {
-      @chosen[cube][k] = unbeaten[k] & ~(@covered[cube][k] | @crowded[cube][k])
+      chosen = unbeaten[k] & ~(@covered[cube][k] | @crowded[cube][k])
+      sole = chosen & ahead[k] & unmatched[k]
+      (@sole[cube][k], @repeated[cube][k]) = (sole, chosen & ~sole)
     }
   }
+}
+
+// Returns all faces for a parent that no rotation turns into itself, and none if one might.
+//
+// Each direction gets a digest of the faces that look that way. A rotation of the parent onto
+// itself takes each direction to one with the same digest, and any rotation moves at least four of
+// them.
+inline fn Survey.faces_if_asymmetric(self) -> Row {
+  var digests = [zeros; directions]
+  for cube in 0..@cubes {
+    for direction in 0..directions {
+      for k in 0..row_lanes {
+        digests[direction][k] +%= @gains[cube][direction][k] ^ @scores[cube][k]
+      }
+    }
+  }
+
+  var equal_pairs = zeros, faces = zeros
+  for a in 0..directions {
+    for b in 0..directions {
+      for k in 0..row_lanes {
+        equal_pairs[k] +%= if (a < b) & (digests[a][k] == digests[b][k]) { 1 } else { 0 }
+      }
+    }
+  }
+
+  for k in 0..row_lanes {
+    faces[k] = if equal_pairs[k] < 2 { all_faces } else { 0 }
+  }
+
+  faces
 }
 
 // Returns the top score among the other tips, if a new tip were put on each of the cube's faces.
@@ -244,7 +283,7 @@ simd fn Survey.choose_tipless(edit self) {
     for k in 0..row_lanes {
       is_tried = (counts[k] == 0) | (@tip_numbers[cube][k] == 0)
       closing = @crowded[cube][k] & ~@covered[cube][k] & by_all_tips[k]
-      @chosen[cube][k] |= if is_tried { closing } else { 0 }
+      @repeated[cube][k] |= if is_tried { closing } else { 0 }
     }
   }
 }
