@@ -59,7 +59,7 @@ fn Tally.progress_if_due(edit self, now: MonotonicTime, interval: Duration) -> P
 pub fn run<E>(folder: io.Folder, plan: Plan, report: fn(Cubes, Size) fails E) {
   with Store = Ledger.new(plan.budget_bytes) {
     var seed = Scatter.new(folder, Partition.whole(1), max_split_bits)
-    seed.add(packing.one_cube_key)
+    seed.add_keys([packing.one_cube_key])
     seed.finish()
 
     for cubes in 1..=plan.cubes {
@@ -79,7 +79,12 @@ fn work(folder: io.Folder, plan: Plan, cubes: Cubes) {
 
   var grower = Grower.new(cubes)
   var children = Scatter.new(folder, Partition.whole(cubes + 1), max_split_bits)
-  count_partitions(folder, plan, cubes, keys => grower.grow(keys, grown => children.add_all(grown)))
+  count_partitions(
+    folder,
+    plan,
+    cubes,
+    keys => grower.grow(keys, grown => children.add_keys(grown)),
+  )
   children.finish()
 }
 

@@ -5,10 +5,10 @@ import ./packing { ShapeKey }
 
 const empty: ShapeKey = 0
 
+pub const slot_bytes = 8
+
 pub type Slots = Size where it >= 2 and it.is_power_of_two()
 
-// Partitions are chosen by a hash's top bits, and slots by its bottom ones. No two keys have the
-// same 64 bits, so enough splitting separates any keys.
 pub inline fn hash(key: ShapeKey) -> u64 { splitmix.mix(key) }
 
 // At least half of the slots stay empty, so a search soon ends.

@@ -9,8 +9,9 @@ import settings
 import sockets
 import system
 import ./census { Plan }
+import ./key_table { slot_bytes }
 import ./shape
-import ./spill { Damaged, key_bytes }
+import ./spill { Damaged }
 import ./store { Canceled }
 
 type Cubes = Int where 1 <= it <= shape.max_cubes, "has to be from 1 to 18"
@@ -49,7 +50,7 @@ fn plan_for(options: Options) -> Plan {
   budget_bytes = parse_size(options.memory)
     else fail cli.invalid(program, "--memory has to be a size, such as 0, 512M or 8G")
   table_bytes = parse_size(options.table) else 0
-  if not (table_bytes.is_power_of_two() and table_bytes >= 2 * key_bytes) {
+  if not (table_bytes.is_power_of_two() and table_bytes >= 2 * slot_bytes) {
     fail cli.invalid(program, "--table has to be a power of two from 16 up, such as 256K or 1M")
   }
 
@@ -57,7 +58,7 @@ fn plan_for(options: Options) -> Plan {
     cubes: options.cubes,
     threads: options.threads else cores.count(),
     budget_bytes,
-    table_slots: table_bytes / key_bytes,
+    table_slots: table_bytes / slot_bytes,
     progress_interval: if options.progress { 5s } else { none },
   }
 }

@@ -70,6 +70,10 @@ fn guess_faces() -> [[u8; magnitudes]; max_cubes - 1] {
   faces
 }
 
+pub fn largest_key(cubes: Cubes) -> ShapeKey {
+  if cubes == 1 { one_cube_key } else { pack(cubes, cube => directions * cube - 1) }
+}
+
 // Returns the key of a tree of at least two cubes, given the face that each is on.
 pub inline fn pack(cubes: Cubes, face_of: fn(Int) -> Int) -> ShapeKey {
   var rank: u64 = 0

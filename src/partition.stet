@@ -1,7 +1,9 @@
 // Which keys belong together. Equal keys have equal hashes, so they always share a partition.
-import ./shape { Cubes }
-
-pub const hash_bits = 64
+//
+// A hash has as many bits as its key, and can be undone, so it stands for the whole key. All of a
+// partition's hashes begin with the same bits, so only the rest is stored, which is called a tail.
+import ./packing { ShapeKey }
+import ./shape { Cubes, max_cubes }
 
 // A partition is split at most 256 ways at once, so that a buffer for each part fits in the cache.
 pub const max_split_bits = 8
@@ -9,24 +11,54 @@ pub const max_parts = 1 << max_split_bits
 
 pub type SplitBits = Int where 1 <= it <= max_split_bits
 pub type Part = Int where 0 <= it < max_parts
-type Depth = Int where 0 <= it <= hash_bits
+pub type BitCount = Int where 0 <= it <= 64
+
+pub type Tail = u64
+
+// Hashes keys of one size, by multiplying them by an odd number, modulo a power of two.
+pub data Hasher { bits: BitCount, multiplier: u64, inverse: u64 }
+
+const hashers: List<Hasher> = List.filled_by(max_cubes, i => make_hasher(i + 1))
+
+pub fn hasher(cubes: Cubes) -> Hasher { hashers[cubes - 1] }
+
+// The modulus over the golden ratio spreads keys that are close together as evenly as can be.
+fn make_hasher(cubes: Cubes) -> Hasher {
+  bits = max(packing.largest_key(cubes).bit_width(), max_split_bits)
+  multiplier = (u64(0x9e37_79b9_7f4a_7c15) >> (64 - bits)) | 1
+
+  // Each of Newton's steps doubles the number of bits that are right.
+  var inverse: u64 = 1
+  for _ in 0..6 { inverse *%= 2 -% multiplier *% inverse }
+  Hasher { bits, multiplier, inverse }
+}
+
+pub inline fn Hasher.hash(self, key: ShapeKey) -> u64 { (key *% @multiplier) & low_bits(@bits) }
+
+pub inline fn Hasher.key(self, hash: u64) -> ShapeKey { (hash *% @inverse) & low_bits(@bits) }
+
+pub inline fn low_bits(count: BitCount) -> u64 {
+  if count == 64 { u64.max_value() } else { (1 << count) - 1 }
+}
 
 // The shapes of one size whose hashes begin with `prefix`, which is `depth` bits long.
-pub data Partition { cubes: Cubes, depth: Depth, prefix: u64 }
+pub data Partition { cubes: Cubes, depth: BitCount, prefix: u64 }
 
 pub fn Partition.whole(cubes: Cubes) -> Partition { Partition { cubes, depth: 0, prefix: 0 } }
 
-// Says which part a key of this partition goes to, by the next bits of its hash.
-pub inline fn Partition.part_of(self, hash: u64, bits: SplitBits) -> Part {
-  require @depth + bits <= hash_bits
+pub fn Partition.tail_bits(self) -> BitCount { hasher(@cubes).bits - @depth }
 
-  Int((hash <<% @depth) >> (hash_bits - bits))
-}
-
+// Returns the part whose tails come of this partition's tails that begin with that number.
 pub fn Partition.part(self, bits: SplitBits, part: Part) -> Partition {
-  require @depth + bits <= hash_bits, part < 1 << bits
+  require bits <= @tail_bits(), part < 1 << bits
 
   Partition { cubes: @cubes, depth: @depth + bits, prefix: (@prefix << bits) | u64(part) }
+}
+
+// Turns tails of this partition, which has to be part of a whole, back into keys.
+pub simd fn Partition.restore_keys(self, edit tails: [Tail]) {
+  (hashing, head) = (hasher(@cubes), @prefix << @tail_bits())
+  for edit tail in tails { tail = hashing.key(head | tail) }
 }
 
 pub fn Partition.file_name(self) -> Text { "{@cubes}-{@depth}-{@prefix.hex(1)}.keys" }

@@ -1,10 +1,29 @@
-test "each split follows the hash, until the prefix is all of it" (hash: u64, bits: SplitBits) {
-  var current = Partition.whole(5)
-  while current.depth < hash_bits {
-    step = min(bits, hash_bits - current.depth)
-    current = current.part(step, current.part_of(hash, step))
-    expect current.prefix == hash >> (hash_bits - current.depth)
+test "no two keys have the same hash, since it can be undone" (number: u64, cubes: Cubes) {
+  largest = packing.largest_key(cubes)
+  key = each(number % largest, largest)
+  hashing = hasher(cubes)
+  expect hashing.hash(key).bit_width() <= hashing.bits and hashing.key(hashing.hash(key)) == key
+}
+
+test "each split follows the hash, and the tail that's left gives back the key" (
+  number: u64,
+  cubes: Cubes,
+  bits: SplitBits,
+) {
+  key = number % packing.largest_key(cubes)
+  hash = hasher(cubes).hash(key)
+  var current = Partition.whole(cubes)
+  while current.tail_bits() > 0 {
+    step = min(bits, current.tail_bits())
+    current = current.part(step, Int((hash >> (current.tail_bits() - step)) % (1 << step)))
+    var tails = [hash % (1 << current.tail_bits())]
+    current.restore_keys(edit tails)
+    expect current.prefix == hash >> current.tail_bits() and tails == [key]
   }
+}
+
+test "the largest counts take five bytes a key, after the first split" {
+  expect [13, 14, 18].map(cubes => Partition.whole(cubes).part(8, 0).tail_bits()) == [37, 40, 56]
 }
 
 test "a partition and its first part have different files" {

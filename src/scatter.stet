@@ -1,61 +1,103 @@
 // Sends one thread's keys to the parts of a partition.
 //
 // Writing each key straight to its part's block would touch a different page every time. So keys
-// gather in write-combining buffers of one cache line, which all fit in the L1 cache, and move to
-// a block a line at a time. A full block goes to the store.
+// gather in small write-combining buffers, whose open ends all fit in the L1 cache, and move to a
+// block a bufferful at a time. A full block goes to the store.
 import io
-import ./key_table
+import ./block { Width, header_bytes }
 import ./packing { ShapeKey }
-import ./partition { Part, Partition, SplitBits, hash_bits, max_parts }
-import ./spill { max_block_keys }
+import ./partition { Part, Partition, SplitBits, Tail, max_parts }
 import ./store
 
-const line_keys = 8
+// A buffer holds a whole number of tails of any width, and a block a whole number of buffers.
+const buffer_bytes = 420
 
-type Filled = u8 where it < line_keys
+// A tail is written as eight bytes, so there's room to spare between buffers.
+const buffer_stride = 512
 
 // It has to be finished, or the keys in its buffers would be lost.
 pub unique type Scatter {
   folder: read io.Folder,
   whole: Partition,
   pub readonly bits: SplitBits,
-  lines: [[ShapeKey; line_keys]; max_parts] = [[0; line_keys]; max_parts],
-  filled: [Filled; max_parts] = [0; max_parts],
-  blocks: List<List<ShapeKey>>,
-} where whole.depth + bits <= hash_bits
+  buffers: List<u8>,
+  // Where each part's next tail goes in `buffers`.
+  ends: [u32; max_parts],
+  blocks: List<List<u8>>,
+}
 
 pub fn Scatter.new(folder: io.Folder, whole: Partition, bits: SplitBits) -> Scatter {
-  require whole.depth + bits <= hash_bits
+  require bits <= whole.tail_bits()
 
-  Scatter { folder, whole, bits, blocks: List.filled(1 << bits, List<ShapeKey>()) }
+  var ends = [u32(0); max_parts]
+  for part in 0..max_parts { ends[part] = u32(buffer_stride * part) }
+  Scatter {
+    folder,
+    whole,
+    bits,
+    buffers: List.filled(buffer_stride << bits, u8(0)),
+    ends,
+    blocks: List.filled(1 << bits, List<u8>()),
+  }
 }
 
-pub inline fn Scatter.add(edit self, key: ShapeKey) {
-  part = @whole.part_of(key_table.hash(key), @bits)
-  at = @filled[part]
-  @lines[part][at] = key
-  @filled[part] = (at + 1) % line_keys
-  if at == line_keys - 1 { @flush_line(part) }
+// Only for a partition that has all the shapes of its size.
+pub simd fn Scatter.add_keys(edit self, keys: [ShapeKey]) {
+  require @whole.depth == 0
+
+  hasher = partition.hasher(@whole.cubes)
+  (shift, width) = @part_layout()
+  for key in keys { @add(hasher.hash(key), shift, width) }
 }
 
-pub fn Scatter.add_all(edit self, keys: [ShapeKey]) {
-  for key in keys { @add(key) }
+// Takes a block of the partition that's being split.
+pub simd fn Scatter.add_block(edit self, tails: [u8]) {
+  (shift, width) = @part_layout()
+  block.each_tail(tails, @whole.tail_bits(), tail => @add(tail, shift, width))
 }
 
 // Sends the keys that are still in its buffers.
 pub fn Scatter.finish(take self) {
-  for part, block in @blocks {
+  for part, begun in @blocks {
+    buffered = @buffers[buffer_stride * part..@ends[part]]
+    if begun.is_empty() and buffered.is_empty() { continue }
+
     // This copy has no spare capacity, which the budget wouldn't count.
-    rest = block + @lines[part][..@filled[part]]
-    if not rest.is_empty() { store.put(@folder, @whole.part(@bits, part), rest) }
+    var rest = List<u8>()
+    rest.reserve(max(begun.size, header_bytes) + buffered.size)
+    if begun.is_empty() { rest.grow_by(header_bytes, 0) } else { rest.extend(begun) }
+    rest.extend(buffered)
+    store.put(@folder, @whole.part(@bits, part), rest)
   }
 }
 
-fn Scatter.flush_line(edit self, part: Part) {
-  edit block = @blocks[part]
-  if block.is_empty() { block.reserve(max_block_keys) }
-  block.extend(@lines[part])
-  if block.size == max_block_keys {
-    store.put(@folder, @whole.part(@bits, part), replace(edit block, []))
+type Shift = Int where 0 <= it < 64
+
+// Returns how many bits a part's tails have, and how many bytes.
+inline fn Scatter.part_layout(self) -> (Shift, Width) {
+  tail_bits = @whole.tail_bits() - @bits
+  (tail_bits, block.tail_width(tail_bits))
+}
+
+inline fn Scatter.add(edit self, tail: Tail, shift: Shift, width: Width) {
+  part = Int(tail >> shift)
+  at = Int(@ends[part])
+  @buffers.store_le64(at, tail)
+  @ends[part] = u32.wrap(at + width)
+  if (at + width) % buffer_stride == buffer_bytes { @flush(part) }
+}
+
+fn Scatter.flush(edit self, part: Part) {
+  start = buffer_stride * part
+  @ends[part] = u32(start)
+  edit open = @blocks[part]
+  if open.is_empty() {
+    open.reserve(block.max_bytes)
+    open.grow_by(header_bytes, 0)
+  }
+
+  open.extend(@buffers[start..start + buffer_bytes])
+  if open.size == block.max_bytes {
+    store.put(@folder, @whole.part(@bits, part), replace(edit open, []))
   }
 }

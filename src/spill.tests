@@ -1,43 +1,51 @@
 import system { FakeDisk }
+import ./plain_blocks
 
 with Fs, Disk, FileInfo, FileControl = FakeDisk.new()
 
 const sample = Partition { cubes: 9, depth: 8, prefix: 0xa7 }
 const sample_path = "spill/9-8-a7.keys"
-const sample_bytes = 3 * block_bytes(2)
+const sample_block_bytes = header_bytes + 2 * 7
+const sample_bytes = 3 * sample_block_bytes
 
 fn folder() -> io.Folder { io.Folder.open_or_create("spill") }
 
 fn write_sample() {
   for i in 0..3 {
-    write_block(folder(), sample, i * block_bytes(2), [u64(i + 1), u64.max_value()])
+    write_block(
+      folder(),
+      sample,
+      i * sample_block_bytes,
+      plain_blocks.block_of([u64(i + 1), u64.max_value()], 56),
+    )
   }
 }
 
-fn read_all(source: Partition, length: Size) -> List<ShapeKey> {
-  var all = List<ShapeKey>()
-  consume(folder(), source, length, keys => all.extend(keys))
+// Returns what the blocks hold, without their headers.
+fn read_all(source: Partition, length: Size) -> List<u8> {
+  var all = List<u8>()
+  consume(folder(), source, length, bytes => all.extend(bytes[header_bytes..]))
   all
 }
 
 test "blocks come back in order, whichever was written first" (blocks: List<Block>) {
   if blocks.is_empty() { return }
-  length = blocks.sum(block => block_bytes(block.size))
+  length = blocks.sum(bytes => bytes.size)
   var offset = length
-  for block in reverse blocks {
-    offset -= block_bytes(block.size)
-    write_block(folder(), sample, offset, block)
+  for bytes in reverse blocks {
+    offset -= bytes.size
+    write_block(folder(), sample, offset, bytes)
   }
 
-  expect read_all(sample, length) == blocks.flat_map(block => copy block[..])
+  expect read_all(sample, length) == blocks.flat_map(bytes => copy bytes[header_bytes..])
   expect not io.exists(sample_path)
 }
 
 test "the largest block comes back" {
-  keys = List.filled_by(max_block_keys, i => u64(i + 1))
-  write_block(folder(), sample, 0, [7])
-  write_block(folder(), sample, block_bytes(1), keys)
-  expect read_all(sample, block_bytes(1) + block_bytes(keys.size)) == [7] + keys
+  (small, large) = (plain_blocks.block_of([7], 8), List.filled_by(block.max_bytes, i => u8.wrap(i)))
+  write_block(folder(), sample, 0, small)
+  write_block(folder(), sample, small.size, large)
+  expect read_all(sample, small.size + large.size) == [7] + large[header_bytes..]
 }
 
 test "a file that's cut anywhere is refused" {
@@ -76,14 +84,14 @@ test "any flipped bit is noticed before its block's keys are used" {
       ..,
     }
 
-    expect used == bit / 8 / block_bytes(2)
+    expect used == bit / 8 / sample_block_bytes
   }
 }
 
 test "a block that's zeroed, repeated or out of order is refused" {
   write_sample()
-  blocks = io.read(sample_path).chunks(block_bytes(2)).map(block => copy block)
-  second = each(List.filled(block_bytes(2), u8(0)), blocks[0], blocks[2])
+  blocks = io.read(sample_path).chunks(sample_block_bytes).map(block => copy block)
+  second = each(List.filled(sample_block_bytes, u8(0)), blocks[0], blocks[2])
   io.save(sample_path, concat([blocks[0], second, blocks[2]]))
   expect read_all(sample, sample_bytes) fails Damaged { damage: :bad_block, .. }
 }

@@ -2,9 +2,9 @@
 // share one ledger, and read and write the files outside its lock.
 import io
 import tasks
-import ./packing { ShapeKey }
+import ./block { Block }
 import ./partition { Partition }
-import ./spill { Block, key_bytes }
+import ./spill
 
 pub locked port Store = Ledger { add, key_count, take_block, close, total_spilled }
 
@@ -21,9 +21,9 @@ pub type Ledger {
 }
   // The keys that are in memory never exceed the budget.
   claim @held_bytes <= @budget_bytes
-  claim @held_bytes == 8 * @partitions.values().sum(contents => keys_in_memory(contents))
+  claim @held_bytes == @partitions.values().sum(contents => bytes_in_memory(contents))
 
-spec fn keys_in_memory(contents: Contents) -> Int { contents.blocks.sum(block => block.size) }
+spec fn bytes_in_memory(contents: Contents) -> Int { contents.blocks.sum(keys => keys.size) }
 
 pub fn Ledger.new(budget_bytes: Size) -> Ledger {
   claim result.budget_bytes == budget_bytes and result.partitions.size == 0
@@ -34,7 +34,7 @@ pub fn Ledger.new(budget_bytes: Size) -> Ledger {
 // Keeps the block if the budget allows. Otherwise the caller has to write it.
 pub fn Ledger.add(edit self, to: Partition, take keys: Block) -> Overflow? {
   claim @budget_bytes == old @budget_bytes
-  claim (result is none) == (old @held_bytes + 8 * (old keys).size <= @budget_bytes)
+  claim (result is none) == (old @held_bytes + (old keys).size <= @budget_bytes)
 
   // The block is kept whole, or handed back whole with a place that no other block has.
   spec before = (old @partitions).get(to) else Contents {}
@@ -43,21 +43,21 @@ pub fn Ledger.add(edit self, to: Partition, take keys: Block) -> Overflow? {
       after.blocks == before.blocks + [old keys] and after.spilled_bytes == before.spilled_bytes
     some(overflow) => overflow.keys == old keys
       and overflow.offset == before.spilled_bytes
-      and after.spilled_bytes == overflow.offset + 8 + 8 * overflow.keys.size
+      and after.spilled_bytes == overflow.offset + overflow.keys.size
       and after.blocks == before.blocks
   }
 
   edit contents = @partitions.get_or_insert(to, Contents {})
-  contents.key_count += keys.size
-  if key_bytes * keys.size <= @budget_bytes - @held_bytes {
-    @held_bytes += key_bytes * keys.size
+  contents.key_count += block.tail_count(keys, to.tail_bits())
+  if keys.size <= @budget_bytes - @held_bytes {
+    @held_bytes += keys.size
     contents.blocks.push(keys)
     return none
   }
 
   offset = contents.spilled_bytes
-  contents.spilled_bytes += spill.block_bytes(keys.size)
-  @spilled_bytes += spill.block_bytes(keys.size)
+  contents.spilled_bytes += keys.size
+  @spilled_bytes += keys.size
   Overflow { offset, keys }
 }
 
@@ -72,7 +72,7 @@ pub fn Ledger.take_block(edit self, source: Partition) -> Block? {
 
   edit contents = @partitions.get(source) else return none
   keys = try contents.blocks.pop()
-  @held_bytes -= key_bytes * keys.size
+  @held_bytes -= keys.size
   keys
 }
 
@@ -98,14 +98,13 @@ fn stop_if_canceled() {
 
 pub fn put(folder: io.Folder, to: Partition, take keys: Block) {
   stop_if_canceled()
-  if Store.add(to, keys) is some(overflow) {
-    spill.write_block(folder, to, overflow.offset, overflow.keys)
-  }
+  Overflow { offset, keys: spilled } = Store.add(to, keys) else return
+  spill.write_block(folder, to, offset, spilled)
 }
 
-// Passes on all of a partition's keys, and frees its memory and its file. Every `put` to it has to
-// have returned.
-pub fn drain<E>(folder: io.Folder, source: Partition, visit: fn([ShapeKey]) fails E) {
+// Passes on all of a partition's blocks, and frees its memory and its file. Every `put` to it has
+// to have returned.
+pub fn drain<E>(folder: io.Folder, source: Partition, visit: fn([u8]) fails E) {
   while Store.take_block(source) is some(keys) {
     stop_if_canceled()
     visit(keys)

@@ -1,27 +1,30 @@
 import cores
 import system { FakeDisk }
+import ./plain_blocks { block_of, blocks_of, tails_of }
 
 with Fs, Disk, FileInfo, FileControl = FakeDisk.new()
 
 type Which = Int where 0 <= it < 3
-type Step = put(Which, Block) | drain(Which)
+type Step = put(Which, List<u16>) | drain(Which)
 
-fn part(which: Int) -> Partition { Partition.whole(7).part(2, which) }
+// Its tails have 16 bits.
+fn part(which: Int) -> Partition { Partition.whole(7).part(6, which) }
 
-fn drained(folder: io.Folder, which: Int) -> List<ShapeKey> {
-  var all = List<ShapeKey>()
-  drain(folder, part(which), keys => all.extend(keys))
+fn drained(folder: io.Folder, which: Int) -> List<u64> {
+  var all = List<u64>()
+  drain(folder, part(which), keys => all.extend(tails_of(keys, 16)))
   all.sorted()
 }
 
 test "a partition gives back what it was given, on any budget" (budget: u8, steps: List<Step>) {
   folder = io.Folder.open_or_create("spill")
-  var model = List.filled(3, List<ShapeKey>())
+  var model = List.filled(3, List<u64>())
   with Store = Ledger.new(budget) {
     for step in steps + [:drain(0), :drain(1), :drain(2)] {
       match step {
-        :put(which, keys) => {
-          put(folder, part(which), keys)
+        :put(which, numbers) => {
+          keys = numbers.map(number => u64(number))
+          for bytes in blocks_of(keys, 16) { put(folder, part(which), bytes) }
           model[which].extend(keys)
         }
         :drain(which) => {
@@ -37,21 +40,24 @@ test "a partition gives back what it was given, on any budget" (budget: u8, step
 }
 
 test "a block spills only if it doesn't fit, and taking one makes room" {
-  var ledger = Ledger.new(3 * key_bytes)
-  expect ledger.add(part(0), [1, 2]) is none
-  expect ledger.add(part(1), [3, 4]) == Overflow { offset: 0, keys: [3, 4] }
-  expect ledger.add(part(1), [5]) is none
-  expect ledger.add(part(1), [6]) == Overflow { offset: 24, keys: [6] }
-  expect ledger.take_block(part(0)) == [1, 2]
-  expect ledger.add(part(1), [7, 8]) is none
-  expect ledger.held_bytes == 3 * key_bytes and ledger.total_spilled() == 40
+  (one, two) = (block_of([1], 16), block_of([2, 3], 16))
+  var ledger = Ledger.new(22)
+  expect ledger.add(part(0), two) is none
+  expect ledger.add(part(1), two) == Overflow { offset: 0, keys: two }
+  expect ledger.add(part(1), one) is none
+  expect ledger.add(part(1), one) == Overflow { offset: 12, keys: one }
+  expect ledger.take_block(part(0)) == two
+  expect ledger.add(part(1), two) is none
+  expect ledger.held_bytes == 22 and ledger.total_spilled() == 22
 }
 
 test "threads that fill one partition at the same time lose nothing" {
   folder = io.Folder.open_or_create("spill")
-  with Store = Ledger.new(2 * key_bytes) {
+  with Store = Ledger.new(20) {
     simulate(only: [], () => cores.each(3, thread => {
-      for i in 0..3 { put(folder, part(0), [u64(3 * thread + i + 1)]) }
+      for i in 0..3 {
+        put(folder, part(0), block_of([u64(3 * thread + i + 1)], 16))
+      }
     }))
 
     expect drained(folder, 0) == [1, 2, 3, 4, 5, 6, 7, 8, 9]
