@@ -5,14 +5,16 @@ import cores
 import io
 import ./dedupe
 import ./growth { Grower }
-import ./key_table { Slots }
+import ./key_table { KeyTable, Slots }
 import ./packing
-import ./partition { Part, Partition, max_parts, max_split_bits }
+import ./partition { Part, Partition, Tail, max_parts, max_split_bits }
 import ./scatter { Scatter }
 import ./shape { Cubes }
 import ./store { Ledger, Store }
 
 pub const max_threads = max_parts
+
+const parents_at_once = 2048
 
 pub type Threads = Int where 1 <= it <= max_threads
 
@@ -74,28 +76,36 @@ pub fn run<E>(folder: io.Folder, plan: Plan, report: fn(Cubes, Size) fails E) {
 // One thread's share of a pass.
 fn work(folder: io.Folder, plan: Plan, cubes: Cubes) {
   if cubes == plan.cubes {
-    return count_partitions(folder, plan, cubes, _ => {})
+    return count_partitions(folder, plan, cubes, (_, _) => {})
   }
 
   var grower = Grower.new(cubes)
   var children = Scatter.new(folder, Partition.whole(cubes + 1), max_split_bits)
-  count_partitions(
-    folder,
-    plan,
-    cubes,
-    keys => grower.grow(keys, grown => children.add_keys(grown)),
-  )
+  count_partitions(folder, plan, cubes, (source, tails) => {
+    var parents = [u64(0); parents_at_once]
+    for some_tails in tails.chunks(parents_at_once) {
+      source.restore_keys(some_tails, edit parents[..some_tails.size])
+      grower.grow(parents[..some_tails.size], grown => children.add_keys(grown))
+    }
+  })
+
   children.finish()
 }
 
 // Takes partitions until none is left, and passes on their distinct keys.
-fn count_partitions<E>(folder: io.Folder, plan: Plan, cubes: Cubes, visit: fn([u64]) fails E) {
+fn count_partitions<E>(
+  folder: io.Folder,
+  plan: Plan,
+  cubes: Cubes,
+  visit: fn(Partition, [Tail]) fails E,
+) {
+  var table = KeyTable.new(plan.table_slots)
   while Pass.next_part() is some(part) {
     var shapes: Size = 0
     source = Partition.whole(cubes).part(max_split_bits, part)
-    dedupe.each_distinct(folder, source, plan.table_slots, keys => {
-      shapes += keys.size
-      visit(keys)
+    dedupe.each_distinct(folder, source, edit table, (piece, tails) => {
+      shapes += tails.size
+      visit(piece, tails)
     })
 
     Pass.add(shapes)

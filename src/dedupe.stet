@@ -1,35 +1,28 @@
 // Removes a partition's duplicates, splitting it until its distinct keys fit in one table.
 import io
-import ./block
 import ./key_table { KeyTable, Slots }
-import ./packing { ShapeKey }
-import ./partition { Partition, SplitBits, max_split_bits }
+import ./partition { Partition, SplitBits, Tail, max_split_bits }
 import ./scatter { Scatter }
 import ./store { Store }
 
-// Drains the partition, and passes on each of its keys once, a tableful at a time.
+// Drains the partition, and passes on each of its keys once, a tableful at a time. Those are the
+// tails of some part of it.
 pub fn each_distinct<E>(
   folder: io.Folder,
   source: Partition,
-  max_slots: Slots,
-  visit: fn([ShapeKey]) fails E,
+  edit table: KeyTable,
+  visit: fn(Partition, [Tail]) fails E,
 ) {
   // Going depth first frees each part's memory and file as soon as it can be.
   var pending: List<Partition> = [source]
   while pending.pop() is some(next) {
     most_keys = most_distinct_keys(next)
-    if most_keys <= key_table.capacity(max_slots) {
-      var table = KeyTable.new(most_keys, max_slots), keys = List<ShapeKey>()
-      store.drain(folder, next, tails => {
-        keys.clear()
-        block.each_tail(tails, next.tail_bits(), tail => keys.push(tail))
-        next.restore_keys(edit keys)
-        if table.add_all(keys) < keys.size { panic("the table has room for every key") }
-      })
-
-      visit(table.into_keys())
+    if most_keys <= key_table.capacity(table.max_slots) {
+      table.reset(most_keys, next.tail_bits())
+      store.drain(folder, next, tails => table.add_block(tails))
+      visit(next, table.distinct())
     } else {
-      bits = split_bits(next, most_keys, max_slots)
+      bits = split_bits(next, most_keys, table.max_slots)
       var parts = Scatter.new(folder, next, bits)
       store.drain(folder, next, tails => parts.add_block(tails))
       parts.finish()
@@ -44,13 +37,10 @@ fn most_distinct_keys(source: Partition) -> Size {
   min(Store.key_count(source), 1 << source.tail_bits())
 }
 
-// Aims for parts that fill 7/8 of a table, so that one that's a little above average still fits.
+// Aims for parts that leave a table nearly empty, which is when it's fastest.
 fn split_bits(source: Partition, key_count: Size, max_slots: Slots) -> SplitBits {
-  room = key_table.capacity(max_slots)
+  aim = max(max_slots / key_table.slots_per_key, 1)
   var bits: SplitBits = 1
-  while bits < min(max_split_bits, source.tail_bits()) and key_count >> bits > room - room / 8 {
-    bits += 1
-  }
-
+  while bits < min(max_split_bits, source.tail_bits()) and key_count >> bits > aim { bits += 1 }
   bits
 }

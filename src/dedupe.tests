@@ -17,15 +17,17 @@ fn tablefuls(batches: [List<u64>], slots: Slots, budget_bytes: Size) -> List<Lis
       }
     }
 
-    each_distinct(folder, source, slots, keys => found.push(keys.map(key => tail_of(key))))
+    var table = KeyTable.new(slots)
+    each_distinct(folder, source, edit table, (part, tails) => {
+      head = (part.prefix << part.tail_bits()) - (source.prefix << source.tail_bits())
+      found.push(tails.map(tail => head + tail))
+    })
   }
 
   expect folder.list_names().is_empty()
   expect found.all(keys => keys.size <= slots / 2)
   found
 }
-
-fn tail_of(key: ShapeKey) -> u64 { partition.hasher(14).hash(key) - (source.prefix << 40) }
 
 // Returns a different tail for each number, spread over all 40 bits.
 fn spread(number: Int) -> u64 { (u64(number) *% 0x9e_3779_b97f) % (1 << 40) }

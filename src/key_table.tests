@@ -1,29 +1,49 @@
-// The keys come from a small range, so that many repeat and the table often fills.
-test "it takes the keys that a Set of the same capacity would" (batches: List<List<u8>>) {
-  var table = KeyTable.new(1000, 16), model = Set<ShapeKey>()
-  for batch in batches {
-    keys = batch.map(byte => u64(byte % 12) + 1)
-    var taken = 0
-    for key in keys {
-      if model.size == 8 and not model.has(key) { break }
-      model.add(key)
-      taken += 1
+import ./plain_blocks { block_of }
+
+type TailBits = Int where 3 <= it <= stamp_shift
+
+// The tails come from a small range, so that many repeat and the table often fills.
+test "for each partition, it keeps the tails that a Set would" (
+  partitions: List<List<List<u8>>>,
+  tail_bits: TailBits,
+) {
+  var table = KeyTable.new(16)
+  for batches in partitions {
+    var model = Set<Tail>()
+    table.reset(8, tail_bits)
+    for batch in batches {
+      tails = batch.map(byte => (u64(byte % 8) *% 0x9e37_79b9_7f4a_7c15) % (1 << tail_bits))
+      model.extend(tails)
+      table.add_block(block_of(tails, tail_bits))
+      expect table.distinct() == model.keys()
     }
-
-    expect table.add_all(keys) == taken and table.size == model.size
   }
-
-  expect table.into_keys().sorted() == model.keys().sorted()
 }
 
-test "keys that all hash to the last slot are kept apart, and each is kept once" {
-  colliding = List.filled_by(400, i => u64(i + 1)).filter(key => home_slot(key, 16) == 15)[..8]
-  var table = KeyTable.new(8, 16)
-  expect table.add_all(colliding + colliding) == 16
-  expect table.into_keys().sorted() == colliding
+test "tails that all belong in the last slot are kept apart, and each is kept once" {
+  colliding = List.filled_by(8, i => u64(0xf0 + i))
+  var table = KeyTable.new(16)
+  table.reset(8, 8)
+  table.add_block(block_of(colliding + colliding, 8))
+  expect table.distinct() == colliding
+}
+
+test "a tail isn't taken for an earlier partition's, even when the stamps start again" {
+  var table = KeyTable.new(128)
+  for i in 0..600 {
+    tails: List<Tail> = if i % 255 == 0 { [0, 99, 255] } else { [0] }
+    table.reset(tails.size, 8)
+    table.add_block(block_of(tails, 8))
+    expect table.distinct() == tails
+  }
 }
 
 test "a table is no larger than its keys need, or than the limit" {
-  sizes = [0, 1, 2, 3, 32, 33, 1000].map(keys => KeyTable.new(keys, 128).slots.size)
-  expect sizes == [2, 2, 4, 8, 64, 128, 128]
+  sizes = [0, 1, 2, 3, 8, 9, 64].map(tails => {
+    var table = KeyTable.new(128)
+    table.reset(tails, 8)
+    table.slots.size
+  })
+
+  expect sizes == [2, 8, 16, 32, 64, 128, 128]
 }

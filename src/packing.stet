@@ -9,11 +9,9 @@
 // That may be any face of the body, so the shapes that are grown from one body share its rank.
 import ./shape { Cubes, directions, max_cubes }
 
-// A key is one more than the number that it holds, which leaves 0 for an empty slot in a hash
-// table.
 pub type ShapeKey = u64
 
-pub const one_cube_key: ShapeKey = 1
+pub const one_cube_key: ShapeKey = 0
 
 // Vector code works on this many shapes at once, with a byte of each in a row.
 pub const row_lanes = 64
@@ -78,7 +76,7 @@ pub fn largest_key(cubes: Cubes) -> ShapeKey {
 pub inline fn pack(cubes: Cubes, face_of: fn(Int) -> Int) -> ShapeKey {
   var rank: u64 = 0
   for cube in 1..cubes - 1 { rank += earlier[cube][face_of(cube)] }
-  rank * u64(directions * (cubes - 1)) + u64(face_of(cubes - 1)) + 1
+  rank * u64(directions * (cubes - 1)) + u64(face_of(cubes - 1))
 }
 
 // Returns, for each body, the key of the shape that has one more cube on face 0. Adding a face's
@@ -95,9 +93,7 @@ pub simd fn body_keys(bodies: Trees, body_cubes: Cubes) -> [ShapeKey; row_lanes]
       }
     }
 
-    for k in 0..8 {
-      keys[first + k] = ranks[k] *% u64(directions * body_cubes) +% 1
-    }
+    for k in 0..8 { keys[first + k] = ranks[k] *% u64(directions * body_cubes) }
   }
 
   keys
@@ -110,7 +106,7 @@ pub simd fn unpack(keys: [ShapeKey; row_lanes], cubes: Cubes, edit trees: Trees)
   body_faces = u64(directions * (cubes - 1))
   var ranks = [u64(0); row_lanes], last = zeros
   for k, key in keys {
-    (ranks[k], last[k]) = ((key - 1) / body_faces, u8((key - 1) % body_faces))
+    (ranks[k], last[k]) = (key / body_faces, u8(key % body_faces))
   }
 
   for cube in reverse 1..cubes - 1 {

@@ -56,9 +56,11 @@ pub fn Partition.part(self, bits: SplitBits, part: Part) -> Partition {
 }
 
 // Turns tails of this partition, which has to be part of a whole, back into keys.
-pub simd fn Partition.restore_keys(self, edit tails: [Tail]) {
+pub simd fn Partition.restore_keys(self, tails: [Tail], edit keys: [ShapeKey]) {
+  require keys.size == tails.size
+
   (hashing, head) = (hasher(@cubes), @prefix << @tail_bits())
-  for edit tail in tails { tail = hashing.key(head | tail) }
+  for i, tail in tails { keys[i] = hashing.key(head | tail) }
 }
 
 pub fn Partition.file_name(self) -> Text { "{@cubes}-{@depth}-{@prefix.hex(1)}.keys" }

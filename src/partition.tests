@@ -1,6 +1,6 @@
 test "no two keys have the same hash, since it can be undone" (number: u64, cubes: Cubes) {
   largest = packing.largest_key(cubes)
-  key = each(number % largest, largest)
+  key = each(number % (largest + 1), largest)
   hashing = hasher(cubes)
   expect hashing.hash(key).bit_width() <= hashing.bits and hashing.key(hashing.hash(key)) == key
 }
@@ -10,15 +10,15 @@ test "each split follows the hash, and the tail that's left gives back the key" 
   cubes: Cubes,
   bits: SplitBits,
 ) {
-  key = number % packing.largest_key(cubes)
+  key = number % (packing.largest_key(cubes) + 1)
   hash = hasher(cubes).hash(key)
   var current = Partition.whole(cubes)
   while current.tail_bits() > 0 {
     step = min(bits, current.tail_bits())
     current = current.part(step, Int((hash >> (current.tail_bits() - step)) % (1 << step)))
-    var tails = [hash % (1 << current.tail_bits())]
-    current.restore_keys(edit tails)
-    expect current.prefix == hash >> current.tail_bits() and tails == [key]
+    var keys = [u64(0)]
+    current.restore_keys([hash % (1 << current.tail_bits())], edit keys)
+    expect current.prefix == hash >> current.tail_bits() and keys == [key]
   }
 }
 

@@ -122,7 +122,7 @@ fn count_lists() -> List<List<Int>> {
 pub fn faces_of_key(key: u64, cubes: Int) -> List<Int> {
   if cubes == 1 { return [] }
   body_faces = u64(6 * (cubes - 1))
-  var rank = Int((key - 1) / body_faces), faces: List<Int> = [Int((key - 1) % body_faces)]
+  var rank = Int(key / body_faces), faces: List<Int> = [Int(key % body_faces)]
   for cube in reverse 1..cubes - 1 {
     face = tree_counts[cube].find_last_where(count => count <= rank) else panic("the first is 0")
     rank -= tree_counts[cube][face]
