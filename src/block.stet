@@ -19,13 +19,33 @@ pub fn tail_count(block: [u8], tail_bits: BitCount) -> Size {
   (block.size - header_bytes) / tail_width(tail_bits)
 }
 
-// A tail is loaded along with the bytes before it, of which the header ensures there are enough.
-pub inline fn each_tail<E>(block: [u8], tail_bits: BitCount, visit: fn(Tail) fails E) {
+// Few enough tails to stay in the L1 cache.
+const run_size = 512
+
+// Passes on the block's tails, a run at a time.
+pub inline fn each_run<E>(block: [u8], tail_bits: BitCount, visit: fn([Tail]) fails E) {
   width = tail_width(tail_bits)
-  (shift, mask) = (64 - 8 * width, low_bits(tail_bits))
-  var at: Size = width
-  while at + 8 <= block.size {
-    visit((block.load_le64(at) >> shift) & mask)
-    at += width
+  var run = [u64(0); run_size]
+  for bytes in block[header_bytes..].chunks(run_size * width) {
+    edit tails = run[..bytes.size / width]
+    decode(bytes, tail_bits, edit tails)
+    visit(tails)
   }
+}
+
+// Spreads eight tails at a time over a vector's lanes, while there's a whole vector to load.
+simd fn decode(bytes: [u8], tail_bits: BitCount, edit tails: [Tail]) {
+  (width, mask) = (tail_width(tail_bits), low_bits(tail_bits))
+  var sources = [u8(0); 64], done: Size = 0
+  for k in 0..64 { sources[k] = u8(k / 8) *% u8(width) +% u8(k % 8) }
+  while done * width + 64 <= bytes.size {
+    var packed = [u8(0); 64], spread = [u8(0); 64]
+    packed.copy_from(bytes[done * width..done * width + 64])
+    for k in 0..64 { spread[k] = packed[sources[k] & 63] }
+    edit eight = tails[done..done + 8]
+    for k in 0..8 { eight[k] = spread.load_le64(8 * k) & mask }
+    done += 8
+  }
+
+  for i in done..tails.size { tails[i] = bytes[i * width..].load_le64_padded() & mask }
 }

@@ -1,5 +1,6 @@
 // Removes a partition's duplicates, splitting it until its distinct keys fit in one table.
 import io
+import ./block
 import ./key_table { KeyTable, Slots }
 import ./partition { Partition, SplitBits, Tail, max_split_bits }
 import ./scatter { Scatter }
@@ -19,12 +20,20 @@ pub fn each_distinct<E>(
     most_keys = most_distinct_keys(next)
     if most_keys <= key_table.capacity(table.max_slots) {
       table.reset(most_keys, next.tail_bits())
-      store.drain(folder, next, tails => table.add_block(tails))
+      store.drain(
+        folder,
+        next,
+        bytes => block.each_run(bytes, next.tail_bits(), tails => table.add_all(tails)),
+      )
       visit(next, table.distinct())
     } else {
       bits = split_bits(next, most_keys, table.max_slots)
       var parts = Scatter.new(folder, next, bits)
-      store.drain(folder, next, tails => parts.add_block(tails))
+      store.drain(
+        folder,
+        next,
+        bytes => block.each_run(bytes, next.tail_bits(), tails => parts.add_tails(tails)),
+      )
       parts.finish()
       for part in 0..1 << bits { pending.push(next.part(bits, part)) }
     }

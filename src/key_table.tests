@@ -1,6 +1,4 @@
-import ./plain_blocks { block_of }
-
-type TailBits = Int where 3 <= it <= stamp_shift
+type TailBits = Int where 3 <= it <= 56
 
 // The tails come from a small range, so that many repeat and the table often fills.
 test "for each partition, it keeps the tails that a Set would" (
@@ -14,7 +12,7 @@ test "for each partition, it keeps the tails that a Set would" (
     for batch in batches {
       tails = batch.map(byte => (u64(byte % 8) *% 0x9e37_79b9_7f4a_7c15) % (1 << tail_bits))
       model.extend(tails)
-      table.add_block(block_of(tails, tail_bits))
+      table.add_all(tails)
       expect table.distinct() == model.keys()
     }
   }
@@ -24,16 +22,17 @@ test "tails that all belong in the last slot are kept apart, and each is kept on
   colliding = List.filled_by(8, i => u64(0xf0 + i))
   var table = KeyTable.new(16)
   table.reset(8, 8)
-  table.add_block(block_of(colliding + colliding, 8))
+  table.add_all(colliding + colliding)
   expect table.distinct() == colliding
 }
 
-test "a tail isn't taken for an earlier partition's, even when the stamps start again" {
+test "a tail isn't taken for an earlier partition's, even when the serial numbers start again" {
   var table = KeyTable.new(128)
-  for i in 0..600 {
-    tails: List<Tail> = if i % 255 == 0 { [0, 99, 255] } else { [0] }
+  for i in 0..12 {
+    if i == 3 { table.first_serial = u32.max_value() - u32(each(3..12)) }
+    tails: List<Tail> = if i % 2 == 0 { [0, 99, 255] } else { [0] }
     table.reset(tails.size, 8)
-    table.add_block(block_of(tails, 8))
+    table.add_all(tails + tails)
     expect table.distinct() == tails
   }
 }

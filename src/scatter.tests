@@ -26,7 +26,7 @@ fn check_split(cubes: Cubes, numbers: [u64], bits: SplitBits, budget_bytes: Size
   tails = numbers.map(number => number % (1 << source.tail_bits()))
   with Store = Ledger.new(budget_bytes) {
     var scatter = Scatter.new(folder, source, bits)
-    for bytes in plain_blocks.blocks_of(tails, source.tail_bits()) { scatter.add_block(bytes) }
+    scatter.add_tails(tails)
     scatter.finish()
     check_parts(folder, source, bits, tails)
   }
@@ -58,10 +58,9 @@ test "so does every key of a partition that's split" (
 test "no key is lost at the end of a buffer or a block" {
   (cubes, width) = each((14, 5), (18, 7))
   full = block.max_bytes - header_bytes
-  count = each(buffer_bytes, full, 2 * full) / width + each(-1, 0, 1)
+  count =
+    each(buffer_bytes - header_bytes, 2 * buffer_bytes, full, 2 * full) / width + each(-1, 0, 1)
   check_split(cubes, List.filled_by(count, i => u64(i)), 1, each(0, 40_000))
 }
 
-test "tails of any width fill a buffer exactly, and buffers fill a block" {
-  expect buffer_bytes % each(1..=7) == 0 and (block.max_bytes - header_bytes) % buffer_bytes == 0
-}
+expect block.max_bytes % buffer_bytes == 0
