@@ -7,6 +7,7 @@
 //
 // A key has the rank of a tree, which is the shape's body, and the face that one more cube is on.
 // That may be any face of the body, so the shapes that are grown from one body share its rank.
+import hint
 import ./shape { Cubes, directions, max_cubes }
 
 pub type ShapeKey = u64
@@ -21,8 +22,8 @@ pub const zeros: Row = [0; row_lanes]
 // Trees of one size, side by side. Row i has the face that cube i is on, and row 0 isn't used.
 pub type Trees = [Row; max_cubes]
 
-// There are at most 102 faces. Tables have room for any 7 bits.
-const face_slots = 128
+// There are at most 102 faces. Tables have room for any byte, and one more.
+const face_slots = 257
 
 // earlier[i][face] is the number of ways to place cubes 1 to i so that the last comes before that
 // face. A tree's rank is the sum of those for its own faces.
@@ -45,9 +46,11 @@ fn count_trees() -> [[u64; face_slots]; max_cubes - 1] {
 // counts that are so close that they share one.
 const magnitudes = 1024
 
-inline fn magnitude(rank: u64) -> Int {
-  shift = (rank | 16).bit_width() - 5
-  16 * shift + Int(rank >> shift)
+type Magnitude = u64 where it < magnitudes
+
+inline fn magnitude(rank: u64) -> Magnitude {
+  shift = u64.wrap(59 - (rank | 16).leading_zeros())
+  ((shift <<% 4) +% (rank >> Int(shift & 63))) % magnitudes
 }
 
 // guesses[i][m] is cube i's face in the least rank of magnitude m. In others it may be the next.
@@ -57,7 +60,7 @@ fn guess_faces() -> [[u8; magnitudes]; max_cubes - 1] {
   var faces = [[u8(0); magnitudes]; max_cubes - 1]
   for cube in 1..max_cubes - 1 {
     var face = 0
-    for m in 0..=magnitude(earlier[cube][face_slots - 1]) {
+    for m in 0..=Int(magnitude(earlier[cube][face_slots - 1])) {
       shift = max(m / 16 - 1, 0)
       least = u64(m - 16 * shift) << shift
       while face + 1 < directions * cube and earlier[cube][face + 1] <= least { face += 1 }
@@ -66,6 +69,26 @@ fn guess_faces() -> [[u8; magnitudes]; max_cubes - 1] {
   }
 
   faces
+}
+
+// The first few cubes have few enough trees to list. first_faces[n][rank] has a byte for the face
+// of each of cubes 1 to n.
+const tabled_cubes = 4
+const tabled_trees = 5481
+const first_faces = list_trees()
+
+fn list_trees() -> [[u32; tabled_trees]; tabled_cubes + 1] {
+  var trees = [[u32(0); tabled_trees]; tabled_cubes + 1]
+  for cube in 1..=tabled_cubes {
+    for face in 0..directions * cube {
+      for rest in 0..Int(earlier[cube - 1][face]) {
+        trees[cube][Int(earlier[cube][face]) + rest] =
+          trees[cube - 1][rest] | (u32(face) << (8 * (cube - 1)))
+      }
+    }
+  }
+
+  trees
 }
 
 pub fn largest_key(cubes: Cubes) -> ShapeKey {
@@ -85,15 +108,15 @@ pub simd fn body_keys(bodies: Trees, body_cubes: Cubes) -> [ShapeKey; row_lanes]
   require body_cubes < max_cubes
 
   var keys = [u64(0); row_lanes]
-  for first in 0..row_lanes by 8 {
-    var ranks = [u64(0); 8]
+  for first in 0..row_lanes by 4 {
+    var a: u64 = 0, b: u64 = 0, c: u64 = 0, d: u64 = 0
     for cube in 1..body_cubes {
-      for k in 0..8 {
-        ranks[k] +%= earlier[cube][bodies[cube][first + k] % face_slots]
-      }
+      (counts, faces) = (earlier[cube][..], bodies[cube][first..first + 4])
+      (a, b) = (a +% counts[faces[0]], b +% counts[faces[1]])
+      (c, d) = (c +% counts[faces[2]], d +% counts[faces[3]])
     }
 
-    for k in 0..8 { keys[first + k] = ranks[k] *% u64(directions * body_cubes) }
+    for k, rank in [a, b, c, d] { keys[first + k] = rank *% u64(directions * body_cubes) }
   }
 
   keys
@@ -105,21 +128,52 @@ pub simd fn unpack(keys: [ShapeKey; row_lanes], cubes: Cubes, edit trees: Trees)
 
   body_faces = u64(directions * (cubes - 1))
   var ranks = [u64(0); row_lanes], last = zeros
-  for k, key in keys {
-    (ranks[k], last[k]) = (key / body_faces, u8(key % body_faces))
+
+  // Multiplying by the reciprocal gives a quotient that's right or one short.
+  reciprocal = u64.max_value() / body_faces
+  for k, key in keys { ranks[k] = key.mul_high(reciprocal) }
+  for k in 0..row_lanes {
+    rest = u8.wrap(keys[k] -% ranks[k] *% body_faces)
+    is_short = rest >= u8(body_faces)
+    ranks[k] +%= if is_short { 1 } else { 0 }
+    last[k] = if is_short { rest -% u8(body_faces) } else { rest }
   }
 
-  for cube in reverse 1..cubes - 1 {
-    for k in 0..row_lanes {
-      rank = ranks[k]
-      guess = Int(guesses[cube][magnitude(rank)])
-      face = guess + Int(earlier[cube][guess + 1] <= rank)
-      ranks[k] = rank - earlier[cube][face]
-      trees[cube][k] = u8.wrap(face)
-    }
+  for cube in reverse tabled_cubes + 1..cubes - 1 {
+    var sizes: [Magnitude; row_lanes] = [0; row_lanes]
+    for k in 0..row_lanes { sizes[k] = magnitude(ranks[k]) }
+    take_faces(earlier[cube], guesses[cube], sizes, edit ranks, edit trees[cube])
+  }
+
+  var firsts = [u32(0); row_lanes]
+  for k in 0..row_lanes {
+    firsts[k] = first_faces[min(cubes - 2, tabled_cubes)][ranks[k]]
+  }
+
+  for cube in 1..=tabled_cubes {
+    for k in 0..row_lanes { trees[cube][k] = u8.wrap(firsts[k] >> (8 * (cube - 1))) }
   }
 
   insert_cube(edit trees, cubes, last)
+}
+
+// Finds one cube's face in each lane, and takes its share out of the rank.
+fn take_faces(
+  counts: [u64; face_slots],
+  guessed: [u8; magnitudes],
+  sizes: [Magnitude],
+  edit ranks: [u64],
+  edit faces: [u8],
+) {
+  require ranks.size == sizes.size, faces.size == sizes.size
+
+  hint.no_inline()
+  for k, size in sizes {
+    guess = Int(guessed[size])
+    face = guess + Int(counts[guess + 1] <= ranks[k])
+    ranks[k] -%= counts[face]
+    faces[k] = u8.wrap(face)
+  }
 }
 
 // Sorts the last cube's face in among the others. The cubes after it move up by one, and so do the

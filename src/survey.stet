@@ -25,17 +25,37 @@ type Around = [Row; directions]
 const no_faces: FaceSets = [zeros; max_cubes]
 const all_faces: u8 = (1 << directions) - 1
 
-// These tables are indexed by a difference of coordinates, modulo 16. A difference and its negative
-// have the same weight, and the weights are otherwise arbitrary.
-const weights: [u8; 16] = [0, 37, 151, 94, 203, 18, 171, 120, 229, 120, 171, 18, 203, 94, 151, 37]
+// A table is indexed by a difference of coordinates, modulo 16. AVX-512 reads a table of 64 entries
+// in one instruction, with no mask, so there's also a copy that has the entries four times over.
+type Table { entries: [u8; 16], wide: [u8; 64] }
+  where every i in 0..64 { wide[i] == entries[i % 16] }
+
+fn Table.new(entries: [u8; 16]) -> Table {
+  var wide = [u8(0); 64]
+  for i in 0..64 { wide[i] = entries[i % 16] }
+  Table { entries, wide }
+}
+
+inline fn Table.at(self, offset: u8) -> u8 {
+  claim never panics
+  claim result == @entries[offset % 16]
+
+  if has_avx512() { @wide[offset % 64] } else { @entries[offset % 16] }
+}
+
+// A difference and its negative have the same weight, and the weights are otherwise arbitrary.
+const weights = Table.new([0, 37, 151, 94, 203, 18, 171, 120, 229, 120, 171, 18, 203, 94, 151, 37])
 const gains_up = gains(1)
 const gains_down = gains(15)
 
 // How the weight changes when the difference grows by `step`.
-fn gains(step: Int) -> [u8; 16] {
+fn gains(step: Int) -> Table {
   var changes = [u8(0); 16]
-  for i in 0..16 { changes[i] = weights[(i + step) % 16] -% weights[i] }
-  changes
+  for i in 0..16 {
+    changes[i] = weights.entries[(i + step) % 16] -% weights.entries[i]
+  }
+
+  Table.new(changes)
 }
 
 // The face that looks toward a cube that's one or two steps away, along x, y and z.
@@ -43,9 +63,9 @@ const facing_x = facing(0)
 const facing_y = facing(1)
 const facing_z = facing(2)
 
-fn facing(axis: Int) -> [u8; 16] {
+fn facing(axis: Int) -> Table {
   (up, down) = (u8(1 << (2 * axis)), u8(2 << (2 * axis)))
-  [0, down, down, 0, 0, 0, 0, 0, 0, 0, 0, 0, 0, 0, up, up]
+  Table.new([0, down, down, 0, 0, 0, 0, 0, 0, 0, 0, 0, 0, 0, up, up])
 }
 
 // What a step in each direction adds to x, y and z.
@@ -62,7 +82,7 @@ pub type Survey {
   // any parent. One that's `repeated` may be.
   pub readonly sole: FaceSets = no_faces,
   pub readonly repeated: FaceSets = no_faces,
-  // The faces that have a cube on them, and those where a new cube would touch a second one.
+  // The faces that have a cube on them, and those along with any where a new one would touch two.
   covered: FaceSets = no_faces,
   crowded: FaceSets = no_faces,
   // Each cube's score in the parent, and how much more a new cube on each of its faces would have.
@@ -120,22 +140,26 @@ simd fn Survey.compare_pairs(edit self) {
   for cube in 0..@cubes {
     place = @places[cube]
     var covered = zeros, crowded = zeros, score = zeros
-    var gains = [[weights[1]; row_lanes]; directions]
+    var gains = [[weights.entries[1]; row_lanes]; directions]
     for other in 0..cube {
       apart = difference(place, @places[other])
       for k in 0..row_lanes {
-        (steps, faces) = (distance(apart, k), faces_toward(apart, k))
-        covered[k] |= if steps == 1 { faces } else { 0 }
-        crowded[k] |= if steps == 2 { faces } else { 0 }
-        @covered[other][k] |= if steps == 1 { opposite(faces) } else { 0 }
-        @crowded[other][k] |= if steps == 2 { opposite(faces) } else { 0 }
+        steps = distance(apart, k)
+        faces = if steps <= 2 { faces_toward(apart, k) } else { 0 }
+        crowded[k] |= faces
+        @crowded[other][k] |= opposite(faces)
+
+        // No face is covered twice, so adding sets its bit.
+        covered[k] = if steps == 1 { covered[k] +% faces } else { covered[k] }
+        was = @covered[other][k]
+        @covered[other][k] = if steps == 1 { was +% opposite(faces) } else { was }
         score[k] +%= weight(apart, k)
         @scores[other][k] +%= weight(apart, k)
       }
 
       for axis in 0..3 {
         for k in 0..row_lanes {
-          (up, down) = (gains_up[apart[axis][k] & 15], gains_down[apart[axis][k] & 15])
+          (up, down) = (gains_up.at(apart[axis][k]), gains_down.at(apart[axis][k]))
           gains[2 * axis][k] +%= up
           gains[2 * axis + 1][k] +%= down
           @gains[other][2 * axis][k] +%= down
@@ -203,7 +227,7 @@ simd fn Survey.choose_top_tips(edit self) {
     }
 
     for k in 0..row_lanes {
-      chosen = unbeaten[k] & ~(@covered[cube][k] | @crowded[cube][k])
+      chosen = unbeaten[k] & ~@crowded[cube][k]
       sole = chosen & ahead[k] & unmatched[k]
       (@sole[cube][k], @repeated[cube][k]) = (sole, chosen & ~sole)
     }
@@ -253,13 +277,13 @@ inline fn Survey.top_rivals(self, cube: Int) -> Around {
     for k in 0..row_lanes {
       is_rival = (u8(tip) < counts[k]) & (u8(tip) != own_number[k])
       score = @tip_scores[tip][k] +% weight(apart, k)
-      (x, y, z) = (apart[0][k] & 15, apart[1][k] & 15, apart[2][k] & 15)
-      rivals[0][k] = max_if(is_rival, rivals[0][k], score +% gains_up[x])
-      rivals[1][k] = max_if(is_rival, rivals[1][k], score +% gains_down[x])
-      rivals[2][k] = max_if(is_rival, rivals[2][k], score +% gains_up[y])
-      rivals[3][k] = max_if(is_rival, rivals[3][k], score +% gains_down[y])
-      rivals[4][k] = max_if(is_rival, rivals[4][k], score +% gains_up[z])
-      rivals[5][k] = max_if(is_rival, rivals[5][k], score +% gains_down[z])
+      (x, y, z) = (apart[0][k], apart[1][k], apart[2][k])
+      rivals[0][k] = max_if(is_rival, rivals[0][k], score +% gains_up.at(x))
+      rivals[1][k] = max_if(is_rival, rivals[1][k], score +% gains_down.at(x))
+      rivals[2][k] = max_if(is_rival, rivals[2][k], score +% gains_up.at(y))
+      rivals[3][k] = max_if(is_rival, rivals[3][k], score +% gains_down.at(y))
+      rivals[4][k] = max_if(is_rival, rivals[4][k], score +% gains_up.at(z))
+      rivals[5][k] = max_if(is_rival, rivals[5][k], score +% gains_down.at(z))
     }
   }
 
@@ -306,13 +330,13 @@ inline fn length(offset: u8) -> u8 { u8.wrap(max(i8.wrap(offset), 0 -% i8.wrap(o
 
 // Returns the faces of one cube that look toward another, if that's within two steps.
 inline fn faces_toward(apart: Places, k: masks.Lane64) -> u8 {
-  facing_x[apart[0][k] & 15] | facing_y[apart[1][k] & 15] | facing_z[apart[2][k] & 15]
+  facing_x.at(apart[0][k]) | facing_y.at(apart[1][k]) | facing_z.at(apart[2][k])
 }
 
 inline fn opposite(faces: u8) -> u8 { ((faces & 0b010101) << 1) | ((faces >> 1) & 0b010101) }
 
 inline fn weight(apart: Places, k: masks.Lane64) -> u8 {
-  weights[apart[0][k] & 15] +% weights[apart[1][k] & 15] +% weights[apart[2][k] & 15]
+  weights.at(apart[0][k]) +% weights.at(apart[1][k]) +% weights.at(apart[2][k])
 }
 
 inline fn max_if(is_counted: Bool, top: u8, score: u8) -> u8 {
