@@ -6,6 +6,7 @@
 // just one.
 //
 // Shapes are handled in batches, with one in each lane of a vector.
+import hint
 import masks
 import ./packing { ShapeKey }
 import ./shape { Cell, Cubes, Rows, coordinates, directions, lanes, max_cubes, origin, steps }
@@ -124,6 +125,7 @@ inline fn Trials.add(edit self, source: Trials, lane: Size, cubes: Cubes, rotati
 
 // Uses up the trials, and leaves each owner with the least key that it has had.
 simd fn Trials.run(edit self, cubes: Cubes, edit keys: [ShapeKey]) {
+  hint.no_inline()
   var per_x = [i16(0); lanes], per_y = [i16(0); lanes], per_z = [i16(0); lanes]
   for k in 0..lanes {
     stride = strides[@rotations[k]]
@@ -151,7 +153,8 @@ simd fn Trials.run(edit self, cubes: Cubes, edit keys: [ShapeKey]) {
 
 // Returns, for each shape, the rotations that take a direction with the top score to x, and one
 // with the top score of those across it to y.
-inline fn best_rotations(cells: Rows, cubes: Cubes) -> [RotationSet; lanes] {
+simd fn best_rotations(cells: Rows, cubes: Cubes) -> [RotationSet; lanes] {
+  hint.no_inline()
   scores = score_directions(cells, cubes)
   var best = [u32(0); lanes]
   for first in 0..directions {

@@ -36,6 +36,8 @@ fn list_members() -> [[u8; 8]; 1 << directions] {
 pub type Grower {
   parent_cubes: Cubes,
   survey: Box<Survey>,
+  // The parents' cells, a row for each cube.
+  cells: Box<[[Cell; row_lanes]; max_cubes]>,
   to_turn: Box<Batch>,
   keys: Box<KeyBuffer>,
 }
@@ -46,6 +48,7 @@ pub fn Grower.new(parent_cubes: Cubes) -> Grower {
   Grower {
     parent_cubes,
     survey: Box.of(Survey.new(parent_cubes)),
+    cells: Box.of([[origin; row_lanes]; max_cubes]),
     to_turn: Box.of(Batch.new(parent_cubes + 1)),
     keys: Box.of([u64(0); key_room]),
   }
@@ -94,7 +97,7 @@ simd fn Grower.list_sole_children(
 
 // Adds the children that have to be turned, for the parents in some lanes.
 simd fn Grower.add_to_batch<E>(edit self, used_lanes: u64, visit: fn([ShapeKey]) fails E) {
-  var cells = [[origin; row_lanes]; max_cubes]
+  edit cells = @cells[..]
   for cube in 1..@parent_cubes {
     [x, y, z] = @survey.places[cube]
     for k in 0..row_lanes { cells[cube][k] = cell_at(x[k], y[k], z[k]) }

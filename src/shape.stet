@@ -19,8 +19,8 @@ pub const origin: Cell = middle * x_stride + middle * y_stride + middle
 pub const directions = 6
 pub const steps: [Int; directions] = [x_stride, -x_stride, y_stride, -y_stride, 1, -1]
 
-// Vector code works on this many shapes or cells at once.
-pub const lanes = 16
+// Vector code works on this many shapes' cells at once.
+pub const lanes = 32
 
 // Shapes of one size, side by side. Row i has cube i of each, and lane k of every row is one shape.
 pub type Rows = [[Cell; lanes]; max_cubes]

@@ -38,6 +38,7 @@ fn Table.new(entries: [u8; 16]) -> Table {
 
 inline fn Table.at(self, offset: u8) -> u8 {
   claim never panics
+  claim terminates
   claim result == @entries[offset % 16]
 
   if has_avx512() { @wide[offset % 64] } else { @entries[offset % 16] }
