@@ -12,9 +12,12 @@ import ./packing { ShapeKey, Trees, row_lanes, zeros }
 import ./shape { Cell, Cubes, directions, max_cubes, neighbor, origin, x_stride, y_stride }
 import ./survey { Survey }
 
-// This has room for a child on every face of a row of parents, and a vector more.
+// Keys are passed on in long runs, so that the survey and the scatter take turns in the L1 cache.
+const keys_at_once = 4096
+
+// This also has room for a child on every face of a row of parents, and a vector more.
 type KeyBuffer = [ShapeKey; key_room]
-const key_room = row_lanes * directions * max_cubes + 8
+const key_room = keys_at_once + row_lanes * directions * max_cubes + 8
 
 // The directions in each set of a cube's faces, and then zeros.
 const members = list_members()
@@ -58,29 +61,31 @@ pub fn Grower.new(parent_cubes: Cubes) -> Grower {
 // each shape of the parents' size, that's one key for each shape of the next, though some come more
 // than once.
 pub fn Grower.grow<E>(edit self, parents: [ShapeKey], visit: fn([ShapeKey]) fails E) {
-  var trees: Trees = [zeros; max_cubes]
+  var trees: Trees = [zeros; max_cubes], count: Size = 0
   for group in parents.chunks(row_lanes) {
     var keys = [group[0]; row_lanes]
     keys[..group.size].copy_from(group)
     packing.unpack(keys, @parent_cubes, edit trees)
     @survey.run(trees)
     used_lanes = u64.max_value() >> (row_lanes - group.size)
-    count = @list_sole_children(packing.body_keys(trees, @parent_cubes), used_lanes)
-    visit(@keys[..count])
+    count = @list_sole_children(packing.body_keys(trees, @parent_cubes), used_lanes, count)
+    if count >= keys_at_once { visit(@keys[..replace(edit count, 0)]) }
     @add_to_batch(used_lanes, visit)
   }
 
+  visit(@keys[..count])
   if @to_turn.size > 0 { visit(@to_turn.take_keys()) }
 }
 
-// Writes the keys of the children that need no turning, and returns how many there are. All of a
-// cube's keys are written as one vector, whose spare lanes the next cube's overwrite.
+// Writes the keys of the children that need no turning from `first` on, and returns where they end.
+// All of a cube's keys are written as one vector, whose spare lanes the next cube's overwrite.
 simd fn Grower.list_sole_children(
   edit self,
   bodies: [ShapeKey; row_lanes],
   used_lanes: u64,
+  first: Size,
 ) -> Size {
-  var count: Size = 0
+  var count = first
   edit keys = @keys[..]
   for cube in 0..@parent_cubes {
     sole = @survey.sole[cube]

@@ -141,3 +141,10 @@ test "a cube that closes a ring leaves no tips, so it's never skipped" {
   parent = ring.filter(point => point != gap) + tail
   if plain.is_joined(parent) { check_children(parent) }
 }
+
+test "no key is lost when they're passed on in several runs" {
+  parent = key(plain.built_from([3, 200, 41], 13))
+  alone = children([parent], 13)
+  copies = 2 * keys_at_once / alone.size + 1
+  expect children(List.filled(copies, parent), 13).sorted() == alone.repeat(copies).sorted()
+}

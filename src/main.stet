@@ -82,6 +82,7 @@ fn count(plan: Plan, spill_in: Path) -> u8 {
 fn report_error(message: Str) -> u8 { io.report(1, "polycubes: {system.unquoted_line(message)}") }
 
 fn main() -> u8 {
+  cores.use_huge_pages()
   options = cli.read<Options>(program) catch e { return cli.report(e) }
   plan = plan_for(options) catch e { return cli.report(e) }
   spill_in = options.spill?.path() else io.temp_folder()
