@@ -5,6 +5,7 @@
 // The tails are kept in a list, and a slot has the serial number of one of them. Clearing the slots
 // would take nearly as long as filling them. So the numbers run on from one partition to the next,
 // and a slot counts as empty if its number is an earlier partition's.
+import hint
 import ./partition { BitCount, Tail }
 
 // A slot has four bytes, and there's room for a tail of eight for every two slots.
@@ -50,49 +51,55 @@ pub fn KeyTable.reset(edit self, most_tails: Size, tail_bits: BitCount) {
   while slots > 2 and slots / 2 / slots_per_key >= most_tails { slots /= 2 }
   (@used_slots, @tail_bits, @size) = (slots, tail_bits, 0)
   if @slots.size < slots { @slots = List.filled(slots, u32(0)) }
-  if @tails.size < most_tails { @tails.grow_to(most_tails, 0) }
 }
 
 type Shift = Int where 0 <= it < 64
 
 pub fn KeyTable.add_all(edit self, tails: [Tail]) {
+  end = @size + tails.size
+  if @tails.size < end + lookahead { @tails.grow_to(end + lookahead, 0) }
+  @tails[@size..end].copy_from(tails)
   shift = max(@tail_bits - @used_slots.trailing_zeros(), 0)
-  @size = insert_all(edit @slots[..@used_slots], edit @tails, @size, @first_serial, shift, tails)
+  @size =
+    enter(edit @slots[..@used_slots], edit @tails[..end + lookahead], @size, @first_serial, shift)
 }
 
-// A tail is part of a hash, so its top bits choose its slot.
-simd fn insert_all(
+// Gives a slot to each tail from `first` on, apart from the spare ones at the end. A duplicate is
+// replaced by the last tail. Returns how many are left. A tail's top bits choose its slot.
+simd fn enter(
   edit slots: [u32],
-  edit kept: [Tail],
-  size: Size,
+  edit tails: [Tail],
+  first: Size,
   first_serial: u32,
   shift: Shift,
-  tails: [Tail],
 ) -> Size {
-  require slots.size.is_power_of_two()
+  require slots.size.is_power_of_two(), first + lookahead <= tails.size
 
-  var count = size
-  for i, tail in tails {
-    if i + lookahead < tails.size { slots.prefetch(Int.wrap(tails[i + lookahead] >> shift)) }
-    var slot = Int(tail >> shift), is_new = true
-    while slots[slot] >= first_serial {
-      if kept[slots[slot] - first_serial] == tail {
-        is_new = false
-        break
+  mask = u64(slots.size - 1)
+  var at = first, end = tails.size - lookahead
+  while at < end {
+    slots.prefetch(Int.wrap(tails[at + lookahead] >> shift))
+    tail = tails[at]
+    var slot = Int((tail >> shift) & mask)
+    if slots[slot] >= first_serial {
+      hint.cold_path()
+      while slots[slot] >= first_serial and tails[slots[slot] - first_serial] != tail {
+        slot = (slot + 1) & (slots.size - 1)
       }
 
-      slot = (slot + 1) & (slots.size - 1)
+      if slots[slot] >= first_serial {
+        end -= 1
+        tails[at] = tails[end]
+        continue
+      }
     }
 
-    if is_new {
-      kept[count] = tail
-      slots[slot] = first_serial +% u32.wrap(count)
-      count += 1
-    }
+    slots[slot] = first_serial +% u32.wrap(at)
+    at += 1
   }
 
-  count
+  end
 }
 
-// Returns each tail once, in the order that they came.
+// Returns each tail once, in no useful order.
 pub fn KeyTable.distinct(self) -> [Tail] { @tails[..@size] }

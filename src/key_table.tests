@@ -13,7 +13,7 @@ test "for each partition, it keeps the tails that a Set would" (
       tails = batch.map(byte => (u64(byte % 8) *% 0x9e37_79b9_7f4a_7c15) % (1 << tail_bits))
       model.extend(tails)
       table.add_all(tails)
-      expect table.distinct() == model.keys()
+      expect table.distinct().sorted() == model.keys().sorted()
     }
   }
 }
@@ -23,7 +23,7 @@ test "tails that all belong in the last slot are kept apart, and each is kept on
   var table = KeyTable.new(16)
   table.reset(8, 8)
   table.add_all(colliding + colliding)
-  expect table.distinct() == colliding
+  expect table.distinct().sorted() == colliding
 }
 
 test "a tail isn't taken for an earlier partition's, even when the serial numbers start again" {
@@ -33,7 +33,7 @@ test "a tail isn't taken for an earlier partition's, even when the serial number
     tails: List<Tail> = if i % 2 == 0 { [0, 99, 255] } else { [0] }
     table.reset(tails.size, 8)
     table.add_all(tails + tails)
-    expect table.distinct() == tails
+    expect table.distinct().sorted() == tails
   }
 }
 

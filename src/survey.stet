@@ -141,7 +141,10 @@ simd fn Survey.compare_pairs(edit self) {
   for cube in 0..@cubes {
     place = @places[cube]
     var covered = zeros, crowded = zeros, score = zeros
-    var gains = [[weights.entries[1]; row_lanes]; directions]
+
+    // A new cube is one step from this one.
+    own = [weights.entries[1]; row_lanes]
+    var gains = [own, own, own, own, own, own]
     for other in 0..cube {
       apart = difference(place, @places[other])
       for k in 0..row_lanes {
@@ -172,7 +175,7 @@ simd fn Survey.compare_pairs(edit self) {
     @covered[cube] = covered
     @crowded[cube] = crowded
     @scores[cube] = score
-    @gains[cube] = gains
+    for direction in 0..directions { @gains[cube][direction] = gains[direction] }
   }
 }
 
