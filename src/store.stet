@@ -3,7 +3,7 @@
 import io
 import tasks
 import ./block { Block }
-import ./partition { Partition }
+import ./partition { Partition, max_split_bits }
 import ./spill
 
 pub locked port Store = Ledger { add, key_count, take_block, close, total_spilled }
@@ -31,10 +31,18 @@ pub fn Ledger.new(budget_bytes: Size) -> Ledger {
   Ledger { budget_bytes }
 }
 
+// An eighth of the budget is kept for the parts of a partition that's being split. They're read
+// again at once, so it would be a waste to send them to disk.
+fn room_for(to: Partition, budget_bytes: Size) -> Size {
+  claim result <= budget_bytes
+
+  if to.depth > max_split_bits { budget_bytes } else { budget_bytes - budget_bytes / 8 }
+}
+
 // Keeps the block if the budget allows. Otherwise the caller has to write it.
 pub fn Ledger.add(edit self, to: Partition, take keys: Block) -> Overflow? {
   claim @budget_bytes == old @budget_bytes
-  claim (result is none) == (old @held_bytes + (old keys).size <= @budget_bytes)
+  claim (result is none) == (old @held_bytes + (old keys).size <= room_for(to, @budget_bytes))
 
   // The block is kept whole, or handed back whole with a place that no other block has.
   spec before = (old @partitions).get(to) else Contents {}
@@ -49,7 +57,7 @@ pub fn Ledger.add(edit self, to: Partition, take keys: Block) -> Overflow? {
 
   edit contents = @partitions.get_or_insert(to, Contents {})
   contents.key_count += block.tail_count(keys, to.tail_bits())
-  if keys.size <= @budget_bytes - @held_bytes {
+  if keys.size <= room_for(to, @budget_bytes) - @held_bytes {
     @held_bytes += keys.size
     contents.blocks.push(keys)
     return none

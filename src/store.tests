@@ -8,7 +8,7 @@ type Which = Int where 0 <= it < 3
 type Step = put(Which, List<u16>) | drain(Which)
 
 // Its tails have 16 bits.
-fn part(which: Int) -> Partition { Partition.whole(7).part(6, which) }
+fn part(which: Int) -> Partition { Partition.whole(9).part(8, 0).part(5, which) }
 
 fn drained(folder: io.Folder, which: Int) -> List<u64> {
   var all = List<u64>()
@@ -50,6 +50,18 @@ test "a block spills only if it doesn't fit, and taking one makes room" {
   expect ledger.add(part(1), two) is none
   expect ledger.held_bytes == 22 and ledger.total_spilled() == 22
 }
+
+test "the last eighth of the budget is only for the parts of a split" {
+  whole_part = Partition.whole(9).part(8, 0)
+  var ledger = Ledger.new(80)
+  expect ledger.add(whole_part, List.filled(59, u8(0))) is none
+  expect ledger.add(whole_part, List.filled(14, u8(0))) is not none
+  expect ledger.add(whole_part, List.filled(11, u8(0))) is none
+  expect ledger.add(part(0), List.filled(12, u8(0))) is not none
+  expect ledger.add(part(0), List.filled(10, u8(0))) is none
+}
+
+expect part(0).tail_bits() == 16
 
 test "threads that fill one partition at the same time lose nothing" {
   folder = io.Folder.open_or_create("spill")
