@@ -6,6 +6,9 @@ import ./partition { Partition, SplitBits, Tail, max_split_bits }
 import ./scatter { Scatter }
 import ./store { Store }
 
+// A part with fewer keys than this takes longer to make than a sparse table saves.
+const worthwhile_part = 4096
+
 // Drains the partition, and passes on each of its keys once, a tableful at a time. Those are the
 // tails of some part of it.
 pub fn each_distinct<E>(
@@ -46,9 +49,11 @@ fn most_distinct_keys(source: Partition) -> Size {
   min(Store.key_count(source), 1 << source.tail_bits())
 }
 
-// Aims for parts that leave a table nearly empty, which is when it's fastest.
+// Aims for parts that leave a table nearly empty, which is when it's fastest. But each part has a
+// cost too, so a small table is filled to 7/8, which leaves room for a part that's above average.
 fn split_bits(source: Partition, key_count: Size, max_slots: Slots) -> SplitBits {
-  aim = max(max_slots / key_table.slots_per_key, 1)
+  room = key_table.capacity(max_slots)
+  aim = max(max_slots / key_table.slots_per_key, min(room - room / 8, worthwhile_part))
   var bits: SplitBits = 1
   while bits < min(max_split_bits, source.tail_bits()) and key_count >> bits > aim { bits += 1 }
   bits
