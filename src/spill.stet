@@ -68,8 +68,8 @@ spec fn starts_with_block(bytes: [u8], size: Int, place: u32) -> Bool {
 
 // Fills in the block's header.
 fn seal(take tails: Block, place: u32) -> List<u8> {
-  tested claim result.size == (old tails).size and result[8..] == (old tails)[8..]
-  tested claim starts_with_block(result, result.size, place)
+  claim result.size == (old tails).size and result[8..] == (old tails)[8..]
+  claim starts_with_block(result, result.size, place)
 
   var bytes: List<u8> = tails
   bytes.store_le32(checksum_bytes, u32(bytes.size))
@@ -79,8 +79,8 @@ fn seal(take tails: Block, place: u32) -> List<u8> {
 
 // Returns the size of the block at the start of the bytes, or none if it's damaged.
 fn checked_size(bytes: [u8], place: u32) -> Size? {
-  tested claim never panics
-  tested claim if result is some(size) { starts_with_block(bytes, size, place) }
+  claim never panics
+  claim if result is some(size) { starts_with_block(bytes, size, place) }
 
   size = Int(try bytes.le32(checksum_bytes))
   if not (header_bytes < size <= block.max_bytes) or size > bytes.size { return none }
