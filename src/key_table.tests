@@ -29,7 +29,7 @@ test "tails that all belong in the last slot are kept apart, and each is kept on
 test "a tail isn't taken for an earlier partition's, even when the serial numbers start again" {
   var table = KeyTable.new(128)
   for i in 0..12 {
-    if i == 3 { table.first_serial = u32.max_value() - u32(each(3..12)) }
+    if i == 3 { table.first_serial = restart_serial - u32(each(3..12)) }
     tails: List<Tail> = if i % 2 == 0 { [0, 99, 255] } else { [0] }
     table.reset(tails.size, 8)
     table.add_all(tails + tails)
