@@ -108,7 +108,6 @@ pub fn KeyTable.add_all(edit self, tails: [Tail]) {
   if @tails.size < end + lookahead { @tails.grow_to(end + lookahead, 0) }
   @tails[@size..end].copy_from(tails)
   prove every i in 0..tails.size { @tails[..end][@size + i] == tails[i] }
-  prove every tail in tails { @tails[..end].has(tail) }
   @size =
     enter(edit @slots[..@used_slots], edit @tails[..end + lookahead], @size, @first_serial, @shift)
 }
@@ -132,8 +131,9 @@ simd fn enter(
 
   var at = first, end = tails.size - lookahead
   while at < end {
-    invariant first <= at <= end <= tails.size - lookahead
     invariant can_find(slots, tails, at, first_serial, shift) and are_distinct(tails, at)
+
+    // The proof finds these itself. They say that dropping a duplicate loses nothing.
     invariant every given in (old tails)[..tails.size - lookahead] { tails[..end].has(given) }
     invariant every left in tails[..end] { (old tails)[..tails.size - lookahead].has(left) }
 
@@ -143,7 +143,6 @@ simd fn enter(
     if slots[slot] >= first_serial {
       hint.cold_path()
       while slots[slot] >= first_serial and tails[slots[slot] - first_serial] != tail {
-        invariant slot < slots.size
         invariant every passed in 0..slots.size {
           if is_passed(home_slot(tail, shift, slots.size), slot, passed) {
             slots[passed] >= first_serial and tails[slots[passed] - first_serial] != tail

@@ -34,7 +34,7 @@ pub fn Ledger.new(budget_bytes: Size) -> Ledger {
 // An eighth of the budget is kept for the parts of a partition that's being split. They're read
 // again at once, so it would be a waste to send them to disk.
 fn room_for(to: Partition, budget_bytes: Size) -> Size {
-  claim result <= budget_bytes
+  claim 7 * budget_bytes <= 8 * result and result <= budget_bytes
 
   if to.depth > max_split_bits { budget_bytes } else { budget_bytes - budget_bytes / 8 }
 }
