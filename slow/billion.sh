@@ -1,6 +1,6 @@
 #!/bin/sh
-# Counts the billion shapes of 14 cubes in 256 MiB, with the program that $PROGRAM names. It takes a
-# minute or two, and about 10 GB in the temporary folder.
+# Counts the billion shapes of 14 cubes in 256 MiB, with the program that $PROGRAM names. It takes
+# under half a minute, and about 6 GB in the temporary folder.
 set -eu
 
 counts=$("$PROGRAM" 14 --memory 256M --progress)

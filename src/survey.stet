@@ -83,7 +83,8 @@ pub type Survey {
   // any parent. One that's `repeated` may be.
   pub readonly sole: FaceSets = no_faces,
   pub readonly repeated: FaceSets = no_faces,
-  // The faces that have a cube on them, and those along with any where a new one would touch two.
+  // A face is covered if it has a cube on it, and crowded if a new one there wouldn't be a tip. A
+  // covered face is crowded too.
   covered: FaceSets = no_faces,
   crowded: FaceSets = no_faces,
   // Each cube's score in the parent, and how much more a new cube on each of its faces would have.
