@@ -6,7 +6,6 @@
 // just one.
 //
 // Shapes are handled in batches, with one in each lane of a vector.
-import hint
 import masks
 import ./packing { ShapeKey }
 import ./shape { Cell, Cubes, Rows, coordinates, directions, lanes, max_cubes, origin, steps }
@@ -78,7 +77,7 @@ pub inline fn Batch.add(edit self, parent_cell: fn(Int) -> Cell, new_cell: Cell)
 }
 
 // Returns the shapes' keys, in order, and empties the batch.
-pub simd fn Batch.take_keys(edit self) -> List<ShapeKey> {
+pub fn Batch.take_keys(edit self) -> List<ShapeKey> {
   var keys = List.filled(@size, u64.max_value()), group = Trials {}, ties = Trials {}
   for first in 0..@size by lanes {
     for cube in 0..@cubes {
@@ -125,7 +124,6 @@ inline fn Trials.add(edit self, source: Trials, lane: Size, cubes: Cubes, rotati
 
 // Uses up the trials, and leaves each owner with the least key that it has had.
 simd fn Trials.run(edit self, cubes: Cubes, edit keys: [ShapeKey]) {
-  hint.no_inline()
   var per_x = [i16(0); lanes], per_y = [i16(0); lanes], per_z = [i16(0); lanes]
   for k in 0..lanes {
     stride = strides[@rotations[k]]
@@ -154,7 +152,6 @@ simd fn Trials.run(edit self, cubes: Cubes, edit keys: [ShapeKey]) {
 // Returns, for each shape, the rotations that take a direction with the top score to x, and one
 // with the top score of those across it to y.
 simd fn best_rotations(cells: Rows, cubes: Cubes) -> [RotationSet; lanes] {
-  hint.no_inline()
   scores = score_directions(cells, cubes)
   var best = [u32(0); lanes]
   for first in 0..directions {

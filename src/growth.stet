@@ -63,9 +63,7 @@ pub fn Grower.new(parent_cubes: Cubes) -> Grower {
 pub fn Grower.grow<E>(edit self, parents: [ShapeKey], visit: fn([ShapeKey]) fails E) {
   var trees: Trees = [zeros; max_cubes], count: Size = 0
   for group in parents.chunks(row_lanes) {
-    var keys = [group[0]; row_lanes]
-    keys[..group.size].copy_from(group)
-    packing.unpack(keys, @parent_cubes, edit trees)
+    packing.unpack(group, @parent_cubes, edit trees)
     @survey.run(trees)
     used_lanes = u64.max_value() >> (row_lanes - group.size)
     count = @list_sole_children(packing.body_keys(trees, @parent_cubes), used_lanes, count)

@@ -5,7 +5,6 @@
 // The tails are kept in a list, and a slot has the serial number of one of them. Clearing the slots
 // would take nearly as long as filling them. So the numbers run on from one partition to the next,
 // and a slot counts as empty if its number is an earlier partition's.
-import hint
 import ./partition { BitCount, Tail }
 
 // A slot has four bytes, and there's room for a tail of eight for every two slots.
@@ -141,7 +140,6 @@ simd fn enter(
     tail = tails[at]
     var slot = home_slot(tail, shift, slots.size)
     if slots[slot] >= first_serial {
-      hint.cold_path()
       while slots[slot] >= first_serial and tails[slots[slot] - first_serial] != tail {
         invariant every passed in 0..slots.size {
           if is_passed(home_slot(tail, shift, slots.size), slot, passed) {

@@ -7,7 +7,6 @@
 //
 // A key has the rank of a tree, which is the shape's body, and the face that one more cube is on.
 // That may be any face of the body, so the shapes that are grown from one body share its rank.
-import hint
 import ./shape { Cubes, directions, max_cubes }
 
 pub type ShapeKey = u64
@@ -123,9 +122,15 @@ pub simd fn body_keys(bodies: Trees, body_cubes: Cubes) -> [ShapeKey; row_lanes]
 }
 
 // Writes each shape's whole tree, in which its last cube has been given its place among the others.
-pub simd fn unpack(keys: [ShapeKey; row_lanes], cubes: Cubes, edit trees: Trees) {
+// The lanes past the last key are left with faces that mean nothing.
+pub simd fn unpack(packed: [ShapeKey], cubes: Cubes, edit trees: Trees) {
+  require packed.size <= row_lanes
+
   if cubes == 1 { return }
 
+  used = packed.size
+  var keys = [u64(0); row_lanes]
+  keys[..used].copy_from(packed)
   body_faces = u64(directions * (cubes - 1))
   var ranks = [u64(0); row_lanes], last = zeros
 
@@ -142,7 +147,13 @@ pub simd fn unpack(keys: [ShapeKey; row_lanes], cubes: Cubes, edit trees: Trees)
   for cube in reverse tabled_cubes + 1..cubes - 1 {
     var sizes: [Magnitude; row_lanes] = [0; row_lanes]
     for k in 0..row_lanes { sizes[k] = magnitude(ranks[k]) }
-    take_faces(earlier[cube], guesses[cube], sizes, edit ranks, edit trees[cube])
+    take_faces(
+      earlier[cube],
+      guesses[cube],
+      sizes[..used],
+      edit ranks[..used],
+      edit trees[cube][..used],
+    )
   }
 
   var firsts = [u32(0); row_lanes]
@@ -167,7 +178,6 @@ fn take_faces(
 ) {
   require ranks.size == sizes.size, faces.size == sizes.size
 
-  hint.no_inline()
   for k, size in sizes {
     guess = Int(guessed[size])
     face = guess + Int(counts[guess + 1] <= ranks[k])

@@ -5,9 +5,8 @@ type ChildCubes = Int where 2 <= it <= max_cubes
 fn key_of(faces: [Int]) -> ShapeKey { pack(faces.size + 1, cube => faces[cube - 1]) }
 
 fn unpacked(keys: [ShapeKey], cubes: Cubes) -> List<List<Int>> {
-  var row = [keys[0]; row_lanes], trees: Trees = [zeros; max_cubes]
-  row[..keys.size].copy_from(keys)
-  unpack(row, cubes, edit trees)
+  var trees: Trees = [zeros; max_cubes]
+  unpack(keys, cubes, edit trees)
   List.filled_by(keys.size, k => trees[1..cubes].map(faces => Int(faces[k])))
 }
 
