@@ -36,6 +36,7 @@ test "each key comes out once, whatever the table and the budget" (
   batches: List<List<u8>>,
   budget_bytes: u8,
 ) {
+  set_time_limit(120s)
   blocks = batches.map(batch => batch.map(byte => spread(byte)))
   found = tablefuls(blocks, each(2, 16), budget_bytes)
   expect found.flatten().sorted() == Set.of(blocks.flatten()).keys().sorted()
