@@ -24,7 +24,7 @@ fn counts_of(plan: Plan) -> List<Size> {
 }
 
 test "the counts are those of the plain enumeration" {
-  expect counts_of(roomy) == plain.enumerate(6).map(shapes => shapes.size)
+  expect counts_of(Plan { ..roomy, cubes: 8 }) == plain.enumerate(8).map(shapes => shapes.size)
 }
 
 test "the counts are the published ones" {

@@ -17,9 +17,11 @@ fn key(points: [Point]) -> ShapeKey {
   batch.take_keys()[0]
 }
 
+// Eight cubes are the fewest that make a ring with a hole, so at nine it has been a parent too.
 test "growing finds each shape of the plain enumeration under exactly one key" {
+  set_time_limit(120s)
   var keys = Set.of([packing.one_cube_key])
-  for i, expected in plain.enumerate(6) {
+  for i, expected in plain.enumerate(9) {
     size = i + 1
     found = keys.map(each => plain.canonical(plain.points_of_key(each, size)))
     expect found.size == expected.size and Set.of(found) == expected
