@@ -64,12 +64,15 @@ pub fn run<E>(folder: io.Folder, plan: Plan, report: fn(Cubes, Size) fails E) {
     seed.add_keys([packing.one_cube_key])
     seed.finish()
 
-    for cubes in 1..=plan.cubes {
-      with Pass = Tally { last_report: Clock.monotonic() } {
-        cores.each(plan.threads, _ => work(folder, plan, cubes))
-        report(cubes, Pass.shapes())
-      }
-    }
+    for cubes in 1..=plan.cubes { report(cubes, run_pass(folder, plan, cubes)) }
+  }
+}
+
+// Counts the stored shapes of one size. Unless it's the last, their children take their place.
+fn run_pass(folder: io.Folder, plan: Plan, cubes: Cubes) -> Size {
+  with Pass = Tally { last_report: Clock.monotonic() } {
+    cores.each(plan.threads, _ => work(folder, plan, cubes))
+    Pass.shapes()
   }
 }
 

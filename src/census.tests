@@ -1,5 +1,6 @@
 import system { FakeDisk, FakeLog }
-import ./plain
+import ./canonical { Batch }
+import ./plain { Point }
 import ./spill
 
 with Fs, Disk, FileInfo, FileControl = FakeDisk.new()
@@ -73,6 +74,85 @@ test "whatever the disk does, a count that's reported is right" {
   })
 
   expect counts == published[..counts.size]
+}
+
+fn key(points: [Point]) -> u64 {
+  cells = plain.to_cells(points)
+  var batch = Batch.new(points.size)
+  batch.add(cube => cells[cube], cells[points.size - 1])
+  batch.take_keys()[0]
+}
+
+fn plain_children(parents: Set<List<Point>>) -> Set<List<Point>> {
+  var children = Set<List<Point>>()
+  for points in parents {
+    for cell in plain.free_cells(points) {
+      if not plain.is_skipped(points + [cell]) { children.add(plain.canonical(points + [cell])) }
+    }
+  }
+
+  children
+}
+
+// Starts a census from the shape's grandparent, and runs two passes with every block on disk. So
+// its children are grown, spilled, read back and used as parents, and theirs are spilled and read
+// too.
+fn check_two_passes(points: [Point], table_slots: Slots) {
+  seed = parent_of(parent_of(points))
+  cubes = seed.size
+  plan = Plan { cubes: cubes + 2, threads: 2, budget_bytes: 0, table_slots }
+  children = plain_children(Set.of([copy seed]))
+  folder = io.Folder.open_or_create("spill")
+  var found = List<List<Point>>()
+  with Store = Ledger.new(0) {
+    var scatter = Scatter.new(folder, Partition.whole(cubes), max_split_bits)
+    scatter.add_keys([key(seed), key(seed)])
+    scatter.finish()
+    expect run_pass(folder, plan, cubes) == 1
+    expect not folder.list_names().is_empty()
+    expect run_pass(folder, plan, cubes + 1) == children.size
+
+    with Pass = Tally { last_report: Clock.monotonic() } {
+      count_partitions(folder, plan, cubes + 2, (source, tails) => {
+        var keys = List.filled(tails.size, u64(0))
+        source.restore_keys(tails, edit keys)
+        found.extend(keys.map(each => plain.canonical(plain.points_of_key(each, cubes + 2))))
+      })
+    }
+  }
+
+  expect found.sorted() == plain_children(children).keys().sorted()
+  expect found.has(plain.canonical(points)) and folder.list_names().is_empty()
+}
+
+// Returns a shape that has this one among its children.
+fn parent_of(points: [Point]) -> List<Point> {
+  for gone in points {
+    rest = points.filter(point => point != gone)
+    if plain.is_joined(rest) and not plain.is_skipped(rest + [gone]) { return rest }
+  }
+
+  panic("every shape has a parent that doesn't skip it")
+}
+
+type LargeCubes = Int where 15 <= it <= 18
+
+test "the largest sizes go from growth to a spill file and back to parents" (
+  choices: List<u8>,
+  cubes: LargeCubes,
+) {
+  check_two_passes(plain.built_from(choices, cubes), 1024)
+}
+
+test "so do rods, blocks and rings of each of those sizes, even through splits" {
+  set_time_limit(120s)
+  cubes = each(15..=18)
+  rod = List.filled_by(18, i => (i, 0, 0))
+  block = List.filled_by(18, i => (i / 9, i / 3 % 3, i % 3))
+  ring =
+    List.filled_by(7, i => (i, 0, 0)) + [(0, 1, 0), (6, 1, 0)] + List.filled_by(9, i => (i, 2, 0))
+  points = [rod, block, ring][each(0..3)]
+  check_two_passes(points[..cubes], 2)
 }
 
 test "progress is due once in each interval" {

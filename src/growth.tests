@@ -29,32 +29,16 @@ test "growing finds each shape of the plain enumeration under exactly one key" {
   }
 }
 
-// The rule for skipping, worked out on the whole child. The last point is the new cube.
-fn is_skipped(points: [Point]) -> Bool {
-  tips = points.filter(point => touches(points, point) == 1)
-  added = points[points.size - 1]
-  tips.any(tip => not tips.has(added) or score(points, tip) > score(points, added))
-}
-
-fn touches(points: [Point], point: Point) -> Int {
-  plain.neighbors(point).count(next => points.has(next))
-}
-
-fn score(points: [Point], of: Point) -> Int {
-  points.sum(((x, y, z)) => weight(of.0 - x) + weight(of.1 - y) + weight(of.2 - z)) % 256
-}
-
-fn weight(difference: Int) -> Int {
-  [0, 37, 151, 94, 203, 18, 171, 120, 229, 120, 171, 18, 203, 94, 151, 37, 0, 37][difference.abs()]
-}
-
 // A parent with no tips makes a child once for each face that the new cube covers.
 fn check_children(points: [Point]) {
-  has_tips = points.any(point => touches(points, point) == 1)
+  has_tips = points.any(point => plain.touches(points, point) == 1)
   expected = plain.free_cells(points)
-    .filter(cell => not is_skipped(points + [cell]))
+    .filter(cell => not plain.is_skipped(points + [cell]))
     .flat_map(
-      cell => List.filled(if has_tips { 1 } else { touches(points, cell) }, key(points + [cell]))
+      cell => List.filled(
+        if has_tips { 1 } else { plain.touches(points, cell) },
+        key(points + [cell]),
+      )
     )
   found = children([key(points)], points.size)
   expect found.map(child => key(plain.points_of_key(child, points.size + 1))).sorted()

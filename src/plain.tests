@@ -135,3 +135,22 @@ pub fn faces_of_key(key: u64, cubes: Int) -> List<Int> {
 pub fn points_of_key(key: u64, cubes: Int) -> List<Point> {
   points_of_tree(faces_of_key(key, cubes))
 }
+
+// The rule for skipping, worked out on the whole child. The last point is the new cube.
+pub fn is_skipped(points: [Point]) -> Bool {
+  tips = points.filter(point => touches(points, point) == 1)
+  added = points[points.size - 1]
+  tips.any(tip => not tips.has(added) or score(points, tip) > score(points, added))
+}
+
+pub fn touches(points: [Point], point: Point) -> Int {
+  neighbors(point).count(next => points.has(next))
+}
+
+fn score(points: [Point], of: Point) -> Int {
+  points.sum(((x, y, z)) => weight(of.0 - x) + weight(of.1 - y) + weight(of.2 - z)) % 256
+}
+
+fn weight(difference: Int) -> Int {
+  [0, 37, 151, 94, 203, 18, 171, 120, 229, 120, 171, 18, 203, 94, 151, 37, 0, 37][difference.abs()]
+}
