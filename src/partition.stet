@@ -2,6 +2,8 @@
 //
 // A hash has as many bits as its key, and can be undone, so it stands for the whole key. All of a
 // partition's hashes begin with the same bits, so only the rest is stored, which is called a tail.
+part proofs/partition
+
 import ./packing { ShapeKey }
 import ./shape { Cubes, max_cubes }
 
@@ -55,9 +57,21 @@ pub fn Partition.part(self, bits: SplitBits, part: Part) -> Partition {
   Partition { cubes: @cubes, depth: @depth + bits, prefix: (@prefix << bits) | u64(part) }
 }
 
+pub spec fn Partition.can_hold(self, tail: Tail) -> Bool {
+  @depth <= hasher(@cubes).bits and @prefix <= low_bits(@depth) and tail <= low_bits(@tail_bits())
+}
+
+// The hash and the key that one of the partition's tails stands for.
+spec fn Partition.hash_of(self, tail: Tail) -> u64 {
+  if @tail_bits() == 64 { tail } else { (@prefix <<% @tail_bits()) | tail }
+}
+
+pub spec fn Partition.key_of(self, tail: Tail) -> ShapeKey { hasher(@cubes).key(@hash_of(tail)) }
+
 // Turns tails of this partition, which has to be part of a whole, back into keys.
 pub simd fn Partition.restore_keys(self, tails: [Tail], edit keys: [ShapeKey]) {
   require keys.size == tails.size
+  claim every i, tail in tails { keys[i] == @key_of(tail) }
 
   (hashing, head) = (hasher(@cubes), @prefix << @tail_bits())
   for i, tail in tails { keys[i] = hashing.key(head | tail) }
