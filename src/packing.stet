@@ -7,6 +7,9 @@
 //
 // A key has the rank of a tree, which is the shape's body, and the face that one more cube is on.
 // That may be any face of the body, so the shapes that are grown from one body share its rank.
+part proofs/packing
+
+import ./geometry { is_attached }
 import ./shape { Cubes, directions, max_cubes }
 
 pub type ShapeKey = u64
@@ -26,7 +29,17 @@ const face_slots = 257
 
 // earlier[i][face] is the number of ways to place cubes 1 to i so that the last comes before that
 // face. A tree's rank is the sum of those for its own faces.
-const earlier = count_trees()
+const earlier: TreeCounts = count_trees()
+
+// Each table's type says what the proofs need of it, and the build checks that.
+type TreeCounts = [[u64; face_slots]; max_cubes - 1]
+  where every cube in 1..max_cubes - 1 {
+    every face in 0..face_slots - 1 {
+      it[0][face] == 1
+        and it[cube][face + 1]
+          == it[cube][face] + if face < 6 * cube { it[cube - 1][face] } else { 0 }
+    }
+  }
 
 fn count_trees() -> [[u64; face_slots]; max_cubes - 1] {
   var ways = [[u64(0); face_slots]; max_cubes - 1]
@@ -90,14 +103,65 @@ fn list_trees() -> [[u32; tabled_trees]; tabled_cubes + 1] {
   trees
 }
 
+// Whether the first cubes make a tree.
+pub spec fn is_tree(faces: [Int], cubes: Int) -> Bool {
+  is_attached(faces, cubes) and every later in 2..cubes {
+    every cube in 1..later { faces[cube] < faces[later] }
+  }
+}
+
+// Whether the faces are a body's and one more.
+pub spec fn is_packable(faces: [Int]) -> Bool {
+  2 <= faces.size <= 18 and is_attached(faces, faces.size) and is_tree(faces, faces.size - 1)
+}
+
+spec fn ways_before(cube: Int, face: Int) -> Int {
+  opaque
+
+  claim result >= 0
+
+  if 0 <= cube < 17 and 0 <= face < face_slots { Int(earlier[cube][face]) } else { 0 }
+}
+
+pub spec fn rank_of(faces: [Int], cubes: Int) -> Int {
+  claim result >= 0
+
+  if cubes <= 1 or cubes > faces.size { return 0 }
+  rank_of(faces, cubes - 1) + ways_before(cubes - 1, faces[cubes - 1])
+}
+
+pub spec fn key_for(faces: [Int]) -> Int {
+  last = faces.size - 1
+  if last < 1 { 0 } else { rank_of(faces, last) * (6 * last) + faces[last] }
+}
+
 pub fn largest_key(cubes: Cubes) -> ShapeKey {
-  if cubes == 1 { one_cube_key } else { pack(cubes, cube => directions * cube - 1) }
+  if cubes == 1 { return one_cube_key }
+  bodies = earlier[cubes - 2][directions * (cubes - 2)]
+  bodies * u64(directions * (cubes - 1)) - 1
 }
 
 // Returns the key of a tree of at least two cubes, given the face that each is on.
 pub inline fn pack(cubes: Cubes, face_of: fn(Int) -> Int) -> ShapeKey {
+  claim every faces: List<Int> {
+    if cubes >= 2
+        and faces.size == cubes
+        and every cube in 1..cubes { faces[cube] == face_of(cube) } {
+      result == key_for(faces)
+    }
+  }
+
   var rank: u64 = 0
-  for cube in 1..cubes - 1 { rank += earlier[cube][face_of(cube)] }
+  for cube in 1..cubes - 1 {
+    invariant every faces: List<Int> {
+      if faces.size == cubes and every each in 1..cubes { faces[each] == face_of(each) } {
+        rank == rank_of(faces, cube)
+      }
+    }
+
+    rank += earlier[cube][face_of(cube)]
+  }
+
   rank * u64(directions * (cubes - 1)) + u64(face_of(cubes - 1))
 }
 

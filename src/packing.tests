@@ -56,7 +56,7 @@ test "the first key is that of one cube" { expect unpacked([one_cube_key], 1) ==
 
 test "the largest key fits in 64 bits, and comes back" {
   faces = List.filled_by(max_cubes - 1, i => directions * i + 5)
-  expect key_of(faces) == 11_380_347_086_544_693_179
+  expect key_of(faces) == 11_380_347_086_544_693_179 and key_of(faces) == largest_key(max_cubes)
   expect unpacked([key_of(faces)], max_cubes) == [faces]
 }
 
