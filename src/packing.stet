@@ -66,7 +66,21 @@ inline fn magnitude(rank: u64) -> Magnitude {
 }
 
 // guesses[i][m] is cube i's face in the least rank of magnitude m. In others it may be the next.
-const guesses = guess_faces()
+const guesses: Guesses = guess_faces()
+
+type Guesses = [[u8; magnitudes]; max_cubes - 1]
+  where every cube in 1..max_cubes - 1 {
+    every face in 0..directions * cube {
+      are_guesses_close(it[cube], face, earlier[cube][face], earlier[cube][face + 1])
+    }
+  }
+
+// Whether every rank from `first` up to `end` is guessed to have that face, or the one before.
+fn are_guesses_close(guessed: [u8; magnitudes], face: Int, first: u64, end: u64) -> Bool {
+  end <= first or every m in Int(magnitude(first))..Int(magnitude(end - 1)) + 1 {
+    Int(guessed[m]) == face or Int(guessed[m]) + 1 == face
+  }
+}
 
 fn guess_faces() -> [[u8; magnitudes]; max_cubes - 1] {
   var faces = [[u8(0); magnitudes]; max_cubes - 1]
@@ -87,7 +101,31 @@ fn guess_faces() -> [[u8; magnitudes]; max_cubes - 1] {
 // of each of cubes 1 to n.
 const tabled_cubes = 4
 const tabled_trees = 5481
-const first_faces = list_trees()
+const first_faces: FirstFaces = list_trees()
+
+type FirstFaces = [[u32; tabled_trees]; tabled_cubes + 1]
+  where every cube in 1..tabled_cubes + 1 {
+    every face in 0..directions * cube {
+      every rank in 0..tabled_trees {
+        not (earlier[cube][face] <= rank < earlier[cube][face + 1])
+          or extends(it[cube][rank], it[cube - 1][rank - Int(earlier[cube][face])], cube, face)
+      }
+    }
+  }
+
+// Whether an entry has that face for its last cube, and the shorter one's faces before it.
+fn extends(entry: u32, shorter: u32, last: Int, face: Int) -> Bool {
+  require 1 <= last <= tabled_cubes
+
+  Int(tabled_face(entry, last)) == face
+    and every cube in 1..last { tabled_face(entry, cube) == tabled_face(shorter, cube) }
+}
+
+inline fn tabled_face(entry: u32, cube: Int) -> u8 {
+  require 1 <= cube <= tabled_cubes
+
+  u8.wrap(entry >> (8 * (cube - 1)))
+}
 
 fn list_trees() -> [[u32; tabled_trees]; tabled_cubes + 1] {
   var trees = [[u32(0); tabled_trees]; tabled_cubes + 1]
@@ -135,6 +173,43 @@ pub spec fn key_for(faces: [Int]) -> Int {
   if last < 1 { 0 } else { rank_of(faces, last) * (6 * last) + faces[last] }
 }
 
+pub spec fn describes(key: ShapeKey, faces: [Int], cubes: Int) -> Bool {
+  faces.size == cubes and is_packable(faces) and key == key_for(faces)
+}
+
+// The faces in one lane.
+pub spec fn tree_in(trees: Trees, lane: Int) -> [Int] {
+  opaque
+
+  require 0 <= lane < row_lanes
+  claim result.size == 18 and every cube in 0..18 { result[cube] == trees[cube][lane] }
+
+  range_list(0, 18).map(cube => Int(trees[cube][lane]))
+}
+
+// The number that the last cube gets when it's sorted in among the body's first cubes.
+pub spec fn number_of_last(faces: [Int], cubes: Int) -> Int {
+  claim 1 <= result <= max(cubes, 1)
+
+  if cubes <= 1 or cubes > faces.size { return 1 }
+  number_of_last(faces, cubes - 1) + Int(faces[cubes - 1] < faces[faces.size - 1])
+}
+
+// A cube's face in the whole tree.
+pub spec fn whole_face(faces: [Int], cube: Int) -> Int {
+  if not (1 <= cube < faces.size) { return 0 }
+  at = number_of_last(faces, faces.size - 1)
+  face = if cube < at {
+    faces[cube]
+  } else if cube == at {
+    faces[faces.size - 1]
+  } else {
+    faces[cube - 1]
+  }
+
+  if face >= 6 * at { face + 6 } else { face }
+}
+
 pub fn largest_key(cubes: Cubes) -> ShapeKey {
   if cubes == 1 { return one_cube_key }
   bodies = earlier[cubes - 2][directions * (cubes - 2)]
@@ -165,15 +240,34 @@ pub inline fn pack(cubes: Cubes, face_of: fn(Int) -> Int) -> ShapeKey {
   rank * u64(directions * (cubes - 1)) + u64(face_of(cubes - 1))
 }
 
+// Only a spare lane's rank can wrap.
+pub spec fn wrapped_rank(trees: Trees, lane: Int, cubes: Int) -> u64 {
+  require 0 <= lane < row_lanes
+
+  u64(rank_of(tree_in(trees, lane), cubes) % (1 << 64))
+}
+
 // Returns, for each body, the key of the shape that has one more cube on face 0. Adding a face's
 // number to that gives the key for that face.
 pub simd fn body_keys(bodies: Trees, body_cubes: Cubes) -> [ShapeKey; row_lanes] {
   require body_cubes < max_cubes
+  claim every k in 0..row_lanes {
+    result[k] == wrapped_rank(bodies, k, body_cubes) *% u64(directions * body_cubes)
+  }
 
   var keys = [u64(0); row_lanes]
-  for first in 0..row_lanes by 4 {
+  for group in 0..row_lanes / 4 {
+    invariant every k in 0..4 * group {
+      keys[k] == wrapped_rank(bodies, k, body_cubes) *% u64(directions * body_cubes)
+    }
+
+    first = 4 * group
     var a: u64 = 0, b: u64 = 0, c: u64 = 0, d: u64 = 0
     for cube in 1..body_cubes {
+      invariant a == wrapped_rank(bodies, first, cube), b == wrapped_rank(bodies, first + 1, cube)
+      invariant c == wrapped_rank(bodies, first + 2, cube),
+        d == wrapped_rank(bodies, first + 3, cube)
+
       (counts, faces) = (earlier[cube][..], bodies[cube][first..first + 4])
       (a, b) = (a +% counts[faces[0]], b +% counts[faces[1]])
       (c, d) = (c +% counts[faces[2]], d +% counts[faces[3]])
@@ -189,26 +283,67 @@ pub simd fn body_keys(bodies: Trees, body_cubes: Cubes) -> [ShapeKey; row_lanes]
 // The lanes past the last key are left with faces that mean nothing.
 pub simd fn unpack(packed: [ShapeKey], cubes: Cubes, edit trees: Trees) {
   require packed.size <= row_lanes
+  claim every k, key in packed {
+    every faces: List<Int> {
+      if describes(key, faces, cubes) {
+        every cube in 1..cubes { trees[cube][k] == whole_face(faces, cube) }
+      }
+    }
+  }
 
   if cubes == 1 { return }
+
+  last = unpack_bodies(packed, cubes, edit trees)
+  insert_cube(edit trees, cubes, last)
+}
+
+// Writes each shape's body, and returns the face that its last cube is on.
+inline fn unpack_bodies(packed: [ShapeKey], cubes: Cubes, edit trees: Trees) -> Row {
+  require packed.size <= row_lanes, cubes >= 2
+  claim every k, key in packed {
+    every faces: List<Int> {
+      if describes(key, faces, cubes) {
+        result[k] == faces[cubes - 1] and has_faces(trees, k, faces, 1, cubes - 1)
+      }
+    }
+  }
 
   used = packed.size
   var keys = [u64(0); row_lanes]
   keys[..used].copy_from(packed)
-  body_faces = u64(directions * (cubes - 1))
-  var ranks = [u64(0); row_lanes], last = zeros
-
-  // Multiplying by the reciprocal gives a quotient that's right or one short.
-  reciprocal = u64.max_value() / body_faces
-  for k, key in keys { ranks[k] = key.mul_high(reciprocal) }
-  for k in 0..row_lanes {
-    rest = u8.wrap(keys[k] -% ranks[k] *% body_faces)
-    is_short = rest >= u8(body_faces)
-    ranks[k] +%= if is_short { 1 } else { 0 }
-    last[k] = if is_short { rest -% u8(body_faces) } else { rest }
+  var ranks = [u64(0); row_lanes]
+  last = divide(keys, u64(directions * (cubes - 1)), edit ranks)
+  prove every k, key in packed {
+    every faces: List<Int> {
+      if describes(key, faces, cubes) {
+        last[k] == faces[cubes - 1] and ranks[k] == rank_of(faces, cubes - 1)
+      }
+    }
+  } by {
+    index_splits(rank_of(faces, cubes - 1), faces[cubes - 1], 6 * (cubes - 1))
   }
 
   for cube in reverse tabled_cubes + 1..cubes - 1 {
+    invariant every k, key in packed {
+      every faces: List<Int> {
+        if describes(key, faces, cubes) {
+          ranks[k] == rank_of(faces, min(cube, cubes - 1))
+            and has_faces(trees, k, faces, cube, cubes - 1)
+        }
+      }
+    }
+
+    prove every k, key in packed {
+      every faces: List<Int> {
+        if describes(key, faces, cubes) {
+          face_for(earlier[cube], guesses[cube], magnitude(ranks[k]), ranks[k]) == faces[cube]
+            and ranks[k] - earlier[cube][faces[cube]] == rank_of(faces, cube)
+        }
+      }
+    } by {
+      the_guess_leads_to_the_face(faces, cube, ranks[k])
+    }
+
     var sizes: [Magnitude; row_lanes] = [0; row_lanes]
     for k in 0..row_lanes { sizes[k] = magnitude(ranks[k]) }
     take_faces(
@@ -220,16 +355,87 @@ pub simd fn unpack(packed: [ShapeKey], cubes: Cubes, edit trees: Trees) {
     )
   }
 
-  var firsts = [u32(0); row_lanes]
+  tabled = min(cubes - 2, tabled_cubes)
+  look_up_first_faces(tabled, ranks, edit trees)
+  prove every k, key in packed {
+    every faces: List<Int> {
+      if describes(key, faces, cubes) { has_faces(trees, k, faces, 1, tabled + 1) }
+    }
+  } by {
+    the_table_has_the_faces(faces, tabled, ranks[k])
+  }
+
+  last
+}
+
+spec fn has_faces(trees: Trees, lane: Int, faces: [Int], first: Int, end: Int) -> Bool {
+  0 <= lane < row_lanes
+    and first >= 0
+    and end <= min(faces.size, 18)
+    and every cube in first..end { trees[cube][lane] == faces[cube] }
+}
+
+// Writes the quotients, and returns the remainders.
+inline fn divide(
+  keys: [ShapeKey; row_lanes],
+  divisor: u64,
+  edit quotients: [u64; row_lanes],
+) -> Row {
+  proved require 0 < divisor < 128
+  claim every k in 0..row_lanes {
+    quotients[k] == keys[k] / divisor and result[k] == keys[k] % divisor
+  }
+
+  // Multiplying by the reciprocal gives a quotient that's right or one short.
+  reciprocal = u64.max_value() / divisor
+  for k, key in keys { quotients[k] = key.mul_high(reciprocal) }
+  prove every k in 0..row_lanes { is_near_quotient(quotients[k], keys[k], divisor) } by {
+    the_reciprocal_is_near(keys[k], divisor)
+  }
+
+  var remainders = zeros
   for k in 0..row_lanes {
-    firsts[k] = first_faces[min(cubes - 2, tabled_cubes)][ranks[k]]
+    (quotients[k], remainders[k]) = correct(quotients[k], keys[k], divisor)
   }
 
-  for cube in 1..=tabled_cubes {
-    for k in 0..row_lanes { trees[cube][k] = u8.wrap(firsts[k] >> (8 * (cube - 1))) }
+  remainders
+}
+
+spec fn is_near_quotient(quotient: Int, key: Int, divisor: Int) -> Bool {
+  0 <= key - quotient * divisor < 2 * divisor
+}
+
+inline fn correct(quotient: u64, key: ShapeKey, divisor: u64) -> (u64, u8) {
+  proved require 0 < divisor < 128
+  claim if is_near_quotient(quotient, key, divisor) {
+    result.0 == key / divisor and result.1 == key % divisor
   }
 
-  insert_cube(edit trees, cubes, last)
+  rest = u8.wrap(key -% quotient *% divisor)
+  is_short = rest >= u8(divisor)
+  proof if is_near_quotient(quotient, key, divisor) {
+    prove rest == key - quotient * divisor
+    division_is_unique(key, divisor, quotient + Int(is_short), rest - Int(is_short) * divisor)
+  }
+
+  (quotient +% if is_short { 1 } else { 0 }, if is_short { rest -% u8(divisor) } else { rest })
+}
+
+inline fn look_up_first_faces(tabled: Int, ranks: [u64; row_lanes], edit trees: Trees) {
+  require 0 <= tabled <= tabled_cubes
+  claim every k in 0..row_lanes {
+    ranks[k] < tabled_trees and every cube in 1..tabled_cubes + 1 {
+      trees[cube][k] == tabled_face(first_faces[tabled][ranks[k]], cube)
+    }
+  }
+
+  claim every cube in tabled_cubes + 1..max_cubes { trees[cube] == (old trees)[cube] }
+
+  var firsts = [u32(0); row_lanes]
+  for k in 0..row_lanes { firsts[k] = first_faces[tabled][ranks[k]] }
+  for cube in 1..tabled_cubes + 1 {
+    for k in 0..row_lanes { trees[cube][k] = tabled_face(firsts[k], cube) }
+  }
 }
 
 // Finds one cube's face in each lane, and takes its share out of the rank.
@@ -241,30 +447,88 @@ fn take_faces(
   edit faces: [u8],
 ) {
   require ranks.size == sizes.size, faces.size == sizes.size
+  claim every k, size in sizes {
+    face = face_for(counts, guessed, size, (old ranks)[k])
+    faces[k] == u8.wrap(face) and ranks[k] == (old ranks)[k] -% counts[face]
+  }
 
   for k, size in sizes {
-    guess = Int(guessed[size])
-    face = guess + Int(counts[guess + 1] <= ranks[k])
+    face = face_for(counts, guessed, size, ranks[k])
     ranks[k] -%= counts[face]
     faces[k] = u8.wrap(face)
   }
 }
 
+inline fn face_for(
+  counts: [u64; face_slots],
+  guessed: [u8; magnitudes],
+  size: Magnitude,
+  rank: u64,
+) -> Int {
+  guess = Int(guessed[size])
+  guess + Int(counts[guess + 1] <= rank)
+}
+
 // Sorts the last cube's face in among the others. The cubes after it move up by one, and so do the
 // numbers of their faces.
 inline fn insert_cube(edit trees: Trees, cubes: Cubes, last: Row) {
+  claim every k in 0..row_lanes {
+    every faces: List<Int> {
+      if is_unpacked(old trees, last, k, faces, cubes) {
+        every cube in 1..cubes { trees[cube][k] == whole_face(faces, cube) }
+      }
+    }
+  }
+
   var carried = last, first_moved = [u8(directions); row_lanes]
   trees[cubes - 1] = [u8.max_value(); row_lanes]
   for cube in 1..cubes {
+    invariant every later in cube..cubes - 1 { trees[later] == (old trees)[later] }
+    invariant cube == cubes or every k in 0..row_lanes { trees[cubes - 1][k] == 255 }
+    invariant every k in 0..row_lanes {
+      every faces: List<Int> {
+        if is_unpacked(old trees, last, k, faces, cubes) {
+          (every done in 1..cube { trees[done][k] == whole_face(faces, done) })
+            and is_sorted_up_to(faces, cube, carried[k], first_moved[k])
+        }
+      }
+    }
+
+    spec (was_carried, was_moved) = (carried, first_moved)
     row = trees[cube]
     var placed = zeros
     for k in 0..row_lanes {
-      first_moved[k] +%= if row[k] < last[k] { directions } else { 0 }
-      face = min(row[k], carried[k])
-      carried[k] = max(row[k], carried[k])
-      placed[k] = if face >= first_moved[k] { face +% directions } else { face }
+      invariant every j in k..row_lanes {
+        carried[j] == was_carried[j] and first_moved[j] == was_moved[j]
+      }
+
+      invariant every j in 0..k {
+        (placed[j], carried[j], first_moved[j])
+          == sort_step(row[j], last[j], was_carried[j], was_moved[j])
+      }
+
+      (placed[k], carried[k], first_moved[k]) =
+        sort_step(row[k], last[k], carried[k], first_moved[k])
+    }
+
+    prove every k in 0..row_lanes {
+      every faces: List<Int> {
+        if is_unpacked(old trees, last, k, faces, cubes) {
+          placed[k] == whole_face(faces, cube)
+            and is_sorted_up_to(faces, cube + 1, carried[k], first_moved[k])
+        }
+      }
+    } by {
+      a_step_sorts_one_more(faces, cube, row[k], last[k], was_carried[k], was_moved[k])
     }
 
     trees[cube] = placed
   }
+}
+
+// Returns the next cube's face, the face to carry on with, and the first face that's renumbered.
+inline fn sort_step(own: u8, last: u8, carried: u8, first_moved: u8) -> (u8, u8, u8) {
+  moved = first_moved +% if own < last { directions } else { 0 }
+  face = min(own, carried)
+  (if face >= moved { face +% directions } else { face }, max(own, carried), moved)
 }

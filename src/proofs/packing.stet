@@ -69,3 +69,123 @@ proof fn equal_ranks_have_equal_faces(a: [Int], b: [Int], last: Int) {
   if b[last] < a[last] { rank_is_below(b, last, a[last]) }
   equal_ranks_have_equal_faces(a, b, last - 1)
 }
+
+proof fn the_reciprocal_is_near(key: ShapeKey, divisor: u64) {
+  require divisor > 0
+  claim is_near_quotient(key.mul_high(u64.max_value() / divisor), key, divisor)
+
+  reciprocal = Int(u64.max_value() / divisor)
+  quotient = Int(key) * reciprocal / (1 << 64)
+  mul_monotonic(reciprocal * divisor, 1 << 64, key)
+  mul_monotonic((1 << 64) - divisor, reciprocal * divisor, key)
+  mul_monotonic(quotient * (1 << 64), key * reciprocal, divisor)
+  mul_monotonic(key * reciprocal, (quotient + 1) * (1 << 64), divisor)
+  mul_monotonic(key, (1 << 64) - 1, divisor)
+}
+
+proof fn magnitudes_rise(low: u64, high: u64) {
+  require low <= high
+  claim magnitude(low) <= magnitude(high)
+
+  a_magnitude_is_a_float(low)
+  a_magnitude_is_a_float(high)
+  prove exponent(low) <= exponent(high) by bits
+  shifting_keeps_order(low, high, exponent(low))
+}
+
+spec fn exponent(rank: u64) -> Int { 59 - (rank | 16).leading_zeros() }
+
+proof fn a_magnitude_is_a_float(rank: u64) {
+  claim 0 <= exponent(rank) < 60
+  claim magnitude(rank) == 16 * exponent(rank) + (rank >> exponent(rank))
+  claim rank >> exponent(rank) < 32 and (exponent(rank) == 0 or rank >> exponent(rank) >= 16)
+}
+
+proof fn shifting_keeps_order(low: u64, high: u64, count: Int) {
+  require low <= high, 0 <= count < 64
+  claim low >> count <= high >> count by { cases count }
+}
+
+proof fn the_guess_leads_to_the_face(faces: [Int], cube: Int, rank: u64) {
+  require 1 <= cube < 17, is_tree(faces, cube + 1), rank == rank_of(faces, cube + 1)
+  claim face_for(earlier[cube], guesses[cube], magnitude(rank), rank) == faces[cube]
+  claim rank - earlier[cube][faces[cube]] == rank_of(faces, cube)
+
+  face = faces[cube]
+  rank_lies_between(faces, cube)
+  prove are_guesses_close(guesses[cube], face, earlier[cube][face], earlier[cube][face + 1])
+  magnitudes_rise(earlier[cube][face], rank)
+  magnitudes_rise(rank, earlier[cube][face + 1] - 1)
+  prove face - 1 <= guesses[cube][magnitude(rank)] <= face
+}
+
+proof fn rank_lies_between(faces: [Int], cube: Int) {
+  require 1 <= cube < 17, is_tree(faces, cube + 1)
+  claim rank_of(faces, cube + 1) == earlier[cube][faces[cube]] + rank_of(faces, cube)
+  claim rank_of(faces, cube + 1) < earlier[cube][faces[cube] + 1]
+
+  rank_is_below(faces, cube, faces[cube] + 1)
+  prove ways_before(cube, faces[cube]) == earlier[cube][faces[cube]]
+  prove ways_before(cube, faces[cube] + 1) == earlier[cube][faces[cube] + 1]
+}
+
+proof fn the_table_has_the_faces(faces: [Int], last: Int, rank: Int) {
+  require 0 <= last <= tabled_cubes, is_tree(faces, last + 1)
+  require rank == rank_of(faces, last + 1), rank < tabled_trees
+  decreases last
+  claim every cube in 1..last + 1 { tabled_face(first_faces[last][rank], cube) == faces[cube] }
+
+  if last == 0 { return }
+  rank_lies_between(faces, last)
+  rest = rank - Int(earlier[last][faces[last]])
+  prove extends(first_faces[last][rank], first_faces[last - 1][rest], last, faces[last])
+  the_table_has_the_faces(faces, last - 1, rest)
+}
+
+spec fn is_unpacked(bodies: Trees, last: Row, lane: Int, faces: [Int], cubes: Int) -> Bool {
+  faces.size == cubes
+    and is_packable(faces)
+    and has_faces(bodies, lane, faces, 1, cubes - 1)
+    and last[lane] == faces[cubes - 1]
+}
+
+// What `insert_cube` holds in one lane when it comes to a cube.
+spec fn is_sorted_up_to(faces: [Int], cube: Int, carried: Int, first_moved: Int) -> Bool {
+  opaque
+
+  if not (1 <= cube < faces.size) { return true }
+  at = number_of_last(faces, faces.size - 1)
+  first_moved == 6 * min(cube, at)
+    and carried == faces[if cube <= at { faces.size - 1 } else { cube - 1 }]
+}
+
+proof fn the_last_cube_has_its_place(faces: [Int], cubes: Int) {
+  require is_packable(faces), 1 <= cubes < faces.size
+  decreases cubes
+  claim every cube in 1..cubes {
+    (faces[cube] < faces[faces.size - 1]) == (cube < number_of_last(faces, cubes))
+  }
+
+  if cubes > 1 { the_last_cube_has_its_place(faces, cubes - 1) }
+  if cubes > 2 { prove faces[cubes - 2] < faces[cubes - 1] }
+}
+
+proof fn a_step_sorts_one_more(
+  faces: [Int],
+  cube: Int,
+  own: u8,
+  last: u8,
+  carried: u8,
+  first_moved: u8,
+) {
+  require is_packable(faces),
+    1 <= cube < faces.size,
+    is_sorted_up_to(faces, cube, carried, first_moved)
+  require last == faces[faces.size - 1],
+    own == if cube == faces.size - 1 { 255 } else { faces[cube] }
+
+  spec next = sort_step(own, last, carried, first_moved)
+  claim next.0 == whole_face(faces, cube) and is_sorted_up_to(faces, cube + 1, next.1, next.2)
+
+  the_last_cube_has_its_place(faces, faces.size - 1)
+}
