@@ -1,6 +1,8 @@
 // A block is a run of one partition's tails, each in as few whole bytes as they need. It's the same
 // in memory as in a spill file, and begins with room for the header that it gets there.
-import ./partition { BitCount, Tail, low_bits }
+part proofs/block
+
+import ./partition { Tail, low_bits }
 
 pub const header_bytes = 8
 
@@ -11,41 +13,97 @@ pub const max_bytes = 32_768
 pub type Block = List<u8> where header_bytes < it.size <= max_bytes
 
 // The first split takes a byte off every hash.
+pub type TailBits = Int where 0 <= it <= 56
 pub type Width = Int where 1 <= it <= 7
 
-pub fn tail_width(tail_bits: BitCount) -> Width { max(tail_bits.ceil_div(8), 1) }
+pub fn tail_width(tail_bits: TailBits) -> Width { max(tail_bits.ceil_div(8), 1) }
 
-pub fn tail_count(block: [u8], tail_bits: BitCount) -> Size {
+pub fn tail_count(block: [u8], tail_bits: TailBits) -> Size {
+  require block.size >= header_bytes
+  claim result == tails_in(block[8..], tail_bits).size
+
   (block.size - header_bytes) / tail_width(tail_bits)
+}
+
+// The tails that some bytes hold. Bits above a tail's own mean nothing.
+pub spec fn tail_at(bytes: [u8], index: Int, tail_bits: TailBits) -> Tail {
+  opaque
+
+  claim result <= low_bits(tail_bits)
+
+  width = tail_width(tail_bits)
+  at = index * width
+  if at < 0 or at + width > bytes.size { return 0 }
+  u64.wrap(little_endian(bytes[at..at + width])) & low_bits(tail_bits)
+}
+
+pub spec fn tails_in(bytes: [u8], tail_bits: TailBits) -> [Tail] {
+  opaque
+
+  claim result.size == bytes.size / tail_width(tail_bits)
+  claim every i in 0..result.size { result[i] == tail_at(bytes, i, tail_bits) }
+
+  range_list(0, bytes.size / tail_width(tail_bits)).map(i => tail_at(bytes, i, tail_bits))
+}
+
+// The bytes that a tail is written as.
+pub spec fn bytes_of(tail: Tail, tail_bits: TailBits) -> [u8] {
+  tail.le_bytes()[..tail_width(tail_bits)]
 }
 
 // Few enough tails to stay in the L1 cache.
 const run_size = 512
 
 // Passes on the block's tails, a run at a time.
-pub inline fn each_run<E>(block: [u8], tail_bits: BitCount, visit: fn([Tail]) fails E) {
-  width = tail_width(tail_bits)
+pub inline fn each_run<E>(block: [u8], tail_bits: TailBits, visit: fn([Tail]) fails E) {
+  (bytes, width) = (block[header_bytes..], tail_width(tail_bits))
+  count = tail_count(block, tail_bits)
   var run = [u64(0); run_size]
-  for bytes in block[header_bytes..].chunks(run_size * width) {
-    edit tails = run[..bytes.size / width]
-    decode(bytes, tail_bits, edit tails)
-    visit(tails)
+  var done: Size = 0
+  while done < count {
+    size = min(run_size, count - done)
+    proof a_run_is_part_of_the_whole(bytes, tail_bits, done, size)
+    decode(bytes[done * width..(done + size) * width], tail_bits, edit run[..size])
+    visit(run[..size])
+    done += size
   }
 }
 
 // Spreads eight tails at a time over a vector's lanes, while there's a whole vector to load.
-simd fn decode(bytes: [u8], tail_bits: BitCount, edit tails: [Tail]) {
+simd fn decode(bytes: [u8], tail_bits: TailBits, edit tails: [Tail]) {
+  proved require tails.size == bytes.size / tail_width(tail_bits)
+  claim tails == tails_in(bytes, tail_bits)
+
   (width, mask) = (tail_width(tail_bits), low_bits(tail_bits))
   var sources = [u8(0); 64], done: Size = 0
   for k in 0..64 { sources[k] = u8(k / 8) *% u8(width) +% u8(k % 8) }
+  prove every k in 0..64 { sources[k] == k / 8 * width + k % 8 and sources[k] < 64 } by {
+    cases width
+  }
+
   while done * width + 64 <= bytes.size {
+    invariant done <= tails.size
+    invariant every i in 0..done { tails[i] == tail_at(bytes, i, tail_bits) }
+
     var packed = [u8(0); 64], spread = [u8(0); 64]
     packed.copy_from(bytes[done * width..done * width + 64])
     for k in 0..64 { spread[k] = packed[sources[k] & 63] }
+    prove every k in 0..64 { spread[k] == bytes[done * width + k / 8 * width + k % 8] }
+    prove every k in 0..8 {
+      spread.load_le64(8 * k) & mask == tail_at(bytes, done + k, tail_bits)
+    } by {
+      a_lane_holds_a_tail(bytes, tail_bits, done, spread, k)
+    }
+
     edit eight = tails[done..done + 8]
     for k in 0..8 { eight[k] = spread.load_le64(8 * k) & mask }
     done += 8
   }
 
-  for i in done..tails.size { tails[i] = bytes[i * width..].load_le64_padded() & mask }
+  for i in done..tails.size {
+    invariant every earlier in 0..i { tails[earlier] == tail_at(bytes, earlier, tail_bits) }
+
+    proof a_padded_load_holds_a_tail(bytes, tail_bits, i)
+    tails[i] = bytes[i * width..].load_le64_padded() & mask
+  }
 }

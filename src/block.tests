@@ -1,7 +1,5 @@
 import ./plain_blocks
 
-type TailBits = Int where 0 <= it <= 56
-
 test "a block gives back its tails, without the bits above them" (
   hashes: List<u64>,
   tail_bits: TailBits,

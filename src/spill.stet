@@ -7,8 +7,8 @@
 // catches one that was cut between blocks. Nothing is synced, since no file outlives its run.
 import crc
 import io
-import ./block { Block, header_bytes }
-import ./partition { Partition }
+import ./block { Block, TailBits, header_bytes }
+import ./partition { Partition, Tail }
 
 const checksum_bytes = 4
 
@@ -90,6 +90,20 @@ fn checked_size(bytes: [u8], place: u32) -> Size? {
 
 pub proof fn a_block_reads_back(tails: Block, place: u32) {
   claim checked_size(seal(tails, place), place) == tails.size
+}
+
+// Tails that are put in a block come back from what's written to the file, and then checked.
+pub proof fn its_tails_read_back(bytes: Block, tails: [Tail], tail_bits: TailBits, place: u32) {
+  require bytes[8..] == tails.flat_map(tail => block.bytes_of(tail, tail_bits))
+  require every tail in tails { tail < 1 << tail_bits }
+
+  spec written = seal(bytes, place)
+  claim checked_size(written, place) is some(size)
+    and block.tails_in(written[8..size], tail_bits) == tails
+
+  a_block_reads_back(bytes, place)
+  block.all_tails_read_back(tails, tail_bits)
+  prove every tail in tails { tail & partition.low_bits(tail_bits) == tail }
 }
 
 // Bytes 4 to 7 are left out. They say how much the checksum covers, so there it's only very likely
