@@ -2,7 +2,7 @@
 // in memory as in a spill file, and begins with room for the header that it gets there.
 part proofs/block
 
-import ./partition { Tail, low_bits }
+import ./partition { Partition, Tail, low_bits }
 
 pub const header_bytes = 8
 
@@ -44,6 +44,12 @@ pub spec fn tails_in(bytes: [u8], tail_bits: TailBits) -> [Tail] {
   claim every i in 0..result.size { result[i] == tail_at(bytes, i, tail_bits) }
 
   range_list(0, bytes.size / tail_width(tail_bits)).map(i => tail_at(bytes, i, tail_bits))
+}
+
+// The tails in one of a partition's blocks.
+pub spec fn tails_of(block: Block, source: Partition) -> [Tail] {
+  tail_bits = partition.hasher(source.cubes).bits - source.depth
+  if 0 <= tail_bits <= 56 { tails_in(block[8..], tail_bits) } else { [] }
 }
 
 // The bytes that a tail is written as.

@@ -8,7 +8,14 @@ import ./spill
 
 pub locked port Store = Ledger { add, key_count, take_block, close, total_spilled }
 
-type Contents { blocks: List<Block> = [], spilled_bytes: Size = 0, key_count: Size = 0 }
+type Contents {
+  blocks: List<Block> = [],
+  spilled_bytes: Size = 0,
+  key_count: Size = 0,
+  // The rest of the blocks that the partition was given.
+  spilled: ProofOnly<List<Block>> = proof_only([]),
+  taken: ProofOnly<List<Block>> = proof_only([]),
+}
 
 // A block that there's no room for, and the place that's been reserved for it in its file.
 pub data Overflow { offset: Size, keys: Block }
@@ -22,6 +29,30 @@ pub type Ledger {
   // The keys that are in memory never exceed the budget.
   claim @held_bytes <= @budget_bytes
   claim @held_bytes == @partitions.values().sum(contents => bytes_in_memory(contents))
+  // A partition's count covers every block that it was given, and its file those that spilled.
+  claim every source, contents in @partitions { adds_up(contents, source) }
+
+spec fn adds_up(contents: Contents, source: Partition) -> Bool {
+  contents.spilled_bytes == contents.spilled.sum(keys => keys.size)
+    and contents.key_count
+      == keys_in(contents.blocks, source)
+        + keys_in(contents.spilled, source)
+        + keys_in(contents.taken, source)
+}
+
+spec fn keys_in(blocks: [Block], source: Partition) -> Int {
+  blocks.sum(keys => block.tails_of(keys, source).size)
+}
+
+spec fn Ledger.contents(self, source: Partition) -> Contents {
+  @partitions.get(source) else Contents {}
+}
+
+spec fn changes_only(source: Partition, before: Ledger, after: Ledger) -> Bool {
+  after.budget_bytes == before.budget_bytes and every other: Partition {
+    other == source or after.partitions.get(other) == before.partitions.get(other)
+  }
+}
 
 spec fn bytes_in_memory(contents: Contents) -> Int { contents.blocks.sum(keys => keys.size) }
 
@@ -41,19 +72,23 @@ fn room_for(to: Partition, budget_bytes: Size) -> Size {
 
 // Keeps the block if the budget allows. Otherwise the caller has to write it.
 pub fn Ledger.add(edit self, to: Partition, take keys: Block) -> Overflow? {
-  claim @budget_bytes == old @budget_bytes
+  claim changes_only(to, old self, self)
   claim (result is none) == (old @held_bytes + (old keys).size <= room_for(to, @budget_bytes))
 
   // The block is kept whole, or handed back whole with a place that no other block has.
-  spec before = (old @partitions).get(to) else Contents {}
-  claim @partitions.get(to) is some(after) and match result {
-    none =>
-      after.blocks == before.blocks + [old keys] and after.spilled_bytes == before.spilled_bytes
+  spec before = (old self).contents(to)
+  claim @partitions.get(to) is some(after) and after.taken == before.taken and match result {
+    none => after.blocks == before.blocks + [old keys]
+      and after.spilled_bytes == before.spilled_bytes
+      and after.spilled == before.spilled
     some(overflow) => overflow.keys == old keys
       and overflow.offset == before.spilled_bytes
       and after.spilled_bytes == overflow.offset + overflow.keys.size
       and after.blocks == before.blocks
+      and after.spilled == before.spilled + [old keys]
   }
+
+  claim @contents(to).key_count == before.key_count + block.tails_of(old keys, to).size
 
   edit contents = @partitions.get_or_insert(to, Contents {})
   contents.key_count += block.tail_count(keys, to.tail_bits())
@@ -65,28 +100,48 @@ pub fn Ledger.add(edit self, to: Partition, take keys: Block) -> Overflow? {
 
   offset = contents.spilled_bytes
   contents.spilled_bytes += keys.size
+  contents.spilled = proof_only(contents.spilled + [keys])
   @spilled_bytes += keys.size
   Overflow { offset, keys }
 }
 
 // Returns how many keys the partition was given, counting duplicates.
 pub fn Ledger.key_count(self, source: Partition) -> Size {
+  spec contents = @contents(source)
+  claim result == keys_in(contents.blocks + contents.spilled + contents.taken, source)
+
   @partitions.get(source)?.key_count else 0
 }
 
 // Removes one of the partition's blocks from memory, which frees its share of the budget.
 pub fn Ledger.take_block(edit self, source: Partition) -> Block? {
-  claim @budget_bytes == old @budget_bytes
+  claim changes_only(source, old self, self)
+
+  // The block that's returned is the only one that goes, and there's one as long as any is left.
+  spec before = (old self).contents(source)
+  claim result == before.blocks.last()
+  claim if result is none { @contents(source) == before }
+  claim if result is some(keys) {
+    after = @contents(source)
+    after.blocks + [keys] == before.blocks
+      and after.taken == before.taken + [keys]
+      and after.spilled == before.spilled
+  }
 
   edit contents = @partitions.get(source) else return none
   keys = try contents.blocks.pop()
+  contents.taken = proof_only(contents.taken + [keys])
   @held_bytes -= keys.size
   keys
 }
 
 // Forgets a partition whose blocks have been taken, and returns the length of its file.
 pub fn Ledger.close(edit self, source: Partition) -> Size {
-  claim @budget_bytes == old @budget_bytes
+  claim changes_only(source, old self, self) and not @partitions.has(source)
+
+  // No block is forgotten in memory, and the length covers every block that spilled.
+  spec before = (old self).contents(source)
+  claim before.blocks.is_empty() and result == before.spilled.sum(keys => keys.size)
 
   contents = @partitions.swap_remove(source) else return 0
   if not contents.blocks.is_empty() { panic("a partition is emptied before it's closed") }
@@ -105,6 +160,18 @@ fn stop_if_canceled() {
 }
 
 pub fn put(folder: io.Folder, to: Partition, take keys: Block) {
+  // The block goes to the ledger once, and if that hands it back, to its place in the file.
+  claim Store.add.calls.size <= 1
+  claim before Store.add(whose, given) { whose == to and given == keys }
+  claim before spill.write_block(_, whose, offset, given) {
+    whose == to
+      and last Store.add returned some(overflow)
+      and overflow.offset == offset
+      and overflow.keys == given
+  }
+
+  claim if succeeds { Store.add returned none or spill.write_block returned _ }
+
   stop_if_canceled()
   Overflow { offset, keys: spilled } = Store.add(to, keys) else return
   spill.write_block(folder, to, offset, spilled)
@@ -113,16 +180,31 @@ pub fn put(folder: io.Folder, to: Partition, take keys: Block) {
 // Passes on all of a partition's blocks, and frees its memory and its file. Every `put` to it has
 // to have returned.
 pub fn drain<E>(folder: io.Folder, source: Partition, visit: fn([u8]) fails E) {
-  while Store.take_block(source) is some(keys) {
-    stop_if_canceled()
-    visit(keys)
+  claim before Store.take_block(whose) { whose == source }
+  claim before Store.close(whose) { whose == source and last Store.take_block returned none }
+
+  // Every block that leaves memory is passed on, and so is the whole file.
+  claim if succeeds {
+    after Store.take_block(_) returned taken {
+      if taken is some(keys) { pass_on(keys) returned _ }
+    }
   }
+
+  claim if succeeds {
+    any Store.close(_) returned length {
+      length == 0 or spill.consume(_, source, length) returned _
+    }
+  }
+
+  while Store.take_block(source) is some(keys) { pass_on(keys, visit) }
 
   length = Store.close(source)
   if length > 0 {
-    spill.consume(folder, source, length, keys => {
-      stop_if_canceled()
-      visit(keys)
-    })
+    spill.consume(folder, source, length, keys => pass_on(keys, visit))
   }
+}
+
+fn pass_on<E>(keys: [u8], visit: fn([u8]) fails E) {
+  stop_if_canceled()
+  visit(keys)
 }
