@@ -47,9 +47,9 @@ pub spec fn tails_in(bytes: [u8], tail_bits: TailBits) -> [Tail] {
 }
 
 // The tails in one of a partition's blocks.
-pub spec fn tails_of(block: Block, source: Partition) -> [Tail] {
+pub spec fn tails_of(block: [u8], source: Partition) -> [Tail] {
   tail_bits = partition.hasher(source.cubes).bits - source.depth
-  if 0 <= tail_bits <= 56 { tails_in(block[8..], tail_bits) } else { [] }
+  if 0 <= tail_bits <= 56 and block.size >= 8 { tails_in(block[8..], tail_bits) } else { [] }
 }
 
 // The bytes that a tail is written as.
@@ -60,19 +60,22 @@ pub spec fn bytes_of(tail: Tail, tail_bits: TailBits) -> [u8] {
 // Few enough tails to stay in the L1 cache.
 const run_size = 512
 
-// Passes on the block's tails, a run at a time.
-pub inline fn each_run<E>(block: [u8], tail_bits: TailBits, visit: fn([Tail]) fails E) {
+pub type Run = [Tail; run_size]
+pub const empty_run: Run = [0; run_size]
+
+// Reads as many of the block's tails as fit, from `first` on, and returns how many that is.
+pub inline fn read_run(block: [u8], tail_bits: TailBits, first: Size, edit run: Run) -> Size {
+  require block.size >= header_bytes
+  spec all = tails_in(block[8..], tail_bits)
+  proved require first < all.size
+  claim 0 < result <= run.size and first + result <= all.size
+  claim run[..result] == all[first..first + result]
+
   (bytes, width) = (block[header_bytes..], tail_width(tail_bits))
-  count = tail_count(block, tail_bits)
-  var run = [u64(0); run_size]
-  var done: Size = 0
-  while done < count {
-    size = min(run_size, count - done)
-    proof a_run_is_part_of_the_whole(bytes, tail_bits, done, size)
-    decode(bytes[done * width..(done + size) * width], tail_bits, edit run[..size])
-    visit(run[..size])
-    done += size
-  }
+  size = min(run_size, tail_count(block, tail_bits) - first)
+  proof a_run_is_part_of_the_whole(bytes, tail_bits, first, size)
+  decode(bytes[first * width..(first + size) * width], tail_bits, edit run[..size])
+  size
 }
 
 // Spreads eight tails at a time over a vector's lanes, while there's a whole vector to load.

@@ -1,6 +1,5 @@
 // Removes a partition's duplicates, splitting it until its distinct keys fit in one table.
 import io
-import ./block
 import ./key_table { KeyTable, Slots }
 import ./partition { Partition, SplitBits, Tail, max_split_bits }
 import ./scatter { Scatter }
@@ -20,33 +19,20 @@ pub fn each_distinct<E>(
   // Going depth first frees each part's memory and file as soon as it can be.
   var pending: List<Partition> = [source]
   while pending.pop() is some(next) {
-    most_keys = most_distinct_keys(next)
+    key_count = Store.key_count(next)
+    most_keys = key_table.most_distinct_keys(key_count, next.tail_bits())
     if most_keys <= key_table.capacity(table.max_slots) {
-      table.reset(most_keys, next.tail_bits())
-      store.drain(
-        folder,
-        next,
-        bytes => block.each_run(bytes, next.tail_bits(), tails => table.add_all(tails)),
-      )
+      table.reset(key_count, next.tail_bits())
+      store.drain(folder, next, bytes => table.add_block(bytes))
       visit(next, table.distinct())
     } else {
       bits = split_bits(next, most_keys, table.max_slots)
       var parts = Scatter.new(folder, next, bits)
-      store.drain(
-        folder,
-        next,
-        bytes => block.each_run(bytes, next.tail_bits(), tails => parts.add_tails(tails)),
-      )
+      store.drain(folder, next, bytes => parts.add_block(bytes))
       parts.finish()
       for part in 0..1 << bits { pending.push(next.part(bits, part)) }
     }
   }
-}
-
-// Few keys are duplicates, so it's assumed that none is, unless the tails are too short for that.
-// So even copies of one key fit in the end, when its tail has no bits left.
-fn most_distinct_keys(source: Partition) -> Size {
-  min(Store.key_count(source), 1 << source.tail_bits())
 }
 
 // Aims for parts that leave a table nearly empty, which is when it's fastest. But each part has a

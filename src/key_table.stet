@@ -5,7 +5,8 @@
 // The tails are kept in a list, and a slot has the serial number of one of them. Clearing the slots
 // would take nearly as long as filling them. So the numbers run on from one partition to the next,
 // and a slot counts as empty if its number is an earlier partition's.
-import ./partition { BitCount, Tail }
+import ./block { TailBits }
+import ./partition { Tail }
 
 // A slot has four bytes, and there's room for a tail of eight for every two slots.
 pub const slot_bytes = 8
@@ -32,6 +33,9 @@ pub type KeyTable {
   // The rest is for the current partition, which uses only the first of the slots.
   used_slots: Slots = 2,
   shift: Shift = 0,
+  pub readonly tail_bits: TailBits = 0,
+  // How many of its keys are still to come.
+  awaited: Size = 0,
   // The distinct tails are the first `size` of these, and are numbered from `first_serial`.
   tails: List<Tail> = [],
   size: Size = 0,
@@ -41,6 +45,41 @@ pub type KeyTable {
   claim every serial in @slots { serial < @first_serial + @size }
   claim can_find(@slots[..@used_slots], @tails, @size, @first_serial, @shift)
   claim are_distinct(@tails, @size)
+  // It's never more than half full.
+  claim full_slots(@slots[..@used_slots], @first_serial) == @size and 2 * @size <= @used_slots
+  // Nor will it be, once the rest have come.
+  claim min(@size + @awaited, 1 << @tail_bits) <= @used_slots / 2
+  claim every tail in @tails[..@size] { tail < 1 << @tail_bits }
+
+pub spec fn KeyTable.contents(self) -> [Tail] { @tails[..@size] }
+
+// Whether the tails are too few, or too small, for more than `room` of them to differ.
+spec fn fit_in(tails: [Tail], room: Int) -> Bool {
+  tails.size <= room or every tail in tails { tail < room }
+}
+
+spec fn full_slots(slots: [u32], first_serial: u32) -> Int {
+  slots.count(serial => serial >= first_serial)
+}
+
+spec fn first_empty_slot(slots: [u32], first_serial: u32) -> Int {
+  opaque
+
+  claim if full_slots(slots, first_serial) < slots.size {
+    0 <= result < slots.size and slots[result] < first_serial
+  }
+
+  slots.find_where(serial => serial < first_serial) else 0
+}
+
+proof fn distinct_tails_are_few(tails: [Tail], count: Size, end: Size, room: Size) {
+  require count <= end <= tails.size, are_distinct(tails, count), fit_in(tails[..end], room)
+  claim count <= room
+
+  if end > room {
+    pigeonhole_in_range(tails[..count], tail => Int(tail), 0, room)
+  }
+}
 
 spec fn are_distinct(tails: [Tail], count: Int) -> Bool {
   every i in 0..count {
@@ -79,10 +118,26 @@ inline fn home_slot(tail: Tail, shift: Shift, slots: Size) -> Size {
 
 pub fn KeyTable.new(max_slots: Slots) -> KeyTable { KeyTable { max_slots } }
 
-// Empties the table, for a partition that has at most that many distinct tails.
-pub fn KeyTable.reset(edit self, most_tails: Size, tail_bits: BitCount) {
-  require most_tails <= capacity(@max_slots)
-  claim @size == 0
+// Few keys are duplicates, so it's assumed that none is, unless the tails are too short for that.
+// So even copies of one key fit in the end, when its tail has no bits left.
+pub fn most_distinct_keys(key_count: Size, tail_bits: TailBits) -> Size {
+  // However that many tails are chosen, no more than this many of them differ.
+  claim every tails: List<Tail> {
+    if tails.size <= key_count and every tail in tails { tail < 1 << tail_bits } {
+      fit_in(tails, result)
+    }
+  }
+
+  claim result == key_count or result == 1 << tail_bits
+
+  min(key_count, 1 << tail_bits)
+}
+
+// Empties the table, for a partition that has that many keys, counting duplicates.
+pub fn KeyTable.reset(edit self, key_count: Size, tail_bits: TailBits) {
+  require most_distinct_keys(key_count, tail_bits) <= capacity(@max_slots)
+  claim @contents().size == 0 and @awaited == key_count and @tail_bits == tail_bits
+  claim @max_slots == old @max_slots
 
   if Int(@first_serial) + @size < restart_serial {
     @first_serial += u32(@size)
@@ -91,22 +146,70 @@ pub fn KeyTable.reset(edit self, most_tails: Size, tail_bits: BitCount) {
     @first_serial = 1
   }
 
+  most_tails = most_distinct_keys(key_count, tail_bits)
   var slots: Slots = @max_slots
   while slots > 2 and slots / 2 / slots_per_key >= most_tails { slots /= 2 }
   (@used_slots, @shift, @size) = (slots, max(tail_bits - slots.trailing_zeros(), 0), 0)
+  (@tail_bits, @awaited) = (tail_bits, key_count)
   if @slots.size < slots { @slots = List.filled(slots, u32(0)) }
 }
 
-pub fn KeyTable.add_all(edit self, tails: [Tail]) {
+// The store's count is exact, but a proof can't follow a block through the lock and the disk. So
+// each block is checked against what's left of that count.
+pub fn KeyTable.add_block(edit self, bytes: [u8]) {
+  require bytes.size >= block.header_bytes
+  spec before = (old self).contents()
+  spec given = block.tails_in(bytes[8..], old @tail_bits)
+  claim every tail: Tail {
+    @contents().has(tail) == (before.has(tail) or given.has(tail))
+  }
+
+  claim @awaited == old @awaited - given.size
+  claim @tail_bits == old @tail_bits and @max_slots == old @max_slots
+
+  // Every search ends.
+  claim terminates
+
+  count = block.tail_count(bytes, @tail_bits)
+  if count > @awaited { panic("a partition has no more keys than the store counted") }
+  @awaited -= count
+  var run = block.empty_run, done: Size = 0
+  while done < count {
+    invariant done <= count and @awaited == old @awaited - count
+    invariant @tail_bits == old @tail_bits and @max_slots == old @max_slots
+    invariant @has_room_for(count - done)
+    invariant every tail: Tail {
+      @contents().has(tail) == (before.has(tail) or given[..done].has(tail))
+    }
+
+    size = block.read_run(bytes, @tail_bits, done, edit run)
+    prove given[..done + size] == given[..done] + run[..size]
+    prove every tail in given { tail < 1 << @tail_bits }
+    @add_all(run[..size])
+    done += size
+  }
+}
+
+spec fn KeyTable.has_room_for(self, count: Int) -> Bool {
+  min(@size + count + @awaited, 1 << @tail_bits) <= @used_slots / 2
+}
+
+fn KeyTable.add_all(edit self, tails: [Tail]) {
+  proved require @has_room_for(tails.size) and every tail in tails { tail < 1 << @tail_bits }
+  claim @size <= old @size + tails.size
+
   // No tail is lost, whatever it collides with, and none is made up.
-  claim every tail in tails { @tails[..@size].has(tail) }
-  claim every tail in (old @tails)[..old @size] { @tails[..@size].has(tail) }
-  claim every tail in @tails[..@size] { tails.has(tail) or (old @tails)[..old @size].has(tail) }
+  spec before = (old self).contents()
+  claim every tail in tails { @contents().has(tail) }
+  claim every tail in before { @contents().has(tail) }
+  claim every tail in @contents() { tails.has(tail) or before.has(tail) }
+  claim terminates
 
   end = @size + tails.size
   if @tails.size < end + lookahead { @tails.grow_to(end + lookahead, 0) }
   @tails[@size..end].copy_from(tails)
   prove every i in 0..tails.size { @tails[..end][@size + i] == tails[i] }
+  prove @tails[..end] == before + tails
   @size =
     enter(edit @slots[..@used_slots], edit @tails[..end + lookahead], @size, @first_serial, @shift)
 }
@@ -123,6 +226,10 @@ simd fn enter(
   require slots.size.is_power_of_two(), first + lookahead <= tails.size
   require Int(first_serial) + tails.size - lookahead <= u32.max_value()
   proved require can_find(slots, tails, first, first_serial, shift) and are_distinct(tails, first)
+  proved require full_slots(slots, first_serial) == first
+  proved require fit_in(tails[..tails.size - lookahead], slots.size / 2)
+  claim terminates
+  claim full_slots(slots, first_serial) == result and result <= slots.size / 2
   claim first <= result <= tails.size - lookahead
   claim can_find(slots, tails, result, first_serial, shift) and are_distinct(tails, result)
   claim every tail in (old tails)[..tails.size - lookahead] { tails[..result].has(tail) }
@@ -131,6 +238,8 @@ simd fn enter(
   var at = first, end = tails.size - lookahead
   while at < end {
     invariant can_find(slots, tails, at, first_serial, shift) and are_distinct(tails, at)
+    invariant full_slots(slots, first_serial) == at and fit_in(tails[..end], slots.size / 2)
+    decreases end - at
 
     // The proof finds these itself. They say that dropping a duplicate loses nothing.
     invariant every given in (old tails)[..tails.size - lookahead] { tails[..end].has(given) }
@@ -140,7 +249,11 @@ simd fn enter(
     tail = tails[at]
     var slot = home_slot(tail, shift, slots.size)
     if slots[slot] >= first_serial {
+      // At worst, the search goes round to the first empty slot.
+      proof distinct_tails_are_few(tails, at, end, slots.size / 2)
+      spec empty = first_empty_slot(slots, first_serial)
       while slots[slot] >= first_serial and tails[slots[slot] - first_serial] != tail {
+        decreases if slot <= empty { empty - slot } else { empty + slots.size - slot }
         invariant every passed in 0..slots.size {
           if is_passed(home_slot(tail, shift, slots.size), slot, passed) {
             slots[passed] >= first_serial and tails[slots[passed] - first_serial] != tail
@@ -161,6 +274,7 @@ simd fn enter(
     at += 1
   }
 
+  proof distinct_tails_are_few(tails, end, end, slots.size / 2)
   end
 }
 

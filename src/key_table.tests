@@ -1,9 +1,11 @@
-type TailBits = Int where 3 <= it <= 56
+import ./plain_blocks
+
+type SomeTailBits = Int where 3 <= it <= 56
 
 // The tails come from a small range, so that many repeat and the table often fills.
 test "for each partition, it keeps the tails that a Set would" (
   partitions: List<List<List<u8>>>,
-  tail_bits: TailBits,
+  tail_bits: SomeTailBits,
 ) {
   var table = KeyTable.new(16)
   for batches in partitions {
@@ -45,4 +47,12 @@ test "a table is no larger than its keys need, or than the limit" {
   })
 
   expect sizes == [2, 8, 16, 32, 64, 128, 128]
+}
+
+test "a block may have more keys than there are slots, if its tails are short" {
+  tails = List.filled_by(1200, i => u64(i % 8))
+  var table = KeyTable.new(16)
+  table.reset(tails.size, 3)
+  table.add_block(plain_blocks.block_of(tails, 3))
+  expect table.distinct().sorted() == tails[..8] and table.awaited == 0
 }

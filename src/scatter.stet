@@ -47,8 +47,18 @@ pub simd fn Scatter.add_keys(edit self, keys: [ShapeKey]) {
   @add_each(keys, key => key *% multiplier)
 }
 
-// Takes tails of the partition that's being split.
-pub simd fn Scatter.add_tails(edit self, tails: [Tail]) { @add_each(tails, tail => tail) }
+// Takes a block of the partition that's being split.
+pub fn Scatter.add_block(edit self, bytes: [u8]) {
+  count = block.tail_count(bytes, @whole.tail_bits())
+  var run = block.empty_run, done: Size = 0
+  while done < count {
+    size = block.read_run(bytes, @whole.tail_bits(), done, edit run)
+    @add_tails(run[..size])
+    done += size
+  }
+}
+
+simd fn Scatter.add_tails(edit self, tails: [Tail]) { @add_each(tails, tail => tail) }
 
 // Sends the keys that are still in its buffers.
 pub fn Scatter.finish(take self) {

@@ -28,20 +28,6 @@ pub proof fn all_tails_read_back(tails: [Tail], tail_bits: TailBits) {
   a_tail_reads_back(before, last, tail_bits)
 }
 
-// A claim can't speak of a callback's calls, so this says what `each_run` passes on.
-pub fn all_runs(block: Block, tail_bits: TailBits) -> List<Tail> {
-  claim result == tails_in(block[8..], tail_bits)
-
-  var found = List<Tail>()
-  each_run(block, tail_bits, tails => {
-    invariant found.is_prefix_of(tails_in(block[8..], tail_bits))
-
-    found.extend(tails)
-  })
-
-  found
-}
-
 proof fn a_run_is_part_of_the_whole(bytes: [u8], tail_bits: TailBits, first: Size, size: Size) {
   spec width = tail_width(tail_bits)
 
