@@ -10,6 +10,7 @@ import ./packing
 import ./partition { Part, Partition, Tail, max_parts, max_split_bits }
 import ./scatter { Scatter }
 import ./shape { Cubes }
+import ./spill
 import ./store { Ledger, Store }
 
 pub const max_threads = max_parts
@@ -39,6 +40,12 @@ type Tally {
 data Progress { finished: Size, shapes: Size }
 
 fn Tally.next_part(edit self) -> Part? {
+  // Each partition is handed out once, and none is left out.
+  claim match result {
+    some(part) => part == old @handed_out and @handed_out == part + 1
+    none => @handed_out == old @handed_out and @handed_out >= 256
+  }
+
   part = try Part.of(@handed_out)
   @handed_out += 1
   part
@@ -78,6 +85,9 @@ fn run_pass(folder: io.Folder, plan: Plan, cubes: Cubes) -> Size {
 
 // One thread's share of a pass.
 fn work(folder: io.Folder, plan: Plan, cubes: Cubes) {
+  // It fails if a spill file is found damaged or can't be read. No helper swallows that.
+  claim if succeeds { spill.consume never failed }
+
   if cubes == plan.cubes {
     return count_partitions(folder, plan, cubes, (_, _) => {})
   }
@@ -102,6 +112,8 @@ fn count_partitions<E>(
   cubes: Cubes,
   visit: fn(Partition, [Tail]) fails E,
 ) {
+  claim if succeeds { spill.consume never failed }
+
   var table = KeyTable.new(plan.table_slots)
   while Pass.next_part() is some(part) {
     var shapes: Size = 0

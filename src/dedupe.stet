@@ -4,6 +4,7 @@ import ./key_table { KeyTable, Slots }
 import ./partition { Partition, SplitBits, Tail, max_split_bits }
 import ./scatter { Scatter }
 import ./store { Store }
+import ./spill
 
 // A part with fewer keys than this takes longer to make than a sparse table saves.
 const worthwhile_part = 4096
@@ -16,23 +17,64 @@ pub fn each_distinct<E>(
   edit table: KeyTable,
   visit: fn(Partition, [Tail]) fails E,
 ) {
+  claim if succeeds { spill.consume never failed }
+
+  // No part of a split is left out.
+  claim if succeeds { store.drain(_, source) returned _ }
+  claim if succeeds {
+    after split(_) returned parts {
+      every part in parts { store.drain(_, part) returned _ }
+    }
+  }
+
   // Going depth first frees each part's memory and file as soon as it can be.
   var pending: List<Partition> = [source]
   while pending.pop() is some(next) {
+    invariant spill.consume never failed
+    invariant pending.has(source) or store.drain(_, source) returned _
+    invariant after split(_) returned parts {
+      every part in parts { pending.has(part) or store.drain(_, part) returned _ }
+    }
+
     key_count = Store.key_count(next)
     most_keys = key_table.most_distinct_keys(key_count, next.tail_bits())
     if most_keys <= key_table.capacity(table.max_slots) {
-      table.reset(key_count, next.tail_bits())
-      store.drain(folder, next, bytes => table.add_block(bytes))
+      fill_table(folder, next, key_count, edit table)
       visit(next, table.distinct())
     } else {
-      bits = split_bits(next, most_keys, table.max_slots)
-      var parts = Scatter.new(folder, next, bits)
-      store.drain(folder, next, bytes => parts.add_block(bytes))
-      parts.finish()
-      for part in 0..1 << bits { pending.push(next.part(bits, part)) }
+      pending.append(split(folder, next, split_bits(next, most_keys, table.max_slots)))
     }
   }
+}
+
+// Empties the table, and moves all of a partition's blocks to it.
+fn fill_table(folder: io.Folder, source: Partition, key_count: Size, edit table: KeyTable) {
+  claim if succeeds { store.drain(_, source) returned _ }
+  claim if succeeds { KeyTable.add_block.calls.size == store.pass_on.calls.size }
+  claim if succeeds { spill.consume never failed }
+  claim before store.drain(_) { KeyTable.reset(_, key_count, source.tail_bits()) returned _ }
+
+  table.reset(key_count, source.tail_bits())
+  store.drain(folder, source, bytes => table.add_block(bytes))
+}
+
+// Moves a partition's keys to its parts, and returns those.
+fn split(folder: io.Folder, source: Partition, bits: SplitBits) -> List<Partition> {
+  claim if succeeds {
+    store.drain(_, source) returned _ and Scatter.finish returned _
+  }
+
+  claim if succeeds { spill.consume never failed }
+  claim before Scatter.new(_, whole, split_by) { whole == source and split_by == bits }
+  claim if succeeds { Scatter.add_block.calls.size == store.pass_on.calls.size }
+  claim if succeeds {
+    result.size == 1 << bits and every number, part in result { part == source.part(bits, number) }
+  }
+
+  var parts = Scatter.new(folder, source, bits)
+  store.drain(folder, source, bytes => parts.add_block(bytes))
+  parts.finish()
+  List.filled_by(1 << bits, part => source.part(bits, part))
 }
 
 // Aims for parts that leave a table nearly empty, which is when it's fastest. But each part has a

@@ -183,6 +183,8 @@ pub fn drain<E>(folder: io.Folder, source: Partition, visit: fn([u8]) fails E) {
   claim before Store.take_block(whose) { whose == source }
   claim before Store.close(whose) { whose == source and last Store.take_block returned none }
 
+  claim if succeeds { spill.consume never failed }
+
   // Every block that leaves memory is passed on, and so is the whole file.
   claim if succeeds {
     after Store.take_block(_) returned taken {
@@ -194,6 +196,14 @@ pub fn drain<E>(folder: io.Folder, source: Partition, visit: fn([u8]) fails E) {
     any Store.close(_) returned length {
       length == 0 or spill.consume(_, source, length) returned _
     }
+  }
+
+  // Nothing from the file is passed on until it has passed its check.
+  claim before pass_on(keys) {
+    (last Store.take_block returned some(taken) and keys == taken)
+      or (last spill.checked_size(bytes) returned some(size)
+        and keys.size == size
+        and keys.is_prefix_of(bytes))
   }
 
   while Store.take_block(source) is some(keys) { pass_on(keys, visit) }
