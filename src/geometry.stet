@@ -5,3 +5,60 @@
 pub spec fn is_attached(faces: [Int], cubes: Int) -> Bool {
   1 <= cubes <= faces.size and every cube in 1..cubes { 0 <= faces[cube] < 6 * cube }
 }
+
+pub spec data Point { x: Int, y: Int, z: Int }
+
+pub spec fn zero() -> Point { Point { x: 0, y: 0, z: 0 } }
+
+pub spec fn Point.plus(self, other: Point) -> Point {
+  Point { x: @x + other.x, y: @y + other.y, z: @z + other.z }
+}
+
+pub spec fn Point.minus(self, other: Point) -> Point {
+  Point { x: @x - other.x, y: @y - other.y, z: @z - other.z }
+}
+
+// How far it lies in a direction. Direction 2 * axis leads up that axis, and the next leads down.
+pub spec fn Point.along(self, direction: Int) -> Int {
+  match direction {
+    0 => @x
+    1 => -@x
+    2 => @y
+    3 => -@y
+    4 => @z
+    else => -@z
+  }
+}
+
+// How many steps it is from zero.
+pub spec fn Point.steps(self) -> Int { max(@x, -@x) + max(@y, -@y) + max(@z, -@z) }
+
+pub spec fn Point.is_within(self, limit: Int) -> Bool {
+  -limit <= @x <= limit and -limit <= @y <= limit and -limit <= @z <= limit
+}
+
+pub spec fn step(direction: Int) -> Point {
+  Point {
+    x: Int(direction == 0) - Int(direction == 1),
+    y: Int(direction == 2) - Int(direction == 3),
+    z: Int(direction == 4) - Int(direction == 5),
+  }
+}
+
+// Where a cube is, if the first is at zero.
+pub spec fn place_of(faces: [Int], cube: Int) -> Point {
+  decreases cube
+  claim result.is_within(max(cube, 0))
+
+  if not (1 <= cube < faces.size and 0 <= faces[cube] < 6 * cube) { return zero() }
+  place_of(faces, faces[cube] / 6).plus(step(faces[cube] % 6))
+}
+
+pub spec fn shape_of(faces: [Int], cubes: Int) -> [Point] {
+  opaque
+
+  claim result.size == max(cubes, 0)
+    and every cube in 0..cubes { result[cube] == place_of(faces, cube) }
+
+  range_list(0, cubes).map(cube => place_of(faces, cube))
+}

@@ -9,7 +9,7 @@
 // That may be any face of the body, so the shapes that are grown from one body share its rank.
 part proofs/packing
 
-import ./geometry { is_attached }
+import ./geometry { is_attached, place_of, shape_of }
 import ./shape { Cubes, directions, max_cubes }
 
 pub type ShapeKey = u64

@@ -9,8 +9,11 @@
 // A cube's score is the sum, over the shape's cubes and the three axes, of a weight for how far
 // apart the two are along that axis. It's a byte, and wraps: all that matters is that it doesn't
 // change when the shape is turned or moved, and that two tips seldom get the same one.
+part proofs/survey_lanes
+
 import masks
-import ./packing { Row, Trees, row_lanes, zeros }
+import ./geometry { Point, is_attached, place_of, shape_of, step, zero }
+import ./packing { Row, Trees, row_lanes, tree_in, zeros }
 import ./shape { Cubes, directions, max_cubes }
 
 // A set of one cube's faces has a bit for each direction. This has one set for each cube and lane.
@@ -49,11 +52,11 @@ const weights = Table.new([0, 37, 151, 94, 203, 18, 171, 120, 229, 120, 171, 18,
 const gains_up = gains(1)
 const gains_down = gains(15)
 
-// How the weight changes when the difference grows by `step`.
-fn gains(step: Int) -> Table {
+// How the weight changes when the difference grows by `change`.
+fn gains(change: Int) -> Table {
   var changes = [u8(0); 16]
   for i in 0..16 {
-    changes[i] = weights.entries[(i + step) % 16] -% weights.entries[i]
+    changes[i] = weights.entries[(i + change) % 16] -% weights.entries[i]
   }
 
   Table.new(changes)
@@ -97,6 +100,7 @@ pub type Survey {
   tip_places: [Places; max_cubes] = [[zeros; 3]; max_cubes],
   tip_scores: [Row; max_cubes] = [zeros; max_cubes],
 } where most_tips <= max_cubes
+  claim is_within(@places[0], 0)
 
 pub fn Survey.new(cubes: Cubes) -> Survey { Survey { cubes } }
 
@@ -111,30 +115,74 @@ pub fn Survey.run(edit self, parents: Trees) {
 // Each lane's cube is on a different earlier one, so all of those are tried, and the last whose
 // faces don't begin after this one is kept.
 simd fn Survey.lay_out(edit self, parents: Trees) {
-  for cube in 1..@cubes {
-    face = parents[cube]
-    var x = zeros, y = zeros, z = zeros, first_face = zeros
-    for owner in 1..cube {
-      [owner_x, owner_y, owner_z] = @places[owner]
-      first = u8(directions * owner)
-      for k in 0..row_lanes {
-        is_reached = face[k] >= first
-        x[k] = if is_reached { owner_x[k] } else { x[k] }
-        y[k] = if is_reached { owner_y[k] } else { y[k] }
-        z[k] = if is_reached { owner_z[k] } else { z[k] }
-        first_face[k] = if is_reached { first } else { first_face[k] }
-      }
+  claim every cube in 0..@cubes { is_within(@places[cube], cube) }
+  claim every k in 0..row_lanes {
+    if is_attached(tree_in(parents, k), @cubes) {
+      @parent(k) == shape_of(tree_in(parents, k), @cubes)
     }
-
-    for k in 0..row_lanes {
-      direction = (face[k] -% first_face[k]) & 7
-      x[k] +%= x_steps[direction]
-      y[k] +%= y_steps[direction]
-      z[k] +%= z_steps[direction]
-    }
-
-    @places[cube] = [x, y, z]
   }
+
+  for cube in 1..@cubes {
+    invariant every done in 0..cube { is_within(@places[done], done) }
+    invariant every done in 1..cube {
+      every k in 0..row_lanes { is_placed(@places, done, k, parents[done][k]) }
+    }
+
+    @places[cube] = next_place(@places, cube, parents[cube])
+  }
+
+  prove every k in 0..row_lanes {
+    if is_attached(tree_in(parents, k), @cubes) {
+      @parent(k) == shape_of(tree_in(parents, k), @cubes)
+    }
+  } by {
+    placed_cubes_make_the_shape(@places, parents, k, @cubes)
+  }
+}
+
+inline fn next_place(places: [Places; max_cubes], cube: Int, face: Row) -> Places {
+  proved require 1 <= cube < max_cubes and every done in 0..cube { is_within(places[done], done) }
+  claim is_within(result, cube)
+  claim every k in 0..row_lanes {
+    face[k] >= 6 * cube
+      or point_in(result, k) == point_in(places[face[k] / 6], k).plus(step(face[k] % 6))
+  }
+
+  var x = zeros, y = zeros, z = zeros, first_face = zeros
+  for owner in 1..cube {
+    invariant every k in 0..row_lanes {
+      found = min(Int(face[k]) / 6, owner - 1)
+      first_face[k] == 6 * found and point_of(x[k], y[k], z[k]) == point_in(places[found], k)
+    }
+
+    [owner_x, owner_y, owner_z] = places[owner]
+    first = u8(directions * owner)
+    for k in 0..row_lanes {
+      is_reached = face[k] >= first
+      x[k] = if is_reached { owner_x[k] } else { x[k] }
+      y[k] = if is_reached { owner_y[k] } else { y[k] }
+      z[k] = if is_reached { owner_z[k] } else { z[k] }
+      first_face[k] = if is_reached { first } else { first_face[k] }
+    }
+  }
+
+  spec (from_x, from_y, from_z) = (x, y, z)
+  prove every k in 0..row_lanes { point_of(x[k], y[k], z[k]).is_within(cube - 1) }
+  for k in 0..row_lanes {
+    direction = (face[k] -% first_face[k]) & 7
+    x[k] +%= x_steps[direction]
+    y[k] +%= y_steps[direction]
+    z[k] +%= z_steps[direction]
+  }
+
+  prove every k in 0..row_lanes {
+    point_of(x[k], y[k], z[k])
+      == point_of(from_x[k], from_y[k], from_z[k]).plus(step((face[k] -% first_face[k]) & 7))
+  } by {
+    a_step_does_not_wrap(from_x[k], from_y[k], from_z[k], (face[k] -% first_face[k]) & 7)
+  }
+
+  [x, y, z]
 }
 
 // Finds the covered and crowded faces, the scores and the gains. Each pair counts for both cubes.

@@ -189,3 +189,44 @@ proof fn a_step_sorts_one_more(
 
   the_last_cube_has_its_place(faces, faces.size - 1)
 }
+
+// Sorting the last cube in gives a tree, and renumbers the cubes without moving any.
+pub proof fn the_whole_tree_has_the_same_cubes(faces: [Int], whole: [Int]) {
+  spec cubes = faces.size
+
+  require is_packable(faces), every cube in 1..cubes - 1 { faces[cube] != faces[cubes - 1] }
+  require whole.size >= cubes, every cube in 1..cubes { whole[cube] == whole_face(faces, cube) }
+
+  spec at = number_of_last(faces, cubes - 1)
+  spec points = shape_of(faces, cubes)
+  claim is_tree(whole, cubes)
+  claim shape_of(whole, cubes) == points[..at] + [points[cubes - 1]] + points[at..cubes - 1]
+
+  the_last_cube_has_its_place(faces, cubes - 1)
+  the_body_stays_in_place(faces, whole, cubes - 1)
+  owner = faces[cubes - 1] / 6
+  prove owner == 0 or faces[owner] < faces[cubes - 1]
+  prove place_of(whole, at) == place_of(faces, cubes - 1)
+  prove every cube in at + 1..cubes { place_of(whole, cube) == place_of(faces, cube - 1) }
+}
+
+proof fn the_body_stays_in_place(faces: [Int], whole: [Int], count: Int) {
+  require is_packable(faces), 1 <= count < faces.size <= whole.size
+  require every cube in 1..faces.size { whole[cube] == whole_face(faces, cube) }
+  decreases count
+
+  spec at = number_of_last(faces, faces.size - 1)
+  claim every cube in 0..count {
+    place_of(faces, cube) == place_of(whole, if cube < at { cube } else { cube + 1 })
+  }
+
+  if count == 1 { return }
+  the_body_stays_in_place(faces, whole, count - 1)
+  (last, owner) = (count - 1, faces[count - 1] / 6)
+  moved = if last < at { last } else { last + 1 }
+  prove whole[moved] == whole_face(faces, moved)
+  prove whole[moved] / 6 == (if owner < at { owner } else { owner + 1 })
+    and whole[moved] % 6 == faces[last] % 6
+  prove place_of(faces, owner) == place_of(whole, whole[moved] / 6)
+  prove place_of(faces, last) == place_of(whole, moved)
+}
