@@ -9,12 +9,13 @@
 // A cube's score is the sum, over the shape's cubes and the three axes, of a weight for how far
 // apart the two are along that axis. It's a byte, and wraps: all that matters is that it doesn't
 // change when the shape is turned or moved, and that two tips seldom get the same one.
-part proofs/survey_lanes
+part proofs/survey_lanes, proofs/survey_pairs
 
 import masks
 import ./geometry { Point, is_attached, place_of, shape_of, step, zero }
 import ./packing { Row, Trees, row_lanes, tree_in, zeros }
 import ./shape { Cubes, directions, max_cubes }
+import ./skipping
 
 // A set of one cube's faces has a bit for each direction. This has one set for each cube and lane.
 pub type FaceSets = [Row; max_cubes]
@@ -187,7 +188,12 @@ inline fn next_place(places: [Places; max_cubes], cube: Int, face: Row) -> Place
 
 // Finds the covered and crowded faces, the scores and the gains. Each pair counts for both cubes.
 simd fn Survey.compare_pairs(edit self) {
+  proved require every cube in 0..@cubes { is_within(@places[cube], 17) }
+  claim @has_compared()
+
   for cube in 0..@cubes {
+    invariant every done in 0..cube { @has_counted(done, cube) }
+
     place = @places[cube]
     var covered = zeros, crowded = zeros, score = zeros
 
@@ -195,36 +201,132 @@ simd fn Survey.compare_pairs(edit self) {
     own = [weights.entries[1]; row_lanes]
     var gains = [own, own, own, own, own, own]
     for other in 0..cube {
+      invariant every done in 0..other { @has_counted(done, cube + 1) }
+      invariant every left in other..cube { @has_counted(left, cube) }
+      invariant are_tallies(covered, crowded, score, @places, @cubes, cube, other)
+      invariant are_gains(gains, 37, @places, @cubes, cube, other)
+
       apart = difference(place, @places[other])
-      for k in 0..row_lanes {
-        steps = distance(apart, k)
-        faces = if steps <= 2 { faces_toward(apart, k) } else { 0 }
-        crowded[k] |= faces
-        @crowded[other][k] |= opposite(faces)
-
-        // No face is covered twice, so adding sets its bit.
-        covered[k] = if steps == 1 { covered[k] +% faces } else { covered[k] }
-        was = @covered[other][k]
-        @covered[other][k] = if steps == 1 { was +% opposite(faces) } else { was }
-        score[k] +%= weight(apart, k)
-        @scores[other][k] +%= weight(apart, k)
+      prove every k in 0..row_lanes {
+        point_in(apart, k) == @parent(k)[cube].minus(@parent(k)[other])
+          and zero().minus(point_in(apart, k)) == @parent(k)[other].minus(@parent(k)[cube])
       }
 
-      for axis in 0..3 {
-        for k in 0..row_lanes {
-          (up, down) = (gains_up.at(apart[axis][k]), gains_down.at(apart[axis][k]))
-          gains[2 * axis][k] +%= up
-          gains[2 * axis + 1][k] +%= down
-          @gains[other][2 * axis][k] +%= down
-          @gains[other][2 * axis + 1][k] +%= up
-        }
-      }
+      tally_pair(
+        apart,
+        edit covered,
+        edit crowded,
+        edit score,
+        edit @covered[other],
+        edit @crowded[other],
+        edit @scores[other],
+      )
+      add_gains(apart, edit gains, edit @gains[other])
+      prove @has_counted(other, cube + 1)
     }
 
+    proof a_cube_counts_for_itself()
+    prove are_tallies(covered, crowded, score, @places, @cubes, cube, cube + 1)
+    prove are_gains(gains, 0, @places, @cubes, cube, cube + 1)
     @covered[cube] = covered
     @crowded[cube] = crowded
     @scores[cube] = score
-    for direction in 0..directions { @gains[cube][direction] = gains[direction] }
+    copy_rows(gains, edit @gains[cube])
+  }
+}
+
+inline fn copy_rows(rows: Around, edit to: Around) {
+  claim to == rows
+
+  for direction in 0..directions { to[direction] = rows[direction] }
+}
+
+inline fn tally_pair(
+  apart: Places,
+  edit covered: Row,
+  edit crowded: Row,
+  edit score: Row,
+  edit other_covered: Row,
+  edit other_crowded: Row,
+  edit other_score: Row,
+) {
+  proved require is_within(apart, 34)
+  claim every k in 0..row_lanes {
+    tally_in(covered, crowded, score, k)
+      == tally_in(old covered, old crowded, old score, k).plus(point_in(apart, k))
+  }
+
+  claim every k in 0..row_lanes {
+    tally_in(other_covered, other_crowded, other_score, k)
+      == tally_in(old other_covered, old other_crowded, old other_score, k)
+        .plus(zero().minus(point_in(apart, k)))
+  }
+
+  prove every k in 0..row_lanes { measures_faces(apart, k) } by {
+    the_tables_give_the_faces(apart, k)
+  }
+
+  prove every k in 0..row_lanes { measures_weight(apart, k) } by {
+    the_tables_give_the_weight(apart, k)
+  }
+
+  for k in 0..row_lanes {
+    steps = distance(apart, k)
+    faces = if steps <= 2 { faces_toward(apart, k) } else { 0 }
+    crowded[k] |= faces
+    other_crowded[k] |= opposite(faces)
+
+    // No face is covered twice, so adding sets its bit.
+    covered[k] = if steps == 1 { covered[k] +% faces } else { covered[k] }
+    was = other_covered[k]
+    other_covered[k] = if steps == 1 { was +% opposite(faces) } else { was }
+    score[k] +%= weight(apart, k)
+    other_score[k] +%= weight(apart, k)
+  }
+}
+
+inline fn add_gains(apart: Places, edit gains: Around, edit other_gains: Around) {
+  proved require is_within(apart, 34)
+  claim have_gained(apart, old gains, gains, old other_gains, other_gains, directions)
+
+  for axis in 0..3 {
+    invariant have_gained(apart, old gains, gains, old other_gains, other_gains, 2 * axis)
+
+    prove every k in 0..row_lanes { measures_gains(apart, k, axis) } by {
+      the_tables_give_the_gains(apart, k, axis)
+    }
+
+    add_gains_along(
+      apart[axis],
+      edit gains[2 * axis],
+      edit gains[2 * axis + 1],
+      edit other_gains[2 * axis],
+      edit other_gains[2 * axis + 1],
+    )
+  }
+}
+
+inline fn add_gains_along(
+  apart: Row,
+  edit ups: Row,
+  edit downs: Row,
+  edit other_ups: Row,
+  edit other_downs: Row,
+) {
+  claim every k in 0..row_lanes {
+    (up, down) = (gains_up.at(apart[k]), gains_down.at(apart[k]))
+    ups[k] == (old ups)[k] +% up
+      and downs[k] == (old downs)[k] +% down
+      and other_ups[k] == (old other_ups)[k] +% down
+      and other_downs[k] == (old other_downs)[k] +% up
+  }
+
+  for k in 0..row_lanes {
+    (up, down) = (gains_up.at(apart[k]), gains_down.at(apart[k]))
+    ups[k] +%= up
+    downs[k] +%= down
+    other_ups[k] +%= down
+    other_downs[k] +%= up
   }
 }
 
@@ -366,11 +468,23 @@ simd fn Survey.choose_tipless(edit self) {
 }
 
 inline fn difference(a: Places, b: Places) -> Places {
-  var apart = [zeros; 3]
-  for axis in 0..3 {
-    for k in 0..row_lanes { apart[axis][k] = a[axis][k] -% b[axis][k] }
+  claim if is_within(a, 17) and is_within(b, 17) {
+    is_within(result, 34)
+      and every k in 0..row_lanes { point_in(result, k) == point_in(a, k).minus(point_in(b, k)) }
   }
 
+  [subtract(a[0], b[0]), subtract(a[1], b[1]), subtract(a[2], b[2])]
+}
+
+inline fn subtract(a: Row, b: Row) -> Row {
+  claim every k in 0..row_lanes {
+    if -128 <= signed(a[k]) - signed(b[k]) < 128 {
+      signed(result[k]) == signed(a[k]) - signed(b[k])
+    }
+  }
+
+  var apart = zeros
+  for k in 0..row_lanes { apart[k] = a[k] -% b[k] }
   apart
 }
 
