@@ -1,4 +1,5 @@
 // Shapes in unbounded space, as the claims speak of them. None of this is compiled.
+part proofs/geometry
 
 // A shape can be given by the face that each cube is on, which is 6 * cube + direction for some
 // earlier cube. The first cube is on none, so its entry means nothing.
@@ -61,4 +62,42 @@ pub spec fn shape_of(faces: [Int], cubes: Int) -> [Point] {
     and every cube in 0..cubes { result[cube] == place_of(faces, cube) }
 
   range_list(0, cubes).map(cube => place_of(faces, cube))
+}
+
+// Takes three directions to x, y and z, and then adds a shift.
+pub spec data Motion { x: Int, y: Int, z: Int, shift: Point }
+
+// Whether the directions make a right-handed frame. That allows 24 rotations, and no reflection.
+pub spec fn Motion.is_rigid(self) -> Bool {
+  (a, b) = (step(@x), step(@y))
+  cross = Point { x: a.y * b.z - a.z * b.y, y: a.z * b.x - a.x * b.z, z: a.x * b.y - a.y * b.x }
+  0 <= @x < 6 and 0 <= @y < 6 and 0 <= @z < 6 and cross == step(@z)
+}
+
+pub spec fn Motion.turn(self, point: Point) -> Point {
+  Point { x: point.along(@x), y: point.along(@y), z: point.along(@z) }
+}
+
+pub spec fn Motion.apply(self, point: Point) -> Point {
+  opaque
+
+  @turn(point).plus(@shift)
+}
+
+// The direction that's taken to this one.
+pub spec fn Motion.source(self, direction: Int) -> Int {
+  up = if direction < 2 { @x } else if direction < 4 { @y } else { @z }
+  if direction % 2 == 0 { up } else { up + 1 - 2 * (up % 2) }
+}
+
+// Whether it takes one shape onto the other, whatever order their cubes are listed in.
+pub spec fn Motion.takes(self, from: [Point], to: [Point]) -> Bool {
+  @is_rigid() and is_permutation(to, from.map(point => @apply(point)))
+}
+
+// Whether some rotation, other than none at all, takes the shape onto itself.
+pub spec fn has_symmetry(points: [Point]) -> Bool {
+  any motion: Motion {
+    motion.takes(points, points) and (motion.x != 0 or motion.y != 2)
+  }
 }

@@ -9,10 +9,10 @@
 // A cube's score is the sum, over the shape's cubes and the three axes, of a weight for how far
 // apart the two are along that axis. It's a byte, and wraps: all that matters is that it doesn't
 // change when the shape is turned or moved, and that two tips seldom get the same one.
-part proofs/survey_lanes, proofs/survey_pairs
+part proofs/survey_lanes, proofs/survey_pairs, proofs/survey_symmetry
 
 import masks
-import ./geometry { Point, is_attached, place_of, shape_of, step, zero }
+import ./geometry { Motion, Point, has_symmetry, is_attached, place_of, shape_of, step, zero }
 import ./packing { Row, Trees, row_lanes, tree_in, zeros }
 import ./shape { Cubes, directions, max_cubes }
 import ./skipping
@@ -369,6 +369,8 @@ simd fn Survey.list_tips(edit self) {
 // would tie with it either, the child has no other parent. It then comes from just one face, unless
 // a rotation of the parent onto itself takes that face to another.
 simd fn Survey.choose_top_tips(edit self) {
+  proved require @has_compared()
+
   unmatched = @faces_if_asymmetric()
   for cube in 0..@cubes {
     rivals = @top_rivals(cube)
@@ -395,29 +397,75 @@ simd fn Survey.choose_top_tips(edit self) {
 // itself takes each direction to one with the same digest, and any rotation moves at least four of
 // them.
 inline fn Survey.faces_if_asymmetric(self) -> Row {
-  var digests = [zeros; directions]
-  for cube in 0..@cubes {
-    for direction in 0..directions {
-      for k in 0..row_lanes {
-        digests[direction][k] +%= @gains[cube][direction][k] ^ @scores[cube][k]
-      }
-    }
+  proved require @has_compared()
+  claim every k in 0..row_lanes {
+    result[k] == if looks_asymmetric(@parent(k)) { all_faces } else { 0 }
   }
 
-  var equal_pairs = zeros, faces = zeros
-  for a in 0..directions {
-    for b in 0..directions {
-      for k in 0..row_lanes {
-        equal_pairs[k] +%= if (a < b) & (digests[a][k] == digests[b][k]) { 1 } else { 0 }
-      }
-    }
+  // A parent with a symmetry is never taken for one without.
+  claim every k in 0..row_lanes {
+    if has_symmetry(@parent(k)) { result[k] == 0 }
+  } by {
+    no_symmetry_is_missed(@parent(k))
   }
 
+  equal_pairs = count_equal_pairs(@digests())
+  var faces = zeros
   for k in 0..row_lanes {
     faces[k] = if equal_pairs[k] < 2 { all_faces } else { 0 }
   }
 
   faces
+}
+
+inline fn Survey.digests(self) -> Around {
+  proved require @has_compared()
+  claim every k in 0..row_lanes { bytes_in(result, k) == digests_of(@parent(k)) }
+
+  var digests = [zeros; directions]
+  for cube in 0..@cubes {
+    invariant every direction in 0..directions { @are_digests(digests[direction], direction, cube) }
+
+    for direction in 0..directions {
+      invariant every done in 0..direction { @are_digests(digests[done], done, cube + 1) }
+      invariant every left in direction..directions { @are_digests(digests[left], left, cube) }
+
+      prove @has_counted(cube, @cubes)
+      add_marks(edit digests[direction], @gains[cube][direction], @scores[cube])
+      prove @are_digests(digests[direction], direction, cube + 1)
+    }
+  }
+
+  digests
+}
+
+inline fn add_marks(edit digests: Row, gains: Row, scores: Row) {
+  claim every k in 0..row_lanes { digests[k] == (old digests)[k] +% (gains[k] ^ scores[k]) }
+
+  for k in 0..row_lanes { digests[k] +%= gains[k] ^ scores[k] }
+}
+
+inline fn count_equal_pairs(digests: Around) -> Row {
+  claim every k in 0..row_lanes { result[k] == equal_pairs_before(bytes_in(digests, k), 6, 0) }
+
+  var counts = zeros
+  for a in 0..directions {
+    invariant every k in 0..row_lanes {
+      counts[k] == equal_pairs_before(bytes_in(digests, k), a, 0)
+    }
+
+    for b in 0..directions {
+      invariant every k in 0..row_lanes {
+        counts[k] == equal_pairs_before(bytes_in(digests, k), a, b)
+      }
+
+      for k in 0..row_lanes {
+        counts[k] +%= if (a < b) & (digests[a][k] == digests[b][k]) { 1 } else { 0 }
+      }
+    }
+  }
+
+  counts
 }
 
 // Returns the top score among the other tips, if a new tip were put on each of the cube's faces.
