@@ -46,6 +46,23 @@ pub spec fn step(direction: Int) -> Point {
   }
 }
 
+pub spec fn Point.touches(self, other: Point) -> Bool { @minus(other).steps() == 1 }
+
+pub spec fn are_distinct(points: [Point]) -> Bool {
+  every later in 0..points.size {
+    every earlier in 0..later { points[earlier] != points[later] }
+  }
+}
+
+// A polycube's cubes can be listed so that each after the first touches an earlier one.
+pub spec fn is_polycube(points: [Point]) -> Bool {
+  are_distinct(points) and every cube in 1..points.size { touches_earlier(points, cube) }
+}
+
+pub spec fn touches_earlier(points: [Point], cube: Int) -> Bool {
+  cube < points.size and any earlier in 0..cube { points[cube].touches(points[earlier]) }
+}
+
 // Where a cube is, if the first is at zero.
 pub spec fn place_of(faces: [Int], cube: Int) -> Point {
   decreases cube

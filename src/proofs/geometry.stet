@@ -52,3 +52,27 @@ pub proof fn a_motion_keeps_sums(
   permutation_sum(to, moved, after)
   prove moved.sum(after) == from.sum(before)
 }
+
+pub proof fn a_motion_matches_cubes(motion: Motion, from: [Point], to: [Point]) {
+  require motion.takes(from, to)
+  claim to.size == from.size
+  claim every point in from { to.has(motion.apply(point)) }
+  claim every moved in to {
+    any point in from { motion.apply(point) == moved }
+  }
+
+  all_moved = from.map(point => motion.apply(point))
+  permutation_size(to, all_moved)
+  prove every i in 0..from.size { to.has(all_moved[i]) }
+  prove every moved in to { all_moved.has(moved) }
+}
+
+// An earlier cube that this one touches.
+pub spec fn support_of(points: [Point], cube: Int) -> Int {
+  opaque
+
+  require touches_earlier(points, cube)
+  claim 0 <= result < cube and points[cube].touches(points[result])
+
+  points[..cube].find_where(point => points[cube].touches(point)) else 0
+}
