@@ -9,7 +9,7 @@
 // A cube's score is the sum, over the shape's cubes and the three axes, of a weight for how far
 // apart the two are along that axis. It's a byte, and wraps: all that matters is that it doesn't
 // change when the shape is turned or moved, and that two tips seldom get the same one.
-part proofs/survey_lanes, proofs/survey_pairs, proofs/survey_symmetry
+part proofs/survey_lanes, proofs/survey_pairs, proofs/survey_symmetry, proofs/survey_tips
 
 import masks
 import ./geometry { Motion, Point, has_symmetry, is_attached, place_of, shape_of, step, zero }
@@ -19,6 +19,14 @@ import ./skipping
 
 // A set of one cube's faces has a bit for each direction. This has one set for each cube and lane.
 pub type FaceSets = [Row; max_cubes]
+
+pub spec fn has_face(faces: u8, direction: Int) -> Bool {
+  opaque
+
+  claim if faces == 0 { not result }
+
+  0 <= direction < 6 and (faces >> direction) & 1 == 1
+}
 
 // A place in each lane, measured from that lane's first cube. Negative coordinates wrap.
 pub type Places = [Row; 3]
@@ -332,63 +340,178 @@ inline fn add_gains_along(
 
 // Moves each lane's tips to the first rows, so that only about half as many rows have to be tried.
 simd fn Survey.list_tips(edit self) {
+  proved require @has_compared()
+  claim @has_listed_tips()
+
   var counts = zeros
   for cube in 0..@cubes {
-    for k in 0..row_lanes {
-      covered = @covered[cube][k]
-      is_tip = (covered != 0) & (covered & (covered -% 1) == 0)
-      @tip_numbers[cube][k] = if is_tip { counts[k] } else { not_a_tip }
-      counts[k] +%= if is_tip { 1 } else { 0 }
-    }
+    invariant every k in 0..row_lanes { counts[k] == tips_among(@parent(k), cube).size }
+    invariant every done in 0..cube { @has_numbered(done) }
+
+    prove @has_counted(cube, @cubes)
+    @tip_numbers[cube] = number_tips(@covered[cube], edit counts)
+    prove @has_numbered(cube)
   }
 
   var most: u8 = 0
   for k in 0..row_lanes { most = max(most, counts[k]) }
   @tip_counts = counts
   @most_tips = most
+  prove @has_counted_tips()
 
-  for tip in 0..most {
-    var place = [zeros; 3], score = zeros
-    for cube in tip..@cubes {
-      ([x, y, z], scores) = (@places[cube], @scores[cube])
-      for k in 0..row_lanes {
-        is_it = @tip_numbers[cube][k] == u8(tip)
-        place[0][k] = if is_it { x[k] } else { place[0][k] }
-        place[1][k] = if is_it { y[k] } else { place[1][k] }
-        place[2][k] = if is_it { z[k] } else { place[2][k] }
-        score[k] = if is_it { scores[k] } else { score[k] }
-      }
+  for tip in 0..Int(most) {
+    invariant every done in 0..tip {
+      @is_tip_row(@tip_places[done], @tip_scores[done], done, @cubes)
     }
 
-    @tip_places[tip] = place
-    @tip_scores[tip] = score
+    (@tip_places[tip], @tip_scores[tip]) = @find_tip(tip)
   }
+}
+
+// Gives the next number to a cube in each lane where it's a tip.
+inline fn number_tips(covered: Row, edit counts: Row) -> Row {
+  claim every k in 0..row_lanes {
+    if is_one_face(covered[k]) {
+      result[k] == (old counts)[k] and counts[k] == (old counts)[k] +% 1
+    } else {
+      result[k] == not_a_tip and counts[k] == (old counts)[k]
+    }
+  }
+
+  var numbers = zeros
+  for k in 0..row_lanes {
+    is_tip = is_one_face(covered[k])
+    numbers[k] = if is_tip { counts[k] } else { not_a_tip }
+    counts[k] +%= if is_tip { 1 } else { 0 }
+  }
+
+  numbers
+}
+
+inline fn is_one_face(faces: u8) -> Bool { (faces != 0) & (faces & (faces -% 1) == 0) }
+
+// Returns the place and the score of the tip that has this number in each lane.
+inline fn Survey.find_tip(self, tip: Int) -> (Places, Row) {
+  proved require @has_compared() and 0 <= tip < max_cubes
+  proved require every cube in 0..@cubes { @has_numbered(cube) }
+  claim @is_tip_row(result.0, result.1, tip, @cubes)
+
+  var x = zeros, y = zeros, z = zeros, score = zeros
+  for cube in tip..@cubes {
+    invariant @is_tip_row([x, y, z], score, tip, cube)
+
+    spec (was_x, was_y, was_z, was_score) = (x, y, z, score)
+    ([cube_x, cube_y, cube_z], scores) = (@places[cube], @scores[cube])
+    for k in 0..row_lanes {
+      is_it = @tip_numbers[cube][k] == u8(tip)
+      x[k] = if is_it { cube_x[k] } else { x[k] }
+      y[k] = if is_it { cube_y[k] } else { y[k] }
+      z[k] = if is_it { cube_z[k] } else { z[k] }
+      score[k] = if is_it { scores[k] } else { score[k] }
+    }
+
+    prove @has_counted(cube, @cubes) and @has_numbered(cube)
+    prove every k in 0..row_lanes {
+      if @tip_numbers[cube][k] == tip {
+        point_of(x[k], y[k], z[k]) == @parent(k)[cube] and score[k] == @scores[cube][k]
+      } else {
+        x[k] == was_x[k] and y[k] == was_y[k] and z[k] == was_z[k] and score[k] == was_score[k]
+      }
+    }
+  }
+
+  ([x, y, z], score)
 }
 
 // Chooses the faces where a new cube would be a tip, and no other tip would outscore it. If none
 // would tie with it either, the child has no other parent. It then comes from just one face, unless
 // a rotation of the parent onto itself takes that face to another.
 simd fn Survey.choose_top_tips(edit self) {
-  proved require @has_compared()
+  proved require @has_compared() and @has_listed_tips()
+  claim every cube in 0..@cubes { @has_chosen_sole(cube) and @has_chosen_repeated(cube, false) }
 
   unmatched = @faces_if_asymmetric()
   for cube in 0..@cubes {
-    rivals = @top_rivals(cube)
-    var unbeaten = zeros, ahead = zeros
-    for direction in 0..directions {
-      for k in 0..row_lanes {
-        score = @scores[cube][k] +% @gains[cube][direction][k]
-        unbeaten[k] |= if score >= rivals[direction][k] { u8(1) << direction } else { 0 }
-        ahead[k] |= if score > rivals[direction][k] { u8(1) << direction } else { 0 }
-      }
+    invariant every done in 0..cube { @has_chosen_sole(done) and @has_chosen_repeated(done, false) }
+
+    (@sole[cube], @repeated[cube]) = @choose_on_cube(cube, unmatched)
+  }
+}
+
+// Returns the cube's sole faces, and its repeated ones.
+inline fn Survey.choose_on_cube(self, cube: Int, unmatched: Row) -> (Row, Row) {
+  proved require 0 <= cube < @cubes and @has_compared() and @has_listed_tips()
+  proved require every k in 0..row_lanes {
+    unmatched[k] == if looks_asymmetric(@parent(k)) { all_faces } else { 0 }
+  }
+
+  claim every k in 0..row_lanes {
+    are_sole_faces(result.0[k], @parent(k), cube)
+      and are_repeated_faces(result.1[k], @parent(k), cube, false)
+  }
+
+  rivals = @top_rivals(cube)
+  (unbeaten, ahead) = rank_faces(@scores[cube], @gains[cube], rivals)
+  var sole = zeros, repeated = zeros
+  for k in 0..row_lanes {
+    (sole[k], repeated[k]) = choose(unbeaten[k], ahead[k], @crowded[cube][k], unmatched[k])
+  }
+
+  prove @has_counted(cube, @cubes)
+  prove every k in 0..row_lanes {
+    are_sole_faces(sole[k], @parent(k), cube)
+      and are_repeated_faces(repeated[k], @parent(k), cube, false)
+  } by {
+    prove every direction in 0..directions {
+      lead(@parent(k), cube, direction)
+        == lead_in(@scores[cube], @gains[cube], rivals, direction, k)
     }
 
+    the_choice_follows_the_leads(
+      @parent(k),
+      cube,
+      unbeaten[k],
+      ahead[k],
+      @crowded[cube][k],
+      unmatched[k],
+    )
+  }
+
+  (sole, repeated)
+}
+
+inline fn choose(unbeaten: u8, ahead: u8, crowded: u8, unmatched: u8) -> (u8, u8) {
+  chosen = unbeaten & ~crowded
+  sole = chosen & ahead & unmatched
+  (sole, chosen & ~sole)
+}
+
+// Returns the faces where a new cube would at least tie with its rivals, and where it would win.
+inline fn rank_faces(scores: Row, gains: Around, rivals: Around) -> (Row, Row) {
+  claim are_ranked(result.0, result.1, scores, gains, rivals, directions)
+
+  var unbeaten = zeros, ahead = zeros
+  for direction in 0..directions {
+    invariant are_ranked(unbeaten, ahead, scores, gains, rivals, direction)
+
     for k in 0..row_lanes {
-      chosen = unbeaten[k] & ~@crowded[cube][k]
-      sole = chosen & ahead[k] & unmatched[k]
-      (@sole[cube][k], @repeated[cube][k]) = (sole, chosen & ~sole)
+      score = scores[k] +% gains[direction][k]
+      unbeaten[k] = with_face_if(score >= rivals[direction][k], unbeaten[k], direction)
+      ahead[k] = with_face_if(score > rivals[direction][k], ahead[k], direction)
     }
   }
+
+  (unbeaten, ahead)
+}
+
+inline fn with_face_if(is_added: Bool, faces: u8, direction: Int) -> u8 {
+  require 0 <= direction < directions
+  claim if faces < 64 { result < 64 }
+  claim every each in 0..directions {
+    has_face(result, each) == (has_face(faces, each) or (is_added and each == direction))
+  }
+
+  faces | if is_added { u8(1) << direction } else { 0 }
 }
 
 // Returns all faces for a parent that no rotation turns into itself, and none if one might.
@@ -472,53 +595,147 @@ inline fn count_equal_pairs(digests: Around) -> Row {
 // Those are the parent's tips, apart from this cube.
 inline fn Survey.top_rivals(self, cube: Int) -> Around {
   require 0 <= cube < max_cubes
+  proved require cube < @cubes and @has_compared() and @has_listed_tips()
+  claim @are_rivals(result, cube, @most_tips)
+  claim every direction in 0..directions {
+    every k in 0..row_lanes {
+      result[direction][k] == top_rival(@parent(k), cube, direction, max_cubes)
+    }
+  }
 
   (place, own_number, counts) = (@places[cube], @tip_numbers[cube], @tip_counts)
   var rivals = [zeros; directions]
   for tip in 0..@most_tips {
+    invariant @are_rivals(rivals, cube, tip)
+
     apart = difference(place, @tip_places[tip])
-    for k in 0..row_lanes {
-      is_rival = (u8(tip) < counts[k]) & (u8(tip) != own_number[k])
-      score = @tip_scores[tip][k] +% weight(apart, k)
-      (x, y, z) = (apart[0][k], apart[1][k], apart[2][k])
-      rivals[0][k] = max_if(is_rival, rivals[0][k], score +% gains_up.at(x))
-      rivals[1][k] = max_if(is_rival, rivals[1][k], score +% gains_down.at(x))
-      rivals[2][k] = max_if(is_rival, rivals[2][k], score +% gains_up.at(y))
-      rivals[3][k] = max_if(is_rival, rivals[3][k], score +% gains_down.at(y))
-      rivals[4][k] = max_if(is_rival, rivals[4][k], score +% gains_up.at(z))
-      rivals[5][k] = max_if(is_rival, rivals[5][k], score +% gains_down.at(z))
+    add_rival(edit rivals, u8(tip), counts, own_number, @tip_scores[tip], apart)
+    prove @has_numbered(cube) and @is_tip_row(@tip_places[tip], @tip_scores[tip], tip, @cubes)
+    prove every direction in 0..directions {
+      every k in 0..row_lanes {
+        rivals[direction][k] == top_rival(@parent(k), cube, direction, tip + 1)
+      }
+    } by {
+      one_more_rival(@parent(k), cube, direction, tip)
     }
   }
 
   rivals
 }
 
-// Chooses the faces where a new cube would leave no tips. It has to touch two cubes, and every tip
-// of the parent, so if there are any, it's enough to try the faces of the first.
-simd fn Survey.choose_tipless(edit self) {
-  counts = @tip_counts
-  var by_all_tips = [all_faces; row_lanes]
-  for tip in 1..@most_tips {
-    apart = difference(@tip_places[0], @tip_places[tip])
-    for k in 0..row_lanes {
-      by_tip = if distance(apart, k) == 2 { faces_toward(apart, k) } else { 0 }
-      by_all_tips[k] &= if u8(tip) < counts[k] { by_tip } else { all_faces }
+inline fn add_rival(
+  edit rivals: Around,
+  tip: u8,
+  counts: Row,
+  own_number: Row,
+  scores: Row,
+  apart: Places,
+) {
+  claim every direction in 0..directions {
+    every k in 0..row_lanes {
+      is_rival = tip < counts[k] and tip != own_number[k]
+      score = rival_score(scores[k], point_in(apart, k), direction)
+      rivals[direction][k] == max_if(is_rival, (old rivals)[direction][k], score)
     }
   }
 
-  for cube in 0..@cubes {
-    for k in 0..row_lanes {
-      is_tried = (counts[k] == 0) | (@tip_numbers[cube][k] == 0)
-      closing = @crowded[cube][k] & ~@covered[cube][k] & by_all_tips[k]
-      @repeated[cube][k] |= if is_tried { closing } else { 0 }
+  for k in 0..row_lanes {
+    invariant every direction in 0..directions {
+      every j in 0..row_lanes {
+        is_counted = j < k and tip < counts[j] and tip != own_number[j]
+        rival = rival_score(scores[j], point_in(apart, j), direction)
+        rivals[direction][j] == max_if(is_counted, (old rivals)[direction][j], rival)
+      }
     }
+
+    proof the_tables_give_the_weight(apart, k)
+    proof the_tables_give_the_gains(apart, k, 0)
+    proof the_tables_give_the_gains(apart, k, 1)
+    proof the_tables_give_the_gains(apart, k, 2)
+    is_rival = (tip < counts[k]) & (tip != own_number[k])
+    score = scores[k] +% weight(apart, k)
+    (x, y, z) = (apart[0][k], apart[1][k], apart[2][k])
+    rivals[0][k] = max_if(is_rival, rivals[0][k], score +% gains_up.at(x))
+    rivals[1][k] = max_if(is_rival, rivals[1][k], score +% gains_down.at(x))
+    rivals[2][k] = max_if(is_rival, rivals[2][k], score +% gains_up.at(y))
+    rivals[3][k] = max_if(is_rival, rivals[3][k], score +% gains_down.at(y))
+    rivals[4][k] = max_if(is_rival, rivals[4][k], score +% gains_up.at(z))
+    rivals[5][k] = max_if(is_rival, rivals[5][k], score +% gains_down.at(z))
   }
 }
 
+// Chooses the faces where a new cube would leave no tips. It has to touch two cubes, and every tip
+// of the parent, so if there are any, it's enough to try the faces of the first.
+simd fn Survey.choose_tipless(edit self) {
+  proved require @has_compared() and @has_listed_tips()
+  proved require every cube in 0..@cubes { @has_chosen_repeated(cube, false) }
+  claim every cube in 0..@cubes { @has_chosen_repeated(cube, true) }
+
+  (counts, by_all_tips) = (@tip_counts, @faces_by_all_tips())
+  for cube in 0..@cubes {
+    invariant every done in 0..cube { @has_chosen_repeated(done, true) }
+    invariant every left in cube..@cubes { @has_chosen_repeated(left, false) }
+
+    var repeated = zeros
+    for k in 0..row_lanes {
+      is_tried = (counts[k] == 0) | (@tip_numbers[cube][k] == 0)
+      closing = closing_faces(@crowded[cube][k], @covered[cube][k], by_all_tips[k])
+      repeated[k] = @repeated[cube][k] | if is_tried { closing } else { 0 }
+    }
+
+    prove @has_counted(cube, @cubes) and @has_numbered(cube) and @has_chosen_repeated(cube, false)
+    prove every k in 0..row_lanes { are_repeated_faces(repeated[k], @parent(k), cube, true) } by {
+      closing_faces_are_added(@parent(k), cube, @repeated[cube][k])
+    }
+
+    @repeated[cube] = repeated
+  }
+}
+
+inline fn closing_faces(crowded: u8, covered: u8, by_all_tips: u8) -> u8 {
+  crowded & ~covered & by_all_tips
+}
+
+// Returns the faces of the first tip where a new cube would touch all the other tips.
+inline fn Survey.faces_by_all_tips(self) -> Row {
+  proved require @has_compared() and @has_listed_tips()
+  claim every k in 0..row_lanes {
+    result[k] == faces_by_tips(tips_of(@parent(k)), @tip_counts[k])
+  }
+
+  counts = @tip_counts
+  var faces = [all_faces; row_lanes]
+  for tip in 1..@most_tips {
+    invariant every k in 0..row_lanes {
+      faces[k] == faces_by_tips(tips_of(@parent(k)), min(tip, counts[k]))
+    }
+
+    apart = difference(@tip_places[0], @tip_places[tip])
+    prove @is_tip_row(@tip_places[0], @tip_scores[0], 0, @cubes)
+    prove @is_tip_row(@tip_places[tip], @tip_scores[tip], tip, @cubes)
+    prove every k in 0..row_lanes {
+      if tip < counts[k] {
+        tips = tips_of(@parent(k))
+        point_in(apart, k) == tips[0].minus(tips[tip]) and measures_faces(apart, k)
+      }
+    } by {
+      the_tables_give_the_faces(apart, k)
+    }
+
+    for k in 0..row_lanes {
+      by_tip = if distance(apart, k) == 2 { faces_toward(apart, k) } else { 0 }
+      faces[k] &= if u8(tip) < counts[k] { by_tip } else { all_faces }
+    }
+  }
+
+  faces
+}
+
 inline fn difference(a: Places, b: Places) -> Places {
-  claim if is_within(a, 17) and is_within(b, 17) {
-    is_within(result, 34)
-      and every k in 0..row_lanes { point_in(result, k) == point_in(a, k).minus(point_in(b, k)) }
+  claim every k in 0..row_lanes {
+    if point_in(a, k).is_within(17) and point_in(b, k).is_within(17) {
+      point_in(result, k) == point_in(a, k).minus(point_in(b, k))
+    }
   }
 
   [subtract(a[0], b[0]), subtract(a[1], b[1]), subtract(a[2], b[2])]
