@@ -10,12 +10,15 @@
 // apart the two are along that axis. It's a byte, and wraps: all that matters is that it doesn't
 // change when the shape is turned or moved, and that two tips seldom get the same one.
 part proofs/survey_lanes, proofs/survey_pairs, proofs/survey_symmetry, proofs/survey_tips
+part proofs/survey_rule
 
 import masks
-import ./geometry { Motion, Point, has_symmetry, is_attached, place_of, shape_of, step, zero }
+import ./geometry {
+  Motion, Point, has_symmetry, is_attached, is_polycube, place_of, shape_of, step, zero,
+}
 import ./packing { Row, Trees, row_lanes, tree_in, zeros }
 import ./shape { Cubes, directions, max_cubes }
-import ./skipping
+import ./skipping { is_kept, is_only_top_tip, neighbors }
 
 // A set of one cube's faces has a bit for each direction. This has one set for each cube and lane.
 pub type FaceSets = [Row; max_cubes]
@@ -89,7 +92,7 @@ const z_steps: [u8; 8] = [0, 0, 0, 0, 1, 255, 0, 0]
 const not_a_tip: u8 = 255
 
 pub type Survey {
-  cubes: Cubes,
+  pub readonly cubes: Cubes,
   pub readonly places: [Places; max_cubes] = [[zeros; 3]; max_cubes],
   // The faces that are to get a cube. A child that's `sole` is sure to be made on no other face of
   // any parent. One that's `repeated` may be.
@@ -113,7 +116,69 @@ pub type Survey {
 
 pub fn Survey.new(cubes: Cubes) -> Survey { Survey { cubes } }
 
+// Whether adding that cube makes a child that the rule doesn't skip.
+pub spec fn is_wanted(parent: [Point], added: Point) -> Bool {
+  not parent.has(added) and is_kept(parent + [added], added)
+}
+
+// Whether that child can take its canonical form from the parent.
+pub spec fn is_sole(parent: [Point], added: Point) -> Bool {
+  not parent.has(added) and is_only_top_tip(parent + [added], added) and looks_asymmetric(parent)
+}
+
+// Whether the lane's faces give every child that's wanted and no other, each of the right kind.
+pub spec fn Survey.follows_the_rule(self, lane: Int) -> Bool {
+  opaque
+
+  require 0 <= lane < row_lanes
+
+  parent = @parent(lane)
+  every cube in 0..@cubes {
+    every direction in 0..directions {
+      added = parent[cube].plus(step(direction))
+      has_face(@sole[cube][lane], direction) == is_sole(parent, added)
+        and (if has_face(@repeated[cube][lane], direction) {
+          is_wanted(parent, added) and not is_sole(parent, added)
+        })
+        and (if is_wanted(parent, added) { @puts_a_cube_at(added, lane) })
+    }
+  }
+}
+
+pub spec fn Survey.puts_a_cube_at(self, place: Point, lane: Int) -> Bool {
+  require 0 <= lane < row_lanes
+
+  any cube in 0..@cubes {
+    any direction in 0..directions {
+      @parent(lane)[cube].plus(step(direction)) == place
+        and (has_face(@sole[cube][lane], direction) or has_face(@repeated[cube][lane], direction))
+    }
+  }
+}
+
 pub fn Survey.run(edit self, parents: Trees) {
+  claim @cubes == old @cubes
+  claim every k in 0..row_lanes {
+    if is_attached(tree_in(parents, k), @cubes) {
+      @parent(k) == shape_of(tree_in(parents, k), @cubes)
+    }
+  }
+
+  claim every k in 0..row_lanes {
+    if @cubes >= 2 and is_polycube(@parent(k)) { @follows_the_rule(k) }
+  } by {
+    the_faces_follow_the_rule(self, k)
+  }
+
+  // A child of a symmetric parent is always turned, or it could get two keys.
+  claim every k in 0..row_lanes {
+    if has_symmetry(@parent(k)) {
+      every cube in 0..@cubes { @sole[cube][k] == 0 }
+    }
+  } by {
+    a_symmetric_parent_has_no_sole_face(self, k)
+  }
+
   @lay_out(parents)
   @compare_pairs()
   @list_tips()

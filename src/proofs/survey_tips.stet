@@ -56,6 +56,8 @@ spec fn rival_score(score: u8, offset: Point, direction: Int) -> u8 {
 }
 
 spec fn score_of_rival(points: [Point], tip: Point, cube: Int, direction: Int) -> u8 {
+  opaque
+
   require 0 <= cube < points.size
 
   rival_score(tally(points, points.size, tip).score, points[cube].minus(tip), direction)
