@@ -1,4 +1,6 @@
 // Finds a shape's tree, by a breadth-first walk from its lowest cell.
+part proofs/walk
+
 import ./shape { Cell, Cubes, Rows, directions, lanes, max_cubes, x_stride, y_stride }
 
 // This is above every face.
@@ -7,45 +9,296 @@ const unseen: i16 = 1000
 // Row i has the face that cube i was found on, for each lane's shape.
 pub type Faces = [[i16; lanes]; max_cubes]
 
+// The cells in the order that they're found, and the face that each is found on.
+pub spec data Walk { order: List<Cell>, faces: List<Int> }
+
+pub spec fn Walk.covers(self, cells: [Cell]) -> Bool {
+  opaque
+
+  @has_begun(cells) and every cube in 1..@order.size { @has_found(cube) }
+}
+
+spec fn Walk.has_begun(self, cells: [Cell]) -> Bool {
+  1 <= cells.size <= max_cubes
+    and @order.size == cells.size
+    and @faces.size == cells.size
+    and is_permutation(@order, cells)
+    and every cell in @order { @order[0] <= cell }
+}
+
+// Whether the cube is on the earliest face of the cubes before it that has any cube left.
+spec fn Walk.has_found(self, cube: Int) -> Bool {
+  0 <= cube < min(@order.size, @faces.size)
+    and @faces[cube] == seen_on(@order, cube, @order[cube])
+    and every later in cube..@order.size { @faces[cube] <= seen_on(@order, cube, @order[later]) }
+}
+
+// The earliest face of the first cubes that the cell is on.
+spec fn seen_on(order: [Cell], count: Int, cell: Cell) -> Int {
+  claim 0 <= result <= 1000
+
+  if not (0 < count <= order.size) { return 1000 }
+  min(seen_on(order, count - 1, cell), face_toward(order[count - 1], cell, 6 * (count - 1)))
+}
+
+spec fn face_toward(from: Cell, to: Cell, first_face: Int) -> Int {
+  min(first_face + direction_of(i16.wrap(to -% from)), 1000)
+}
+
+spec fn direction_of(step: Int) -> Int {
+  opaque
+
+  claim 0 <= result < 6 or result == 1000
+
+  match step {
+    1600 => 0
+    -1600 => 1
+    40 => 2
+    -40 => 3
+    1 => 4
+    -1 => 5
+    else => 1000
+  }
+}
+
+pub spec fn cells_in(rows: Rows, cubes: Cubes, lane: Int) -> [Cell] {
+  opaque
+
+  require 0 <= lane < lanes
+  claim result.size == cubes and every cube in 0..cubes { result[cube] == rows[cube][lane] }
+
+  range_list(0, cubes).map(cube => rows[cube][lane])
+}
+
+pub spec fn walk_in(rows: Rows, faces: Faces, cubes: Cubes, lane: Int) -> Walk {
+  opaque
+
+  require 0 <= lane < lanes
+  claim result.order == cells_in(rows, cubes, lane) and result.faces.size == cubes
+  claim every cube in 0..cubes { result.faces[cube] == faces[cube][lane] }
+
+  Walk {
+    order: cells_in(rows, cubes, lane),
+    faces: range_list(0, cubes).map(cube => Int(faces[cube][lane])),
+  }
+}
+
 // A queue would differ from lane to lane. So the walk is a selection sort instead: each waiting
 // cube keeps the earliest face that it's been seen on, and the earliest of those goes next.
 pub inline fn find_faces(edit cells: Rows, size: Cubes) -> Faces {
-  var current = copy cells[0]
-  for waiting in 1..size {
-    row = cells[waiting]
-    for k in 0..lanes { cells[waiting][k] = max(row[k], current[k]) }
-    for k in 0..lanes { current[k] = min(row[k], current[k]) }
+  claim every k in 0..lanes {
+    walk_in(cells, result, size, k).covers(cells_in(old cells, size, k))
   }
 
+  put_lowest_first(edit cells, size)
   var faces = [[unseen; lanes]; max_cubes]
+  prove every k in 0..lanes {
+    walk_in(cells, faces, size, k).is_at(cells_in(old cells, size, k), 1, 1)
+  } by {
+    a_walk_begins(walk_in(cells, faces, size, k), cells_in(old cells, size, k))
+  }
+
   for cube in 1..size {
-    first_face = i16(directions * (cube - 1))
-    var next = cells[cube], next_face = faces[cube]
-    for k in 0..lanes {
-      next_face[k] = min(next_face[k], first_face +% direction_between(current[k], next[k]))
+    invariant every k in 0..lanes {
+      walk_in(cells, faces, size, k).is_at(cells_in(old cells, size, k), cube, cube)
     }
 
-    for waiting in cube + 1..size {
-      var cell = cells[waiting], face = faces[waiting]
-      for k in 0..lanes {
-        seen_on = min(face[k], first_face +% direction_between(current[k], cell[k]))
-        is_earlier = seen_on < next_face[k]
-        (next[k], cell[k]) =
-          (if is_earlier { cell[k] } else { next[k] }, if is_earlier { next[k] } else { cell[k] })
-        (next_face[k], face[k]) = (min(seen_on, next_face[k]), max(seen_on, next_face[k]))
-      }
+    find_next(edit cells, edit faces, size, cube, proof_only(old cells))
+  }
 
-      (cells[waiting], faces[waiting]) = (cell, face)
-    }
-
-    (current, faces[cube]) = (next, next_face)
+  prove every k in 0..lanes {
+    walk_in(cells, faces, size, k).covers(cells_in(old cells, size, k))
+  } by {
+    a_walk_ends(walk_in(cells, faces, size, k), cells_in(old cells, size, k))
   }
 
   faces
 }
 
+inline fn put_lowest_first(edit cells: Rows, size: Cubes) {
+  claim every k in 0..lanes {
+    is_lowest_first(cells_in(cells, size, k), cells_in(old cells, size, k), size)
+  }
+
+  var lowest = copy cells[0]
+  prove every k in 0..lanes {
+    cells_in(cells, size, k).with_item_at(0, lowest[k]) == cells_in(cells, size, k)
+  }
+
+  for waiting in 1..size {
+    invariant every k in 0..lanes {
+      is_lowest_first(
+        cells_in(cells, size, k).with_item_at(0, lowest[k]),
+        cells_in(old cells, size, k),
+        waiting,
+      )
+    }
+
+    spec (was, was_lowest) = (cells, lowest)
+    row = cells[waiting]
+    var higher = copy row
+    for k in 0..lanes { higher[k] = max(row[k], lowest[k]) }
+    for k in 0..lanes { lowest[k] = min(row[k], lowest[k]) }
+    cells[waiting] = higher
+    prove every k in 0..lanes {
+      is_lowest_first(
+        cells_in(cells, size, k).with_item_at(0, lowest[k]),
+        cells_in(old cells, size, k),
+        waiting + 1,
+      )
+    } by {
+      the_lower_goes_first(
+        cells_in(was, size, k).with_item_at(0, was_lowest[k]),
+        cells_in(cells, size, k).with_item_at(0, lowest[k]),
+        cells_in(old cells, size, k),
+        waiting,
+      )
+    }
+  }
+
+  spec last = cells
+  cells[0] = lowest
+  prove every k in 0..lanes {
+    cells_in(cells, size, k) == cells_in(last, size, k).with_item_at(0, lowest[k])
+  }
+}
+
+// Shows the waiting cubes the faces of the one before, and moves the earliest to this place.
+inline fn find_next(
+  edit cells: Rows,
+  edit faces: Faces,
+  size: Cubes,
+  cube: Int,
+  given: ProofOnly<Rows>,
+) {
+  proved require 1 <= cube < size
+  proved require every k in 0..lanes {
+    walk_in(cells, faces, size, k).is_at(cells_in(given, size, k), cube, cube)
+  }
+
+  claim every k in 0..lanes {
+    walk_in(cells, faces, size, k).is_at(cells_in(given, size, k), cube + 1, cube + 1)
+  }
+
+  (current, first_face) = (cells[cube - 1], i16(directions * (cube - 1)))
+  var next = cells[cube], next_face = faces[cube]
+  for k in 0..lanes {
+    next_face[k] = look(current[k], next[k], first_face, next_face[k])
+  }
+
+  prove every k in 0..lanes {
+    walk_in(cells, faces, size, k)
+      .with_cube(cube, next[k], next_face[k])
+      .is_at(cells_in(given, size, k), cube, cube + 1)
+  } by {
+    the_first_is_shown(
+      walk_in(cells, faces, size, k),
+      cells_in(given, size, k),
+      cube,
+      next[k],
+      next_face[k],
+    )
+  }
+
+  for waiting in cube + 1..size {
+    invariant cells[cube - 1] == current
+    invariant every k in 0..lanes {
+      walk_in(cells, faces, size, k)
+        .with_cube(cube, next[k], next_face[k])
+        .is_at(cells_in(given, size, k), cube, waiting)
+    }
+
+    spec (was, was_faces, was_next, was_face) = (cells, faces, next, next_face)
+    var cell = cells[waiting], face = faces[waiting]
+    keep_earlier(current, first_face, edit next, edit next_face, edit cell, edit face)
+    (cells[waiting], faces[waiting]) = (cell, face)
+    prove every k in 0..lanes {
+      walk_in(cells, faces, size, k)
+        .with_cube(cube, next[k], next_face[k])
+        .is_at(cells_in(given, size, k), cube, waiting + 1)
+    } by {
+      the_earlier_goes_next(
+        walk_in(was, was_faces, size, k).with_cube(cube, was_next[k], was_face[k]),
+        walk_in(cells, faces, size, k).with_cube(cube, next[k], next_face[k]),
+        cells_in(given, size, k),
+        cube,
+        waiting,
+      )
+    }
+  }
+
+  spec (last, last_faces) = (cells, faces)
+  (cells[cube], faces[cube]) = (next, next_face)
+  prove every k in 0..lanes {
+    walk_in(cells, faces, size, k).is_at(cells_in(given, size, k), cube + 1, cube + 1)
+  } by {
+    found = walk_in(last, last_faces, size, k).with_cube(cube, next[k], next_face[k])
+    prove found.order == walk_in(cells, faces, size, k).order
+      and found.faces == walk_in(cells, faces, size, k).faces
+    a_cube_is_found(found, cells_in(given, size, k), cube)
+  }
+}
+
+type CellRow = [Cell; lanes]
+type FaceRow = [i16; lanes]
+
+inline fn keep_earlier(
+  current: CellRow,
+  first_face: i16,
+  edit next: CellRow,
+  edit next_face: FaceRow,
+  edit cell: CellRow,
+  edit face: FaceRow,
+) {
+  proved require 0 <= first_face < 6 * max_cubes
+  claim every k in 0..lanes {
+    seen = look(current[k], (old cell)[k], first_face, (old face)[k])
+    (next[k], next_face[k], cell[k], face[k])
+      == in_order((old next)[k], (old next_face)[k], (old cell)[k], seen)
+  }
+
+  for k in 0..lanes {
+    invariant every j in k..lanes {
+      next[j] == (old next)[j]
+        and next_face[j] == (old next_face)[j]
+        and cell[j] == (old cell)[j]
+        and face[j] == (old face)[j]
+    }
+
+    invariant every j in 0..k {
+      was_seen = look(current[j], (old cell)[j], first_face, (old face)[j])
+      (next[j], next_face[j], cell[j], face[j])
+        == in_order((old next)[j], (old next_face)[j], (old cell)[j], was_seen)
+    }
+
+    seen = look(current[k], cell[k], first_face, face[k])
+    (next[k], next_face[k], cell[k], face[k]) = in_order(next[k], next_face[k], cell[k], seen)
+  }
+}
+
+// Returns two cubes and their faces, with the earlier first.
+inline fn in_order(a: Cell, a_face: i16, b: Cell, b_face: i16) -> (Cell, i16, Cell, i16) {
+  is_swapped = b_face < a_face
+  (
+    if is_swapped { b } else { a },
+    min(a_face, b_face),
+    if is_swapped { a } else { b },
+    max(a_face, b_face),
+  )
+}
+
+// Returns the earliest face that a cell has been seen on, once another cube's have been tried.
+inline fn look(from: Cell, to: Cell, first_face: i16, earliest: i16) -> i16 {
+  proved require 0 <= first_face < 6 * max_cubes
+  claim if earliest <= unseen { result == min(earliest, face_toward(from, to, first_face)) }
+
+  min(earliest, first_face +% direction_between(from, to))
+}
+
 // Returns at least `unseen` if the cells don't share a face.
 inline fn direction_between(from: Cell, to: Cell) -> i16 {
+  claim min(result, unseen) == direction_of(i16.wrap(to -% from)) and result <= unseen + 1
+
   step = i16.wrap(to -% from)
   length = max(step, 0 -% step)
   along_x: i16 = if length == x_stride { 0 } else { unseen }
