@@ -1,4 +1,5 @@
 // A polycube, as cells of a grid that's large enough for any shape that a key can describe.
+import ./geometry { Point }
 
 // The most cubes whose key fits in 64 bits (see packing.stet).
 pub const max_cubes = 18
@@ -34,9 +35,28 @@ pub inline fn neighbor(cell: Cell, direction: Int) -> Cell {
 
 // Returns x, y and z, measured from the origin.
 pub inline fn coordinates(cell: Cell) -> (i16, i16, i16) {
+  claim Point { x: result.0, y: result.1, z: result.2 } == point_at(cell)
+
   x = cell / x_stride
   row = cell / y_stride
   y = row -% x *% y_stride
   z = cell -% row *% y_stride
   (i16.wrap(x) -% middle, i16.wrap(y) -% middle, i16.wrap(z) -% middle)
 }
+
+pub spec fn point_at(cell: Cell) -> Point {
+  opaque
+
+  claim number_of(result) == cell
+    and -20 <= result.x <= 20
+    and -20 <= result.y < 20
+    and -20 <= result.z < 20
+
+  Point { x: Int(cell) / 1600 - 20, y: Int(cell) / 40 % 40 - 20, z: Int(cell) % 40 - 20 }
+}
+
+pub spec fn number_of(point: Point) -> Int {
+  1600 * (point.x + 20) + 40 * (point.y + 20) + point.z + 20
+}
+
+pub spec fn points_at(cells: [Cell]) -> [Point] { cells.map(cell => point_at(cell)) }

@@ -1,7 +1,9 @@
 // Finds a shape's tree, by a breadth-first walk from its lowest cell.
-part proofs/walk
+part proofs/walk, proofs/walk_shapes
 
-import ./shape { Cell, Cubes, Rows, directions, lanes, max_cubes, x_stride, y_stride }
+import ./geometry { Point, is_polycube, place_of }
+import ./packing
+import ./shape { Cell, Cubes, Rows, directions, lanes, max_cubes, point_at, x_stride, y_stride }
 
 // This is above every face.
 const unseen: i16 = 1000

@@ -1,6 +1,6 @@
-import ./plain { Point }
+import ./plain
 
-fn trees_of(shapes: [List<Point>]) -> List<List<Int>> {
+fn trees_of(shapes: [List<plain.Point>]) -> List<List<Int>> {
   var rows: Rows = [[shape.origin; lanes]; max_cubes]
   for k, points in shapes {
     for cube, cell in plain.to_cells(points) { rows[cube][k] = cell }
@@ -11,9 +11,9 @@ fn trees_of(shapes: [List<Point>]) -> List<List<Int>> {
   List.filled_by(shapes.size, k => faces[1..cubes].map(row => Int(row[k])))
 }
 
-fn tree_of(points: [Point]) -> List<Int> { trees_of([copy points])[0] }
+fn tree_of(points: [plain.Point]) -> List<Int> { trees_of([copy points])[0] }
 
-fn comes_back(points: [Point]) -> Bool {
+fn comes_back(points: [plain.Point]) -> Bool {
   faces = tree_of(points)
   faces.is_sorted() and plain.points_of_tree(faces).sorted() == plain.normalized(points)
 }
