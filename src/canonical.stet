@@ -6,10 +6,13 @@
 // just one.
 //
 // Shapes are handled in batches, with one in each lane of a vector.
+part proofs/canonical_scores
+
 import masks
+import ./geometry { Motion, Point, is_polycube, zero }
 import ./packing { ShapeKey }
 import ./shape { Cell, Cubes, Rows, coordinates, directions, lanes, max_cubes, origin, steps }
-import ./walk
+import ./walk { cells_in }
 
 // Rotation number 4 * first + turn takes direction `first` to x, and across[first][turn] to y.
 const rotations = 24
@@ -37,6 +40,13 @@ const third: [[Int; 4]; directions] = [
   [2, 3, 1, 0],
   [3, 2, 0, 1],
 ]
+
+spec fn motion_of(rotation: Rotation) -> Motion {
+  opaque
+
+  (first, turn) = (rotation / 4, rotation % 4)
+  Motion { x: first, y: across[first][turn], z: third[first][turn], shift: zero() }
+}
 
 // In each rotation, a step along x, y or z becomes a step of this many cells.
 const strides = rotated_strides()
@@ -152,22 +162,49 @@ simd fn Trials.run(edit self, cubes: Cubes, edit keys: [ShapeKey]) {
 // Returns, for each shape, the rotations that take a direction with the top score to x, and one
 // with the top score of those across it to y.
 simd fn best_rotations(cells: Rows, cubes: Cubes) -> [RotationSet; lanes] {
+  claim every k in 0..lanes {
+    result[k] < 1 << rotations and every rotation in 0..rotations {
+      has_bit32(result[k], rotation) == is_best(scores_of(cells_in(cells, cubes, k)), rotation)
+    }
+  }
+
   scores = score_directions(cells, cubes)
   var best = [u32(0); lanes]
   for first in 0..directions {
+    invariant every k in 0..lanes {
+      are_best_before(best[k], scores_of(cells_in(cells, cubes, k)), first)
+    }
+
+    spec before = best
     (a, b, c, d) = (across[first][0], across[first][1], across[first][2], across[first][3])
     for k in 0..lanes {
-      top_across = max(max(scores[a][k], scores[b][k]), max(scores[c][k], scores[d][k]))
-      turns = bit_if(scores[a][k] == top_across, 0)
-        | bit_if(scores[b][k] == top_across, 1)
-        | bit_if(scores[c][k] == top_across, 2)
-        | bit_if(scores[d][k] == top_across, 3)
-      is_top = scores[first][k] >= max(top_across, scores[first ^ 1][k])
-      best[k] |= if is_top { turns <<% (4 * first) } else { 0 }
+      turns = best_turns(
+        scores[first][k],
+        scores[first ^ 1][k],
+        scores[a][k],
+        scores[b][k],
+        scores[c][k],
+        scores[d][k],
+      )
+      best[k] |= turns <<% (4 * first)
+    }
+
+    prove every k in 0..lanes {
+      are_best_before(best[k], scores_of(cells_in(cells, cubes, k)), first + 1)
+    } by {
+      four_more_rotations(before[k], scores_of(cells_in(cells, cubes, k)), first)
     }
   }
 
   best
+}
+
+// Given the scores of a direction, its opposite and the four across it, has a bit for each of those
+// four that goes with it.
+inline fn best_turns(first: i32, opposite: i32, a: i32, b: i32, c: i32, d: i32) -> u32 {
+  top = max(max(a, b), max(c, d))
+  turns = bit_if(a == top, 0) | bit_if(b == top, 1) | bit_if(c == top, 2) | bit_if(d == top, 3)
+  if first >= max(top, opposite) { turns } else { 0 }
 }
 
 inline fn bit_if(is_set: Bool, bit: Rotation) -> RotationSet {
@@ -178,35 +215,64 @@ inline fn bit_if(is_set: Bool, bit: Rotation) -> RotationSet {
 // the center of mass, so they don't depend on where the shape is. A score may wrap, since all that
 // matters is that every copy of the shape gets the same one.
 inline fn score_directions(cells: Rows, cubes: Cubes) -> [[i32; lanes]; directions] {
-  // These add up each coordinate's first three powers. A rod has the most, 23,409, so none wraps.
-  var sums = [[[i16(0); lanes]; 3]; 3]
+  claim every direction in 0..directions {
+    every k in 0..lanes {
+      result[direction][k] == scores_of(cells_in(cells, cubes, k))[direction]
+    }
+  }
+
+  var x_sums = no_sums, y_sums = no_sums, z_sums = no_sums
   for cube in 0..cubes {
-    var axes = [[i16(0); lanes]; 3]
-    for k in 0..lanes {
-      (axes[0][k], axes[1][k], axes[2][k]) = coordinates(cells[cube][k])
+    invariant x_sums.are_of(cells, cubes, 0, cube)
+      and y_sums.are_of(cells, cubes, 2, cube)
+      and z_sums.are_of(cells, cubes, 4, cube)
+
+    var x = [i16(0); lanes], y = [i16(0); lanes], z = [i16(0); lanes]
+    for k in 0..lanes { (x[k], y[k], z[k]) = coordinates(cells[cube][k]) }
+    prove every k in 0..lanes {
+      Point { x: x[k], y: y[k], z: z[k] } == shape.point_at(cells_in(cells, cubes, k)[cube])
     }
 
-    for axis in 0..3 {
-      for k in 0..lanes {
-        along = axes[axis][k]
-        sums[axis][0][k] +%= along
-        sums[axis][1][k] +%= along *% along
-        sums[axis][2][k] +%= along *% along *% along
-      }
-    }
+    x_sums.add(x)
+    y_sums.add(y)
+    z_sums.add(z)
   }
 
-  n = i32(cubes)
-  var scores = [[i32(0); lanes]; directions]
-  for axis in 0..3 {
-    for k in 0..lanes {
-      (s1, s2, s3) = (i32(sums[axis][0][k]), i32(sums[axis][1][k]), i32(sums[axis][2][k]))
-      spread = n *% s2 -% s1 *% s1
-      skew = n *% n *% s3 -% 3 *% n *% s1 *% s2 +% 2 *% s1 *% s1 *% s1
-      scores[2 * axis][k] = spread +% 4096 *% skew
-      scores[2 * axis + 1][k] = spread -% 4096 *% skew
-    }
+  (x_up, x_down) = x_sums.scores(cubes)
+  (y_up, y_down) = y_sums.scores(cubes)
+  (z_up, z_down) = z_sums.scores(cubes)
+  [x_up, x_down, y_up, y_down, z_up, z_down]
+}
+
+// These add up one coordinate's first three powers. A rod has the most, 23,409, so none wraps.
+type Sums { firsts: [i16; lanes], seconds: [i16; lanes], thirds: [i16; lanes] }
+
+const no_sums = Sums { firsts: [0; lanes], seconds: [0; lanes], thirds: [0; lanes] }
+
+inline fn Sums.add(edit self, along: [i16; lanes]) {
+  claim every k in 0..lanes { @in_lane(k) == with_powers((old self).in_lane(k), along[k]) }
+
+  for k in 0..lanes {
+    @firsts[k] +%= along[k]
+    @seconds[k] +%= along[k] *% along[k]
+    @thirds[k] +%= along[k] *% along[k] *% along[k]
+  }
+}
+
+// Returns the scores for up the axis, and down it.
+inline fn Sums.scores(self, cubes: Cubes) -> ([i32; lanes], [i32; lanes]) {
+  claim every k in 0..lanes { (result.0[k], result.1[k]) == scores_for(@in_lane(k), cubes) }
+
+  var up = [i32(0); lanes], down = [i32(0); lanes]
+  for k in 0..lanes {
+    (up[k], down[k]) = axis_scores(i32(cubes), @firsts[k], @seconds[k], @thirds[k])
   }
 
-  scores
+  (up, down)
+}
+
+inline fn axis_scores(n: i32, s1: i32, s2: i32, s3: i32) -> (i32, i32) {
+  spread = n *% s2 -% s1 *% s1
+  skew = n *% n *% s3 -% 3 *% n *% s1 *% s2 +% 2 *% s1 *% s1 *% s1
+  (spread +% 4096 *% skew, spread -% 4096 *% skew)
 }

@@ -1,11 +1,11 @@
-import ./plain { Point }
+import ./plain
 
 type ChildCubes = Int where 2 <= it <= max_cubes
 
-const screw: List<Point> = [(0, 0, 0), (1, 0, 0), (1, 1, 0), (1, 1, 1)]
+const screw: List<plain.Point> = [(0, 0, 0), (1, 0, 0), (1, 1, 0), (1, 1, 1)]
 
 // The shapes have to be of one size, and have at least two cubes.
-fn keys_of(shapes: [List<Point>]) -> List<ShapeKey> {
+fn keys_of(shapes: [List<plain.Point>]) -> List<ShapeKey> {
   cubes = shapes[0].size
   var batch = Batch.new(cubes)
   for points in shapes {
@@ -16,10 +16,10 @@ fn keys_of(shapes: [List<Point>]) -> List<ShapeKey> {
   batch.take_keys()
 }
 
-fn key(points: [Point]) -> ShapeKey { keys_of([copy points])[0] }
+fn key(points: [plain.Point]) -> ShapeKey { keys_of([copy points])[0] }
 
 // Together these say that two shapes get one key exactly when one is a rotation of the other.
-fn check_key(points: [Point], first: Int) {
+fn check_key(points: [plain.Point], first: Int) {
   // Starting from another cube moves the shape in the grid.
   var turned = plain.rotations(points)
   for edit each in turned { each.swap(0, first % points.size) }
