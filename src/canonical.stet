@@ -6,13 +6,12 @@
 // just one.
 //
 // Shapes are handled in batches, with one in each lane of a vector.
-part proofs/canonical_scores
+part proofs/canonical_scores, proofs/canonical_trials
 
-import masks
 import ./geometry { Motion, Point, is_polycube, zero }
 import ./packing { ShapeKey }
 import ./shape { Cell, Cubes, Rows, coordinates, directions, lanes, max_cubes, origin, steps }
-import ./walk { cells_in }
+import ./walk { Walk, cells_in }
 
 // Rotation number 4 * first + turn takes direction `first` to x, and across[first][turn] to y.
 const rotations = 24
@@ -20,6 +19,8 @@ type Rotation = Int where 0 <= it < rotations
 
 // A set of rotations, with a bit for each.
 type RotationSet = u32
+
+inline fn without_first(set: RotationSet) -> RotationSet { set & (set -% 1) }
 
 const across: [[Int; 4]; directions] = [
   [2, 3, 4, 5],
@@ -72,7 +73,24 @@ pub type Batch {
   cubes: Cubes,
   rows: [[Cell; batch_capacity + lanes]; max_cubes] = [[origin; batch_capacity + lanes]; max_cubes],
   pub readonly size: Size = 0,
-} where size <= batch_capacity
+} where size <= batch_capacity and cubes >= 2
+
+pub spec fn Batch.shapes(self) -> [List<Cell>] {
+  opaque
+
+  claim result.size == @size and every i in 0..@size {
+    result[i].size == @cubes and every cube in 0..@cubes { result[i][cube] == @rows[cube][i] }
+  }
+
+  range_list(0, @size).map(i => range_list(0, @cubes).map(cube => @rows[cube][i]))
+}
+
+// Whether it's the least of the shape's keys in its best rotations.
+pub spec fn is_canonical_key(key: ShapeKey, cells: [Cell]) -> Bool {
+  is_tried_key(key, cells) and every rotation in 0..rotations {
+    if is_best(scores_of(cells), rotation) { is_no_greater(key, cells, rotation) }
+  }
+}
 
 pub fn Batch.new(cubes: Cubes) -> Batch { Batch { cubes } }
 
@@ -88,33 +106,45 @@ pub inline fn Batch.add(edit self, parent_cell: fn(Int) -> Cell, new_cell: Cell)
 
 // Returns the shapes' keys, in order, and empties the batch.
 pub fn Batch.take_keys(edit self) -> List<ShapeKey> {
+  spec shapes = (old self).shapes()
+  claim @size == 0 and @cubes == old @cubes and result.size == shapes.size
+  claim every i, key in result { is_canonical_key(key, shapes[i]) }
+
   var keys = List.filled(@size, u64.max_value()), group = Trials {}, ties = Trials {}
-  for first in 0..@size by lanes {
-    for cube in 0..@cubes {
-      group.cells[cube].copy_from(@rows[cube][first..first + lanes])
-    }
+  var first: Size = 0
+  while first < @size {
+    invariant first <= @size and are_tried_keys(keys, shapes)
+    invariant ties.are_of(shapes, @cubes) and ties.cover(keys, shapes, first)
 
-    group.size = min(lanes, @size - first)
-
-    // A shape's first rotation is tried where it lies. Its others are gathered from many groups.
-    best = best_rotations(group.cells, @cubes)
-    for k in 0..group.size {
-      (group.rotations[k], group.owners[k]) = (best[k].trailing_zeros(), first + k)
-      var others = masks.clear_first_set_bit(best[k])
-      while others != 0 {
-        ties.add(group, k, @cubes, masks.first_set_bit(others))
-        if ties.size == lanes { ties.run(@cubes, edit keys) }
-        others = masks.clear_first_set_bit(others)
-      }
-    }
-
-    group.run(@cubes, edit keys)
+    @load(first, edit group)
+    group.try_best_rotations(first, @cubes, edit ties, edit keys, proof_only(shapes))
+    first = min(first + lanes, @size)
   }
 
-  ties.run(@cubes, edit keys)
+  ties.run(@cubes, edit keys, proof_only(shapes))
   @size = 0
   keys
 }
+
+// Copies the shapes from `first` on to a group's lanes.
+inline fn Batch.load(self, first: Size, edit group: Trials) {
+  proved require first < @size
+  claim group.size == min(lanes, @size - first)
+  claim every k in 0..group.size { cells_in(group.cells, @cubes, k) == @shapes()[first + k] }
+
+  for cube in 0..@cubes {
+    invariant every done in 0..cube {
+      every k in 0..lanes { group.cells[done][k] == @rows[done][first + k] }
+    }
+
+    group.cells[cube].copy_from(@rows[cube][first..first + lanes])
+  }
+
+  group.size = min(lanes, @size - first)
+}
+
+// A batch's shapes, for the proofs.
+type Shapes = ProofOnly<List<List<Cell>>>
 
 // Shapes that are each to be packed in one rotation. An owner is the shape's place in its batch.
 type Trials {
@@ -124,39 +154,177 @@ type Trials {
   size: Size = 0,
 } where size <= lanes
 
-inline fn Trials.add(edit self, source: Trials, lane: Size, cubes: Cubes, rotation: Rotation) {
-  require @size < lanes, lane < lanes
+// A shape's first rotation is tried where it lies. Its others are gathered from many groups.
+inline fn Trials.try_best_rotations(
+  edit self,
+  first: Size,
+  cubes: Cubes,
+  edit ties: Trials,
+  edit keys: [ShapeKey],
+  shapes: Shapes,
+) {
+  proved require first + @size <= shapes.size and are_tried_keys(keys, shapes)
+  proved require every k in 0..@size { cells_in(@cells, cubes, k) == shapes[first + k] }
+  proved require ties.are_of(shapes, cubes) and ties.cover(keys, shapes, first)
+  claim are_tried_keys(keys, shapes)
+  claim ties.are_of(shapes, cubes) and ties.cover(keys, shapes, first + old @size)
 
-  for cube in 0..cubes { @cells[cube][@size] = source.cells[cube][lane] }
-  (@rotations[@size], @owners[@size]) = (rotation, source.owners[lane])
+  best = best_rotations(@cells, cubes)
+  for k in 0..@size {
+    invariant are_tried_keys(keys, shapes)
+      and ties.are_of(shapes, cubes)
+      and ties.cover(keys, shapes, first)
+    invariant every done in 0..k {
+      @owners[done] == first + done
+        and is_best(scores_of(shapes[first + done]), @rotations[done])
+        and ties.cover_others(keys, shapes, first + done, @rotations[done])
+    }
+
+    rotation: Rotation = best[k].trailing_zeros()
+    proof the_first_bit_is_taken(best[k])
+    (@rotations[k], @owners[k]) = (rotation, first + k)
+    ties.add_all(@cells, k, first + k, without_first(best[k]), cubes, edit keys, shapes)
+    prove ties.cover_others(keys, shapes, first + k, rotation)
+  }
+
+  spec (group, before) = (self, keys)
+  @run(cubes, edit keys, shapes)
+  proof a_group_is_covered(group, ties, before, keys, shapes, first)
+}
+
+// Adds a trial of one lane's shape for each rotation in a set, and runs them when the lanes fill.
+inline fn Trials.add_all(
+  edit self,
+  source: Rows,
+  lane: Size,
+  owner: Size,
+  set: RotationSet,
+  cubes: Cubes,
+  edit keys: [ShapeKey],
+  shapes: Shapes,
+) {
+  proved require lane < lanes
+    and owner < shapes.size
+    and cells_in(source, cubes, lane) == shapes[owner]
+  proved require every rotation in 0..rotations {
+    if has_bit32(set, rotation) { is_best(scores_of(shapes[owner]), rotation) }
+  }
+
+  proved require are_tried_keys(keys, shapes) and @are_of(shapes, cubes)
+  claim are_tried_keys(keys, shapes) and @are_of(shapes, cubes)
+  claim loses_no_trial(old self, old keys, self, keys, shapes)
+  claim every rotation in 0..rotations {
+    if has_bit32(set, rotation) { @account_for(keys, shapes, owner, rotation) }
+  }
+
+  var left = set
+  while left != 0 {
+    invariant are_tried_keys(keys, shapes) and @are_of(shapes, cubes)
+    invariant loses_no_trial(old self, old keys, self, keys, shapes)
+    invariant every each in 0..rotations {
+      if has_bit32(left, each) {
+        has_bit32(set, each)
+      } else {
+        not has_bit32(set, each) or @account_for(keys, shapes, owner, each)
+      }
+    }
+
+    proof the_first_bit_is_taken(left)
+    rotation: Rotation = left.trailing_zeros()
+    spec before = self
+    @add(source, lane, owner, cubes, rotation)
+    proof a_trial_is_added(before, self, keys, shapes, cubes)
+    if @size == lanes { @run(cubes, edit keys, shapes) }
+    left = without_first(left)
+  }
+}
+
+inline fn Trials.add(
+  edit self,
+  source: Rows,
+  lane: Size,
+  owner: Size,
+  cubes: Cubes,
+  rotation: Rotation,
+) {
+  require @size < lanes, lane < lanes
+  spec at = old @size
+  claim has_one_more(old self, self, cubes) and @rotations[at] == rotation and @owners[at] == owner
+  claim cells_in(@cells, cubes, at) == cells_in(source, cubes, lane)
+
+  for cube in 0..cubes {
+    invariant every row in 0..cubes {
+      every k in 0..lanes {
+        @cells[row][k]
+          == if row < cube and k == at { source[row][lane] } else { (old @cells)[row][k] }
+      }
+    }
+
+    @cells[cube][@size] = source[cube][lane]
+  }
+
+  (@rotations[@size], @owners[@size]) = (rotation, owner)
   @size += 1
 }
 
 // Uses up the trials, and leaves each owner with the least key that it has had.
-simd fn Trials.run(edit self, cubes: Cubes, edit keys: [ShapeKey]) {
-  var per_x = [i16(0); lanes], per_y = [i16(0); lanes], per_z = [i16(0); lanes]
-  for k in 0..lanes {
-    stride = strides[@rotations[k]]
-    (per_x[k], per_y[k], per_z[k]) = (stride[0], stride[1], stride[2])
-  }
+simd fn Trials.run(edit self, cubes: Cubes, edit keys: [ShapeKey], shapes: Shapes) {
+  proved require are_tried_keys(keys, shapes) and @are_of(shapes, cubes)
+  claim @size == 0 and are_tried_keys(keys, shapes) and have_not_risen(old keys, keys)
+  claim (old self).have_run(keys, shapes, old @size)
+  claim loses_no_trial(old self, old keys, self, keys, shapes)
 
-  for cube in 0..cubes {
-    var row = @cells[cube]
-    for k in 0..lanes {
-      (x, y, z) = coordinates(row[k])
-      row[k] = origin +% u16.wrap(x *% per_x[k] +% y *% per_y[k] +% z *% per_z[k])
-    }
-
-    @cells[cube] = row
-  }
-
+  turn_lanes(edit @cells, cubes, @rotations)
   faces = walk.find_faces(edit @cells, cubes)
   for k in 0..@size {
+    invariant are_tried_keys(keys, shapes) and have_not_risen(old keys, keys)
+    invariant (old self).have_run(keys, shapes, k)
+
     key = packing.pack(cubes, cube => faces[cube][k])
+    spec found = walk.walk_in(@cells, faces, cubes, k)
+    prove found.covers(turned(shapes[@owners[k]], @rotations[k]))
+    prove key == packing.key_for(found.faces)
+    prove is_key_in(key, shapes[@owners[k]], @rotations[k])
+    proof one_more_has_run(old self, keys, shapes, cubes, k, key)
     keys[@owners[k]] = min(keys[@owners[k]], key)
   }
 
   @size = 0
+  proof all_have_run(old self, old keys, self, keys, shapes)
+}
+
+inline fn turn_lanes(edit cells: Rows, cubes: Cubes, turns: [Rotation; lanes]) {
+  claim every k in 0..lanes {
+    cells_in(cells, cubes, k) == turned(cells_in(old cells, cubes, k), turns[k])
+  }
+
+  var per_x = [i16(0); lanes], per_y = [i16(0); lanes], per_z = [i16(0); lanes]
+  for k in 0..lanes {
+    stride = strides[turns[k]]
+    (per_x[k], per_y[k], per_z[k]) = (stride[0], stride[1], stride[2])
+  }
+
+  for cube in 0..cubes {
+    invariant every left in cube..cubes { cells[left] == (old cells)[left] }
+    invariant every done in 0..cube {
+      every k in 0..lanes {
+        cells[done][k] == turned_cell((old cells)[done][k], turns[k])
+      }
+    }
+
+    var row = cells[cube]
+    for k in 0..lanes { row[k] = with_strides(row[k], per_x[k], per_y[k], per_z[k]) }
+    prove every k in 0..lanes { row[k] == turned_cell(cells[cube][k], turns[k]) } by {
+      the_strides_turn_a_cell(cells[cube][k], turns[k])
+    }
+
+    cells[cube] = row
+  }
+}
+
+inline fn with_strides(cell: Cell, per_x: i16, per_y: i16, per_z: i16) -> Cell {
+  (x, y, z) = coordinates(cell)
+  origin +% u16.wrap(x *% per_x +% y *% per_y +% z *% per_z)
 }
 
 // Returns, for each shape, the rotations that take a direction with the top score to x, and one
