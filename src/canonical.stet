@@ -6,7 +6,7 @@
 // just one.
 //
 // Shapes are handled in batches, with one in each lane of a vector.
-part proofs/canonical_scores, proofs/canonical_trials
+part proofs/canonical_scores, proofs/canonical_trials, proofs/canonical_keys
 
 import ./geometry { Motion, Point, is_polycube, zero }
 import ./packing { ShapeKey }

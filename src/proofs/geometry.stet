@@ -76,3 +76,59 @@ pub spec fn support_of(points: [Point], cube: Int) -> Int {
 
   points[..cube].find_where(point => points[cube].touches(point)) else 0
 }
+
+pub spec fn Motion.inverse(self) -> Motion {
+  opaque
+
+  turning = Motion { x: @target(0), y: @target(2), z: @target(4), shift: zero() }
+  Motion { ..turning, shift: zero().minus(turning.turn(@shift)) }
+}
+
+// Where the direction up an axis is taken to.
+spec fn Motion.target(self, up: Int) -> Int {
+  if @x / 2 == up / 2 { @x % 2 } else if @y / 2 == up / 2 { 2 + @y % 2 } else { 4 + @z % 2 }
+}
+
+proof fn the_inverse_takes_a_point_back(motion: Motion, point: Point) {
+  require motion.is_rigid()
+  claim motion.inverse().is_rigid() and motion.inverse().apply(motion.apply(point)) == point
+
+  unfold motion.inverse()
+  unfold motion.apply(point)
+  unfold motion.inverse().apply(motion.apply(point))
+  cases motion.x, motion.y, motion.z
+}
+
+pub proof fn a_motion_can_be_undone(motion: Motion, from: [Point], to: [Point]) {
+  require motion.takes(from, to)
+  claim motion.inverse().takes(to, from)
+
+  (back, moved) = (motion.inverse(), from.map(point => motion.apply(point)))
+  the_inverse_takes_a_point_back(motion, zero())
+  prove every point in from { back.apply(motion.apply(point)) == point } by {
+    the_inverse_takes_a_point_back(motion, point)
+  }
+
+  prove moved.map(point => back.apply(point)) == from
+  permutation_map(to, moved, point => back.apply(point))
+}
+
+pub proof fn turning_keeps_a_polycube(motion: Motion, points: [Point]) {
+  require motion.is_rigid(), is_polycube(points)
+
+  spec moved = points.map(point => motion.apply(point))
+  claim is_polycube(moved)
+
+  prove every a in 0..points.size {
+    every b in 0..a {
+      (moved[a] == moved[b]) == (points[a] == points[b])
+        and moved[a].touches(moved[b]) == points[a].touches(points[b])
+    }
+  } by {
+    a_motion_turns_offsets(motion, points[a], points[b])
+  }
+
+  prove every cube in 1..points.size { touches_earlier(moved, cube) } by {
+    prove moved[cube].touches(moved[support_of(points, cube)])
+  }
+}

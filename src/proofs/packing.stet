@@ -230,3 +230,11 @@ proof fn the_body_stays_in_place(faces: [Int], whole: [Int], count: Int) {
   prove place_of(faces, owner) == place_of(whole, whole[moved] / 6)
   prove place_of(faces, last) == place_of(whole, moved)
 }
+
+pub proof fn equal_faces_have_equal_ranks(a: [Int], b: [Int], cubes: Int) {
+  require cubes <= a.size, cubes <= b.size, every cube in 1..cubes { a[cube] == b[cube] }
+  decreases cubes
+  claim rank_of(a, cubes) == rank_of(b, cubes)
+
+  if cubes > 1 { equal_faces_have_equal_ranks(a, b, cubes - 1) }
+}
