@@ -6,11 +6,14 @@
 // so the child needs no turning, and its key is the parent's rank and the tip's face. Any other
 // shape can be reached in several ways, so it's turned and walked afresh, which gives them all one
 // key.
+part proofs/growth
+
 import masks
+import ./geometry
 import ./canonical { Batch, batch_capacity }
-import ./packing { ShapeKey, Trees, row_lanes, zeros }
+import ./packing { Row, ShapeKey, Trees, row_lanes, zeros }
 import ./shape { Cell, Cubes, directions, max_cubes, neighbor, origin, x_stride, y_stride }
-import ./survey { Survey }
+import ./survey { FaceSets, Survey, has_face }
 
 // Keys are passed on in long runs, so that the survey and the scatter take turns in the L1 cache.
 const keys_at_once = 4096
@@ -20,7 +23,17 @@ type KeyBuffer = [ShapeKey; key_room]
 const key_room = keys_at_once + row_lanes * directions * max_cubes + 8
 
 // The directions in each set of a cube's faces, and then zeros.
-const members = list_members()
+const members: Members = list_members()
+
+type Members = [[u8; 8]; 1 << directions]
+  where every set in 0..64 { lists_members(it[set], u8(set)) }
+
+fn lists_members(list: [u8; 8], set: u8) -> Bool {
+  count = set.count_ones()
+  (every k in 0..count { list[k] < 6 }) and every direction in 0..6 {
+    ((set >> direction) & 1 == 1) == any k in 0..count { Int(list[k]) == direction }
+  }
+}
 
 fn list_members() -> [[u8; 8]; 1 << directions] {
   var lists = [[u8(0); 8]; 1 << directions]
@@ -66,7 +79,8 @@ pub fn Grower.grow<E>(edit self, parents: [ShapeKey], visit: fn([ShapeKey]) fail
     packing.unpack(group, @parent_cubes, edit trees)
     @survey.run(trees)
     used_lanes = u64.max_value() >> (row_lanes - group.size)
-    count = @list_sole_children(packing.body_keys(trees, @parent_cubes), used_lanes, count)
+    bodies = packing.body_keys(trees, @parent_cubes)
+    count = list_sole_children(@survey, bodies, used_lanes, edit @keys, count)
     if count >= keys_at_once { visit(@keys[..replace(edit count, 0)]) }
     @add_to_batch(used_lanes, visit)
   }
@@ -75,27 +89,112 @@ pub fn Grower.grow<E>(edit self, parents: [ShapeKey], visit: fn([ShapeKey]) fail
   if @to_turn.size > 0 { visit(@to_turn.take_keys()) }
 }
 
+type Bodies = [ShapeKey; row_lanes]
+
+// Whether it's the key of a child on one of a cube's chosen faces, in one of those lanes.
+spec fn is_child_key(key: ShapeKey, chosen: Row, cube: Int, bodies: Bodies, lanes: u64) -> Bool {
+  opaque
+
+  any lane in 0..row_lanes {
+    has_bit(lanes, lane) and is_on_a_face(key, bodies[lane] +% u64.wrap(6 * cube), chosen[lane])
+  }
+}
+
+spec fn is_on_a_face(key: ShapeKey, first_key: ShapeKey, faces: u8) -> Bool {
+  opaque
+
+  key -% first_key < 6 and has_face(faces, Int(key -% first_key))
+}
+
 // Writes the keys of the children that need no turning from `first` on, and returns where they end.
-// All of a cube's keys are written as one vector, whose spare lanes the next cube's overwrite.
-simd fn Grower.list_sole_children(
-  edit self,
-  bodies: [ShapeKey; row_lanes],
+simd fn list_sole_children(
+  surveyed: Survey,
+  bodies: Bodies,
   used_lanes: u64,
+  edit keys: KeyBuffer,
   first: Size,
 ) -> Size {
+  require first <= key_room
+  claim result <= key_room
+
+  // No child is left out, no earlier key is overwritten, and no other key is added.
+  claim every key: ShapeKey {
+    keys[..result].has(key)
+      == ((old keys)[..first].has(key) or any cube in 0..surveyed.cubes {
+        is_child_key(key, surveyed.sole[cube], cube, bodies, used_lanes)
+      })
+  }
+
   var count = first
-  edit keys = @keys[..]
-  for cube in 0..@parent_cubes {
-    sole = @survey.sole[cube]
-    each_bit(used_lanes & masks.bitmask_x64(k => sole[k] != 0), lane => {
-      (faces, first_key) = (sole[lane] % 64, bodies[lane] +% u64(directions * cube))
-      edit vector = keys[count..count + 8]
-      for k in 0..8 { vector[k] = first_key +% u64(members[faces][k]) }
-      count += faces.count_ones()
-    })
+  for cube in 0..surveyed.cubes {
+    invariant count <= key_room
+    invariant every key: ShapeKey {
+      keys[..count].has(key)
+        == ((old keys)[..first].has(key) or any done in 0..cube {
+          is_child_key(key, surveyed.sole[done], done, bodies, used_lanes)
+        })
+    }
+
+    count = list_on_cube(surveyed.sole[cube], cube, bodies, used_lanes, edit keys, count)
   }
 
   count
+}
+
+inline fn list_on_cube(
+  sole: Row,
+  cube: Int,
+  bodies: Bodies,
+  used_lanes: u64,
+  edit keys: [ShapeKey],
+  first: Size,
+) -> Size {
+  proved require first <= keys.size and 0 <= cube < max_cubes
+  claim result <= keys.size
+  claim every key: ShapeKey {
+    keys[..result].has(key)
+      == ((old keys)[..first].has(key) or is_child_key(key, sole, cube, bodies, used_lanes))
+  }
+
+  var count = first, left = used_lanes & masks.bitmask_x64(k => sole[k] != 0)
+  proof empty_lanes_have_no_children(sole, cube, bodies, used_lanes, left)
+  while left != 0 {
+    invariant count <= keys.size and left & ~used_lanes == 0
+    invariant every key: ShapeKey {
+      keys[..count].has(key)
+        == ((old keys)[..first].has(key)
+          or is_child_key(key, sole, cube, bodies, used_lanes & ~left))
+    }
+
+    lane = masks.first_set_bit(left)
+    count = list_on_faces(bodies[lane] +% u64(directions * cube), sole[lane], edit keys, count)
+    proof one_more_lane(sole, cube, bodies, used_lanes, left)
+    left = masks.clear_first_set_bit(left)
+  }
+
+  count
+}
+
+// All of a cube's keys are written as one vector, whose spare lanes the next cube's overwrite.
+inline fn list_on_faces(
+  first_key: ShapeKey,
+  chosen: u8,
+  edit keys: [ShapeKey],
+  first: Size,
+) -> Size {
+  claim first <= result <= keys.size
+  claim every key: ShapeKey {
+    keys[..result].has(key)
+      == ((old keys)[..first].has(key) or is_on_a_face(key, first_key, chosen))
+  }
+
+  faces = chosen % 64
+  edit vector = keys[first..first + 8]
+  for k in 0..8 { vector[k] = first_key +% u64(members[faces][k]) }
+  end = first + faces.count_ones()
+  proof the_members_are_the_faces(first_key, chosen, keys[first..end])
+  prove keys[..end] == (old keys)[..first] + keys[first..end]
+  end
 }
 
 // Adds the children that have to be turned, for the parents in some lanes.
