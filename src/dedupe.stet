@@ -27,6 +27,11 @@ pub fn each_distinct<E>(
     }
   }
 
+  // The table is sized by the store's own count of that partition.
+  claim before fill_table(_, part, key_count) {
+    last Store.key_count(whose) returned count and whose == part and count == key_count
+  }
+
   // Going depth first frees each part's memory and file as soon as it can be.
   var pending: List<Partition> = [source]
   while pending.pop() is some(next) {

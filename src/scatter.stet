@@ -277,6 +277,7 @@ fn Scatter.send(edit self, part: Part, take full: Block) {
   proved require part < @blocks.size
   claim is_same_split(old self, self)
   claim @blocks == old @blocks and @filled == old @filled and @buffers == old @buffers
+  claim store.put.calls.size <= 1
   claim before store.put(_, to, given) {
     to == (old @whole).part(old @bits, part) and given == full
   }
