@@ -48,19 +48,48 @@ Most shapes take their canonical form from their parent, which is already in tha
 | block, store, spill | Keep blocks of keys in memory up to the budget, and the rest in checksummed files |
 | dedupe, key_table | Remove duplicates in a table of limited size, and split a partition by more hash bits if it has too many keys for that |
 | census, main | The passes, the threads and the command line |
+| geometry, skipping | Say what a shape, a rotation and the rule for skipping are, for the claims. They aren't compiled |
 
 ## What's proved
 
-- The hash table gives back everything that it took since it was last emptied exactly once, and nothing else, whatever collides. Its slots never outgrow their limit. That it's never given more than it has room for is only tested.
-- The blocks that the store holds in memory never exceed its budget. A new block is kept if it fits in seven eighths of the budget, and perhaps in the rest. Otherwise it's handed back whole, with the next free place in its partition's file.
-- Writing a spill block's header leaves its keys as they were, and the block then passes its check. The check never panics, and accepts a block only if its checksum is right. Changing any one byte of its keys or its checksum gets it refused.
+Each stage is proved by itself, for every input. That the stages add up to the right counts is only tested. The claims stand beside their code, and their longer proofs are in src/proofs/. Most say nothing of a call that panics, which ends the run without a count.
+
+### Shapes
+- **A shape that's turned gets the same key however it lies,** and in whichever order its cubes come. That key describes a rotated copy of it, never a mirror image, so two different shapes never share one. This is for polycubes of 2 to 18 cubes that are given as growth gives them, with the first cube at the origin and each later one touching an earlier one.
+- **Skipping children misses no shape.** Every polycube has a smaller one from which the rule makes it, and the rule doesn't depend on how either lies. For every parent of two cubes or more, the survey picks all the children that the rule keeps, and no others.
+- **A parent with a symmetry is never taken for one without.** A child keeps its parent's form only if the parent has no symmetry, and the new cube is the only one that the rule would add last.
+- Each such child is listed, under a key that describes its parent with that cube added.
+
+These stop at `Grower.grow` and `Grower.add_to_batch`, which carry shapes from each of those steps to the next. That those lose nothing, and so that a whole pass gives every shape exactly one key, is only tested.
+
+### Keys
+- **Packing loses nothing.** Different trees have different keys, and unpacking a key puts the same cubes in the same places.
+- **Every tree's key fits its hash's bits, and its hash gives it back.** What's stored of the hash stands for that same key after any number of splits, so comparing tails in a partition is comparing whole keys. That only trees' keys are ever hashed rests on `Grower.grow`, so it's only tested.
+
+### Buffers, blocks and the store
+- **Keys that are put in a block's bytes come back as the same keys,** in memory and after the block has been given its header and checked.
+- **The buffers send every key to the part that its hash names, exactly once,** unless the run fails. A split passes every block that it's given to the buffers, and then empties them. Every part of a split is drained.
+- **The store loses no block.** It keeps each one, or has it written at the next free place in its partition's file. Draining a partition takes every block that's in memory, and asks for a file as long as all the others. Its count of a partition's keys is exact, and work on one partition changes no other.
+- The blocks that it holds in memory never exceed its budget. A new block is kept if it fits in seven eighths of the budget, and perhaps in the rest.
+- A block from a file is used only if its checksum is right, and the check never panics. Changing any one byte of its keys or its checksum gets it refused. A thread that finds a file damaged fails.
+
+These stop at the disk, and at the callbacks that hand each block on.
+
+### The hash table
+- It gives back everything that it took since it was last emptied exactly once, and nothing else, whatever collides. Its slots never outgrow their limit.
+- **It's never more than half full, and every search ends.** It's sized by the store's count, and is proved to have room for any keys that add up to that. A proof can't follow blocks through the store's lock and the disk, so that they don't come to more than the count is checked at run time, for each block.
+
+## What's checked at run time
+
+- Each spill file's length and each block's checksum, on every read. The checksum is a CRC-32, so random damage to a block gets past it once in four billion times.
+- That the hash table is given no more keys than the store counted. The run would end with a panic.
 
 ## What's only tested
 
-- That the counts are right. Growing, canonical forms and packing are compared with a plain version on generated shapes of up to 18 cubes, and a shape's parents have to agree on its key. Counts are compared with a plain in-memory enumeration up to 6 cubes, and with the published ones up to 12 (test/counts.sh) and 14 (slow/billion.sh).
-- That what's stored of a key gives back the whole key, so comparing the one is comparing the other.
-- That buffers, blocks and splits lose no key, and that counts don't depend on threads, their order, the budget or the table's size.
-- That a run stops when a spill file is cut, grown, missing, reordered or has a flipped bit, or when the disk fails. Each file's length and each block's checksum are checked on every read. The checksum is a CRC-32, so random damage to a block gets past it once in four billion times.
+- That the counts are right. The shapes themselves are compared with a plain in-memory enumeration up to 9 cubes, and whole runs up to 8. Counts are compared with the published ones up to 12 (test/counts.sh) and 14 (slow/billion.sh).
+- That the largest sizes work. The descendants of generated shapes, rods, blocks and rings go through two whole passes that end at 15 to 18 cubes, with every block on disk, and are compared with a plain version. On generated shapes of up to 18 cubes, a shape's parents have to agree on its key.
+- That a spill file gives back all the blocks that were written to it, that each tableful is counted and grown once, and that counts don't depend on threads, their order, the budget or the table's size.
+- That the whole run stops when a spill file is cut, grown, missing, reordered or has a flipped bit, or when the disk fails.
 - That spill files are removed after a failure or a signal.
 
 The process's total memory was only measured by hand.
