@@ -73,7 +73,6 @@ pub inline fn read_run(block: [u8], tail_bits: TailBits, first: Size, edit run: 
 
   (bytes, width) = (block[header_bytes..], tail_width(tail_bits))
   size = min(run_size, tail_count(block, tail_bits) - first)
-  proof a_run_is_part_of_the_whole(bytes, tail_bits, first, size)
   decode(bytes[first * width..(first + size) * width], tail_bits, edit run[..size])
   size
 }
@@ -86,18 +85,13 @@ simd fn decode(bytes: [u8], tail_bits: TailBits, edit tails: [Tail]) {
   (width, mask) = (tail_width(tail_bits), low_bits(tail_bits))
   var sources = [u8(0); 64], done: Size = 0
   for k in 0..64 { sources[k] = u8(k / 8) *% u8(width) +% u8(k % 8) }
-  prove every k in 0..64 { sources[k] == k / 8 * width + k % 8 and sources[k] < 64 } by {
-    cases width
-  }
 
   while done * width + 64 <= bytes.size {
-    invariant done <= tails.size
     invariant every i in 0..done { tails[i] == tail_at(bytes, i, tail_bits) }
 
     var packed = [u8(0); 64], spread = [u8(0); 64]
     packed.copy_from(bytes[done * width..done * width + 64])
     for k in 0..64 { spread[k] = packed[sources[k] & 63] }
-    prove every k in 0..64 { spread[k] == bytes[done * width + k / 8 * width + k % 8] }
     prove every k in 0..8 {
       spread.load_le64(8 * k) & mask == tail_at(bytes, done + k, tail_bits)
     } by {
@@ -110,8 +104,6 @@ simd fn decode(bytes: [u8], tail_bits: TailBits, edit tails: [Tail]) {
   }
 
   for i in done..tails.size {
-    invariant every earlier in 0..i { tails[earlier] == tail_at(bytes, earlier, tail_bits) }
-
     proof a_padded_load_holds_a_tail(bytes, tail_bits, i)
     tails[i] = bytes[i * width..].load_le64_padded() & mask
   }

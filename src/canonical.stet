@@ -113,7 +113,6 @@ pub fn Batch.take_keys(edit self) -> List<ShapeKey> {
   var keys = List.filled(@size, u64.max_value()), group = Trials {}, ties = Trials {}
   var first: Size = 0
   while first < @size {
-    invariant first <= @size and are_tried_keys(keys, shapes)
     invariant ties.are_of(shapes, @cubes) and ties.cover(keys, shapes, first)
 
     @load(first, edit group)
@@ -133,10 +132,6 @@ inline fn Batch.load(self, first: Size, edit group: Trials) {
   claim every k in 0..group.size { cells_in(group.cells, @cubes, k) == @shapes()[first + k] }
 
   for cube in 0..@cubes {
-    invariant every done in 0..cube {
-      every k in 0..lanes { group.cells[done][k] == @rows[done][first + k] }
-    }
-
     group.cells[cube].copy_from(@rows[cube][first..first + lanes])
   }
 
@@ -171,20 +166,10 @@ inline fn Trials.try_best_rotations(
 
   best = best_rotations(@cells, cubes)
   for k in 0..@size {
-    invariant are_tried_keys(keys, shapes)
-      and ties.are_of(shapes, cubes)
-      and ties.cover(keys, shapes, first)
-    invariant every done in 0..k {
-      @owners[done] == first + done
-        and is_best(scores_of(shapes[first + done]), @rotations[done])
-        and ties.cover_others(keys, shapes, first + done, @rotations[done])
-    }
-
     rotation: Rotation = best[k].trailing_zeros()
     proof the_first_bit_is_taken(best[k])
     (@rotations[k], @owners[k]) = (rotation, first + k)
     ties.add_all(@cells, k, first + k, without_first(best[k]), cubes, edit keys, shapes)
-    prove ties.cover_others(keys, shapes, first + k, rotation)
   }
 
   spec (group, before) = (self, keys)
@@ -220,7 +205,6 @@ inline fn Trials.add_all(
   var left = set
   while left != 0 {
     invariant are_tried_keys(keys, shapes) and @are_of(shapes, cubes)
-    invariant loses_no_trial(old self, old keys, self, keys, shapes)
     invariant every each in 0..rotations {
       if has_bit32(left, each) {
         has_bit32(set, each)
@@ -229,7 +213,6 @@ inline fn Trials.add_all(
       }
     }
 
-    proof the_first_bit_is_taken(left)
     rotation: Rotation = left.trailing_zeros()
     spec before = self
     @add(source, lane, owner, cubes, rotation)
@@ -252,16 +235,7 @@ inline fn Trials.add(
   claim has_one_more(old self, self, cubes) and @rotations[at] == rotation and @owners[at] == owner
   claim cells_in(@cells, cubes, at) == cells_in(source, cubes, lane)
 
-  for cube in 0..cubes {
-    invariant every row in 0..cubes {
-      every k in 0..lanes {
-        @cells[row][k]
-          == if row < cube and k == at { source[row][lane] } else { (old @cells)[row][k] }
-      }
-    }
-
-    @cells[cube][@size] = source[cube][lane]
-  }
+  for cube in 0..cubes { @cells[cube][@size] = source[cube][lane] }
 
   (@rotations[@size], @owners[@size]) = (rotation, owner)
   @size += 1
@@ -277,20 +251,14 @@ simd fn Trials.run(edit self, cubes: Cubes, edit keys: [ShapeKey], shapes: Shape
   turn_lanes(edit @cells, cubes, @rotations)
   faces = walk.find_faces(edit @cells, cubes)
   for k in 0..@size {
-    invariant are_tried_keys(keys, shapes) and have_not_risen(old keys, keys)
-    invariant (old self).have_run(keys, shapes, k)
-
     key = packing.pack(cubes, cube => faces[cube][k])
     spec found = walk.walk_in(@cells, faces, cubes, k)
     prove found.covers(turned(shapes[@owners[k]], @rotations[k]))
-    prove key == packing.key_for(found.faces)
-    prove is_key_in(key, shapes[@owners[k]], @rotations[k])
     proof one_more_has_run(old self, keys, shapes, cubes, k, key)
     keys[@owners[k]] = min(keys[@owners[k]], key)
   }
 
   @size = 0
-  proof all_have_run(old self, old keys, self, keys, shapes)
 }
 
 inline fn turn_lanes(edit cells: Rows, cubes: Cubes, turns: [Rotation; lanes]) {
@@ -305,7 +273,6 @@ inline fn turn_lanes(edit cells: Rows, cubes: Cubes, turns: [Rotation; lanes]) {
   }
 
   for cube in 0..cubes {
-    invariant every left in cube..cubes { cells[left] == (old cells)[left] }
     invariant every done in 0..cube {
       every k in 0..lanes {
         cells[done][k] == turned_cell((old cells)[done][k], turns[k])

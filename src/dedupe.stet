@@ -3,8 +3,8 @@ import io
 import ./key_table { KeyTable, Slots }
 import ./partition { Partition, SplitBits, Tail, max_split_bits }
 import ./scatter { Scatter }
-import ./store { Store }
 import ./spill
+import ./store { Store }
 
 // A part with fewer keys than this takes longer to make than a sparse table saves.
 const worthwhile_part = 4096

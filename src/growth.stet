@@ -127,14 +127,6 @@ simd fn list_sole_children(
 
   var count = first
   for cube in 0..surveyed.cubes {
-    invariant count <= key_room
-    invariant every key: ShapeKey {
-      keys[..count].has(key)
-        == ((old keys)[..first].has(key) or any done in 0..cube {
-          is_child_key(key, surveyed.sole[done], done, bodies, used_lanes)
-        })
-    }
-
     count = list_on_cube(surveyed.sole[cube], cube, bodies, used_lanes, edit keys, count)
   }
 
@@ -157,9 +149,7 @@ inline fn list_on_cube(
   }
 
   var count = first, left = used_lanes & masks.bitmask_x64(k => sole[k] != 0)
-  proof empty_lanes_have_no_children(sole, cube, bodies, used_lanes, left)
   while left != 0 {
-    invariant count <= keys.size and left & ~used_lanes == 0
     invariant every key: ShapeKey {
       keys[..count].has(key)
         == ((old keys)[..first].has(key)
@@ -193,7 +183,6 @@ inline fn list_on_faces(
   for k in 0..8 { vector[k] = first_key +% u64(members[faces][k]) }
   end = first + faces.count_ones()
   proof the_members_are_the_faces(first_key, chosen, keys[first..end])
-  prove keys[..end] == (old keys)[..first] + keys[first..end]
   end
 }
 

@@ -175,16 +175,12 @@ pub fn KeyTable.add_block(edit self, bytes: [u8]) {
   @awaited -= count
   var run = block.empty_run, done: Size = 0
   while done < count {
-    invariant done <= count and @awaited == old @awaited - count
-    invariant @tail_bits == old @tail_bits and @max_slots == old @max_slots
     invariant @has_room_for(count - done)
     invariant every tail: Tail {
       @contents().has(tail) == (before.has(tail) or given[..done].has(tail))
     }
 
     size = block.read_run(bytes, @tail_bits, done, edit run)
-    prove given[..done + size] == given[..done] + run[..size]
-    prove every tail in given { tail < 1 << @tail_bits }
     @add_all(run[..size])
     done += size
   }
@@ -208,7 +204,6 @@ fn KeyTable.add_all(edit self, tails: [Tail]) {
   end = @size + tails.size
   if @tails.size < end + lookahead { @tails.grow_to(end + lookahead, 0) }
   @tails[@size..end].copy_from(tails)
-  prove every i in 0..tails.size { @tails[..end][@size + i] == tails[i] }
   prove @tails[..end] == before + tails
   @size =
     enter(edit @slots[..@used_slots], edit @tails[..end + lookahead], @size, @first_serial, @shift)

@@ -313,15 +313,6 @@ inline fn unpack_bodies(packed: [ShapeKey], cubes: Cubes, edit trees: Trees) -> 
   keys[..used].copy_from(packed)
   var ranks = [u64(0); row_lanes]
   last = divide(keys, u64(directions * (cubes - 1)), edit ranks)
-  prove every k, key in packed {
-    every faces: List<Int> {
-      if describes(key, faces, cubes) {
-        last[k] == faces[cubes - 1] and ranks[k] == rank_of(faces, cubes - 1)
-      }
-    }
-  } by {
-    index_splits(rank_of(faces, cubes - 1), faces[cubes - 1], 6 * (cubes - 1))
-  }
 
   for cube in reverse tabled_cubes + 1..cubes - 1 {
     invariant every k, key in packed {
@@ -413,10 +404,6 @@ inline fn correct(quotient: u64, key: ShapeKey, divisor: u64) -> (u64, u8) {
 
   rest = u8.wrap(key -% quotient *% divisor)
   is_short = rest >= u8(divisor)
-  proof if is_near_quotient(quotient, key, divisor) {
-    prove rest == key - quotient * divisor
-    division_is_unique(key, divisor, quotient + Int(is_short), rest - Int(is_short) * divisor)
-  }
 
   (quotient +% if is_short { 1 } else { 0 }, if is_short { rest -% u8(divisor) } else { rest })
 }
@@ -498,10 +485,6 @@ inline fn insert_cube(edit trees: Trees, cubes: Cubes, last: Row) {
     row = trees[cube]
     var placed = zeros
     for k in 0..row_lanes {
-      invariant every j in k..row_lanes {
-        carried[j] == was_carried[j] and first_moved[j] == was_moved[j]
-      }
-
       invariant every j in 0..k {
         (placed[j], carried[j], first_moved[j])
           == sort_step(row[j], last[j], was_carried[j], was_moved[j])

@@ -116,11 +116,9 @@ pub simd fn Scatter.add_keys(edit self, keys: [ShapeKey]) {
   for i, key in keys {
     invariant has_taken(old self, self, hashes[..i])
 
-    spec before = self
     @add(key *% multiplier, kept_bits, width)
     proof high_bits_are_ignored(key *% multiplier, kept_bits)
     prove hashes[i] == (key *% multiplier) & low_bits(kept_bits + 8)
-    proof one_more_is_taken(old self, before, self, hashes, i)
   }
 }
 
@@ -144,7 +142,6 @@ pub fn Scatter.add_block(edit self, bytes: [u8]) {
     spec before = self
     @add_tails(run[..size])
     proof more_are_taken(old self, before, self, given[..done], run[..size])
-    prove given[..done + size] == given[..done] + run[..size]
     done += size
   }
 }
@@ -154,13 +151,7 @@ simd fn Scatter.add_tails(edit self, tails: [Tail]) {
   claim if succeeds { has_taken(old self, self, tails) }
 
   (kept_bits, width) = (@kept_bits, tail_width(@kept_bits))
-  for i, tail in tails {
-    invariant has_taken(old self, self, tails[..i])
-
-    spec before = self
-    @add(tail, kept_bits, width)
-    proof one_more_is_taken(old self, before, self, tails, i)
-  }
+  for tail in tails { @add(tail, kept_bits, width) }
 }
 
 // Sends the keys that are still in its buffers.
@@ -178,7 +169,6 @@ fn Scatter.send_rest(edit self) {
   }
 
   for part in 0..1 << @bits {
-    invariant is_same_split(old self, self)
     invariant every done in 0..part { @sent[done] == (old self).tails_of(done) }
     invariant every left in part..@blocks.size { @tails_of(left) == (old self).tails_of(left) }
 
@@ -187,7 +177,6 @@ fn Scatter.send_rest(edit self) {
 
     // This copy has no spare capacity, which the budget wouldn't count.
     rest = @blocks[part] + buffered
-    prove rest == @stream(part, @filled[part])
     @send(part, rest)
   }
 }
@@ -219,12 +208,7 @@ inline fn Scatter.write(edit self, part: Part, at: Size, tail: Tail) {
     == (old self).tails_of(part) + [tail & low_bits(@kept_bits)]
 
   @buffers.store_le64(buffer_stride * part + at, tail)
-  prove every other in 0..@blocks.size {
-    @stream(other, @filled[other]) == (old self).stream(other, @filled[other])
-  }
 
-  prove @buffers[buffer_stride * part + at..buffer_stride * part + at + 8] == tail.le_bytes()
-  prove @stream(part, end) == @stream(part, at) + block.bytes_of(tail, @kept_bits)
   proof a_stream_gains_a_tail(@stream(part, at), tail, @kept_bits)
 }
 
@@ -247,10 +231,9 @@ inline fn Scatter.flush(edit self, part: Part, past_end: Int) {
 
   move_buffer(edit @buffers[buffer_stride * part..][..buffer_stride], edit @blocks[part])
   @filled[part] = u16(past_end)
+
+  // The bytes have moved, but the part's stream is the same.
   prove @stream(part, past_end) == stream
-  prove every other in 0..@blocks.size {
-    other == part or @stream(other, @filled[other]) == (old self).stream(other, @filled[other])
-  }
 
   if @blocks[part].size == block.max_bytes {
     prove past_end == 0 by { cases tail_width(@kept_bits) }

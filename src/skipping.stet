@@ -57,9 +57,9 @@ pub proof fn skipping_misses_no_shape(points: [Point]) {
     is_polycube(points.without(cube)) and is_kept(points, points[cube])
   }
 
+  // Take away the top tip, or the last cube if there are no tips.
   cube = top_tip(points, points.size) else points.size - 1
   taking_a_tip_leaves_a_polycube(points, cube)
-  prove is_polycube(points.without(cube)) and is_kept(points, points[cube])
 }
 
 // A shape with one top tip is made by adding that cube, and no other.
@@ -83,8 +83,6 @@ pub proof fn a_motion_keeps_the_rule(motion: Motion, from: [Point], to: [Point],
       and neighbors(to, moved) == neighbors(from, point)
       and (moved == motion.apply(added)) == (point == added)
   } by {
-    a_motion_keeps_scores(motion, from, to, point)
-    a_motion_keeps_neighbors(motion, from, to, point)
     geometry.a_motion_turns_offsets(motion, point, added)
   }
 }

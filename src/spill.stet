@@ -101,7 +101,6 @@ pub proof fn its_tails_read_back(bytes: Block, tails: [Tail], tail_bits: TailBit
   claim checked_size(written, place) is some(size)
     and block.tails_in(written[8..size], tail_bits) == tails
 
-  a_block_reads_back(bytes, place)
   block.all_tails_read_back(tails, tail_bits)
   prove every tail in tails { tail & partition.low_bits(tail_bits) == tail }
 }

@@ -197,7 +197,6 @@ simd fn Survey.lay_out(edit self, parents: Trees) {
   }
 
   for cube in 1..@cubes {
-    invariant every done in 0..cube { is_within(@places[done], done) }
     invariant every done in 1..cube {
       every k in 0..row_lanes { is_placed(@places, done, k, parents[done][k]) }
     }
@@ -252,8 +251,6 @@ inline fn next_place(places: [Places; max_cubes], cube: Int, face: Row) -> Place
   prove every k in 0..row_lanes {
     point_of(x[k], y[k], z[k])
       == point_of(from_x[k], from_y[k], from_z[k]).plus(step((face[k] -% first_face[k]) & 7))
-  } by {
-    a_step_does_not_wrap(from_x[k], from_y[k], from_z[k], (face[k] -% first_face[k]) & 7)
   }
 
   [x, y, z]
@@ -265,8 +262,6 @@ simd fn Survey.compare_pairs(edit self) {
   claim @has_compared()
 
   for cube in 0..@cubes {
-    invariant every done in 0..cube { @has_counted(done, cube) }
-
     place = @places[cube]
     var covered = zeros, crowded = zeros, score = zeros
 
@@ -299,8 +294,6 @@ simd fn Survey.compare_pairs(edit self) {
     }
 
     proof a_cube_counts_for_itself()
-    prove are_tallies(covered, crowded, score, @places, @cubes, cube, cube + 1)
-    prove are_gains(gains, 0, @places, @cubes, cube, cube + 1)
     @covered[cube] = covered
     @crowded[cube] = crowded
     @scores[cube] = score
@@ -413,16 +406,13 @@ simd fn Survey.list_tips(edit self) {
     invariant every k in 0..row_lanes { counts[k] == tips_among(@parent(k), cube).size }
     invariant every done in 0..cube { @has_numbered(done) }
 
-    prove @has_counted(cube, @cubes)
     @tip_numbers[cube] = number_tips(@covered[cube], edit counts)
-    prove @has_numbered(cube)
   }
 
   var most: u8 = 0
   for k in 0..row_lanes { most = max(most, counts[k]) }
   @tip_counts = counts
   @most_tips = most
-  prove @has_counted_tips()
 
   for tip in 0..Int(most) {
     invariant every done in 0..tip {
@@ -465,7 +455,6 @@ inline fn Survey.find_tip(self, tip: Int) -> (Places, Row) {
   for cube in tip..@cubes {
     invariant @is_tip_row([x, y, z], score, tip, cube)
 
-    spec (was_x, was_y, was_z, was_score) = (x, y, z, score)
     ([cube_x, cube_y, cube_z], scores) = (@places[cube], @scores[cube])
     for k in 0..row_lanes {
       is_it = @tip_numbers[cube][k] == u8(tip)
@@ -476,13 +465,6 @@ inline fn Survey.find_tip(self, tip: Int) -> (Places, Row) {
     }
 
     prove @has_counted(cube, @cubes) and @has_numbered(cube)
-    prove every k in 0..row_lanes {
-      if @tip_numbers[cube][k] == tip {
-        point_of(x[k], y[k], z[k]) == @parent(k)[cube] and score[k] == @scores[cube][k]
-      } else {
-        x[k] == was_x[k] and y[k] == was_y[k] and z[k] == was_z[k] and score[k] == was_score[k]
-      }
-    }
   }
 
   ([x, y, z], score)
@@ -497,8 +479,6 @@ simd fn Survey.choose_top_tips(edit self) {
 
   unmatched = @faces_if_asymmetric()
   for cube in 0..@cubes {
-    invariant every done in 0..cube { @has_chosen_sole(done) and @has_chosen_repeated(done, false) }
-
     (@sole[cube], @repeated[cube]) = @choose_on_cube(cube, unmatched)
   }
 }
@@ -557,8 +537,6 @@ inline fn rank_faces(scores: Row, gains: Around, rivals: Around) -> (Row, Row) {
 
   var unbeaten = zeros, ahead = zeros
   for direction in 0..directions {
-    invariant are_ranked(unbeaten, ahead, scores, gains, rivals, direction)
-
     for k in 0..row_lanes {
       score = scores[k] +% gains[direction][k]
       unbeaten[k] = with_face_if(score >= rivals[direction][k], unbeaten[k], direction)
@@ -616,7 +594,6 @@ inline fn Survey.digests(self) -> Around {
 
     for direction in 0..directions {
       invariant every done in 0..direction { @are_digests(digests[done], done, cube + 1) }
-      invariant every left in direction..directions { @are_digests(digests[left], left, cube) }
 
       prove @has_counted(cube, @cubes)
       add_marks(edit digests[direction], @gains[cube][direction], @scores[cube])
@@ -638,10 +615,6 @@ inline fn count_equal_pairs(digests: Around) -> Row {
 
   var counts = zeros
   for a in 0..directions {
-    invariant every k in 0..row_lanes {
-      counts[k] == equal_pairs_before(bytes_in(digests, k), a, 0)
-    }
-
     for b in 0..directions {
       invariant every k in 0..row_lanes {
         counts[k] == equal_pairs_before(bytes_in(digests, k), a, b)
@@ -738,7 +711,6 @@ simd fn Survey.choose_tipless(edit self) {
 
   (counts, by_all_tips) = (@tip_counts, @faces_by_all_tips())
   for cube in 0..@cubes {
-    invariant every done in 0..cube { @has_chosen_repeated(done, true) }
     invariant every left in cube..@cubes { @has_chosen_repeated(left, false) }
 
     var repeated = zeros
@@ -776,8 +748,6 @@ inline fn Survey.faces_by_all_tips(self) -> Row {
     }
 
     apart = difference(@tip_places[0], @tip_places[tip])
-    prove @is_tip_row(@tip_places[0], @tip_scores[0], 0, @cubes)
-    prove @is_tip_row(@tip_places[tip], @tip_scores[tip], tip, @cubes)
     prove every k in 0..row_lanes {
       if tip < counts[k] {
         tips = tips_of(@parent(k))

@@ -94,24 +94,13 @@ pub inline fn find_faces(edit cells: Rows, size: Cubes) -> Faces {
 
   put_lowest_first(edit cells, size)
   var faces = [[unseen; lanes]; max_cubes]
-  prove every k in 0..lanes {
-    walk_in(cells, faces, size, k).is_at(cells_in(old cells, size, k), 1, 1)
-  } by {
-    a_walk_begins(walk_in(cells, faces, size, k), cells_in(old cells, size, k))
-  }
 
   for cube in 1..size {
-    invariant every k in 0..lanes {
-      walk_in(cells, faces, size, k).is_at(cells_in(old cells, size, k), cube, cube)
-    }
-
     find_next(edit cells, edit faces, size, cube, proof_only(old cells))
   }
 
   prove every k in 0..lanes {
     walk_in(cells, faces, size, k).covers(cells_in(old cells, size, k))
-  } by {
-    a_walk_ends(walk_in(cells, faces, size, k), cells_in(old cells, size, k))
   }
 
   faces
@@ -123,9 +112,6 @@ inline fn put_lowest_first(edit cells: Rows, size: Cubes) {
   }
 
   var lowest = copy cells[0]
-  prove every k in 0..lanes {
-    cells_in(cells, size, k).with_item_at(0, lowest[k]) == cells_in(cells, size, k)
-  }
 
   for waiting in 1..size {
     invariant every k in 0..lanes {
@@ -158,11 +144,7 @@ inline fn put_lowest_first(edit cells: Rows, size: Cubes) {
     }
   }
 
-  spec last = cells
   cells[0] = lowest
-  prove every k in 0..lanes {
-    cells_in(cells, size, k) == cells_in(last, size, k).with_item_at(0, lowest[k])
-  }
 }
 
 // Shows the waiting cubes the faces of the one before, and moves the earliest to this place.
@@ -186,20 +168,6 @@ inline fn find_next(
   var next = cells[cube], next_face = faces[cube]
   for k in 0..lanes {
     next_face[k] = look(current[k], next[k], first_face, next_face[k])
-  }
-
-  prove every k in 0..lanes {
-    walk_in(cells, faces, size, k)
-      .with_cube(cube, next[k], next_face[k])
-      .is_at(cells_in(given, size, k), cube, cube + 1)
-  } by {
-    the_first_is_shown(
-      walk_in(cells, faces, size, k),
-      cells_in(given, size, k),
-      cube,
-      next[k],
-      next_face[k],
-    )
   }
 
   for waiting in cube + 1..size {
@@ -260,19 +228,6 @@ inline fn keep_earlier(
   }
 
   for k in 0..lanes {
-    invariant every j in k..lanes {
-      next[j] == (old next)[j]
-        and next_face[j] == (old next_face)[j]
-        and cell[j] == (old cell)[j]
-        and face[j] == (old face)[j]
-    }
-
-    invariant every j in 0..k {
-      was_seen = look(current[j], (old cell)[j], first_face, (old face)[j])
-      (next[j], next_face[j], cell[j], face[j])
-        == in_order((old next)[j], (old next_face)[j], (old cell)[j], was_seen)
-    }
-
     seen = look(current[k], cell[k], first_face, face[k])
     (next[k], next_face[k], cell[k], face[k]) = in_order(next[k], next_face[k], cell[k], seen)
   }

@@ -32,11 +32,6 @@ pub proof fn a_key_describes_its_shape(key: ShapeKey, cells: [Cell]) {
   } by {
     a_tried_key_describes_its_shape(other, cells, rotation)
   }
-
-  best = a_best_rotation(scores_of(cells))
-  unfold is_no_greater(key, cells, best)
-  prove packing.largest_key(cells.size) < u64.max_value()
-  unfold is_tried_key(key, cells)
 }
 
 pub spec fn is_key_of_a_copy(key: ShapeKey, cells: [Cell]) -> Bool {
@@ -64,33 +59,6 @@ spec fn rotation_for(x: Int, y: Int) -> Rotation {
 
 proof fn a_rotation_is_rigid(rotation: Rotation) {
   claim motion_of(rotation).is_rigid() and motion_of(rotation).shift == zero()
-
-  unfold motion_of(rotation)
-  cases rotation
-}
-
-spec fn a_best_rotation(scores: [i32]) -> Rotation {
-  opaque
-
-  require scores.size == 6
-  claim is_best(scores, result)
-
-  x = top_direction(scores, 3, 6)
-  rotation_for(x, top_direction(scores, x / 2, 6))
-}
-
-// The best of the first directions that aren't along an axis.
-spec fn top_direction(scores: [i32], axis: Int, count: Int) -> Int {
-  require scores.size == 6, 0 <= count <= 6
-  claim 0 <= result < 6 and result / 2 != axis
-  claim every other in 0..count { other / 2 == axis or scores[other] <= scores[result] }
-
-  if count == 0 {
-    return if axis == 0 { 2 } else { 0 }
-  }
-
-  (best, last) = (top_direction(scores, axis, count - 1), count - 1)
-  if last / 2 != axis and scores[last] > scores[best] { last } else { best }
 }
 
 proof fn a_turned_cell_is_on_the_grid(cell: Cell, rotation: Rotation) {
@@ -99,12 +67,9 @@ proof fn a_turned_cell_is_on_the_grid(cell: Cell, rotation: Rotation) {
   spec point = shape.point_at(turned_cell(cell, rotation))
   claim point == motion_of(rotation).apply(shape.point_at(cell)) and point.is_within(17)
 
-  a_rotation_is_rigid(rotation)
   moved = motion_of(rotation).turn(shape.point_at(cell))
   prove moved.is_within(17)
-  unfold turned_cell(cell, rotation)
   prove shape.number_of(point) == shape.number_of(moved)
-  prove point == moved
 }
 
 proof fn a_turned_shape_can_be_walked(cells: [Cell], rotation: Rotation) {
@@ -117,7 +82,6 @@ proof fn a_turned_shape_can_be_walked(cells: [Cell], rotation: Rotation) {
     shape.point_at(moved[i]) == motion.apply(shape.point_at(cell))
   }
 
-  a_rotation_is_rigid(rotation)
   prove every i in 0..cells.size {
     shape.point_at(moved[i]) == motion.apply(shape.point_at(cells[i]))
       and shape.point_at(moved[i]).is_within(17)
@@ -126,7 +90,6 @@ proof fn a_turned_shape_can_be_walked(cells: [Cell], rotation: Rotation) {
     a_turned_cell_is_on_the_grid(cells[i], rotation)
   }
 
-  prove shape.points_at(moved) == shape.points_at(cells).map(point => motion.apply(point))
   geometry.turning_keeps_a_polycube(motion, shape.points_at(cells))
 }
 
@@ -141,8 +104,6 @@ proof fn a_tried_key_describes_its_shape(key: ShapeKey, cells: [Cell], rotation:
   } by {
     a_walk_is_of_a_copy(key, cells, rotation, found)
   }
-
-  unfold is_key_in(key, cells, rotation)
 }
 
 proof fn a_walk_is_of_a_copy(key: ShapeKey, cells: [Cell], rotation: Rotation, found: Walk) {
@@ -170,9 +131,6 @@ proof fn a_walk_is_of_a_copy(key: ShapeKey, cells: [Cell], rotation: Rotation, f
   prove found.order.map(cell => shape.point_at(cell).minus(start))
     == geometry.shape_of(found.faces, cells.size)
   permutation_map(found.order, moved, cell => shape.point_at(cell).minus(start))
-  prove motion.takes(shape.points_at(cells), geometry.shape_of(found.faces, cells.size))
-  prove packing.describes(key, found.faces, cells.size)
-  unfold is_key_of_a_copy(key, cells)
 }
 
 proof fn a_moved_key_is_no_less(
@@ -196,11 +154,7 @@ proof fn a_moved_key_is_no_less(
     } by {
       matching_rotations_give_one_key(motion, a, other, b, b_key, rotation)
     }
-
-    unfold is_no_greater(a_key, a, own)
   }
-
-  unfold is_tried_key(b_key, b)
 }
 
 // The rotation that does the work of a motion and then another rotation.
@@ -236,15 +190,12 @@ proof fn two_rotations_make_one(first: Motion, second: Motion, both: Motion) {
   the_third_direction_follows(first)
   the_third_direction_follows(second)
   the_third_direction_follows(both)
-  cases second.x, second.y
 }
 
 proof fn the_third_direction_follows(motion: Motion) {
   require motion.is_rigid()
   claim motion.x / 2 != motion.y / 2 and motion.x / 2 + motion.y / 2 + motion.z / 2 == 3
   claim ((motion.x + motion.y + motion.z) % 2 == 0) == ((motion.x / 2 + 1) % 3 == motion.y / 2)
-
-  cases motion.x, motion.y
 }
 
 proof fn rotations_compose(motion: Motion, rotation: Rotation) {
@@ -257,10 +208,7 @@ proof fn rotations_compose(motion: Motion, rotation: Rotation) {
     and both.z == motion.source(second.z)
 
   a_rotation_is_rigid(rotation)
-  a_rotation_is_rigid(rotation_after(motion, rotation))
-  geometry.a_rotation_permutes_the_axes(second)
   sources_keep_their_axes(motion, second.x, second.y)
-  unfold rotation_after(motion, rotation)
   two_rotations_make_one(motion, second, both)
 }
 
@@ -277,7 +225,6 @@ proof fn a_best_rotation_stays_best(motion: Motion, a: [Cell], b: [Cell], rotati
     scores_turn_with_the_shape(motion, a, b, direction)
   }
 
-  unfold is_best(scores_of(b), rotation)
   a_best_pair_stays_best(
     motion,
     scores_of(a),
@@ -285,7 +232,6 @@ proof fn a_best_rotation_stays_best(motion: Motion, a: [Cell], b: [Cell], rotati
     motion_of(rotation).x,
     motion_of(rotation).y,
   )
-  unfold is_best(scores_of(a), rotation_after(motion, rotation))
 }
 
 proof fn a_best_pair_stays_best(motion: Motion, a: [i32], b: [i32], x: Int, y: Int) {
@@ -295,13 +241,6 @@ proof fn a_best_pair_stays_best(motion: Motion, a: [i32], b: [i32], x: Int, y: I
   }
 
   claim is_best_pair(a, motion.source(x), motion.source(y))
-
-  prove every other in 0..6 {
-    (any direction in 0..6 { motion.source(direction) == other })
-      and (motion.source(other) / 2 == motion.source(x) / 2) == (other / 2 == x / 2)
-  } by {
-    sources_keep_their_axes(motion, other, x)
-  }
 }
 
 // How far apart matching rotations leave two copies of a shape, in cells.
@@ -318,13 +257,9 @@ proof fn a_point_is_shifted(motion: Motion, rotation: Rotation, point: Point) {
     == shape.number_of(both.apply(point)) + shift_between(motion, rotation)
 
   rotations_compose(motion, rotation)
-  a_rotation_is_rigid(rotation)
-  a_rotation_is_rigid(rotation_after(motion, rotation))
   geometry.a_motion_turns_steps(motion, point, second.x)
   geometry.a_motion_turns_steps(motion, point, second.y)
   geometry.a_motion_turns_steps(motion, point, second.z)
-  unfold second.apply(motion.apply(point))
-  unfold both.apply(point)
 }
 
 proof fn matching_rotations_only_shift(motion: Motion, a: [Cell], b: [Cell], rotation: Rotation) {
@@ -393,9 +328,5 @@ proof fn matching_rotations_give_one_key(
       turned(b, rotation),
       shift_between(motion, rotation),
     )
-    packing.equal_faces_have_equal_ranks(a_walk.faces, b_walk.faces, a_walk.faces.size - 1)
   }
-
-  unfold is_key_in(a_key, a, own)
-  unfold is_key_in(b_key, b, rotation)
 }

@@ -91,19 +91,7 @@ proof fn a_turn_is_best_by_its_scores(scores: [i32], first: Int, turn: Int) {
   )
   top = max(max(a, b), max(c, d))
   is_top = scores[first] >= max(top, scores[first ^ 1]) and scores[across[first][turn]] == top
-  prove has_bit32(best_turns_of(scores, first), turn) == is_top by { cases turn }
-  prove is_best_pair(scores, first, across[first][turn]) == is_top by { cases first, turn }
-  unfold motion_of(4 * first + turn)
-  unfold is_best(scores, 4 * first + turn)
-}
-
-proof fn four_bits_are_added(set: u32, turns: u32, first: Int, bit: Int) {
-  require set < 1 << 24, turns < 16, 0 <= first < 6, 0 <= bit < 24
-
-  spec more = set | (turns <<% (4 * first))
-  claim more < 1 << 24
-  claim has_bit32(more, bit)
-    == (has_bit32(set, bit) or (bit / 4 == first and has_bit32(turns, bit % 4))) by bits
+  prove has_bit32(best_turns_of(scores, first), turn) == is_top
 }
 
 proof fn four_more_rotations(set: RotationSet, scores: [i32], first: Int) {
@@ -113,12 +101,10 @@ proof fn four_more_rotations(set: RotationSet, scores: [i32], first: Int) {
   claim are_best_before(more, scores, first + 1)
 
   a_turn_is_best_by_its_scores(scores, first, 0)
-  four_bits_are_added(set, best_turns_of(scores, first), first, 0)
   prove every rotation in 0..rotations {
     has_bit32(more, rotation) == (rotation < 4 * first + 4 and is_best(scores, rotation))
   } by {
     a_turn_is_best_by_its_scores(scores, first, rotation % 4)
-    four_bits_are_added(set, best_turns_of(scores, first), first, rotation)
   }
 }
 
@@ -170,9 +156,7 @@ proof fn each_cube_is_near_the_origin(cells: [Cell], cube: Int) {
   decreases cube
   claim shape.point_at(cells[cube]).is_within(cube)
 
-  if cube == 0 {
-    unfold shape.point_at(origin)
-  } else {
+  if cube == 0 {} else {
     each_cube_is_near_the_origin(cells, geometry.support_of(shape.points_at(cells), cube))
   }
 }
@@ -189,12 +173,10 @@ proof fn small_powers_do_not_wrap(length: Int, cube: Int) {
   spec short = i16.wrap(length)
   spec most = rod_sums[cube + 1] - rod_sums[cube]
   claim short == length
-      and short *% short == square(length)
-      and short *% short *% short == cubed(length) by {
-    cases length
-  }
+    and short *% short == square(length)
+    and short *% short *% short == cubed(length)
 
-  claim 0 <= square(length) <= 289 and -most <= cubed(length) <= most by { cases length }
+  claim 0 <= square(length) <= 289 and -most <= cubed(length) <= most
 }
 
 proof fn the_sums_do_not_wrap(cells: [Cell], direction: Int, count: Int) {
@@ -222,15 +204,6 @@ proof fn axis_scores_are_exact(n: i32, s1: i32, s2: i32, s3: i32) {
   spec up = Moments { first: s1, second: s2, third: s3 }
   spec down = Moments { first: -Int(s1), second: s2, third: -Int(s3) }
   claim axis_scores(n, s1, s2, s3) == (up.score(n), down.score(n))
-
-  prove n *% s2 -% s1 *% s1 == up.spread(n)
-  prove n *% n *% s3 == n * n * s3
-  prove 3 *% n *% s1 *% s2 == 3 * n * s1 * s2
-  prove 2 *% s1 *% s1 *% s1 == 2 * s1 * s1 * s1
-  prove n *% n *% s3 -% 3 *% n *% s1 *% s2 +% 2 *% s1 *% s1 *% s1 == up.skew(n)
-  prove down.spread(n) == up.spread(n) and down.skew(n) == -up.skew(n)
-  unfold up.score(n)
-  unfold down.score(n)
 }
 
 proof fn moments_follow_their_lengths(lengths: [Int], shift: Int) {
@@ -271,9 +244,6 @@ proof fn shifting_one_more(moments: Moments, n: Int, last: Int, shift: Int) {
 
 proof fn a_score_is_about_the_center(moments: Moments, n: Int, shift: Int) {
   claim moments.shifted(n, shift).score(n) == moments.score(n)
-
-  prove moments.shifted(n, shift).spread(n) == moments.spread(n)
-  prove moments.shifted(n, shift).skew(n) == moments.skew(n)
 }
 
 proof fn a_score_is_exact(cells: [Cell], direction: Int) {
@@ -290,7 +260,7 @@ proof fn a_score_is_exact(cells: [Cell], direction: Int) {
   prove lengths_along(cells, up + 1) == lengths.map(n => -n)
 }
 
-pub proof fn scores_turn_with_the_shape(motion: Motion, from: [Cell], to: [Cell], direction: Int) {
+proof fn scores_turn_with_the_shape(motion: Motion, from: [Cell], to: [Cell], direction: Int) {
   require is_centered(from), is_centered(to), 0 <= direction < 6
   require motion.takes(shape.points_at(from), shape.points_at(to))
 
@@ -302,20 +272,11 @@ pub proof fn scores_turn_with_the_shape(motion: Motion, from: [Cell], to: [Cell]
   shifted = lengths_along(from, source).map(n => n + shift)
   prove every point in shape.points_at(from) {
     motion.apply(point).along(direction) == point.along(source) + shift
-  } by {
-    geometry.a_motion_turns_steps(motion, point, direction)
   }
 
   prove moved.map(point => point.along(direction)) == shifted
-  permutation_map(shape.points_at(to), moved, point => point.along(direction))
-  order_does_not_matter(lengths_along(to, direction), shifted)
   moments_follow_their_lengths(lengths_along(from, source), shift)
   a_score_is_about_the_center(moments_of(lengths_along(from, source)), from.size, shift)
   a_score_is_exact(from, source)
   a_score_is_exact(to, direction)
-}
-
-proof fn order_does_not_matter(a: [Int], b: [Int]) {
-  require is_permutation(a, b)
-  claim a.size == b.size and moments_of(a) == moments_of(b)
 }

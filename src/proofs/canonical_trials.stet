@@ -18,16 +18,12 @@ proof fn the_strides_turn_a_cell(cell: Cell, rotation: Rotation) {
   (x, y, z) = coordinates(cell)
   the_strides_turn_a_point(shape.point_at(cell), rotation)
   wrapping_can_wait(x, y, z, stride[0], stride[1], stride[2])
-  unfold turned_cell(cell, rotation)
 }
 
 proof fn the_strides_turn_a_point(point: Point, rotation: Rotation) {
   spec stride = strides[rotation]
   claim shape.number_of(motion_of(rotation).turn(point))
     == Int(origin) + point.x * stride[0] + point.y * stride[1] + point.z * stride[2]
-
-  unfold motion_of(rotation)
-  cases rotation
 }
 
 proof fn wrapping_can_wait(x: i16, y: i16, z: i16, a: i16, b: i16, c: i16) {
@@ -144,17 +140,6 @@ proof fn a_trial_is_added(
     after.owners[before.size] < min(keys.size, shapes.size)
   claim loses_no_trial(before, keys, after, keys, shapes)
   claim after.account_for(keys, shapes, after.owners[before.size], after.rotations[before.size])
-
-  prove every owner in 0..shapes.size {
-    every rotation in 0..rotations {
-      if before.account_for(keys, shapes, owner, rotation) {
-        after.account_for(keys, shapes, owner, rotation)
-      }
-    }
-  } by {
-    unfold before.account_for(keys, shapes, owner, rotation)
-    unfold after.account_for(keys, shapes, owner, rotation)
-  }
 }
 
 proof fn the_first_bit_is_taken(set: RotationSet) {
@@ -174,18 +159,6 @@ spec fn Trials.have_run(self, keys: [ShapeKey], shapes: [List<Cell>], count: Int
   }
 }
 
-proof fn a_lower_key_is_no_greater(
-  low: ShapeKey,
-  high: ShapeKey,
-  cells: [Cell],
-  rotation: Rotation,
-) {
-  require low <= high
-  claim if is_key_in(high, cells, rotation) or is_no_greater(high, cells, rotation) {
-    is_no_greater(low, cells, rotation)
-  }
-}
-
 proof fn one_more_has_run(
   trials: Trials,
   keys: [ShapeKey],
@@ -202,15 +175,6 @@ proof fn one_more_has_run(
 
   spec after = keys.with_item_at(owner, min(keys[owner], key))
   claim are_tried_keys(after, shapes) and trials.have_run(after, shapes, lane + 1)
-
-  prove is_tried_key(key, shapes[owner])
-  a_lower_key_is_no_greater(after[owner], key, shapes[owner], trials.rotations[lane])
-  prove every k in 0..lane {
-    is_no_greater(after[trials.owners[k]], shapes[trials.owners[k]], trials.rotations[k])
-  } by {
-    other = trials.owners[k]
-    a_lower_key_is_no_greater(after[other], keys[other], shapes[other], trials.rotations[k])
-  }
 }
 
 proof fn all_have_run(
@@ -223,18 +187,6 @@ proof fn all_have_run(
   require have_not_risen(old_keys, keys),
     before == after or before.have_run(keys, shapes, before.size)
   claim loses_no_trial(before, old_keys, after, keys, shapes)
-
-  prove every owner in 0..shapes.size {
-    every rotation in 0..rotations {
-      if before.account_for(old_keys, shapes, owner, rotation) {
-        after.account_for(keys, shapes, owner, rotation)
-      }
-    }
-  } by {
-    unfold before.account_for(old_keys, shapes, owner, rotation)
-    unfold after.account_for(keys, shapes, owner, rotation)
-    a_lower_key_is_no_greater(keys[owner], old_keys[owner], shapes[owner], rotation)
-  }
 }
 
 proof fn a_group_is_covered(
@@ -256,10 +208,4 @@ proof fn a_group_is_covered(
   claim ties.cover(after, shapes, first + group.size)
 
   all_have_run(ties, before, ties, after, shapes)
-  prove every owner in first..first + group.size {
-    ties.cover_others(after, shapes, owner, -1)
-  } by {
-    prove group.owners[owner - first] == owner
-    prove ties.account_for(after, shapes, owner, group.rotations[owner - first])
-  }
 }

@@ -4,8 +4,6 @@ part of geometry
 pub proof fn a_rotation_permutes_the_axes(motion: Motion) {
   require motion.is_rigid()
   claim motion.x / 2 != motion.y / 2 and motion.x / 2 + motion.y / 2 + motion.z / 2 == 3
-
-  cases motion.x, motion.y
 }
 
 pub proof fn a_motion_turns_offsets(motion: Motion, a: Point, b: Point) {
@@ -15,9 +13,6 @@ pub proof fn a_motion_turns_offsets(motion: Motion, a: Point, b: Point) {
   claim (motion.apply(a) == motion.apply(b)) == (a == b)
 
   a_rotation_permutes_the_axes(motion)
-  unfold motion.apply(a)
-  unfold motion.apply(b)
-  cases motion.x, motion.y
 }
 
 pub proof fn a_motion_turns_steps(motion: Motion, point: Point, direction: Int) {
@@ -30,9 +25,7 @@ pub proof fn a_motion_turns_steps(motion: Motion, point: Point, direction: Int) 
 
   a_rotation_permutes_the_axes(motion)
   a_motion_turns_offsets(motion, point.plus(step(source)), point)
-  prove motion.turn(step(source)) == step(direction) by { cases motion.x, motion.y, direction }
-  unfold motion.apply(point)
-  cases direction
+  prove motion.turn(step(source)) == step(direction)
 }
 
 // A sum over a shape is the same after a motion, if each cube's term is.
@@ -46,11 +39,6 @@ pub proof fn a_motion_keeps_sums(
   require motion.takes(from, to),
     every point in from { after(motion.apply(point)) == before(point) }
   claim to.size == from.size and to.sum(after) == from.sum(before)
-
-  moved = from.map(point => motion.apply(point))
-  permutation_size(to, moved)
-  permutation_sum(to, moved, after)
-  prove moved.sum(after) == from.sum(before)
 }
 
 pub proof fn a_motion_matches_cubes(motion: Motion, from: [Point], to: [Point]) {
@@ -60,11 +48,6 @@ pub proof fn a_motion_matches_cubes(motion: Motion, from: [Point], to: [Point]) 
   claim every moved in to {
     any point in from { motion.apply(point) == moved }
   }
-
-  all_moved = from.map(point => motion.apply(point))
-  permutation_size(to, all_moved)
-  prove every i in 0..from.size { to.has(all_moved[i]) }
-  prove every moved in to { all_moved.has(moved) }
 }
 
 // An earlier cube that this one touches.
@@ -92,11 +75,6 @@ spec fn Motion.target(self, up: Int) -> Int {
 proof fn the_inverse_takes_a_point_back(motion: Motion, point: Point) {
   require motion.is_rigid()
   claim motion.inverse().is_rigid() and motion.inverse().apply(motion.apply(point)) == point
-
-  unfold motion.inverse()
-  unfold motion.apply(point)
-  unfold motion.inverse().apply(motion.apply(point))
-  cases motion.x, motion.y, motion.z
 }
 
 pub proof fn a_motion_can_be_undone(motion: Motion, from: [Point], to: [Point]) {
@@ -105,12 +83,7 @@ pub proof fn a_motion_can_be_undone(motion: Motion, from: [Point], to: [Point]) 
 
   (back, moved) = (motion.inverse(), from.map(point => motion.apply(point)))
   the_inverse_takes_a_point_back(motion, zero())
-  prove every point in from { back.apply(motion.apply(point)) == point } by {
-    the_inverse_takes_a_point_back(motion, point)
-  }
-
-  prove moved.map(point => back.apply(point)) == from
-  permutation_map(to, moved, point => back.apply(point))
+  prove every point in from { back.apply(motion.apply(point)) == point }
 }
 
 pub proof fn turning_keeps_a_polycube(motion: Motion, points: [Point]) {
@@ -126,9 +99,5 @@ pub proof fn turning_keeps_a_polycube(motion: Motion, points: [Point]) {
     }
   } by {
     a_motion_turns_offsets(motion, points[a], points[b])
-  }
-
-  prove every cube in 1..points.size { touches_earlier(moved, cube) } by {
-    prove moved[cube].touches(moved[support_of(points, cube)])
   }
 }

@@ -19,19 +19,9 @@ pub proof fn a_sole_key_describes_the_child(
     == geometry.shape_of(parent, cubes)
       + [geometry.place_of(parent, face / 6).plus(geometry.step(face % 6))]
 
-  prove packing.is_packable(child)
   packing.no_key_is_too_large(child)
   packing.equal_faces_have_equal_ranks(parent, child, cubes)
-  a_key_does_not_wrap(packing.rank_of(parent, cubes), 6 * cubes, face)
-  prove key == packing.key_for(child)
   the_parent_stays_in_place(parent, child, cubes)
-}
-
-proof fn a_key_does_not_wrap(rank: Int, faces: Int, face: Int) {
-  require rank >= 0, 0 <= face < faces < 256, rank * faces + face < 1 << 64
-  claim u64(rank % (1 << 64)) *% u64(faces) +% u64(face) == rank * faces + face
-
-  mul_monotonic(1, faces, rank)
 }
 
 proof fn the_parent_stays_in_place(parent: [Int], child: [Int], cubes: Int) {
@@ -62,18 +52,6 @@ proof fn the_members_are_the_faces(first_key: ShapeKey, chosen: u8, keys: [Shape
 
     prove every k in 0..keys.size { (keys[k] == key) == (key -% first_key == members[faces][k]) }
     unfold is_on_a_face(key, first_key, chosen)
-  }
-}
-
-proof fn empty_lanes_have_no_children(sole: Row, cube: Int, bodies: Bodies, used: u64, left: u64) {
-  require every lane in 0..row_lanes {
-    has_bit(left, lane) == (has_bit(used, lane) and sole[lane] != 0)
-  }
-
-  claim every key: ShapeKey { not is_child_key(key, sole, cube, bodies, used & ~left) }
-
-  prove every lane in 0..row_lanes {
-    has_bit(used & ~left, lane) == (has_bit(used, lane) and not has_bit(left, lane))
   }
 }
 

@@ -8,8 +8,6 @@ proof fn counts_add_up(cube: Int, face: Int) {
     == ways_before(cube, face) + if face < 6 * cube { ways_before(cube - 1, face) } else { 0 }
 
   prove ways_before(cube, face) == earlier[cube][face]
-  prove ways_before(cube, face + 1) == earlier[cube][face + 1]
-  prove ways_before(cube - 1, face) == earlier[cube - 1][face]
 }
 
 proof fn counts_rise(cube: Int, low: Int, high: Int) {
@@ -29,9 +27,7 @@ proof fn rank_is_below(faces: [Int], last: Int, face: Int) {
   decreases last
   claim rank_of(faces, last + 1) < ways_before(last, face)
 
-  if last == 0 {
-    counts_add_up(1, face)
-  } else {
+  if last == 0 {} else {
     rank_is_below(faces, last - 1, faces[last])
     counts_add_up(last, faces[last])
     counts_rise(last, faces[last] + 1, face)
@@ -44,8 +40,6 @@ pub proof fn no_key_is_too_large(faces: [Int]) {
 
   body = faces.size - 1
   rank_is_below(faces, body - 1, 6 * (body - 1))
-  prove largest_key(faces.size) + 1 == ways_before(body - 1, 6 * (body - 1)) * (6 * body)
-  mul_monotonic(rank_of(faces, body) + 1, ways_before(body - 1, 6 * (body - 1)), 6 * body)
 }
 
 pub proof fn equal_keys_have_equal_faces(a: [Int], b: [Int]) {
@@ -78,7 +72,6 @@ proof fn the_reciprocal_is_near(key: ShapeKey, divisor: u64) {
   quotient = Int(key) * reciprocal / (1 << 64)
   mul_monotonic(reciprocal * divisor, 1 << 64, key)
   mul_monotonic((1 << 64) - divisor, reciprocal * divisor, key)
-  mul_monotonic(quotient * (1 << 64), key * reciprocal, divisor)
   mul_monotonic(key * reciprocal, (quotient + 1) * (1 << 64), divisor)
   mul_monotonic(key, (1 << 64) - 1, divisor)
 }
@@ -89,7 +82,6 @@ proof fn magnitudes_rise(low: u64, high: u64) {
 
   a_magnitude_is_a_float(low)
   a_magnitude_is_a_float(high)
-  prove exponent(low) <= exponent(high) by bits
   shifting_keeps_order(low, high, exponent(low))
 }
 
@@ -103,7 +95,7 @@ proof fn a_magnitude_is_a_float(rank: u64) {
 
 proof fn shifting_keeps_order(low: u64, high: u64, count: Int) {
   require low <= high, 0 <= count < 64
-  claim low >> count <= high >> count by { cases count }
+  claim low >> count <= high >> count
 }
 
 proof fn the_guess_leads_to_the_face(faces: [Int], cube: Int, rank: u64) {
@@ -125,8 +117,6 @@ proof fn rank_lies_between(faces: [Int], cube: Int) {
   claim rank_of(faces, cube + 1) < earlier[cube][faces[cube] + 1]
 
   rank_is_below(faces, cube, faces[cube] + 1)
-  prove ways_before(cube, faces[cube]) == earlier[cube][faces[cube]]
-  prove ways_before(cube, faces[cube] + 1) == earlier[cube][faces[cube] + 1]
 }
 
 proof fn the_table_has_the_faces(faces: [Int], last: Int, rank: Int) {
@@ -167,7 +157,6 @@ proof fn the_last_cube_has_its_place(faces: [Int], cubes: Int) {
   }
 
   if cubes > 1 { the_last_cube_has_its_place(faces, cubes - 1) }
-  if cubes > 2 { prove faces[cubes - 2] < faces[cubes - 1] }
 }
 
 proof fn a_step_sorts_one_more(
@@ -204,10 +193,7 @@ pub proof fn the_whole_tree_has_the_same_cubes(faces: [Int], whole: [Int]) {
 
   the_last_cube_has_its_place(faces, cubes - 1)
   the_body_stays_in_place(faces, whole, cubes - 1)
-  owner = faces[cubes - 1] / 6
-  prove owner == 0 or faces[owner] < faces[cubes - 1]
   prove place_of(whole, at) == place_of(faces, cubes - 1)
-  prove every cube in at + 1..cubes { place_of(whole, cube) == place_of(faces, cube - 1) }
 }
 
 proof fn the_body_stays_in_place(faces: [Int], whole: [Int], count: Int) {
@@ -222,13 +208,6 @@ proof fn the_body_stays_in_place(faces: [Int], whole: [Int], count: Int) {
 
   if count == 1 { return }
   the_body_stays_in_place(faces, whole, count - 1)
-  (last, owner) = (count - 1, faces[count - 1] / 6)
-  moved = if last < at { last } else { last + 1 }
-  prove whole[moved] == whole_face(faces, moved)
-  prove whole[moved] / 6 == (if owner < at { owner } else { owner + 1 })
-    and whole[moved] % 6 == faces[last] % 6
-  prove place_of(faces, owner) == place_of(whole, whole[moved] / 6)
-  prove place_of(faces, last) == place_of(whole, moved)
 }
 
 pub proof fn equal_faces_have_equal_ranks(a: [Int], b: [Int], cubes: Int) {

@@ -18,7 +18,6 @@ pub proof fn a_hash_can_be_undone(cubes: Cubes, key: ShapeKey) {
   claim hashing.key(hashing.hash(key)) == key
 
   prove are_hashers_sound
-  prove is_sound(cubes)
   low_bits_of_product(key *% hashing.multiplier, hashing.inverse, hashing.bits)
   multiplying_is_undone(key, hashing.multiplier, hashing.inverse)
 }
@@ -39,30 +38,25 @@ proof fn low_bits_of_product(a: u64, b: u64, count: BitCount) {
   remainder_of_product(a, b, 1 << count)
 }
 
-pub proof fn masking_is_a_remainder(a: u64, count: BitCount) {
-  claim Int(a & low_bits(count)) == Int(a) % (1 << count) by { cases count }
+proof fn masking_is_a_remainder(a: u64, count: BitCount) {
+  claim Int(a & low_bits(count)) == Int(a) % (1 << count)
 }
 
 proof fn wrapping_keeps_low_bits(a: u64, b: u64, count: BitCount) {
   claim Int((a *% b) & low_bits(count)) == Int(a) * Int(b) % (1 << count)
 
   masking_is_a_remainder(a *% b, count)
-  prove Int(a *% b) == Int(a) * Int(b) % (1 << 64)
   remainder_of_wrapped(Int(a) * Int(b), count)
 }
 
 proof fn remainder_of_wrapped(n: Int, count: BitCount) {
   require n >= 0
-  claim n % (1 << 64) % (1 << count) == n % (1 << count) by { cases count }
+  claim n % (1 << 64) % (1 << count) == n % (1 << count)
 }
 
 proof fn remainder_of_product(a: Int, b: Int, modulus: Int) {
   require a >= 0, b >= 0, modulus > 0
   claim a % modulus * b % modulus == a * b % modulus
-
-  small = a % modulus * b
-  mul_nonnegative(a, b)
-  division_is_unique(a * b, modulus, a / modulus * b + small / modulus, small % modulus)
 }
 
 // A key's first tail is its whole hash. These two say that whatever is left of that, after any
@@ -86,11 +80,7 @@ pub proof fn a_split_keeps_the_key(whole: Partition, bits: SplitBits, tail: Tail
   claim part.key_of(tail & low_bits(rest)) == whole.key_of(tail)
 
   a_prefix_fits(whole.prefix, whole.depth, bits, tail >> rest)
-  prove part.cubes == whole.cubes and part.depth == whole.depth + bits
-  prove part.prefix == (whole.prefix <<% bits) | (tail >> rest)
-  prove part.tail_bits() == rest
   moving_bits_to_the_prefix(whole.prefix, tail, bits, rest)
-  prove part.hash_of(tail & low_bits(rest)) == whole.hash_of(tail)
 }
 
 proof fn a_prefix_fits(prefix: u64, depth: BitCount, bits: SplitBits, part: u64) {

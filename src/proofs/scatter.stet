@@ -7,22 +7,6 @@ spec fn has_taken_one(before: Scatter, after: Scatter, tail: Tail) -> Bool {
   }
 }
 
-proof fn one_more_is_taken(
-  first: Scatter,
-  before: Scatter,
-  after: Scatter,
-  tails: [Tail],
-  i: Size,
-) {
-  require i < tails.size,
-    has_taken(first, before, tails[..i]),
-    has_taken_one(before, after, tails[i])
-  require part_of(tails[i], after.kept_bits) < 1 << after.bits
-  claim has_taken(first, after, tails[..i + 1])
-
-  prove tails[..i + 1][..i] == tails[..i]
-}
-
 proof fn more_are_taken(first: Scatter, before: Scatter, after: Scatter, a: [Tail], b: [Tail]) {
   require has_taken(first, before, a), has_taken(before, after, b)
   claim has_taken(first, after, a + b)
@@ -42,7 +26,6 @@ proof fn shares_join(a: [Tail], b: [Tail], part: Int, kept_bits: TailBits) {
 
   if b.size == 0 { return }
   shares_join(a, b[..b.size - 1], part, kept_bits)
-  prove (a + b)[..a.size + b.size - 1] == a + b[..b.size - 1]
 }
 
 proof fn high_bits_are_ignored(product: u64, kept_bits: TailBits) {
@@ -61,11 +44,9 @@ proof fn a_stream_gains_a_tail(stream: [u8], tail: Tail, tail_bits: TailBits) {
 
   require stream.size >= 8, (stream.size - 8) % width == 0
 
-  claim (stream.size + width - 8) % width == 0 by { cases width }
+  claim (stream.size + width - 8) % width == 0
   claim tails_in_stream(stream + block.bytes_of(tail, tail_bits), tail_bits)
     == tails_in_stream(stream, tail_bits) + [tail & low_bits(tail_bits)]
 
   block.a_tail_reads_back(stream[8..], tail, tail_bits)
-  prove (stream + block.bytes_of(tail, tail_bits))[8..]
-    == stream[8..] + block.bytes_of(tail, tail_bits)
 }

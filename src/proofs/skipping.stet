@@ -9,29 +9,15 @@ pub proof fn a_motion_keeps_scores(motion: Motion, from: [Point], to: [Point], o
   prove every point in from {
     weight(moved.minus(motion.apply(point))) == weight(of.minus(point))
   } by {
-    geometry.a_motion_turns_offsets(motion, of, point)
     turning_keeps_weights(motion, of.minus(point))
   }
-
-  geometry.a_motion_keeps_sums(
-    motion,
-    from,
-    to,
-    point => weight(of.minus(point)),
-    point => weight(moved.minus(point)),
-  )
 }
 
 proof fn turning_keeps_weights(motion: Motion, offset: Point) {
   require motion.is_rigid()
   claim weight(motion.turn(offset)) == weight(offset)
 
-  geometry.a_rotation_permutes_the_axes(motion)
   prove every length in [offset.x, offset.y, offset.z] { weight_of(-length) == weight_of(length) }
-  prove weight_of(-offset.x) == weight_of(offset.x)
-  prove weight_of(-offset.y) == weight_of(offset.y)
-  prove weight_of(-offset.z) == weight_of(offset.z)
-  cases motion.x, motion.y
 }
 
 proof fn a_motion_keeps_neighbors(motion: Motion, from: [Point], to: [Point], of: Point) {
@@ -42,20 +28,6 @@ proof fn a_motion_keeps_neighbors(motion: Motion, from: [Point], to: [Point], of
   prove every point in from { moved.touches(motion.apply(point)) == of.touches(point) } by {
     geometry.a_motion_turns_offsets(motion, of, point)
   }
-
-  geometry.a_motion_keeps_sums(
-    motion,
-    from,
-    to,
-    point => Int(of.touches(point)),
-    point => Int(moved.touches(point)),
-  )
-  neighbors_are_a_sum(from, of)
-  neighbors_are_a_sum(to, moved)
-}
-
-proof fn neighbors_are_a_sum(points: [Point], of: Point) {
-  claim neighbors(points, of) == points.sum(point => Int(of.touches(point)))
 }
 
 // The tip with the top score, among the first cubes.
@@ -81,13 +53,6 @@ spec fn top_tip(points: [Point], count: Int) -> Int? {
 pub proof fn two_neighbors_make_no_tip(points: [Point], of: Point, a: Int, b: Int) {
   require 0 <= a < b < points.size
   claim if of.touches(points[a]) and of.touches(points[b]) { neighbors(points, of) >= 2 }
-
-  count_join(points[..b], points[b..], point => of.touches(point))
-  count_range(points[..b], point => of.touches(point))
-  count_range(points[b..], point => of.touches(point))
-  prove points[..b] + points[b..] == points
-    and points[..b][a] == points[a]
-    and points[b..][0] == points[b]
 }
 
 proof fn taking_a_tip_leaves_a_polycube(points: [Point], gone: Int) {
@@ -96,7 +61,6 @@ proof fn taking_a_tip_leaves_a_polycube(points: [Point], gone: Int) {
   claim is_polycube(points.without(gone))
 
   rest = points.without(gone)
-  prove geometry.are_distinct(rest)
   prove every cube in 1..rest.size { touches_earlier(rest, cube) } by {
     no_cube_rests_on_a_tip(points, gone, cube)
   }
@@ -107,7 +71,6 @@ proof fn no_cube_rests_on_a_tip(points: [Point], gone: Int, cube: Int) {
   require gone == points.size - 1 or is_tip(points, points[gone])
   claim touches_earlier(points.without(gone), cube)
 
-  rest = points.without(gone)
   was = if cube < gone { cube } else { cube + 1 }
   support = geometry.support_of(points, was)
   if support == gone {
@@ -120,7 +83,4 @@ proof fn no_cube_rests_on_a_tip(points: [Point], gone: Int, cube: Int) {
       was,
     )
   }
-
-  prove support != gone
-  prove rest[cube].touches(rest[if support < gone { support } else { support - 1 }])
 }

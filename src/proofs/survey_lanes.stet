@@ -63,11 +63,3 @@ proof fn placed_cubes_make_the_shape(
     placed_cubes_make_the_shape(places, parents, lane, cubes - 1)
   }
 }
-
-proof fn a_step_does_not_wrap(x: u8, y: u8, z: u8, direction: u8) {
-  require direction < 8, point_of(x, y, z).is_within(17)
-  claim point_of(x +% x_steps[direction], y +% y_steps[direction], z +% z_steps[direction])
-      == point_of(x, y, z).plus(step(direction)) by {
-    cases direction
-  }
-}

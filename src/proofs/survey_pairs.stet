@@ -137,9 +137,7 @@ proof fn the_tables_give_the_faces(apart: Places, k: masks.Lane64) {
     cases faces_along(offset.x), faces_along(offset.y), faces_along(offset.z)
   }
 
-  prove near_faces(zero().minus(offset)) == opposite(near_faces(offset)) by {
-    cases faces_along(offset.x), faces_along(offset.y), faces_along(offset.z)
-  }
+  prove near_faces(zero().minus(offset)) == opposite(near_faces(offset))
 }
 
 proof fn one_axis_has_its_faces(offset: u8) {
@@ -185,10 +183,8 @@ proof fn the_tables_give_the_gains(apart: Places, k: masks.Lane64, axis: Int) {
   offset = point_in(apart, k)
   one_axis_has_its_weight(apart[axis][k])
   a_gain_is_along_one_axis(offset, 2 * axis)
-  a_gain_is_along_one_axis(offset, 2 * axis + 1)
   a_gain_is_along_one_axis(zero().minus(offset), 2 * axis)
   a_gain_is_along_one_axis(zero().minus(offset), 2 * axis + 1)
-  cases axis
 }
 
 spec fn gain_of(difference: Int) -> u8 {
@@ -200,9 +196,6 @@ proof fn a_gain_is_along_one_axis(offset: Point, direction: Int) {
   claim gain(offset, direction) == gain_of(offset.along(direction))
 
   unfold gain(offset, direction)
-  unfold weight_byte(offset)
-  unfold weight_byte(offset.plus(step(direction)))
-  cases direction
 }
 
 proof fn one_axis_has_its_weight(offset: u8) {
@@ -215,29 +208,18 @@ proof fn one_axis_has_its_weight(offset: u8) {
   the_weights_match(difference, entry)
   the_weights_match(difference + 1, (entry + 1) % 16)
   the_weights_match(difference - 1, (entry + 15) % 16)
-  prove gains_up.entries[entry] == weights.entries[(entry + 1) % 16] -% weights.entries[entry] by {
-    cases entry
-  }
+  prove gains_up.entries[entry] == weights.entries[(entry + 1) % 16] -% weights.entries[entry]
 
-  prove gains_down.entries[entry]
-      == weights.entries[(entry + 15) % 16] -% weights.entries[entry] by {
-    cases entry
-  }
+  prove gains_down.entries[entry] == weights.entries[(entry + 15) % 16] -% weights.entries[entry]
 }
 
 proof fn the_weights_match(difference: Int, entry: Int) {
   require 0 <= entry < 16, (difference - entry) % 16 == 0
   claim skipping.weight_of(difference) == weights.entries[entry]
   claim skipping.weight_of(-difference) == weights.entries[entry]
-
-  unfold skipping.weight_of(difference)
-  unfold skipping.weight_of(-difference)
-  cases entry
 }
 
 proof fn a_cube_counts_for_itself() {
   claim near_faces(zero()) == 0 and weight_byte(zero()) == 0
-  claim every direction in 0..directions { gain(zero(), direction) == 37 } by {
-    a_gain_is_along_one_axis(zero(), direction)
-  }
+  claim every direction in 0..directions { gain(zero(), direction) == 37 }
 }

@@ -26,23 +26,7 @@ proof fn near_faces_lead_next_door(offset: Point) {
   claim every direction in 0..directions {
     has_face(near_faces(offset), direction)
       == (offset != zero() and offset.plus(step(direction)).steps() <= 1)
-  } by {
-    prove has_face(near_faces(offset), direction)
-        == (offset.steps() <= 2 and offset.along(direction) < 0) by {
-      unfold near_faces(offset)
-      cases direction, faces_along(offset.x), faces_along(offset.y), faces_along(offset.z)
-    }
-
-    a_step_changes_the_distance(offset, direction)
   }
-}
-
-proof fn a_step_changes_the_distance(offset: Point, direction: Int) {
-  require 0 <= direction < directions
-  claim offset.plus(step(direction)).steps()
-    == offset.steps() + if offset.along(direction) < 0 { -1 } else { 1 }
-
-  cases direction
 }
 
 proof fn a_neighbor_covers_one_face(of: Point, other: Point) {
@@ -53,9 +37,6 @@ proof fn a_neighbor_covers_one_face(of: Point, other: Point) {
   claim every direction in 0..directions {
     (of.plus(step(direction)) == other) == (direction == toward)
   }
-
-  unfold near_faces(of.minus(other))
-  cases toward
 }
 
 proof fn adding_sets_a_free_bit(faces: u8, added: Int) {
@@ -66,10 +47,6 @@ proof fn adding_sets_a_free_bit(faces: u8, added: Int) {
   claim every direction in 0..directions {
     has_face(more, direction) == (has_face(faces, direction) or direction == added)
   }
-
-  unfold has_face(faces, added)
-  prove more == with_face_if(true, faces, added) by { cases added }
-  prove more.count_ones() == faces.count_ones() + 1 by { cases added }
 }
 
 proof fn covered_faces_have_cubes(points: [Point], count: Int, of: Point) {
@@ -85,8 +62,6 @@ proof fn covered_faces_have_cubes(points: [Point], count: Int, of: Point) {
   if count == 0 { return }
   covered_faces_have_cubes(points, count - 1, of)
   last = points[count - 1]
-  prove points[..count] == points[..count - 1] + [last] and not points[..count - 1].has(last)
-  prove every direction in 0..directions { of.touches(of.plus(step(direction))) }
   if of.touches(last) {
     a_neighbor_covers_one_face(of, last)
     adding_sets_a_free_bit(tally(points, count - 1, of).covered, direction_of(last.minus(of)))
@@ -98,8 +73,6 @@ proof fn one_cover_makes_a_tip(points: [Point], of: Point) {
   claim has_one_cover(points, of) == skipping.is_tip(points, of)
 
   covered_faces_have_cubes(points, points.size, of)
-  covered = tally(points, points.size, of).covered
-  prove is_one_face(covered) == (covered.count_ones() == 1) by bits
 }
 
 proof fn crowded_faces_have_cubes_near(points: [Point], count: Int, of: Point, direction: Int) {
@@ -113,8 +86,6 @@ proof fn crowded_faces_have_cubes_near(points: [Point], count: Int, of: Point, d
   crowded_faces_have_cubes_near(points, count - 1, of, direction)
   last = points[count - 1]
   near_faces_lead_next_door(of.minus(last))
-  prove has_face(near_faces(of.minus(last)), direction)
-    == (last != of and is_near(last, of.plus(step(direction))))
   faces_are_a_set(tally(points, count - 1, of).crowded, near_faces(of.minus(last)))
 }
 
@@ -171,11 +142,7 @@ proof fn a_new_cube_counts_once(points: [Point], added: Point, of: Point) {
   (offset, back) = (of.minus(added), added.minus(of))
   prove skipping.weight_of(offset.x) == skipping.weight_of(back.x)
   prove skipping.weight_of(offset.y) == skipping.weight_of(back.y)
-  prove skipping.weight_of(offset.z) == skipping.weight_of(back.z)
   sum_join(points, [added], point => skipping.weight(of.minus(point)))
-  unfold skipping.score(points + [added], of)
-  unfold skipping.score(points, of)
-  unfold weight_byte(back)
 }
 
 proof fn scores_are_those_in_the_child(points: [Point], cube: Int, direction: Int) {
@@ -196,7 +163,6 @@ proof fn scores_are_those_in_the_child(points: [Point], cube: Int, direction: In
     a_gain_leads_to_the_next_score(points, tip, direction)
     a_new_cube_counts_once(points, added, tip)
     prove points[cube].minus(tip).plus(step(direction)) == added.minus(tip)
-    unfold gain(points[cube].minus(tip), direction)
   }
 }
 
@@ -248,12 +214,6 @@ spec fn is_a_face(points: [Point], cube: Int, direction: Int) -> Bool {
 proof fn every_cube_has_a_neighbor(points: [Point], cube: Int) {
   require is_polycube(points), points.size >= 2, 0 <= cube < points.size
   claim neighbors(points, points[cube]) >= 1
-
-  prove geometry.support_of(points, 1) == 0
-
-  other = if cube == 0 { 1 } else { geometry.support_of(points, cube) }
-  prove points[cube].touches(points[other])
-  count_range(points, point => points[cube].touches(point))
 }
 
 spec fn touches_no_other(points: [Point], cube: Int, added: Point) -> Bool {
@@ -267,18 +227,8 @@ proof fn a_new_tip_touches_one_cube(points: [Point], cube: Int, direction: Int) 
   claim is_beside(points[cube], added) and added != points[cube]
   claim skipping.is_tip(points + [added], added) == touches_no_other(points, cube, added)
 
-  a_new_cube_counts_once(points, added, added)
-  prove added.touches(points[cube]) and not is_beside(added, added)
-  prove every point in points { is_beside(point, added) == added.touches(point) }
   if touches_no_other(points, cube, added) {
     count_differs_at(points, cube, point => added.touches(point), _ => false)
-    prove neighbors(points, added) == 1
-  }
-
-  prove every other in 0..points.size {
-    if other != cube and is_beside(points[other], added) { neighbors(points, added) >= 2 }
-  } by {
-    skipping.two_neighbors_make_no_tip(points, added, min(cube, other), max(cube, other))
   }
 }
 
@@ -314,7 +264,6 @@ proof fn a_new_tip_is_kept_if_it_leads(points: [Point], cube: Int, direction: In
         == (other != cube and skipping.is_tip(points, points[other]))
   } by {
     a_new_tip_touches_one_cube(points, cube, direction)
-    a_new_cube_counts_once(points, added, points[other])
     every_cube_has_a_neighbor(points, cube)
   }
 
@@ -322,7 +271,6 @@ proof fn a_new_tip_is_kept_if_it_leads(points: [Point], cube: Int, direction: In
   prove is_only_top_tip(child, added)
     == (score > 0 and other_tips_score_at_most(points, cube, added, score - 1))
   scores_are_those_in_the_child(points, cube, direction)
-  the_rivals_are_the_other_tips(points, cube, direction, score)
   the_rivals_are_the_other_tips(points, cube, direction, score - 1)
 }
 
@@ -346,7 +294,6 @@ proof fn another_cube_is_kept_if_it_leaves_no_tip(points: [Point], added: Point)
         == (has_one_cover(points, points[cube]) and not is_beside(points[cube], added))
   } by {
     one_cover_makes_a_tip(points, points[cube])
-    a_new_cube_counts_once(points, added, points[cube])
     every_cube_has_a_neighbor(points, cube)
   }
 }
@@ -362,16 +309,11 @@ proof fn those_faces_touch_the_other_tips(tips: [Point], count: Int, direction: 
   claim has_face(faces_by_tips(tips, count), direction)
     == every tip in 1..count { is_beside(tips[tip], added) }
 
-  faces_are_a_set(0, 0)
   if count == 1 { return }
   those_faces_touch_the_other_tips(tips, count - 1, direction)
   offset = tips[0].minus(tips[count - 1])
   by_tip: u8 = if offset.steps() == 2 { near_faces(offset) } else { 0 }
-  prove has_face(by_tip, direction) == is_beside(tips[count - 1], added) by {
-    near_faces_lead_next_door(offset)
-    a_step_changes_the_distance(offset, direction)
-    prove is_beside(tips[count - 1], added) == (offset.plus(step(direction)).steps() == 1)
-  }
+  prove has_face(by_tip, direction) == is_beside(tips[count - 1], added)
 
   faces_are_a_set(faces_by_tips(tips, count - 1), by_tip)
 }
@@ -396,8 +338,6 @@ proof fn tipless_faces_leave_no_tips(points: [Point], cube: Int, direction: Int)
         and has_face(faces_by_tips(tips, tips.size), direction)
           == touches_every_tip(points, added) by {
       the_list_has_the_tips(points, points.size)
-      prove tips.size > 0 and tips[0] == points[cube]
-      a_new_tip_touches_one_cube(points, cube, direction)
       those_faces_touch_the_other_tips(tips, tips.size, direction)
     }
   }
@@ -444,8 +384,6 @@ proof fn a_face_is_chosen_by_the_rule(survey: Survey, lane: Int, cube: Int, dire
   claim if is_wanted(points, added) and is_tried { survey.puts_a_cube_at(added, lane) }
 
   one_face_follows_the_rule(points, cube, direction)
-  unfold are_sole_faces(survey.sole[cube][lane], points, cube)
-  unfold are_repeated_faces(survey.repeated[cube][lane], points, cube, true)
 }
 
 proof fn a_wanted_child_is_made(survey: Survey, lane: Int, cube: Int, direction: Int) {
@@ -495,8 +433,6 @@ proof fn the_faces_follow_the_rule(survey: Survey, lane: Int) {
     a_face_is_chosen_by_the_rule(survey, lane, cube, direction)
     a_wanted_child_is_made(survey, lane, cube, direction)
   }
-
-  unfold survey.follows_the_rule(lane)
 }
 
 proof fn a_symmetric_parent_has_no_sole_face(survey: Survey, lane: Int) {
@@ -504,15 +440,5 @@ proof fn a_symmetric_parent_has_no_sole_face(survey: Survey, lane: Int) {
   claim every cube in 0..survey.cubes { survey.sole[cube][lane] == 0 } by {
     no_symmetry_is_missed(survey.parent(lane))
     unfold are_sole_faces(survey.sole[cube][lane], survey.parent(lane), cube)
-    a_set_with_no_face_is_zero(survey.sole[cube][lane])
-  }
-}
-
-proof fn a_set_with_no_face_is_zero(faces: u8) {
-  require faces < 64, every direction in 0..directions { not has_face(faces, direction) }
-  claim faces == 0
-
-  prove every direction in 0..6 { (faces >> direction) & 1 != 1 } by {
-    unfold has_face(faces, direction)
   }
 }

@@ -79,18 +79,6 @@ spec fn equal_across(d: [u8], axis: Int, other: Int) -> Int {
 proof fn all_pairs_are_counted(d: [u8]) {
   require d.size == 6
   claim equal_pairs_before(d, 6, 0) == equal_pairs(d)
-
-  prove every a in 0..6 {
-    equal_pairs_before(d, a + 1, 0)
-      == equal_pairs_before(d, a, 0)
-        + Int(a < 1 and d[a] == d[1])
-        + Int(a < 2 and d[a] == d[2])
-        + Int(a < 3 and d[a] == d[3])
-        + Int(a < 4 and d[a] == d[4])
-        + Int(a < 5 and d[a] == d[5])
-  } by {
-    unfold equal_pairs_before(d, a + 1, 0) 7
-  }
 }
 
 proof fn tallies_give_scores(points: [Point], count: Int, of: Point, direction: Int) {
@@ -106,7 +94,6 @@ proof fn tallies_give_scores(points: [Point], count: Int, of: Point, direction: 
   offset = of.minus(points[count - 1])
   prove of.plus(step(direction)).minus(points[count - 1]) == offset.plus(step(direction))
   unfold gain(offset, direction)
-  unfold weight_byte(offset)
 }
 
 proof fn a_gain_leads_to_the_next_score(points: [Point], of: Point, direction: Int) {
@@ -142,7 +129,6 @@ proof fn marks_turn_with_the_shape(
   geometry.a_motion_turns_steps(motion, of, direction)
   a_gain_leads_to_the_next_score(from, of, source)
   a_gain_leads_to_the_next_score(to, motion.apply(of), direction)
-  skipping.a_motion_keeps_scores(motion, from, to, of)
   skipping.a_motion_keeps_scores(motion, from, to, of.plus(step(source)))
 }
 
@@ -166,7 +152,6 @@ proof fn digests_turn_with_the_shape(motion: Motion, from: [Point], to: [Point],
     point => Int(mark(to, point, direction)),
   )
   a_digest_is_a_sum(from, from.size, source)
-  a_digest_is_a_sum(to, to.size, direction)
 }
 
 spec fn are_turned(motion: Motion, from: [u8], to: [u8]) -> Bool {
@@ -202,10 +187,6 @@ proof fn axes_keep_their_pairs(motion: Motion, a: [u8], b: [u8], axis: Int, othe
   claim equal_across(b, axis, other) == equal_across(a, other_source / 2, source / 2)
 
   prove every direction in 0..6 { b[direction] == a[motion.source(direction)] }
-  unfold equal_across(b, axis, other)
-  unfold equal_across(a, source / 2, other_source / 2)
-  unfold equal_across(a, other_source / 2, source / 2)
-  cases source % 2, other_source % 2
 }
 
 proof fn turning_keeps_equal_pairs(motion: Motion, a: [u8], b: [u8]) {
@@ -216,15 +197,6 @@ proof fn turning_keeps_equal_pairs(motion: Motion, a: [u8], b: [u8]) {
   axes_keep_their_pairs(motion, a, b, 0, 1)
   axes_keep_their_pairs(motion, a, b, 0, 2)
   axes_keep_their_pairs(motion, a, b, 1, 2)
-  axes_keep_their_pairs(motion, a, b, 2, 0)
-  cases motion.x / 2, motion.y / 2
-}
-
-proof fn a_rotation_moves_four_directions(motion: Motion, d: [u8]) {
-  require are_turned(motion, d, d), motion.x != 0 or motion.y != 2
-  claim equal_pairs(d) >= 2
-
-  cases motion.x, motion.y, motion.z
 }
 
 pub proof fn no_symmetry_is_missed(points: [Point]) {
@@ -237,7 +209,6 @@ pub proof fn no_symmetry_is_missed(points: [Point]) {
     }
   } by {
     all_digests_turn(motion, points, points)
-    a_rotation_moves_four_directions(motion, digests_of(points))
   }
 }
 
@@ -247,7 +218,6 @@ pub proof fn a_motion_keeps_the_look(motion: Motion, from: [Point], to: [Point])
   claim looks_asymmetric(to) == looks_asymmetric(from)
 
   all_pairs_are_counted(digests_of(from))
-  all_pairs_are_counted(digests_of(to))
   all_digests_turn(motion, from, to)
   turning_keeps_equal_pairs(motion, digests_of(from), digests_of(to))
 }

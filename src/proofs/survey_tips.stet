@@ -197,8 +197,6 @@ proof fn faces_are_a_set(a: u8, b: u8) {
       and has_face(a & ~b, direction) == (has_face(a, direction) and not has_face(b, direction))
       and has_face(a | b, direction) == (has_face(a, direction) or has_face(b, direction))
       and has_face(all_faces, direction)
-  } by {
-    cases direction
   }
 }
 
@@ -223,8 +221,6 @@ proof fn the_choice_follows_the_leads(
   chosen = unbeaten & ~crowded
   faces_are_a_set(unbeaten, crowded)
   faces_are_a_set(chosen, ahead)
-  faces_are_a_set(chosen & ahead, unmatched)
-  faces_are_a_set(chosen, choice.0)
 }
 
 proof fn closing_faces_are_added(points: [Point], cube: Int, faces: u8) {
@@ -232,5 +228,4 @@ proof fn closing_faces_are_added(points: [Point], cube: Int, faces: u8) {
   claim are_repeated_faces(faces | tipless_faces(points, cube), points, cube, true)
 
   faces_are_a_set(faces, tipless_faces(points, cube))
-  prove tipless_faces(points, cube) < 64
 }

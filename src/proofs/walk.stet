@@ -13,11 +13,7 @@ proof fn the_lower_goes_first(before: [Cell], after: [Cell], cells: [Cell], at: 
   require every i in 1..after.size { i == at or after[i] == before[i] }
   claim is_lowest_first(after, cells, at + 1)
 
-  if before[0] <= before[at] {
-    prove after == before
-  } else {
-    a_swap_keeps_the_cells(before, after, cells, 0, at)
-  }
+  if before[0] <= before[at] {} else { a_swap_keeps_the_cells(before, after, cells, 0, at) }
 }
 
 proof fn a_swap_keeps_the_cells(before: [Cell], after: [Cell], cells: [Cell], a: Int, b: Int) {
@@ -27,9 +23,6 @@ proof fn a_swap_keeps_the_cells(before: [Cell], after: [Cell], cells: [Cell], a:
   claim is_permutation(after, cells)
 
   prove after == before.with_item_at(a, before[b]).with_item_at(b, before[a])
-  prove is_permutation(after, before)
-
-  permutation_transitive(after, before, cells)
 }
 
 spec fn Walk.with_cube(self, cube: Int, cell: Cell, face: Int) -> Walk {
@@ -57,43 +50,15 @@ spec fn Walk.is_at(self, cells: [Cell], cube: Int, waiting: Int) -> Bool {
     }
 }
 
-proof fn a_walk_begins(walk: Walk, cells: [Cell]) {
-  require walk.order.size == cells.size, walk.faces.size == cells.size, cells.size <= max_cubes
-  require is_lowest_first(walk.order, cells, cells.size), every face in walk.faces { face == 1000 }
-  claim walk.is_at(cells, 1, 1)
-}
-
-proof fn a_walk_ends(walk: Walk, cells: [Cell]) {
-  require walk.is_at(cells, cells.size, cells.size)
-  claim walk.covers(cells)
-}
-
 proof fn a_cube_is_found(walk: Walk, cells: [Cell], cube: Int) {
   require cube < cells.size, walk.is_at(cells, cube, cells.size)
   claim walk.is_at(cells, cube + 1, cube + 1)
-
-  unfold walk.is_at(cells, cube, cells.size)
-  prove walk.has_found(cube)
-  unfold walk.is_at(cells, cube + 1, cube + 1)
 }
 
 spec fn Walk.shown(self, cube: Int, waiting: Int) -> Int {
   require 1 <= cube <= waiting < min(@order.size, @faces.size)
 
   min(@faces[waiting], face_toward(@order[cube - 1], @order[waiting], 6 * (cube - 1)))
-}
-
-proof fn the_first_is_shown(walk: Walk, cells: [Cell], cube: Int, cell: Cell, face: Int) {
-  require 1 <= cube < min(walk.order.size, walk.faces.size), walk.is_at(cells, cube, cube)
-  require cell == walk.order[cube], face == walk.shown(cube, cube)
-
-  spec after = walk.with_cube(cube, cell, face)
-  claim after.is_at(cells, cube, cube + 1)
-
-  unfold walk.is_at(cells, cube, cube)
-  prove after.order == walk.order
-  prove every done in 1..cube { walk.has_found(done) and after.has_found(done) }
-  unfold after.is_at(cells, cube, cube + 1)
 }
 
 proof fn the_earlier_goes_next(before: Walk, after: Walk, cells: [Cell], cube: Int, waiting: Int) {
@@ -120,18 +85,11 @@ proof fn the_earlier_goes_next(before: Walk, after: Walk, cells: [Cell], cube: I
 
   claim after.is_at(cells, cube, waiting + 1)
 
-  unfold before.is_at(cells, cube, waiting)
   if is_swapped {
     a_swap_keeps_the_cells(before.order, after.order, cells, cube, waiting)
-  } else {
-    prove after.order == before.order
   }
 
   only_the_first_cubes_are_seen(before.order, after.order, cube)
-  prove after.has_begun(cells)
-  prove every done in 1..cube { before.has_found(done) and after.has_found(done) }
-  prove seen == seen_on(before.order, cube, before.order[waiting])
-  unfold after.is_at(cells, cube, waiting + 1)
 }
 
 proof fn only_the_first_cubes_are_seen(a: [Cell], b: [Cell], most: Int) {

@@ -14,7 +14,6 @@ pub proof fn a_walk_describes_its_shape(walk: Walk, cells: [Cell]) {
     place_of(walk.faces, cube) == point_at(cell).minus(point_at(walk.order[0]))
   }
 
-  unfold walk.covers(cells)
   the_first_cubes_make_a_tree(walk, cells, cells.size)
 }
 
@@ -30,15 +29,12 @@ pub proof fn a_moved_shape_has_the_same_faces(
   claim a.faces.size == b.faces.size
     and every cube in 1..a.faces.size { a.faces[cube] == b.faces[cube] }
 
-  unfold a.covers(a_cells)
   unfold b.covers(b_cells)
   a_walk_has_each_cell_once(a, a_cells)
-  a_walk_has_each_cell_once(b, b_cells)
   prove every cube in 1..a_cells.size { a.faces[cube] < 1000 } by {
     the_next_cube_is_seen(a, a_cells, cube)
   }
 
-  prove are_shifted(a.order, b.order, shift)
   walks_keep_in_step(a, b, shift, a_cells.size)
 }
 
@@ -59,9 +55,6 @@ proof fn a_walk_has_each_cell_once(walk: Walk, cells: [Cell]) {
   claim are_different(walk.order)
   claim every cell in walk.order { cells.has(cell) and point_at(cell).is_within(17) }
   claim every cell in cells { walk.order.has(cell) }
-
-  prove every i in 0..cells.size { shape.points_at(cells)[i] == point_at(cells[i]) }
-  prove are_different(cells)
 }
 
 proof fn a_cell_is_seen_from_its_neighbor(order: [Cell], count: Int, cell: Cell) {
@@ -86,10 +79,6 @@ proof fn a_face_has_one_cell(order: [Cell], count: Int, a: Cell, b: Cell) {
 
   a_cell_is_seen_from_its_neighbor(order, count, a)
   a_cell_is_seen_from_its_neighbor(order, count, b)
-  if face < 1000 {
-    unfold direction_of(i16.wrap(a -% order[face / 6]))
-    unfold direction_of(i16.wrap(b -% order[face / 6]))
-  }
 }
 
 proof fn the_grid_has_true_neighbors(from: Cell, to: Cell) {
@@ -100,12 +89,6 @@ proof fn the_grid_has_true_neighbors(from: Cell, to: Cell) {
   claim if direction < 6 {
     point_at(to) == point_at(from).plus(geometry.step(direction))
   }
-
-  offset = point_at(to).minus(point_at(from))
-  apart = 1600 * offset.x + 40 * offset.y + offset.z
-  prove apart == Int(to) - Int(from)
-  prove direction == direction_of(apart)
-  unfold direction_of(apart)
 }
 
 // If the first cubes touch none of the rest, then they have all of a polycube or none of it.
@@ -122,23 +105,18 @@ proof fn a_polycube_has_one_piece(cells: [Cell], found: [Cell], count: Int) {
 
   if count == 1 { return }
   a_polycube_has_one_piece(cells, found, count - 1)
-  (last, support) =
-    (cells[count - 1], cells[geometry.support_of(shape.points_at(cells), count - 1)])
-  prove point_at(last).touches(point_at(support)) and point_at(support).touches(point_at(last))
 }
 
 proof fn the_next_cube_is_seen(walk: Walk, cells: [Cell], cube: Int) {
   require walk.has_begun(cells), is_walkable(cells), 1 <= cube < cells.size, walk.has_found(cube)
   claim walk.faces[cube] < 1000
 
-  a_walk_has_each_cell_once(walk, cells)
   (order, found) = (walk.order, walk.order[..cube])
   if walk.faces[cube] < 1000 { return }
   prove every later in cube..order.size {
     every earlier in 0..cube { not point_at(order[later]).touches(point_at(order[earlier])) }
   } by {
     a_cell_is_seen_from_its_neighbor(order, cube, order[later])
-    the_grid_has_true_neighbors(order[earlier], order[later])
   }
 
   a_polycube_has_one_piece(cells, found, cells.size)
@@ -164,11 +142,8 @@ proof fn the_first_cubes_make_a_tree(walk: Walk, cells: [Cell], count: Int) {
   the_next_cube_is_seen(walk, cells, last)
   a_cell_is_seen_from_its_neighbor(order, last, order[last])
   the_grid_has_true_neighbors(order[walk.faces[last] / 6], order[last])
-  prove place_of(walk.faces, last) == point_at(order[last]).minus(point_at(order[0]))
   if last > 1 {
-    a_cell_is_seen_from_its_neighbor(order, last - 1, order[last - 1])
     a_face_has_one_cell(order, last - 1, order[last - 1], order[last])
-    prove walk.has_found(last - 1) and walk.faces[last - 1] < walk.faces[last]
   }
 }
 
@@ -191,15 +166,10 @@ proof fn walks_keep_in_step(a: Walk, b: Walk, shift: Int, count: Int) {
 
   last = count - 1
   (in_b, in_a) = (u16.wrap(a.order[last] + shift), u16.wrap(b.order[last] - shift))
-  prove in_b == a.order[last] + shift and b.order.has(in_b)
-  prove in_a == b.order[last] - shift and a.order.has(in_a)
   if count == 1 { return }
   walks_keep_in_step(a, b, shift, last)
-  (at_a, at_b) = (a.order.find(in_a) else 0, b.order.find(in_b) else 0)
-  prove at_a >= last and a.order[at_a] == in_a and at_b >= last and b.order[at_b] == in_b
   shifting_keeps_what_is_seen(a.order, b.order, shift, last, a.order[last], in_b)
   shifting_keeps_what_is_seen(a.order, b.order, shift, last, in_a, b.order[last])
-  prove a.has_found(last) and b.has_found(last) and a.faces[last] == b.faces[last]
   a_face_has_one_cell(a.order, last, a.order[last], in_a)
 }
 
@@ -218,5 +188,4 @@ proof fn shifting_keeps_what_is_seen(
 
   if count == 0 { return }
   shifting_keeps_what_is_seen(a, b, shift, count - 1, in_a, in_b)
-  prove in_a -% a[count - 1] == in_b -% b[count - 1]
 }
