@@ -55,8 +55,8 @@ Most shapes take their canonical form from their parent, which is already in tha
 Each stage is proved by itself, for every input. That the stages add up to the right counts is only tested. The claims stand beside their code, and their longer proofs are in src/proofs/. Most say nothing of a call that panics, which ends the run without a count.
 
 ### Shapes
-- **A shape that's turned gets the same key however it lies,** and in whichever order its cubes come. That key describes a rotated copy of it, never a mirror image, so two different shapes never share one. This is for polycubes of 2 to 18 cubes that are given as growth gives them, with the first cube at the origin and each later one touching an earlier one.
-- **Skipping children misses no shape.** Every polycube has a smaller one from which the rule makes it, and the rule doesn't depend on how either lies. For every parent of two cubes or more, the survey picks all the children that the rule keeps, and no others.
+- **A shape that's turned gets the same key however it lies,** and in whichever order its cubes come. That key describes a rotated copy of it, so two different shapes never share one, even if they are mirror images. This is for polycubes of 2 to 18 cubes that are given as growth gives them, with the first cube at the origin and each later one touching an earlier one.
+- **Skipping children misses no shape.** Every polycube but the single cube has a smaller one from which the rule makes it, and the rule doesn't depend on how either lies. For every parent of two cubes or more, the survey picks all the children that the rule keeps, and no others.
 - **A parent with a symmetry is never taken for one without.** A child keeps its parent's form only if the parent has no symmetry, and the new cube is the only one that the rule would add last.
 - Each such child is listed, under a key that describes its parent with that cube added.
 
