@@ -1,6 +1,8 @@
+import sim { Sim }
 import system { FakeDisk, FakeLog }
 import ./canonical { Batch }
 import ./plain { Point }
+import ./plain_blocks
 import ./spill
 
 with Fs, Disk, FileInfo, FileControl = FakeDisk.new()
@@ -168,4 +170,41 @@ test "progress is only logged if the plan asks for it" with Log = FakeLog.new() 
   expect counts_of(Plan { ..roomy, cubes: 4 }) == published[..4] and Log.lines.is_empty()
   expect counts_of(Plan { ..roomy, cubes: 4, progress_interval: 0s }) == published[..4]
   expect Log.lines.last() == "4 cubes: 100% done, 8 shapes so far, 0 MiB spilled in all"
+}
+
+// Makes a partition take longer the more files it's split into, as the large ones do.
+type SlowRemoval {}
+
+const removal_time = 1s
+
+SlowRemoval is FileControl {
+  forward reopen, check_write_access_in, open_append, append, set_crash_log, set_crash_file
+  forward make_pipe_in, remove_folder_in, rename_new_in, swap_in, link_in, symlink_in, any_link_in
+  forward chmod_in, chown_in, set_times_in, flock, sync_filesystem, send_to_drive, set_attribute
+  forward clone_file
+
+  fn remove_in(self, folder: system.OpenFile, name: [u8]) -> FileControl.remove_in {
+    Sim.delay(removal_time.ms())
+    FileControl.remove_in(folder, name)
+  }
+}
+
+// Runs a last pass whose first partitions have this many keys, and take about a second for each.
+fn run_slow_pass(key_counts: [Size], take plan: Plan) {
+  (plan.cubes, plan.table_slots) = (9, 2)
+  folder = io.Folder.open_or_create("spill")
+  with Store = Ledger.new(0), FileControl = SlowRemoval {} {
+    for part, count in key_counts {
+      to = Partition.whole(9).part(max_split_bits, part)
+      tails = List.filled_by(count, i => u64((i << to.tail_bits()) / count))
+      store.put(folder, to, plain_blocks.block_of(tails, to.tail_bits()))
+    }
+
+    expect run_pass(folder, plan, 9) == key_counts.sum()
+  }
+}
+
+test "progress is reported while one partition takes a long time" with Log = FakeLog.new() {
+  run_slow_pass([16], Plan { ..roomy, progress_interval: 5s })
+  expect Log.lines.size == 3
 }
