@@ -208,3 +208,34 @@ test "progress is reported while one partition takes a long time" with Log = Fak
   run_slow_pass([16], Plan { ..roomy, progress_interval: 5s })
   expect Log.lines.size == 3
 }
+
+shared type TimedLog { times: List<MonotonicTime> = [] }
+
+TimedLog is Log {
+  forward record, is_enabled
+
+  fn line(edit self, _text: LogLine) { @times.push(Clock.monotonic()) }
+}
+
+type FewKeys = Int where 1 <= it <= 30
+type Seconds = Int where 1 <= it <= 10
+
+// A report can only be late by the file operations that are under way when it's due.
+test "reports are an interval apart, however long the partitions take" (
+  key_counts: [FewKeys; 3],
+  seconds: Seconds,
+) with Log = TimedLog {} {
+  (threads, interval, start) = (each(1, 3), 1s * seconds, Clock.monotonic())
+  run_slow_pass(key_counts.map(count => Size(count)), Plan {
+    ..roomy,
+    threads,
+    progress_interval: interval,
+  })
+
+  times = [start] + Log.times + [Clock.monotonic()]
+  for i in 1..times.size {
+    silence = times[i] - times[i - 1]
+    expect silence <= interval + removal_time * threads
+    expect silence >= interval or i == times.size - 1
+  }
+}
