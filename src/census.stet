@@ -3,6 +3,7 @@
 // is stored once, and only until it has been counted.
 import cores
 import io
+import tasks
 import ./dedupe
 import ./growth { Grower }
 import ./key_table { KeyTable, Slots }
@@ -24,18 +25,13 @@ pub data Plan {
   threads: Threads,
   budget_bytes: Size,
   table_slots: Slots,
-  progress_interval: Duration? = none,  // how often to say how far a pass has got, if at all
+  progress_interval: Duration = forever,  // how often to say how far a pass has got
 }
 
 // Hands out one size's partitions, and adds up their counts.
-locked port Pass = Tally { next_part, add, shapes, progress_if_due }
+locked port Pass = Tally { next_part, add, progress }
 
-type Tally {
-  handed_out: Size = 0,
-  finished: Size = 0,
-  shapes: Size = 0,
-  last_report: MonotonicTime,
-}
+type Tally { handed_out: Size = 0, finished: Size = 0, shapes: Size = 0 }
 
 data Progress { finished: Size, shapes: Size }
 
@@ -56,13 +52,7 @@ fn Tally.add(edit self, shapes: Size) {
   @shapes += shapes
 }
 
-fn Tally.shapes(self) -> Size { @shapes }
-
-fn Tally.progress_if_due(edit self, now: MonotonicTime, interval: Duration) -> Progress? {
-  if now - @last_report < interval { return none }
-  @last_report = now
-  Progress { finished: @finished, shapes: @shapes }
-}
+fn Tally.progress(self) -> Progress { Progress { finished: @finished, shapes: @shapes } }
 
 // Reports each size's count as soon as it's complete. Spill files go in `folder`.
 pub fn run<E>(folder: io.Folder, plan: Plan, report: fn(Cubes, Size) fails E) {
@@ -77,9 +67,13 @@ pub fn run<E>(folder: io.Folder, plan: Plan, report: fn(Cubes, Size) fails E) {
 
 // Counts the stored shapes of one size. Unless it's the last, their children take their place.
 fn run_pass(folder: io.Folder, plan: Plan, cubes: Cubes) -> Size {
-  with Pass = Tally { last_report: Clock.monotonic() } {
-    cores.each(plan.threads, _ => work(folder, plan, cubes))
-    Pass.shapes()
+  with Pass = Tally {} {
+    tasks.cancel_when(
+      () => cores.each(plan.threads, _ => work(folder, plan, cubes)),
+      () => keep_logging_progress(cubes, plan.progress_interval),
+    )
+
+    Pass.progress().shapes
   }
 }
 
@@ -124,12 +118,16 @@ fn count_partitions<E>(
     })
 
     Pass.add(shapes)
-    if plan.progress_interval is some(interval) { log_progress(cubes, interval) }
   }
 }
 
-fn log_progress(cubes: Cubes, interval: Duration) {
-  progress = Pass.progress_if_due(Clock.monotonic(), interval) else return
+// Runs beside the threads until it's canceled, since one partition can take many intervals.
+fn keep_logging_progress(cubes: Cubes, interval: Duration) {
+  while tasks.sleep(interval) is :woke { log_progress(cubes) }
+}
+
+fn log_progress(cubes: Cubes) {
+  progress = Pass.progress()
   percent = 100 * progress.finished / max_parts
   megabytes = Store.total_spilled() >> 20
   Log.line(

@@ -114,7 +114,7 @@ fn check_two_passes(points: [Point], table_slots: Slots) {
     expect not folder.list_names().is_empty()
     expect run_pass(folder, plan, cubes + 1) == children.size
 
-    with Pass = Tally { last_report: Clock.monotonic() } {
+    with Pass = Tally {} {
       count_partitions(folder, plan, cubes + 2, (source, tails) => {
         var keys = List.filled(tails.size, u64(0))
         source.restore_keys(tails, edit keys)
@@ -157,21 +157,6 @@ test "so do rods, blocks and rings of each of those sizes, even through splits" 
   check_two_passes(points[..cubes], 2)
 }
 
-test "progress is due once in each interval" {
-  start = Clock.monotonic()
-  var tally = Tally { last_report: start }
-  tally.add(40)
-  expect tally.progress_if_due(start + 4s, 5s) is none
-  expect tally.progress_if_due(start + 5s, 5s) == Progress { finished: 1, shapes: 40 }
-  expect tally.progress_if_due(start + 9s, 5s) is none
-}
-
-test "progress is only logged if the plan asks for it" with Log = FakeLog.new() {
-  expect counts_of(Plan { ..roomy, cubes: 4 }) == published[..4] and Log.lines.is_empty()
-  expect counts_of(Plan { ..roomy, cubes: 4, progress_interval: 0s }) == published[..4]
-  expect Log.lines.last() == "4 cubes: 100% done, 8 shapes so far, 0 MiB spilled in all"
-}
-
 // Makes a partition take longer the more files it's split into, as the large ones do.
 type SlowRemoval {}
 
@@ -202,6 +187,13 @@ fn run_slow_pass(key_counts: [Size], take plan: Plan) {
 
     expect run_pass(folder, plan, 9) == key_counts.sum()
   }
+}
+
+test "progress is only logged if the plan asks for it" with Log = FakeLog.new() {
+  run_slow_pass([1, 1, 1, 4], roomy)
+  expect Log.lines.is_empty()
+  run_slow_pass([1, 1, 1, 4], Plan { ..roomy, progress_interval: 5s })
+  expect Log.lines == ["9 cubes: 1% done, 3 shapes so far, 0 MiB spilled in all"]
 }
 
 test "progress is reported while one partition takes a long time" with Log = FakeLog.new() {

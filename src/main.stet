@@ -59,7 +59,7 @@ fn plan_for(options: Options) -> Plan {
     threads: options.threads else cores.count(),
     budget_bytes,
     table_slots: table_bytes / slot_bytes,
-    progress_interval: if options.progress { 5s } else { none },
+    progress_interval: if options.progress { 5s } else { forever },
   }
 }
 
