@@ -23,6 +23,9 @@ pub data Damaged { file: Text, damage: Damage }
 // Threads may write to one file at once, each at an offset of its own. The file is opened for each
 // block, so that thousands of partitions don't use up the descriptors.
 pub fn write_block(folder: io.Folder, to: Partition, offset: Size, take tails: Block) {
+  claim before io.File.write_at(_, at, bytes) { at == offset and bytes[8..] == tails[8..] }
+  claim if succeeds { io.File.write_at returned _ and io.File.close returned _ }
+
   name = to.file_name()
   file = folder.open_to_write(name, durable: false)
   file.write_at(offset, seal(tails, place_checksum(name, offset)))
@@ -32,6 +35,15 @@ pub fn write_block(folder: io.Folder, to: Partition, offset: Size, take tails: B
 // Passes on the blocks of a file that was given `length` bytes, checking each one first, and then
 // removes the file.
 pub fn consume<E>(folder: io.Folder, source: Partition, length: Size, visit: fn([u8]) fails E) {
+  // It only succeeds if the file has that length, and good blocks make up all of it.
+  claim if succeeds {
+    any io.File.size(_) returned found { found == length }
+  }
+
+  claim if succeeds {
+    checked_size never returned none and checked_bytes() == length
+  }
+
   name = source.file_name()
   file = folder.open(name)
   found = file.size()
@@ -40,6 +52,8 @@ pub fn consume<E>(folder: io.Folder, source: Partition, length: Size, visit: fn(
 
   var buffer = List.filled(min(block.max_bytes, length), u8(0)), offset: Size = 0
   while offset < length {
+    invariant checked_size never returned none and checked_bytes() == offset <= length
+
     wanted = min(buffer.size, length - offset)
     if file.read_at(offset, edit buffer[..wanted]) < wanted {
       fail Damaged { file: file.name, damage: :truncated }
@@ -52,6 +66,11 @@ pub fn consume<E>(folder: io.Folder, source: Partition, length: Size, visit: fn(
   }
 
   folder.remove(name, durable: false)
+}
+
+// How many bytes have passed their check so far.
+spec fn checked_bytes() -> Int {
+  checked_size.calls.sum(call => if call.result is some(some(size)) { size } else { 0 })
 }
 
 fn place_checksum(name: Str, offset: Size) -> u32 {
