@@ -56,6 +56,10 @@ pub fn each_distinct<E>(
 fn fill_table(folder: io.Folder, source: Partition, key_count: Size, edit table: KeyTable) {
   claim if succeeds { store.drain(_, source) returned _ }
   claim if succeeds { KeyTable.add_block.calls.size == store.pass_on.calls.size }
+  claim if succeeds {
+    not any store.pass_on(keys) returned _ { KeyTable.add_block(_, keys) never returned _ }
+  }
+
   claim if succeeds { spill.consume never failed }
   claim before store.drain(_) { KeyTable.reset(_, key_count, source.tail_bits()) returned _ }
 
@@ -72,6 +76,10 @@ fn split(folder: io.Folder, source: Partition, bits: SplitBits) -> List<Partitio
   claim if succeeds { spill.consume never failed }
   claim before Scatter.new(_, whole, split_by) { whole == source and split_by == bits }
   claim if succeeds { Scatter.add_block.calls.size == store.pass_on.calls.size }
+  claim if succeeds {
+    not any store.pass_on(keys) returned _ { Scatter.add_block(_, keys) never returned _ }
+  }
+
   claim if succeeds {
     result.size == 1 << bits and every number, part in result { part == source.part(bits, number) }
   }

@@ -198,6 +198,14 @@ pub fn drain<E>(folder: io.Folder, source: Partition, visit: fn([u8]) fails E) {
     }
   }
 
+  claim if succeeds {
+    after spill.checked_size(bytes) returned checked {
+      if checked is some(size) {
+        any pass_on(keys) returned _ { keys.size == size and keys.is_prefix_of(bytes) }
+      }
+    }
+  }
+
   // Nothing from the file is passed on until it has passed its check.
   claim before pass_on(keys) {
     (last Store.take_block returned some(taken) and keys == taken)
