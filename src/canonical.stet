@@ -97,6 +97,11 @@ pub fn Batch.new(cubes: Cubes) -> Batch { Batch { cubes } }
 // Adds a shape, given the cell of each of its parent's cubes, and that of the new one.
 pub inline fn Batch.add(edit self, parent_cell: fn(Int) -> Cell, new_cell: Cell) {
   require @size < batch_capacity
+  claim @cubes == old @cubes and @size == old @size + 1
+  claim every i, earlier in (old self).shapes() { @shapes()[i] == earlier }
+  claim every cube, cell in @shapes()[old @size] {
+    cell == if cube < @cubes - 1 { parent_cell(cube) } else { new_cell }
+  }
 
   at = @size
   for cube in 0..@cubes - 1 { @rows[cube][at] = parent_cell(cube) }

@@ -56,6 +56,8 @@ fn Tally.progress(self) -> Progress { Progress { finished: @finished, shapes: @s
 
 // Reports each size's count as soon as it's complete. Spill files go in `folder`.
 pub fn run<E>(folder: io.Folder, plan: Plan, report: fn(Cubes, Size) fails E) {
+  claim before Ledger.new(budget_bytes) { budget_bytes == plan.budget_bytes }
+
   with Store = Ledger.new(plan.budget_bytes) {
     var seed = Scatter.new(folder, Partition.whole(1), max_split_bits)
     seed.add_keys([packing.one_cube_key])
@@ -107,6 +109,7 @@ fn count_partitions<E>(
   visit: fn(Partition, [Tail]) fails E,
 ) {
   claim if succeeds { spill.consume never failed }
+  claim before dedupe.each_distinct(_, _, table) { table.max_slots == plan.table_slots }
 
   var table = KeyTable.new(plan.table_slots)
   while Pass.next_part() is some(part) {

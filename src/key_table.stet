@@ -128,6 +128,8 @@ pub fn most_distinct_keys(key_count: Size, tail_bits: TailBits) -> Size {
     }
   }
 
+  // Copies of one key can't keep a partition splitting until it runs out of bits.
+  claim result <= key_count and result <= 1 << tail_bits
   claim result == key_count or result == 1 << tail_bits
 
   min(key_count, 1 << tail_bits)
