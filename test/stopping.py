@@ -54,10 +54,11 @@ def flip_a_bit(path):
         file.write(bytes([byte ^ 4]))
 
 
-# A shell's background job ignores SIGINT, and the program would inherit that.
+# A shell's background job ignores SIGINT, and nohup SIGHUP. The program would inherit that.
 signal.signal(signal.SIGINT, signal.default_int_handler)
+signal.signal(signal.SIGHUP, signal.SIG_DFL)
 
-for kind in [signal.SIGINT, signal.SIGTERM]:
+for kind in [signal.SIGINT, signal.SIGTERM, signal.SIGHUP]:
     for budget in ["0", "1G"]:
         run = start("--memory", budget)
         run.send_signal(kind)
