@@ -16,7 +16,7 @@ Build it with `stet build`, which writes tmp/main. Each line is a number of cube
 | Option | Meaning | Default |
 |-|-|-|
 | `-j`, `--threads N` | Threads to use, up to 256 | One for each core |
-| `-m`, `--memory SIZE` | How much of the partitions to keep in memory. Each thread needs up to about 20 MB more | `1G` |
+| `-m`, `--memory SIZE` | How much of the partitions to keep in memory. Each thread needs up to about 20 MB more, with the default table | `1G` |
 | `--table SIZE` | The size of each thread's hash table, a power of two that fits its L2 cache | `1M` |
 | `--spill FOLDER` | Where to spill. Choose a real disk if the temporary folder is in memory | `$TMPDIR` or /tmp |
 | `-p`, `--progress` | Report on standard error every five seconds of a long pass | Off |
@@ -68,15 +68,16 @@ These stop at `Grower.grow` and `Grower.add_to_batch`, which carry shapes from e
 
 ### Buffers, blocks and the store
 - **Keys that are put in a block's bytes come back as the same keys,** in memory and after the block has been given its header and checked.
-- **The buffers send every key to the part that its hash names, exactly once,** unless the run fails. A split passes every block that it's given to the buffers, and then empties them. Every part of a split is drained.
+- **The buffers send every key to the part that its hash names, exactly once,** unless the run fails. A split passes every block that it's given to the buffers whole, and then empties them. Every part of a split is drained.
 - **The store loses no block.** It keeps each one, or has it written at the next free place in its partition's file. Draining a partition takes every block that's in memory, and asks for a file as long as all the others. Its count of a partition's keys is exact, and work on one partition changes no other.
-- The blocks that it holds in memory never exceed its budget. A new block is kept if it fits in seven eighths of the budget, and perhaps in the rest.
-- A block from a file is used only if its checksum is right, and the check never panics. Changing any one byte of its keys or its checksum gets it refused. A thread that finds a file damaged fails.
+- The blocks that it holds in memory never exceed the run's budget. A new block is kept if it fits in seven eighths of the budget, and perhaps in the rest.
+- A block from a file is used only if its checksum is right, and the check never panics. Changing any one byte of its keys or its checksum gets it refused.
+- Reading a file only succeeds if it has the length that was written, and blocks that pass their check make up all of it. Each of those is passed on. A thread whose read fails, fails too.
 
-These stop at the disk, and at the callbacks that hand each block on.
+These stop at the disk, and at the end of each thread.
 
 ### The hash table
-- It gives back everything that it took since it was last emptied exactly once, and nothing else, whatever collides. Its slots never outgrow their limit.
+- It gives back everything that it took since it was last emptied exactly once, and nothing else, whatever collides. It's given every block that's drained for it, and its slots never outgrow the run's limit.
 - **It's never more than half full, and every search ends.** It's sized by the store's count, and is proved to have room for any keys that add up to that. A proof can't follow blocks through the store's lock and the disk, so that they don't come to more than the count is checked at run time, for each block.
 
 ## What's checked at run time
@@ -90,6 +91,7 @@ These stop at the disk, and at the callbacks that hand each block on.
 - That the largest sizes work. The descendants of generated shapes, rods, blocks and rings go through two whole passes that end at 15 to 18 cubes, with every block on disk, and are compared with a plain version. On generated shapes of up to 18 cubes, a shape's parents have to agree on its key.
 - That a spill file gives back all the blocks that were written to it, that each tableful is counted and grown once, and that counts don't depend on threads, their order, the budget or the table's size.
 - That the whole run stops when a spill file is cut, grown, missing, reordered or has a flipped bit, or when the disk fails.
-- That spill files are removed after a failure or a signal.
+- That spill files are removed after a failure, SIGINT, SIGTERM or SIGHUP.
+- That the options set the run's threads, budget and table, and that progress is reported on time.
 
 The process's total memory was only measured by hand.
