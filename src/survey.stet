@@ -239,18 +239,11 @@ inline fn next_place(places: [Places; max_cubes], cube: Int, face: Row) -> Place
     }
   }
 
-  spec (from_x, from_y, from_z) = (x, y, z)
-  prove every k in 0..row_lanes { point_of(x[k], y[k], z[k]).is_within(cube - 1) }
   for k in 0..row_lanes {
     direction = (face[k] -% first_face[k]) & 7
     x[k] +%= x_steps[direction]
     y[k] +%= y_steps[direction]
     z[k] +%= z_steps[direction]
-  }
-
-  prove every k in 0..row_lanes {
-    point_of(x[k], y[k], z[k])
-      == point_of(from_x[k], from_y[k], from_z[k]).plus(step((face[k] -% first_face[k]) & 7))
   }
 
   [x, y, z]
@@ -414,13 +407,7 @@ simd fn Survey.list_tips(edit self) {
   @tip_counts = counts
   @most_tips = most
 
-  for tip in 0..Int(most) {
-    invariant every done in 0..tip {
-      @is_tip_row(@tip_places[done], @tip_scores[done], done, @cubes)
-    }
-
-    (@tip_places[tip], @tip_scores[tip]) = @find_tip(tip)
-  }
+  for tip in 0..Int(most) { (@tip_places[tip], @tip_scores[tip]) = @find_tip(tip) }
 }
 
 // Gives the next number to a cube in each lane where it's a tip.

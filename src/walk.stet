@@ -99,6 +99,7 @@ pub inline fn find_faces(edit cells: Rows, size: Cubes) -> Faces {
     find_next(edit cells, edit faces, size, cube, proof_only(old cells))
   }
 
+  // No cube is waiting now, so each walk is of its whole shape.
   prove every k in 0..lanes {
     walk_in(cells, faces, size, k).covers(cells_in(old cells, size, k))
   }

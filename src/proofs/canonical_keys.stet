@@ -121,9 +121,6 @@ proof fn a_walk_is_of_a_copy(key: ShapeKey, cells: [Cell], rotation: Rotation, f
   prove every cell in cells {
     motion.apply(shape.point_at(cell))
       == motion_of(rotation).apply(shape.point_at(cell)).minus(start)
-  } by {
-    unfold motion.apply(shape.point_at(cell))
-    unfold motion_of(rotation).apply(shape.point_at(cell))
   }
 
   prove moved.map(cell => shape.point_at(cell).minus(start))

@@ -193,6 +193,8 @@ pub proof fn the_whole_tree_has_the_same_cubes(faces: [Int], whole: [Int]) {
 
   the_last_cube_has_its_place(faces, cubes - 1)
   the_body_stays_in_place(faces, whole, cubes - 1)
+
+  // The last cube has a new number, but it hasn't moved either.
   prove place_of(whole, at) == place_of(faces, cubes - 1)
 }
 

@@ -194,8 +194,6 @@ spec fn gain_of(difference: Int) -> u8 {
 proof fn a_gain_is_along_one_axis(offset: Point, direction: Int) {
   require 0 <= direction < directions
   claim gain(offset, direction) == gain_of(offset.along(direction))
-
-  unfold gain(offset, direction)
 }
 
 proof fn one_axis_has_its_weight(offset: u8) {

@@ -141,7 +141,6 @@ proof fn a_new_cube_counts_once(points: [Point], added: Point, of: Point) {
 
   (offset, back) = (of.minus(added), added.minus(of))
   prove skipping.weight_of(offset.x) == skipping.weight_of(back.x)
-  prove skipping.weight_of(offset.y) == skipping.weight_of(back.y)
   sum_join(points, [added], point => skipping.weight(of.minus(point)))
 }
 
@@ -226,10 +225,6 @@ proof fn a_new_tip_touches_one_cube(points: [Point], cube: Int, direction: Int) 
   spec added = points[cube].plus(step(direction))
   claim is_beside(points[cube], added) and added != points[cube]
   claim skipping.is_tip(points + [added], added) == touches_no_other(points, cube, added)
-
-  if touches_no_other(points, cube, added) {
-    count_differs_at(points, cube, point => added.touches(point), _ => false)
-  }
 }
 
 proof fn an_uncrowded_face_makes_a_tip(points: [Point], cube: Int, direction: Int) {
@@ -263,10 +258,10 @@ proof fn a_new_tip_is_kept_if_it_leads(points: [Point], cube: Int, direction: In
       and skipping.is_tip(child, points[other])
         == (other != cube and skipping.is_tip(points, points[other]))
   } by {
-    a_new_tip_touches_one_cube(points, cube, direction)
     every_cube_has_a_neighbor(points, cube)
   }
 
+  // To be kept it only has to tie with the other tips, but to be the only top tip it has to win.
   prove is_kept(child, added) == other_tips_score_at_most(points, cube, added, score)
   prove is_only_top_tip(child, added)
     == (score > 0 and other_tips_score_at_most(points, cube, added, score - 1))
@@ -314,8 +309,6 @@ proof fn those_faces_touch_the_other_tips(tips: [Point], count: Int, direction: 
   offset = tips[0].minus(tips[count - 1])
   by_tip: u8 = if offset.steps() == 2 { near_faces(offset) } else { 0 }
   prove has_face(by_tip, direction) == is_beside(tips[count - 1], added)
-
-  faces_are_a_set(faces_by_tips(tips, count - 1), by_tip)
 }
 
 proof fn tipless_faces_leave_no_tips(points: [Point], cube: Int, direction: Int) {

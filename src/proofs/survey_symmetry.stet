@@ -185,8 +185,6 @@ proof fn axes_keep_their_pairs(motion: Motion, a: [u8], b: [u8], axis: Int, othe
   claim equal_on(b, axis) == equal_on(a, source / 2)
   claim equal_across(b, axis, other) == equal_across(a, source / 2, other_source / 2)
   claim equal_across(b, axis, other) == equal_across(a, other_source / 2, source / 2)
-
-  prove every direction in 0..6 { b[direction] == a[motion.source(direction)] }
 }
 
 proof fn turning_keeps_equal_pairs(motion: Motion, a: [u8], b: [u8]) {
