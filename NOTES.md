@@ -1,18 +1,19 @@
 # Notes
 
 ## Open questions about the spec
-- Are mirror images one shape or two? The spec says "under rotation", so they're two unless a rotation turns one into the other. That gives its "about two and a half million" for eleven cubes.
-- Does the memory budget cover the whole process? Here it covers the keys that wait in partitions, which is the only memory that grows with the count. Each thread's buffers and hash table come on top.
-- Does every grown shape have to be turned, to reduce it to a canonical form? Here it doesn't. Most shapes are defined to lie as their one chosen parent does, and only the rest are turned. Either way a shape has one key, which describes all of it and goes through the partitions and the table.
-- Should a run clear up after one that was killed? Here it doesn't, since runs can share a spill folder. So after SIGKILL, SIGQUIT, a CPU limit or a crash, a `tmp-…~` folder of perhaps many gigabytes has to be removed by hand. The alternative is for each run to lock its folder, and remove those that nobody holds.
+- Is a symbolic link at `--list`'s FILE an ordinary file? Here it isn't, even if it leads to one, so the run exits with 1 and changes neither.
+- Does "a run never removes what another run left" cover a killed run's unfinished list? Here it does. The standard library's saves remove such a file, so the program makes a draft of its own beside FILE. Limits can't name FILE's folder, so package.stet has to say `may edit anything`. If the next run for the same FILE may remove the draft, that line can go back to naming the spill folder and FILE.
 
 ## Rules that must always hold
-1. Every shape is counted exactly once, however it's turned or moved.
+1. Every shape that fits the box, if there is one, is counted exactly once, however it's turned or moved, and no other shape is. Mirror images are two, but with `--mirror` a pair counts once, and so does a shape that's its own mirror image.
 2. Two different shapes are never taken for one, even if their hashes collide.
 3. The counts are those of a simple in-memory enumeration, whatever the thread count and the memory budget.
 4. A truncated or damaged spill file stops the run, and no count that depends on it is printed.
-5. The partitions never hold more keys in memory than the budget allows.
+5. The partitions never hold more keys in memory than the budget allows. The budget covers nothing else.
 6. Duplicates are only ever removed in a cache-sized table. A partition that doesn't fit is split.
+7. The list has exactly the shapes of the last count, each once, and the same lines whatever the threads, the budget and the table.
+8. FILE is never a partial list.
+9. A run never removes what another run left.
 
 ## Other rules
 - Sizes are in powers of 1,024, so `1G` is 1 GiB.
@@ -22,3 +23,6 @@
 - A progress report counts only the partitions that are finished, of 256. With many threads it can stay at 0% for much of a pass.
 - A stopped run can't be resumed. It starts again from one cube.
 - If the reader of the counts goes away, the run ends quietly with 141 at the next count.
+- A side of a box is written in digits alone, so `03` is 3, and `+3` is refused.
+- A list that replaces an older FILE keeps its permissions, even if it was read-only. Until then the disk has to hold both.
+- Once the whole list has become FILE it stays, even if a signal or a failure then keeps the last count from being printed.
