@@ -5,6 +5,7 @@ import cores
 import io
 import tasks
 import ./dedupe
+import ./fitting { Sides }
 import ./growth { Grower }
 import ./key_table { KeyTable, Slots }
 import ./packing
@@ -26,6 +27,7 @@ pub data Plan {
   budget_bytes: Size,
   table_slots: Slots,
   progress_interval: Duration = forever,  // how often to say how far a pass has got
+  box: Sides? = none,                     // only the shapes that fit it count
 }
 
 // Hands out one size's partitions, and adds up their counts.
@@ -88,7 +90,7 @@ fn work(folder: io.Folder, plan: Plan, cubes: Cubes) {
     return count_partitions(folder, plan, cubes, (_, _) => {})
   }
 
-  var grower = Grower.new(cubes)
+  var grower = Grower.new(cubes, plan.box)
   var children = Scatter.new(folder, Partition.whole(cubes + 1), max_split_bits)
   count_partitions(folder, plan, cubes, (source, tails) => {
     var parents = [u64(0); parents_at_once]

@@ -30,6 +30,22 @@ test "the counts are those of the plain enumeration" {
   expect counts_of(Plan { ..roomy, cubes: 8 }) == plain.enumerate(8).map(shapes => shapes.size)
 }
 
+test "with a box, they're those of the plain enumeration's shapes that fit" {
+  by_size = plain.enumerate(6)
+  for (x, y, z) in [
+    (1, 1, 1),
+    (1, 4, 1),
+    (3, 1, 2),
+    (2, 2, 2),
+    (4, 2, 2),
+    (2, 3, 4),
+    (18, 18, 18),
+  ] {
+    expect counts_of(Plan { ..roomy, box: Sides { x, y, z } })
+      == by_size.map(shapes => shapes.count(points => plain.fits(points, (x, y, z))))
+  }
+}
+
 test "the counts are the published ones" {
   expect counts_of(Plan { ..roomy, cubes: 8 }) == published
 }

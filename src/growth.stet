@@ -11,6 +11,7 @@ part proofs/growth
 import masks
 import ./geometry
 import ./canonical { Batch, batch_capacity }
+import ./fitting { Sides }
 import ./packing { Row, ShapeKey, Trees, row_lanes, zeros }
 import ./shape { Cell, Cubes, directions, max_cubes, neighbor, origin, x_stride, y_stride }
 import ./survey { FaceSets, Survey, has_face }
@@ -51,6 +52,7 @@ fn list_members() -> [[u8; 8]; 1 << directions] {
 // One thread's working space for growing shapes of one size.
 pub type Grower {
   parent_cubes: Cubes,
+  box: Sides?,
   survey: Box<Survey>,
   // The parents' cells, a row for each cube.
   cells: Box<[[Cell; row_lanes]; max_cubes]>,
@@ -58,11 +60,12 @@ pub type Grower {
   keys: Box<KeyBuffer>,
 }
 
-pub fn Grower.new(parent_cubes: Cubes) -> Grower {
+pub fn Grower.new(parent_cubes: Cubes, box: Sides? = none) -> Grower {
   require parent_cubes < max_cubes
 
   Grower {
     parent_cubes,
+    box,
     survey: Box.of(Survey.new(parent_cubes)),
     cells: Box.of([[origin; row_lanes]; max_cubes]),
     to_turn: Box.of(Batch.new(parent_cubes + 1)),
@@ -72,12 +75,13 @@ pub fn Grower.new(parent_cubes: Cubes) -> Grower {
 
 // Passes on keys of shapes that are one of the parents with one more cube. Given one key for
 // each shape of the parents' size, that's one key for each shape of the next, though some come more
-// than once.
+// than once. With a box, that goes for the shapes that fit it.
 pub fn Grower.grow<E>(edit self, parents: [ShapeKey], visit: fn([ShapeKey]) fails E) {
   var trees: Trees = [zeros; max_cubes], count: Size = 0
   for group in parents.chunks(row_lanes) {
     packing.unpack(group, @parent_cubes, edit trees)
     @survey.run(trees)
+    if @box is some(sides) { @survey.keep_only(fitting.faces_that_fit(@survey, sides)) }
     used_lanes = u64.max_value() >> (row_lanes - group.size)
     bodies = packing.body_keys(trees, @parent_cubes)
     count = list_sole_children(@survey, bodies, used_lanes, edit @keys, count)

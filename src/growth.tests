@@ -2,8 +2,8 @@ import ./plain { Point }
 
 type ParentCubes = Int where 1 <= it < max_cubes
 
-fn children(parents: [ShapeKey], size: Cubes) -> List<ShapeKey> {
-  var grower = Grower.new(size), keys = List<ShapeKey>()
+fn children(parents: [ShapeKey], size: Cubes, box: Sides? = none) -> List<ShapeKey> {
+  var grower = Grower.new(size, box), keys = List<ShapeKey>()
   grower.grow(parents, grown => keys.extend(grown))
   keys
 }
@@ -133,4 +133,29 @@ test "no key is lost when they're passed on in several runs" {
   alone = children([parent], 13)
   copies = 2 * keys_at_once / alone.size + 1
   expect children(List.filled(copies, parent), 13).sorted() == alone.repeat(copies).sorted()
+}
+
+// Tries each box that's as tight as can be along some of the parent's axes, and a cube longer along
+// the others.
+fn check_boxes(points: [Point]) {
+  (parent, cubes) = (key(points), points.size)
+  var (x, y, z) = (0, 0, 0)
+  for (a, b, c) in plain.cornered(points) { (x, y, z) = (max(x, a), max(y, b), max(z, c)) }
+  for spare in 0..8 {
+    box = Sides { x: y + 1 + spare % 2, y: x + 1 + spare / 2 % 2, z: z + 1 + spare / 4 }
+    expected = children([parent], cubes)
+      .filter(child => plain.fits(plain.points_of_key(child, cubes + 1), (box.x, box.y, box.z)))
+    expect children([parent], cubes, box).sorted() == expected.sorted()
+  }
+}
+
+test "a box leaves just the children that fit it" (choices: List<u8>, cubes: ParentCubes) {
+  check_boxes(plain.built_from(choices, cubes))
+}
+
+test "even those of a single cube, the longest rod or a block with one gap" {
+  block = List.filled_by(17, i => (i / 9, i / 3 % 3, i % 3))
+  check_boxes(block[..1])
+  check_boxes(block)
+  check_boxes(List.filled_by(17, i => (i, 0, 0)))
 }

@@ -9,6 +9,7 @@ import settings
 import sockets
 import system
 import ./census { Plan }
+import ./fitting { Sides }
 import ./key_table { slot_bytes }
 import ./shape
 import ./spill { Damaged }
@@ -20,15 +21,17 @@ type Threads = Int where 1 <= it <= census.max_threads, "has to be from 1 to 256
 // Counts the shapes that can be made by gluing cubes face to face, for each size up to CUBES.
 data Options {
   cubes: Cubes,
-  threads: Threads?,    // how many threads to use (default: one for each core)
+  box: Text?,  // count only the shapes that can be turned to fit this box, with sides from 1 to 18
+  threads: Threads?,  // how many threads to use (default: one for each core)
   memory: Text = "1G",  // how much of the partitions to keep in memory before spilling to disk
-  table: Text = "1M",   // the size of each thread's hash table, which should fit its cache
-  spill: cli.File?,     // the folder to spill in (default: the temporary folder)
-  progress: Bool,       // report progress on standard error every few seconds
+  table: Text = "1M",  // the size of each thread's hash table, which should fit its cache
+  spill: cli.File?,  // the folder to spill in (default: the temporary folder)
+  progress: Bool,  // report progress on standard error every few seconds
 }
 
 Options is cli.Cli {
   cubes as "CUBES",
+  box as "--box AxBxC",
   threads as "-j --threads",
   memory as "-m --memory SIZE",
   table as "--table SIZE",
@@ -46,6 +49,11 @@ const cleanup_time = 10m
 
 fn parse_size(text: Str) -> Size? { Size.of(try settings.SizeBase.binary.parse_size(text)) }
 
+fn parse_box(text: Str) -> Sides {
+  Sides.parse(text)
+    else fail cli.invalid(program, "--box has to be three sides from 1 to 18, such as 3x2x3")
+}
+
 fn plan_for(options: Options) -> Plan {
   budget_bytes = parse_size(options.memory)
     else fail cli.invalid(program, "--memory has to be a size, such as 0, 512M or 8G")
@@ -60,6 +68,7 @@ fn plan_for(options: Options) -> Plan {
     budget_bytes,
     table_slots: table_bytes / slot_bytes,
     progress_interval: if options.progress { 5s } else { forever },
+    box: if options.box is some(text) { parse_box(text) } else { none },
   }
 }
 

@@ -41,7 +41,7 @@ test "no option changes the counts, and no spill file is left" with scenarios {
 
 // The counts can't show this, since they're the same for any plan.
 test "the plan follows each option, or its default" {
-  plain = Options { cubes: 9, threads: none, spill: none, progress: false }
+  plain = Options { cubes: 9, box: none, threads: none, spill: none, progress: false }
   expect plan_for(plain) == Plan {
     cubes: 9,
     threads: cores.count(),
@@ -94,5 +94,22 @@ test "a reader that goes away ends the run quietly" with scenarios {
     run.close_output()
     expect run.wait_for_exit(1h) == 141 and run.stderr() == ""
     expect is_tidy()
+  })
+}
+
+fn printed(counts: [Int]) -> CommandResult {
+  CommandResult { stdout: List.filled_by(counts.size, i => "{i + 1} {counts[i]}\n").join("") }
+}
+
+test "with a box, a size that has no shapes still gets its line" with scenarios {
+  with_tool(() => {
+    expect run_command("10 --box 2x2x2") == printed([1, 1, 1, 4, 2, 3, 1, 1, 0, 0])
+  })
+}
+
+test "a wrong box is a wrong command line" with scenarios {
+  with_tool(() => {
+    refusal = run_command("5 --box 3x0x3")
+    expect refusal.exit_code == 2 and refusal.stdout == "" and refusal.stderr.contains("--box")
   })
 }

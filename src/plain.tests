@@ -65,6 +65,18 @@ pub fn canonical(points: [Point]) -> List<Point> {
 
 pub fn mirrored(points: [Point]) -> List<Point> { points.map(((x, y, z)) => (-x, y, z)) }
 
+// Moves the shape so that its least x, y and z are 0.
+pub fn cornered(points: [Point]) -> List<Point> {
+  var (x0, y0, z0) = points[0]
+  for (x, y, z) in points { (x0, y0, z0) = (min(x0, x), min(y0, y), min(z0, z)) }
+  points.map(((x, y, z)) => (x - x0, y - y0, z - z0))
+}
+
+pub fn fits(points: [Point], box: Point) -> Bool {
+  rotations(points)
+    .any(turned => cornered(turned).all(((x, y, z)) => x < box.0 and y < box.1 and z < box.2))
+}
+
 // The simple in-memory enumeration. Returns the shapes of each size from 1 to `cubes`.
 pub fn enumerate(cubes: Int) -> List<Set<List<Point>>> {
   var by_size: List<Set<List<Point>>> = [Set.of([canonical([(0, 0, 0)])])]

@@ -186,6 +186,40 @@ pub fn Survey.run(edit self, parents: Trees) {
   @choose_tipless()
 }
 
+// Leaves only these faces chosen.
+pub simd fn Survey.keep_only(edit self, faces: FaceSets) {
+  for cube in 0..@cubes {
+    @sole[cube] = in_both(@sole[cube], faces[cube])
+    @repeated[cube] = in_both(@repeated[cube], faces[cube])
+  }
+}
+
+inline fn in_both(a: Row, b: Row) -> Row {
+  var faces = zeros
+  for k in 0..row_lanes { faces[k] = a[k] & b[k] }
+  faces
+}
+
+// Each lane's least and greatest coordinate along one axis. Negative ones wrap.
+pub data Bounds { lows: Row, highs: Row }
+
+pub inline fn Bounds.length(self, lane: masks.Lane64) -> u8 { @highs[lane] -% @lows[lane] +% 1 }
+
+pub inline fn Survey.bounds(self, axis: Int) -> Bounds {
+  require 0 <= axis < 3
+
+  var lows = zeros, highs = zeros
+  for cube in 1..@cubes {
+    place = @places[cube][axis]
+    for k in 0..row_lanes {
+      lows[k] = u8.wrap(min(i8.wrap(lows[k]), i8.wrap(place[k])))
+      highs[k] = u8.wrap(max(i8.wrap(highs[k]), i8.wrap(place[k])))
+    }
+  }
+
+  Bounds { lows, highs }
+}
+
 // Each lane's cube is on a different earlier one, so all of those are tried, and the last whose
 // faces don't begin after this one is kept.
 simd fn Survey.lay_out(edit self, parents: Trees) {

@@ -1,0 +1,19 @@
+#!/bin/sh
+# Compares the built program's counts of chosen shapes with known ones.
+set -eu
+
+# Runs the program with the first argument's words, and expects its counts to end with the second's.
+check() {
+  "$PROGRAM" $1 > out
+  counts=$(cut -d ' ' -f 2 out | tr '\n' ' ')
+  case " $counts" in
+    *" $2 ") ;;
+    *) echo "$1 gave $counts" >&2; exit 1 ;;
+  esac
+}
+
+# Flat shapes are polyominoes (OEIS A000105).
+check "12 --box 12x1x12" "1 1 2 5 12 35 108 369 1285 4655 17073 63600"
+check "16 --box 1x16x16" "13079255"
+check "18 --box 3x3x3" "145803"
+check "12 --box 18x18x18" "18598427"
