@@ -15,6 +15,7 @@ Build it with `stet build`, which writes tmp/main. Each line is a number of cube
 
 | Option | Meaning | Default |
 |-|-|-|
+| `--mirror` | Count a shape and its mirror image as one (OEIS A038119) | They're two |
 | `--box AxBxC` | Count only the shapes that fit in this box after some rotation. Each side is from 1 to 18, in any order. Shapes that don't fit are never made, so they take no time or disk | No box |
 | `-j`, `--threads N` | Threads to use, up to 256 | One for each core |
 | `-m`, `--memory SIZE` | How much of the partitions to keep in memory. Each thread needs up to about 20 MB more, with the default table | `1G` |

@@ -5,6 +5,8 @@
 // score best. Scores turn with the shape, so every copy of it picks the same ones. There's usually
 // just one.
 //
+// If mirror images are one shape, it gets the lesser of its own key and its mirror image's.
+//
 // Shapes are handled in batches, with one in each lane of a vector.
 part proofs/canonical_scores, proofs/canonical_trials, proofs/canonical_keys
 
@@ -71,6 +73,7 @@ pub const batch_capacity = 512
 // lanes at its end let it be written a whole vector at a time.
 pub type Batch {
   cubes: Cubes,
+  mirror: Bool,  // whether a shape and its mirror image get one key
   rows: [[Cell; batch_capacity + lanes]; max_cubes] = [[origin; batch_capacity + lanes]; max_cubes],
   pub readonly size: Size = 0,
 } where size <= batch_capacity and cubes >= 2
@@ -92,7 +95,7 @@ pub spec fn is_canonical_key(key: ShapeKey, cells: [Cell]) -> Bool {
   }
 }
 
-pub fn Batch.new(cubes: Cubes) -> Batch { Batch { cubes } }
+pub fn Batch.new(cubes: Cubes, mirror: Bool = false) -> Batch { Batch { cubes, mirror } }
 
 // Adds a shape, given the cell of each of its parent's cubes, and that of the new one.
 pub inline fn Batch.add(edit self, parent_cell: fn(Int) -> Cell, new_cell: Cell) {
@@ -115,6 +118,29 @@ pub fn Batch.take_keys(edit self) -> List<ShapeKey> {
   claim @size == 0 and @cubes == old @cubes and result.size == shapes.size
   claim every i, key in result { is_canonical_key(key, shapes[i]) }
 
+  var keys = @rotation_keys()
+  if @mirror {
+    @reflect()
+    for i, key in @rotation_keys() { keys[i] = min(keys[i], key) }
+  }
+
+  @size = 0
+  keys
+}
+
+// Takes every cube to the other side of the origin, which is a reflection and a half turn.
+simd fn Batch.reflect(edit self) {
+  for cube in 0..@cubes {
+    for i in 0..@size { @rows[cube][i] = shape.opposite(@rows[cube][i]) }
+  }
+}
+
+// Returns keys that keep mirror images apart.
+fn Batch.rotation_keys(self) -> List<ShapeKey> {
+  spec shapes = @shapes()
+  claim result.size == shapes.size
+  claim every i, key in result { is_canonical_key(key, shapes[i]) }
+
   var keys = List.filled(@size, u64.max_value()), group = Trials {}, ties = Trials {}
   var first: Size = 0
   while first < @size {
@@ -126,7 +152,6 @@ pub fn Batch.take_keys(edit self) -> List<ShapeKey> {
   }
 
   ties.run(@cubes, edit keys, proof_only(shapes))
-  @size = 0
   keys
 }
 

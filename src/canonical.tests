@@ -5,9 +5,9 @@ type ChildCubes = Int where 2 <= it <= max_cubes
 const screw: List<plain.Point> = [(0, 0, 0), (1, 0, 0), (1, 1, 0), (1, 1, 1)]
 
 // The shapes have to be of one size, and have at least two cubes.
-fn keys_of(shapes: [List<plain.Point>]) -> List<ShapeKey> {
+fn keys_of(shapes: [List<plain.Point>], mirror: Bool = false) -> List<ShapeKey> {
   cubes = shapes[0].size
-  var batch = Batch.new(cubes)
+  var batch = Batch.new(cubes, mirror)
   for points in shapes {
     cells = plain.to_cells(points)
     batch.add(cube => cells[cube], cells[cubes - 1])
@@ -28,6 +28,12 @@ fn check_key(points: [plain.Point], first: Int) {
 
   unpacked = plain.points_of_key(expected, points.size)
   expect plain.canonical(unpacked) == plain.canonical(points)
+
+  // With mirror images as one, the same goes for all 48 copies.
+  shared_keys = keys_of(turned + turned.map(each => plain.mirrored(each)), true)
+  expect shared_keys == List.filled(48, shared_keys[0])
+  expect plain.free_form(plain.points_of_key(shared_keys[0], points.size))
+    == plain.free_form(points)
 }
 
 test "the plain version has 24 rotations, and no reflection" {

@@ -28,6 +28,7 @@ pub data Plan {
   table_slots: Slots,
   progress_interval: Duration = forever,  // how often to say how far a pass has got
   box: Sides? = none,                     // only the shapes that fit it count
+  mirror: Bool = false,                   // a shape and its mirror image count as one
 }
 
 // Hands out one size's partitions, and adds up their counts.
@@ -90,7 +91,7 @@ fn work(folder: io.Folder, plan: Plan, cubes: Cubes) {
     return count_partitions(folder, plan, cubes, (_, _) => {})
   }
 
-  var grower = Grower.new(cubes, plan.box)
+  var grower = Grower.new(cubes, plan.box, plan.mirror)
   var children = Scatter.new(folder, Partition.whole(cubes + 1), max_split_bits)
   count_partitions(folder, plan, cubes, (source, tails) => {
     var parents = [u64(0); parents_at_once]

@@ -5,7 +5,7 @@
 // canonical form is that of what's left, with the tip put back. Its parent is already in that form,
 // so the child needs no turning, and its key is the parent's rank and the tip's face. Any other
 // shape can be reached in several ways, so it's turned and walked afresh, which gives them all one
-// key.
+// key. If mirror images are one shape, a reflection counts as a symmetry too.
 part proofs/growth
 
 import masks
@@ -60,15 +60,15 @@ pub type Grower {
   keys: Box<KeyBuffer>,
 }
 
-pub fn Grower.new(parent_cubes: Cubes, box: Sides? = none) -> Grower {
+pub fn Grower.new(parent_cubes: Cubes, box: Sides? = none, mirror: Bool = false) -> Grower {
   require parent_cubes < max_cubes
 
   Grower {
     parent_cubes,
     box,
-    survey: Box.of(Survey.new(parent_cubes)),
+    survey: Box.of(Survey.new(parent_cubes, mirror)),
     cells: Box.of([[origin; row_lanes]; max_cubes]),
-    to_turn: Box.of(Batch.new(parent_cubes + 1)),
+    to_turn: Box.of(Batch.new(parent_cubes + 1, mirror)),
     keys: Box.of([u64(0); key_room]),
   }
 }

@@ -2,8 +2,13 @@ import ./plain { Point }
 
 type ParentCubes = Int where 1 <= it < max_cubes
 
-fn children(parents: [ShapeKey], size: Cubes, box: Sides? = none) -> List<ShapeKey> {
-  var grower = Grower.new(size, box), keys = List<ShapeKey>()
+fn children(
+  parents: [ShapeKey],
+  size: Cubes,
+  box: Sides? = none,
+  mirror: Bool = false,
+) -> List<ShapeKey> {
+  var grower = Grower.new(size, box, mirror), keys = List<ShapeKey>()
   grower.grow(parents, grown => keys.extend(grown))
   keys
 }
@@ -158,4 +163,50 @@ test "even those of a single cube, the longest rod or a block with one gap" {
   check_boxes(block[..1])
   check_boxes(block)
   check_boxes(List.filled_by(17, i => (i, 0, 0)))
+}
+
+test "with mirror images as one, growing finds each pair under exactly one key" {
+  set_time_limit(120s)
+  var keys = Set.of([packing.one_cube_key])
+  for i, shapes in plain.enumerate(8) {
+    expected = Set.of(shapes.map(points => plain.free_form(points)))
+    found = keys.map(each => plain.free_form(plain.points_of_key(each, i + 1)))
+    expect found.size == expected.size and Set.of(found) == expected
+    keys = Set.of(children(keys.keys(), i + 1, mirror: true))
+  }
+}
+
+// Whichever of a mirror pair is the parent, each pair of children has to come under one key.
+fn check_mirror_children(points: [Point]) {
+  expected = Set.of(
+    plain.free_cells(points)
+      .filter(cell => not plain.is_skipped(points + [cell]))
+      .map(cell => plain.free_form(points + [cell]))
+  )
+  for parent in [key(points), key(plain.mirrored(points))] {
+    found = Set.of(children([parent], points.size, mirror: true))
+      .map(child => plain.free_form(plain.points_of_key(child, points.size + 1)))
+    expect found.sorted() == expected.keys().sorted()
+  }
+}
+
+test "a parent and its mirror image have the same pairs of children" (
+  choices: List<u8>,
+  cubes: ParentCubes,
+) {
+  check_mirror_children(plain.built_from(choices, cubes))
+}
+
+// The mirror goes through cubes, between them or along a diagonal, or it's a point.
+fn reflect(kind: Int, point: Point) -> Point {
+  (x, y, z) = point
+  [(-x, y, z), (1 - x, y, z), (y, x, z), (-x, -y, -z)][kind]
+}
+
+test "a parent that's its own mirror image gives one key to each pair of children" (
+  choices: List<u8>,
+) {
+  kind = each(0..4)
+  half = plain.built_from(choices, each(4, 8))
+  check_mirror_children(Set.of(half + half.map(point => reflect(kind, point))).keys())
 }

@@ -21,12 +21,13 @@ type Threads = Int where 1 <= it <= census.max_threads, "has to be from 1 to 256
 // Counts the shapes that can be made by gluing cubes face to face, for each size up to CUBES.
 data Options {
   cubes: Cubes,
-  box: Text?,  // count only the shapes that can be turned to fit this box, with sides from 1 to 18
-  threads: Threads?,  // how many threads to use (default: one for each core)
+  mirror: Bool,         // count a shape and its mirror image as one
+  box: Text?,           // count only shapes that can be turned to fit this box (sides 1 to 18)
+  threads: Threads?,    // how many threads to use (default: one for each core)
   memory: Text = "1G",  // how much of the partitions to keep in memory before spilling to disk
-  table: Text = "1M",  // the size of each thread's hash table, which should fit its cache
-  spill: cli.File?,  // the folder to spill in (default: the temporary folder)
-  progress: Bool,  // report progress on standard error every few seconds
+  table: Text = "1M",   // the size of each thread's hash table, which should fit its cache
+  spill: cli.File?,     // the folder to spill in (default: the temporary folder)
+  progress: Bool,       // report progress on standard error every few seconds
 }
 
 Options is cli.Cli {
@@ -69,6 +70,7 @@ fn plan_for(options: Options) -> Plan {
     table_slots: table_bytes / slot_bytes,
     progress_interval: if options.progress { 5s } else { forever },
     box: if options.box is some(text) { parse_box(text) } else { none },
+    mirror: options.mirror,
   }
 }
 

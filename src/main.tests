@@ -41,7 +41,15 @@ test "no option changes the counts, and no spill file is left" with scenarios {
 
 // The counts can't show this, since they're the same for any plan.
 test "the plan follows each option, or its default" {
-  plain = Options { cubes: 9, box: none, threads: none, spill: none, progress: false }
+  plain = Options {
+    cubes: 9,
+    mirror: false,
+    box: none,
+    threads: none,
+    spill: none,
+    progress: false,
+  }
+
   expect plan_for(plain) == Plan {
     cubes: 9,
     threads: cores.count(),
@@ -111,5 +119,12 @@ test "a wrong box is a wrong command line" with scenarios {
   with_tool(() => {
     refusal = run_command("5 --box 3x0x3")
     expect refusal.exit_code == 2 and refusal.stdout == "" and refusal.stderr.contains("--box")
+  })
+}
+
+test "mirror images count as one, alone or in a box" with scenarios {
+  with_tool(() => {
+    expect run_command("6 --mirror") == printed([1, 1, 2, 7, 23, 112])
+    expect run_command("6 --mirror --box 3x2x3 -j 3 -m 0") == printed([1, 1, 2, 6, 19, 70])
   })
 }

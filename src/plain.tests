@@ -65,6 +65,11 @@ pub fn canonical(points: [Point]) -> List<Point> {
 
 pub fn mirrored(points: [Point]) -> List<Point> { points.map(((x, y, z)) => (-x, y, z)) }
 
+// The form that a shape shares with its mirror image.
+pub fn free_form(points: [Point]) -> List<Point> {
+  min(canonical(points), canonical(mirrored(points)))
+}
+
 // Moves the shape so that its least x, y and z are 0.
 pub fn cornered(points: [Point]) -> List<Point> {
   var (x0, y0, z0) = points[0]

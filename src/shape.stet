@@ -33,6 +33,9 @@ pub inline fn neighbor(cell: Cell, direction: Int) -> Cell {
   cell +% u16.wrap(steps[direction])
 }
 
+// The cell that's as far from the origin, on the other side.
+pub inline fn opposite(cell: Cell) -> Cell { origin -% (cell -% origin) }
+
 // Returns x, y and z, measured from the origin.
 pub inline fn coordinates(cell: Cell) -> (i16, i16, i16) {
   claim Point { x: result.0, y: result.1, z: result.2 } == point_at(cell)

@@ -93,6 +93,7 @@ const not_a_tip: u8 = 255
 
 pub type Survey {
   pub readonly cubes: Cubes,
+  pub readonly mirror: Bool,  // whether a reflection counts as a symmetry
   pub readonly places: [Places; max_cubes] = [[zeros; 3]; max_cubes],
   // The faces that are to get a cube. A child that's `sole` is sure to be made on no other face of
   // any parent. One that's `repeated` may be.
@@ -114,7 +115,7 @@ pub type Survey {
 } where most_tips <= max_cubes
   claim is_within(@places[0], 0)
 
-pub fn Survey.new(cubes: Cubes) -> Survey { Survey { cubes } }
+pub fn Survey.new(cubes: Cubes, mirror: Bool) -> Survey { Survey { cubes, mirror } }
 
 // Whether adding that cube makes a child that the rule doesn't skip.
 pub spec fn is_wanted(parent: [Point], added: Point) -> Bool {
@@ -493,7 +494,7 @@ inline fn Survey.find_tip(self, tip: Int) -> (Places, Row) {
 
 // Chooses the faces where a new cube would be a tip, and no other tip would outscore it. If none
 // would tie with it either, the child has no other parent. It then comes from just one face, unless
-// a rotation of the parent onto itself takes that face to another.
+// a symmetry of the parent takes that face to another.
 simd fn Survey.choose_top_tips(edit self) {
   proved require @has_compared() and @has_listed_tips()
   claim every cube in 0..@cubes { @has_chosen_sole(cube) and @has_chosen_repeated(cube, false) }
@@ -578,11 +579,11 @@ inline fn with_face_if(is_added: Bool, faces: u8, direction: Int) -> u8 {
   faces | if is_added { u8(1) << direction } else { 0 }
 }
 
-// Returns all faces for a parent that no rotation turns into itself, and none if one might.
+// Returns all faces for a parent that has no symmetry, and none if it might have one.
 //
-// Each direction gets a digest of the faces that look that way. A rotation of the parent onto
-// itself takes each direction to one with the same digest, and any rotation moves at least four of
-// them.
+// Each direction gets a digest of the faces that look that way. A symmetry of the parent takes each
+// direction to one with the same digest. Any rotation moves at least four of them, which makes two
+// equal pairs, but a reflection may swap just two.
 inline fn Survey.faces_if_asymmetric(self) -> Row {
   proved require @has_compared()
   claim every k in 0..row_lanes {
@@ -597,9 +598,10 @@ inline fn Survey.faces_if_asymmetric(self) -> Row {
   }
 
   equal_pairs = count_equal_pairs(@digests())
+  pairs_in_a_symmetry: u8 = if @mirror { 1 } else { 2 }
   var faces = zeros
   for k in 0..row_lanes {
-    faces[k] = if equal_pairs[k] < 2 { all_faces } else { 0 }
+    faces[k] = if equal_pairs[k] < pairs_in_a_symmetry { all_faces } else { 0 }
   }
 
   faces
