@@ -16,8 +16,8 @@ import ./shape { Cell, Cubes, Rows, coordinates, directions, lanes, max_cubes, o
 import ./walk { Walk, cells_in }
 
 // Rotation number 4 * first + turn takes direction `first` to x, and across[first][turn] to y.
-const rotations = 24
-type Rotation = Int where 0 <= it < rotations
+pub const rotations = 24
+pub type Rotation = Int where 0 <= it < rotations
 
 // A set of rotations, with a bit for each.
 type RotationSet = u32
@@ -43,6 +43,12 @@ const third: [[Int; 4]; directions] = [
   [2, 3, 1, 0],
   [3, 2, 0, 1],
 ]
+
+// The directions that a rotation takes to x, y and z.
+pub fn frame(rotation: Rotation) -> (Int, Int, Int) {
+  (first, turn) = (rotation / 4, rotation % 4)
+  (first, across[first][turn], third[first][turn])
+}
 
 spec fn motion_of(rotation: Rotation) -> Motion {
   opaque

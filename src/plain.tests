@@ -82,6 +82,14 @@ pub fn fits(points: [Point], box: Point) -> Bool {
     .any(turned => cornered(turned).all(((x, y, z)) => x < box.0 and y < box.1 and z < box.2))
 }
 
+// The shape's line in a list, without its newline.
+pub fn line(points: [Point], mirror: Bool) -> Text {
+  var copies = rotations(points)
+  if mirror { copies.append(rotations(mirrored(points))) }
+  least = copies.map(turned => cornered(turned).sorted()).min() else panic("there are 24 or 48")
+  least.map(((x, y, z)) => "{x},{y},{z}").join(" ")
+}
+
 // The simple in-memory enumeration. Returns the shapes of each size from 1 to `cubes`.
 pub fn enumerate(cubes: Int) -> List<Set<List<Point>>> {
   var by_size: List<Set<List<Point>>> = [Set.of([canonical([(0, 0, 0)])])]

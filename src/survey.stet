@@ -223,7 +223,7 @@ pub inline fn Survey.bounds(self, axis: Int) -> Bounds {
 
 // Each lane's cube is on a different earlier one, so all of those are tried, and the last whose
 // faces don't begin after this one is kept.
-simd fn Survey.lay_out(edit self, parents: Trees) {
+pub simd fn Survey.lay_out(edit self, parents: Trees) {
   claim every cube in 0..@cubes { is_within(@places[cube], cube) }
   claim every k in 0..row_lanes {
     if is_attached(tree_in(parents, k), @cubes) {
@@ -799,7 +799,7 @@ inline fn difference(a: Places, b: Places) -> Places {
   [subtract(a[0], b[0]), subtract(a[1], b[1]), subtract(a[2], b[2])]
 }
 
-inline fn subtract(a: Row, b: Row) -> Row {
+pub inline fn subtract(a: Row, b: Row) -> Row {
   claim every k in 0..row_lanes {
     if -128 <= signed(a[k]) - signed(b[k]) < 128 {
       signed(result[k]) == signed(a[k]) - signed(b[k])
