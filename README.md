@@ -1,6 +1,6 @@
 # polycubes
 
-Counts the shapes that can be made by gluing cubes face to face. Shapes that a rotation turns into each other are one, and other mirror images are two (OEIS A000162). Duplicates are removed in cache-sized partitions that threads share and that spill to disk, so memory doesn't limit the count.
+Counts the shapes that can be made by gluing cubes face to face. Shapes that a rotation turns into each other are one, and other mirror images are two (OEIS A000162) unless you give `--mirror`. Duplicates are removed in cache-sized partitions that threads share and that spill to disk, so memory doesn't limit the count.
 
 Build it with `stet build`, which writes tmp/main. Each line is a number of cubes and its count.
 
@@ -12,18 +12,20 @@ Build it with `stet build`, which writes tmp/main. Each line is a number of cube
     5 29
 
     $ tmp/main 14 --memory 256M --spill . --progress
+    $ tmp/main 6 --mirror --box 3x3x2 --list pieces.txt
 
 | Option | Meaning | Default |
 |-|-|-|
 | `--mirror` | Count a shape and its mirror image as one (OEIS A038119) | They're two |
 | `--box AxBxC` | Count only the shapes that fit in this box after some rotation. Each side is from 1 to 18, in any order. Shapes that don't fit are never made, so they take no time or disk | No box |
+| `--list FILE` | Also write the shapes of the last count to FILE, as described below | No list |
 | `-j`, `--threads N` | Threads to use, up to 256 | One for each core |
 | `-m`, `--memory SIZE` | How much of the partitions to keep in memory. Each thread needs up to about 20 MB more, with the default table | `1G` |
 | `--table SIZE` | The size of each thread's hash table, a power of two that fits its L2 cache | `1M` |
 | `--spill FOLDER` | Where to spill. Choose a real disk if the temporary folder is in memory | `$TMPDIR` or /tmp |
 | `-p`, `--progress` | Report on standard error every five seconds of a long pass | Off |
 
-It exits with 1 if a spill file is damaged or can't be written or read, and with 2 for a wrong command line. The counts printed before a failure are complete.
+It exits with 1 if a spill file is damaged or can't be written or read, or if the list can't be saved, and with 2 for a wrong command line. The counts printed before a failure are complete.
 
 A key has room for 18 cubes, which is 3.5 trillion shapes. The last size takes about 5 bytes a shape at 13 or 14 cubes, and 6 or 7 above that, in memory and on disk together. On four busy 2.1 GHz cores with AVX-512 (it takes a third longer with only AVX2):
 
@@ -35,20 +37,44 @@ A key has room for 18 cubes, which is 3.5 trillion shapes. The last size takes a
 | 14 | 1,039,496,297 | 256M | 12 s | 328 MiB |
 | 15 | 7,859,514,470 | 16G | 107 s | 14.6 GiB |
 
+## Lists
+
+    $ tmp/main 4 --box 2x2x2 --mirror --list shapes.txt | tail -n 1
+    4 3
+    $ sort shapes.txt
+    0,0,0 0,0,1 0,1,0 0,1,1
+    0,0,0 0,0,1 0,1,0 1,0,0
+    0,0,0 0,0,1 0,1,0 1,0,1
+
+Each line is a shape, with its cubes as `x,y,z` in rising order, moved so that its least x, y and z are 0. Of its 24 rotations, or with `--mirror` its 48 rotations and reflections, the line gives the least, comparing number by number. So it may have to be turned to go in the box. The lines come in any order, and a count of 0 gives an empty file.
+
+The list is written as it's found, and takes under a megabyte a thread. For 12 cubes it's 1.3 GB. It goes to a draft in FILE's folder, which becomes FILE once it's whole, just before the last count is printed. A failure, SIGINT, SIGTERM or SIGHUP before then removes the draft, and leaves an older FILE as it was. If the folder is missing or can't be written, or FILE is a folder, a symbolic link, a pipe or a device, the run fails before it prints any count.
+
+## After a kill
+
+A run never removes what another left. So after SIGKILL, SIGQUIT, a second Ctrl-C, a CPU limit or a crash, remove these by hand, once no run is using them. Each can be many gigabytes.
+
+- The folder `tmp-…~` in the spill folder.
+- With `--list`, the draft `polycubes-….partial` in FILE's folder.
+
 ## How it works
 
 There's one pass for each size. Threads take whole partitions, remove their duplicates, count what's left, and grow it into the next size's partitions.
 
 Most shapes take their canonical form from their parent, which is already in that form, so only about one child in thirty has to be turned. Every shape's key then goes through the buffers, a partition and the hash table.
 
+With `--mirror`, only one of each pair is kept and grown, and a shape that's turned gets the lesser of its key and its mirror image's. With `--box`, only the children that fit are made, which loses nothing, since a shape that fits has parents that fit.
+
 | In src/ | Job |
 |-|-|
 | growth, survey | Add a cube to 64 shapes at a time, skipping children that another parent is sure to make |
+| fitting | Leave out the children that don't fit the box |
 | canonical, walk | Turn the children that can be made in several ways to one rotation, and find their trees |
 | packing | Pack a tree into at most 64 bits without loss |
 | scatter, partition | Send keys through 256-byte buffers to 256 partitions, by the top bits of their hashes. A hash can be undone, so only the rest of it is stored |
 | block, store, spill | Keep blocks of keys in memory up to the budget, and the rest in checksummed files |
 | dedupe, key_table | Remove duplicates in a table of limited size, and split a partition by more hash bits if it has too many keys for that |
+| listing, draft | Work out each shape's line, and save the list whole or not at all |
 | census, main | The passes, the threads and the command line |
 | geometry, skipping | Say what a shape, a rotation and the rule for skipping are, for the claims. They aren't compiled |
 

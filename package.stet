@@ -2,4 +2,6 @@ stet 55 sha384:26ddffcae810c9e652173bd82c143449b901fbec22662ef3d37be99e9c436ea6b
 
 // All that this program may access. If its code needs more, stet check says what to add.
 limits src/main.stet
-  may edit $--spill, $TMPDIR, /tmp
+  // It edits $--spill, $TMPDIR or /tmp, $--list, and a draft beside that, which a limit can't name.
+  may edit anything
+  only src/draft may use io.create_new, io.rename, io.remove

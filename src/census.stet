@@ -8,7 +8,8 @@ import ./dedupe
 import ./fitting { Sides }
 import ./growth { Grower }
 import ./key_table { KeyTable, Slots }
-import ./packing
+import ./listing
+import ./packing { ShapeKey }
 import ./partition { Part, Partition, Tail, max_parts, max_split_bits }
 import ./scatter { Scatter }
 import ./shape { Cubes }
@@ -17,7 +18,7 @@ import ./store { Ledger, Store }
 
 pub const max_threads = max_parts
 
-const parents_at_once = 2048
+const keys_at_once = 2048
 
 pub type Threads = Int where 1 <= it <= max_threads
 
@@ -31,10 +32,10 @@ pub data Plan {
   mirror: Bool = false,                   // a shape and its mirror image count as one
 }
 
-// Hands out one size's partitions, and adds up their counts.
-locked port Pass = Tally { next_part, add, progress }
+// Hands out one size's partitions and the places in its list, and adds up the counts.
+locked port Pass = Tally { next_part, add, reserve, progress }
 
-type Tally { handed_out: Size = 0, finished: Size = 0, shapes: Size = 0 }
+type Tally { handed_out: Size = 0, finished: Size = 0, shapes: Size = 0, listed_bytes: Size = 0 }
 
 data Progress { finished: Size, shapes: Size }
 
@@ -55,10 +56,24 @@ fn Tally.add(edit self, shapes: Size) {
   @shapes += shapes
 }
 
+// Returns where to write that many bytes of the list.
+fn Tally.reserve(edit self, bytes: Size) -> Size {
+  // The places neither overlap nor leave a gap.
+  claim result == old @listed_bytes and @listed_bytes == result + bytes
+
+  replace(edit @listed_bytes, @listed_bytes + bytes)
+}
+
 fn Tally.progress(self) -> Progress { Progress { finished: @finished, shapes: @shapes } }
 
-// Reports each size's count as soon as it's complete. Spill files go in `folder`.
-pub fn run<E>(folder: io.Folder, plan: Plan, report: fn(Cubes, Size) fails E) {
+// Reports each size's count as soon as it's complete. Spill files go in `folder`, and the last
+// size's shapes in `list`, which has to be empty.
+pub fn run<E>(
+  folder: io.Folder,
+  plan: Plan,
+  list: read io.File? = none,
+  report: fn(Cubes, Size) fails E,
+) {
   claim before Ledger.new(budget_bytes) { budget_bytes == plan.budget_bytes }
 
   with Store = Ledger.new(plan.budget_bytes) {
@@ -66,15 +81,15 @@ pub fn run<E>(folder: io.Folder, plan: Plan, report: fn(Cubes, Size) fails E) {
     seed.add_keys([packing.one_cube_key])
     seed.finish()
 
-    for cubes in 1..=plan.cubes { report(cubes, run_pass(folder, plan, cubes)) }
+    for cubes in 1..=plan.cubes { report(cubes, run_pass(folder, plan, cubes, list)) }
   }
 }
 
 // Counts the stored shapes of one size. Unless it's the last, their children take their place.
-fn run_pass(folder: io.Folder, plan: Plan, cubes: Cubes) -> Size {
+fn run_pass(folder: io.Folder, plan: Plan, cubes: Cubes, list: read io.File? = none) -> Size {
   with Pass = Tally {} {
     tasks.cancel_when(
-      () => cores.each(plan.threads, _ => work(folder, plan, cubes)),
+      () => cores.each(plan.threads, _ => work(folder, plan, cubes, list)),
       () => keep_logging_progress(cubes, plan.progress_interval),
     )
 
@@ -83,25 +98,40 @@ fn run_pass(folder: io.Folder, plan: Plan, cubes: Cubes) -> Size {
 }
 
 // One thread's share of a pass.
-fn work(folder: io.Folder, plan: Plan, cubes: Cubes) {
+fn work(folder: io.Folder, plan: Plan, cubes: Cubes, list: read io.File?) {
   // It fails if a spill file is found damaged or can't be read. No helper swallows that.
   claim if succeeds { spill.consume never failed }
 
   if cubes == plan.cubes {
-    return count_partitions(folder, plan, cubes, (_, _) => {})
+    return count_partitions(folder, plan, cubes, (source, tails) => {
+      if list is some(file) {
+        with_keys(source, tails, keys => add_to_list(file, plan, keys))
+      }
+    })
   }
 
   var grower = Grower.new(cubes, plan.box, plan.mirror)
   var children = Scatter.new(folder, Partition.whole(cubes + 1), max_split_bits)
   count_partitions(folder, plan, cubes, (source, tails) => {
-    var parents = [u64(0); parents_at_once]
-    for some_tails in tails.chunks(parents_at_once) {
-      source.restore_keys(some_tails, edit parents[..some_tails.size])
-      grower.grow(parents[..some_tails.size], grown => children.add_keys(grown))
-    }
+    with_keys(source, tails, parents => grower.grow(parents, grown => children.add_keys(grown)))
   })
 
   children.finish()
+}
+
+// Passes on the keys that the tails stand for, a few at a time.
+fn with_keys<E>(source: Partition, tails: [Tail], visit: fn([ShapeKey]) fails E) {
+  var keys = [u64(0); keys_at_once]
+  for some_tails in tails.chunks(keys_at_once) {
+    source.restore_keys(some_tails, edit keys[..some_tails.size])
+    visit(keys[..some_tails.size])
+  }
+}
+
+fn add_to_list(list: io.File, plan: Plan, keys: [ShapeKey]) {
+  store.stop_if_canceled()
+  lines = listing.lines(keys, plan.cubes, plan.mirror)
+  list.write_at(Pass.reserve(lines.size), lines)
 }
 
 // Takes partitions until none is left, and passes on their distinct keys.

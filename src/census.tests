@@ -247,3 +247,34 @@ test "reports are an interval apart, however long the partitions take" (
     expect silence >= interval or i == times.size - 1
   }
 }
+
+fn list_of(plan: Plan) -> List<Text> {
+  file = io.create_new("list", none)
+  var last_count: Size = 0
+  run(io.Folder.open_or_create("spill"), plan, file, (_, shapes) => { last_count = shapes })
+  lines = io.read_text("list").lines().map(line => Text(line))
+  expect lines.size == last_count
+  lines.sorted()
+}
+
+fn plain_list(plan: Plan) -> List<Text> {
+  var lines = Set<Text>()
+  for points in plain.enumerate(plan.cubes)[plan.cubes - 1] {
+    if plan.box is some(box) and not plain.fits(points, (box.x, box.y, box.z)) { continue }
+    lines.add(plain.line(points, plan.mirror))
+  }
+
+  lines.keys().sorted()
+}
+
+test "the list is the plain enumeration's, whatever the threads, the budget and the table" {
+  cramped = Plan { cubes: 6, threads: 3, budget_bytes: 0, table_slots: 2 }
+  box: Sides? = each(none, Sides { x: 3, y: 2, z: 2 })
+  plan = Plan { ..each(roomy, cramped), box, mirror: each(false, true) }
+  expect list_of(plan) == plain_list(plan)
+}
+
+test "threads that write the list at the same time lose none of it" {
+  plan = Plan { cubes: 4, threads: 3, budget_bytes: 40, table_slots: 2 }
+  expect simulate(only: [], () => list_of(plan)) == plain_list(plan)
+}

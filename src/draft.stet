@@ -25,9 +25,13 @@ pub fn save<E>(name: Setting, fill: fn(io.File) fails E | io.Error) {
 
 // A rename would replace a link, a pipe or a device, and would only refuse a folder at the end.
 fn check_target(target: Path) {
-  if target.display().ends_with("/") { fail io.error(target, :not_file) }
-  if io.stat_no_follow(target) is some(found) and found.kind is not :file {
-    fail io.error(target, :not_file)
+  if target.display().ends_with("/") { fail io.error(target, :is_folder) }
+  found = io.stat_no_follow(target) else return
+  match found.kind {
+    :file => {}
+    :folder => fail io.error(target, :is_folder)
+    :link => fail io.error(target, :link)
+    else => fail io.error(target, :not_file)
   }
 }
 

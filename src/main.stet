@@ -1,6 +1,6 @@
 // polycubes CUBES
 //
-// Prints how many shapes can be made of 1, 2 and so on up to CUBES cubes.
+// Prints how many shapes can be made of 1, 2 and so on up to CUBES cubes, and can list the largest.
 import cli
 import cores
 import file_changes
@@ -9,6 +9,7 @@ import settings
 import sockets
 import system
 import ./census { Plan }
+import ./draft
 import ./fitting { Sides }
 import ./key_table { slot_bytes }
 import ./shape
@@ -21,18 +22,20 @@ type Threads = Int where 1 <= it <= census.max_threads, "has to be from 1 to 256
 // Counts the shapes that can be made by gluing cubes face to face, for each size up to CUBES.
 data Options {
   cubes: Cubes,
-  mirror: Bool,         // count a shape and its mirror image as one
-  box: Text?,           // count only shapes that can be turned to fit this box (sides 1 to 18)
-  threads: Threads?,    // how many threads to use (default: one for each core)
+  mirror: Bool,  // count a shape and its mirror image as one
+  box: Text?,  // count only shapes that can be turned to fit this box (sides 1 to 18)
+  list: cli.File?,  // also write the last size's shapes to FILE, one to a line, as x,y,z x,y,z ...
+  threads: Threads?,  // how many threads to use (default: one for each core)
   memory: Text = "1G",  // how much of the partitions to keep in memory before spilling to disk
-  table: Text = "1M",   // the size of each thread's hash table, which should fit its cache
-  spill: cli.File?,     // the folder to spill in (default: the temporary folder)
-  progress: Bool,       // report progress on standard error every few seconds
+  table: Text = "1M",  // the size of each thread's hash table, which should fit its cache
+  spill: cli.File?,  // the folder to spill in (default: the temporary folder)
+  progress: Bool,  // report progress on standard error every few seconds
 }
 
 Options is cli.Cli {
   cubes as "CUBES",
   box as "--box AxBxC",
+  list as "--list FILE",
   threads as "-j --threads",
   memory as "-m --memory SIZE",
   table as "--table SIZE",
@@ -74,10 +77,27 @@ fn plan_for(options: Options) -> Plan {
   }
 }
 
+fn print_count(cubes: Int, shapes: Size) { io.write_stdout("{cubes} {shapes}\n") }
+
+// The last count is held back until the list has been saved.
+fn count_and_list(folder: io.Folder, plan: Plan, list: cli.File) {
+  var listed: Size = 0
+  draft.save(list.setting(), file => {
+    census.run(folder, plan, file, (cubes, shapes) => {
+      if cubes < plan.cubes { print_count(cubes, shapes) } else { listed = shapes }
+    })
+  })
+
+  print_count(plan.cubes, listed)
+}
+
 // Each run has a spill folder of its own, which is removed however the count ends.
-fn count(plan: Plan, spill_in: Path) -> u8 {
+fn count(plan: Plan, spill_in: Path, list: cli.File?) -> u8 {
   file_changes.with_temp_folder_in(spill_in, (_, folder) => {
-    census.run(folder, plan, (cubes, shapes) => io.write_stdout("{cubes} {shapes}\n"))
+    match list {
+      some(file) => count_and_list(folder, plan, file)
+      none => census.run(folder, plan, (cubes, shapes) => print_count(cubes, shapes))
+    }
   }) catch failure {
     return match failure {
       Damaged(found) => report_error("spill file {found.file} {found.damage.message}")
@@ -97,8 +117,11 @@ fn main() -> u8 {
   options = cli.read<Options>(program) catch e { return cli.report(e) }
   plan = plan_for(options) catch e { return cli.report(e) }
   spill_in = options.spill?.path() else io.temp_folder()
-  (exit_code, received) =
-    sockets.until_signal([:int, :term, :hup], cleanup_time, () => count(plan, spill_in))
+  (exit_code, received) = sockets.until_signal(
+    [:int, :term, :hup],
+    cleanup_time,
+    () => count(plan, spill_in, options.list),
+  )
   if received is some(signal) { Signals.exit_with_signal(signal) }
   exit_code
 }

@@ -1,5 +1,7 @@
 // These tests run the real main on a simulated machine.
-import server/scenarios { CommandResult, main_host, run_command, start_command }
+import server/scenarios {
+  CommandResult, main_host, read_file, run_command, start_command, write_file,
+}
 
 const up_to_six = "1 1\n2 1\n3 2\n4 8\n5 29\n6 166\n"
 
@@ -45,6 +47,7 @@ test "the plan follows each option, or its default" {
     cubes: 9,
     mirror: false,
     box: none,
+    list: none,
     threads: none,
     spill: none,
     progress: false,
@@ -126,5 +129,79 @@ test "mirror images count as one, alone or in a box" with scenarios {
   with_tool(() => {
     expect run_command("6 --mirror") == printed([1, 1, 2, 7, 23, 112])
     expect run_command("6 --mirror --box 3x2x3 -j 3 -m 0") == printed([1, 1, 2, 6, 19, 70])
+  })
+}
+
+const in_small_box: List<Text> = [
+  "0,0,0 0,0,1 0,1,0 0,1,1",
+  "0,0,0 0,0,1 0,1,0 1,0,0",
+  "0,0,0 0,0,1 0,1,0 1,0,1",
+  "0,0,0 0,0,1 0,1,0 1,1,0",
+]
+
+fn has_lines(path: Str, lines: [Text]) -> Bool {
+  text = read_file(path) else return false
+  text.ends_with("\n") and text.lines().sorted().join("\n") == lines.join("\n")
+}
+
+test "the last size's shapes are listed, and the counts are printed as ever" with scenarios {
+  with_tool(() => {
+    expect run_command("4 --box 2x2x2 --list shapes.txt") == printed([1, 1, 1, 4])
+    expect has_lines("shapes.txt", in_small_box)
+    expect run_command("1 --list one.txt") == printed([1])
+    expect read_file("one.txt") == "0,0,0\n"
+  })
+}
+
+test "a list replaces an older one, even if it's empty" with scenarios {
+  with_tool(() => {
+    write_file("shapes.txt", "an older list\n")
+    expect run_command("4 --box 2x2x2 --mirror --list shapes.txt") == printed([1, 1, 1, 3])
+    expect has_lines("shapes.txt", in_small_box[..3])
+    expect run_command("3 --box 1x2x1 --list shapes.txt") == printed([1, 1, 0])
+    expect read_file("shapes.txt") == ""
+  })
+}
+
+test "a list that can't be saved is reported before any counting" with scenarios {
+  with_tool(() => {
+    for name in ["missing/shapes.txt", "big", "/dev/null"] {
+      refusal = run_command("5 --list {name}")
+      expect refusal.exit_code == 1 and refusal.stdout == ""
+      expect refusal.stderr.starts_with("polycubes: {name}: ")
+    }
+  })
+}
+
+test "a list that fills the disk leaves the older file, and the last count isn't printed"
+    with scenarios {
+  with_tool(() => {
+    main_host().edit_disk(disk => { disk.free_bytes = 500 })
+    stopped = run_command("5 --list big/notes")
+    expect stopped.exit_code == 1 and stopped.stderr.contains("polycubes: big/notes: ")
+    expect stopped.stdout == "1 1\n2 1\n3 2\n4 8\n"
+    expect is_tidy() and read_file("big/notes") == "mine"
+  })
+}
+
+test "a reader that goes away early leaves the older file too" with scenarios {
+  with_tool(() => {
+    run = start_command("5 --list big/notes")
+    run.close_output()
+    expect run.wait_for_exit(1h) == 141 and is_tidy() and read_file("big/notes") == "mine"
+  })
+}
+
+test "no kill, power loss or failing disk leaves part of a list in the file" with scenarios {
+  set_time_limit(120s)
+  with_tool(() => scenarios.check_all_or_nothing("3 -j 2 --list big/notes", ignored_files: [
+    "big/*.partial",
+  ]))
+}
+
+test "the help explains how to choose and list shapes" with scenarios {
+  with_tool(() => {
+    help = run_command("--help").stdout
+    expect ["--mirror", "--box AxBxC", "--list FILE"].all(option => help.contains(option))
   })
 }

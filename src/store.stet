@@ -154,8 +154,8 @@ pub fn Ledger.total_spilled(self) -> Size { @spilled_bytes }
 // The run was told to stop, or another thread failed.
 pub data Canceled {}
 
-// All long work puts or drains a block every few milliseconds, so that's where it looks.
-fn stop_if_canceled() {
+// Long work calls this every few milliseconds, mostly by putting or draining a block.
+pub fn stop_if_canceled() {
   if not tasks.yield_now() { fail Canceled {} }
 }
 
