@@ -9,6 +9,7 @@
 //
 // Shapes are handled in batches, with one in each lane of a vector.
 part proofs/canonical_scores, proofs/canonical_trials, proofs/canonical_keys
+part proofs/canonical_mirror
 
 import ./geometry { Motion, Point, is_polycube, zero }
 import ./packing { ShapeKey }
@@ -101,6 +102,25 @@ pub spec fn is_canonical_key(key: ShapeKey, cells: [Cell]) -> Bool {
   }
 }
 
+spec fn reflected(cells: [Cell]) -> [Cell] {
+  opaque
+
+  claim result.size == cells.size and every i, cell in cells { result[i] == shape.opposite(cell) }
+
+  cells.map(cell => shape.opposite(cell))
+}
+
+// Whether it's the lesser of the shape's canonical key and its mirror image's.
+pub spec fn is_pair_key(key: ShapeKey, cells: [Cell]) -> Bool {
+  any own: ShapeKey {
+    any other: ShapeKey {
+      is_canonical_key(own, cells)
+        and is_canonical_key(other, reflected(cells))
+        and key == min(own, other)
+    }
+  }
+}
+
 pub fn Batch.new(cubes: Cubes, mirror: Bool = false) -> Batch { Batch { cubes, mirror } }
 
 // Adds a shape, given the cell of each of its parent's cubes, and that of the new one.
@@ -121,8 +141,13 @@ pub inline fn Batch.add(edit self, parent_cell: fn(Int) -> Cell, new_cell: Cell)
 // Returns the shapes' keys, in order, and empties the batch.
 pub fn Batch.take_keys(edit self) -> List<ShapeKey> {
   spec shapes = (old self).shapes()
-  claim @size == 0 and @cubes == old @cubes and result.size == shapes.size
-  claim every i, key in result { is_canonical_key(key, shapes[i]) }
+  claim @size == 0
+    and @cubes == old @cubes
+    and @mirror == old @mirror
+    and result.size == shapes.size
+  claim every i, key in result {
+    if @mirror { is_pair_key(key, shapes[i]) } else { is_canonical_key(key, shapes[i]) }
+  }
 
   var keys = @rotation_keys()
   if @mirror {
@@ -136,9 +161,24 @@ pub fn Batch.take_keys(edit self) -> List<ShapeKey> {
 
 // Takes every cube to the other side of the origin, which is a reflection and a half turn.
 simd fn Batch.reflect(edit self) {
+  claim @size == old @size and @cubes == old @cubes and @mirror == old @mirror
+  claim every i, cells in (old self).shapes() { @shapes()[i] == reflected(cells) }
+
   for cube in 0..@cubes {
-    for i in 0..@size { @rows[cube][i] = shape.opposite(@rows[cube][i]) }
+    invariant every done in 0..cube {
+      every i in 0..@size { @rows[done][i] == shape.opposite((old @rows)[done][i]) }
+    }
+
+    invariant every left in cube..@cubes { @rows[left] == (old @rows)[left] }
+
+    reflect_row(edit @rows[cube][..@size])
   }
+}
+
+inline fn reflect_row(edit cells: [Cell]) {
+  claim every i, cell in old cells { cells[i] == shape.opposite(cell) }
+
+  for edit cell in cells { cell = shape.opposite(cell) }
 }
 
 // Returns keys that keep mirror images apart.

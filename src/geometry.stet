@@ -84,8 +84,15 @@ pub spec fn shape_of(faces: [Int], cubes: Int) -> [Point] {
 // Takes three directions to x, y and z, and then adds a shift.
 pub spec data Motion { x: Int, y: Int, z: Int, shift: Point }
 
+// Whether the directions are along three axes. That allows 24 rotations and 24 reflections.
+pub spec fn Motion.is_isometry(self) -> Bool {
+  0 <= @x < 6 and 0 <= @y < 6 and 0 <= @z < 6 and @x / 2 != @y / 2 and @x / 2 + @y / 2 + @z / 2 == 3
+}
+
 // Whether the directions make a right-handed frame. That allows 24 rotations, and no reflection.
 pub spec fn Motion.is_rigid(self) -> Bool {
+  claim if result { @is_isometry() }
+
   (a, b) = (step(@x), step(@y))
   cross = Point { x: a.y * b.z - a.z * b.y, y: a.z * b.x - a.x * b.z, z: a.x * b.y - a.y * b.x }
   0 <= @x < 6 and 0 <= @y < 6 and 0 <= @z < 6 and cross == step(@z)
@@ -112,9 +119,17 @@ pub spec fn Motion.takes(self, from: [Point], to: [Point]) -> Bool {
   @is_rigid() and is_permutation(to, from.map(point => @apply(point)))
 }
 
-// Whether some rotation, other than none at all, takes the shape onto itself.
-pub spec fn has_symmetry(points: [Point]) -> Bool {
-  any motion: Motion {
-    motion.takes(points, points) and (motion.x != 0 or motion.y != 2)
-  }
+// The same, but it may be a reflection.
+pub spec fn Motion.matches(self, from: [Point], to: [Point]) -> Bool {
+  @is_isometry() and is_permutation(to, from.map(point => @apply(point)))
+}
+
+// Whether it takes the shape onto itself by some rotation other than none at all, or with `mirror`
+// by a reflection.
+pub spec fn Motion.is_symmetry(self, points: [Point], mirror: Bool) -> Bool {
+  @matches(points, points) and (mirror or @is_rigid()) and (@x != 0 or @y != 2 or @z != 4)
+}
+
+pub spec fn has_symmetry(points: [Point], mirror: Bool) -> Bool {
+  any motion: Motion { motion.is_symmetry(points, mirror) }
 }

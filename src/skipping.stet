@@ -68,9 +68,9 @@ pub proof fn an_only_top_tip_has_no_rival(child: [Point], top: Point, other: Poi
   claim other == top
 }
 
-// The rule doesn't depend on how a shape lies, or on the order of its cubes.
+// The rule doesn't depend on how a shape lies, even in a mirror, or on the order of its cubes.
 pub proof fn a_motion_keeps_the_rule(motion: Motion, from: [Point], to: [Point], added: Point) {
-  require motion.takes(from, to)
+  require motion.matches(from, to)
   claim is_kept(to, motion.apply(added)) == is_kept(from, added)
   claim is_only_top_tip(to, motion.apply(added)) == is_only_top_tip(from, added)
 

@@ -123,8 +123,10 @@ pub spec fn is_wanted(parent: [Point], added: Point) -> Bool {
 }
 
 // Whether that child can take its canonical form from the parent.
-pub spec fn is_sole(parent: [Point], added: Point) -> Bool {
-  not parent.has(added) and is_only_top_tip(parent + [added], added) and looks_asymmetric(parent)
+pub spec fn is_sole(parent: [Point], added: Point, mirror: Bool) -> Bool {
+  not parent.has(added)
+    and is_only_top_tip(parent + [added], added)
+    and looks_asymmetric(parent, mirror)
 }
 
 // Whether the lane's faces give every child that's wanted and no other, each of the right kind.
@@ -137,9 +139,9 @@ pub spec fn Survey.follows_the_rule(self, lane: Int) -> Bool {
   every cube in 0..@cubes {
     every direction in 0..directions {
       added = parent[cube].plus(step(direction))
-      has_face(@sole[cube][lane], direction) == is_sole(parent, added)
+      has_face(@sole[cube][lane], direction) == is_sole(parent, added, @mirror)
         and (if has_face(@repeated[cube][lane], direction) {
-          is_wanted(parent, added) and not is_sole(parent, added)
+          is_wanted(parent, added) and not is_sole(parent, added, @mirror)
         })
         and (if is_wanted(parent, added) { @puts_a_cube_at(added, lane) })
     }
@@ -158,7 +160,7 @@ pub spec fn Survey.puts_a_cube_at(self, place: Point, lane: Int) -> Bool {
 }
 
 pub fn Survey.run(edit self, parents: Trees) {
-  claim @cubes == old @cubes
+  claim @cubes == old @cubes and @mirror == old @mirror
   claim every k in 0..row_lanes {
     if is_attached(tree_in(parents, k), @cubes) {
       @parent(k) == shape_of(tree_in(parents, k), @cubes)
@@ -173,7 +175,7 @@ pub fn Survey.run(edit self, parents: Trees) {
 
   // A child of a symmetric parent is always turned, or it could get two keys.
   claim every k in 0..row_lanes {
-    if has_symmetry(@parent(k)) {
+    if has_symmetry(@parent(k), @mirror) {
       every cube in 0..@cubes { @sole[cube][k] == 0 }
     }
   } by {
@@ -509,12 +511,12 @@ simd fn Survey.choose_top_tips(edit self) {
 inline fn Survey.choose_on_cube(self, cube: Int, unmatched: Row) -> (Row, Row) {
   proved require 0 <= cube < @cubes and @has_compared() and @has_listed_tips()
   proved require every k in 0..row_lanes {
-    unmatched[k] == if looks_asymmetric(@parent(k)) { all_faces } else { 0 }
+    unmatched[k] == if looks_asymmetric(@parent(k), @mirror) { all_faces } else { 0 }
   }
 
   claim every k in 0..row_lanes {
-    are_sole_faces(result.0[k], @parent(k), cube)
-      and are_repeated_faces(result.1[k], @parent(k), cube, false)
+    are_sole_faces(result.0[k], @parent(k), cube, @mirror)
+      and are_repeated_faces(result.1[k], @parent(k), cube, false, @mirror)
   }
 
   rivals = @top_rivals(cube)
@@ -526,8 +528,8 @@ inline fn Survey.choose_on_cube(self, cube: Int, unmatched: Row) -> (Row, Row) {
 
   prove @has_counted(cube, @cubes)
   prove every k in 0..row_lanes {
-    are_sole_faces(sole[k], @parent(k), cube)
-      and are_repeated_faces(repeated[k], @parent(k), cube, false)
+    are_sole_faces(sole[k], @parent(k), cube, @mirror)
+      and are_repeated_faces(repeated[k], @parent(k), cube, false, @mirror)
   } by {
     prove every direction in 0..directions {
       lead(@parent(k), cube, direction)
@@ -541,6 +543,7 @@ inline fn Survey.choose_on_cube(self, cube: Int, unmatched: Row) -> (Row, Row) {
       ahead[k],
       @crowded[cube][k],
       unmatched[k],
+      @mirror,
     )
   }
 
@@ -587,14 +590,14 @@ inline fn with_face_if(is_added: Bool, faces: u8, direction: Int) -> u8 {
 inline fn Survey.faces_if_asymmetric(self) -> Row {
   proved require @has_compared()
   claim every k in 0..row_lanes {
-    result[k] == if looks_asymmetric(@parent(k)) { all_faces } else { 0 }
+    result[k] == if looks_asymmetric(@parent(k), @mirror) { all_faces } else { 0 }
   }
 
   // A parent with a symmetry is never taken for one without.
   claim every k in 0..row_lanes {
-    if has_symmetry(@parent(k)) { result[k] == 0 }
+    if has_symmetry(@parent(k), @mirror) { result[k] == 0 }
   } by {
-    no_symmetry_is_missed(@parent(k))
+    no_symmetry_is_missed(@parent(k), @mirror)
   }
 
   equal_pairs = count_equal_pairs(@digests())
@@ -744,8 +747,10 @@ simd fn Survey.choose_tipless(edit self) {
     }
 
     prove @has_counted(cube, @cubes) and @has_numbered(cube) and @has_chosen_repeated(cube, false)
-    prove every k in 0..row_lanes { are_repeated_faces(repeated[k], @parent(k), cube, true) } by {
-      closing_faces_are_added(@parent(k), cube, @repeated[cube][k])
+    prove every k in 0..row_lanes {
+      are_repeated_faces(repeated[k], @parent(k), cube, true, @mirror)
+    } by {
+      closing_faces_are_added(@parent(k), cube, @repeated[cube][k], @mirror)
     }
 
     @repeated[cube] = repeated

@@ -7,23 +7,20 @@ pub proof fn a_rotation_permutes_the_axes(motion: Motion) {
 }
 
 pub proof fn a_motion_turns_offsets(motion: Motion, a: Point, b: Point) {
-  require motion.is_rigid()
+  require motion.is_isometry()
   claim motion.apply(a).minus(motion.apply(b)) == motion.turn(a.minus(b))
   claim motion.turn(a.minus(b)).steps() == a.minus(b).steps()
   claim (motion.apply(a) == motion.apply(b)) == (a == b)
-
-  a_rotation_permutes_the_axes(motion)
 }
 
 pub proof fn a_motion_turns_steps(motion: Motion, point: Point, direction: Int) {
-  require motion.is_rigid(), 0 <= direction < 6
+  require motion.is_isometry(), 0 <= direction < 6
 
   spec source = motion.source(direction)
   claim 0 <= source < 6
   claim motion.apply(point.plus(step(source))) == motion.apply(point).plus(step(direction))
   claim motion.apply(point).along(direction) == point.along(source) + motion.shift.along(direction)
 
-  a_rotation_permutes_the_axes(motion)
   a_motion_turns_offsets(motion, point.plus(step(source)), point)
   prove motion.turn(step(source)) == step(direction)
 }
@@ -36,13 +33,13 @@ pub proof fn a_motion_keeps_sums(
   before: fn(Point) -> Int,
   after: fn(Point) -> Int,
 ) {
-  require motion.takes(from, to),
+  require motion.matches(from, to),
     every point in from { after(motion.apply(point)) == before(point) }
   claim to.size == from.size and to.sum(after) == from.sum(before)
 }
 
 pub proof fn a_motion_matches_cubes(motion: Motion, from: [Point], to: [Point]) {
-  require motion.takes(from, to)
+  require motion.matches(from, to)
   claim to.size == from.size
   claim every point in from { to.has(motion.apply(point)) }
   claim every moved in to {
@@ -87,7 +84,7 @@ pub proof fn a_motion_can_be_undone(motion: Motion, from: [Point], to: [Point]) 
 }
 
 pub proof fn turning_keeps_a_polycube(motion: Motion, points: [Point]) {
-  require motion.is_rigid(), is_polycube(points)
+  require motion.is_isometry(), is_polycube(points)
 
   spec moved = points.map(point => motion.apply(point))
   claim is_polycube(moved)

@@ -2,7 +2,7 @@
 part of skipping
 
 pub proof fn a_motion_keeps_scores(motion: Motion, from: [Point], to: [Point], of: Point) {
-  require motion.takes(from, to)
+  require motion.matches(from, to)
   claim score(to, motion.apply(of)) == score(from, of)
 
   moved = motion.apply(of)
@@ -14,14 +14,14 @@ pub proof fn a_motion_keeps_scores(motion: Motion, from: [Point], to: [Point], o
 }
 
 proof fn turning_keeps_weights(motion: Motion, offset: Point) {
-  require motion.is_rigid()
+  require motion.is_isometry()
   claim weight(motion.turn(offset)) == weight(offset)
 
   prove every length in [offset.x, offset.y, offset.z] { weight_of(-length) == weight_of(length) }
 }
 
 proof fn a_motion_keeps_neighbors(motion: Motion, from: [Point], to: [Point], of: Point) {
-  require motion.takes(from, to)
+  require motion.matches(from, to)
   claim neighbors(to, motion.apply(of)) == neighbors(from, of)
 
   moved = motion.apply(of)

@@ -336,13 +336,13 @@ proof fn tipless_faces_leave_no_tips(points: [Point], cube: Int, direction: Int)
   }
 }
 
-proof fn one_face_follows_the_rule(points: [Point], cube: Int, direction: Int) {
+proof fn one_face_follows_the_rule(points: [Point], cube: Int, direction: Int, mirror: Bool) {
   require is_a_face(points, cube, direction)
 
   spec added = points[cube].plus(step(direction))
   spec is_tip = skipping.is_tip(points + [added], added)
   spec is_tried = tips_of(points).size == 0 or tip_number(points, cube) == 0
-  claim is_sole_face(points, cube, direction) == is_sole(points, added)
+  claim is_sole_face(points, cube, direction, mirror) == is_sole(points, added, mirror)
   claim is_unbeaten_face(points, cube, direction) == (is_wanted(points, added) and is_tip)
   claim has_face(tipless_faces(points, cube), direction)
     == (is_wanted(points, added) and not is_tip and is_tried)
@@ -355,8 +355,8 @@ proof fn one_face_follows_the_rule(points: [Point], cube: Int, direction: Int) {
 
 spec fn Survey.has_chosen(self, lane: Int) -> Bool {
   0 <= lane < row_lanes and every cube in 0..@cubes {
-    are_sole_faces(@sole[cube][lane], @parent(lane), cube)
-      and are_repeated_faces(@repeated[cube][lane], @parent(lane), cube, true)
+    are_sole_faces(@sole[cube][lane], @parent(lane), cube, @mirror)
+      and are_repeated_faces(@repeated[cube][lane], @parent(lane), cube, true, @mirror)
   }
 }
 
@@ -371,12 +371,12 @@ proof fn a_face_is_chosen_by_the_rule(survey: Survey, lane: Int, cube: Int, dire
   spec is_tried = skipping.is_tip(points + [added], added)
     or tips_of(points).size == 0
     or tip_number(points, cube) == 0
-  claim has_face(survey.sole[cube][lane], direction) == is_sole(points, added)
+  claim has_face(survey.sole[cube][lane], direction) == is_sole(points, added, survey.mirror)
   claim has_face(survey.repeated[cube][lane], direction)
-    == (is_wanted(points, added) and not is_sole(points, added) and is_tried)
+    == (is_wanted(points, added) and not is_sole(points, added, survey.mirror) and is_tried)
   claim if is_wanted(points, added) and is_tried { survey.puts_a_cube_at(added, lane) }
 
-  one_face_follows_the_rule(points, cube, direction)
+  one_face_follows_the_rule(points, cube, direction, survey.mirror)
 }
 
 proof fn a_wanted_child_is_made(survey: Survey, lane: Int, cube: Int, direction: Int) {
@@ -416,9 +416,9 @@ proof fn the_faces_follow_the_rule(survey: Survey, lane: Int) {
   prove every cube in 0..survey.cubes {
     every direction in 0..directions {
       added = parent[cube].plus(step(direction))
-      has_face(survey.sole[cube][lane], direction) == is_sole(parent, added)
+      has_face(survey.sole[cube][lane], direction) == is_sole(parent, added, survey.mirror)
         and (if has_face(survey.repeated[cube][lane], direction) {
-          is_wanted(parent, added) and not is_sole(parent, added)
+          is_wanted(parent, added) and not is_sole(parent, added, survey.mirror)
         })
         and (if is_wanted(parent, added) { survey.puts_a_cube_at(added, lane) })
     }
@@ -429,9 +429,9 @@ proof fn the_faces_follow_the_rule(survey: Survey, lane: Int) {
 }
 
 proof fn a_symmetric_parent_has_no_sole_face(survey: Survey, lane: Int) {
-  require survey.has_chosen(lane), has_symmetry(survey.parent(lane))
+  require survey.has_chosen(lane), has_symmetry(survey.parent(lane), survey.mirror)
   claim every cube in 0..survey.cubes { survey.sole[cube][lane] == 0 } by {
-    no_symmetry_is_missed(survey.parent(lane))
-    unfold are_sole_faces(survey.sole[cube][lane], survey.parent(lane), cube)
+    no_symmetry_is_missed(survey.parent(lane), survey.mirror)
+    unfold are_sole_faces(survey.sole[cube][lane], survey.parent(lane), cube, survey.mirror)
   }
 }

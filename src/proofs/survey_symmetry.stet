@@ -1,4 +1,4 @@
-// Why a parent with a symmetry always has two pairs of equal digests.
+// Why a parent with a symmetry always has two pairs of equal digests, or one for a reflection.
 part of survey
 
 spec fn mark(points: [Point], of: Point, direction: Int) -> u8 {
@@ -44,8 +44,8 @@ spec fn equal_pairs_before(digests: [u8], a: Int, b: Int) -> Int {
   if a > 0 { equal_pairs_before(digests, a - 1, 6) } else { 0 }
 }
 
-pub spec fn looks_asymmetric(points: [Point]) -> Bool {
-  equal_pairs_before(digests_of(points), 6, 0) < 2
+pub spec fn looks_asymmetric(points: [Point], mirror: Bool) -> Bool {
+  equal_pairs_before(digests_of(points), 6, 0) < if mirror { 1 } else { 2 }
 }
 
 spec fn equal_pairs(d: [u8]) -> Int {
@@ -121,7 +121,7 @@ proof fn marks_turn_with_the_shape(
   of: Point,
   direction: Int,
 ) {
-  require motion.takes(from, to), 0 <= direction < 6
+  require motion.matches(from, to), 0 <= direction < 6
 
   spec source = motion.source(direction)
   claim mark(to, motion.apply(of), direction) == mark(from, of, source)
@@ -133,7 +133,7 @@ proof fn marks_turn_with_the_shape(
 }
 
 proof fn digests_turn_with_the_shape(motion: Motion, from: [Point], to: [Point], direction: Int) {
-  require motion.takes(from, to), 0 <= direction < 6
+  require motion.matches(from, to), 0 <= direction < 6
 
   spec source = motion.source(direction)
   claim 0 <= source < 6 and digests_of(to)[direction] == digests_of(from)[source]
@@ -155,7 +155,7 @@ proof fn digests_turn_with_the_shape(motion: Motion, from: [Point], to: [Point],
 }
 
 spec fn are_turned(motion: Motion, from: [u8], to: [u8]) -> Bool {
-  motion.is_rigid()
+  motion.is_isometry()
     and from.size == 6
     and to.size == 6
     and to[0] == from[motion.source(0)]
@@ -167,7 +167,7 @@ spec fn are_turned(motion: Motion, from: [u8], to: [u8]) -> Bool {
 }
 
 proof fn all_digests_turn(motion: Motion, from: [Point], to: [Point]) {
-  require motion.takes(from, to)
+  require motion.matches(from, to)
   claim are_turned(motion, digests_of(from), digests_of(to))
 
   prove every direction in 0..6 {
@@ -191,29 +191,26 @@ proof fn turning_keeps_equal_pairs(motion: Motion, a: [u8], b: [u8]) {
   require are_turned(motion, a, b)
   claim equal_pairs(b) == equal_pairs(a)
 
-  geometry.a_rotation_permutes_the_axes(motion)
   axes_keep_their_pairs(motion, a, b, 0, 1)
   axes_keep_their_pairs(motion, a, b, 0, 2)
   axes_keep_their_pairs(motion, a, b, 1, 2)
 }
 
-pub proof fn no_symmetry_is_missed(points: [Point]) {
-  claim if has_symmetry(points) { not looks_asymmetric(points) }
+pub proof fn no_symmetry_is_missed(points: [Point], mirror: Bool) {
+  claim if has_symmetry(points, mirror) { not looks_asymmetric(points, mirror) }
 
   all_pairs_are_counted(digests_of(points))
   prove every motion: Motion {
-    if motion.takes(points, points) and (motion.x != 0 or motion.y != 2) {
-      not looks_asymmetric(points)
-    }
+    if motion.is_symmetry(points, mirror) { not looks_asymmetric(points, mirror) }
   } by {
     all_digests_turn(motion, points, points)
   }
 }
 
 // Nor does the answer depend on how the parent lies.
-pub proof fn a_motion_keeps_the_look(motion: Motion, from: [Point], to: [Point]) {
-  require motion.takes(from, to)
-  claim looks_asymmetric(to) == looks_asymmetric(from)
+pub proof fn a_motion_keeps_the_look(motion: Motion, from: [Point], to: [Point], mirror: Bool) {
+  require motion.matches(from, to)
+  claim looks_asymmetric(to, mirror) == looks_asymmetric(from, mirror)
 
   all_pairs_are_counted(digests_of(from))
   all_digests_turn(motion, from, to)

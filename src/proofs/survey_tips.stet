@@ -139,10 +139,10 @@ spec fn is_unbeaten_face(points: [Point], cube: Int, direction: Int) -> Bool {
     and lead(points, cube, direction) >= 0
 }
 
-spec fn is_sole_face(points: [Point], cube: Int, direction: Int) -> Bool {
+spec fn is_sole_face(points: [Point], cube: Int, direction: Int, mirror: Bool) -> Bool {
   is_unbeaten_face(points, cube, direction)
     and lead(points, cube, direction) > 0
-    and looks_asymmetric(points)
+    and looks_asymmetric(points, mirror)
 }
 
 spec fn faces_by_tips(tips: [Point], count: Int) -> u8 {
@@ -161,20 +161,26 @@ spec fn tipless_faces(points: [Point], cube: Int) -> u8 {
   closing_faces(own.crowded, own.covered, faces_by_tips(tips, tips.size))
 }
 
-spec fn are_sole_faces(faces: u8, points: [Point], cube: Int) -> Bool {
+spec fn are_sole_faces(faces: u8, points: [Point], cube: Int, mirror: Bool) -> Bool {
   opaque
 
   faces < 64 and every direction in 0..directions {
-    has_face(faces, direction) == is_sole_face(points, cube, direction)
+    has_face(faces, direction) == is_sole_face(points, cube, direction, mirror)
   }
 }
 
-spec fn are_repeated_faces(faces: u8, points: [Point], cube: Int, with_tipless: Bool) -> Bool {
+spec fn are_repeated_faces(
+  faces: u8,
+  points: [Point],
+  cube: Int,
+  with_tipless: Bool,
+  mirror: Bool,
+) -> Bool {
   opaque
 
   faces < 64 and 0 <= cube < points.size and every direction in 0..directions {
-    is_tied =
-      is_unbeaten_face(points, cube, direction) and not is_sole_face(points, cube, direction)
+    is_tied = is_unbeaten_face(points, cube, direction)
+      and not is_sole_face(points, cube, direction, mirror)
     has_face(faces, direction)
       == (is_tied or (with_tipless and has_face(tipless_faces(points, cube), direction)))
   }
@@ -182,12 +188,12 @@ spec fn are_repeated_faces(faces: u8, points: [Point], cube: Int, with_tipless: 
 
 spec fn Survey.has_chosen_sole(self, cube: Int) -> Bool {
   0 <= cube < @cubes
-    and every k in 0..row_lanes { are_sole_faces(@sole[cube][k], @parent(k), cube) }
+    and every k in 0..row_lanes { are_sole_faces(@sole[cube][k], @parent(k), cube, @mirror) }
 }
 
 spec fn Survey.has_chosen_repeated(self, cube: Int, with_tipless: Bool) -> Bool {
   0 <= cube < @cubes and every k in 0..row_lanes {
-    are_repeated_faces(@repeated[cube][k], @parent(k), cube, with_tipless)
+    are_repeated_faces(@repeated[cube][k], @parent(k), cube, with_tipless, @mirror)
   }
 }
 
@@ -207,25 +213,27 @@ proof fn the_choice_follows_the_leads(
   ahead: u8,
   crowded: u8,
   unmatched: u8,
+  mirror: Bool,
 ) {
   require 0 <= cube < points.size, crowded == tally(points, points.size, points[cube]).crowded
-  require unmatched == (if looks_asymmetric(points) { all_faces } else { 0 }), unbeaten < 64
+  require unmatched == (if looks_asymmetric(points, mirror) { all_faces } else { 0 }), unbeaten < 64
   require every direction in 0..directions {
     has_face(unbeaten, direction) == (lead(points, cube, direction) >= 0)
       and has_face(ahead, direction) == (lead(points, cube, direction) > 0)
   }
 
   spec choice = choose(unbeaten, ahead, crowded, unmatched)
-  claim are_sole_faces(choice.0, points, cube) and are_repeated_faces(choice.1, points, cube, false)
+  claim are_sole_faces(choice.0, points, cube, mirror)
+    and are_repeated_faces(choice.1, points, cube, false, mirror)
 
   chosen = unbeaten & ~crowded
   faces_are_a_set(unbeaten, crowded)
   faces_are_a_set(chosen, ahead)
 }
 
-proof fn closing_faces_are_added(points: [Point], cube: Int, faces: u8) {
-  require 0 <= cube < points.size, are_repeated_faces(faces, points, cube, false)
-  claim are_repeated_faces(faces | tipless_faces(points, cube), points, cube, true)
+proof fn closing_faces_are_added(points: [Point], cube: Int, faces: u8, mirror: Bool) {
+  require 0 <= cube < points.size, are_repeated_faces(faces, points, cube, false, mirror)
+  claim are_repeated_faces(faces | tipless_faces(points, cube), points, cube, true, mirror)
 
   faces_are_a_set(faces, tipless_faces(points, cube))
 }
