@@ -83,10 +83,12 @@ With `--mirror`, only one of each pair is kept and grown, and a shape that's tur
 Each stage is proved by itself, for every input. That the stages add up to the right counts is only tested. The claims stand beside their code, and their longer proofs are in src/proofs/. Most say nothing of a call that panics, which ends the run without a count.
 
 ### Shapes
-- **A shape that's turned gets the same key however it lies,** and in whichever order its cubes come. That key describes a rotated copy of it, so two different shapes never share one, even if they are mirror images. This is for polycubes of 2 to 18 cubes that are given as growth gives them, with the first cube at the origin and each later one touching an earlier one.
+- **A shape that's turned gets the same key however it lies,** and in whichever order its cubes come. That key describes a rotated copy of it, so two different shapes never share one, even if they are mirror images, unless `--mirror` is given. This is for polycubes of 2 to 18 cubes that are given as growth gives them, with the first cube at the origin and each later one touching an earlier one.
 - **Skipping children misses no shape.** Every polycube but the single cube has a smaller one from which the rule makes it, and the rule doesn't depend on how either lies. For every parent of two cubes or more, the survey picks all the children that the rule keeps, and no others.
 - **A parent with a symmetry is never taken for one without.** A child keeps its parent's form only if the parent has no symmetry, and the new cube is the only one that the rule would add last.
 - Each such child is listed, under a key that describes its parent with that cube added.
+- **With `--mirror`, a shape that's turned gets the same key as its mirror image,** and that key describes one of the two. The rule for skipping is the same in a mirror, and a parent that's its own mirror image is never taken for one without a symmetry.
+- **A box leaves exactly the children that fit it after some rotation,** for every parent that fits. What's left of a shape that fits, without one cube, fits too.
 
 These stop at `Grower.grow` and `Grower.add_to_batch`, which carry shapes from each of those steps to the next. That those lose nothing, and so that a whole pass gives every shape exactly one key, is only tested.
 
@@ -116,6 +118,9 @@ These stop at the disk, and at the end of each thread.
 ## What's only tested
 
 - That the counts are right. The shapes themselves are compared with a plain in-memory enumeration up to 9 cubes, and whole runs up to 8. Counts are compared with the published ones up to 12 (test/counts.sh) and 14 (slow/billion.sh).
+- That the counts are right with `--mirror` and `--box`. Mirror pairs are compared with the plain enumeration up to 8 cubes, and their counts with the published ones up to 12 (test/choosing.sh) and 14 (slow/billion.sh). Boxes are compared with it up to 6 cubes, and with known counts up to 18.
+- That the list is right. Lines are compared with a plain version on generated shapes of up to 18 cubes, and whole lists at 6. Larger lists have to match their count, repeat no line, and stay the same with other threads, budgets and tables (test/listing.py).
+- That FILE is the older file or a whole list after a kill, a power loss or a failing disk, that the draft is removed after a failure or a signal, and that a killed run's files are left alone.
 - That the largest sizes work. The descendants of generated shapes, rods, blocks and rings go through two whole passes that end at 15 to 18 cubes, with every block on disk, and are compared with a plain version. On generated shapes of up to 18 cubes, a shape's parents have to agree on its key.
 - That a spill file gives back all the blocks that were written to it, that each tableful is counted and grown once, and that counts don't depend on threads, their order, the budget or the table's size.
 - That the whole run stops when a spill file is cut, grown, missing, reordered or has a flipped bit, or when the disk fails.

@@ -2,9 +2,13 @@
 //
 // What's left of a shape that fits, when a cube is taken away, fits too. So a child that doesn't
 // fit is never made, and no shape that does fit is lost with it.
+part proofs/fitting
+
+import masks
+import ./geometry { Motion, Point, spans, step }
 import ./packing { Row, row_lanes, zeros }
 import ./shape { Cubes, max_cubes }
-import ./survey { FaceSets, Survey }
+import ./survey { Bounds, FaceSets, Places, Survey, has_face, signed }
 
 // A box's sides, in cubes.
 pub data Sides { x: Cubes, y: Cubes, z: Cubes }
@@ -17,39 +21,86 @@ pub fn Sides.parse(text: Str) -> Sides? {
 
 fn parse_side(digits: Str) -> Cubes? { Cubes.of(try digits.parse_digits(10)) }
 
+spec fn Sides.holds(self, point: Point) -> Bool {
+  0 <= point.x < @x and 0 <= point.y < @y and 0 <= point.z < @z
+}
+
+spec fn goes_inside(motion: Motion, points: [Point], box: Sides) -> Bool {
+  every point in points { box.holds(motion.apply(point)) }
+}
+
+// Whether the shape can be turned and moved so that all of it is in the box.
+pub spec fn fits(points: [Point], box: Sides) -> Bool {
+  opaque
+
+  any motion: Motion { motion.is_rigid() and goes_inside(motion, points, box) }
+}
+
+pub proof fn a_shape_that_fits_has_parents_that_fit(points: [Point], cube: Size, box: Sides) {
+  require fits(points, box), cube < points.size
+  claim fits(points.without(cube), box)
+}
+
+// Whether they're just the cube's faces where a new one leaves a shape that fits.
+pub spec fn are_fitting_faces(faces: u8, parent: [Point], cube: Point, box: Sides) -> Bool {
+  opaque
+
+  every direction in 0..6 {
+    has_face(faces, direction) == fits(parent + [cube.plus(step(direction))], box)
+  }
+}
+
 // Returns the faces where a new cube leaves a shape that fits, for parents that fit.
 pub simd fn faces_that_fit(surveyed: Survey, box: Sides) -> FaceSets {
+  claim every cube in 0..surveyed.cubes { is_fitting_row(result[cube], surveyed, cube, box) }
+
   (x, y, z) = (surveyed.bounds(0), surveyed.bounds(1), surveyed.bounds(2))
   sides = rising(u8(box.x), u8(box.y), u8(box.z))
-
-  // A parent that has room to get longer along an axis can take a cube on any face along it.
   var roomy = zeros
   for k in 0..row_lanes {
-    (a, b, c) = (x.length(k), y.length(k), z.length(k))
-    roomy[k] = faces_if(has_room(sides, a +% 1, b, c), 0b000011)
-      | faces_if(has_room(sides, a, b +% 1, c), 0b001100)
-      | faces_if(has_room(sides, a, b, c +% 1), 0b110000)
+    roomy[k] = roomy_faces(sides, x.length(k), y.length(k), z.length(k))
   }
 
-  // Otherwise the new cube has to stay within the parent's bounds.
   var faces: FaceSets = [zeros; max_cubes]
   for cube in 0..surveyed.cubes {
-    place = surveyed.places[cube]
+    invariant every done in 0..cube { is_fitting_row(faces[done], surveyed, done, box) }
+
     var row = zeros
     for k in 0..row_lanes {
-      row[k] = roomy[k]
-        | faces_if(place[0][k] != x.highs[k], 0b000001)
-        | faces_if(place[0][k] != x.lows[k], 0b000010)
-        | faces_if(place[1][k] != y.highs[k], 0b000100)
-        | faces_if(place[1][k] != y.lows[k], 0b001000)
-        | faces_if(place[2][k] != z.highs[k], 0b010000)
-        | faces_if(place[2][k] != z.lows[k], 0b100000)
+      row[k] = roomy[k] | inner_faces(surveyed.places[cube], x, y, z, k)
     }
 
+    proof a_row_fits(row, surveyed, cube, box, x, y, z)
     faces[cube] = row
   }
 
   faces
+}
+
+spec fn is_fitting_row(row: Row, surveyed: Survey, cube: Int, box: Sides) -> Bool {
+  opaque
+
+  0 <= cube < surveyed.cubes and every k in 0..row_lanes {
+    parent = surveyed.parent(k)
+    if fits(parent, box) { are_fitting_faces(row[k], parent, parent[cube], box) }
+  }
+}
+
+// A parent that has room to get longer along an axis can take a cube on any face along it.
+inline fn roomy_faces(rising_sides: (u8, u8, u8), a: u8, b: u8, c: u8) -> u8 {
+  faces_if(has_room(rising_sides, a +% 1, b, c), 0b000011)
+    | faces_if(has_room(rising_sides, a, b +% 1, c), 0b001100)
+    | faces_if(has_room(rising_sides, a, b, c +% 1), 0b110000)
+}
+
+// A new cube on one of these faces stays within the parent's bounds.
+inline fn inner_faces(place: Places, x: Bounds, y: Bounds, z: Bounds, k: masks.Lane64) -> u8 {
+  faces_if(place[0][k] != x.highs[k], 0b000001)
+    | faces_if(place[0][k] != x.lows[k], 0b000010)
+    | faces_if(place[1][k] != y.highs[k], 0b000100)
+    | faces_if(place[1][k] != y.lows[k], 0b001000)
+    | faces_if(place[2][k] != z.highs[k], 0b010000)
+    | faces_if(place[2][k] != z.lows[k], 0b100000)
 }
 
 inline fn faces_if(is_allowed: Bool, faces: u8) -> u8 {

@@ -81,6 +81,15 @@ pub spec fn shape_of(faces: [Int], cubes: Int) -> [Point] {
   range_list(0, cubes).map(cube => place_of(faces, cube))
 }
 
+// Whether those are the shape's least and greatest coordinates along an axis.
+pub spec fn spans(points: [Point], axis: Int, low: Int, high: Int) -> Bool {
+  opaque
+
+  (every point in points { low <= point.along(2 * axis) <= high })
+    and (any point in points { point.along(2 * axis) == low })
+    and (any point in points { point.along(2 * axis) == high })
+}
+
 // Takes three directions to x, y and z, and then adds a shift.
 pub spec data Motion { x: Int, y: Int, z: Int, shift: Point }
 

@@ -191,6 +191,14 @@ pub fn Survey.run(edit self, parents: Trees) {
 
 // Leaves only these faces chosen.
 pub simd fn Survey.keep_only(edit self, faces: FaceSets) {
+  claim @cubes == old @cubes and @places == old @places
+  claim every cube in 0..@cubes {
+    every k in 0..row_lanes {
+      @sole[cube][k] == (old @sole)[cube][k] & faces[cube][k]
+        and @repeated[cube][k] == (old @repeated)[cube][k] & faces[cube][k]
+    }
+  }
+
   for cube in 0..@cubes {
     @sole[cube] = in_both(@sole[cube], faces[cube])
     @repeated[cube] = in_both(@repeated[cube], faces[cube])
@@ -198,6 +206,8 @@ pub simd fn Survey.keep_only(edit self, faces: FaceSets) {
 }
 
 inline fn in_both(a: Row, b: Row) -> Row {
+  claim every k in 0..row_lanes { result[k] == a[k] & b[k] }
+
   var faces = zeros
   for k in 0..row_lanes { faces[k] = a[k] & b[k] }
   faces
@@ -208,19 +218,47 @@ pub data Bounds { lows: Row, highs: Row }
 
 pub inline fn Bounds.length(self, lane: masks.Lane64) -> u8 { @highs[lane] -% @lows[lane] +% 1 }
 
+pub spec fn Bounds.are_of(self, points: [Point], axis: Int, lane: masks.Lane64) -> Bool {
+  geometry.spans(points, axis, signed(@lows[lane]), signed(@highs[lane]))
+}
+
+inline fn Bounds.widen(edit self, place: Row) {
+  claim every k in 0..row_lanes {
+    signed(@lows[k]) == min(signed((old @lows)[k]), signed(place[k]))
+      and signed(@highs[k]) == max(signed((old @highs)[k]), signed(place[k]))
+  }
+
+  for k in 0..row_lanes {
+    @lows[k] = u8.wrap(min(i8.wrap(@lows[k]), i8.wrap(place[k])))
+    @highs[k] = u8.wrap(max(i8.wrap(@highs[k]), i8.wrap(place[k])))
+  }
+}
+
 pub inline fn Survey.bounds(self, axis: Int) -> Bounds {
   require 0 <= axis < 3
+  claim every k in 0..row_lanes { result.are_of(@parent(k), axis, k) }
 
-  var lows = zeros, highs = zeros
+  var bounds = Bounds { lows: zeros, highs: zeros }
   for cube in 1..@cubes {
-    place = @places[cube][axis]
-    for k in 0..row_lanes {
-      lows[k] = u8.wrap(min(i8.wrap(lows[k]), i8.wrap(place[k])))
-      highs[k] = u8.wrap(max(i8.wrap(highs[k]), i8.wrap(place[k])))
+    invariant every k in 0..row_lanes { bounds.are_of(@parent(k)[..cube], axis, k) }
+
+    spec before = bounds
+    bounds.widen(@places[cube][axis])
+    prove every k in 0..row_lanes { bounds.are_of(@parent(k)[..cube + 1], axis, k) } by {
+      (done, added) = (@parent(k)[..cube], @parent(k)[cube])
+      prove @parent(k)[..cube + 1] == done + [added]
+      prove added.along(2 * axis) == signed(@places[cube][axis][k])
+      geometry.one_more_cube_widens_a_span(
+        done,
+        added,
+        axis,
+        signed(before.lows[k]),
+        signed(before.highs[k]),
+      )
     }
   }
 
-  Bounds { lows, highs }
+  bounds
 }
 
 // Each lane's cube is on a different earlier one, so all of those are tried, and the last whose

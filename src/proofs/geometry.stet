@@ -98,3 +98,16 @@ pub proof fn turning_keeps_a_polycube(motion: Motion, points: [Point]) {
     a_motion_turns_offsets(motion, points[a], points[b])
   }
 }
+
+pub proof fn one_more_cube_widens_a_span(
+  points: [Point],
+  added: Point,
+  axis: Int,
+  low: Int,
+  high: Int,
+) {
+  require spans(points, axis, low, high)
+
+  spec along = added.along(2 * axis)
+  claim spans(points + [added], axis, min(low, along), max(high, along))
+}

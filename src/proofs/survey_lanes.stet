@@ -1,7 +1,7 @@
 // What the survey's rows hold for one lane, in terms of points.
 part of survey
 
-spec fn signed(byte: u8) -> Int {
+pub spec fn signed(byte: u8) -> Int {
   if byte < 128 { Int(byte) } else { Int(byte) - 256 }
 }
 
