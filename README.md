@@ -110,6 +110,13 @@ These stop at the disk, and at the end of each thread.
 - It gives back everything that it took since it was last emptied exactly once, and nothing else, whatever collides. It's given every block that's drained for it, and its slots never outgrow the run's limit.
 - **It's never more than half full, and every search ends.** It's sized by the store's count, and is proved to have room for any keys that add up to that. A proof can't follow blocks through the store's lock and the disk, so that they don't come to more than the count is checked at run time, for each block.
 
+### The list
+- **The draft only becomes FILE after the whole count has succeeded,** and the last count is only printed after that.
+- Saving the list renames and removes nothing but the draft that it made.
+- The places that threads are given in the list neither overlap nor leave a gap.
+
+What's written in those places is only tested.
+
 ## What's checked at run time
 
 - Each spill file's length and each block's checksum, on every read. The checksum is a CRC-32, so random damage to a block gets past it once in four billion times.

@@ -9,6 +9,14 @@ import tasks
 // `fill` is given the draft, and threads may write to it at once. A file that can't be saved is
 // refused before that. Failures name the file, and not its draft.
 pub fn save<E>(name: Setting, fill: fn(io.File) fails E | io.Error) {
+  // It renames and removes nothing but the draft that it made.
+  claim before io.remove(removed) { io.create_new(removed) returned _ }
+  claim before io.rename(moved) { io.create_new(moved) returned _ }
+
+  // The draft only takes the file's name once it has been synced.
+  claim before io.rename(_) { io.File.sync returned _ }
+  claim if succeeds { io.rename returned _ }
+
   target: Path = "{name}"
   check_target(target)
   path: Path = "{name.parent_folder()}/polycubes-{Random.below(1 << 60).hex(15)}.partial"

@@ -81,6 +81,9 @@ fn print_count(cubes: Int, shapes: Size) { io.write_stdout("{cubes} {shapes}\n")
 
 // The last count is held back until the list has been saved.
 fn count_and_list(folder: io.Folder, plan: Plan, list: cli.File) {
+  claim before io.rename(_) { census.run returned _ }
+  claim before print_count(cubes, _) { cubes < plan.cubes or io.rename returned _ }
+
   var listed: Size = 0
   draft.save(list.setting(), file => {
     census.run(folder, plan, file, (cubes, shapes) => {
