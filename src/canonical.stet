@@ -169,8 +169,6 @@ simd fn Batch.reflect(edit self) {
       every i in 0..@size { @rows[done][i] == shape.opposite((old @rows)[done][i]) }
     }
 
-    invariant every left in cube..@cubes { @rows[left] == (old @rows)[left] }
-
     reflect_row(edit @rows[cube][..@size])
   }
 }

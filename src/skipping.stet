@@ -82,7 +82,5 @@ pub proof fn a_motion_keeps_the_rule(motion: Motion, from: [Point], to: [Point],
     score(to, moved) == score(from, point)
       and neighbors(to, moved) == neighbors(from, point)
       and (moved == motion.apply(added)) == (point == added)
-  } by {
-    geometry.a_motion_turns_offsets(motion, point, added)
   }
 }

@@ -242,20 +242,7 @@ pub inline fn Survey.bounds(self, axis: Int) -> Bounds {
   for cube in 1..@cubes {
     invariant every k in 0..row_lanes { bounds.are_of(@parent(k)[..cube], axis, k) }
 
-    spec before = bounds
     bounds.widen(@places[cube][axis])
-    prove every k in 0..row_lanes { bounds.are_of(@parent(k)[..cube + 1], axis, k) } by {
-      (done, added) = (@parent(k)[..cube], @parent(k)[cube])
-      prove @parent(k)[..cube + 1] == done + [added]
-      prove added.along(2 * axis) == signed(@places[cube][axis][k])
-      geometry.one_more_cube_widens_a_span(
-        done,
-        added,
-        axis,
-        signed(before.lows[k]),
-        signed(before.highs[k]),
-      )
-    }
   }
 
   bounds

@@ -70,7 +70,6 @@ proof fn either_side_can_be_reflected(motion: Motion, from: [Point], to: [Point]
   claim flipped(motion).matches(opposites(from), to)
   claim negated(motion).matches(from, opposites(to))
 
-  just_one_is_a_rotation(motion)
   moved = from.map(point => motion.apply(point))
   prove every point in from {
     flipped(motion).apply(zero().minus(point)) == motion.apply(point)
@@ -81,7 +80,6 @@ proof fn either_side_can_be_reflected(motion: Motion, from: [Point], to: [Point]
 
   prove opposites(from).map(point => flipped(motion).apply(point)) == moved
   prove from.map(point => negated(motion).apply(point)) == opposites(moved)
-  permutation_map(to, moved, point => zero().minus(point))
 }
 
 proof fn reflecting_takes_each_cube_across(cells: [Cell]) {
@@ -94,17 +92,11 @@ proof fn reflecting_takes_each_cube_across(cells: [Cell]) {
     shape.point_at(reflected(cells)[i]) == zero().minus(shape.point_at(cells[i]))
   } by {
     each_cube_is_near_the_origin(cells, i)
-    a_cell_goes_across(cells[i])
   }
 
   prove shape.points_at(reflected(cells))
     == shape.points_at(cells).map(point => through_origin.apply(point))
   geometry.turning_keeps_a_polycube(through_origin, shape.points_at(cells))
-}
-
-proof fn a_cell_goes_across(cell: Cell) {
-  require shape.point_at(cell).is_within(17)
-  claim shape.point_at(shape.opposite(cell)) == zero().minus(shape.point_at(cell))
 }
 
 proof fn rotated_copies_agree(motion: Motion, a: [Cell], b: [Cell]) {

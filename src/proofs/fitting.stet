@@ -30,7 +30,7 @@ proof fn a_side_limits_a_span(
 ) {
   require has_corners(points, low, high), 0 <= direction < 6
   require every point in points { 0 <= point.along(direction) + shift < side }
-  claim 0 <= high.minus(low).along(direction / 2 * 2) < side by { cases direction }
+  claim 0 <= high.minus(low).along(direction / 2 * 2) < side
 }
 
 proof fn what_goes_inside_is_short_enough(
@@ -43,9 +43,12 @@ proof fn what_goes_inside_is_short_enough(
   require has_corners(points, low, high), motion.is_isometry(), goes_inside(motion, points, box)
   claim holds_in_some_order(box, high.minus(low))
 
-  a_side_limits_a_span(points, low, high, motion.x, motion.shift.x, box.x)
-  a_side_limits_a_span(points, low, high, motion.y, motion.shift.y, box.y)
-  a_side_limits_a_span(points, low, high, motion.z, motion.shift.z, box.z)
+  // Each of the box's sides limits the length that the motion lays along it.
+  proof {
+    a_side_limits_a_span(points, low, high, motion.x, motion.shift.x, box.x)
+    a_side_limits_a_span(points, low, high, motion.y, motion.shift.y, box.y)
+    a_side_limits_a_span(points, low, high, motion.z, motion.shift.z, box.z)
+  }
 }
 
 // The rotation takes those directions to x, y and z.
@@ -65,8 +68,6 @@ proof fn a_rotation_puts_it_inside(
 
   spec is_short = box.holds(Motion { ..motion, z: z / 2 * 2 }.turn(high.minus(low)))
   claim if is_short { fits(points, box) }
-
-  prove if is_short { goes_inside(motion, points, box) }
 }
 
 proof fn the_lengths_decide(points: [Point], low: Point, high: Point, box: Sides) {
@@ -117,13 +118,11 @@ proof fn a_child_fits_if_it_has_space(
   spec added = cube.plus(step(direction))
   claim fits(parent + [added], box) == has_space(box, low, high, cube, direction)
 
-  prove low.x <= cube.x <= high.x and low.y <= cube.y <= high.y and low.z <= cube.z <= high.z
-  geometry.one_more_cube_widens_a_span(parent, added, 0, low.x, high.x)
-  geometry.one_more_cube_widens_a_span(parent, added, 1, low.y, high.y)
-  geometry.one_more_cube_widens_a_span(parent, added, 2, low.z, high.z)
+  // The parent fits, so a child with the same corners does too.
+  the_lengths_decide(parent, low, high, box)
+
   lower = Point { x: min(low.x, added.x), y: min(low.y, added.y), z: min(low.z, added.z) }
   higher = Point { x: max(high.x, added.x), y: max(high.y, added.y), z: max(high.z, added.z) }
-  the_lengths_decide(parent, low, high, box)
   the_lengths_decide(parent + [added], lower, higher, box)
 }
 
@@ -180,9 +179,7 @@ proof fn the_bits_say_which_have_space(
   require holds_in_some_order(box, high.minus(low)), 0 <= direction < 6
 
   claim has_face(faces_in_lane(place, box, x, y, z, k), direction)
-      == has_space(box, low, high, corner(place[0], place[1], place[2], k), direction) by {
-    cases direction
-  }
+    == has_space(box, low, high, corner(place[0], place[1], place[2], k), direction)
 
   (a, b, c) = (x.length(k), y.length(k), z.length(k))
   prove high.minus(low) == Point { x: Int(a) - 1, y: Int(b) - 1, z: Int(c) - 1 }
@@ -190,9 +187,13 @@ proof fn the_bits_say_which_have_space(
     and 1 <= b <= 18
     and 1 <= c <= 18
   each_bit_is_one_test(place, box, x, y, z, k)
-  sorting_finds_the_order(box, a +% 1, b, c)
-  sorting_finds_the_order(box, a, b +% 1, c)
-  sorting_finds_the_order(box, a, b, c +% 1)
+
+  // The parent may get longer along any of the three axes.
+  proof {
+    sorting_finds_the_order(box, a +% 1, b, c)
+    sorting_finds_the_order(box, a, b +% 1, c)
+    sorting_finds_the_order(box, a, b, c +% 1)
+  }
 }
 
 proof fn a_row_fits(

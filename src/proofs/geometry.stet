@@ -21,7 +21,6 @@ pub proof fn a_motion_turns_steps(motion: Motion, point: Point, direction: Int) 
   claim motion.apply(point.plus(step(source))) == motion.apply(point).plus(step(direction))
   claim motion.apply(point).along(direction) == point.along(source) + motion.shift.along(direction)
 
-  a_motion_turns_offsets(motion, point.plus(step(source)), point)
   prove motion.turn(step(source)) == step(direction)
 }
 
@@ -97,17 +96,4 @@ pub proof fn turning_keeps_a_polycube(motion: Motion, points: [Point]) {
   } by {
     a_motion_turns_offsets(motion, points[a], points[b])
   }
-}
-
-pub proof fn one_more_cube_widens_a_span(
-  points: [Point],
-  added: Point,
-  axis: Int,
-  low: Int,
-  high: Int,
-) {
-  require spans(points, axis, low, high)
-
-  spec along = added.along(2 * axis)
-  claim spans(points + [added], axis, min(low, along), max(high, along))
 }

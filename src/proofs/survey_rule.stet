@@ -261,8 +261,10 @@ proof fn a_new_tip_is_kept_if_it_leads(points: [Point], cube: Int, direction: In
     every_cube_has_a_neighbor(points, cube)
   }
 
-  // To be kept it only has to tie with the other tips, but to be the only top tip it has to win.
+  // To be kept it only has to tie with the other tips.
   prove is_kept(child, added) == other_tips_score_at_most(points, cube, added, score)
+
+  // To be the only top tip it has to win.
   prove is_only_top_tip(child, added)
     == (score > 0 and other_tips_score_at_most(points, cube, added, score - 1))
   scores_are_those_in_the_child(points, cube, direction)

@@ -212,7 +212,6 @@ pub proof fn a_motion_keeps_the_look(motion: Motion, from: [Point], to: [Point],
   require motion.matches(from, to)
   claim looks_asymmetric(to, mirror) == looks_asymmetric(from, mirror)
 
-  all_pairs_are_counted(digests_of(from))
   all_digests_turn(motion, from, to)
   turning_keeps_equal_pairs(motion, digests_of(from), digests_of(to))
 }
