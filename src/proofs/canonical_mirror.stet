@@ -78,7 +78,10 @@ proof fn either_side_can_be_reflected(motion: Motion, from: [Point], to: [Point]
     a_point_goes_across(motion, point)
   }
 
+  // Going across twice before the motion changes nothing.
   prove opposites(from).map(point => flipped(motion).apply(point)) == moved
+
+  // Going across after it gives the mirror image of what it gave.
   prove from.map(point => negated(motion).apply(point)) == opposites(moved)
 }
 
@@ -96,6 +99,8 @@ proof fn reflecting_takes_each_cube_across(cells: [Cell]) {
 
   prove shape.points_at(reflected(cells))
     == shape.points_at(cells).map(point => through_origin.apply(point))
+
+  // Going across the origin is a motion, so the cubes stay joined.
   geometry.turning_keeps_a_polycube(through_origin, shape.points_at(cells))
 }
 
