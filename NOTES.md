@@ -1,8 +1,7 @@
 # Notes
 
 ## Open questions about the spec
-- Is a symbolic link at `--list`'s FILE an ordinary file? Here it isn't, even if it leads to one, so the run exits with 1 and changes neither.
-- Does "a run never removes what another run left" cover a killed run's unfinished list? Here it does. The standard library's saves remove such a file, so the program makes a draft of its own beside FILE. Limits can't name FILE's folder, so package.stet has to say `may edit anything`. If the next run for the same FILE may remove the draft, that line can go back to naming the spill folder and FILE.
+- What should `--no-spill` do when the waiting keys outgrow `--memory`? The ticket says to keep them in memory, but doesn't lift the budget (rule 5). So here the budget still holds, even the default of 1G, and the run stops with 1 and says to raise it. The default is enough for 13 cubes, and not for 14. If `--no-spill` should take whatever memory it needs, rule 5 has to change.
 
 ## Rules that must always hold
 1. Every shape that fits the box, if there is one, is counted exactly once, however it's turned or moved, and no other shape is. Mirror images are two, but with `--mirror` a pair counts once, and so does a shape that's its own mirror image.
@@ -13,16 +12,19 @@
 6. Duplicates are only ever removed in a cache-sized table. A partition that doesn't fit is split.
 7. The list has exactly the shapes of the last count, each once, and the same lines whatever the threads, the budget and the table.
 8. FILE is never a partial list.
-9. A run never removes what another run left.
+9. A run never removes what another run left, not even a killed run's unfinished list.
+10. With `--no-spill`, no spill file or spill folder is ever made.
+11. Every count that's printed with `--no-spill` is the same as without it.
 
 ## Other rules
 - Sizes are in powers of 1,024, so `1G` is 1 GiB.
-- An eighth of the budget is kept for splitting partitions, so spilling starts at seven eighths.
-- Each run spills in a private folder of its own inside the spill folder, so runs can share one. It's made at the start, so a spill folder that can't be written fails at once, even if nothing would have spilled.
+- An eighth of the budget is kept for splitting partitions, so spilling starts at seven eighths. With `--no-spill` nothing is kept back, and the run only stops when the whole budget is too small.
+- Without `--no-spill`, each run spills in a private folder of its own inside the spill folder, so runs can share one. It's made at the start, so a spill folder that can't be written fails at once, even if nothing would have spilled.
 - A partition's file is removed as soon as it has been read. The run's folder is removed at the end, after a failure, and after SIGINT, SIGTERM or SIGHUP. A kill or a crash leaves it behind.
 - A progress report counts only the partitions that are finished, of 256. With many threads it can stay at 0% for much of a pass.
 - A stopped run can't be resumed. It starts again from one cube.
 - If the reader of the counts goes away, the run ends quietly with 141 at the next count.
 - A side of a box is written in digits alone, so `03` is 3, and `+3` is refused.
+- A symbolic link at FILE is refused, wherever it leads.
 - A list that replaces an older FILE keeps its permissions, even if it was read-only. Until then the disk has to hold both.
 - Once the whole list has become FILE it stays, even if a signal or a failure then keeps the last count from being printed.
