@@ -66,17 +66,17 @@ fn Tally.reserve(edit self, bytes: Size) -> Size {
 
 fn Tally.progress(self) -> Progress { Progress { finished: @finished, shapes: @shapes } }
 
-// Reports each size's count as soon as it's complete. Spill files go in `folder`, and the last
-// size's shapes in `list`, which has to be empty.
+// Reports each size's count as soon as it's complete. Spill files go in `folder`, and with none,
+// the keys have to fit the budget. The last size's shapes go in `list`, which has to be empty.
 pub fn run<E>(
-  folder: io.Folder,
+  folder: read io.Folder?,
   plan: Plan,
   list: read io.File? = none,
   report: fn(Cubes, Size) fails E,
 ) {
   claim before Ledger.new(budget_bytes) { budget_bytes == plan.budget_bytes }
 
-  with Store = Ledger.new(plan.budget_bytes) {
+  with Store = Ledger.new(plan.budget_bytes, can_spill: folder is not none) {
     var seed = Scatter.new(folder, Partition.whole(1), max_split_bits)
     seed.add_keys([packing.one_cube_key])
     seed.finish()
@@ -86,7 +86,7 @@ pub fn run<E>(
 }
 
 // Counts the stored shapes of one size. Unless it's the last, their children take their place.
-fn run_pass(folder: io.Folder, plan: Plan, cubes: Cubes, list: read io.File? = none) -> Size {
+fn run_pass(folder: read io.Folder?, plan: Plan, cubes: Cubes, list: read io.File? = none) -> Size {
   with Pass = Tally {} {
     tasks.cancel_when(
       () => cores.each(plan.threads, _ => work(folder, plan, cubes, list)),
@@ -98,7 +98,7 @@ fn run_pass(folder: io.Folder, plan: Plan, cubes: Cubes, list: read io.File? = n
 }
 
 // One thread's share of a pass.
-fn work(folder: io.Folder, plan: Plan, cubes: Cubes, list: read io.File?) {
+fn work(folder: read io.Folder?, plan: Plan, cubes: Cubes, list: read io.File?) {
   // It fails if a spill file is found damaged or can't be read. No helper swallows that.
   claim if succeeds { spill.consume never failed }
 
@@ -136,7 +136,7 @@ fn add_to_list(list: io.File, plan: Plan, keys: [ShapeKey]) {
 
 // Takes partitions until none is left, and passes on their distinct keys.
 fn count_partitions<E>(
-  folder: io.Folder,
+  folder: read io.Folder?,
   plan: Plan,
   cubes: Cubes,
   visit: fn(Partition, [Tail]) fails E,

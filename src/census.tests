@@ -94,6 +94,40 @@ test "whatever the disk does, a count that's reported is right" {
   expect counts == published[..counts.size]
 }
 
+// Returns the counts that a run with no spill folder reports before it ends or outgrows its budget.
+fn counts_in_memory(plan: Plan) -> List<Size> {
+  var counts = List<Size>()
+  run(none, plan, (_, shapes) => counts.push(shapes)) catch store.OverBudget(_) {
+    expect counts.size < plan.cubes
+    return counts
+  }
+
+  expect counts.size == plan.cubes
+  counts
+}
+
+test "with no spill folder, the counts are the same, whatever the threads and the table" {
+  plan = Plan { ..roomy, threads: each(1, 3), table_slots: each(2, 1024) }
+  expect counts_in_memory(plan) == published[..6]
+}
+
+// The single cube takes 9 bytes, with its block's header.
+test "with no spill folder, the keys may fill the budget to its last byte" {
+  expect counts_in_memory(Plan { ..roomy, cubes: 1, budget_bytes: 9 }) == [1]
+  expect counts_in_memory(Plan { ..roomy, cubes: 1, budget_bytes: 8 }).is_empty()
+}
+
+test "with no spill folder, a count that's reported is right on any budget" (budget_bytes: u8) {
+  plan = Plan { cubes: 5, threads: each(1, 3), budget_bytes, table_slots: 2 }
+  counts = counts_in_memory(plan)
+  expect counts == published[..counts.size]
+}
+
+test "threads that outgrow the budget together stop the run before that size's count" {
+  plan = Plan { cubes: 4, threads: 3, budget_bytes: 40, table_slots: 2 }
+  expect simulate(only: [], () => counts_in_memory(plan)) == published[..2]
+}
+
 fn key(points: [Point]) -> u64 {
   cells = plain.to_cells(points)
   var batch = Batch.new(points.size)

@@ -12,7 +12,7 @@ const worthwhile_part = 4096
 // Drains the partition, and passes on each of its keys once, a tableful at a time. Those are the
 // tails of some part of it.
 pub fn each_distinct<E>(
-  folder: io.Folder,
+  folder: read io.Folder?,
   source: Partition,
   edit table: KeyTable,
   visit: fn(Partition, [Tail]) fails E,
@@ -53,7 +53,7 @@ pub fn each_distinct<E>(
 }
 
 // Empties the table, and moves all of a partition's blocks to it.
-fn fill_table(folder: io.Folder, source: Partition, key_count: Size, edit table: KeyTable) {
+fn fill_table(folder: read io.Folder?, source: Partition, key_count: Size, edit table: KeyTable) {
   claim if succeeds { store.drain(_, source) returned _ }
   claim if succeeds { KeyTable.add_block.calls.size == store.pass_on.calls.size }
   claim if succeeds {
@@ -68,7 +68,7 @@ fn fill_table(folder: io.Folder, source: Partition, key_count: Size, edit table:
 }
 
 // Moves a partition's keys to its parts, and returns those.
-fn split(folder: io.Folder, source: Partition, bits: SplitBits) -> List<Partition> {
+fn split(folder: read io.Folder?, source: Partition, bits: SplitBits) -> List<Partition> {
   claim if succeeds {
     store.drain(_, source) returned _ and Scatter.finish returned _
   }

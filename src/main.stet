@@ -14,7 +14,7 @@ import ./fitting { Sides }
 import ./key_table { slot_bytes }
 import ./shape
 import ./spill { Damaged }
-import ./store { Canceled }
+import ./store { Canceled, OverBudget }
 
 type Cubes = Int where 1 <= it <= shape.max_cubes, "has to be from 1 to 18"
 type Threads = Int where 1 <= it <= census.max_threads, "has to be from 1 to 256"
@@ -104,6 +104,8 @@ fn count(plan: Plan, spill_in: Path, list: cli.File?) -> u8 {
   }) catch failure {
     return match failure {
       Damaged(found) => report_error("spill file {found.file} {found.damage.message}")
+      OverBudget(_) =>
+        report_error("the waiting keys don't fit in --memory: raise it, or leave out --no-spill")
       Canceled(_) | io.Error(io.Error { reason: :canceled, .. }) => report_error("interrupted")
       io.Error(io.Error { reason: :closed, .. }) => closed_pipe_code
       io.Error(error) => report_error(error.unquoted())

@@ -20,7 +20,7 @@ type Filled = u16 where it < buffer_bytes
 
 // It has to be finished, or the keys in its buffers would be lost.
 pub unique type Scatter {
-  folder: read io.Folder,
+  folder: read io.Folder?,
   whole: Partition,
   pub readonly bits: SplitBits,
   // How much of a tail is left in a part.
@@ -87,7 +87,7 @@ spec fn is_same_split(a: Scatter, b: Scatter) -> Bool {
   a.whole == b.whole and a.bits == b.bits and a.kept_bits == b.kept_bits
 }
 
-pub fn Scatter.new(folder: io.Folder, whole: Partition, bits: SplitBits) -> Scatter {
+pub fn Scatter.new(folder: read io.Folder?, whole: Partition, bits: SplitBits) -> Scatter {
   require bits <= whole.tail_bits()
   claim result.whole == whole and result.bits == bits
   claim every part in 0..max_parts { result.tails_of(part).size == 0 }

@@ -1,5 +1,6 @@
 // Keeps the keys of every partition, in memory up to a budget and on disk beyond it. All threads
-// share one ledger, and read and write the files outside its lock.
+// share one ledger, and read and write the files outside its lock. A run that has no spill folder
+// fails if its keys outgrow the budget.
 import io
 import tasks
 import ./block { Block }
@@ -20,8 +21,12 @@ type Contents {
 // A block that there's no room for, and the place that's been reserved for it in its file.
 pub data Overflow { offset: Size, keys: Block }
 
+// There's no room for a block, and the run can't spill.
+pub data OverBudget {}
+
 pub type Ledger {
   budget_bytes: Size,
+  can_spill: Bool,
   held_bytes: Size = 0,
   spilled_bytes: Size = 0,
   partitions: Map<Partition, Contents> = Map(),
@@ -49,50 +54,70 @@ spec fn Ledger.contents(self, source: Partition) -> Contents {
 }
 
 spec fn changes_only(source: Partition, before: Ledger, after: Ledger) -> Bool {
-  after.budget_bytes == before.budget_bytes and every other: Partition {
-    other == source or after.partitions.get(other) == before.partitions.get(other)
-  }
+  after.budget_bytes == before.budget_bytes
+    and after.can_spill == before.can_spill
+    and every other: Partition {
+      other == source or after.partitions.get(other) == before.partitions.get(other)
+    }
 }
 
 spec fn bytes_in_memory(contents: Contents) -> Int { contents.blocks.sum(keys => keys.size) }
 
-pub fn Ledger.new(budget_bytes: Size) -> Ledger {
+pub fn Ledger.new(budget_bytes: Size, can_spill: Bool = true) -> Ledger {
   claim result.budget_bytes == budget_bytes and result.partitions.size == 0
+  claim result.can_spill == can_spill
 
-  Ledger { budget_bytes }
+  Ledger { budget_bytes, can_spill }
 }
 
 // An eighth of the budget is kept for the parts of a partition that's being split. They're read
-// again at once, so it would be a waste to send them to disk.
-fn room_for(to: Partition, budget_bytes: Size) -> Size {
+// again at once, so it would be a waste to send them to disk. A run that can't spill keeps nothing
+// back, since it would only fail sooner.
+fn room_for(to: Partition, budget_bytes: Size, can_spill: Bool) -> Size {
   claim 7 * budget_bytes <= 8 * result and result <= budget_bytes
 
-  if to.depth > max_split_bits { budget_bytes } else { budget_bytes - budget_bytes / 8 }
+  if to.depth > max_split_bits or not can_spill {
+    budget_bytes
+  } else {
+    budget_bytes - budget_bytes / 8
+  }
 }
 
-// Keeps the block if the budget allows. Otherwise the caller has to write it.
-pub fn Ledger.add(edit self, to: Partition, take keys: Block) -> Overflow? {
+// Keeps the block if the budget allows. Otherwise the caller has to write it, if the run can spill.
+pub fn Ledger.add(edit self, to: Partition, take keys: Block) -> Overflow? fails OverBudget {
   claim changes_only(to, old self, self)
-  claim (result is none) == (old @held_bytes + (old keys).size <= room_for(to, @budget_bytes))
+  spec needed = old @held_bytes + (old keys).size
+  claim fails == (not @can_spill and needed > @budget_bytes)
+  claim if fails { identical(self, old self) }
+  claim if succeeds {
+    (result is none) == (needed <= room_for(to, @budget_bytes, @can_spill))
+  }
 
   // The block is kept whole, or handed back whole with a place that no other block has.
   spec before = (old self).contents(to)
-  claim @partitions.get(to) is some(after) and after.taken == before.taken and match result {
-    none => after.blocks == before.blocks + [old keys]
-      and after.spilled_bytes == before.spilled_bytes
-      and after.spilled == before.spilled
-    some(overflow) => overflow.keys == old keys
-      and overflow.offset == before.spilled_bytes
-      and after.spilled_bytes == overflow.offset + overflow.keys.size
-      and after.blocks == before.blocks
-      and after.spilled == before.spilled + [old keys]
+  claim if succeeds {
+    @partitions.get(to) is some(after) and after.taken == before.taken and match result {
+      none => after.blocks == before.blocks + [old keys]
+        and after.spilled_bytes == before.spilled_bytes
+        and after.spilled == before.spilled
+      some(overflow) => overflow.keys == old keys
+        and overflow.offset == before.spilled_bytes
+        and after.spilled_bytes == overflow.offset + overflow.keys.size
+        and after.blocks == before.blocks
+        and after.spilled == before.spilled + [old keys]
+    }
   }
 
-  claim @contents(to).key_count == before.key_count + block.tails_of(old keys, to).size
+  claim if succeeds {
+    @contents(to).key_count == before.key_count + block.tails_of(old keys, to).size
+  }
+
+  fits = keys.size <= room_for(to, @budget_bytes, @can_spill) - @held_bytes
+  if not fits and not @can_spill { fail OverBudget {} }
 
   edit contents = @partitions.get_or_insert(to, Contents {})
   contents.key_count += block.tail_count(keys, to.tail_bits())
-  if keys.size <= room_for(to, @budget_bytes) - @held_bytes {
+  if fits {
     @held_bytes += keys.size
     contents.blocks.push(keys)
     return none
@@ -159,7 +184,7 @@ pub fn stop_if_canceled() {
   if not tasks.yield_now() { fail Canceled {} }
 }
 
-pub fn put(folder: io.Folder, to: Partition, take keys: Block) {
+pub fn put(folder: read io.Folder?, to: Partition, take keys: Block) {
   // The block goes to the ledger once, and if that hands it back, to its place in the file.
   claim Store.add.calls.size <= 1
   claim before Store.add(whose, given) { whose == to and given == keys }
@@ -174,12 +199,12 @@ pub fn put(folder: io.Folder, to: Partition, take keys: Block) {
 
   stop_if_canceled()
   Overflow { offset, keys: spilled } = Store.add(to, keys) else return
-  spill.write_block(folder, to, offset, spilled)
+  spill.write_block(spill_folder(folder), to, offset, spilled)
 }
 
 // Passes on all of a partition's blocks, and frees its memory and its file. Every `put` to it has
 // to have returned.
-pub fn drain<E>(folder: io.Folder, source: Partition, visit: fn([u8]) fails E) {
+pub fn drain<E>(folder: read io.Folder?, source: Partition, visit: fn([u8]) fails E) {
   claim before Store.take_block(whose) { whose == source }
   claim before Store.close(whose) { whose == source and last Store.take_block returned none }
 
@@ -218,8 +243,12 @@ pub fn drain<E>(folder: io.Folder, source: Partition, visit: fn([u8]) fails E) {
 
   length = Store.close(source)
   if length > 0 {
-    spill.consume(folder, source, length, keys => pass_on(keys, visit))
+    spill.consume(spill_folder(folder), source, length, keys => pass_on(keys, visit))
   }
+}
+
+fn spill_folder(folder: read io.Folder?) -> read io.Folder {
+  folder else panic("a run that has no spill folder spills nothing")
 }
 
 fn pass_on<E>(keys: [u8], visit: fn([u8]) fails E) {

@@ -61,6 +61,18 @@ test "the last eighth of the budget is only for the parts of a split" {
   expect ledger.add(part(0), List.filled(10, u8(0))) is none
 }
 
+test "a ledger that can't spill uses its whole budget, and refuses a block beyond that" {
+  whole_part = Partition.whole(9).part(8, 0)
+  var ledger = Ledger.new(80, can_spill: false)
+  expect ledger.add(whole_part, List.filled(59, u8(0))) is none
+  expect ledger.add(whole_part, List.filled(22, u8(0))) fails OverBudget {}
+  expect ledger.add(whole_part, List.filled(21, u8(0))) is none
+  expect ledger.add(part(0), block_of([1], 16)) fails OverBudget {}
+  expect ledger.held_bytes == 80 and ledger.total_spilled() == 0
+  expect ledger.take_block(whole_part) is not none
+  expect ledger.add(part(0), block_of([1], 16)) is none
+}
+
 expect part(0).tail_bits() == 16
 
 test "threads that fill one partition at the same time lose nothing" {
