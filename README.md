@@ -23,9 +23,10 @@ Build it with `stet build`, which writes tmp/main. Each line is a number of cube
 | `-m`, `--memory SIZE` | How much of the partitions to keep in memory. Each thread needs up to about 20 MB more, with the default table | `1G` |
 | `--table SIZE` | The size of each thread's hash table, a power of two that fits its L2 cache | `1M` |
 | `--spill FOLDER` | Where to spill. Choose a real disk if the temporary folder is in memory | `$TMPDIR` or /tmp |
+| `--no-spill` | Keep the waiting keys in memory, and never spill them, as described below | It spills beyond `--memory` |
 | `-p`, `--progress` | Report on standard error every five seconds of a long pass | Off |
 
-It exits with 1 if a spill file is damaged or can't be written or read, or if the list can't be saved, and with 2 for a wrong command line. The counts printed before a failure are complete.
+It exits with 1 if a spill file is damaged or can't be written or read, if the list can't be saved, or if `--no-spill` outgrows `--memory`, and with 2 for a wrong command line. The counts printed before a failure are complete.
 
 A key has room for 18 cubes, which is 3.5 trillion shapes. The last size takes about 5 bytes a shape at 13 or 14 cubes, and 6 or 7 above that, in memory and on disk together. On four busy 2.1 GHz cores with AVX-512 (it takes a third longer with only AVX2):
 
@@ -50,11 +51,19 @@ Each line is a shape, with its cubes as `x,y,z` in rising order, moved so that i
 
 The list is written as it's found, and takes under a megabyte a thread. For 12 cubes it's 1.3 GB. It goes to a draft in FILE's folder, which becomes FILE once it's whole, just before the last count is printed. A failure, SIGINT, SIGTERM or SIGHUP before then removes the draft, and leaves an older FILE as it was. If the folder is missing or can't be written, or FILE is a folder, a symbolic link, a pipe or a device, the run fails before it prints any count.
 
+## Counting without a spill folder
+
+    $ tmp/main 14 --no-spill --memory 6G
+
+With `--no-spill`, the run makes no spill file and no spill folder. It ignores `--spill` and the temporary folder, which may be missing or read-only. It writes to no disk at all, apart from `--list`'s draft and FILE. The system may still swap, so choose a budget that fits the machine's memory.
+
+`--memory` still limits the waiting keys. If they outgrow it, the run stops with 1 and says so, and the counts that it has printed are right. The default of `1G` is enough for 13 cubes. For 14 give `6G`, or `3G` with `--mirror`. Memory is only taken as it's needed.
+
 ## After a kill
 
 A run never removes what another left. So after SIGKILL, SIGQUIT, a second Ctrl-C, a CPU limit or a crash, remove these by hand, once no run is using them. Each can be many gigabytes.
 
-- The folder `tmp-…~` in the spill folder.
+- The folder `tmp-…~` in the spill folder. With `--no-spill` there's none.
 - With `--list`, the draft `polycubes-….partial` in FILE's folder.
 
 ## How it works

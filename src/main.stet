@@ -29,6 +29,7 @@ data Options {
   memory: Text = "1G",  // how much of the partitions to keep in memory before spilling to disk
   table: Text = "1M",  // the size of each thread's hash table, which should fit its cache
   spill: cli.File?,  // the folder to spill in (default: the temporary folder)
+  no_spill: Bool,  // never spill, ignore --spill, and stop if the waiting keys outgrow --memory
   progress: Bool,  // report progress on standard error every few seconds
 }
 
@@ -80,7 +81,7 @@ fn plan_for(options: Options) -> Plan {
 fn print_count(cubes: Int, shapes: Size) { io.write_stdout("{cubes} {shapes}\n") }
 
 // The last count is held back until the list has been saved.
-fn count_and_list(folder: io.Folder, plan: Plan, list: cli.File) {
+fn count_and_list(folder: read io.Folder?, plan: Plan, list: cli.File) {
   claim before io.rename(_) { census.run returned _ }
   claim before print_count(cubes, _) { cubes < plan.cubes or io.rename returned _ }
 
@@ -94,14 +95,26 @@ fn count_and_list(folder: io.Folder, plan: Plan, list: cli.File) {
   print_count(plan.cubes, listed)
 }
 
-// Each run has a spill folder of its own, which is removed however the count ends.
-fn count(plan: Plan, spill_in: Path, list: cli.File?) -> u8 {
-  file_changes.with_temp_folder_in(spill_in, (_, folder) => {
-    match list {
-      some(file) => count_and_list(folder, plan, file)
-      none => census.run(folder, plan, (cubes, shapes) => print_count(cubes, shapes))
+fn count_in(folder: read io.Folder?, plan: Plan, list: cli.File?) {
+  match list {
+    some(file) => count_and_list(folder, plan, file)
+    none => census.run(folder, plan, (cubes, shapes) => print_count(cubes, shapes))
+  }
+}
+
+// A run that may spill has a folder of its own, which is removed however the count ends.
+fn count(plan: Plan, options: Options) -> u8 {
+  {
+    if options.no_spill {
+      count_in(none, plan, options.list)
+    } else {
+      spill_in = options.spill?.path() else io.temp_folder()
+      file_changes.with_temp_folder_in(
+        spill_in,
+        (_, folder) => count_in(folder, plan, options.list),
+      )
     }
-  }) catch failure {
+  } catch failure {
     return match failure {
       Damaged(found) => report_error("spill file {found.file} {found.damage.message}")
       OverBudget(_) =>
@@ -121,12 +134,8 @@ fn main() -> u8 {
   cores.use_huge_pages()
   options = cli.read<Options>(program) catch e { return cli.report(e) }
   plan = plan_for(options) catch e { return cli.report(e) }
-  spill_in = options.spill?.path() else io.temp_folder()
-  (exit_code, received) = sockets.until_signal(
-    [:int, :term, :hup],
-    cleanup_time,
-    () => count(plan, spill_in, options.list),
-  )
+  (exit_code, received) =
+    sockets.until_signal([:int, :term, :hup], cleanup_time, () => count(plan, options))
   if received is some(signal) { Signals.exit_with_signal(signal) }
   exit_code
 }

@@ -50,6 +50,7 @@ test "the plan follows each option, or its default" {
     list: none,
     threads: none,
     spill: none,
+    no_spill: false,
     progress: false,
   }
 
@@ -61,7 +62,10 @@ test "the plan follows each option, or its default" {
     progress_interval: forever,
   }
 
+  expect plan_for(Options { ..plain, no_spill: true }) == plan_for(plain)
+
   chosen = Options { ..plain, threads: 77, memory: "1.5M", table: "4K", progress: true }
+  expect plan_for(Options { ..chosen, no_spill: true }) == plan_for(chosen)
   expect plan_for(chosen) == Plan {
     cubes: 9,
     threads: 77,
@@ -204,4 +208,54 @@ test "the help explains how to choose and list shapes" with scenarios {
     help = run_command("--help").stdout
     expect ["--mirror", "--box AxBxC", "--list FILE"].all(option => help.contains(option))
   })
+}
+
+test "--no-spill ignores a spill folder that would stop the run" with scenarios {
+  with_tool(() => {
+    expect run_command("5 --no-spill --spill missing") == printed([1, 1, 2, 8, 29])
+    expect run_command("5 --no-spill --spill big/notes") == printed([1, 1, 2, 8, 29])
+    expect run_command("5 --spill missing")
+      == CommandResult { exit_code: 1, stderr: "polycubes: missing: no such file or folder\n" }
+  })
+}
+
+test "--no-spill works with the other options, even on a full disk" with scenarios {
+  with_tool(() => {
+    main_host().edit_disk(disk => { disk.free_bytes = 0 })
+    expect run_command("--no-spill 6 --mirror -j 3") == printed([1, 1, 2, 7, 23, 112])
+    expect run_command("13 --box 2x3x2 --table 16 -j 2 --no-spill")
+      == printed([1, 1, 2, 7, 19, 45, 62, 59, 29, 12, 2, 1, 0])
+  })
+}
+
+test "with --no-spill, a list is saved or refused as ever" with scenarios {
+  with_tool(() => {
+    write_file("shapes.txt", "an older list\n")
+    expect run_command("4 --box 2x2x2 --mirror --no-spill --spill missing --list shapes.txt")
+      == printed([1, 1, 1, 3])
+    expect has_lines("shapes.txt", in_small_box[..3])
+
+    for name in ["missing/shapes.txt", "big", "/dev/null"] {
+      refusal = run_command("5 --no-spill --list {name}")
+      expect refusal.exit_code == 1 and refusal == run_command("5 --list {name}")
+    }
+  })
+}
+
+test "with --no-spill, keys that outgrow the budget stop the run, and leave an older list"
+    with scenarios {
+  list = each("", " --list big/notes")
+  with_tool(() => {
+    expect run_command("6 --no-spill -j 1 -m 1K --spill big{list}") == CommandResult {
+      exit_code: 1,
+      stdout: "1 1\n2 1\n3 2\n4 8\n",
+      stderr: "polycubes: the waiting keys don't fit in --memory: raise it, or leave out --no-spill\n",
+    }
+
+    expect is_tidy() and read_file("big/notes") == "mine"
+  })
+}
+
+test "the help explains --no-spill" with scenarios {
+  with_tool(() => { expect run_command("--help").stdout.contains("--no-spill") })
 }

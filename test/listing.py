@@ -61,6 +61,7 @@ def finish_early(run, cubes):
 for choice, count in [("9", 48311), ("9 --mirror", 25413), ("18 --box 3x3x3", 145803)]:
     lines = listed(choice, count)
     assert listed(f"{choice} --threads 7 --memory 256K --table 2K", count) == lines
+    assert listed(f"{choice} --no-spill", count) == lines
     for line in lines[::count // 500]:
         assert line == least_line(line, "--mirror" in choice), line
 
