@@ -108,8 +108,10 @@ These stop at `Grower.grow` and `Grower.add_to_batch`, which carry shapes from e
 ### Buffers, blocks and the store
 - **Keys that are put in a block's bytes come back as the same keys,** in memory and after the block has been given its header and checked.
 - **The buffers send every key to the part that its hash names, exactly once,** unless the run fails. A split passes every block that it's given to the buffers whole, and then empties them. Every part of a split is drained.
-- **The store loses no block.** It keeps each one, or has it written at the next free place in its partition's file. Draining a partition takes every block that's in memory, and asks for a file as long as all the others. Its count of a partition's keys is exact, and work on one partition changes no other.
+- **The store loses no block.** It keeps each one, or has it written at the next free place in its partition's file, unless the run fails. Draining a partition takes every block that's in memory, and asks for a file as long as all the others. Its count of a partition's keys is exact, and work on one partition changes no other.
 - The blocks that it holds in memory never exceed the run's budget. A new block is kept if it fits in seven eighths of the budget, and perhaps in the rest.
+- **With `--no-spill`, no spill folder is made,** and the temporary folder isn't looked up. The count opens no other folder, and without one no block is written to a file.
+- A run without a spill folder is refused a block exactly when that would take it over the whole budget.
 - A block from a file is used only if its checksum is right, and the check never panics. Changing any one byte of its keys or its checksum gets it refused.
 - Reading a file only succeeds if it has the length that was written, and blocks that pass their check make up all of it. Each of those is passed on. A thread whose read fails, fails too.
 
@@ -135,6 +137,7 @@ What's written in those places is only tested.
 
 - That the counts are right. The shapes themselves are compared with a plain in-memory enumeration up to 9 cubes, and whole runs up to 8. Counts are compared with the published ones up to 12 (test/counts.sh) and 14 (slow/billion.sh).
 - That the counts are right with `--mirror` and `--box`. Mirror pairs are compared with the plain enumeration up to 8 cubes, and their counts with the published ones up to 12 (test/choosing.sh) and 14 (slow/billion.sh). Boxes are compared with it up to 6 cubes, and with known counts up to 18.
+- That `--no-spill` gives the same lists, and the same counts up to 13 cubes (test/no_spill.py) and 14 (slow/billion.sh). That a run which outgrows its budget stops with 1, after only right counts, and leaves an older FILE.
 - That the list is right. Lines are compared with a plain version on generated shapes of up to 18 cubes, and whole lists at 6. Larger lists have to match their count, repeat no line, and stay the same with other threads, budgets and tables (test/listing.py).
 - That FILE is the older file or a whole list after a kill, a power loss or a failing disk, that the draft is removed after a failure or a signal, and that a killed run's files are left alone.
 - That the largest sizes work. The descendants of generated shapes, rods, blocks and rings go through two whole passes that end at 15 to 18 cubes, with every block on disk, and are compared with a plain version. On generated shapes of up to 18 cubes, a shape's parents have to agree on its key.

@@ -75,6 +75,7 @@ pub fn run<E>(
   report: fn(Cubes, Size) fails E,
 ) {
   claim before Ledger.new(budget_bytes) { budget_bytes == plan.budget_bytes }
+  claim before Ledger.new(_, can_spill) { can_spill == (folder is not none) }
 
   with Store = Ledger.new(plan.budget_bytes, can_spill: folder is not none) {
     var seed = Scatter.new(folder, Partition.whole(1), max_split_bits)

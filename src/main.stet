@@ -104,6 +104,19 @@ fn count_in(folder: read io.Folder?, plan: Plan, list: cli.File?) {
 
 // A run that may spill has a folder of its own, which is removed however the count ends.
 fn count(plan: Plan, options: Options) -> u8 {
+  claim if options.no_spill {
+    file_changes.with_temp_folder_in never called and io.temp_folder never called
+  }
+
+  // A spill file is written in an open folder, and there's no other way to get one.
+  claim never uses files except [
+    file_changes.with_temp_folder_in,
+    spill.write_block,
+    spill.consume,
+    draft.save,
+    census.add_to_list,
+  ]
+
   {
     if options.no_spill {
       count_in(none, plan, options.list)

@@ -36,6 +36,8 @@ pub type Ledger {
   claim @held_bytes == @partitions.values().sum(contents => bytes_in_memory(contents))
   // A partition's count covers every block that it was given, and its file those that spilled.
   claim every source, contents in @partitions { adds_up(contents, source) }
+  // A ledger that can't spill has sent nothing to disk.
+  claim @can_spill or @spilled_bytes == 0
 
 spec fn adds_up(contents: Contents, source: Partition) -> Bool {
   contents.spilled_bytes == contents.spilled.sum(keys => keys.size)
@@ -196,6 +198,7 @@ pub fn put(folder: read io.Folder?, to: Partition, take keys: Block) {
   }
 
   claim if succeeds { Store.add returned none or spill.write_block returned _ }
+  claim if folder is none { spill.write_block never called }
 
   stop_if_canceled()
   Overflow { offset, keys: spilled } = Store.add(to, keys) else return
