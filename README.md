@@ -89,49 +89,54 @@ With `--mirror`, only one of each pair is kept and grown, and a shape that's tur
 
 ## What's proved
 
-Each stage is proved by itself, for every input. That the stages add up to the right counts is only tested. The claims stand beside their code, and their longer proofs are in src/proofs/. Most say nothing of a call that panics, which ends the run without a count.
+The counts themselves aren't proved. Each rule below is proved for one stage, and for every input. The code that joins the stages is only tested, and so is the code that reads the options and passes them on. The claims stand beside their code, and their longer proofs are in src/proofs/. Most say nothing of a call that panics, which ends the run without a count.
 
 ### Shapes
-- **A shape that's turned gets the same key however it lies,** and in whichever order its cubes come. That key describes a rotated copy of it, so two different shapes never share one, even if they are mirror images, unless `--mirror` is given. This is for polycubes of 2 to 18 cubes that are given as growth gives them, with the first cube at the origin and each later one touching an earlier one.
-- **Skipping children misses no shape.** Every polycube but the single cube has a smaller one from which the rule makes it, and the rule doesn't depend on how either lies. For every parent of two cubes or more, the survey picks all the children that the rule keeps, and no others.
-- **A parent with a symmetry is never taken for one without.** A child keeps its parent's form only if the parent has no symmetry, and the new cube is the only one that the rule would add last.
-- Each such child is listed, under a key that describes its parent with that cube added.
-- **With `--mirror`, a shape that's turned gets the same key as its mirror image,** and that key describes one of the two. The rule for skipping is the same in a mirror, and a parent that's its own mirror image is never taken for one without a symmetry.
-- **A box leaves exactly the children that fit it after some rotation,** for every parent that fits. What's left of a shape that fits, without one cube, fits too.
 
-These stop at `Grower.grow` and `Grower.add_to_batch`, which carry shapes from each of those steps to the next. That those lose nothing, and so that a whole pass gives every shape exactly one key, is only tested.
+A child is a shape that's made by adding one cube to a smaller one, its parent. Most children get their key from their parent's. The rest are first turned to a standard position.
+
+- **A child that has to be turned gets the same key however it lies,** and in whichever order its cubes come. The key describes a rotated copy of it, so two different shapes never share one, even if they're mirror images, unless `--mirror` is given. This is for 2 to 18 cubes, given with the first at the origin and each later one touching an earlier one.
+- **With `--mirror`, such a child gets the same key as its mirror image,** and that key describes one of the two.
+- **Skipping children misses no shape.** A rule skips children that another parent will make, and every shape but the single cube has a parent for which it isn't skipped. The rule doesn't depend on how a shape lies, even in a mirror. For every parent of two cubes or more, the code picks all the children that the rule keeps, and no others.
+- **A parent with a symmetry is never taken for one without.** With `--mirror`, that includes a parent that's its own mirror image.
+- A child only gets its key from its parent's if the parent has no symmetry, and the rule allows no other cube to be added last. Every such child gets a key that describes its parent with that cube added.
+- **A box leaves exactly the children that fit it after some rotation,** for every parent that fits. The parents of a shape that fits all fit too.
+
+That a whole pass gives every shape exactly one key is only tested, because `Grower.grow` and `Grower.add_to_batch`, which join these steps, aren't proved.
 
 ### Keys
-- **Packing loses nothing.** Different trees have different keys, and unpacking a key puts the same cubes in the same places.
-- **Every tree's key fits its hash's bits, and its hash gives it back.** What's stored of the hash stands for that same key after any number of splits, so comparing tails in a partition is comparing whole keys. That only trees' keys are ever hashed rests on `Grower.grow`, so it's only tested.
+- **Packing loses nothing.** A key records a tree, which says what face each cube is glued to. Different trees of one size have different keys, and unpacking a key puts the same cubes in the same places.
+- **Every tree's key fits its hash's bits, and its hash gives it back.** The part of the hash that's stored stands for that same key after any number of splits, so comparing those parts in a partition is comparing whole keys. That growth gives nothing but trees' keys is only tested.
 
 ### Buffers, blocks and the store
 - **Keys that are put in a block's bytes come back as the same keys,** in memory and after the block has been given its header and checked.
-- **The buffers send every key to the part that its hash names, exactly once,** unless the run fails. A split passes every block that it's given to the buffers whole, and then empties them. Every part of a split is drained.
-- **The store loses no block.** It keeps each one, or has it written at the next free place in its partition's file, unless the run fails. Draining a partition takes every block that's in memory, and asks for a file as long as all the others. Its count of a partition's keys is exact, and work on one partition changes no other.
-- The blocks that it holds in memory never exceed the run's budget. A new block is kept if it fits in seven eighths of the budget, and perhaps in the rest.
-- **With `--no-spill`, no spill folder is made,** and the temporary folder isn't looked up. The count opens no other folder, and without one no block is written to a file.
-- A run without a spill folder is refused a block exactly when that would take it over the whole budget.
+- **The buffers send every key to the part that its hash names, exactly once,** by the time they've been emptied, unless the run fails. A split passes every block to the buffers whole, empties them, and then reads every part. That each thread empties its buffers after growing shapes is only tested.
+- **The store loses no block.** It keeps each one, or has it written at the next free place in its partition's file, unless the run fails. Reading a partition takes every block that's in memory, and expects its file to be as long as the blocks that spilled. Its count of a partition's keys is exact, and work on one partition changes no other.
+- The blocks that the store holds in memory never exceed the run's budget. That leaves out those that threads are still filling or reading. A new block is always kept if it fits in seven eighths of the budget.
+- **With `--no-spill`, the count makes no spill folder and no spill file,** and doesn't look up the temporary folder. The proof doesn't cover the program's start, before the count begins.
+- With `--no-spill`, the store refuses a block exactly when it would exceed the whole budget.
 - A block from a file is used only if its checksum is right, and the check never panics. Changing any one byte of its keys or its checksum gets it refused.
 - Reading a file only succeeds if it has the length that was written, and blocks that pass their check make up all of it. Each of those is passed on. A thread whose read fails, fails too.
 
-These stop at the disk, and at the end of each thread.
+That a file gives back what was written to it, and that one thread's failure stops the whole run, are only tested.
 
 ### The hash table
-- It gives back everything that it took since it was last emptied exactly once, and nothing else, whatever collides. It's given every block that's drained for it, and its slots never outgrow the run's limit.
-- **It's never more than half full, and every search ends.** It's sized by the store's count, and is proved to have room for any keys that add up to that. A proof can't follow blocks through the store's lock and the disk, so that they don't come to more than the count is checked at run time, for each block.
+- It gives back everything that it took since it was last emptied exactly once, and nothing else, whatever collides. It's given every block that's read for it, and its slots never outgrow the run's limit.
+- **It's never more than half full, and every search ends.** It has room for as many keys as the store counted. That it's given no more than that is checked at run time.
 
 ### The list
-- **The draft only becomes FILE after the whole count has succeeded,** and the last count is only printed after that.
+- **The draft only becomes FILE after the count has ended without a failure,** and the last count is only printed after that.
 - Saving the list renames and removes nothing but the draft that it made.
-- The places that threads are given in the list neither overlap nor leave a gap.
+- The places in the draft where threads are told to write neither overlap nor leave a gap.
 
-What's written in those places is only tested.
+That FILE is a whole list isn't proved. It's only tested that the right lines are written, and that a failed write fails the count.
 
 ## What's checked at run time
 
 - Each spill file's length and each block's checksum, on every read. The checksum is a CRC-32, so random damage to a block gets past it once in four billion times.
 - That the hash table is given no more keys than the store counted. The run would end with a panic.
+
+The list's draft isn't checked. If another program cuts or changes it during the run, it still becomes FILE.
 
 ## What's only tested
 
