@@ -35,3 +35,47 @@ One bug, which takes damage from outside the run. No count was ever wrong.
 - SIGINT, SIGTERM and SIGHUP while listing, four runs that shared a spill folder and a FILE, odd sizes for `--memory` and `--table`, and paths with links, `..`, newlines, 255 bytes or invalid UTF-8.
 
 Plain counts above 14 cubes, and processors other than this machine's, weren't tried.
+
+## 2027-01-07, a second review, of 44a483f
+
+The code hasn't changed since the review above, so its bug and its items are still open. This one looked where that didn't, and found one small bug. No count or list was ever wrong.
+
+### Bugs
+
+1. **A large run that's stopped by a signal leaves its spill folder, and says that its cleanup failed.**
+   - Input: one SIGINT, SIGTERM or SIGHUP, once enough has spilled that stopping takes over five seconds. Here, on ext4, 13 GB was enough and 5 GB wasn't. This needs about 30 GB free:
+
+         tmp/main 15 --spill . &
+         sleep 45; kill $!; wait $!; ls -d tmp-*
+
+   - Right answer: say only `polycubes: interrupted`, and leave nothing, as a small run does. NOTES.md says that the run's folder is removed after those three signals. Runs of hours are what SPEC.md asks for, and they're the ones that get interrupted.
+   - What it did: it ended after 12 s, left the folder `tmp-…~`, and printed this:
+
+         cleanup failed: the cleanup of a call to as_cleanup may not have finished: it ran out of time (5 s after a cancel, or the limit that it gave tasks.uncanceled)
+         couldn't remove the scratch folder "./tmp-3120057478-4035130882-1827965574~"
+         polycubes: interrupted
+
+     That happened in all ten runs with a spill folder that took over five seconds to stop, among them `14 --list shapes.txt`. The folder was empty in the six where its files were counted, and held at most 2 MB in the rest. So the disk is freed, but the message gives no hint of that.
+
+### For the owner to decide
+
+- **A large run stops slowly and in silence, which invites a second Ctrl-C.** `15` took 9 to 18 s to stop, and `14 -j 256 -m 0 --list FILE` 36 to 51 s. A second Ctrl-C after 3 s left 20 GB of 28, with no message. README.md does say to remove that by hand.
+- **A run whose reader has gone works on until its next count.** When the reader of `15` left after the 13th line, as `head` would, the run went on for two minutes before it ended with 141. It did clean up. Each further cube makes that about eight times as long.
+- **Nothing warns that the disk is too small, and a run can't be resumed.** `15 -m 8G` spilled 37 GiB. By README.md's bytes a shape, 16 cubes need about 400 GB. A run finds that out when a write fails, and the next starts from one cube.
+- **`--list FILE > FILE` loses the counts,** and exits with 0. FILE has just the list.
+- **Another hard link to an older FILE keeps the older list.** Neither README.md nor NOTES.md says so.
+- **A disk error just as the draft is made can leave it behind,** with no message that names it. This was only seen with injected errors, in two calls. The run exits with 1, and FILE is unchanged.
+
+### What was tried, and was right
+
+- `15 -m 8G --progress` gave the published 7,859,514,470, with a peak of 7.6 GiB of memory.
+- Counts up to 18 cubes in all 60 boxes within 2x4x4, 2x3x5 or 2x2x18, with and without `--mirror`, against an independent count by Burnside's lemma. The largest was 48 million.
+- Two lists of 13 cubes, of 10.8 GB each, with different threads, budgets and tables. Each had 138,462,649 different lines of 13 cubes, and their lines' hashes had the same sum.
+- Five counts and lists under valgrind, which offers AVX2 and not AVX-512. They matched the native ones.
+- EIO, ENOSPC and EINTR, injected by strace into each file call in turn of `4 -j 1 -m 0 --list FILE`, in about 900 runs. The counts were always right, and FILE was always the older file or the whole list.
+- 1,500 small runs with a signal at a random time, many at the start or as the list was saved. None left a draft, a folder or a partial FILE.
+- A terminal that hung up or was paused by Ctrl-S, Ctrl-C on a pipeline, `nohup`, pauses of 35 s by SIGSTOP, and a failed write late in a run of `15`, which cleaned up fully.
+- Closed standard streams, an empty, missing or linked `$TMPDIR`, a removed working folder, a spill folder and a list in tmpfs, a small stack, and `--table 1T`.
+- `--no-spill` took about as long as a run with the same budget at 13 and 14 cubes (8.4 s against 8.2 s for 14). The budgets that README.md gives for it were enough with 256 threads.
+
+Plain counts above 15 cubes, processors without AVX2, and a user other than root weren't tried.
