@@ -1,5 +1,5 @@
 #!/usr/bin/env python3
-"""Checks the built program's lists, and stops it while it writes one."""
+"""Checks the built program's lists, and stops it or damages its draft while it writes one."""
 import glob
 import itertools
 import os
@@ -11,6 +11,7 @@ import time
 
 LIST = pathlib.Path("shapes.txt")
 OLDER = "an older list\n"
+DAMAGED = "polycubes: shapes.txt: the list wasn't saved, because its draft was damaged\n"
 
 
 def start(arguments, **options):
@@ -41,9 +42,9 @@ def least_line(line, mirror):
     return " ".join(f"{x},{y},{z}" for x, y, z in min(copies)) + "\n"
 
 
-def start_writing():
-    """Returns a run that has written a little of its 1.3 GB."""
-    run = start("12 --threads 2")
+def start_writing(cubes=12):
+    """Returns a run that has written a little of its list, which is 1.3 GB for twelve cubes."""
+    run = start(f"{cubes} --threads 2")
     while not any(os.path.getsize(draft) for draft in glob.glob("polycubes-*.partial")):
         assert run.poll() is None
         time.sleep(0.001)
@@ -77,6 +78,19 @@ for kind in [signal.SIGINT, signal.SIGTERM, signal.SIGHUP]:
 
 run = start("9", preexec_fn=lambda: resource.setrlimit(resource.RLIMIT_FSIZE, (100_000, 100_000)))
 assert finish_early(run, 9) == (1, "polycubes: shapes.txt: it's too large\n")
+
+for cubes, damage in [
+    (12, lambda draft: draft.truncate(0)),
+    (12, lambda draft: draft.truncate(os.path.getsize(draft.name) + 1_000_000)),
+    (11, lambda draft: draft.write(b"oops")),
+]:
+    run = start_writing(cubes)
+    run.send_signal(signal.SIGSTOP)
+    os.waitpid(run.pid, os.WUNTRACED)
+    with open(*glob.glob("polycubes-*.partial"), "r+b") as draft:
+        damage(draft)
+    run.send_signal(signal.SIGCONT)
+    assert finish_early(run, cubes) == (1, DAMAGED)
 
 # A killed run leaves its draft and its spill folder, and the next run leaves them too.
 run = start_writing()
