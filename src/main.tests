@@ -1,4 +1,5 @@
 // These tests run the real main on a simulated machine.
+import sim
 import server/scenarios {
   CommandResult, main_host, read_file, run_command, start_command, write_file,
 }
@@ -258,4 +259,62 @@ test "with --no-spill, keys that outgrow the budget stop the run, and leave an o
 
 test "the help explains --no-spill" with scenarios {
   with_tool(() => { expect run_command("--help").stdout.contains("--no-spill") })
+}
+
+type Damage = cut(u8) | lengthen(u8) | overwrite(u8) | replace
+type Operation = Int where 1 <= it <= 20
+
+// Five cubes have 29 shapes, and each cube takes six bytes.
+const whole_list_bytes = 29 * 5 * 6
+
+// Returns false, and does nothing, unless a draft has some of the list and not all of it.
+fn damage_draft(damage: Damage) -> Bool {
+  name = io.list_names("big").first_where(name => name.ends_with(".partial")) else return false
+  path: Path = "big/{name}"
+  size = io.read(path).size
+  if not (0 < size < whole_list_bytes) { return false }
+
+  match damage {
+    :cut(kept) => io.open_to_write(path).resize(Int(kept) % size)
+    :lengthen(more) => io.open_to_write(path).resize(size + 1 + Int(more))
+    :overwrite(at) => io.open_to_write(path).write_at(Int(at) % size, "x")
+    :replace => {
+      io.rename(path, "moved")
+      io.save(path, "x")
+    }
+  }
+
+  true
+}
+
+test "whatever damages a draft, and whenever, the file is the older one or the right list" (
+  damage: Damage,
+  operation: Operation,
+) with scenarios {
+  with_tool(() => {
+    (run, is_damaged) = sim.pause_at_file_operation(
+      operation,
+      1m,
+      () => run_command("5 -j 2 --no-spill --list big/notes"),
+      _ => main_host().run_function(() => damage_draft(damage)),
+    )
+
+    expect is_tidy()
+    if is_damaged == true and run.exit_code != 0 {
+      expect read_file("big/notes") == "mine"
+      expect run == CommandResult {
+        exit_code: 1,
+        stdout: "1 1\n2 1\n3 2\n4 8\n",
+        stderr: "polycubes: big/notes: the list wasn't saved, because its draft was damaged\n",
+      }
+
+      return
+    }
+
+    // Bytes that are added just as a write begins are replaced by it, and leave no trace.
+    expect is_damaged != true or damage is :lengthen(_)
+    expect run == printed([1, 1, 2, 8, 29]) and run == run_command("5 --list right")
+    right = read_file("right") else ""
+    expect has_lines("big/notes", right.lines().map(line => Text(line)).sorted())
+  })
 }
