@@ -1,7 +1,7 @@
 # Notes
 
 ## Open questions about the spec
-- What should `--no-spill` do when the waiting keys outgrow `--memory`? The ticket says to keep them in memory, but doesn't lift the budget (rule 5). So here the budget still holds, even the default of 1G, and the run stops with 1 and says to raise it. The default is enough for 13 cubes, and not for 14. If `--no-spill` should take whatever memory it needs, rule 5 has to change.
+None.
 
 ## Rules that must always hold
 1. Every shape that fits the box, if there is one, is counted exactly once, however it's turned or moved, and no other shape is. Mirror images are two, but with `--mirror` a pair counts once, and so does a shape that's its own mirror image.
@@ -15,10 +15,11 @@
 9. A run never removes what another run left, not even a killed run's unfinished list.
 10. With `--no-spill`, no spill file or spill folder is ever made.
 11. Every count that's printed with `--no-spill` is the same as without it.
+12. A draft that was damaged while it was being written never becomes FILE.
 
 ## Other rules
 - Sizes are in powers of 1,024, so `1G` is 1 GiB.
-- An eighth of the budget is kept for splitting partitions, so spilling starts at seven eighths. With `--no-spill` nothing is kept back, and the run only stops when the whole budget is too small.
+- An eighth of the budget is kept for splitting partitions, so spilling starts at seven eighths. With `--no-spill` nothing is kept back, and the run only stops when the whole budget is too small, even if that's the default.
 - Without `--no-spill`, each run spills in a private folder of its own inside the spill folder, so runs can share one. It's made at the start, so a spill folder that can't be written fails at once, even if nothing would have spilled.
 - `--spill` with an empty value is a wrong command line, even with `--no-spill`.
 - A partition's file is removed as soon as it has been read. The run's folder is removed at the end, after a failure, and after SIGINT, SIGTERM or SIGHUP. A kill or a crash leaves it behind.
@@ -28,4 +29,5 @@
 - A side of a box is written in digits alone, so `03` is 3, and `+3` is refused.
 - A symbolic link at FILE is refused, wherever it leads.
 - A list that replaces an older FILE keeps its permissions, even if it was read-only. Until then the disk has to hold both.
+- A draft that's cut or lengthened stops the run at the next write. One that's overwritten is only noticed at the end, when even a `touch` during the reading back counts as damage.
 - Once the whole list has become FILE it stays, even if a signal or a failure then keeps the last count from being printed.

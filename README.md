@@ -26,7 +26,7 @@ Build it with `stet build`, which writes tmp/main. Each line is a number of cube
 | `--no-spill` | Keep the waiting keys in memory, and never spill them, as described below | It spills beyond `--memory` |
 | `-p`, `--progress` | Report on standard error every five seconds of a long pass | Off |
 
-It exits with 1 if a spill file is damaged or can't be written or read, if the list can't be saved, or if `--no-spill` outgrows `--memory`, and with 2 for a wrong command line. The counts printed before a failure are complete.
+It exits with 1 if a spill file is damaged or can't be written or read, if the list can't be saved or its draft is damaged, or if `--no-spill` outgrows `--memory`, and with 2 for a wrong command line. The counts printed before a failure are complete.
 
 A key has room for 18 cubes, which is 3.5 trillion shapes. The last size takes about 5 bytes a shape at 13 or 14 cubes, and 6 or 7 above that, in memory and on disk together. On four busy 2.1 GHz cores with AVX-512 (it takes a third longer with only AVX2):
 
@@ -50,6 +50,14 @@ A key has room for 18 cubes, which is 3.5 trillion shapes. The last size takes a
 Each line is a shape, with its cubes as `x,y,z` in rising order, moved so that its least x, y and z are 0. Of its 24 rotations, or with `--mirror` its 48 rotations and reflections, the line gives the least, comparing number by number. So it may have to be turned to go in the box. The lines come in any order, and a count of 0 gives an empty file.
 
 The list is written as it's found, and takes under a megabyte a thread. For 12 cubes it's 1.3 GB. It goes to a draft in FILE's folder, which becomes FILE once it's whole, just before the last count is printed. A failure, SIGINT, SIGTERM or SIGHUP before then removes the draft, and leaves an older FILE as it was. If the folder is missing or can't be written, or FILE is a folder, a symbolic link, a pipe or a device, the run fails before it prints any count.
+
+If something else cuts, lengthens, overwrites or replaces the draft, the run removes it and exits with 1, without the last count. An older FILE stays as it was. The draft's length is checked before each write, and at the end it's read back and compared with a CRC-64 of what was written. This damage can still get past:
+
+- A change in the moment between the last check and the rename, or any later change to FILE.
+- A change during the reading back, to a part that has been read, if it keeps the draft's length and modification time. That time only moves every few milliseconds, or every two seconds on FAT.
+- A change that keeps the length and the checksum. That takes intent, or a chance of one in 2^64.
+- A disk that stores the wrong bytes, if the system reads the draft back from its cache.
+- A change that's undone in time, such as a few bytes that are added just as a write begins, which replaces them. Then the list is right.
 
 ## Counting without a spill folder
 
@@ -83,7 +91,7 @@ With `--mirror`, only one of each pair is kept and grown, and a shape that's tur
 | scatter, partition | Send keys through 256-byte buffers to 256 partitions, by the top bits of their hashes. A hash can be undone, so only the rest of it is stored |
 | block, store, spill | Keep blocks of keys in memory up to the budget, and the rest in checksummed files |
 | dedupe, key_table | Remove duplicates in a table of limited size, and split a partition by more hash bits if it has too many keys for that |
-| listing, draft | Work out each shape's line, and save the list whole or not at all |
+| listing, draft | Work out each shape's line, check the draft, and save the list whole or not at all |
 | census, main | The passes, the threads and the command line |
 | geometry, skipping | Say what a shape, a rotation and the rule for skipping are, for the claims. They aren't compiled |
 
@@ -127,16 +135,16 @@ That a file gives back what was written to it, and that one thread's failure sto
 ### The list
 - **The draft only becomes FILE after the count has ended without a failure,** and the last count is only printed after that.
 - Saving the list renames and removes nothing but the draft that it made.
-- The places in the draft where threads are told to write neither overlap nor leave a gap.
+- The writes to the draft neither overlap nor leave a gap, and the length and the checksum that are kept are those of all the bytes that were written.
+- **The draft only becomes FILE after it has been read back and has passed its check.** If it stays as it is during that reading, it only passes if it has the length and the checksum that the check was given.
 
-That FILE is a whole list isn't proved. It's only tested that the right lines are written, and that a failed write fails the count.
+That FILE is a whole list isn't proved. It's only tested that the right lines are written, that a failed write fails the count, that the check is given the length and the checksum that were kept, and that a change during the reading is noticed.
 
 ## What's checked at run time
 
 - Each spill file's length and each block's checksum, on every read. The checksum is a CRC-32, so random damage to a block gets past it once in four billion times.
 - That the hash table is given no more keys than the store counted. The run would end with a panic.
-
-The list's draft isn't checked. If another program cuts or changes it during the run, it still becomes FILE.
+- The list's draft, as described under Lists.
 
 ## What's only tested
 
@@ -145,6 +153,7 @@ The list's draft isn't checked. If another program cuts or changes it during the
 - That `--no-spill` gives the same lists, and the same counts up to 13 cubes (test/no_spill.py) and 14 (slow/billion.sh). That a run which outgrows its budget stops with 1, after only right counts, and leaves an older FILE.
 - That the list is right. Lines are compared with a plain version on generated shapes of up to 18 cubes, and whole lists at 6. Larger lists have to match their count, repeat no line, and stay the same with other threads, budgets and tables (test/listing.py).
 - That FILE is the older file or a whole list after a kill, a power loss or a failing disk, that the draft is removed after a failure or a signal, and that a killed run's files are left alone.
+- That the run stops and leaves an older FILE when the draft is cut, lengthened, overwritten or replaced, at generated places and times.
 - That the largest sizes work. The descendants of generated shapes, rods, blocks and rings go through two whole passes that end at 15 to 18 cubes, with every block on disk, and are compared with a plain version. On generated shapes of up to 18 cubes, a shape's parents have to agree on its key.
 - That a spill file gives back all the blocks that were written to it, that each tableful is counted and grown once, and that counts don't depend on threads, their order, the budget or the table's size.
 - That the whole run stops when a spill file is cut, grown, missing, reordered or has a flipped bit, or when the disk fails.

@@ -3,8 +3,10 @@
 // is stored once, and only until it has been counted.
 import cores
 import io
+import semaphore
 import tasks
 import ./dedupe
+import ./draft
 import ./fitting { Sides }
 import ./growth { Grower }
 import ./key_table { KeyTable, Slots }
@@ -32,10 +34,15 @@ pub data Plan {
   mirror: Bool = false,                   // a shape and its mirror image count as one
 }
 
-// Hands out one size's partitions and the places in its list, and adds up the counts.
-locked port Pass = Tally { next_part, add, reserve, progress }
+locked port Listed = draft.Writer { add, summary }
 
-type Tally { handed_out: Size = 0, finished: Size = 0, shapes: Size = 0, listed_bytes: Size = 0 }
+// Threads queue here to add to the list. If hundreds wait for its lock, they take thrice as long.
+locked port ListTurn = semaphore.Semaphore
+
+// Hands out one size's partitions, and adds up the counts.
+locked port Pass = Tally { next_part, add, progress }
+
+type Tally { handed_out: Size = 0, finished: Size = 0, shapes: Size = 0 }
 
 data Progress { finished: Size, shapes: Size }
 
@@ -56,24 +63,17 @@ fn Tally.add(edit self, shapes: Size) {
   @shapes += shapes
 }
 
-// Returns where to write that many bytes of the list.
-fn Tally.reserve(edit self, bytes: Size) -> Size {
-  // The places neither overlap nor leave a gap.
-  claim result == old @listed_bytes and @listed_bytes == result + bytes
-
-  replace(edit @listed_bytes, @listed_bytes + bytes)
-}
-
 fn Tally.progress(self) -> Progress { Progress { finished: @finished, shapes: @shapes } }
 
 // Reports each size's count as soon as it's complete. Spill files go in `folder`, and with none,
 // the keys have to fit the budget. The last size's shapes go in `list`, which has to be empty.
+// Returns what that should then hold.
 pub fn run<E>(
   folder: read io.Folder?,
   plan: Plan,
   list: read io.File? = none,
   report: fn(Cubes, Size) fails E,
-) {
+) -> draft.Summary {
   claim before Ledger.new(budget_bytes) { budget_bytes == plan.budget_bytes }
   claim before Ledger.new(_, can_spill) { can_spill == (folder is not none) }
 
@@ -82,7 +82,10 @@ pub fn run<E>(
     seed.add_keys([packing.one_cube_key])
     seed.finish()
 
-    for cubes in 1..=plan.cubes { report(cubes, run_pass(folder, plan, cubes, list)) }
+    with Listed = draft.Writer.new(), ListTurn = semaphore.Semaphore.new(1) {
+      for cubes in 1..=plan.cubes { report(cubes, run_pass(folder, plan, cubes, list)) }
+      Listed.summary()
+    }
   }
 }
 
@@ -132,7 +135,9 @@ fn with_keys<E>(source: Partition, tails: [Tail], visit: fn([ShapeKey]) fails E)
 fn add_to_list(list: io.File, plan: Plan, keys: [ShapeKey]) {
   store.stop_if_canceled()
   lines = listing.lines(keys, plan.cubes, plan.mirror)
-  list.write_at(Pass.reserve(lines.size), lines)
+  semaphore.with_permit(ListTurn, () => Listed.add(list, lines)) catch tasks.CancelReason(_) {
+    fail store.Canceled {}
+  }
 }
 
 // Takes partitions until none is left, and passes on their distinct keys.

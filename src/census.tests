@@ -1,3 +1,4 @@
+import crc
 import sim { Sim }
 import system { FakeDisk, FakeLog }
 import ./canonical { Batch }
@@ -6,6 +7,7 @@ import ./plain_blocks
 import ./spill
 
 with Fs, Disk, FileInfo, FileControl = FakeDisk.new()
+with Listed = draft.Writer.new(), ListTurn = semaphore.Semaphore.new(1)
 
 // OEIS A000162.
 const published: List<Size> = [1, 1, 2, 8, 29, 166, 1023, 6922]
@@ -13,7 +15,7 @@ const published: List<Size> = [1, 1, 2, 8, 29, 166, 1023, 6922]
 const roomy = Plan { cubes: 6, threads: 1, budget_bytes: 1 << 30, table_slots: 1 << 17 }
 
 fn count_into(edit counts: List<Size>, plan: Plan) {
-  run(io.Folder.open_or_create("spill"), plan, (cubes, shapes) => {
+  _ = run(io.Folder.open_or_create("spill"), plan, (cubes, shapes) => {
     expect cubes == counts.size + 1
     counts.push(shapes)
   })
@@ -97,7 +99,7 @@ test "whatever the disk does, a count that's reported is right" {
 // Returns the counts that a run with no spill folder reports before it ends or outgrows its budget.
 fn counts_in_memory(plan: Plan) -> List<Size> {
   var counts = List<Size>()
-  run(none, plan, (_, shapes) => counts.push(shapes)) catch store.OverBudget(_) {
+  _ = run(none, plan, (_, shapes) => counts.push(shapes)) catch store.OverBudget(_) {
     expect counts.size < plan.cubes
     return counts
   }
@@ -285,8 +287,11 @@ test "reports are an interval apart, however long the partitions take" (
 fn list_of(plan: Plan) -> List<Text> {
   file = io.create_new("list", none)
   var last_count: Size = 0
-  run(io.Folder.open_or_create("spill"), plan, file, (_, shapes) => { last_count = shapes })
-  lines = io.read_text("list").lines().map(line => Text(line))
+  written =
+    run(io.Folder.open_or_create("spill"), plan, file, (_, shapes) => { last_count = shapes })
+  text = io.read_text("list")
+  expect written == draft.Summary { size: text.size, checksum: crc.crc64(0, text) }
+  lines = text.lines().map(line => Text(line))
   expect lines.size == last_count
   lines.sorted()
 }

@@ -2,19 +2,77 @@
 //
 // std's saves do that too, but they remove the draft that a killed run left, and a run must never
 // remove what another left.
+import crc
 import io
 import system { Setting }
 import tasks
 
-// `fill` is given the draft, and threads may write to it at once. A file that can't be saved is
+const bytes_at_once = 262_144
+
+// Something else changed the draft of this file.
+pub data Damaged { file: Text }
+
+// What a draft should hold. The checksum is a CRC-64.
+pub data Summary { size: Size = 0, checksum: u64 = 0 }
+
+// Adds to a draft, and remembers what it added.
+pub type Writer { summary: Summary = Summary {}, added: ProofOnly<List<u8>> = proof_only([]) }
+  claim summarizes(@summary, @added)
+
+spec fn summarizes(summary: Summary, bytes: [u8]) -> Bool {
+  summary.size == bytes.size and summary.checksum == crc.crc64_of(0, bytes)
+}
+
+fn Summary.extended(self, bytes: [u8]) -> Summary {
+  claim every earlier: List<u8> {
+    if summarizes(self, earlier) { summarizes(result, earlier + bytes) }
+  } by {
+    checksums_continue(~u64(0), earlier, bytes)
+  }
+
+  Summary { size: @size + bytes.size, checksum: crc.crc64(@checksum, bytes) }
+}
+
+proof fn checksums_continue(register: u64, first: [u8], second: [u8]) {
+  claim crc.crc64_register(crc.crc64_register(register, first), second)
+    == crc.crc64_register(register, first + second)
+  decreases second.size
+
+  if second.size > 0 {
+    checksums_continue(register, first, second[..second.size - 1])
+  }
+}
+
+pub fn Writer.new() -> Writer { Writer {} }
+
+pub fn Writer.add(edit self, draft: io.File, bytes: [u8]) fails Damaged | io.Error {
+  // The writes neither overlap nor leave a gap.
+  claim before io.File.write_at(_, at, written) { at == (old @added).size and written == bytes }
+  claim if succeeds { io.File.write_at returned _ and @added == old @added + bytes }
+
+  // The write would hide anything that has been added to the end.
+  if draft.size() != @summary.size { fail Damaged { file: draft.name } }
+
+  draft.write_at(@summary.size, bytes)
+  @summary = @summary.extended(bytes)
+  @added = proof_only(@added + bytes)
+}
+
+pub fn Writer.summary(self) -> Summary {
+  claim summarizes(result, @added)
+
+  @summary
+}
+
+// `fill` is given the draft, and returns its Writer's summary. A file that can't be saved is
 // refused before that. Failures name the file, and not its draft.
-pub fn save<E>(name: Setting, fill: fn(io.File) fails E | io.Error) {
+pub fn save<E>(name: Setting, fill: fn(io.File) -> Summary fails E | Damaged | io.Error) {
   // It renames and removes nothing but the draft that it made.
   claim before io.remove(removed) { io.create_new(removed) returned _ }
   claim before io.rename(moved) { io.create_new(moved) returned _ }
 
-  // The draft only takes the file's name once it has been synced.
-  claim before io.rename(_) { io.File.sync returned _ }
+  // The draft only takes the file's name once it has been synced and checked.
+  claim before io.rename(_) { io.File.sync returned _ and check_contents returned _ }
   claim if succeeds { io.rename returned _ }
 
   target: Path = "{name}"
@@ -47,10 +105,45 @@ fn complete<E>(
   take draft: io.File,
   path: Path,
   target: Path,
-  fill: fn(io.File) fails E | io.Error,
+  fill: fn(io.File) -> Summary fails E | Damaged | io.Error,
 ) {
-  fill(draft)
+  written = fill(draft)
+
+  // A sync can take long, so the check comes after it.
   draft.sync()
+  synced = draft.stat()
+  check_contents(draft, written)
+
+  // This notices a change behind the check's reads, and another file that has taken the name.
+  named = io.stat_no_follow(path) catch e { fail io.error(target, e.reason) }
+  if named is some(found) and found != synced { fail Damaged { file: draft.name } }
+
   draft.close()
   io.rename(path, target) catch e { fail io.error(target, e.reason) }
+}
+
+// Reads the whole draft back.
+fn check_contents(draft: io.File, written: Summary) {
+  claim never uses files except [files.read]
+  claim every contents: List<u8> {
+    if succeeds and io.holds(draft.name, contents) { summarizes(written, contents) }
+  }
+
+  if draft.size() != written.size { fail Damaged { file: draft.name } }
+
+  var buffer = List.filled(min(bytes_at_once, written.size), u8(0)), found = Summary {}
+  while found.size < written.size {
+    invariant every contents: List<u8> {
+      if io.holds(draft.name, contents) {
+        found.size <= contents.size and summarizes(found, contents[..found.size])
+      }
+    }
+
+    if not tasks.yield_now() { fail draft.error(:canceled) }
+    count = draft.read_at(found.size, edit buffer)
+    if count == 0 { break }
+    found = found.extended(buffer[..count])
+  }
+
+  if found != written { fail Damaged { file: draft.name } }
 }

@@ -98,7 +98,9 @@ fn count_and_list(folder: read io.Folder?, plan: Plan, list: cli.File) {
 fn count_in(folder: read io.Folder?, plan: Plan, list: cli.File?) {
   match list {
     some(file) => count_and_list(folder, plan, file)
-    none => census.run(folder, plan, (cubes, shapes) => print_count(cubes, shapes))
+    none => {
+      _ = census.run(folder, plan, (cubes, shapes) => print_count(cubes, shapes))
+    }
   }
 }
 
@@ -130,6 +132,8 @@ fn count(plan: Plan, options: Options) -> u8 {
   } catch failure {
     return match failure {
       Damaged(found) => report_error("spill file {found.file} {found.damage.message}")
+      draft.Damaged(found) =>
+        report_error("{found.file}: the list wasn't saved, because its draft was damaged")
       OverBudget(_) =>
         report_error("the waiting keys don't fit in --memory: raise it, or leave out --no-spill")
       Canceled(_) | io.Error(io.Error { reason: :canceled, .. }) => report_error("interrupted")
