@@ -1,5 +1,6 @@
 // These tests run the real main on a simulated machine.
 import sim
+import unix
 import server/scenarios {
   CommandResult, main_host, read_file, run_command, start_command, write_file,
 }
@@ -316,5 +317,29 @@ test "whatever damages a draft, and whenever, the file is the older one or the r
     expect run == printed([1, 1, 2, 8, 29]) and run == run_command("5 --list right")
     right = read_file("right") else ""
     expect has_lines("big/notes", right.lines().map(line => Text(line)).sorted())
+  })
+}
+
+type Milliseconds = Int where 1 <= it <= 150
+
+test "one signal leaves nothing, whenever it comes and however long a later step takes" (
+  time: Milliseconds,
+  operation: Operation,
+) with scenarios {
+  kind: unix.SignalKind = sim.one_of([:int, :term, :hup])
+  delay = sim.one_of([6s, 24h])
+  with_tool(() => {
+    run = start_command("6 -j 2 -m 0 --spill big --list big/notes")
+    scenarios.wait(1ms * time)
+    run.signal(kind)
+    (exit_code, _) = sim.pause_at_file_operation(
+      operation,
+      delay,
+      () => run.wait_for_exit(48h),
+      _ => scenarios.wait(delay),
+    )
+
+    expect is_tidy() and read_file("big/notes") == "mine"
+    expect exit_code == kind.exit_code() and run.stderr() == "polycubes: interrupted\n"
   })
 }
