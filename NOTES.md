@@ -16,6 +16,7 @@ None.
 10. With `--no-spill`, no spill file or spill folder is ever made.
 11. Every count that's printed with `--no-spill` is the same as without it.
 12. A draft that was damaged while it was being written never becomes FILE.
+13. One SIGINT, SIGTERM or SIGHUP leaves no spill folder and no draft, however large the run.
 
 ## Other rules
 - Sizes are in powers of 1,024, so `1G` is 1 GiB.

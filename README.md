@@ -67,6 +67,10 @@ With `--no-spill`, the run makes no spill file and no spill folder. It ignores `
 
 `--memory` still limits the waiting keys. If they outgrow it, the run stops with 1 and says so, and the counts that it has printed are right. The default of `1G` is enough for 13 cubes. For 14 give `6G`, or `3G` with `--mirror`. Memory is only taken as it's needed.
 
+## Stopping
+
+After one SIGINT, SIGTERM or SIGHUP, a run removes its spill folder and any draft, however long that takes. Then it says `polycubes: interrupted`, and ends by that signal.
+
 ## After a kill
 
 A run never removes what another left. So after SIGKILL, SIGQUIT, a second Ctrl-C, a CPU limit or a crash, remove these by hand, once no run is using them. Each can be many gigabytes.
@@ -93,6 +97,7 @@ With `--mirror`, only one of each pair is kept and grown, and a shape that's tur
 | dedupe, key_table | Remove duplicates in a table of limited size, and split a partition by more hash bits if it has too many keys for that |
 | listing, draft | Work out each shape's line, check the draft, and save the list whole or not at all |
 | census, main | The passes, the threads and the command line |
+| stopping | Stop the count at a signal, and leave time to remove its files |
 | geometry, skipping | Say what a shape, a rotation and the rule for skipping are, for the claims. They aren't compiled |
 
 ## What's proved
@@ -157,7 +162,7 @@ That FILE is a whole list isn't proved. It's only tested that the right lines ar
 - That the largest sizes work. The descendants of generated shapes, rods, blocks and rings go through two whole passes that end at 15 to 18 cubes, with every block on disk, and are compared with a plain version. On generated shapes of up to 18 cubes, a shape's parents have to agree on its key.
 - That a spill file gives back all the blocks that were written to it, that each tableful is counted and grown once, and that counts don't depend on threads, their order, the budget or the table's size.
 - That the whole run stops when a spill file is cut, grown, missing, reordered or has a flipped bit, or when the disk fails.
-- That spill files are removed after a failure, SIGINT, SIGTERM or SIGHUP.
+- That spill files are removed after a failure, SIGINT, SIGTERM or SIGHUP, even if a step of that takes a day.
 - That the options set the run's threads, budget and table, and that progress is reported on time.
 
 The process's total memory was only measured by hand.

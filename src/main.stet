@@ -6,7 +6,6 @@ import cores
 import file_changes
 import io
 import settings
-import sockets
 import system
 import ./census { Plan }
 import ./draft
@@ -14,6 +13,7 @@ import ./fitting { Sides }
 import ./key_table { slot_bytes }
 import ./shape
 import ./spill { Damaged }
+import ./stopping
 import ./store { Canceled, OverBudget }
 
 type Cubes = Int where 1 <= it <= shape.max_cubes, "has to be from 1 to 18"
@@ -48,9 +48,6 @@ const program = "polycubes"
 
 // What a shell reports for a program whose reader has gone, as after `| head`.
 const closed_pipe_code = 141
-
-// After a signal, removing hundreds of gigabytes of spill files can take minutes.
-const cleanup_time = 10m
 
 fn parse_size(text: Str) -> Size? { Size.of(try settings.SizeBase.binary.parse_size(text)) }
 
@@ -96,12 +93,12 @@ fn count_and_list(folder: read io.Folder?, plan: Plan, list: cli.File) {
 }
 
 fn count_in(folder: read io.Folder?, plan: Plan, list: cli.File?) {
-  match list {
+  stopping.interruptible(() => match list {
     some(file) => count_and_list(folder, plan, file)
     none => {
       _ = census.run(folder, plan, (cubes, shapes) => print_count(cubes, shapes))
     }
-  }
+  })
 }
 
 // A run that may spill has a folder of its own, which is removed however the count ends.
@@ -151,8 +148,5 @@ fn main() -> u8 {
   cores.use_huge_pages()
   options = cli.read<Options>(program) catch e { return cli.report(e) }
   plan = plan_for(options) catch e { return cli.report(e) }
-  (exit_code, received) =
-    sockets.until_signal([:int, :term, :hup], cleanup_time, () => count(plan, options))
-  if received is some(signal) { Signals.exit_with_signal(signal) }
-  exit_code
+  stopping.with_signals(() => count(plan, options))
 }

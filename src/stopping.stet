@@ -1,0 +1,41 @@
+// Stops a run at SIGINT, SIGTERM or SIGHUP, and gives it as long as it takes to remove its files.
+//
+// A cancel leaves std's cleanups only five seconds, and removing a large run's files can take
+// minutes. So the run as a whole is never canceled, but only what it marks as `interruptible`.
+import sockets
+import tasks
+
+pub shared port Stop = Request { make, is_made }
+
+default Stop = Request {}
+
+pub type Request { made: Bool = false }
+
+const requested = tasks.Notify.new()
+
+fn Request.make(edit self) {
+  @made = true
+  requested.wake_all()
+}
+
+fn Request.is_made(self) -> Bool { @made }
+
+// Returns the work's exit code. If a signal came, the program goes on to end by that instead.
+pub fn with_signals(work: fn() -> u8) -> u8 {
+  (exit_code, received) = sockets.until_signal([:int, :term, :hup], forever, () => {
+    tasks.cancel_when(() => tasks.uncanceled(forever, work), request_stop_when_canceled)
+  })
+
+  if received is some(signal) { Signals.exit_with_signal(signal) }
+  exit_code
+}
+
+fn request_stop_when_canceled() {
+  _ = tasks.sleep(forever)
+  Stop.make()
+}
+
+// Cancels the work at a signal, or at once if one has already come.
+pub fn interruptible<E>(work: fn() fails E) {
+  tasks.cancel_when(work, () => { _ = requested.wait_until(() => Stop.is_made()) })
+}
