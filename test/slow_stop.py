@@ -6,6 +6,8 @@ import signal
 import subprocess
 import time
 
+NOTICE = "polycubes: stopping, and removing its files: a second Ctrl-C would leave them\n"
+
 
 def pause(run):
     run.send_signal(signal.SIGSTOP)
@@ -31,10 +33,22 @@ def start_stopping(kind):
     return run
 
 
+# A shell's background job ignores SIGINT. The program would inherit that.
+signal.signal(signal.SIGINT, signal.default_int_handler)
+
 # The runtime gives a cleanup five seconds, unless it's told otherwise.
 run = start_stopping(signal.SIGTERM)
 time.sleep(5.5)
 run.send_signal(signal.SIGCONT)
 _, message = run.communicate()
-assert (run.returncode, message) == (-signal.SIGTERM, "polycubes: interrupted\n"), message
+assert (run.returncode, message) == (-signal.SIGTERM, NOTICE + "polycubes: interrupted\n"), message
 assert os.listdir(".") == []
+
+# The notice comes while there are still files to leave, and a second Ctrl-C does leave them.
+run = start_stopping(signal.SIGINT)
+time.sleep(1.1)
+run.send_signal(signal.SIGCONT)
+assert run.stderr.readline() == NOTICE
+run.send_signal(signal.SIGINT)
+assert (run.wait(), run.stderr.read()) == (-signal.SIGINT, "")
+assert glob.glob("tmp-*~/extra-*")
