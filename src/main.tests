@@ -320,12 +320,16 @@ test "whatever damages a draft, and whenever, the file is the older one or the r
   })
 }
 
+const interrupted = "polycubes: interrupted\n"
+const notice = "polycubes: stopping, and removing its files: a second Ctrl-C would leave them\n"
+
 type Milliseconds = Int where 1 <= it <= 150
 
 test "one signal leaves nothing, whenever it comes and however long a later step takes" (
   time: Milliseconds,
   operation: Operation,
 ) with scenarios {
+  set_time_limit(120s)
   kind: unix.SignalKind = sim.one_of([:int, :term, :hup])
   delay = sim.one_of([6s, 24h])
   with_tool(() => {
@@ -341,5 +345,27 @@ test "one signal leaves nothing, whenever it comes and however long a later step
 
     expect is_tidy() and read_file("big/notes") == "mine"
     expect exit_code == kind.exit_code() and run.stderr() == "polycubes: interrupted\n"
+  })
+}
+
+// The disk hangs at some point before the last pass. A simulation can't hang a write to the list,
+// because that's made under a lock, and its clock moves by whole seconds while a disk hangs.
+test "a run that's slow to stop says so once, while it's still waiting for the disk" (
+  time: Milliseconds,
+) with scenarios {
+  set_time_limit(120s)
+  options = sim.one_of(["-j 1", "-j 3 --progress", "-j 2 --list big/notes"])
+  with_tool(() => {
+    run = start_command("8 -m 0 --spill big {options}")
+    while run.stdout() == "" { scenarios.wait(1ms) }
+    scenarios.wait(1ms * time)
+    scenarios.set_disk_fault(:stalled("big"))
+    scenarios.wait(10ms)
+    run.signal(:int)
+
+    scenarios.wait(10s)
+    expect run.stderr() == notice
+    scenarios.set_disk_fault(:ok)
+    expect run.wait_for_exit(1m) == 130 and run.stderr() == notice + interrupted and is_tidy()
   })
 }
