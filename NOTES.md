@@ -25,6 +25,7 @@ None.
 - `--spill` with an empty value is a wrong command line, even with `--no-spill`.
 - A partition's file is removed as soon as it has been read. The run's folder is removed at the end, after a failure, and after SIGINT, SIGTERM or SIGHUP. A kill or a crash leaves it behind.
 - A progress report counts only the partitions that are finished, of 256. With many threads it can stay at 0% for much of a pass.
+- The notice that a run is stopping has the same words after any of the three signals, and even if the run has no files. A second SIGTERM or SIGHUP changes nothing.
 - A stopped run can't be resumed. It starts again from one cube.
 - If the reader of the counts goes away, the run ends quietly with 141 at the next count.
 - A side of a box is written in digits alone, so `03` is 3, and `+3` is refused.

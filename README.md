@@ -71,6 +71,12 @@ With `--no-spill`, the run makes no spill file and no spill folder. It ignores `
 
 After one SIGINT, SIGTERM or SIGHUP, a run removes its spill folder and any draft, however long that takes. Then it says `polycubes: interrupted`, and ends by that signal.
 
+Removing tens of gigabytes takes ten seconds or more. A run that's still stopping a second after the signal says so once, on standard error, with or without `--progress`:
+
+    polycubes: stopping, and removing its files: a second Ctrl-C would leave them
+
+A second Ctrl-C ends it at once. To keep to that second, the main thread leaves the counting to the others. With 256 threads it counts too, so a busy machine or a slow disk can make the notice late.
+
 ## After a kill
 
 A run never removes what another left. So after SIGKILL, SIGQUIT, a second Ctrl-C, a CPU limit or a crash, remove these by hand, once no run is using them. Each can be many gigabytes.
@@ -97,7 +103,7 @@ With `--mirror`, only one of each pair is kept and grown, and a shape that's tur
 | dedupe, key_table | Remove duplicates in a table of limited size, and split a partition by more hash bits if it has too many keys for that |
 | listing, draft | Work out each shape's line, check the draft, and save the list whole or not at all |
 | census, main | The passes, the threads and the command line |
-| stopping | Stop the count at a signal, and leave time to remove its files |
+| stopping | Stop the count at a signal, leave time to remove its files, and say if that's slow |
 | geometry, skipping | Say what a shape, a rotation and the rule for skipping are, for the claims. They aren't compiled |
 
 ## What's proved
@@ -163,6 +169,7 @@ That FILE is a whole list isn't proved. It's only tested that the right lines ar
 - That a spill file gives back all the blocks that were written to it, that each tableful is counted and grown once, and that counts don't depend on threads, their order, the budget or the table's size.
 - That the whole run stops when a spill file is cut, grown, missing, reordered or has a flipped bit, or when the disk fails.
 - That spill files are removed after a failure, SIGINT, SIGTERM or SIGHUP, even if a step of that takes a day.
+- That a run which takes over a second to stop says so once, even while the disk hangs, and that a quicker one doesn't.
 - That the options set the run's threads, budget and table, and that progress is reported on time.
 
 The process's total memory was only measured by hand.

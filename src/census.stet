@@ -32,7 +32,8 @@ pub data Plan {
   progress_interval: Duration = forever,  // how often to say how far a pass has got
   box: Sides? = none,                     // only the shapes that fit it count
   mirror: Bool = false,                   // a shape and its mirror image count as one
-}
+  spares_main: Bool = false,              // main's thread isn't one of those that work
+} where threads < max_threads or not spares_main
 
 locked port Listed = draft.Writer { add, summary }
 
@@ -93,7 +94,9 @@ pub fn run<E>(
 fn run_pass(folder: read io.Folder?, plan: Plan, cubes: Cubes, list: read io.File? = none) -> Size {
   with Pass = Tally {} {
     tasks.cancel_when(
-      () => cores.each(plan.threads, _ => work(folder, plan, cubes, list)),
+      () => cores.each(plan.threads + Int(plan.spares_main), core => {
+        if core > 0 or not plan.spares_main { work(folder, plan, cubes, list) }
+      }),
       () => keep_logging_progress(cubes, plan.progress_interval),
     )
 

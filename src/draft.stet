@@ -6,6 +6,7 @@ import crc
 import io
 import system { Setting }
 import tasks
+import ./stopping
 
 const bytes_at_once = 262_144
 
@@ -80,13 +81,17 @@ pub fn save<E>(name: Setting, fill: fn(io.File) -> Summary fails E | Damaged | i
   path: Path = "{name.parent_folder()}/polycubes-{Random.below(1 << 60).hex(15)}.partial"
   created = io.create_new(path, replacing: target) catch e { fail io.error(target, e.reason) }
   complete(io.File.of(created.into_handle(), target.display()), path, target, fill) catch failure {
-    // After a signal, the threads may take longer to stop than `as_cleanup` allows.
-    tasks.uncanceled(forever, () => io.remove(path, durable: false)) catch e {
-      Log.line("polycubes: couldn't remove {e}")
-    }
-
+    discard(path) catch e { Log.line("polycubes: couldn't remove {e}") }
     fail failure
   }
+}
+
+// std may stop waiting for a removal after 30 s. A second one succeeds if the name has gone by
+// then.
+fn discard(draft: Path) {
+  stopping.finish_aside(() => {
+    io.remove(draft, durable: false) catch _ { io.remove(draft, durable: false) }
+  })
 }
 
 // A rename would replace a link, a pipe or a device, and would only refuse a folder at the end.
@@ -119,7 +124,8 @@ fn complete<E>(
   if named is some(found) and found != synced { fail Damaged { file: draft.name } }
 
   draft.close()
-  io.rename(path, target) catch e { fail io.error(target, e.reason) }
+  if not tasks.yield_now() { fail io.error(target, :canceled) }
+  stopping.finish_aside(() => io.rename(path, target)) catch e { fail io.error(target, e.reason) }
 }
 
 // Reads the whole draft back.

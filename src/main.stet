@@ -13,7 +13,7 @@ import ./fitting { Sides }
 import ./key_table { slot_bytes }
 import ./shape
 import ./spill { Damaged }
-import ./stopping
+import ./stopping { Stop }
 import ./store { Canceled, OverBudget }
 
 type Cubes = Int where 1 <= it <= shape.max_cubes, "has to be from 1 to 18"
@@ -64,14 +64,17 @@ fn plan_for(options: Options) -> Plan {
     fail cli.invalid(program, "--table has to be a power of two from 16 up, such as 256K or 1M")
   }
 
+  threads = options.threads else cores.count()
   Plan {
     cubes: options.cubes,
-    threads: options.threads else cores.count(),
+    threads,
     budget_bytes,
     table_slots: table_bytes / slot_bytes,
     progress_interval: if options.progress { 5s } else { forever },
     box: if options.box is some(text) { parse_box(text) } else { none },
     mirror: options.mirror,
+    // Only main's thread hears of a signal, so a slow disk shouldn't hold it up.
+    spares_main: threads < census.max_threads,
   }
 }
 
@@ -101,6 +104,13 @@ fn count_in(folder: read io.Folder?, plan: Plan, list: cli.File?) {
   })
 }
 
+// std empties the folder too, and reports what it can't remove, but it blocks the thread meanwhile.
+fn empty(folder: io.Folder) {
+  stopping.finish_aside(() => {
+    for name in folder.list_names() { folder.remove_tree(name, durable: false) }
+  }) catch _ {}
+}
+
 // A run that may spill has a folder of its own, which is removed however the count ends.
 fn count(plan: Plan, options: Options) -> u8 {
   claim if options.no_spill {
@@ -112,6 +122,7 @@ fn count(plan: Plan, options: Options) -> u8 {
     file_changes.with_temp_folder_in,
     spill.write_block,
     spill.consume,
+    empty,
     draft.save,
     census.add_to_list,
   ]
@@ -123,7 +134,10 @@ fn count(plan: Plan, options: Options) -> u8 {
       spill_in = options.spill?.path() else io.temp_folder()
       file_changes.with_temp_folder_in(
         spill_in,
-        (_, folder) => count_in(folder, plan, options.list),
+        (_, folder) => count_in(folder, plan, options.list) catch failure {
+          empty(folder)
+          fail failure
+        },
       )
     }
   } catch failure {
@@ -134,6 +148,8 @@ fn count(plan: Plan, options: Options) -> u8 {
       OverBudget(_) =>
         report_error("the waiting keys don't fit in --memory: raise it, or leave out --no-spill")
       Canceled(_) | io.Error(io.Error { reason: :canceled, .. }) => report_error("interrupted")
+      // A read that hung may have timed out before the signal reached its thread.
+      io.Error(io.Error { reason: :busy, .. }) if Stop.is_made() => report_error("interrupted")
       io.Error(io.Error { reason: :closed, .. }) => closed_pipe_code
       io.Error(error) => report_error(error.unquoted())
     }

@@ -62,6 +62,7 @@ test "the plan follows each option, or its default" {
     budget_bytes: 1 << 30,
     table_slots: 1 << 17,
     progress_interval: forever,
+    spares_main: true,
   }
 
   expect plan_for(Options { ..plain, no_spill: true }) == plan_for(plain)
@@ -74,6 +75,7 @@ test "the plan follows each option, or its default" {
     budget_bytes: 1_572_864,
     table_slots: 512,
     progress_interval: 5s,
+    spares_main: true,
   }
 }
 
@@ -344,7 +346,7 @@ test "one signal leaves nothing, whenever it comes and however long a later step
     )
 
     expect is_tidy() and read_file("big/notes") == "mine"
-    expect exit_code == kind.exit_code() and run.stderr() == "polycubes: interrupted\n"
+    expect exit_code == kind.exit_code() and run.stderr().trim_prefix(notice) == interrupted
   })
 }
 

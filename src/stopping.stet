@@ -2,6 +2,8 @@
 //
 // A cancel leaves std's cleanups only five seconds, and removing a large run's files can take
 // minutes. So the run as a whole is never canceled, but only what it marks as `interruptible`.
+import cores
+import io
 import sockets
 import tasks
 
@@ -10,6 +12,9 @@ pub shared port Stop = Request { make, is_made }
 default Stop = Request {}
 
 pub type Request { made: Bool = false }
+
+// A run that takes longer than this to stop says so.
+const patience = 1s
 
 const requested = tasks.Notify.new()
 
@@ -23,7 +28,10 @@ fn Request.is_made(self) -> Bool { @made }
 // Returns the work's exit code. If a signal came, the program goes on to end by that instead.
 pub fn with_signals(work: fn() -> u8) -> u8 {
   (exit_code, received) = sockets.until_signal([:int, :term, :hup], forever, () => {
-    tasks.cancel_when(() => tasks.uncanceled(forever, work), request_stop_when_canceled)
+    tasks.cancel_when(
+      () => tasks.uncanceled(forever, () => tasks.cancel_when(work, announce_slow_stop)),
+      request_stop_when_canceled,
+    )
   })
 
   if received is some(signal) { Signals.exit_with_signal(signal) }
@@ -35,7 +43,26 @@ fn request_stop_when_canceled() {
   Stop.make()
 }
 
+// Runs beside the work until it's canceled.
+fn announce_slow_stop() {
+  if wait_for_request() and tasks.sleep(patience) is :woke {
+    Log.line("polycubes: stopping, and removing its files: a second Ctrl-C would leave them")
+  }
+
+  _ = tasks.sleep(forever)
+}
+
+fn wait_for_request() -> Bool { requested.wait_until(() => Stop.is_made()) }
+
 // Cancels the work at a signal, or at once if one has already come.
 pub fn interruptible<E>(work: fn() fails E) {
-  tasks.cancel_when(work, () => { _ = requested.wait_until(() => Stop.is_made()) })
+  tasks.cancel_when(work, () => { _ = wait_for_request() })
+}
+
+// Makes a change that may take seconds to free a large file. No cancel stops it, and another thread
+// makes its calls, so that this one can still say that the run is stopping.
+pub fn finish_aside(change: concurrent fn() fails io.Error) {
+  tasks.uncanceled(forever, () => cores.without_blocking(change)) catch cores.Interrupted(_) {
+    panic("uncanceled work is never interrupted")
+  }
 }

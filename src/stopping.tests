@@ -1,0 +1,42 @@
+import sim
+import system { FakeLog }
+
+with Log = FakeLog.new(), Signals = sockets.FakeSignals.new()
+
+type Tenths = Int where 0 <= it <= 100
+
+test "the notice is given once, exactly if stopping takes over a second" (
+  before: Tenths,
+  after: Tenths,
+) {
+  sim.set_max_delay(0ms)
+  cleanup_time = 100ms * after + 50ms
+  Signals.after(100ms * before, each(:int, :term, :hup))
+  _ = with_signals(() => {
+    interruptible(() => { _ = tasks.sleep(forever) })
+    expect Log.lines.is_empty() and tasks.sleep(cleanup_time) is :woke
+    1
+  })
+
+  expect Log.lines.size == Int(cleanup_time > 1s)
+}
+
+test "a signal that comes before the interruptible work still stops it" {
+  Signals.after(1ms, :term)
+  _ = with_signals(() => {
+    expect tasks.sleep(10ms) is :woke
+    interruptible(() => { expect tasks.sleep(1h) is :canceled })
+    1
+  })
+
+  expect Signals.exit_signal == :term
+}
+
+test "without a signal, a slow run says nothing" {
+  expect with_signals(() => {
+    interruptible(() => { expect tasks.sleep(1h) is :woke })
+    7
+  }) == 7
+
+  expect Log.lines.is_empty() and Signals.exit_signal is none
+}
