@@ -265,18 +265,17 @@ test "the help explains --no-spill" with scenarios {
 }
 
 type Damage = cut(u8) | lengthen(u8) | overwrite(u8) | replace
-type Operation = Int where 1 <= it <= 20
+type ListingOperation = Int where 1 <= it <= 100
 
-// Five cubes have 29 shapes, and each cube takes six bytes.
-const whole_list_bytes = 29 * 5 * 6
+fn has_begun_draft(disk: system.FakeDisk) -> Bool {
+  disk.files.any((name, bytes) => name.ends_with(".partial") and not bytes.is_empty())
+}
 
-// Returns false, and does nothing, unless a draft has some of the list and not all of it.
-fn damage_draft(damage: Damage) -> Bool {
-  name = io.list_names("big").first_where(name => name.ends_with(".partial")) else return false
+fn damage_draft(damage: Damage) {
+  name = io.list_names("big").first_where(name => name.ends_with(".partial"))
+    else panic("the run is still writing its draft")
   path: Path = "big/{name}"
   size = io.read(path).size
-  if not (0 < size < whole_list_bytes) { return false }
-
   match damage {
     :cut(kept) => io.open_to_write(path).resize(Int(kept) % size)
     :lengthen(more) => io.open_to_write(path).resize(size + 1 + Int(more))
@@ -286,45 +285,34 @@ fn damage_draft(damage: Damage) -> Bool {
       io.save(path, "x")
     }
   }
-
-  true
 }
 
-test "whatever damages a draft, and whenever, the file is the older one or the right list" (
+// The run can only be paused outside a lock, so it's paused as it reads its spill files.
+test "whatever damages a draft, and whenever, the run fails and the older file stays" (
   damage: Damage,
-  operation: Operation,
+  operation: ListingOperation,
 ) with scenarios {
   with_tool(() => {
-    (run, is_damaged) = sim.pause_at_file_operation(
+    run = start_command("5 -j 2 -m 0 --spill big --list big/notes")
+    while not main_host().edit_disk(disk => has_begun_draft(disk)) { scenarios.wait(1ms) }
+    (exit_code, damaged) = sim.pause_at_file_operation(
       operation,
       1m,
-      () => run_command("5 -j 2 --no-spill --list big/notes"),
+      () => run.wait_for_exit(1h),
       _ => main_host().run_function(() => damage_draft(damage)),
     )
 
-    expect is_tidy()
-    if is_damaged == true and run.exit_code != 0 {
-      expect read_file("big/notes") == "mine"
-      expect run == CommandResult {
-        exit_code: 1,
-        stdout: "1 1\n2 1\n3 2\n4 8\n",
-        stderr: "polycubes: big/notes: the list wasn't saved, because its draft was damaged\n",
-      }
-
-      return
-    }
-
-    // Bytes that are added just as a write begins are replaced by it, and leave no trace.
-    expect is_damaged != true or damage is :lengthen(_)
-    expect run == printed([1, 1, 2, 8, 29]) and run == run_command("5 --list right")
-    right = read_file("right") else ""
-    expect has_lines("big/notes", right.lines().map(line => Text(line)).sorted())
+    expect damaged is not none and exit_code == 1 and run.stdout() == "1 1\n2 1\n3 2\n4 8\n"
+    expect run.stderr()
+      == "polycubes: big/notes: the list wasn't saved, because its draft was damaged\n"
+    expect is_tidy() and read_file("big/notes") == "mine"
   })
 }
 
 const interrupted = "polycubes: interrupted\n"
 const notice = "polycubes: stopping, and removing its files: a second Ctrl-C would leave them\n"
 
+type Operation = Int where 1 <= it <= 20
 type Milliseconds = Int where 1 <= it <= 150
 
 test "one signal leaves nothing, whenever it comes and however long a later step takes" (
