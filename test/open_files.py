@@ -11,9 +11,9 @@ def lines(cubes):
     return "".join(f"{i + 1} {count}\n" for i, count in enumerate(PUBLISHED[:cubes]))
 
 
-def start(arguments, limit):
+def start(arguments, limit, inherited=()):
     return subprocess.Popen(
-        [os.environ["PROGRAM"], *arguments.split(), "--spill", "."],
+        [os.environ["PROGRAM"], *arguments.split(), "--spill", "."], pass_fds=inherited,
         preexec_fn=lambda: resource.setrlimit(resource.RLIMIT_NOFILE, (limit, limit)),
         stdout=subprocess.PIPE, stderr=subprocess.PIPE, text=True)
 
@@ -26,3 +26,42 @@ def outcome(run):
 for arguments, limit in [("12 -j 256 -m 0", 256), ("12 -j 4 -m 0", 32)]:
     result = outcome(start(arguments, limit))
     assert result == (0, lines(12), "") and os.listdir(".") == [], (result, os.listdir("."))
+
+
+def finishes(cubes, options, limit, inherited=()):
+    """Checks that the run either does the whole job, or says why it can't and leaves nothing."""
+    code, counts, message = result = outcome(start(f"{cubes} {options}", limit, inherited))
+    case = (options, limit, result, os.listdir("."))
+    if code == 0:
+        assert (counts, message) == (lines(cubes), ""), case
+        if "--list" in options:
+            assert open("list").read().count("\n") == PUBLISHED[cubes - 1], case
+            os.remove("list")
+    else:
+        assert code == 1 and lines(cubes - 1).startswith(counts), case
+        assert "too many files are open" in message, case
+    assert os.listdir(".") == [], case
+    return code == 0
+
+
+# Below six, the runtime may not start. The small table has threads read and write files at once.
+for keys in ["-m 1G", "-m 0 --table 16", "--no-spill"]:
+    for options in [keys, f"{keys} --list list"]:
+        for limit in [*range(6, 26), 32, 64, 100]:
+            on_one = finishes(7, f"{options} -j 1", limit)
+            assert on_one or limit < 16, (options, limit)
+            for threads in [2, 256]:
+                on_many = finishes(7, f"{options} -j {threads}", limit)
+                assert on_many or not on_one, (options, limit, threads)
+
+# Files that the run inherits count towards its limit.
+inherited = [os.open(os.devnull, os.O_RDONLY) for _ in range(200)]
+assert finishes(10, "-j 256 -m 0 --table 4K --list list", 256, inherited)
+
+# Besides those that count, the runtime has up to two threads, and the main one may be spare.
+for options, limit, threads in [("", 2048, 256), ("--no-spill", 1024, 256), ("", 64, 7)]:
+    run = start(f"13 -j {threads} {options}", limit)
+    assert "".join(run.stdout.readline() for _ in range(8)) == lines(8)
+    assert threads < len(os.listdir(f"/proc/{run.pid}/task")) <= threads + 3
+    run.terminate()
+    run.communicate()
