@@ -17,6 +17,7 @@ None.
 11. Every count that's printed with `--no-spill` is the same as without it.
 12. A draft that was damaged while it was being written never becomes FILE.
 13. One SIGINT, SIGTERM or SIGHUP leaves no spill folder and no draft, however large the run.
+14. A run that the limit on open files lets finish on one thread finishes with any `--threads`.
 
 ## Other rules
 - Sizes are in powers of 1,024, so `1G` is 1 GiB.
@@ -26,6 +27,7 @@ None.
 - A partition's file is removed as soon as it has been read. The run's folder is removed at the end, after a failure, and after SIGINT, SIGTERM or SIGHUP. A kill or a crash leaves it behind.
 - A progress report counts only the partitions that are finished, of 256. With many threads it can stay at 0% for much of a pass.
 - The notice that a run is stopping has the same words after any of the three signals, and even if the run has no files. A second SIGTERM or SIGHUP changes nothing.
+- A limit on open files that leaves no room to make the spill folder or the draft is refused before any count. One that's just above that fails when the run first needs more, as at its first spill.
 - A stopped run can't be resumed. It starts again from one cube.
 - If the reader of the counts goes away, the run ends quietly with 141 at the next count.
 - A side of a box is written in digits alone, so `03` is 3, and `+3` is refused.

@@ -19,14 +19,14 @@ Build it with `stet build`, which writes tmp/main. Each line is a number of cube
 | `--mirror` | Count a shape and its mirror image as one (OEIS A038119) | They're two |
 | `--box AxBxC` | Count only the shapes that fit in this box after some rotation. Each side is from 1 to 18, in any order. Shapes that don't fit are never made, so they take no time or disk | No box |
 | `--list FILE` | Also write the shapes of the last count to FILE, as described below | No list |
-| `-j`, `--threads N` | Threads to use, up to 256 | One for each core |
+| `-j`, `--threads N` | Threads to use, up to 256, if the limit on open files has room for them | One for each core |
 | `-m`, `--memory SIZE` | How much of the partitions to keep in memory. Each thread needs up to about 20 MB more, with the default table | `1G` |
 | `--table SIZE` | The size of each thread's hash table, a power of two that fits its L2 cache | `1M` |
 | `--spill FOLDER` | Where to spill. Choose a real disk if the temporary folder is in memory | `$TMPDIR` or /tmp |
 | `--no-spill` | Keep the waiting keys in memory, and never spill them, as described below | It spills beyond `--memory` |
 | `-p`, `--progress` | Report on standard error every five seconds of a long pass | Off |
 
-It exits with 1 if a spill file is damaged or can't be written or read, if the list can't be saved or its draft is damaged, or if `--no-spill` outgrows `--memory`, and with 2 for a wrong command line. The counts printed before a failure are complete.
+It exits with 1 if a spill file is damaged or can't be written or read, if the list can't be saved or its draft is damaged, if `--no-spill` outgrows `--memory`, or if the limit on open files is too low even for one thread, and with 2 for a wrong command line. The counts printed before a failure are complete.
 
 A key has room for 18 cubes, which is 3.5 trillion shapes. The last size takes about 5 bytes a shape at 13 or 14 cubes, and 6 or 7 above that, in memory and on disk together. On four busy 2.1 GHz cores with AVX-512 (it takes a third longer with only AVX2):
 
@@ -67,6 +67,12 @@ With `--no-spill`, the run makes no spill file and no spill folder. It ignores `
 
 `--memory` still limits the waiting keys. If they outgrow it, the run stops with 1 and says so, and the counts that it has printed are right. The default of `1G` is enough for 13 cubes. For 14 give `6G`, or `3G` with `--mirror`. Memory is only taken as it's needed.
 
+## The limit on open files
+
+Each thread may need five open files, or three with `--no-spill`, and the run about 15 more. The run raises its limit to the hard one (`ulimit -Hn`), and counts the files that it has inherited. If that leaves too little room for `--threads`, it quietly uses as many as fit, and gives the same counts and list. A limit of 1,300 is enough for 256 threads, and 1,024 for about 200.
+
+One thread needs a limit of up to 16. If that's too low, the run exits with 1, says that too many files are open, and leaves nothing. With a limit of five or less the program may not be able to start, and exits with 102.
+
 ## Stopping
 
 After one SIGINT, SIGTERM or SIGHUP, a run removes its spill folder and any draft, however long that takes. Then it says `polycubes: interrupted`, and ends by that signal.
@@ -75,7 +81,7 @@ Removing tens of gigabytes takes ten seconds or more. A run that's still stoppin
 
     polycubes: stopping, and removing its files: a second Ctrl-C would leave them
 
-A second Ctrl-C ends it at once. To keep to that second, the main thread leaves the counting to the others. With 256 threads it counts too, so a busy machine or a slow disk can make the notice late.
+A second Ctrl-C ends it at once. To keep to that second, the main thread leaves the counting to the others. With 256 threads, or no room in the limit on open files for one more, it counts too. Then a busy machine or a slow disk can make the notice late.
 
 ## After a kill
 
@@ -103,6 +109,7 @@ With `--mirror`, only one of each pair is kept and grown, and a shape that's tur
 | dedupe, key_table | Remove duplicates in a table of limited size, and split a partition by more hash bits if it has too many keys for that |
 | listing, draft | Work out each shape's line, check the draft, and save the list whole or not at all |
 | census, main | The passes, the threads and the command line |
+| open_files | Work out how many threads the limit on open files has room for |
 | stopping | Stop the count at a signal, leave time to remove its files, and say if that's slow |
 | geometry, skipping | Say what a shape, a rotation and the rule for skipping are, for the claims. They aren't compiled |
 
@@ -170,6 +177,7 @@ That FILE is a whole list isn't proved. It's only tested that the right lines ar
 - That the whole run stops when a spill file is cut, grown, missing, reordered or has a flipped bit, or when the disk fails.
 - That spill files are removed after a failure, SIGINT, SIGTERM or SIGHUP, even if a step of that takes a day.
 - That a run which takes over a second to stop says so once, even while the disk hangs, and that a quicker one doesn't.
+- That a run which finishes on one thread under a limit on open files also does on 2 and on 256, and that one which can't leaves nothing (test/open_files.py). The choice of threads is proved to be the most that fit a reckoning of the files that they need, but that reckoning is only tested.
 - That the options set the run's threads, budget and table, and that progress is reported on time.
 
 The process's total memory was only measured by hand.

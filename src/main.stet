@@ -11,6 +11,7 @@ import ./census { Plan }
 import ./draft
 import ./fitting { Sides }
 import ./key_table { slot_bytes }
+import ./open_files
 import ./shape
 import ./spill { Damaged }
 import ./stopping { Stop }
@@ -64,18 +65,21 @@ fn plan_for(options: Options) -> Plan {
     fail cli.invalid(program, "--table has to be a power of two from 16 up, such as 256K or 1M")
   }
 
-  threads = options.threads else cores.count()
   Plan {
     cubes: options.cubes,
-    threads,
+    threads: options.threads else cores.count(),
     budget_bytes,
     table_slots: table_bytes / slot_bytes,
     progress_interval: if options.progress { 5s } else { forever },
     box: if options.box is some(text) { parse_box(text) } else { none },
     mirror: options.mirror,
-    // Only main's thread hears of a signal, so a slow disk shouldn't hold it up.
-    spares_main: threads < census.max_threads,
   }
+}
+
+// Only main's thread hears of a signal, so it's spared the work if there's room for one more.
+fn fit_to_open_files(plan: Plan, needs: open_files.Needs) -> Plan {
+  room = open_files.threads_that_fit(min(plan.threads + 1, census.max_threads), needs)
+  Plan { ..plan, threads: min(plan.threads, room), spares_main: room > plan.threads }
 }
 
 fn print_count(cubes: Int, shapes: Size) { io.write_stdout("{cubes} {shapes}\n") }
@@ -163,6 +167,11 @@ fn report_error(message: Str) -> u8 { io.report(1, "polycubes: {system.unquoted_
 fn main() -> u8 {
   cores.use_huge_pages()
   options = cli.read<Options>(program) catch e { return cli.report(e) }
-  plan = plan_for(options) catch e { return cli.report(e) }
+  asked = plan_for(options) catch e { return cli.report(e) }
+  needs = open_files.Needs { spills: not options.no_spill, lists: options.list is not none }
+  plan = fit_to_open_files(asked, needs) catch _ {
+    return report_error("too many files are open, even for one thread: raise ulimit -n")
+  }
+
   stopping.with_signals(() => count(plan, options))
 }

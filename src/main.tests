@@ -62,7 +62,6 @@ test "the plan follows each option, or its default" {
     budget_bytes: 1 << 30,
     table_slots: 1 << 17,
     progress_interval: forever,
-    spares_main: true,
   }
 
   expect plan_for(Options { ..plain, no_spill: true }) == plan_for(plain)
@@ -75,7 +74,6 @@ test "the plan follows each option, or its default" {
     budget_bytes: 1_572_864,
     table_slots: 512,
     progress_interval: 5s,
-    spares_main: true,
   }
 }
 
@@ -324,7 +322,8 @@ test "one signal leaves nothing, whenever it comes and however long a later step
   delay = sim.one_of([6s, 24h])
   with_tool(() => {
     run = start_command("6 -j 2 -m 0 --spill big --list big/notes")
-    scenarios.wait(1ms * time)
+    while is_tidy() { scenarios.wait(1ms) }
+    scenarios.wait(1ms * (time - 1))
     run.signal(kind)
     (exit_code, _) = sim.pause_at_file_operation(
       operation,

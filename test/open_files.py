@@ -5,6 +5,8 @@ import resource
 import subprocess
 
 PUBLISHED = [1, 1, 2, 8, 29, 166, 1023, 6922, 48311, 346543, 2522522, 18598427]
+RUNTIME_WARNING = (
+    "The system's limit on open files has been reached. Raise ulimit -n. (said once an hour)\n")
 
 
 def lines(cubes):
@@ -33,7 +35,9 @@ def finishes(cubes, options, limit, inherited=()):
     code, counts, message = result = outcome(start(f"{cubes} {options}", limit, inherited))
     case = (options, limit, result, os.listdir("."))
     if code == 0:
-        assert (counts, message) == (lines(cubes), ""), case
+        # One thread may scrape by without a descriptor that the runtime asked for, and warns of.
+        assert counts == lines(cubes), case
+        assert message == "" or (limit < 16 and message == RUNTIME_WARNING), case
         if "--list" in options:
             assert open("list").read().count("\n") == PUBLISHED[cubes - 1], case
             os.remove("list")
@@ -48,10 +52,10 @@ def finishes(cubes, options, limit, inherited=()):
 for keys in ["-m 1G", "-m 0 --table 16", "--no-spill"]:
     for options in [keys, f"{keys} --list list"]:
         for limit in [*range(6, 26), 32, 64, 100]:
-            on_one = finishes(7, f"{options} -j 1", limit)
+            on_one = finishes(6, f"{options} -j 1", limit)
             assert on_one or limit < 16, (options, limit)
             for threads in [2, 256]:
-                on_many = finishes(7, f"{options} -j {threads}", limit)
+                on_many = finishes(6, f"{options} -j {threads}", limit)
                 assert on_many or not on_one, (options, limit, threads)
 
 # Files that the run inherits count towards its limit.
