@@ -221,6 +221,35 @@ test "--no-spill ignores a spill folder that would stop the run" with scenarios 
   })
 }
 
+test "--no-spill ignores an empty --spill, or a dash" with scenarios {
+  with_tool(() => {
+    expect run_command("5 --no-spill --spill ''") == printed([1, 1, 2, 8, 29])
+    expect run_command("6 --spill - --mirror --no-spill") == printed([1, 1, 2, 7, 23, 112])
+
+    write_file("shapes.txt", "an older list\n")
+    expect run_command("3 --list shapes.txt -j 256 --spill '' --no-spill") == printed([1, 1, 2])
+    expect has_lines("shapes.txt", ["0,0,0 0,0,1 0,0,2", "0,0,0 0,0,1 0,1,0"])
+  })
+}
+
+test "without --no-spill those are wrong, and so is a --spill with no value, always"
+    with scenarios {
+  with_tool(() => {
+    for options in [
+      "--spill ''",
+      "--spill -",
+      "--spill -3",
+      "--spill",
+      "--no-spill --spill",
+      "--spill --no-spill",
+      "--no-spill --spill --mirror",
+    ] {
+      refusal = run_command("5 {options}")
+      expect refusal.exit_code == 2 and refusal.stdout == "" and refusal.stderr.contains("--spill")
+    }
+  })
+}
+
 test "--no-spill works with the other options, even on a full disk" with scenarios {
   with_tool(() => {
     main_host().edit_disk(disk => { disk.free_bytes = 0 })
