@@ -1,4 +1,5 @@
 // These tests run the real main on a simulated machine.
+import shlex
 import sim
 import unix
 import server/scenarios {
@@ -232,8 +233,21 @@ test "--no-spill ignores an empty --spill, or a dash" with scenarios {
   })
 }
 
-test "without --no-spill those are wrong, and so is a --spill with no value, always"
-    with scenarios {
+test "--no-spill ignores any value of --spill, in either order" (text: Text) with scenarios {
+  if text.contains("\u{0}") { return }  // No command line can hold that.
+
+  with_tool(() => {
+    for value in [text, "-{text}", "", "-"] {
+      // A separate word that looks like an option is one, and not a value.
+      is_joined = value.starts_with("-") and value != "-"
+      spill = shlex.join(if is_joined { ["--spill={value}"] } else { ["--spill", value] })
+      expect run_command("1 -j 1 {spill} --no-spill") == printed([1])
+      expect run_command("1 -j 1 --no-spill {spill}") == printed([1])
+    }
+  })
+}
+
+test "--spill needs a value, and without --no-spill one that can be a folder" with scenarios {
   with_tool(() => {
     for options in [
       "--spill ''",
