@@ -23,7 +23,7 @@ None.
 - Sizes are in powers of 1,024, so `1G` is 1 GiB.
 - An eighth of the budget is kept for splitting partitions, so spilling starts at seven eighths. With `--no-spill` nothing is kept back, and the run only stops when the whole budget is too small, even if that's the default.
 - Without `--no-spill`, each run spills in a private folder of its own inside the spill folder, so runs can share one. It's made at the start, so a spill folder that can't be written fails at once, even if nothing would have spilled.
-- `--spill` with an empty value is a wrong command line, even with `--no-spill`.
+- A `--spill` that's empty or `-` is a wrong command line, except with `--no-spill`. One with no value always is. A next word that looks like an option, such as `-x`, isn't a value, so write `--spill=-x`.
 - A partition's file is removed as soon as it has been read. The run's folder is removed at the end, after a failure, and after SIGINT, SIGTERM or SIGHUP. A kill or a crash leaves it behind.
 - A progress report counts only the partitions that are finished, of 256. With many threads it can stay at 0% for much of a pass.
 - The notice that a run is stopping has the same words after any of the three signals, and even if the run has no files. A second SIGTERM or SIGHUP changes nothing.

@@ -63,7 +63,7 @@ If something else cuts, lengthens, overwrites or replaces the draft, the run rem
 
     $ tmp/main 14 --no-spill --memory 6G
 
-With `--no-spill`, the run makes no spill file and no spill folder. It ignores `--spill` and the temporary folder, which may be missing or read-only. It writes to no disk at all, apart from `--list`'s draft and FILE. The system may still swap, so choose a budget that fits the machine's memory.
+With `--no-spill`, the run makes no spill file and no spill folder. It ignores the temporary folder, which may be missing or read-only, and the value of `--spill`, even an empty one. It writes to no disk at all, apart from `--list`'s draft and FILE. The system may still swap, so choose a budget that fits the machine's memory.
 
 `--memory` still limits the waiting keys. If they outgrow it, the run stops with 1 and says so, and the counts that it has printed are right. The default of `1G` is enough for 13 cubes. For 14 give `6G`, or `3G` with `--mirror`. Memory is only taken as it's needed.
 

@@ -21,7 +21,7 @@ type Cubes = Int where 1 <= it <= shape.max_cubes, "has to be from 1 to 18"
 type Threads = Int where 1 <= it <= census.max_threads, "has to be from 1 to 256"
 
 // Counts the shapes that can be made by gluing cubes face to face, for each size up to CUBES.
-data Options {
+data Options<Folder> {
   cubes: Cubes,
   mirror: Bool,  // count a shape and its mirror image as one
   box: Text?,  // count only shapes that can be turned to fit this box (sides 1 to 18)
@@ -29,12 +29,12 @@ data Options {
   threads: Threads?,  // how many threads to use (default: one for each core)
   memory: Text = "1G",  // how much of the partitions to keep in memory before spilling to disk
   table: Text = "1M",  // the size of each thread's hash table, which should fit its cache
-  spill: cli.File?,  // the folder to spill in (default: the temporary folder)
+  spill: Folder?,  // the folder to spill in (default: the temporary folder)
   no_spill: Bool,  // never spill, ignore --spill, and stop if the waiting keys outgrow --memory
   progress: Bool,  // report progress on standard error every few seconds
 }
 
-Options is cli.Cli {
+Options<Folder: cli.Cli> is cli.Cli {
   cubes as "CUBES",
   box as "--box AxBxC",
   list as "--list FILE",
@@ -50,6 +50,13 @@ const program = "polycubes"
 // What a shell reports for a program whose reader has gone, as after `| head`.
 const closed_pipe_code = 141
 
+// The value of --spill is read as any text, and only has to pass for a path if it will be used.
+fn read_options() -> Options<cli.Setting> {
+  options = cli.read<Options<cli.Setting>>(program)
+  if not options.no_spill { _ = cli.read<Options<cli.File>>(program) }
+  options
+}
+
 fn parse_size(text: Str) -> Size? { Size.of(try settings.SizeBase.binary.parse_size(text)) }
 
 fn parse_box(text: Str) -> Sides {
@@ -57,7 +64,7 @@ fn parse_box(text: Str) -> Sides {
     else fail cli.invalid(program, "--box has to be three sides from 1 to 18, such as 3x2x3")
 }
 
-fn plan_for(options: Options) -> Plan {
+fn plan_for(options: Options<cli.Setting>) -> Plan {
   budget_bytes = parse_size(options.memory)
     else fail cli.invalid(program, "--memory has to be a size, such as 0, 512M or 8G")
   table_bytes = parse_size(options.table) else 0
@@ -116,7 +123,7 @@ fn empty(folder: io.Folder) {
 }
 
 // A run that may spill has a folder of its own, which is removed however the count ends.
-fn count(plan: Plan, options: Options) -> u8 {
+fn count(plan: Plan, options: Options<cli.Setting>) -> u8 {
   claim if options.no_spill {
     file_changes.with_temp_folder_in never called and io.temp_folder never called
   }
@@ -135,7 +142,12 @@ fn count(plan: Plan, options: Options) -> u8 {
     if options.no_spill {
       count_in(none, plan, options.list)
     } else {
-      spill_in = options.spill?.path() else io.temp_folder()
+      spill_in: Path = if options.spill is some(name) {
+        "{name.setting()}"
+      } else {
+        io.temp_folder()
+      }
+
       file_changes.with_temp_folder_in(
         spill_in,
         (_, folder) => count_in(folder, plan, options.list) catch failure {
@@ -166,7 +178,7 @@ fn report_error(message: Str) -> u8 { io.report(1, "polycubes: {system.unquoted_
 
 fn main() -> u8 {
   cores.use_huge_pages()
-  options = cli.read<Options>(program) catch e { return cli.report(e) }
+  options = read_options() catch e { return cli.report(e) }
   asked = plan_for(options) catch e { return cli.report(e) }
   needs = open_files.Needs { spills: not options.no_spill, lists: options.list is not none }
   plan = fit_to_open_files(asked, needs) catch _ {

@@ -46,7 +46,7 @@ test "no option changes the counts, and no spill file is left" with scenarios {
 
 // The counts can't show this, since they're the same for any plan.
 test "the plan follows each option, or its default" {
-  plain = Options {
+  plain = Options<cli.Setting> {
     cubes: 9,
     mirror: false,
     box: none,
@@ -166,6 +166,10 @@ test "a list replaces an older one, even if it's empty" with scenarios {
     expect run_command("4 --box 2x2x2 --mirror --list shapes.txt") == printed([1, 1, 1, 3])
     expect has_lines("shapes.txt", in_small_box[..3])
     expect run_command("3 --box 1x2x1 --list shapes.txt") == printed([1, 1, 0])
+    expect read_file("shapes.txt") == ""
+
+    write_file("shapes.txt", "an older list\n")
+    expect run_command("9 --box 2x2x2 --list shapes.txt") == printed([1, 1, 1, 4, 2, 3, 1, 1, 0])
     expect read_file("shapes.txt") == ""
   })
 }

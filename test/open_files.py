@@ -58,6 +58,8 @@ for keys in ["-m 1G", "-m 0 --table 16", "--no-spill"]:
                 on_many = finishes(6, f"{options} -j {threads}", limit)
                 assert on_many or not on_one, (options, limit, threads)
 
+assert finishes(10, "-j 256 -m 0", 2048)
+
 # Files that the run inherits count towards its limit.
 inherited = [os.open(os.devnull, os.O_RDONLY) for _ in range(200)]
 assert finishes(10, "-j 256 -m 0 --table 4K --list list", 256, inherited)
