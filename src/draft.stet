@@ -27,21 +27,9 @@ spec fn summarizes(summary: Summary, bytes: [u8]) -> Bool {
 fn Summary.extended(self, bytes: [u8]) -> Summary {
   claim every earlier: List<u8> {
     if summarizes(self, earlier) { summarizes(result, earlier + bytes) }
-  } by {
-    checksums_continue(~u64(0), earlier, bytes)
   }
 
   Summary { size: @size + bytes.size, checksum: crc.crc64(@checksum, bytes) }
-}
-
-proof fn checksums_continue(register: u64, first: [u8], second: [u8]) {
-  claim crc.crc64_register(crc.crc64_register(register, first), second)
-    == crc.crc64_register(register, first + second)
-  decreases second.size
-
-  if second.size > 0 {
-    checksums_continue(register, first, second[..second.size - 1])
-  }
 }
 
 pub fn Writer.new() -> Writer { Writer {} }
