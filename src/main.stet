@@ -115,10 +115,12 @@ fn count_in(folder: read io.Folder?, plan: Plan, list: cli.File?) {
   })
 }
 
-// std empties the folder too, and reports what it can't remove, but it blocks the thread meanwhile.
-fn empty(folder: io.Folder) {
+// std would remove the folder, but it blocks the thread meanwhile, and may give its last step only
+// 30 s. It still tries again if this fails, and reports what's left.
+fn remove_spilled(folder: io.Folder, path: Path) {
   stopping.finish_aside(() => {
     for name in folder.list_names() { folder.remove_tree(name, durable: false) }
+    _ = io.remove_folder_if_empty(path, durable: false)
   }) catch _ {}
 }
 
@@ -133,30 +135,30 @@ fn count(plan: Plan, options: Options<cli.Setting>) -> u8 {
     file_changes.with_temp_folder_in,
     spill.write_block,
     spill.consume,
-    empty,
+    remove_spilled,
     draft.save,
     census.add_to_list,
   ]
 
-  {
+  stopping.with_notice(() => {
     if options.no_spill {
       count_in(none, plan, options.list)
     } else {
-      spill_in: Path = if options.spill is some(name) {
-        "{name.setting()}"
+      spill_in: Path = if options.spill is some(given) {
+        "{given.setting()}"
       } else {
         io.temp_folder()
       }
 
       file_changes.with_temp_folder_in(
         spill_in,
-        (_, folder) => count_in(folder, plan, options.list) catch failure {
-          empty(folder)
+        (name, folder) => count_in(folder, plan, options.list) catch failure {
+          remove_spilled(folder, "{spill_in}/{name}")
           fail failure
         },
       )
     }
-  } catch failure {
+  }) catch failure {
     return match failure {
       Damaged(found) => report_error("spill file {found.file} {found.damage.message}")
       draft.Damaged(found) =>

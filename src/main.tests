@@ -357,20 +357,15 @@ test "whatever damages a draft, and whenever, the run fails and the older file s
 const interrupted = "polycubes: interrupted\n"
 const notice = "polycubes: stopping, and removing its files: a second Ctrl-C would leave them\n"
 
-type Operation = Int where 1 <= it <= 20
+type Operation = Int where 1 <= it <= 40
 type Milliseconds = Int where 1 <= it <= 150
 
-test "one signal leaves nothing, whenever it comes and however long a later step takes" (
-  time: Milliseconds,
-  operation: Operation,
-) with scenarios {
-  set_time_limit(120s)
-  kind: unix.SignalKind = sim.one_of([:int, :term, :hup])
-  delay = sim.one_of([6s, 24h])
+// Sends the signal that long after the spill folder is made, and holds up a later file operation.
+fn check_one_signal(kind: unix.SignalKind, time: Duration, operation: Int, delay: Duration) {
   with_tool(() => {
     run = start_command("6 -j 2 -m 0 --spill big --list big/notes")
     while is_tidy() { scenarios.wait(1ms) }
-    scenarios.wait(1ms * (time - 1))
+    scenarios.wait(time)
     run.signal(kind)
     (exit_code, _) = sim.pause_at_file_operation(
       operation,
@@ -382,6 +377,21 @@ test "one signal leaves nothing, whenever it comes and however long a later step
     expect is_tidy() and read_file("big/notes") == "mine"
     expect exit_code == kind.exit_code() and run.stderr().trim_prefix(notice) == interrupted
   })
+}
+
+test "one signal leaves nothing, whenever it comes and however long a later step takes" (
+  time: Milliseconds,
+  operation: Operation,
+) with scenarios {
+  set_time_limit(120s)
+  kind: unix.SignalKind = sim.one_of([:int, :term, :hup])
+  check_one_signal(kind, 1ms * (time - 1), operation, sim.one_of([6s, 24h]))
+}
+
+// Drawn cases seldom hit one step, such as the removal of the emptied folder.
+test "no step of stopping has a time limit" with scenarios {
+  set_time_limit(120s)
+  check_one_signal(:term, each(0ms, 10ms), each(1..=40), 24h)
 }
 
 // The disk hangs at some point before the last pass. A simulation can't hang a write to the list,

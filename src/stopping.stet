@@ -28,10 +28,7 @@ fn Request.is_made(self) -> Bool { @made }
 // Returns the work's exit code. If a signal came, the program goes on to end by that instead.
 pub fn with_signals(work: fn() -> u8) -> u8 {
   (exit_code, received) = sockets.until_signal([:int, :term, :hup], forever, () => {
-    tasks.cancel_when(
-      () => tasks.uncanceled(forever, () => tasks.cancel_when(work, announce_slow_stop)),
-      request_stop_when_canceled,
-    )
+    tasks.cancel_when(() => tasks.uncanceled(forever, work), request_stop_when_canceled)
   })
 
   if received is some(signal) { Signals.exit_with_signal(signal) }
@@ -42,6 +39,9 @@ fn request_stop_when_canceled() {
   _ = tasks.sleep(forever)
   Stop.make()
 }
+
+// Says that the run is stopping, if the work is still going a second after a signal.
+pub fn with_notice<E>(work: fn() fails E) { tasks.cancel_when(work, announce_slow_stop) }
 
 // Runs beside the work until it's canceled.
 fn announce_slow_stop() {

@@ -13,8 +13,11 @@ test "the notice is given once, exactly if stopping takes over a second" (
   cleanup_time = 100ms * after + 50ms
   Signals.after(100ms * before, each(:int, :term, :hup))
   _ = with_signals(() => {
-    interruptible(() => { _ = tasks.sleep(forever) })
-    expect Log.lines.is_empty() and tasks.sleep(cleanup_time) is :woke
+    with_notice(() => {
+      interruptible(() => { _ = tasks.sleep(forever) })
+      expect Log.lines.is_empty() and tasks.sleep(cleanup_time) is :woke
+    })
+
     1
   })
 
@@ -34,7 +37,7 @@ test "a signal that comes before the interruptible work still stops it" {
 
 test "without a signal, a slow run says nothing" {
   expect with_signals(() => {
-    interruptible(() => { expect tasks.sleep(1h) is :woke })
+    with_notice(() => interruptible(() => { expect tasks.sleep(1h) is :woke }))
     7
   }) == 7
 
