@@ -205,7 +205,10 @@ test "a reader that goes away early leaves the older file too" with scenarios {
 
 test "no kill, power loss or failing disk leaves part of a list in the file" with scenarios {
   set_time_limit(120s)
-  with_tool(() => scenarios.check_all_or_nothing("3 -j 2 --list big/notes", ignored_files: [
+
+  // The check compares bytes, and two threads may write two lines in either order.
+  run = each("3 -j 1", "2 -j 2")
+  with_tool(() => scenarios.check_all_or_nothing("{run} --list big/notes", ignored_files: [
     "big/*.partial",
   ]))
 }
