@@ -156,7 +156,7 @@ That a file gives back what was written to it, and that one thread's failure sto
 - The writes to the draft neither overlap nor leave a gap, and the length and the checksum that are kept are those of all the bytes that were written.
 - **The draft only becomes FILE after it has been read back and has passed its check.** If it stays as it is during that reading, it only passes if it has the length and the checksum that the check was given.
 
-That FILE is a whole list isn't proved. It's only tested that the right lines are written, that a failed write fails the count, that the check is given the length and the checksum that were kept, and that a change during the reading is noticed.
+That FILE is a whole list isn't proved. It's only tested that the right lines are written, that a failed write fails the count, that every write goes through the code that keeps that length and checksum, that the check is given those and the draft, and that a change during the reading is noticed.
 
 ## What's checked at run time
 
@@ -177,7 +177,7 @@ That FILE is a whole list isn't proved. It's only tested that the right lines ar
 - That the whole run stops when a spill file is cut, grown, missing, reordered or has a flipped bit, or when the disk fails.
 - That spill files are removed after a failure, SIGINT, SIGTERM or SIGHUP, even if a step of that takes a day.
 - That a run which takes over a second to stop says so once, even while the disk hangs, and that a quicker one doesn't.
-- That a run which finishes on one thread under a limit on open files also does on 2 and on 256, and that one which can't leaves nothing (test/open_files.py). The choice of threads is proved to be the most that fit a reckoning of the files that they need, but that reckoning is only tested.
+- That a run which finishes on one thread under a limit on open files also does on 2 and on 256, and that one which can't leaves nothing (test/open_files.py). The choice of threads is proved to be the most that fit a reckoning of the files that they need, or else one. That reckoning, and the count of the files that are free, are only tested.
 - That the options set the run's threads, budget and table, and that progress is reported on time.
 
 The process's total memory was only measured by hand.
