@@ -2,6 +2,7 @@
 """Interrupts the built program, and holds it up while it removes its files, as a large run is."""
 import glob
 import os
+import select
 import signal
 import subprocess
 import time
@@ -12,6 +13,12 @@ NOTICE = "polycubes: stopping, and removing its files: a second Ctrl-C would lea
 def pause(run):
     run.send_signal(signal.SIGSTOP)
     os.waitpid(run.pid, os.WUNTRACED)
+
+
+def step(run):
+    run.send_signal(signal.SIGCONT)
+    time.sleep(0.001)
+    pause(run)
 
 
 def start_stopping(kind):
@@ -27,9 +34,7 @@ def start_stopping(kind):
 
     run.send_signal(kind)
     while all(os.path.exists(path) for path in extras[::300]):
-        run.send_signal(signal.SIGCONT)
-        time.sleep(0.001)
-        pause(run)
+        step(run)
     return run
 
 
@@ -47,8 +52,10 @@ assert os.listdir(".") == []
 # The notice comes while there are still files to leave, and a second Ctrl-C does leave them.
 run = start_stopping(signal.SIGINT)
 time.sleep(1.1)
-run.send_signal(signal.SIGCONT)
+while not select.select([run.stderr], [], [], 0)[0]:
+    step(run)
 assert run.stderr.readline() == NOTICE
 run.send_signal(signal.SIGINT)
+run.send_signal(signal.SIGCONT)
 assert (run.wait(), run.stderr.read()) == (-signal.SIGINT, "")
 assert glob.glob("tmp-*~/extra-*")
