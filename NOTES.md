@@ -4,20 +4,16 @@
 None.
 
 ## Rules that must always hold
-1. Every shape that fits the box, if there is one, is counted exactly once, however it's turned or moved, and no other shape is. Mirror images are two, but with `--mirror` a pair counts once, and so does a shape that's its own mirror image.
-2. Two different shapes are never taken for one, even if their hashes collide.
-3. The counts are those of a simple in-memory enumeration, whatever the thread count and the memory budget.
-4. A truncated or damaged spill file stops the run, and no count that depends on it is printed.
-5. The partitions never hold more keys in memory than the budget allows. The budget covers nothing else.
-6. Duplicates are only ever removed in a cache-sized table. A partition that doesn't fit is split.
-7. The list has exactly the shapes of the last count, each once, and the same lines whatever the threads, the budget and the table.
-8. FILE is never a partial list.
+1. Every shape that fits the box, if there is one, is counted exactly once, however it's turned or moved, and no other shape is. Two different shapes are never taken for one, even if their hashes collide. Mirror images are two, but with `--mirror` a pair counts once, and so does a shape that's its own mirror image.
+2. Every count that's printed is that of a simple in-memory enumeration, and the list has exactly the shapes of the last count, each once. Neither the counts nor the list's lines depend on the threads, the budget, the table or `--no-spill`.
+3. A truncated or damaged spill file stops the run, and no count that depends on it is printed.
+4. The partitions never hold more keys in memory than the budget allows. The budget covers nothing else.
+5. Duplicates are only ever removed in a cache-sized table. A partition that doesn't fit is split.
+6. FILE is never a partial list, or one that was damaged while it was being written.
+7. With `--no-spill`, no spill file or spill folder is ever made.
+8. One SIGINT, SIGTERM or SIGHUP leaves no spill folder and no draft, however large the run.
 9. A run never removes what another run left, not even a killed run's unfinished list.
-10. With `--no-spill`, no spill file or spill folder is ever made.
-11. Every count that's printed with `--no-spill` is the same as without it.
-12. A draft that was damaged while it was being written never becomes FILE.
-13. One SIGINT, SIGTERM or SIGHUP leaves no spill folder and no draft, however large the run.
-14. A run that the limit on open files lets finish on one thread finishes with any `--threads`.
+10. A run that the limit on open files lets finish on one thread finishes with any `--threads`.
 
 ## Other rules
 - Sizes are in powers of 1,024, so `1G` is 1 GiB.
