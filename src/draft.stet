@@ -6,6 +6,7 @@ import crc
 import io
 import system { Setting }
 import tasks
+import ./messages
 import ./stopping
 
 const bytes_at_once = 262_144
@@ -69,7 +70,7 @@ pub fn save<E>(name: Setting, fill: fn(io.File) -> Summary fails E | Damaged | i
   path: Path = "{name.parent_folder()}/polycubes-{Random.below(1 << 60).hex(15)}.partial"
   created = io.create_new(path, replacing: target) catch e { fail io.error(target, e.reason) }
   complete(io.File.of(created.into_handle(), target.display()), path, target, fill) catch failure {
-    discard(path) catch e { Log.line("polycubes: couldn't remove {e}") }
+    discard(path) catch e { messages.say("couldn't remove {e}") }
     fail failure
   }
 }

@@ -11,6 +11,7 @@ import ./census { Plan }
 import ./draft
 import ./fitting { Sides }
 import ./key_table { slot_bytes }
+import ./messages { program }
 import ./open_files
 import ./shape
 import ./spill { Damaged }
@@ -44,8 +45,6 @@ Options<Folder: cli.Cli> is cli.Cli {
   spill as "--spill FOLDER",
   progress as "-p --progress"
 }
-
-const program = "polycubes"
 
 // What a shell reports for a program whose reader has gone, as after `| head`.
 const closed_pipe_code = 141
@@ -176,7 +175,10 @@ fn count(plan: Plan, options: Options<cli.Setting>) -> u8 {
   0
 }
 
-fn report_error(message: Str) -> u8 { io.report(1, "polycubes: {system.unquoted_line(message)}") }
+fn report_error(message: Str) -> u8 {
+  messages.say(system.unquoted_line(message))
+  1
+}
 
 fn main() -> u8 {
   cores.use_huge_pages()

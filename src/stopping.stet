@@ -6,6 +6,7 @@ import cores
 import io
 import sockets
 import tasks
+import ./messages
 
 pub shared port Stop = Request { make, is_made }
 
@@ -46,7 +47,7 @@ pub fn with_notice<E>(work: fn() fails E) { tasks.cancel_when(work, announce_slo
 // Runs beside the work until it's canceled.
 fn announce_slow_stop() {
   if wait_for_request() and tasks.sleep(patience) is :woke {
-    Log.line("polycubes: stopping, and removing its files: a second Ctrl-C would leave them")
+    messages.say("stopping, and removing its files: a second Ctrl-C would leave them")
   }
 
   _ = tasks.sleep(forever)
