@@ -16,6 +16,7 @@ import ./partition { Part, Partition, Tail, max_parts, max_split_bits }
 import ./scatter { Scatter }
 import ./shape { Cubes }
 import ./spill
+import ./stopping
 import ./store { Ledger, Store }
 
 pub const max_threads = max_parts
@@ -136,10 +137,10 @@ fn with_keys<E>(source: Partition, tails: [Tail], visit: fn([ShapeKey]) fails E)
 }
 
 fn add_to_list(list: io.File, plan: Plan, keys: [ShapeKey]) {
-  store.stop_if_canceled()
+  stopping.stop_if_canceled()
   lines = listing.lines(keys, plan.cubes, plan.mirror)
   semaphore.with_permit(ListTurn, () => Listed.add(list, lines)) catch tasks.CancelReason(_) {
-    fail store.Canceled {}
+    fail stopping.Stopped {}
   }
 }
 

@@ -5,7 +5,6 @@
 import crc
 import io
 import system { Setting }
-import tasks
 import ./messages
 import ./stopping
 
@@ -113,7 +112,7 @@ fn complete<E>(
   if named is some(found) and found != synced { fail Damaged { file: draft.name } }
 
   draft.close()
-  if not tasks.yield_now() { fail io.error(target, :canceled) }
+  stopping.stop_if_canceled()
   stopping.finish_aside(() => io.rename(path, target)) catch e { fail io.error(target, e.reason) }
 }
 
@@ -134,7 +133,7 @@ fn check_contents(draft: io.File, written: Summary) {
       }
     }
 
-    if not tasks.yield_now() { fail draft.error(:canceled) }
+    stopping.stop_if_canceled()
     count = draft.read_at(found.size, edit buffer)
     if count == 0 { break }
     found = found.extended(buffer[..count])

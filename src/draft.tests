@@ -1,5 +1,6 @@
 import file_details
 import system { FakeDisk }
+import tasks
 
 with Fs, Disk, FileInfo, FileControl = FakeDisk.new()
 
@@ -163,5 +164,5 @@ test "a cancel stops the check" {
   save_old()
   expect tasks.limit_waits(0s, () => check_contents(io.open("out/list"), Summary {
     size: 3,
-  })) fails io.Error { reason: :canceled, .. }
+  })) fails stopping.Stopped {}
 }

@@ -15,8 +15,8 @@ import ./messages { program }
 import ./open_files
 import ./shape
 import ./spill { Damaged }
-import ./stopping { Stop }
-import ./store { Canceled, OverBudget }
+import ./stopping { Stopped }
+import ./store { OverBudget }
 
 type Cubes = Int where 1 <= it <= shape.max_cubes, "has to be from 1 to 18"
 type Threads = Int where 1 <= it <= census.max_threads, "has to be from 1 to 256"
@@ -139,7 +139,7 @@ fn count(plan: Plan, options: Options<cli.Setting>) -> u8 {
     census.add_to_list,
   ]
 
-  stopping.with_notice(() => {
+  stopping.watch(() => {
     if options.no_spill {
       count_in(none, plan, options.list)
     } else {
@@ -164,9 +164,7 @@ fn count(plan: Plan, options: Options<cli.Setting>) -> u8 {
         report_error("{found.file}: the list wasn't saved, because its draft was damaged")
       OverBudget(_) =>
         report_error("the waiting keys don't fit in --memory: raise it, or leave out --no-spill")
-      Canceled(_) | io.Error(io.Error { reason: :canceled, .. }) => report_error("interrupted")
-      // A read that hung may have timed out before the signal reached its thread.
-      io.Error(io.Error { reason: :busy, .. }) if Stop.is_made() => report_error("interrupted")
+      Stopped(_) => report_error("interrupted")
       io.Error(io.Error { reason: :closed, .. }) => closed_pipe_code
       io.Error(error) => report_error(error.unquoted())
     }

@@ -8,11 +8,14 @@ import sockets
 import tasks
 import ./messages
 
-pub shared port Stop = Request { make, is_made }
+shared port Stop = Request { make, is_made }
 
 default Stop = Request {}
 
-pub type Request { made: Bool = false }
+type Request { made: Bool = false }
+
+// The work was canceled, because a signal came or another thread failed.
+pub data Stopped {}
 
 // A run that takes longer than this to stop says so.
 const patience = 1s
@@ -41,8 +44,19 @@ fn request_stop_when_canceled() {
   Stop.make()
 }
 
-// Says that the run is stopping, if the work is still going a second after a signal.
-pub fn with_notice<E>(work: fn() fails E) { tasks.cancel_when(work, announce_slow_stop) }
+// Says that the run is stopping, if the work is still going a second after a signal. Work that the
+// signal cut short fails with `Stopped`, even if it was in a file call.
+pub fn watch<E>(work: fn() fails E | io.Error | Stopped) {
+  tasks.cancel_when(work, announce_slow_stop) catch io.Error(error) {
+    if is_from_stop(error) { fail Stopped {} }
+    fail error
+  }
+}
+
+// A read that hung may have timed out before the signal reached its thread.
+fn is_from_stop(error: io.Error) -> Bool {
+  error.reason is :canceled or (error.reason is :busy and Stop.is_made())
+}
 
 // Runs beside the work until it's canceled.
 fn announce_slow_stop() {
@@ -58,6 +72,11 @@ fn wait_for_request() -> Bool { requested.wait_until(() => Stop.is_made()) }
 // Cancels the work at a signal, or at once if one has already come.
 pub fn interruptible<E>(work: fn() fails E) {
   tasks.cancel_when(work, () => { _ = wait_for_request() })
+}
+
+// Long work calls this every few milliseconds, mostly by putting or draining a block.
+pub fn stop_if_canceled() {
+  if not tasks.yield_now() { fail Stopped {} }
 }
 
 // Makes a change that may take seconds to free a large file. No cancel stops it, and another thread

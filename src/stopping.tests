@@ -13,7 +13,7 @@ test "the notice is given once, exactly if stopping takes over a second" (
   cleanup_time = 100ms * after + 50ms
   Signals.after(100ms * before, each(:int, :term, :hup))
   _ = with_signals(() => {
-    with_notice(() => {
+    watch(() => {
       interruptible(() => { _ = tasks.sleep(forever) })
       expect Log.lines.is_empty() and tasks.sleep(cleanup_time) is :woke
     })
@@ -37,9 +37,18 @@ test "a signal that comes before the interruptible work still stops it" {
 
 test "without a signal, a slow run says nothing" {
   expect with_signals(() => {
-    with_notice(() => interruptible(() => { expect tasks.sleep(1h) is :woke }))
+    watch(() => interruptible(() => { expect tasks.sleep(1h) is :woke }))
     7
   }) == 7
 
   expect Log.lines.is_empty() and Signals.exit_signal is none
+}
+
+test "a file call that was canceled, or that timed out after a signal, counts as a stop" {
+  expect watch(() => fail io.error("keys", :canceled)) fails Stopped {}
+  expect watch(() => fail io.error("keys", :busy)) fails io.Error { reason: :busy, .. }
+
+  Stop.make()
+  expect watch(() => fail io.error("keys", :busy)) fails Stopped {}
+  expect watch(() => fail io.error("keys", :full)) fails io.Error { reason: :full, .. }
 }

@@ -2,10 +2,10 @@
 // share one ledger, and read and write the files outside its lock. A run that has no spill folder
 // fails if its keys outgrow the budget.
 import io
-import tasks
 import ./block { Block }
 import ./partition { Partition, max_split_bits }
 import ./spill
+import ./stopping { stop_if_canceled }
 
 pub locked port Store = Ledger { add, key_count, take_block, close, total_spilled }
 
@@ -177,14 +177,6 @@ pub fn Ledger.close(edit self, source: Partition) -> Size {
 
 // Returns the bytes that have been sent to disk since the run began.
 pub fn Ledger.total_spilled(self) -> Size { @spilled_bytes }
-
-// The run was told to stop, or another thread failed.
-pub data Canceled {}
-
-// Long work calls this every few milliseconds, mostly by putting or draining a block.
-pub fn stop_if_canceled() {
-  if not tasks.yield_now() { fail Canceled {} }
-}
 
 pub fn put(folder: read io.Folder?, to: Partition, take keys: Block) {
   // The block goes to the ledger once, and if that hands it back, to its place in the file.
