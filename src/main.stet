@@ -5,82 +5,18 @@ import cli
 import cores
 import file_changes
 import io
-import settings
 import system
 import ./census { Plan }
+import ./command_line { Options }
 import ./draft
-import ./fitting { Sides }
-import ./key_table { slot_bytes }
-import ./messages { program }
+import ./messages
 import ./open_files
-import ./shape
 import ./spill { Damaged }
 import ./stopping { Stopped }
 import ./store { OverBudget }
 
-type Cubes = Int where 1 <= it <= shape.max_cubes, "has to be from 1 to 18"
-type Threads = Int where 1 <= it <= census.max_threads, "has to be from 1 to 256"
-
-// Counts the shapes that can be made by gluing cubes face to face, for each size up to CUBES.
-data Options<Folder> {
-  cubes: Cubes,
-  mirror: Bool,  // count a shape and its mirror image as one
-  box: Text?,  // count only shapes that can be turned to fit this box (sides 1 to 18)
-  list: cli.File?,  // also write the last size's shapes to FILE, one to a line, as x,y,z x,y,z ...
-  threads: Threads?,  // how many threads to use (default: one for each core)
-  memory: Text = "1G",  // how much of the partitions to keep in memory before spilling to disk
-  table: Text = "1M",  // the size of each thread's hash table, which should fit its cache
-  spill: Folder?,  // the folder to spill in (default: the temporary folder)
-  no_spill: Bool,  // never spill, ignore --spill, and stop if the waiting keys outgrow --memory
-  progress: Bool,  // report progress on standard error every few seconds
-}
-
-Options<Folder: cli.Cli> is cli.Cli {
-  cubes as "CUBES",
-  box as "--box AxBxC",
-  list as "--list FILE",
-  threads as "-j --threads",
-  memory as "-m --memory SIZE",
-  table as "--table SIZE",
-  spill as "--spill FOLDER",
-  progress as "-p --progress"
-}
-
 // What a shell reports for a program whose reader has gone, as after `| head`.
 const closed_pipe_code = 141
-
-// The value of --spill is read as any text, and only has to pass for a path if it will be used.
-fn read_options() -> Options<cli.Setting> {
-  options = cli.read<Options<cli.Setting>>(program)
-  if not options.no_spill { _ = cli.read<Options<cli.File>>(program) }
-  options
-}
-
-fn parse_size(text: Str) -> Size? { Size.of(try settings.SizeBase.binary.parse_size(text)) }
-
-fn parse_box(text: Str) -> Sides {
-  Sides.parse(text)
-    else fail cli.invalid(program, "--box has to be three sides from 1 to 18, such as 3x2x3")
-}
-
-fn plan_for(options: Options<cli.Setting>) -> Plan {
-  budget_bytes = parse_size(options.memory)
-    else fail cli.invalid(program, "--memory has to be a size, such as 0, 512M or 8G")
-  table_bytes = parse_size(options.table) else 0
-  if not (table_bytes.is_power_of_two() and table_bytes >= 2 * slot_bytes) {
-    fail cli.invalid(program, "--table has to be a power of two from 16 up, such as 256K or 1M")
-  }
-
-  Plan {
-    cubes: options.cubes,
-    threads: options.threads else cores.count(),
-    budget_bytes,
-    table_slots: table_bytes / slot_bytes,
-    progress_interval: if options.progress { 5s } else { forever },
-    box: if options.box is some(text) { parse_box(text) } else { none },
-    mirror: options.mirror,
-  }
-}
 
 // Only main's thread hears of a signal, so it's spared the work if there's room for one more.
 fn fit_to_open_files(plan: Plan, needs: open_files.Needs) -> Plan {
@@ -124,7 +60,7 @@ fn remove_spilled(folder: io.Folder, path: Path) {
 }
 
 // A run that may spill has a folder of its own, which is removed however the count ends.
-fn count(plan: Plan, options: Options<cli.Setting>) -> u8 {
+fn count(plan: Plan, options: Options) -> u8 {
   claim if options.no_spill {
     file_changes.with_temp_folder_in never called and io.temp_folder never called
   }
@@ -180,8 +116,8 @@ fn report_error(message: Str) -> u8 {
 
 fn main() -> u8 {
   cores.use_huge_pages()
-  options = read_options() catch e { return cli.report(e) }
-  asked = plan_for(options) catch e { return cli.report(e) }
+  options = command_line.read_options() catch e { return cli.report(e) }
+  asked = command_line.plan_for(options) catch e { return cli.report(e) }
   needs = open_files.Needs { spills: not options.no_spill, lists: options.list is not none }
   plan = fit_to_open_files(asked, needs) catch _ {
     return report_error("too many files are open, even for one thread: raise ulimit -n")
