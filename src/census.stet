@@ -3,25 +3,19 @@
 // is stored once, and only until it has been counted.
 import cores
 import io
-import semaphore
 import tasks
 import ./dedupe
-import ./draft
 import ./fitting { Sides }
 import ./growth { Grower }
 import ./key_table { KeyTable, Slots }
-import ./listing
-import ./packing { ShapeKey }
+import ./packing
 import ./partition { Part, Partition, Tail, max_parts, max_split_bits }
 import ./scatter { Scatter }
 import ./shape { Cubes }
 import ./spill
-import ./stopping
 import ./store { Ledger, Store }
 
 pub const max_threads = max_parts
-
-const keys_at_once = 2048
 
 pub type Threads = Int where 1 <= it <= max_threads
 
@@ -35,11 +29,6 @@ pub data Plan {
   mirror: Bool = false,                   // a shape and its mirror image count as one
   spares_main: Bool = false,              // main's thread isn't one of those that work
 } where threads < max_threads or not spares_main
-
-locked port Listed = draft.Writer { add, summary }
-
-// Threads queue here to add to the list. If hundreds wait for its lock, they take thrice as long.
-locked port ListTurn = semaphore.Semaphore
 
 // Hands out one size's partitions, and adds up the counts.
 locked port Pass = Tally { next_part, add, progress }
@@ -68,14 +57,14 @@ fn Tally.add(edit self, shapes: Size) {
 fn Tally.progress(self) -> Progress { Progress { finished: @finished, shapes: @shapes } }
 
 // Reports each size's count as soon as it's complete. Spill files go in `folder`, and with none,
-// the keys have to fit the budget. The last size's shapes go in `list`, which has to be empty.
-// Returns what that should then hold.
-pub fn run<E>(
+// the keys have to fit the budget. Each of the last size's shapes is passed to `visit_last` once,
+// by whichever thread counts it.
+pub fn run<E: Copy>(
   folder: read io.Folder?,
   plan: Plan,
-  list: read io.File? = none,
+  visit_last: concurrent fn(Partition, [Tail]) fails E,
   report: fn(Cubes, Size) fails E,
-) -> draft.Summary {
+) {
   claim before Ledger.new(budget_bytes) { budget_bytes == plan.budget_bytes }
   claim before Ledger.new(_, can_spill) { can_spill == (folder is not none) }
 
@@ -84,19 +73,21 @@ pub fn run<E>(
     seed.add_keys([packing.one_cube_key])
     seed.finish()
 
-    with Listed = draft.Writer.new(), ListTurn = semaphore.Semaphore.new(1) {
-      for cubes in 1..=plan.cubes { report(cubes, run_pass(folder, plan, cubes, list)) }
-      Listed.summary()
-    }
+    for cubes in 1..=plan.cubes { report(cubes, run_pass(folder, plan, cubes, visit_last)) }
   }
 }
 
 // Counts the stored shapes of one size. Unless it's the last, their children take their place.
-fn run_pass(folder: read io.Folder?, plan: Plan, cubes: Cubes, list: read io.File? = none) -> Size {
+fn run_pass<E: Copy>(
+  folder: read io.Folder?,
+  plan: Plan,
+  cubes: Cubes,
+  visit_last: concurrent fn(Partition, [Tail]) fails E,
+) -> Size {
   with Pass = Tally {} {
     tasks.cancel_when(
       () => cores.each(plan.threads + Int(plan.spares_main), core => {
-        if core > 0 or not plan.spares_main { work(folder, plan, cubes, list) }
+        if core > 0 or not plan.spares_main { work(folder, plan, cubes, visit_last) }
       }),
       () => keep_logging_progress(cubes, plan.progress_interval),
     )
@@ -106,42 +97,24 @@ fn run_pass(folder: read io.Folder?, plan: Plan, cubes: Cubes, list: read io.Fil
 }
 
 // One thread's share of a pass.
-fn work(folder: read io.Folder?, plan: Plan, cubes: Cubes, list: read io.File?) {
+fn work<E>(
+  folder: read io.Folder?,
+  plan: Plan,
+  cubes: Cubes,
+  visit_last: fn(Partition, [Tail]) fails E,
+) {
   // It fails if a spill file is found damaged or can't be read. No helper swallows that.
   claim if succeeds { spill.consume never failed }
 
-  if cubes == plan.cubes {
-    return count_partitions(folder, plan, cubes, (source, tails) => {
-      if list is some(file) {
-        with_keys(source, tails, keys => add_to_list(file, plan, keys))
-      }
-    })
-  }
+  if cubes == plan.cubes { return count_partitions(folder, plan, cubes, visit_last) }
 
   var grower = Grower.new(cubes, plan.box, plan.mirror)
   var children = Scatter.new(folder, Partition.whole(cubes + 1), max_split_bits)
   count_partitions(folder, plan, cubes, (source, tails) => {
-    with_keys(source, tails, parents => grower.grow(parents, grown => children.add_keys(grown)))
+    source.with_keys(tails, parents => grower.grow(parents, grown => children.add_keys(grown)))
   })
 
   children.finish()
-}
-
-// Passes on the keys that the tails stand for, a few at a time.
-fn with_keys<E>(source: Partition, tails: [Tail], visit: fn([ShapeKey]) fails E) {
-  var keys = [u64(0); keys_at_once]
-  for some_tails in tails.chunks(keys_at_once) {
-    source.restore_keys(some_tails, edit keys[..some_tails.size])
-    visit(keys[..some_tails.size])
-  }
-}
-
-fn add_to_list(list: io.File, plan: Plan, keys: [ShapeKey]) {
-  stopping.stop_if_canceled()
-  lines = listing.lines(keys, plan.cubes, plan.mirror)
-  semaphore.with_permit(ListTurn, () => Listed.add(list, lines)) catch tasks.CancelReason(_) {
-    fail stopping.Stopped {}
-  }
 }
 
 // Takes partitions until none is left, and passes on their distinct keys.

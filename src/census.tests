@@ -1,4 +1,3 @@
-import crc
 import sim { Sim }
 import system { FakeDisk, FakeLog }
 import ./canonical { Batch }
@@ -7,15 +6,16 @@ import ./plain_blocks
 import ./spill
 
 with Fs, Disk, FileInfo, FileControl = FakeDisk.new()
-with Listed = draft.Writer.new(), ListTurn = semaphore.Semaphore.new(1)
 
 // OEIS A000162.
 const published: List<Size> = [1, 1, 2, 8, 29, 166, 1023, 6922]
 
 const roomy = Plan { cubes: 6, threads: 1, budget_bytes: 1 << 30, table_slots: 1 << 17 }
 
+fn ignore(_source: Partition, _tails: [Tail]) {}
+
 fn count_into(edit counts: List<Size>, plan: Plan) {
-  _ = run(io.Folder.open_or_create("spill"), plan, (cubes, shapes) => {
+  run(io.Folder.open_or_create("spill"), plan, ignore, (cubes, shapes) => {
     expect cubes == counts.size + 1
     counts.push(shapes)
   })
@@ -72,7 +72,7 @@ test "a damaged spill file stops the run before that size's count" {
   var counts = List<Size>()
   is_cut = each(true, false)
   plan = Plan { ..roomy, threads: each(1, 3), budget_bytes: 0 }
-  expect run(io.Folder.open_or_create("spill"), plan, (cubes, shapes) => {
+  expect run(io.Folder.open_or_create("spill"), plan, ignore, (cubes, shapes) => {
     counts.push(shapes)
     if cubes == 4 {
       path: Path = "spill/{io.list_names("spill")[7]}"
@@ -99,7 +99,7 @@ test "whatever the disk does, a count that's reported is right" {
 // Returns the counts that a run with no spill folder reports before it ends or outgrows its budget.
 fn counts_in_memory(plan: Plan) -> List<Size> {
   var counts = List<Size>()
-  _ = run(none, plan, (_, shapes) => counts.push(shapes)) catch store.OverBudget(_) {
+  run(none, plan, ignore, (_, shapes) => counts.push(shapes)) catch store.OverBudget(_) {
     expect counts.size < plan.cubes
     return counts
   }
@@ -162,9 +162,9 @@ fn check_two_passes(points: [Point], table_slots: Slots) {
     var scatter = Scatter.new(folder, Partition.whole(cubes), max_split_bits)
     scatter.add_keys([key(seed), key(seed)])
     scatter.finish()
-    expect run_pass(folder, plan, cubes) == 1
+    expect run_pass(folder, plan, cubes, ignore) == 1
     expect not folder.list_names().is_empty()
-    expect run_pass(folder, plan, cubes + 1) == children.size
+    expect run_pass(folder, plan, cubes + 1, ignore) == children.size
 
     with Pass = Tally {} {
       count_partitions(folder, plan, cubes + 2, (source, tails) => {
@@ -237,7 +237,7 @@ fn run_slow_pass(key_counts: [Size], take plan: Plan) {
       store.put(folder, to, plain_blocks.block_of(tails, to.tail_bits()))
     }
 
-    expect run_pass(folder, plan, 9) == key_counts.sum()
+    expect run_pass(folder, plan, 9, ignore) == key_counts.sum()
   }
 }
 
@@ -282,38 +282,4 @@ test "reports are an interval apart, however long the partitions take" (
     expect silence <= interval + removal_time * threads
     expect silence >= interval or i == times.size - 1
   }
-}
-
-fn list_of(plan: Plan) -> List<Text> {
-  file = io.create_new("list", none)
-  var last_count: Size = 0
-  written =
-    run(io.Folder.open_or_create("spill"), plan, file, (_, shapes) => { last_count = shapes })
-  text = io.read_text("list")
-  expect written == draft.Summary { size: text.size, checksum: crc.crc64(0, text) }
-  lines = text.lines().map(line => Text(line))
-  expect lines.size == last_count
-  lines.sorted()
-}
-
-fn plain_list(plan: Plan) -> List<Text> {
-  var lines = Set<Text>()
-  for points in plain.enumerate(plan.cubes)[plan.cubes - 1] {
-    if plan.box is some(box) and not plain.fits(points, (box.x, box.y, box.z)) { continue }
-    lines.add(plain.line(points, plan.mirror))
-  }
-
-  lines.keys().sorted()
-}
-
-test "the list is the plain enumeration's, whatever the threads, the budget and the table" {
-  cramped = Plan { cubes: 6, threads: 3, budget_bytes: 0, table_slots: 2 }
-  box: Sides? = each(none, Sides { x: 3, y: 2, z: 2 })
-  plan = Plan { ..each(roomy, cramped), box, mirror: each(false, true) }
-  expect list_of(plan) == plain_list(plan)
-}
-
-test "threads that write the list at the same time lose none of it" {
-  plan = Plan { cubes: 4, threads: 3, budget_bytes: 40, table_slots: 2 }
-  expect simulate(only: [], () => list_of(plan)) == plain_list(plan)
 }

@@ -9,6 +9,7 @@ import system
 import ./census { Plan }
 import ./command_line { Options }
 import ./draft
+import ./list_file
 import ./messages
 import ./open_files
 import ./spill { Damaged }
@@ -26,27 +27,18 @@ fn fit_to_open_files(plan: Plan, needs: open_files.Needs) -> Plan {
 
 fn print_count(cubes: Int, shapes: Size) { io.write_stdout("{cubes} {shapes}\n") }
 
-// The last count is held back until the list has been saved.
-fn count_and_list(folder: read io.Folder?, plan: Plan, list: cli.File) {
-  claim before io.rename(_) { census.run returned _ }
-  claim before print_count(cubes, _) { cubes < plan.cubes or io.rename returned _ }
-
-  var listed: Size = 0
-  draft.save(list.setting(), file => {
-    census.run(folder, plan, file, (cubes, shapes) => {
-      if cubes < plan.cubes { print_count(cubes, shapes) } else { listed = shapes }
-    })
-  })
-
-  print_count(plan.cubes, listed)
-}
-
+// The last count is held back until any list has been saved.
 fn count_in(folder: read io.Folder?, plan: Plan, list: cli.File?) {
-  stopping.interruptible(() => match list {
-    some(file) => count_and_list(folder, plan, file)
-    none => {
-      _ = census.run(folder, plan, (cubes, shapes) => print_count(cubes, shapes))
-    }
+  claim before io.rename(_) { census.run returned _ }
+  claim before print_count(cubes, _) { cubes < plan.cubes or list is none or io.rename returned _ }
+
+  stopping.interruptible(() => {
+    var last_count: Size = 0
+    list_file.count_and_save(folder, plan, list, (cubes, shapes) => {
+      if cubes < plan.cubes { print_count(cubes, shapes) } else { last_count = shapes }
+    })
+
+    print_count(plan.cubes, last_count)
   })
 }
 
@@ -72,7 +64,7 @@ fn count(plan: Plan, options: Options) -> u8 {
     spill.consume,
     remove_spilled,
     draft.save,
-    census.add_to_list,
+    list_file.add_lines,
   ]
 
   stopping.watch(() => {

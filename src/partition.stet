@@ -77,4 +77,15 @@ pub simd fn Partition.restore_keys(self, tails: [Tail], edit keys: [ShapeKey]) {
   for i, tail in tails { keys[i] = hashing.key(head | tail) }
 }
 
+const keys_at_once = 2048
+
+// Passes on the keys that the tails stand for, a few at a time.
+pub fn Partition.with_keys<E>(self, tails: [Tail], visit: fn([ShapeKey]) fails E) {
+  var keys = [u64(0); keys_at_once]
+  for some_tails in tails.chunks(keys_at_once) {
+    @restore_keys(some_tails, edit keys[..some_tails.size])
+    visit(keys[..some_tails.size])
+  }
+}
+
 pub fn Partition.file_name(self) -> Text { "{@cubes}-{@depth}-{@prefix.hex(1)}.keys" }
