@@ -12,7 +12,8 @@ import ./draft
 import ./list_file
 import ./messages
 import ./open_files
-import ./spill { Damaged }
+import ./spill
+import ./spill_folder
 import ./stopping { Stopped }
 import ./store { OverBudget }
 
@@ -27,32 +28,13 @@ fn fit_to_open_files(plan: Plan, needs: open_files.Needs) -> Plan {
 
 fn print_count(cubes: Int, shapes: Size) { io.write_stdout("{cubes} {shapes}\n") }
 
-// The last count is held back until any list has been saved.
-fn count_in(folder: read io.Folder?, plan: Plan, list: cli.File?) {
+// A whole run. The last count is held back until any list has been saved.
+fn count(plan: Plan, options: Options) {
   claim before io.rename(_) { census.run returned _ }
-  claim before print_count(cubes, _) { cubes < plan.cubes or list is none or io.rename returned _ }
+  claim before print_count(cubes, _) {
+    cubes < plan.cubes or options.list is none or io.rename returned _
+  }
 
-  stopping.interruptible(() => {
-    var last_count: Size = 0
-    list_file.count_and_save(folder, plan, list, (cubes, shapes) => {
-      if cubes < plan.cubes { print_count(cubes, shapes) } else { last_count = shapes }
-    })
-
-    print_count(plan.cubes, last_count)
-  })
-}
-
-// std would remove the folder, but it blocks the thread meanwhile, and may give its last step only
-// 30 s. It still tries again if this fails, and reports what's left.
-fn remove_spilled(folder: io.Folder, path: Path) {
-  stopping.finish_aside(() => {
-    for name in folder.list_names() { folder.remove_tree(name, durable: false) }
-    _ = io.remove_folder_if_empty(path, durable: false)
-  }) catch _ {}
-}
-
-// A run that may spill has a folder of its own, which is removed however the count ends.
-fn count(plan: Plan, options: Options) -> u8 {
   claim if options.no_spill {
     file_changes.with_temp_folder_in never called and io.temp_folder never called
   }
@@ -62,32 +44,28 @@ fn count(plan: Plan, options: Options) -> u8 {
     file_changes.with_temp_folder_in,
     spill.write_block,
     spill.consume,
-    remove_spilled,
+    spill_folder.remove,
     draft.save,
     list_file.add_lines,
   ]
 
-  stopping.watch(() => {
-    if options.no_spill {
-      count_in(none, plan, options.list)
-    } else {
-      spill_in: Path = if options.spill is some(given) {
-        "{given.setting()}"
-      } else {
-        io.temp_folder()
-      }
+  spill_folder.lend(options, folder => stopping.interruptible(() => {
+    var last_count: Size = 0
+    list_file.count_and_save(folder, plan, options.list, (cubes, shapes) => {
+      if cubes < plan.cubes { print_count(cubes, shapes) } else { last_count = shapes }
+    })
 
-      file_changes.with_temp_folder_in(
-        spill_in,
-        (name, folder) => count_in(folder, plan, options.list) catch failure {
-          remove_spilled(folder, "{spill_in}/{name}")
-          fail failure
-        },
-      )
-    }
-  }) catch failure {
+    print_count(plan.cubes, last_count)
+  }))
+}
+
+// Does the work, and says why if it fails.
+fn exit_code_of(
+  work: fn() fails spill.Damaged | draft.Damaged | OverBudget | Stopped | io.Error,
+) -> u8 {
+  work() catch failure {
     return match failure {
-      Damaged(found) => report_error("spill file {found.file} {found.damage.message}")
+      spill.Damaged(found) => report_error("spill file {found.file} {found.damage.message}")
       draft.Damaged(found) =>
         report_error("{found.file}: the list wasn't saved, because its draft was damaged")
       OverBudget(_) =>
@@ -115,5 +93,5 @@ fn main() -> u8 {
     return report_error("too many files are open, even for one thread: raise ulimit -n")
   }
 
-  stopping.with_signals(() => count(plan, options))
+  stopping.with_signals(() => exit_code_of(() => stopping.watch(() => count(plan, options))))
 }
