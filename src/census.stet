@@ -1,7 +1,6 @@
 // Counts the shapes of each size, in one pass for each. In a pass, threads take whole partitions,
 // remove their duplicates, and grow each distinct shape into the next size's partitions. So a shape
 // is stored once, and only until it has been counted.
-import cores
 import io
 import tasks
 import ./dedupe
@@ -14,21 +13,17 @@ import ./scatter { Scatter }
 import ./shape { Cubes }
 import ./spill
 import ./store { Ledger, Store }
-
-pub const max_threads = max_parts
-
-pub type Threads = Int where 1 <= it <= max_threads
+import ./workers { Workers }
 
 pub data Plan {
   cubes: Cubes,
-  threads: Threads,
+  workers: Workers,
   budget_bytes: Size,
   table_slots: Slots,
   progress_interval: Duration = forever,  // how often to say how far a pass has got
   box: Sides? = none,                     // only the shapes that fit it count
   mirror: Bool = false,                   // a shape and its mirror image count as one
-  spares_main: Bool = false,              // main's thread isn't one of those that work
-} where threads < max_threads or not spares_main
+}
 
 // Hands out one size's partitions, and adds up the counts.
 locked port Pass = Tally { next_part, add, progress }
@@ -86,9 +81,7 @@ fn run_pass<E: Copy>(
 ) -> Size {
   with Pass = Tally {} {
     tasks.cancel_when(
-      () => cores.each(plan.threads + Int(plan.spares_main), core => {
-        if core > 0 or not plan.spares_main { work(folder, plan, cubes, visit_last) }
-      }),
+      () => plan.workers.run(() => work(folder, plan, cubes, visit_last)),
       () => keep_logging_progress(cubes, plan.progress_interval),
     )
 

@@ -10,7 +10,7 @@ with Fs, Disk, FileInfo, FileControl = FakeDisk.new()
 // OEIS A000162.
 const published: List<Size> = [1, 1, 2, 8, 29, 166, 1023, 6922]
 
-const roomy = Plan { cubes: 6, threads: 1, budget_bytes: 1 << 30, table_slots: 1 << 17 }
+const roomy = Plan { cubes: 6, workers: Workers(1), budget_bytes: 1 << 30, table_slots: 1 << 17 }
 
 fn ignore(_source: Partition, _tails: [Tail]) {}
 
@@ -55,7 +55,7 @@ test "the counts are the published ones" {
 test "the counts don't depend on the threads, the budget or the table" {
   plan = Plan {
     cubes: 6,
-    threads: each(1, 3),
+    workers: Workers(each(1, 3)),
     budget_bytes: each(0, 400, 1 << 30),
     table_slots: each(2, 1024),
   }
@@ -64,14 +64,14 @@ test "the counts don't depend on the threads, the budget or the table" {
 }
 
 test "the counts don't depend on the order in which threads run" {
-  plan = Plan { cubes: 4, threads: 3, budget_bytes: 40, table_slots: 2 }
+  plan = Plan { cubes: 4, workers: Workers(3), budget_bytes: 40, table_slots: 2 }
   expect simulate(only: [], () => counts_of(plan)) == published[..4]
 }
 
 test "a damaged spill file stops the run before that size's count" {
   var counts = List<Size>()
   is_cut = each(true, false)
-  plan = Plan { ..roomy, threads: each(1, 3), budget_bytes: 0 }
+  plan = Plan { ..roomy, workers: Workers(each(1, 3)), budget_bytes: 0 }
   expect run(io.Folder.open_or_create("spill"), plan, ignore, (cubes, shapes) => {
     counts.push(shapes)
     if cubes == 4 {
@@ -87,7 +87,7 @@ test "a damaged spill file stops the run before that size's count" {
 
 test "whatever the disk does, a count that's reported is right" {
   var counts = List<Size>()
-  plan = Plan { cubes: 4, threads: 2, budget_bytes: 16, table_slots: 2 }
+  plan = Plan { cubes: 4, workers: Workers(2), budget_bytes: 16, table_slots: 2 }
   simulate(() => {
     count_into(edit counts, plan) catch _ { return }
     expect counts.size == plan.cubes
@@ -109,7 +109,7 @@ fn counts_in_memory(plan: Plan) -> List<Size> {
 }
 
 test "with no spill folder, the counts are the same, whatever the threads and the table" {
-  plan = Plan { ..roomy, threads: each(1, 3), table_slots: each(2, 1024) }
+  plan = Plan { ..roomy, workers: Workers(each(1, 3)), table_slots: each(2, 1024) }
   expect counts_in_memory(plan) == published[..6]
 }
 
@@ -120,13 +120,13 @@ test "with no spill folder, the keys may fill the budget to its last byte" {
 }
 
 test "with no spill folder, a count that's reported is right on any budget" (budget_bytes: u8) {
-  plan = Plan { cubes: 5, threads: each(1, 3), budget_bytes, table_slots: 2 }
+  plan = Plan { cubes: 5, workers: Workers(each(1, 3)), budget_bytes, table_slots: 2 }
   counts = counts_in_memory(plan)
   expect counts == published[..counts.size]
 }
 
 test "threads that outgrow the budget together stop the run before that size's count" {
-  plan = Plan { cubes: 4, threads: 3, budget_bytes: 40, table_slots: 2 }
+  plan = Plan { cubes: 4, workers: Workers(3), budget_bytes: 40, table_slots: 2 }
   expect simulate(only: [], () => counts_in_memory(plan)) == published[..2]
 }
 
@@ -154,7 +154,7 @@ fn plain_children(parents: Set<List<Point>>) -> Set<List<Point>> {
 fn check_two_passes(points: [Point], table_slots: Slots) {
   seed = parent_of(parent_of(points))
   cubes = seed.size
-  plan = Plan { cubes: cubes + 2, threads: 2, budget_bytes: 0, table_slots }
+  plan = Plan { cubes: cubes + 2, workers: Workers(2), budget_bytes: 0, table_slots }
   children = plain_children(Set.of([copy seed]))
   folder = io.Folder.open_or_create("spill")
   var found = List<List<Point>>()
@@ -272,7 +272,7 @@ test "reports are an interval apart, however long the partitions take" (
   (threads, interval, start) = (each(1, 3), 1s * seconds, Clock.monotonic())
   run_slow_pass(key_counts.map(count => Size(count)), Plan {
     ..roomy,
-    threads,
+    workers: Workers(threads),
     progress_interval: interval,
   })
 

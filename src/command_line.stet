@@ -7,9 +7,10 @@ import ./fitting { Sides }
 import ./key_table { slot_bytes }
 import ./messages { program }
 import ./shape
+import ./workers { Workers, max_threads }
 
 type Cubes = Int where 1 <= it <= shape.max_cubes, "has to be from 1 to 18"
-type Threads = Int where 1 <= it <= census.max_threads, "has to be from 1 to 256"
+type Threads = Int where 1 <= it <= max_threads, "has to be from 1 to 256"
 
 // Counts the shapes that can be made by gluing cubes face to face, for each size up to CUBES.
 pub data Arguments<Folder> {
@@ -65,7 +66,7 @@ pub fn plan_for(options: Options) -> Plan {
 
   Plan {
     cubes: options.cubes,
-    threads: options.threads else cores.count(),
+    workers: Workers(options.threads else cores.count()),
     budget_bytes,
     table_slots: table_bytes / slot_bytes,
     progress_interval: if options.progress { 5s } else { forever },

@@ -13,7 +13,7 @@ test "the plan follows each option, or its default" {
 
   expect plan_for(plain) == Plan {
     cubes: 9,
-    threads: cores.count(),
+    workers: Workers(cores.count()),
     budget_bytes: 1 << 30,
     table_slots: 1 << 17,
     progress_interval: forever,
@@ -25,7 +25,7 @@ test "the plan follows each option, or its default" {
   expect plan_for(Options { ..chosen, no_spill: true }) == plan_for(chosen)
   expect plan_for(chosen) == Plan {
     cubes: 9,
-    threads: 77,
+    workers: Workers(77),
     budget_bytes: 1_572_864,
     table_slots: 512,
     progress_interval: 5s,

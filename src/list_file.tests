@@ -2,6 +2,7 @@ import crc
 import system { FakeDisk }
 import ./fitting { Sides }
 import ./plain
+import ./workers { Workers }
 
 with Fs, Disk, FileInfo, FileControl = FakeDisk.new()
 
@@ -30,14 +31,14 @@ fn plain_list(plan: Plan) -> List<Text> {
 }
 
 test "the list is the plain enumeration's, whatever the threads, the budget and the table" {
-  roomy = Plan { cubes: 6, threads: 1, budget_bytes: 1 << 30, table_slots: 1 << 17 }
-  cramped = Plan { cubes: 6, threads: 3, budget_bytes: 0, table_slots: 2 }
+  roomy = Plan { cubes: 6, workers: Workers(1), budget_bytes: 1 << 30, table_slots: 1 << 17 }
+  cramped = Plan { cubes: 6, workers: Workers(3), budget_bytes: 0, table_slots: 2 }
   box: Sides? = each(none, Sides { x: 3, y: 2, z: 2 })
   plan = Plan { ..each(roomy, cramped), box, mirror: each(false, true) }
   expect list_of(plan) == plain_list(plan)
 }
 
 test "threads that write the list at the same time lose none of it" {
-  plan = Plan { cubes: 4, threads: 3, budget_bytes: 40, table_slots: 2 }
+  plan = Plan { cubes: 4, workers: Workers(3), budget_bytes: 40, table_slots: 2 }
   expect simulate(only: [], () => list_of(plan)) == plain_list(plan)
 }

@@ -20,10 +20,10 @@ import ./store { OverBudget }
 // What a shell reports for a program whose reader has gone, as after `| head`.
 const closed_pipe_code = 141
 
-// Only main's thread hears of a signal, so it's spared the work if there's room for one more.
-fn fit_to_open_files(plan: Plan, needs: open_files.Needs) -> Plan {
-  room = open_files.threads_that_fit(min(plan.threads + 1, census.max_threads), needs)
-  Plan { ..plan, threads: min(plan.threads, room), spares_main: room > plan.threads }
+fn fit_to_open_files(plan: Plan, options: Options) -> Plan {
+  needs = open_files.Needs { spills: not options.no_spill, lists: options.list is not none }
+  room = open_files.threads_that_fit(plan.workers.threads_wanted(), needs)
+  Plan { ..plan, workers: plan.workers.within(room) }
 }
 
 fn print_count(cubes: Int, shapes: Size) { io.write_stdout("{cubes} {shapes}\n") }
@@ -88,8 +88,7 @@ fn main() -> u8 {
   cores.use_huge_pages()
   options = command_line.read_options() catch e { return cli.report(e) }
   asked = command_line.plan_for(options) catch e { return cli.report(e) }
-  needs = open_files.Needs { spills: not options.no_spill, lists: options.list is not none }
-  plan = fit_to_open_files(asked, needs) catch _ {
+  plan = fit_to_open_files(asked, options) catch _ {
     return report_error("too many files are open, even for one thread: raise ulimit -n")
   }
 

@@ -5,7 +5,7 @@
 import io
 import tasks
 import unix { Process }
-import ./census { Threads }
+import ./workers { Threads }
 
 // The runtime's own descriptors: for each thread's event loop, for any thread to look up the memory
 // in use, and to reopen standard output and error.
