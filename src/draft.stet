@@ -1,6 +1,8 @@
-// Writes a file as a draft beside it, which only takes the file's name once it's whole.
+// Writes a file as a draft beside it, which only takes the file's name once it's whole and has been
+// checked. Something else may change a draft while it's being written, so its length is checked
+// before each write, and at the end it's read back and compared with a checksum.
 //
-// std's saves do that too, but they remove the draft that a killed run left, and a run must never
+// std's saves use a draft too, but they remove the one that a killed run left, and a run must never
 // remove what another left.
 import crc
 import io
@@ -68,10 +70,24 @@ pub fn save<E>(name: Setting, fill: fn(io.File) -> Summary fails E | Damaged | i
   check_target(target)
   path: Path = "{name.parent_folder()}/polycubes-{Random.below(1 << 60).hex(15)}.partial"
   created = io.create_new(path, replacing: target) catch e { fail io.error(target, e.reason) }
-  complete(io.File.of(created.into_handle(), target.display()), path, target, fill) catch failure {
+
+  {
+    draft = io.File.of(created.into_handle(), target.display())
+    written = fill(draft)
+    draft.sync()  // This can take long, so the check comes after it.
+    check_draft(draft, path, target, written)
+    draft.close()
+    publish(path, target)
+  } catch failure {
     discard(path) catch e { messages.say("couldn't remove {e}") }
     fail failure
   }
+}
+
+// This is the last moment at which a signal leaves the older file.
+fn publish(draft: Path, target: Path) {
+  stopping.stop_if_canceled()
+  stopping.finish_aside(() => io.rename(draft, target)) catch e { fail io.error(target, e.reason) }
 }
 
 // std may stop waiting for a removal after 30 s. A second one succeeds if the name has gone by
@@ -94,26 +110,14 @@ fn check_target(target: Path) {
   }
 }
 
-fn complete<E>(
-  take draft: io.File,
-  path: Path,
-  target: Path,
-  fill: fn(io.File) -> Summary fails E | Damaged | io.Error,
-) {
-  written = fill(draft)
-
-  // A sync can take long, so the check comes after it.
-  draft.sync()
-  synced = draft.stat()
+// Fails unless the path still leads to this draft, and it holds what was written.
+fn check_draft(draft: io.File, path: Path, target: Path, written: Summary) {
+  before = draft.stat()
   check_contents(draft, written)
 
   // This notices a change behind the check's reads, and another file that has taken the name.
   named = io.stat_no_follow(path) catch e { fail io.error(target, e.reason) }
-  if named is some(found) and found != synced { fail Damaged { file: draft.name } }
-
-  draft.close()
-  stopping.stop_if_canceled()
-  stopping.finish_aside(() => io.rename(path, target)) catch e { fail io.error(target, e.reason) }
+  if named is some(found) and found != before { fail Damaged { file: draft.name } }
 }
 
 // Reads the whole draft back.
