@@ -2,6 +2,15 @@
 //
 // A thread that can't get the runtime's descriptors ends the program with no cleanup, so the room
 // is measured before any thread starts to count.
+//
+// The counts below were found by tracing the built program's system calls. To see them again, run
+//
+//     strace -f -e trace=%desc tmp/main 6 -j 2 -m 0 --table 16 --list shapes.txt
+//
+// An event loop is an epoll_create1 and an eventfd2 there. Neither the runtime nor std promises
+// these counts, so a new toolchain could change them. So could code of ours that keeps one more
+// file open or starts one more thread. test/open_files.py tries every low limit, to notice a count
+// that has become too small.
 import io
 import tasks
 import unix { Process }
