@@ -6,9 +6,10 @@ part proofs/fitting
 
 import masks
 import ./geometry { Motion, Point, spans, step }
+import ./layout { Bounds, Layout, Places, signed }
 import ./packing { Row, row_lanes, zeros }
 import ./shape { Cubes, max_cubes }
-import ./survey { Bounds, FaceSets, Places, Survey, has_face, signed }
+import ./survey { FaceSets, has_face }
 
 // A box's sides, in cubes.
 pub data Sides { x: Cubes, y: Cubes, z: Cubes }
@@ -51,10 +52,10 @@ pub spec fn are_fitting_faces(faces: u8, parent: [Point], cube: Point, box: Side
 }
 
 // Returns the faces where a new cube leaves a shape that fits, for parents that fit.
-pub simd fn faces_that_fit(surveyed: Survey, box: Sides) -> FaceSets {
-  claim every cube in 0..surveyed.cubes { is_fitting_row(result[cube], surveyed, cube, box) }
+pub simd fn faces_that_fit(parents: Layout, box: Sides) -> FaceSets {
+  claim every cube in 0..parents.cubes { is_fitting_row(result[cube], parents, cube, box) }
 
-  (x, y, z) = (surveyed.bounds(0), surveyed.bounds(1), surveyed.bounds(2))
+  (x, y, z) = (parents.bounds(0), parents.bounds(1), parents.bounds(2))
   sides = rising(u8(box.x), u8(box.y), u8(box.z))
   var roomy = zeros
   for k in 0..row_lanes {
@@ -62,26 +63,26 @@ pub simd fn faces_that_fit(surveyed: Survey, box: Sides) -> FaceSets {
   }
 
   var faces: FaceSets = [zeros; max_cubes]
-  for cube in 0..surveyed.cubes {
-    invariant every done in 0..cube { is_fitting_row(faces[done], surveyed, done, box) }
+  for cube in 0..parents.cubes {
+    invariant every done in 0..cube { is_fitting_row(faces[done], parents, done, box) }
 
     var row = zeros
     for k in 0..row_lanes {
-      row[k] = roomy[k] | inner_faces(surveyed.places[cube], x, y, z, k)
+      row[k] = roomy[k] | inner_faces(parents.places[cube], x, y, z, k)
     }
 
-    proof a_row_fits(row, surveyed, cube, box, x, y, z)
+    proof a_row_fits(row, parents, cube, box, x, y, z)
     faces[cube] = row
   }
 
   faces
 }
 
-spec fn is_fitting_row(row: Row, surveyed: Survey, cube: Int, box: Sides) -> Bool {
+spec fn is_fitting_row(row: Row, parents: Layout, cube: Int, box: Sides) -> Bool {
   opaque
 
-  0 <= cube < surveyed.cubes and every k in 0..row_lanes {
-    parent = surveyed.parent(k)
+  0 <= cube < parents.cubes and every k in 0..row_lanes {
+    parent = parents.shape(k)
     if fits(parent, box) { are_fitting_faces(row[k], parent, parent[cube], box) }
   }
 }

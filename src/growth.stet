@@ -81,7 +81,10 @@ pub fn Grower.grow<E>(edit self, parents: [ShapeKey], visit: fn([ShapeKey]) fail
   for group in parents.chunks(row_lanes) {
     packing.unpack(group, @parent_cubes, edit trees)
     @survey.run(trees)
-    if @box is some(sides) { @survey.keep_only(fitting.faces_that_fit(@survey, sides)) }
+    if @box is some(sides) {
+      @survey.keep_only(fitting.faces_that_fit(@survey.layout, sides))
+    }
+
     used_lanes = u64.max_value() >> (row_lanes - group.size)
     bodies = packing.body_keys(trees, @parent_cubes)
     count = list_sole_children(@survey, bodies, used_lanes, edit @keys, count)
@@ -124,13 +127,13 @@ simd fn list_sole_children(
   // No child is left out, no earlier key is overwritten, and no other key is added.
   claim every key: ShapeKey {
     keys[..result].has(key)
-      == ((old keys)[..first].has(key) or any cube in 0..surveyed.cubes {
+      == ((old keys)[..first].has(key) or any cube in 0..surveyed.layout.cubes {
         is_child_key(key, surveyed.sole[cube], cube, bodies, used_lanes)
       })
   }
 
   var count = first
-  for cube in 0..surveyed.cubes {
+  for cube in 0..surveyed.layout.cubes {
     count = list_on_cube(surveyed.sole[cube], cube, bodies, used_lanes, edit keys, count)
   }
 
@@ -194,7 +197,7 @@ inline fn list_on_faces(
 simd fn Grower.add_to_batch<E>(edit self, used_lanes: u64, visit: fn([ShapeKey]) fails E) {
   edit cells = @cells[..]
   for cube in 1..@parent_cubes {
-    [x, y, z] = @survey.places[cube]
+    [x, y, z] = @survey.layout.places[cube]
     for k in 0..row_lanes { cells[cube][k] = cell_at(x[k], y[k], z[k]) }
   }
 

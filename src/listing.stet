@@ -4,9 +4,9 @@
 // ways that it can lie. So each of those is tried, and its cubes are sorted.
 import masks
 import ./canonical
+import ./layout { Layout }
 import ./packing { Row, ShapeKey, Trees, row_lanes, zeros }
 import ./shape { Cubes, directions, max_cubes }
-import ./survey { Survey }
 
 // A cube's x, y and z, in five bits each. So spots are in order of x, then y, then z.
 type Spot = u16
@@ -24,7 +24,7 @@ type Depths = [[Row; max_cubes]; directions]
 
 // Returns a line for each key, in order.
 pub fn lines(keys: [ShapeKey], cubes: Cubes, mirror: Bool) -> Text {
-  var text = "", trees: Trees = [zeros; max_cubes], shapes = Survey.new(cubes, mirror)
+  var text = "", trees: Trees = [zeros; max_cubes], shapes = Layout.new(cubes)
   for group in keys.chunks(row_lanes) {
     packing.unpack(group, cubes, edit trees)
     shapes.lay_out(trees)
@@ -35,13 +35,13 @@ pub fn lines(keys: [ShapeKey], cubes: Cubes, mirror: Bool) -> Text {
   text
 }
 
-simd fn measure_depths(shapes: Survey) -> Depths {
+simd fn measure_depths(shapes: Layout) -> Depths {
   var depths: Depths = [[zeros; max_cubes]; directions]
   for axis in 0..3 {
     bounds = shapes.bounds(axis)
     for cube in 0..shapes.cubes {
-      depths[2 * axis][cube] = survey.subtract(shapes.places[cube][axis], bounds.lows)
-      depths[2 * axis + 1][cube] = survey.subtract(bounds.highs, shapes.places[cube][axis])
+      depths[2 * axis][cube] = layout.subtract(shapes.places[cube][axis], bounds.lows)
+      depths[2 * axis + 1][cube] = layout.subtract(bounds.highs, shapes.places[cube][axis])
     }
   }
 

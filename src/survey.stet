@@ -9,13 +9,13 @@
 // A cube's score is the sum, over the shape's cubes and the three axes, of a weight for how far
 // apart the two are along that axis. It's a byte, and wraps: all that matters is that it doesn't
 // change when the shape is turned or moved, and that two tips seldom get the same one.
-part proofs/survey_lanes, proofs/survey_pairs, proofs/survey_symmetry, proofs/survey_tips
-part proofs/survey_rule
+part proofs/survey_pairs, proofs/survey_symmetry, proofs/survey_tips, proofs/survey_rule
 
 import masks
 import ./geometry {
   Motion, Point, has_symmetry, is_attached, is_polycube, place_of, shape_of, step, zero,
 }
+import ./layout { Layout, Places, difference, is_within, point_in, shape_in, signed }
 import ./packing { Row, Trees, row_lanes, tree_in, zeros }
 import ./shape { Cubes, directions, max_cubes }
 import ./skipping { is_kept, is_only_top_tip, neighbors }
@@ -30,9 +30,6 @@ pub spec fn has_face(faces: u8, direction: Int) -> Bool {
 
   0 <= direction < 6 and (faces >> direction) & 1 == 1
 }
-
-// A place in each lane, measured from that lane's first cube. Negative coordinates wrap.
-pub type Places = [Row; 3]
 
 // A byte for each direction, in each lane.
 type Around = [Row; directions]
@@ -84,17 +81,11 @@ fn facing(axis: Int) -> Table {
   Table.new([0, down, down, 0, 0, 0, 0, 0, 0, 0, 0, 0, 0, 0, up, up])
 }
 
-// What a step in each direction adds to x, y and z.
-const x_steps: [u8; 8] = [1, 255, 0, 0, 0, 0, 0, 0]
-const y_steps: [u8; 8] = [0, 0, 1, 255, 0, 0, 0, 0]
-const z_steps: [u8; 8] = [0, 0, 0, 0, 1, 255, 0, 0]
-
 const not_a_tip: u8 = 255
 
 pub type Survey {
-  pub readonly cubes: Cubes,
+  pub readonly layout: Layout,
   pub readonly mirror: Bool,  // whether a reflection counts as a symmetry
-  pub readonly places: [Places; max_cubes] = [[zeros; 3]; max_cubes],
   // The faces that are to get a cube. A child that's `sole` is sure to be made on no other face of
   // any parent. One that's `repeated` may be.
   pub readonly sole: FaceSets = no_faces,
@@ -113,9 +104,16 @@ pub type Survey {
   tip_places: [Places; max_cubes] = [[zeros; 3]; max_cubes],
   tip_scores: [Row; max_cubes] = [zeros; max_cubes],
 } where most_tips <= max_cubes
-  claim is_within(@places[0], 0)
 
-pub fn Survey.new(cubes: Cubes, mirror: Bool) -> Survey { Survey { cubes, mirror } }
+pub fn Survey.new(cubes: Cubes, mirror: Bool) -> Survey {
+  Survey { layout: Layout.new(cubes), mirror }
+}
+
+pub spec fn Survey.parent(self, lane: Int) -> [Point] {
+  require 0 <= lane < row_lanes
+
+  @layout.shape(lane)
+}
 
 // Whether adding that cube makes a child that the rule doesn't skip.
 pub spec fn is_wanted(parent: [Point], added: Point) -> Bool {
@@ -136,7 +134,7 @@ pub spec fn Survey.follows_the_rule(self, lane: Int) -> Bool {
   require 0 <= lane < row_lanes
 
   parent = @parent(lane)
-  every cube in 0..@cubes {
+  every cube in 0..@layout.cubes {
     every direction in 0..directions {
       added = parent[cube].plus(step(direction))
       has_face(@sole[cube][lane], direction) == is_sole(parent, added, @mirror)
@@ -151,7 +149,7 @@ pub spec fn Survey.follows_the_rule(self, lane: Int) -> Bool {
 pub spec fn Survey.puts_a_cube_at(self, place: Point, lane: Int) -> Bool {
   require 0 <= lane < row_lanes
 
-  any cube in 0..@cubes {
+  any cube in 0..@layout.cubes {
     any direction in 0..directions {
       @parent(lane)[cube].plus(step(direction)) == place
         and (has_face(@sole[cube][lane], direction) or has_face(@repeated[cube][lane], direction))
@@ -160,15 +158,15 @@ pub spec fn Survey.puts_a_cube_at(self, place: Point, lane: Int) -> Bool {
 }
 
 pub fn Survey.run(edit self, parents: Trees) {
-  claim @cubes == old @cubes and @mirror == old @mirror
+  claim @layout.cubes == old @layout.cubes and @mirror == old @mirror
   claim every k in 0..row_lanes {
-    if is_attached(tree_in(parents, k), @cubes) {
-      @parent(k) == shape_of(tree_in(parents, k), @cubes)
+    if is_attached(tree_in(parents, k), @layout.cubes) {
+      @parent(k) == shape_of(tree_in(parents, k), @layout.cubes)
     }
   }
 
   claim every k in 0..row_lanes {
-    if @cubes >= 2 and is_polycube(@parent(k)) { @follows_the_rule(k) }
+    if @layout.cubes >= 2 and is_polycube(@parent(k)) { @follows_the_rule(k) }
   } by {
     the_faces_follow_the_rule(self, k)
   }
@@ -176,13 +174,13 @@ pub fn Survey.run(edit self, parents: Trees) {
   // A child of a symmetric parent is always turned, or it could get two keys.
   claim every k in 0..row_lanes {
     if has_symmetry(@parent(k), @mirror) {
-      every cube in 0..@cubes { @sole[cube][k] == 0 }
+      every cube in 0..@layout.cubes { @sole[cube][k] == 0 }
     }
   } by {
     a_symmetric_parent_has_no_sole_face(self, k)
   }
 
-  @lay_out(parents)
+  @layout.lay_out(parents)
   @compare_pairs()
   @list_tips()
   @choose_top_tips()
@@ -191,15 +189,15 @@ pub fn Survey.run(edit self, parents: Trees) {
 
 // Leaves only these faces chosen.
 pub simd fn Survey.keep_only(edit self, faces: FaceSets) {
-  claim @cubes == old @cubes and @places == old @places
-  claim every cube in 0..@cubes {
+  claim @layout == old @layout
+  claim every cube in 0..@layout.cubes {
     every k in 0..row_lanes {
       @sole[cube][k] == (old @sole)[cube][k] & faces[cube][k]
         and @repeated[cube][k] == (old @repeated)[cube][k] & faces[cube][k]
     }
   }
 
-  for cube in 0..@cubes {
+  for cube in 0..@layout.cubes {
     @sole[cube] = in_both(@sole[cube], faces[cube])
     @repeated[cube] = in_both(@repeated[cube], faces[cube])
   }
@@ -213,111 +211,13 @@ inline fn in_both(a: Row, b: Row) -> Row {
   faces
 }
 
-// Each lane's least and greatest coordinate along one axis. Negative ones wrap.
-pub data Bounds { lows: Row, highs: Row }
-
-pub inline fn Bounds.length(self, lane: masks.Lane64) -> u8 { @highs[lane] -% @lows[lane] +% 1 }
-
-pub spec fn Bounds.are_of(self, points: [Point], axis: Int, lane: masks.Lane64) -> Bool {
-  geometry.spans(points, axis, signed(@lows[lane]), signed(@highs[lane]))
-}
-
-inline fn Bounds.widen(edit self, place: Row) {
-  claim every k in 0..row_lanes {
-    signed(@lows[k]) == min(signed((old @lows)[k]), signed(place[k]))
-      and signed(@highs[k]) == max(signed((old @highs)[k]), signed(place[k]))
-  }
-
-  for k in 0..row_lanes {
-    @lows[k] = u8.wrap(min(i8.wrap(@lows[k]), i8.wrap(place[k])))
-    @highs[k] = u8.wrap(max(i8.wrap(@highs[k]), i8.wrap(place[k])))
-  }
-}
-
-pub inline fn Survey.bounds(self, axis: Int) -> Bounds {
-  require 0 <= axis < 3
-  claim every k in 0..row_lanes { result.are_of(@parent(k), axis, k) }
-
-  var bounds = Bounds { lows: zeros, highs: zeros }
-  for cube in 1..@cubes {
-    invariant every k in 0..row_lanes { bounds.are_of(@parent(k)[..cube], axis, k) }
-
-    bounds.widen(@places[cube][axis])
-  }
-
-  bounds
-}
-
-// Each lane's cube is on a different earlier one, so all of those are tried, and the last whose
-// faces don't begin after this one is kept.
-pub simd fn Survey.lay_out(edit self, parents: Trees) {
-  claim every cube in 0..@cubes { is_within(@places[cube], cube) }
-  claim every k in 0..row_lanes {
-    if is_attached(tree_in(parents, k), @cubes) {
-      @parent(k) == shape_of(tree_in(parents, k), @cubes)
-    }
-  }
-
-  for cube in 1..@cubes {
-    invariant every done in 1..cube {
-      every k in 0..row_lanes { is_placed(@places, done, k, parents[done][k]) }
-    }
-
-    @places[cube] = next_place(@places, cube, parents[cube])
-  }
-
-  prove every k in 0..row_lanes {
-    if is_attached(tree_in(parents, k), @cubes) {
-      @parent(k) == shape_of(tree_in(parents, k), @cubes)
-    }
-  } by {
-    placed_cubes_make_the_shape(@places, parents, k, @cubes)
-  }
-}
-
-inline fn next_place(places: [Places; max_cubes], cube: Int, face: Row) -> Places {
-  proved require 1 <= cube < max_cubes and every done in 0..cube { is_within(places[done], done) }
-  claim is_within(result, cube)
-  claim every k in 0..row_lanes {
-    face[k] >= 6 * cube
-      or point_in(result, k) == point_in(places[face[k] / 6], k).plus(step(face[k] % 6))
-  }
-
-  var x = zeros, y = zeros, z = zeros, first_face = zeros
-  for owner in 1..cube {
-    invariant every k in 0..row_lanes {
-      found = min(Int(face[k]) / 6, owner - 1)
-      first_face[k] == 6 * found and point_of(x[k], y[k], z[k]) == point_in(places[found], k)
-    }
-
-    [owner_x, owner_y, owner_z] = places[owner]
-    first = u8(directions * owner)
-    for k in 0..row_lanes {
-      is_reached = face[k] >= first
-      x[k] = if is_reached { owner_x[k] } else { x[k] }
-      y[k] = if is_reached { owner_y[k] } else { y[k] }
-      z[k] = if is_reached { owner_z[k] } else { z[k] }
-      first_face[k] = if is_reached { first } else { first_face[k] }
-    }
-  }
-
-  for k in 0..row_lanes {
-    direction = (face[k] -% first_face[k]) & 7
-    x[k] +%= x_steps[direction]
-    y[k] +%= y_steps[direction]
-    z[k] +%= z_steps[direction]
-  }
-
-  [x, y, z]
-}
-
 // Finds the covered and crowded faces, the scores and the gains. Each pair counts for both cubes.
 simd fn Survey.compare_pairs(edit self) {
-  proved require every cube in 0..@cubes { is_within(@places[cube], 17) }
+  proved require every cube in 0..@layout.cubes { is_within(@layout.places[cube], 17) }
   claim @has_compared()
 
-  for cube in 0..@cubes {
-    place = @places[cube]
+  for cube in 0..@layout.cubes {
+    place = @layout.places[cube]
     var covered = zeros, crowded = zeros, score = zeros
 
     // A new cube is one step from this one.
@@ -326,10 +226,10 @@ simd fn Survey.compare_pairs(edit self) {
     for other in 0..cube {
       invariant every done in 0..other { @has_counted(done, cube + 1) }
       invariant every left in other..cube { @has_counted(left, cube) }
-      invariant are_tallies(covered, crowded, score, @places, @cubes, cube, other)
-      invariant are_gains(gains, 37, @places, @cubes, cube, other)
+      invariant are_tallies(covered, crowded, score, @layout.places, @layout.cubes, cube, other)
+      invariant are_gains(gains, 37, @layout.places, @layout.cubes, cube, other)
 
-      apart = difference(place, @places[other])
+      apart = difference(place, @layout.places[other])
       prove every k in 0..row_lanes {
         point_in(apart, k) == @parent(k)[cube].minus(@parent(k)[other])
           and zero().minus(point_in(apart, k)) == @parent(k)[other].minus(@parent(k)[cube])
@@ -457,7 +357,7 @@ simd fn Survey.list_tips(edit self) {
   claim @has_listed_tips()
 
   var counts = zeros
-  for cube in 0..@cubes {
+  for cube in 0..@layout.cubes {
     invariant every k in 0..row_lanes { counts[k] == tips_among(@parent(k), cube).size }
     invariant every done in 0..cube { @has_numbered(done) }
 
@@ -497,14 +397,14 @@ inline fn is_one_face(faces: u8) -> Bool { (faces != 0) & (faces & (faces -% 1) 
 // Returns the place and the score of the tip that has this number in each lane.
 inline fn Survey.find_tip(self, tip: Int) -> (Places, Row) {
   proved require @has_compared() and 0 <= tip < max_cubes
-  proved require every cube in 0..@cubes { @has_numbered(cube) }
-  claim @is_tip_row(result.0, result.1, tip, @cubes)
+  proved require every cube in 0..@layout.cubes { @has_numbered(cube) }
+  claim @is_tip_row(result.0, result.1, tip, @layout.cubes)
 
   var x = zeros, y = zeros, z = zeros, score = zeros
-  for cube in tip..@cubes {
+  for cube in tip..@layout.cubes {
     invariant @is_tip_row([x, y, z], score, tip, cube)
 
-    ([cube_x, cube_y, cube_z], scores) = (@places[cube], @scores[cube])
+    ([cube_x, cube_y, cube_z], scores) = (@layout.places[cube], @scores[cube])
     for k in 0..row_lanes {
       is_it = @tip_numbers[cube][k] == u8(tip)
       x[k] = if is_it { cube_x[k] } else { x[k] }
@@ -513,7 +413,7 @@ inline fn Survey.find_tip(self, tip: Int) -> (Places, Row) {
       score[k] = if is_it { scores[k] } else { score[k] }
     }
 
-    prove @has_counted(cube, @cubes) and @has_numbered(cube)
+    prove @has_counted(cube, @layout.cubes) and @has_numbered(cube)
   }
 
   ([x, y, z], score)
@@ -524,17 +424,19 @@ inline fn Survey.find_tip(self, tip: Int) -> (Places, Row) {
 // a symmetry of the parent takes that face to another.
 simd fn Survey.choose_top_tips(edit self) {
   proved require @has_compared() and @has_listed_tips()
-  claim every cube in 0..@cubes { @has_chosen_sole(cube) and @has_chosen_repeated(cube, false) }
+  claim every cube in 0..@layout.cubes {
+    @has_chosen_sole(cube) and @has_chosen_repeated(cube, false)
+  }
 
   unmatched = @faces_if_asymmetric()
-  for cube in 0..@cubes {
+  for cube in 0..@layout.cubes {
     (@sole[cube], @repeated[cube]) = @choose_on_cube(cube, unmatched)
   }
 }
 
 // Returns the cube's sole faces, and its repeated ones.
 inline fn Survey.choose_on_cube(self, cube: Int, unmatched: Row) -> (Row, Row) {
-  proved require 0 <= cube < @cubes and @has_compared() and @has_listed_tips()
+  proved require 0 <= cube < @layout.cubes and @has_compared() and @has_listed_tips()
   proved require every k in 0..row_lanes {
     unmatched[k] == if looks_asymmetric(@parent(k), @mirror) { all_faces } else { 0 }
   }
@@ -551,7 +453,7 @@ inline fn Survey.choose_on_cube(self, cube: Int, unmatched: Row) -> (Row, Row) {
     (sole[k], repeated[k]) = choose(unbeaten[k], ahead[k], @crowded[cube][k], unmatched[k])
   }
 
-  prove @has_counted(cube, @cubes)
+  prove @has_counted(cube, @layout.cubes)
   prove every k in 0..row_lanes {
     are_sole_faces(sole[k], @parent(k), cube, @mirror)
       and are_repeated_faces(repeated[k], @parent(k), cube, false, @mirror)
@@ -640,13 +542,13 @@ inline fn Survey.digests(self) -> Around {
   claim every k in 0..row_lanes { bytes_in(result, k) == digests_of(@parent(k)) }
 
   var digests = [zeros; directions]
-  for cube in 0..@cubes {
+  for cube in 0..@layout.cubes {
     invariant every direction in 0..directions { @are_digests(digests[direction], direction, cube) }
 
     for direction in 0..directions {
       invariant every done in 0..direction { @are_digests(digests[done], done, cube + 1) }
 
-      prove @has_counted(cube, @cubes)
+      prove @has_counted(cube, @layout.cubes)
       add_marks(edit digests[direction], @gains[cube][direction], @scores[cube])
       prove @are_digests(digests[direction], direction, cube + 1)
     }
@@ -684,7 +586,7 @@ inline fn count_equal_pairs(digests: Around) -> Row {
 // Those are the parent's tips, apart from this cube.
 inline fn Survey.top_rivals(self, cube: Int) -> Around {
   require 0 <= cube < max_cubes
-  proved require cube < @cubes and @has_compared() and @has_listed_tips()
+  proved require cube < @layout.cubes and @has_compared() and @has_listed_tips()
   claim @are_rivals(result, cube, @most_tips)
   claim every direction in 0..directions {
     every k in 0..row_lanes {
@@ -692,14 +594,15 @@ inline fn Survey.top_rivals(self, cube: Int) -> Around {
     }
   }
 
-  (place, own_number, counts) = (@places[cube], @tip_numbers[cube], @tip_counts)
+  (place, own_number, counts) = (@layout.places[cube], @tip_numbers[cube], @tip_counts)
   var rivals = [zeros; directions]
   for tip in 0..@most_tips {
     invariant @are_rivals(rivals, cube, tip)
 
     apart = difference(place, @tip_places[tip])
     add_rival(edit rivals, u8(tip), counts, own_number, @tip_scores[tip], apart)
-    prove @has_numbered(cube) and @is_tip_row(@tip_places[tip], @tip_scores[tip], tip, @cubes)
+    prove @has_numbered(cube)
+      and @is_tip_row(@tip_places[tip], @tip_scores[tip], tip, @layout.cubes)
     prove every direction in 0..directions {
       every k in 0..row_lanes {
         rivals[direction][k] == top_rival(@parent(k), cube, direction, tip + 1)
@@ -757,12 +660,12 @@ inline fn add_rival(
 // of the parent, so if there are any, it's enough to try the faces of the first.
 simd fn Survey.choose_tipless(edit self) {
   proved require @has_compared() and @has_listed_tips()
-  proved require every cube in 0..@cubes { @has_chosen_repeated(cube, false) }
-  claim every cube in 0..@cubes { @has_chosen_repeated(cube, true) }
+  proved require every cube in 0..@layout.cubes { @has_chosen_repeated(cube, false) }
+  claim every cube in 0..@layout.cubes { @has_chosen_repeated(cube, true) }
 
   (counts, by_all_tips) = (@tip_counts, @faces_by_all_tips())
-  for cube in 0..@cubes {
-    invariant every left in cube..@cubes { @has_chosen_repeated(left, false) }
+  for cube in 0..@layout.cubes {
+    invariant every left in cube..@layout.cubes { @has_chosen_repeated(left, false) }
 
     var repeated = zeros
     for k in 0..row_lanes {
@@ -771,7 +674,9 @@ simd fn Survey.choose_tipless(edit self) {
       repeated[k] = @repeated[cube][k] | if is_tried { closing } else { 0 }
     }
 
-    prove @has_counted(cube, @cubes) and @has_numbered(cube) and @has_chosen_repeated(cube, false)
+    prove @has_counted(cube, @layout.cubes)
+      and @has_numbered(cube)
+      and @has_chosen_repeated(cube, false)
     prove every k in 0..row_lanes {
       are_repeated_faces(repeated[k], @parent(k), cube, true, @mirror)
     } by {
@@ -817,28 +722,6 @@ inline fn Survey.faces_by_all_tips(self) -> Row {
   }
 
   faces
-}
-
-inline fn difference(a: Places, b: Places) -> Places {
-  claim every k in 0..row_lanes {
-    if point_in(a, k).is_within(17) and point_in(b, k).is_within(17) {
-      point_in(result, k) == point_in(a, k).minus(point_in(b, k))
-    }
-  }
-
-  [subtract(a[0], b[0]), subtract(a[1], b[1]), subtract(a[2], b[2])]
-}
-
-pub inline fn subtract(a: Row, b: Row) -> Row {
-  claim every k in 0..row_lanes {
-    if -128 <= signed(a[k]) - signed(b[k]) < 128 {
-      signed(result[k]) == signed(a[k]) - signed(b[k])
-    }
-  }
-
-  var apart = zeros
-  for k in 0..row_lanes { apart[k] = a[k] -% b[k] }
-  apart
 }
 
 // The number of steps between two cubes, which is at most 17.

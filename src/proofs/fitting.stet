@@ -198,37 +198,37 @@ proof fn the_bits_say_which_have_space(
 
 proof fn a_row_fits(
   row: Row,
-  surveyed: Survey,
+  parents: Layout,
   cube: Int,
   box: Sides,
   x: Bounds,
   y: Bounds,
   z: Bounds,
 ) {
-  require 0 <= cube < surveyed.cubes
+  require 0 <= cube < parents.cubes
   require every k in 0..row_lanes {
-    parent = surveyed.parent(k)
+    parent = parents.shape(k)
     x.are_of(parent, 0, k) and y.are_of(parent, 1, k) and z.are_of(parent, 2, k)
   }
 
   require every k in 0..row_lanes {
-    row[k] == faces_in_lane(surveyed.places[cube], box, x, y, z, k)
+    row[k] == faces_in_lane(parents.places[cube], box, x, y, z, k)
   }
 
-  claim is_fitting_row(row, surveyed, cube, box)
+  claim is_fitting_row(row, parents, cube, box)
 
   prove every k in 0..row_lanes {
     every direction in 0..6 {
-      if fits(surveyed.parent(k), box) {
+      if fits(parents.shape(k), box) {
         has_face(row[k], direction)
-          == fits(surveyed.parent(k) + [surveyed.parent(k)[cube].plus(step(direction))], box)
+          == fits(parents.shape(k) + [parents.shape(k)[cube].plus(step(direction))], box)
       }
     }
   } by {
-    parent = surveyed.parent(k)
+    parent = parents.shape(k)
     (low, high) = (corner(x.lows, y.lows, z.lows, k), corner(x.highs, y.highs, z.highs, k))
     the_lengths_decide(parent, low, high, box)
-    the_bits_say_which_have_space(surveyed.places[cube], box, x, y, z, k, direction)
+    the_bits_say_which_have_space(parents.places[cube], box, x, y, z, k, direction)
     a_child_fits_if_it_has_space(parent, low, high, parent[cube], direction, box)
   }
 }

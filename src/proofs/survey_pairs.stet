@@ -84,13 +84,23 @@ spec fn are_gains(
 }
 
 spec fn Survey.has_counted(self, cube: Int, count: Int) -> Bool {
-  0 <= cube < @cubes
-    and are_tallies(@covered[cube], @crowded[cube], @scores[cube], @places, @cubes, cube, count)
-    and are_gains(@gains[cube], 0, @places, @cubes, cube, count)
+  0 <= cube < @layout.cubes
+    and are_tallies(
+      @covered[cube],
+      @crowded[cube],
+      @scores[cube],
+      @layout.places,
+      @layout.cubes,
+      cube,
+      count,
+    )
+    and are_gains(@gains[cube], 0, @layout.places, @layout.cubes, cube, count)
 }
 
 spec fn Survey.has_compared(self) -> Bool {
-  every cube in 0..@cubes { is_within(@places[cube], 17) and @has_counted(cube, @cubes) }
+  every cube in 0..@layout.cubes {
+    is_within(@layout.places[cube], 17) and @has_counted(cube, @layout.cubes)
+  }
 }
 
 // Whether a pair's gains have been added for just the first directions.

@@ -356,7 +356,7 @@ proof fn one_face_follows_the_rule(points: [Point], cube: Int, direction: Int, m
 }
 
 spec fn Survey.has_chosen(self, lane: Int) -> Bool {
-  0 <= lane < row_lanes and every cube in 0..@cubes {
+  0 <= lane < row_lanes and every cube in 0..@layout.cubes {
     are_sole_faces(@sole[cube][lane], @parent(lane), cube, @mirror)
       and are_repeated_faces(@repeated[cube][lane], @parent(lane), cube, true, @mirror)
   }
@@ -411,11 +411,11 @@ proof fn a_wanted_child_is_made(survey: Survey, lane: Int, cube: Int, direction:
 }
 
 proof fn the_faces_follow_the_rule(survey: Survey, lane: Int) {
-  require survey.has_chosen(lane), survey.cubes >= 2, is_polycube(survey.parent(lane))
+  require survey.has_chosen(lane), survey.layout.cubes >= 2, is_polycube(survey.parent(lane))
   claim survey.follows_the_rule(lane)
 
   parent = survey.parent(lane)
-  prove every cube in 0..survey.cubes {
+  prove every cube in 0..survey.layout.cubes {
     every direction in 0..directions {
       added = parent[cube].plus(step(direction))
       has_face(survey.sole[cube][lane], direction) == is_sole(parent, added, survey.mirror)
@@ -432,7 +432,7 @@ proof fn the_faces_follow_the_rule(survey: Survey, lane: Int) {
 
 proof fn a_symmetric_parent_has_no_sole_face(survey: Survey, lane: Int) {
   require survey.has_chosen(lane), has_symmetry(survey.parent(lane), survey.mirror)
-  claim every cube in 0..survey.cubes { survey.sole[cube][lane] == 0 } by {
+  claim every cube in 0..survey.layout.cubes { survey.sole[cube][lane] == 0 } by {
     no_symmetry_is_missed(survey.parent(lane), survey.mirror)
     unfold are_sole_faces(survey.sole[cube][lane], survey.parent(lane), cube, survey.mirror)
   }

@@ -22,7 +22,7 @@ spec fn tip_number(points: [Point], cube: Int) -> Int {
 }
 
 spec fn Survey.has_numbered(self, cube: Int) -> Bool {
-  0 <= cube < @cubes
+  0 <= cube < @layout.cubes
     and every k in 0..row_lanes { @tip_numbers[cube][k] == tip_number(@parent(k), cube) }
 }
 
@@ -39,15 +39,17 @@ spec fn Survey.is_tip_row(self, place: Places, scores: Row, tip: Int, count: Int
     if 0 <= tip < tips.size {
       point_in(place, k) == tips[tip]
         and point_in(place, k).is_within(17)
-        and scores[k] == tally(@parent(k), @cubes, tips[tip]).score
+        and scores[k] == tally(@parent(k), @layout.cubes, tips[tip]).score
     }
   }
 }
 
 spec fn Survey.has_listed_tips(self) -> Bool {
   @has_counted_tips()
-    and (every cube in 0..@cubes { @has_numbered(cube) })
-    and every tip in 0..@most_tips { @is_tip_row(@tip_places[tip], @tip_scores[tip], tip, @cubes) }
+    and (every cube in 0..@layout.cubes { @has_numbered(cube) })
+    and every tip in 0..@most_tips {
+      @is_tip_row(@tip_places[tip], @tip_scores[tip], tip, @layout.cubes)
+    }
 }
 
 // A tip's score once there's a new cube, one step on from a cube that's at this offset from it.
@@ -94,7 +96,7 @@ proof fn one_more_rival(points: [Point], cube: Int, direction: Int, tip: Int) {
 }
 
 spec fn Survey.are_rivals(self, rivals: Around, cube: Int, count: Int) -> Bool {
-  0 <= cube < @cubes and every direction in 0..directions {
+  0 <= cube < @layout.cubes and every direction in 0..directions {
     every k in 0..row_lanes {
       rivals[direction][k] == top_rival(@parent(k), cube, direction, count)
     }
@@ -187,12 +189,12 @@ spec fn are_repeated_faces(
 }
 
 spec fn Survey.has_chosen_sole(self, cube: Int) -> Bool {
-  0 <= cube < @cubes
+  0 <= cube < @layout.cubes
     and every k in 0..row_lanes { are_sole_faces(@sole[cube][k], @parent(k), cube, @mirror) }
 }
 
 spec fn Survey.has_chosen_repeated(self, cube: Int, with_tipless: Bool) -> Bool {
-  0 <= cube < @cubes and every k in 0..row_lanes {
+  0 <= cube < @layout.cubes and every k in 0..row_lanes {
     are_repeated_faces(@repeated[cube][k], @parent(k), cube, with_tipless, @mirror)
   }
 }

@@ -1,5 +1,5 @@
-// What the survey's rows hold for one lane, in terms of points.
-part of survey
+// What a layout's rows hold for one lane, in terms of points.
+part of layout
 
 pub spec fn signed(byte: u8) -> Int {
   if byte < 128 { Int(byte) } else { Int(byte) - 256 }
@@ -9,7 +9,7 @@ spec fn point_of(x: u8, y: u8, z: u8) -> Point {
   Point { x: signed(x), y: signed(y), z: signed(z) }
 }
 
-spec fn point_in(place: Places, lane: Int) -> Point {
+pub spec fn point_in(place: Places, lane: Int) -> Point {
   require 0 <= lane < row_lanes
 
   point_of(place[0][lane], place[1][lane], place[2][lane])
@@ -25,13 +25,13 @@ pub spec fn shape_in(places: [Places; max_cubes], cubes: Cubes, lane: Int) -> [P
   range_list(0, cubes).map(cube => point_in(places[cube], lane))
 }
 
-pub spec fn Survey.parent(self, lane: Int) -> [Point] {
+pub spec fn Layout.shape(self, lane: Int) -> [Point] {
   require 0 <= lane < row_lanes
 
   shape_in(@places, @cubes, lane)
 }
 
-spec fn is_within(place: Places, limit: Int) -> Bool {
+pub spec fn is_within(place: Places, limit: Int) -> Bool {
   every k in 0..row_lanes { point_in(place, k).is_within(limit) }
 }
 
@@ -45,21 +45,19 @@ spec fn is_placed(places: [Places; max_cubes], cube: Int, lane: Int, face: Int) 
 
 proof fn placed_cubes_make_the_shape(
   places: [Places; max_cubes],
-  parents: Trees,
+  trees: Trees,
   lane: Int,
   cubes: Int,
 ) {
   require 0 <= lane < row_lanes, 1 <= cubes <= max_cubes, point_in(places[0], lane) == zero()
 
-  spec faces = tree_in(parents, lane)
+  spec faces = tree_in(trees, lane)
 
   require is_attached(faces, cubes),
-    every cube in 1..cubes { is_placed(places, cube, lane, parents[cube][lane]) }
+    every cube in 1..cubes { is_placed(places, cube, lane, trees[cube][lane]) }
   decreases cubes
 
   claim every cube in 0..cubes { point_in(places[cube], lane) == place_of(faces, cube) }
 
-  if cubes > 1 {
-    placed_cubes_make_the_shape(places, parents, lane, cubes - 1)
-  }
+  if cubes > 1 { placed_cubes_make_the_shape(places, trees, lane, cubes - 1) }
 }
