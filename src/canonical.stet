@@ -13,7 +13,9 @@ part proofs/canonical_mirror
 
 import ./geometry { Motion, Point, is_polycube, zero }
 import ./packing { ShapeKey }
-import ./shape { Cell, Cubes, Rows, coordinates, directions, lanes, max_cubes, origin, steps }
+import ./shape {
+  Cell, Cubes, CellRows, coordinates, directions, cell_lanes, max_cubes, origin, steps,
+}
 import ./walk { Walk, cells_in }
 
 // Rotation number 4 * first + turn takes direction `first` to x, and across[first][turn] to y.
@@ -81,7 +83,8 @@ pub const batch_capacity = 512
 pub type Batch {
   cubes: Cubes,
   mirror: Bool,  // whether a shape and its mirror image get one key
-  rows: [[Cell; batch_capacity + lanes]; max_cubes] = [[origin; batch_capacity + lanes]; max_cubes],
+  rows: [[Cell; batch_capacity + cell_lanes]; max_cubes] =
+    [[origin; batch_capacity + cell_lanes]; max_cubes],
   pub readonly size: Size = 0,
 } where size <= batch_capacity and cubes >= 2
 
@@ -192,7 +195,7 @@ fn Batch.rotation_keys(self) -> List<ShapeKey> {
 
     @load(first, edit group)
     group.try_best_rotations(first, @cubes, edit ties, edit keys, proof_only(shapes))
-    first = min(first + lanes, @size)
+    first = min(first + cell_lanes, @size)
   }
 
   ties.run(@cubes, edit keys, proof_only(shapes))
@@ -202,14 +205,14 @@ fn Batch.rotation_keys(self) -> List<ShapeKey> {
 // Copies the shapes from `first` on to a group's lanes.
 inline fn Batch.load(self, first: Size, edit group: Trials) {
   proved require first < @size
-  claim group.size == min(lanes, @size - first)
+  claim group.size == min(cell_lanes, @size - first)
   claim every k in 0..group.size { cells_in(group.cells, @cubes, k) == @shapes()[first + k] }
 
   for cube in 0..@cubes {
-    group.cells[cube].copy_from(@rows[cube][first..first + lanes])
+    group.cells[cube].copy_from(@rows[cube][first..first + cell_lanes])
   }
 
-  group.size = min(lanes, @size - first)
+  group.size = min(cell_lanes, @size - first)
 }
 
 // A batch's shapes, for the proofs.
@@ -217,11 +220,11 @@ type Shapes = ProofOnly<List<List<Cell>>>
 
 // Shapes that are each to be packed in one rotation. An owner is the shape's place in its batch.
 type Trials {
-  cells: Rows = [[origin; lanes]; max_cubes],
-  rotations: [Rotation; lanes] = [0; lanes],
-  owners: [Size; lanes] = [0; lanes],
+  cells: CellRows = [[origin; cell_lanes]; max_cubes],
+  rotations: [Rotation; cell_lanes] = [0; cell_lanes],
+  owners: [Size; cell_lanes] = [0; cell_lanes],
   size: Size = 0,
-} where size <= lanes
+} where size <= cell_lanes
 
 // A shape's first rotation is tried where it lies. Its others are gathered from many groups.
 inline fn Trials.try_best_rotations(
@@ -254,7 +257,7 @@ inline fn Trials.try_best_rotations(
 // Adds a trial of one lane's shape for each rotation in a set, and runs them when the lanes fill.
 inline fn Trials.add_all(
   edit self,
-  source: Rows,
+  source: CellRows,
   lane: Size,
   owner: Size,
   set: RotationSet,
@@ -262,7 +265,7 @@ inline fn Trials.add_all(
   edit keys: [ShapeKey],
   shapes: Shapes,
 ) {
-  proved require lane < lanes
+  proved require lane < cell_lanes
     and owner < shapes.size
     and cells_in(source, cubes, lane) == shapes[owner]
   proved require every rotation in 0..rotations {
@@ -291,20 +294,20 @@ inline fn Trials.add_all(
     spec before = self
     @add(source, lane, owner, cubes, rotation)
     proof a_trial_is_added(before, self, keys, shapes, cubes)
-    if @size == lanes { @run(cubes, edit keys, shapes) }
+    if @size == cell_lanes { @run(cubes, edit keys, shapes) }
     left = without_first(left)
   }
 }
 
 inline fn Trials.add(
   edit self,
-  source: Rows,
+  source: CellRows,
   lane: Size,
   owner: Size,
   cubes: Cubes,
   rotation: Rotation,
 ) {
-  require @size < lanes, lane < lanes
+  require @size < cell_lanes, lane < cell_lanes
   spec at = old @size
   claim has_one_more(old self, self, cubes) and @rotations[at] == rotation and @owners[at] == owner
   claim cells_in(@cells, cubes, at) == cells_in(source, cubes, lane)
@@ -335,27 +338,27 @@ simd fn Trials.run(edit self, cubes: Cubes, edit keys: [ShapeKey], shapes: Shape
   @size = 0
 }
 
-inline fn turn_lanes(edit cells: Rows, cubes: Cubes, turns: [Rotation; lanes]) {
-  claim every k in 0..lanes {
+inline fn turn_lanes(edit cells: CellRows, cubes: Cubes, turns: [Rotation; cell_lanes]) {
+  claim every k in 0..cell_lanes {
     cells_in(cells, cubes, k) == turned(cells_in(old cells, cubes, k), turns[k])
   }
 
-  var per_x = [i16(0); lanes], per_y = [i16(0); lanes], per_z = [i16(0); lanes]
-  for k in 0..lanes {
+  var per_x = [i16(0); cell_lanes], per_y = [i16(0); cell_lanes], per_z = [i16(0); cell_lanes]
+  for k in 0..cell_lanes {
     stride = strides[turns[k]]
     (per_x[k], per_y[k], per_z[k]) = (stride[0], stride[1], stride[2])
   }
 
   for cube in 0..cubes {
     invariant every done in 0..cube {
-      every k in 0..lanes {
+      every k in 0..cell_lanes {
         cells[done][k] == turned_cell((old cells)[done][k], turns[k])
       }
     }
 
     var row = cells[cube]
-    for k in 0..lanes { row[k] = with_strides(row[k], per_x[k], per_y[k], per_z[k]) }
-    prove every k in 0..lanes { row[k] == turned_cell(cells[cube][k], turns[k]) } by {
+    for k in 0..cell_lanes { row[k] = with_strides(row[k], per_x[k], per_y[k], per_z[k]) }
+    prove every k in 0..cell_lanes { row[k] == turned_cell(cells[cube][k], turns[k]) } by {
       the_strides_turn_a_cell(cells[cube][k], turns[k])
     }
 
@@ -370,23 +373,23 @@ inline fn with_strides(cell: Cell, per_x: i16, per_y: i16, per_z: i16) -> Cell {
 
 // Returns, for each shape, the rotations that take a direction with the top score to x, and one
 // with the top score of those across it to y.
-simd fn best_rotations(cells: Rows, cubes: Cubes) -> [RotationSet; lanes] {
-  claim every k in 0..lanes {
+simd fn best_rotations(cells: CellRows, cubes: Cubes) -> [RotationSet; cell_lanes] {
+  claim every k in 0..cell_lanes {
     result[k] < 1 << rotations and every rotation in 0..rotations {
       has_bit32(result[k], rotation) == is_best(scores_of(cells_in(cells, cubes, k)), rotation)
     }
   }
 
   scores = score_directions(cells, cubes)
-  var best = [u32(0); lanes]
+  var best = [u32(0); cell_lanes]
   for first in 0..directions {
-    invariant every k in 0..lanes {
+    invariant every k in 0..cell_lanes {
       are_best_before(best[k], scores_of(cells_in(cells, cubes, k)), first)
     }
 
     spec before = best
     (a, b, c, d) = (across[first][0], across[first][1], across[first][2], across[first][3])
-    for k in 0..lanes {
+    for k in 0..cell_lanes {
       turns = best_turns(
         scores[first][k],
         scores[first ^ 1][k],
@@ -398,7 +401,7 @@ simd fn best_rotations(cells: Rows, cubes: Cubes) -> [RotationSet; lanes] {
       best[k] |= turns <<% (4 * first)
     }
 
-    prove every k in 0..lanes {
+    prove every k in 0..cell_lanes {
       are_best_before(best[k], scores_of(cells_in(cells, cubes, k)), first + 1)
     } by {
       four_more_rotations(before[k], scores_of(cells_in(cells, cubes, k)), first)
@@ -423,9 +426,9 @@ inline fn bit_if(is_set: Bool, bit: Rotation) -> RotationSet {
 // Scores each direction by the shape's skew along it, and then by its spread. Both are taken about
 // the center of mass, so they don't depend on where the shape is. A score may wrap, since all that
 // matters is that every copy of the shape gets the same one.
-inline fn score_directions(cells: Rows, cubes: Cubes) -> [[i32; lanes]; directions] {
+inline fn score_directions(cells: CellRows, cubes: Cubes) -> [[i32; cell_lanes]; directions] {
   claim every direction in 0..directions {
-    every k in 0..lanes {
+    every k in 0..cell_lanes {
       result[direction][k] == scores_of(cells_in(cells, cubes, k))[direction]
     }
   }
@@ -436,9 +439,9 @@ inline fn score_directions(cells: Rows, cubes: Cubes) -> [[i32; lanes]; directio
       and y_sums.are_of(cells, cubes, 2, cube)
       and z_sums.are_of(cells, cubes, 4, cube)
 
-    var x = [i16(0); lanes], y = [i16(0); lanes], z = [i16(0); lanes]
-    for k in 0..lanes { (x[k], y[k], z[k]) = coordinates(cells[cube][k]) }
-    prove every k in 0..lanes {
+    var x = [i16(0); cell_lanes], y = [i16(0); cell_lanes], z = [i16(0); cell_lanes]
+    for k in 0..cell_lanes { (x[k], y[k], z[k]) = coordinates(cells[cube][k]) }
+    prove every k in 0..cell_lanes {
       Point { x: x[k], y: y[k], z: z[k] } == shape.point_at(cells_in(cells, cubes, k)[cube])
     }
 
@@ -454,14 +457,14 @@ inline fn score_directions(cells: Rows, cubes: Cubes) -> [[i32; lanes]; directio
 }
 
 // These add up one coordinate's first three powers. A rod has the most, 23,409, so none wraps.
-type Sums { firsts: [i16; lanes], seconds: [i16; lanes], thirds: [i16; lanes] }
+type Sums { firsts: [i16; cell_lanes], seconds: [i16; cell_lanes], thirds: [i16; cell_lanes] }
 
-const no_sums = Sums { firsts: [0; lanes], seconds: [0; lanes], thirds: [0; lanes] }
+const no_sums = Sums { firsts: [0; cell_lanes], seconds: [0; cell_lanes], thirds: [0; cell_lanes] }
 
-inline fn Sums.add(edit self, along: [i16; lanes]) {
-  claim every k in 0..lanes { @in_lane(k) == with_powers((old self).in_lane(k), along[k]) }
+inline fn Sums.add(edit self, along: [i16; cell_lanes]) {
+  claim every k in 0..cell_lanes { @in_lane(k) == with_powers((old self).in_lane(k), along[k]) }
 
-  for k in 0..lanes {
+  for k in 0..cell_lanes {
     @firsts[k] +%= along[k]
     @seconds[k] +%= along[k] *% along[k]
     @thirds[k] +%= along[k] *% along[k] *% along[k]
@@ -469,11 +472,11 @@ inline fn Sums.add(edit self, along: [i16; lanes]) {
 }
 
 // Returns the scores for up the axis, and down it.
-inline fn Sums.scores(self, cubes: Cubes) -> ([i32; lanes], [i32; lanes]) {
-  claim every k in 0..lanes { (result.0[k], result.1[k]) == scores_for(@in_lane(k), cubes) }
+inline fn Sums.scores(self, cubes: Cubes) -> ([i32; cell_lanes], [i32; cell_lanes]) {
+  claim every k in 0..cell_lanes { (result.0[k], result.1[k]) == scores_for(@in_lane(k), cubes) }
 
-  var up = [i32(0); lanes], down = [i32(0); lanes]
-  for k in 0..lanes {
+  var up = [i32(0); cell_lanes], down = [i32(0); cell_lanes]
+  for k in 0..cell_lanes {
     (up[k], down[k]) = axis_scores(i32(cubes), @firsts[k], @seconds[k], @thirds[k])
   }
 

@@ -7,7 +7,7 @@ part proofs/fitting
 import masks
 import ./geometry { Motion, Point, spans, step }
 import ./layout { Bounds, Layout, Places, signed }
-import ./packing { Row, row_lanes, zeros }
+import ./packing { ByteRow, byte_lanes, zeros }
 import ./shape { Cubes, max_cubes }
 import ./survey { FaceSets, has_face }
 
@@ -58,7 +58,7 @@ pub simd fn faces_that_fit(parents: Layout, box: Sides) -> FaceSets {
   (x, y, z) = (parents.bounds(0), parents.bounds(1), parents.bounds(2))
   sides = rising(u8(box.x), u8(box.y), u8(box.z))
   var roomy = zeros
-  for k in 0..row_lanes {
+  for k in 0..byte_lanes {
     roomy[k] = roomy_faces(sides, x.length(k), y.length(k), z.length(k))
   }
 
@@ -67,7 +67,7 @@ pub simd fn faces_that_fit(parents: Layout, box: Sides) -> FaceSets {
     invariant every done in 0..cube { is_fitting_row(faces[done], parents, done, box) }
 
     var row = zeros
-    for k in 0..row_lanes {
+    for k in 0..byte_lanes {
       row[k] = roomy[k] | inner_faces(parents.places[cube], x, y, z, k)
     }
 
@@ -78,10 +78,10 @@ pub simd fn faces_that_fit(parents: Layout, box: Sides) -> FaceSets {
   faces
 }
 
-spec fn is_fitting_row(row: Row, parents: Layout, cube: Int, box: Sides) -> Bool {
+spec fn is_fitting_row(row: ByteRow, parents: Layout, cube: Int, box: Sides) -> Bool {
   opaque
 
-  0 <= cube < parents.cubes and every k in 0..row_lanes {
+  0 <= cube < parents.cubes and every k in 0..byte_lanes {
     parent = parents.shape(k)
     if fits(parent, box) { are_fitting_faces(row[k], parent, parent[cube], box) }
   }

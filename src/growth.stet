@@ -12,7 +12,7 @@ import masks
 import ./geometry
 import ./canonical { Batch, batch_capacity }
 import ./fitting { Sides }
-import ./packing { Row, ShapeKey, Trees, row_lanes, zeros }
+import ./packing { ByteRow, ShapeKey, Trees, byte_lanes, zeros }
 import ./shape { Cell, Cubes, directions, max_cubes, neighbor, origin, x_stride, y_stride }
 import ./survey { FaceSets, Survey, has_face }
 
@@ -21,7 +21,7 @@ const keys_at_once = 4096
 
 // This also has room for a child on every face of a row of parents, and a vector more.
 type KeyBuffer = [ShapeKey; key_room]
-const key_room = keys_at_once + row_lanes * directions * max_cubes + 8
+const key_room = keys_at_once + byte_lanes * directions * max_cubes + 8
 
 // The directions in each set of a cube's faces, and then zeros.
 const members: Members = list_members()
@@ -55,7 +55,7 @@ pub type Grower {
   box: Sides?,
   survey: Box<Survey>,
   // The parents' cells, a row for each cube.
-  cells: Box<[[Cell; row_lanes]; max_cubes]>,
+  cells: Box<[[Cell; byte_lanes]; max_cubes]>,
   to_turn: Box<Batch>,
   keys: Box<KeyBuffer>,
 }
@@ -67,7 +67,7 @@ pub fn Grower.new(parent_cubes: Cubes, box: Sides? = none, mirror: Bool = false)
     parent_cubes,
     box,
     survey: Box.of(Survey.new(parent_cubes, mirror)),
-    cells: Box.of([[origin; row_lanes]; max_cubes]),
+    cells: Box.of([[origin; byte_lanes]; max_cubes]),
     to_turn: Box.of(Batch.new(parent_cubes + 1, mirror)),
     keys: Box.of([u64(0); key_room]),
   }
@@ -78,14 +78,14 @@ pub fn Grower.new(parent_cubes: Cubes, box: Sides? = none, mirror: Bool = false)
 // than once. With a box, that goes for the shapes that fit it.
 pub fn Grower.grow<E>(edit self, parents: [ShapeKey], visit: fn([ShapeKey]) fails E) {
   var trees: Trees = [zeros; max_cubes], count: Size = 0
-  for group in parents.chunks(row_lanes) {
+  for group in parents.chunks(byte_lanes) {
     packing.unpack(group, @parent_cubes, edit trees)
     @survey.run(trees)
     if @box is some(sides) {
       @survey.keep_only(fitting.faces_that_fit(@survey.layout, sides))
     }
 
-    used_lanes = u64.max_value() >> (row_lanes - group.size)
+    used_lanes = u64.max_value() >> (byte_lanes - group.size)
     bodies = packing.body_keys(trees, @parent_cubes)
     count = list_sole_children(@survey, bodies, used_lanes, edit @keys, count)
     if count >= keys_at_once { visit(@keys[..replace(edit count, 0)]) }
@@ -96,13 +96,19 @@ pub fn Grower.grow<E>(edit self, parents: [ShapeKey], visit: fn([ShapeKey]) fail
   if @to_turn.size > 0 { visit(@to_turn.take_keys()) }
 }
 
-type Bodies = [ShapeKey; row_lanes]
+type Bodies = [ShapeKey; byte_lanes]
 
 // Whether it's the key of a child on one of a cube's chosen faces, in one of those lanes.
-spec fn is_child_key(key: ShapeKey, chosen: Row, cube: Int, bodies: Bodies, lanes: u64) -> Bool {
+spec fn is_child_key(
+  key: ShapeKey,
+  chosen: ByteRow,
+  cube: Int,
+  bodies: Bodies,
+  lanes: u64,
+) -> Bool {
   opaque
 
-  any lane in 0..row_lanes {
+  any lane in 0..byte_lanes {
     has_bit(lanes, lane) and is_on_a_face(key, bodies[lane] +% u64.wrap(6 * cube), chosen[lane])
   }
 }
@@ -141,7 +147,7 @@ simd fn list_sole_children(
 }
 
 inline fn list_on_cube(
-  sole: Row,
+  sole: ByteRow,
   cube: Int,
   bodies: Bodies,
   used_lanes: u64,
@@ -198,7 +204,7 @@ simd fn Grower.add_to_batch<E>(edit self, used_lanes: u64, visit: fn([ShapeKey])
   edit cells = @cells[..]
   for cube in 1..@parent_cubes {
     [x, y, z] = @survey.layout.places[cube]
-    for k in 0..row_lanes { cells[cube][k] = cell_at(x[k], y[k], z[k]) }
+    for k in 0..byte_lanes { cells[cube][k] = cell_at(x[k], y[k], z[k]) }
   }
 
   for cube in 0..@parent_cubes {

@@ -120,7 +120,7 @@ test "parents have the same children together as they do alone" (
   choices: List<u8>,
   cubes: ParentCubes,
 ) {
-  parents = List.filled_by(row_lanes + 3, i => key(plain.built_from(choices + [u8(i)], cubes)))
+  parents = List.filled_by(byte_lanes + 3, i => key(plain.built_from(choices + [u8(i)], cubes)))
   alone = parents[..3].flat_map(parent => children([parent], cubes))
   expect children(parents, cubes).sorted() == (alone + children(parents[3..], cubes)).sorted()
 }

@@ -27,7 +27,7 @@ test "so is that of a shape with symmetries, or with the largest coordinates" {
 }
 
 test "shapes keep their own lines when there are more of them than lanes" {
-  check_lines(List.filled_by(2 * row_lanes + 3, i => plain.built_from([u8(i), u8(i / 5)], 7)))
+  check_lines(List.filled_by(2 * byte_lanes + 3, i => plain.built_from([u8(i), u8(i / 5)], 7)))
 }
 
 test "one cube has a line, and no shapes have none" {

@@ -16,13 +16,14 @@ pub type ShapeKey = u64
 
 pub const one_cube_key: ShapeKey = 0
 
-// Vector code works on this many shapes at once, with a byte of each in a row.
-pub const row_lanes = 64
-pub type Row = [u8; row_lanes]
-pub const zeros: Row = [0; row_lanes]
+// Vector code has one shape in each lane. A 64-byte vector has this many lanes for faces or
+// coordinates, which take a byte each. Cells take two, and so have just `shape.cell_lanes`.
+pub const byte_lanes = 64
+pub type ByteRow = [u8; byte_lanes]
+pub const zeros: ByteRow = [0; byte_lanes]
 
 // Trees of one size, side by side. Row i has the face that cube i is on, and row 0 isn't used.
-pub type Trees = [Row; max_cubes]
+pub type Trees = [ByteRow; max_cubes]
 
 // There are at most 102 faces. Tables have room for any byte, and one more.
 const face_slots = 257
@@ -181,7 +182,7 @@ pub spec fn describes(key: ShapeKey, faces: [Int], cubes: Int) -> Bool {
 pub spec fn tree_in(trees: Trees, lane: Int) -> [Int] {
   opaque
 
-  require 0 <= lane < row_lanes
+  require 0 <= lane < byte_lanes
   claim result.size == 18 and every cube in 0..18 { result[cube] == trees[cube][lane] }
 
   range_list(0, 18).map(cube => Int(trees[cube][lane]))
@@ -242,21 +243,21 @@ pub inline fn pack(cubes: Cubes, face_of: fn(Int) -> Int) -> ShapeKey {
 
 // Only a spare lane's rank can wrap.
 pub spec fn wrapped_rank(trees: Trees, lane: Int, cubes: Int) -> u64 {
-  require 0 <= lane < row_lanes
+  require 0 <= lane < byte_lanes
 
   u64(rank_of(tree_in(trees, lane), cubes) % (1 << 64))
 }
 
 // Returns, for each body, the key of the shape that has one more cube on face 0. Adding a face's
 // number to that gives the key for that face.
-pub simd fn body_keys(bodies: Trees, body_cubes: Cubes) -> [ShapeKey; row_lanes] {
+pub simd fn body_keys(bodies: Trees, body_cubes: Cubes) -> [ShapeKey; byte_lanes] {
   require body_cubes < max_cubes
-  claim every k in 0..row_lanes {
+  claim every k in 0..byte_lanes {
     result[k] == wrapped_rank(bodies, k, body_cubes) *% u64(directions * body_cubes)
   }
 
-  var keys = [u64(0); row_lanes]
-  for group in 0..row_lanes / 4 {
+  var keys = [u64(0); byte_lanes]
+  for group in 0..byte_lanes / 4 {
     invariant every k in 0..4 * group {
       keys[k] == wrapped_rank(bodies, k, body_cubes) *% u64(directions * body_cubes)
     }
@@ -282,7 +283,7 @@ pub simd fn body_keys(bodies: Trees, body_cubes: Cubes) -> [ShapeKey; row_lanes]
 // Writes each shape's whole tree, in which its last cube has been given its place among the others.
 // The lanes past the last key are left with faces that mean nothing.
 pub simd fn unpack(packed: [ShapeKey], cubes: Cubes, edit trees: Trees) {
-  require packed.size <= row_lanes
+  require packed.size <= byte_lanes
   claim every k, key in packed {
     every faces: List<Int> {
       if describes(key, faces, cubes) {
@@ -298,8 +299,8 @@ pub simd fn unpack(packed: [ShapeKey], cubes: Cubes, edit trees: Trees) {
 }
 
 // Writes each shape's body, and returns the face that its last cube is on.
-inline fn unpack_bodies(packed: [ShapeKey], cubes: Cubes, edit trees: Trees) -> Row {
-  require packed.size <= row_lanes, cubes >= 2
+inline fn unpack_bodies(packed: [ShapeKey], cubes: Cubes, edit trees: Trees) -> ByteRow {
+  require packed.size <= byte_lanes, cubes >= 2
   claim every k, key in packed {
     every faces: List<Int> {
       if describes(key, faces, cubes) {
@@ -309,9 +310,9 @@ inline fn unpack_bodies(packed: [ShapeKey], cubes: Cubes, edit trees: Trees) -> 
   }
 
   used = packed.size
-  var keys = [u64(0); row_lanes]
+  var keys = [u64(0); byte_lanes]
   keys[..used].copy_from(packed)
-  var ranks = [u64(0); row_lanes]
+  var ranks = [u64(0); byte_lanes]
   last = divide(keys, u64(directions * (cubes - 1)), edit ranks)
 
   for cube in reverse tabled_cubes + 1..cubes - 1 {
@@ -335,8 +336,8 @@ inline fn unpack_bodies(packed: [ShapeKey], cubes: Cubes, edit trees: Trees) -> 
       the_guess_leads_to_the_face(faces, cube, ranks[k])
     }
 
-    var sizes: [Magnitude; row_lanes] = [0; row_lanes]
-    for k in 0..row_lanes { sizes[k] = magnitude(ranks[k]) }
+    var sizes: [Magnitude; byte_lanes] = [0; byte_lanes]
+    for k in 0..byte_lanes { sizes[k] = magnitude(ranks[k]) }
     take_faces(
       earlier[cube],
       guesses[cube],
@@ -360,7 +361,7 @@ inline fn unpack_bodies(packed: [ShapeKey], cubes: Cubes, edit trees: Trees) -> 
 }
 
 spec fn has_faces(trees: Trees, lane: Int, faces: [Int], first: Int, end: Int) -> Bool {
-  0 <= lane < row_lanes
+  0 <= lane < byte_lanes
     and first >= 0
     and end <= min(faces.size, 18)
     and every cube in first..end { trees[cube][lane] == faces[cube] }
@@ -368,24 +369,24 @@ spec fn has_faces(trees: Trees, lane: Int, faces: [Int], first: Int, end: Int) -
 
 // Writes the quotients, and returns the remainders.
 inline fn divide(
-  keys: [ShapeKey; row_lanes],
+  keys: [ShapeKey; byte_lanes],
   divisor: u64,
-  edit quotients: [u64; row_lanes],
-) -> Row {
+  edit quotients: [u64; byte_lanes],
+) -> ByteRow {
   proved require 0 < divisor < 128
-  claim every k in 0..row_lanes {
+  claim every k in 0..byte_lanes {
     quotients[k] == keys[k] / divisor and result[k] == keys[k] % divisor
   }
 
   // Multiplying by the reciprocal gives a quotient that's right or one short.
   reciprocal = u64.max_value() / divisor
   for k, key in keys { quotients[k] = key.mul_high(reciprocal) }
-  prove every k in 0..row_lanes { is_near_quotient(quotients[k], keys[k], divisor) } by {
+  prove every k in 0..byte_lanes { is_near_quotient(quotients[k], keys[k], divisor) } by {
     the_reciprocal_is_near(keys[k], divisor)
   }
 
   var remainders = zeros
-  for k in 0..row_lanes {
+  for k in 0..byte_lanes {
     (quotients[k], remainders[k]) = correct(quotients[k], keys[k], divisor)
   }
 
@@ -408,9 +409,9 @@ inline fn correct(quotient: u64, key: ShapeKey, divisor: u64) -> (u64, u8) {
   (quotient +% if is_short { 1 } else { 0 }, if is_short { rest -% u8(divisor) } else { rest })
 }
 
-inline fn look_up_first_faces(tabled: Int, ranks: [u64; row_lanes], edit trees: Trees) {
+inline fn look_up_first_faces(tabled: Int, ranks: [u64; byte_lanes], edit trees: Trees) {
   require 0 <= tabled <= tabled_cubes
-  claim every k in 0..row_lanes {
+  claim every k in 0..byte_lanes {
     ranks[k] < tabled_trees and every cube in 1..tabled_cubes + 1 {
       trees[cube][k] == tabled_face(first_faces[tabled][ranks[k]], cube)
     }
@@ -418,10 +419,10 @@ inline fn look_up_first_faces(tabled: Int, ranks: [u64; row_lanes], edit trees: 
 
   claim every cube in tabled_cubes + 1..max_cubes { trees[cube] == (old trees)[cube] }
 
-  var firsts = [u32(0); row_lanes]
-  for k in 0..row_lanes { firsts[k] = first_faces[tabled][ranks[k]] }
+  var firsts = [u32(0); byte_lanes]
+  for k in 0..byte_lanes { firsts[k] = first_faces[tabled][ranks[k]] }
   for cube in 1..tabled_cubes + 1 {
-    for k in 0..row_lanes { trees[cube][k] = tabled_face(firsts[k], cube) }
+    for k in 0..byte_lanes { trees[cube][k] = tabled_face(firsts[k], cube) }
   }
 }
 
@@ -458,8 +459,8 @@ inline fn face_for(
 
 // Sorts the last cube's face in among the others. The cubes after it move up by one, and so do the
 // numbers of their faces.
-inline fn insert_cube(edit trees: Trees, cubes: Cubes, last: Row) {
-  claim every k in 0..row_lanes {
+inline fn insert_cube(edit trees: Trees, cubes: Cubes, last: ByteRow) {
+  claim every k in 0..byte_lanes {
     every faces: List<Int> {
       if is_unpacked(old trees, last, k, faces, cubes) {
         every cube in 1..cubes { trees[cube][k] == whole_face(faces, cube) }
@@ -467,12 +468,12 @@ inline fn insert_cube(edit trees: Trees, cubes: Cubes, last: Row) {
     }
   }
 
-  var carried = last, first_moved = [u8(directions); row_lanes]
-  trees[cubes - 1] = [u8.max_value(); row_lanes]
+  var carried = last, first_moved = [u8(directions); byte_lanes]
+  trees[cubes - 1] = [u8.max_value(); byte_lanes]
   for cube in 1..cubes {
     invariant every later in cube..cubes - 1 { trees[later] == (old trees)[later] }
-    invariant cube == cubes or every k in 0..row_lanes { trees[cubes - 1][k] == 255 }
-    invariant every k in 0..row_lanes {
+    invariant cube == cubes or every k in 0..byte_lanes { trees[cubes - 1][k] == 255 }
+    invariant every k in 0..byte_lanes {
       every faces: List<Int> {
         if is_unpacked(old trees, last, k, faces, cubes) {
           (every done in 1..cube { trees[done][k] == whole_face(faces, done) })
@@ -484,7 +485,7 @@ inline fn insert_cube(edit trees: Trees, cubes: Cubes, last: Row) {
     spec (was_carried, was_moved) = (carried, first_moved)
     row = trees[cube]
     var placed = zeros
-    for k in 0..row_lanes {
+    for k in 0..byte_lanes {
       invariant every j in 0..k {
         (placed[j], carried[j], first_moved[j])
           == sort_step(row[j], last[j], was_carried[j], was_moved[j])
@@ -494,7 +495,7 @@ inline fn insert_cube(edit trees: Trees, cubes: Cubes, last: Row) {
         sort_step(row[k], last[k], carried[k], first_moved[k])
     }
 
-    prove every k in 0..row_lanes {
+    prove every k in 0..byte_lanes {
       every faces: List<Int> {
         if is_unpacked(old trees, last, k, faces, cubes) {
           placed[k] == whole_face(faces, cube)

@@ -34,7 +34,7 @@ test "keys give back the trees that were packed, in any lane" (
   choices: List<u8>,
   cubes: ChildCubes,
 ) {
-  trees = List.filled_by(row_lanes, k => any_faces(choices + [u8(k)], cubes))
+  trees = List.filled_by(byte_lanes, k => any_faces(choices + [u8(k)], cubes))
   keys = trees.map(faces => key_of(faces))
   for k, whole in unpacked(keys, cubes) {
     expect plain.faces_of_key(keys[k], cubes) == trees[k]
@@ -63,7 +63,7 @@ test "the largest key fits in 64 bits, and comes back" {
 test "the first, middle and last keys of seven cubes unpack as in the plain version" {
   expect earlier[tabled_cubes][directions * tabled_cubes] == tabled_trees
   first = u64(each(0..3)) * (largest_key(7) - 63) / 2
-  keys = List.filled_by(row_lanes, k => first + u64(k))
+  keys = List.filled_by(byte_lanes, k => first + u64(k))
   for k, whole in unpacked(keys, 7) {
     faces = plain.faces_of_key(keys[k], 7)
     if Set.of(faces).size == faces.size { check_unpacked(faces, whole) }
@@ -71,7 +71,7 @@ test "the first, middle and last keys of seven cubes unpack as in the plain vers
 }
 
 test "a body's key is that of its child on face 0" (choices: List<u8>, cubes: ChildCubes) {
-  trees = List.filled_by(row_lanes, k => any_faces(choices + [u8(k)], cubes))
+  trees = List.filled_by(byte_lanes, k => any_faces(choices + [u8(k)], cubes))
   var bodies: Trees = [zeros; max_cubes]
   for k, faces in trees {
     for i, face in faces { bodies[i + 1][k] = u8(face) }

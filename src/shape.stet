@@ -20,11 +20,13 @@ pub const origin: Cell = middle * x_stride + middle * y_stride + middle
 pub const directions = 6
 pub const steps: [Int; directions] = [x_stride, -x_stride, y_stride, -y_stride, 1, -1]
 
-// Vector code works on this many shapes' cells at once.
-pub const lanes = 32
+// Vector code has one shape in each lane. A cell takes two bytes, so a 64-byte vector has this many
+// lanes for cells, which is half of `packing.byte_lanes`.
+pub const cell_lanes = 32
+pub type CellRow = [Cell; cell_lanes]
 
 // Shapes of one size, side by side. Row i has cube i of each, and lane k of every row is one shape.
-pub type Rows = [[Cell; lanes]; max_cubes]
+pub type CellRows = [CellRow; max_cubes]
 
 // The edges are out of reach, so this never wraps.
 pub inline fn neighbor(cell: Cell, direction: Int) -> Cell {

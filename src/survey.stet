@@ -16,12 +16,12 @@ import ./geometry {
   Motion, Point, has_symmetry, is_attached, is_polycube, place_of, shape_of, step, zero,
 }
 import ./layout { Layout, Places, difference, is_within, point_in, shape_in, signed }
-import ./packing { Row, Trees, row_lanes, tree_in, zeros }
+import ./packing { ByteRow, Trees, byte_lanes, tree_in, zeros }
 import ./shape { Cubes, directions, max_cubes }
 import ./skipping { is_kept, is_only_top_tip, neighbors }
 
 // A set of one cube's faces has a bit for each direction. This has one set for each cube and lane.
-pub type FaceSets = [Row; max_cubes]
+pub type FaceSets = [ByteRow; max_cubes]
 
 pub spec fn has_face(faces: u8, direction: Int) -> Bool {
   opaque
@@ -32,7 +32,7 @@ pub spec fn has_face(faces: u8, direction: Int) -> Bool {
 }
 
 // A byte for each direction, in each lane.
-type Around = [Row; directions]
+type Around = [ByteRow; directions]
 
 const no_faces: FaceSets = [zeros; max_cubes]
 const all_faces: u8 = (1 << directions) - 1
@@ -95,14 +95,14 @@ pub type Survey {
   covered: FaceSets = no_faces,
   crowded: FaceSets = no_faces,
   // Each cube's score in the parent, and how much more a new cube on each of its faces would have.
-  scores: [Row; max_cubes] = [zeros; max_cubes],
+  scores: [ByteRow; max_cubes] = [zeros; max_cubes],
   gains: [Around; max_cubes] = [[zeros; directions]; max_cubes],
   // Each lane's tips are numbered from 0, and listed in that order.
-  tip_numbers: [Row; max_cubes] = [zeros; max_cubes],
-  tip_counts: Row = zeros,
+  tip_numbers: [ByteRow; max_cubes] = [zeros; max_cubes],
+  tip_counts: ByteRow = zeros,
   most_tips: Size = 0,
   tip_places: [Places; max_cubes] = [[zeros; 3]; max_cubes],
-  tip_scores: [Row; max_cubes] = [zeros; max_cubes],
+  tip_scores: [ByteRow; max_cubes] = [zeros; max_cubes],
 } where most_tips <= max_cubes
 
 pub fn Survey.new(cubes: Cubes, mirror: Bool) -> Survey {
@@ -110,7 +110,7 @@ pub fn Survey.new(cubes: Cubes, mirror: Bool) -> Survey {
 }
 
 pub spec fn Survey.parent(self, lane: Int) -> [Point] {
-  require 0 <= lane < row_lanes
+  require 0 <= lane < byte_lanes
 
   @layout.shape(lane)
 }
@@ -131,7 +131,7 @@ pub spec fn is_sole(parent: [Point], added: Point, mirror: Bool) -> Bool {
 pub spec fn Survey.follows_the_rule(self, lane: Int) -> Bool {
   opaque
 
-  require 0 <= lane < row_lanes
+  require 0 <= lane < byte_lanes
 
   parent = @parent(lane)
   every cube in 0..@layout.cubes {
@@ -147,7 +147,7 @@ pub spec fn Survey.follows_the_rule(self, lane: Int) -> Bool {
 }
 
 pub spec fn Survey.puts_a_cube_at(self, place: Point, lane: Int) -> Bool {
-  require 0 <= lane < row_lanes
+  require 0 <= lane < byte_lanes
 
   any cube in 0..@layout.cubes {
     any direction in 0..directions {
@@ -159,20 +159,20 @@ pub spec fn Survey.puts_a_cube_at(self, place: Point, lane: Int) -> Bool {
 
 pub fn Survey.run(edit self, parents: Trees) {
   claim @layout.cubes == old @layout.cubes and @mirror == old @mirror
-  claim every k in 0..row_lanes {
+  claim every k in 0..byte_lanes {
     if is_attached(tree_in(parents, k), @layout.cubes) {
       @parent(k) == shape_of(tree_in(parents, k), @layout.cubes)
     }
   }
 
-  claim every k in 0..row_lanes {
+  claim every k in 0..byte_lanes {
     if @layout.cubes >= 2 and is_polycube(@parent(k)) { @follows_the_rule(k) }
   } by {
     the_faces_follow_the_rule(self, k)
   }
 
   // A child of a symmetric parent is always turned, or it could get two keys.
-  claim every k in 0..row_lanes {
+  claim every k in 0..byte_lanes {
     if has_symmetry(@parent(k), @mirror) {
       every cube in 0..@layout.cubes { @sole[cube][k] == 0 }
     }
@@ -191,7 +191,7 @@ pub fn Survey.run(edit self, parents: Trees) {
 pub simd fn Survey.keep_only(edit self, faces: FaceSets) {
   claim @layout == old @layout
   claim every cube in 0..@layout.cubes {
-    every k in 0..row_lanes {
+    every k in 0..byte_lanes {
       @sole[cube][k] == (old @sole)[cube][k] & faces[cube][k]
         and @repeated[cube][k] == (old @repeated)[cube][k] & faces[cube][k]
     }
@@ -203,11 +203,11 @@ pub simd fn Survey.keep_only(edit self, faces: FaceSets) {
   }
 }
 
-inline fn in_both(a: Row, b: Row) -> Row {
-  claim every k in 0..row_lanes { result[k] == a[k] & b[k] }
+inline fn in_both(a: ByteRow, b: ByteRow) -> ByteRow {
+  claim every k in 0..byte_lanes { result[k] == a[k] & b[k] }
 
   var faces = zeros
-  for k in 0..row_lanes { faces[k] = a[k] & b[k] }
+  for k in 0..byte_lanes { faces[k] = a[k] & b[k] }
   faces
 }
 
@@ -221,7 +221,7 @@ simd fn Survey.compare_pairs(edit self) {
     var covered = zeros, crowded = zeros, score = zeros
 
     // A new cube is one step from this one.
-    own = [weights.entries[1]; row_lanes]
+    own = [weights.entries[1]; byte_lanes]
     var gains = [own, own, own, own, own, own]
     for other in 0..cube {
       invariant every done in 0..other { @has_counted(done, cube + 1) }
@@ -230,7 +230,7 @@ simd fn Survey.compare_pairs(edit self) {
       invariant are_gains(gains, 37, @layout.places, @layout.cubes, cube, other)
 
       apart = difference(place, @layout.places[other])
-      prove every k in 0..row_lanes {
+      prove every k in 0..byte_lanes {
         point_in(apart, k) == @parent(k)[cube].minus(@parent(k)[other])
           and zero().minus(point_in(apart, k)) == @parent(k)[other].minus(@parent(k)[cube])
       }
@@ -264,34 +264,34 @@ inline fn copy_rows(rows: Around, edit to: Around) {
 
 inline fn tally_pair(
   apart: Places,
-  edit covered: Row,
-  edit crowded: Row,
-  edit score: Row,
-  edit other_covered: Row,
-  edit other_crowded: Row,
-  edit other_score: Row,
+  edit covered: ByteRow,
+  edit crowded: ByteRow,
+  edit score: ByteRow,
+  edit other_covered: ByteRow,
+  edit other_crowded: ByteRow,
+  edit other_score: ByteRow,
 ) {
   proved require is_within(apart, 34)
-  claim every k in 0..row_lanes {
+  claim every k in 0..byte_lanes {
     tally_in(covered, crowded, score, k)
       == tally_in(old covered, old crowded, old score, k).plus(point_in(apart, k))
   }
 
-  claim every k in 0..row_lanes {
+  claim every k in 0..byte_lanes {
     tally_in(other_covered, other_crowded, other_score, k)
       == tally_in(old other_covered, old other_crowded, old other_score, k)
         .plus(zero().minus(point_in(apart, k)))
   }
 
-  prove every k in 0..row_lanes { measures_faces(apart, k) } by {
+  prove every k in 0..byte_lanes { measures_faces(apart, k) } by {
     the_tables_give_the_faces(apart, k)
   }
 
-  prove every k in 0..row_lanes { measures_weight(apart, k) } by {
+  prove every k in 0..byte_lanes { measures_weight(apart, k) } by {
     the_tables_give_the_weight(apart, k)
   }
 
-  for k in 0..row_lanes {
+  for k in 0..byte_lanes {
     steps = distance(apart, k)
     faces = if steps <= 2 { faces_toward(apart, k) } else { 0 }
     crowded[k] |= faces
@@ -313,7 +313,7 @@ inline fn add_gains(apart: Places, edit gains: Around, edit other_gains: Around)
   for axis in 0..3 {
     invariant have_gained(apart, old gains, gains, old other_gains, other_gains, 2 * axis)
 
-    prove every k in 0..row_lanes { measures_gains(apart, k, axis) } by {
+    prove every k in 0..byte_lanes { measures_gains(apart, k, axis) } by {
       the_tables_give_the_gains(apart, k, axis)
     }
 
@@ -328,13 +328,13 @@ inline fn add_gains(apart: Places, edit gains: Around, edit other_gains: Around)
 }
 
 inline fn add_gains_along(
-  apart: Row,
-  edit ups: Row,
-  edit downs: Row,
-  edit other_ups: Row,
-  edit other_downs: Row,
+  apart: ByteRow,
+  edit ups: ByteRow,
+  edit downs: ByteRow,
+  edit other_ups: ByteRow,
+  edit other_downs: ByteRow,
 ) {
-  claim every k in 0..row_lanes {
+  claim every k in 0..byte_lanes {
     (up, down) = (gains_up.at(apart[k]), gains_down.at(apart[k]))
     ups[k] == (old ups)[k] +% up
       and downs[k] == (old downs)[k] +% down
@@ -342,7 +342,7 @@ inline fn add_gains_along(
       and other_downs[k] == (old other_downs)[k] +% up
   }
 
-  for k in 0..row_lanes {
+  for k in 0..byte_lanes {
     (up, down) = (gains_up.at(apart[k]), gains_down.at(apart[k]))
     ups[k] +%= up
     downs[k] +%= down
@@ -358,14 +358,14 @@ simd fn Survey.list_tips(edit self) {
 
   var counts = zeros
   for cube in 0..@layout.cubes {
-    invariant every k in 0..row_lanes { counts[k] == tips_among(@parent(k), cube).size }
+    invariant every k in 0..byte_lanes { counts[k] == tips_among(@parent(k), cube).size }
     invariant every done in 0..cube { @has_numbered(done) }
 
     @tip_numbers[cube] = number_tips(@covered[cube], edit counts)
   }
 
   var most: u8 = 0
-  for k in 0..row_lanes { most = max(most, counts[k]) }
+  for k in 0..byte_lanes { most = max(most, counts[k]) }
   @tip_counts = counts
   @most_tips = most
 
@@ -373,8 +373,8 @@ simd fn Survey.list_tips(edit self) {
 }
 
 // Gives the next number to a cube in each lane where it's a tip.
-inline fn number_tips(covered: Row, edit counts: Row) -> Row {
-  claim every k in 0..row_lanes {
+inline fn number_tips(covered: ByteRow, edit counts: ByteRow) -> ByteRow {
+  claim every k in 0..byte_lanes {
     if is_one_face(covered[k]) {
       result[k] == (old counts)[k] and counts[k] == (old counts)[k] +% 1
     } else {
@@ -383,7 +383,7 @@ inline fn number_tips(covered: Row, edit counts: Row) -> Row {
   }
 
   var numbers = zeros
-  for k in 0..row_lanes {
+  for k in 0..byte_lanes {
     is_tip = is_one_face(covered[k])
     numbers[k] = if is_tip { counts[k] } else { not_a_tip }
     counts[k] +%= if is_tip { 1 } else { 0 }
@@ -395,7 +395,7 @@ inline fn number_tips(covered: Row, edit counts: Row) -> Row {
 inline fn is_one_face(faces: u8) -> Bool { (faces != 0) & (faces & (faces -% 1) == 0) }
 
 // Returns the place and the score of the tip that has this number in each lane.
-inline fn Survey.find_tip(self, tip: Int) -> (Places, Row) {
+inline fn Survey.find_tip(self, tip: Int) -> (Places, ByteRow) {
   proved require @has_compared() and 0 <= tip < max_cubes
   proved require every cube in 0..@layout.cubes { @has_numbered(cube) }
   claim @is_tip_row(result.0, result.1, tip, @layout.cubes)
@@ -405,7 +405,7 @@ inline fn Survey.find_tip(self, tip: Int) -> (Places, Row) {
     invariant @is_tip_row([x, y, z], score, tip, cube)
 
     ([cube_x, cube_y, cube_z], scores) = (@layout.places[cube], @scores[cube])
-    for k in 0..row_lanes {
+    for k in 0..byte_lanes {
       is_it = @tip_numbers[cube][k] == u8(tip)
       x[k] = if is_it { cube_x[k] } else { x[k] }
       y[k] = if is_it { cube_y[k] } else { y[k] }
@@ -435,13 +435,13 @@ simd fn Survey.choose_top_tips(edit self) {
 }
 
 // Returns the cube's sole faces, and its repeated ones.
-inline fn Survey.choose_on_cube(self, cube: Int, unmatched: Row) -> (Row, Row) {
+inline fn Survey.choose_on_cube(self, cube: Int, unmatched: ByteRow) -> (ByteRow, ByteRow) {
   proved require 0 <= cube < @layout.cubes and @has_compared() and @has_listed_tips()
-  proved require every k in 0..row_lanes {
+  proved require every k in 0..byte_lanes {
     unmatched[k] == if looks_asymmetric(@parent(k), @mirror) { all_faces } else { 0 }
   }
 
-  claim every k in 0..row_lanes {
+  claim every k in 0..byte_lanes {
     are_sole_faces(result.0[k], @parent(k), cube, @mirror)
       and are_repeated_faces(result.1[k], @parent(k), cube, false, @mirror)
   }
@@ -449,12 +449,12 @@ inline fn Survey.choose_on_cube(self, cube: Int, unmatched: Row) -> (Row, Row) {
   rivals = @top_rivals(cube)
   (unbeaten, ahead) = rank_faces(@scores[cube], @gains[cube], rivals)
   var sole = zeros, repeated = zeros
-  for k in 0..row_lanes {
+  for k in 0..byte_lanes {
     (sole[k], repeated[k]) = choose(unbeaten[k], ahead[k], @crowded[cube][k], unmatched[k])
   }
 
   prove @has_counted(cube, @layout.cubes)
-  prove every k in 0..row_lanes {
+  prove every k in 0..byte_lanes {
     are_sole_faces(sole[k], @parent(k), cube, @mirror)
       and are_repeated_faces(repeated[k], @parent(k), cube, false, @mirror)
   } by {
@@ -484,12 +484,12 @@ inline fn choose(unbeaten: u8, ahead: u8, crowded: u8, unmatched: u8) -> (u8, u8
 }
 
 // Returns the faces where a new cube would at least tie with its rivals, and where it would win.
-inline fn rank_faces(scores: Row, gains: Around, rivals: Around) -> (Row, Row) {
+inline fn rank_faces(scores: ByteRow, gains: Around, rivals: Around) -> (ByteRow, ByteRow) {
   claim are_ranked(result.0, result.1, scores, gains, rivals, directions)
 
   var unbeaten = zeros, ahead = zeros
   for direction in 0..directions {
-    for k in 0..row_lanes {
+    for k in 0..byte_lanes {
       score = scores[k] +% gains[direction][k]
       unbeaten[k] = with_face_if(score >= rivals[direction][k], unbeaten[k], direction)
       ahead[k] = with_face_if(score > rivals[direction][k], ahead[k], direction)
@@ -514,14 +514,14 @@ inline fn with_face_if(is_added: Bool, faces: u8, direction: Int) -> u8 {
 // Each direction gets a digest of the faces that look that way. A symmetry of the parent takes each
 // direction to one with the same digest. Any rotation moves at least four of them, which makes two
 // equal pairs, but a reflection may swap just two.
-inline fn Survey.faces_if_asymmetric(self) -> Row {
+inline fn Survey.faces_if_asymmetric(self) -> ByteRow {
   proved require @has_compared()
-  claim every k in 0..row_lanes {
+  claim every k in 0..byte_lanes {
     result[k] == if looks_asymmetric(@parent(k), @mirror) { all_faces } else { 0 }
   }
 
   // A parent with a symmetry is never taken for one without.
-  claim every k in 0..row_lanes {
+  claim every k in 0..byte_lanes {
     if has_symmetry(@parent(k), @mirror) { result[k] == 0 }
   } by {
     no_symmetry_is_missed(@parent(k), @mirror)
@@ -530,7 +530,7 @@ inline fn Survey.faces_if_asymmetric(self) -> Row {
   equal_pairs = count_equal_pairs(@digests())
   pairs_in_a_symmetry: u8 = if @mirror { 1 } else { 2 }
   var faces = zeros
-  for k in 0..row_lanes {
+  for k in 0..byte_lanes {
     faces[k] = if equal_pairs[k] < pairs_in_a_symmetry { all_faces } else { 0 }
   }
 
@@ -539,7 +539,7 @@ inline fn Survey.faces_if_asymmetric(self) -> Row {
 
 inline fn Survey.digests(self) -> Around {
   proved require @has_compared()
-  claim every k in 0..row_lanes { bytes_in(result, k) == digests_of(@parent(k)) }
+  claim every k in 0..byte_lanes { bytes_in(result, k) == digests_of(@parent(k)) }
 
   var digests = [zeros; directions]
   for cube in 0..@layout.cubes {
@@ -557,23 +557,23 @@ inline fn Survey.digests(self) -> Around {
   digests
 }
 
-inline fn add_marks(edit digests: Row, gains: Row, scores: Row) {
-  claim every k in 0..row_lanes { digests[k] == (old digests)[k] +% (gains[k] ^ scores[k]) }
+inline fn add_marks(edit digests: ByteRow, gains: ByteRow, scores: ByteRow) {
+  claim every k in 0..byte_lanes { digests[k] == (old digests)[k] +% (gains[k] ^ scores[k]) }
 
-  for k in 0..row_lanes { digests[k] +%= gains[k] ^ scores[k] }
+  for k in 0..byte_lanes { digests[k] +%= gains[k] ^ scores[k] }
 }
 
-inline fn count_equal_pairs(digests: Around) -> Row {
-  claim every k in 0..row_lanes { result[k] == equal_pairs_before(bytes_in(digests, k), 6, 0) }
+inline fn count_equal_pairs(digests: Around) -> ByteRow {
+  claim every k in 0..byte_lanes { result[k] == equal_pairs_before(bytes_in(digests, k), 6, 0) }
 
   var counts = zeros
   for a in 0..directions {
     for b in 0..directions {
-      invariant every k in 0..row_lanes {
+      invariant every k in 0..byte_lanes {
         counts[k] == equal_pairs_before(bytes_in(digests, k), a, b)
       }
 
-      for k in 0..row_lanes {
+      for k in 0..byte_lanes {
         counts[k] +%= if (a < b) & (digests[a][k] == digests[b][k]) { 1 } else { 0 }
       }
     }
@@ -589,7 +589,7 @@ inline fn Survey.top_rivals(self, cube: Int) -> Around {
   proved require cube < @layout.cubes and @has_compared() and @has_listed_tips()
   claim @are_rivals(result, cube, @most_tips)
   claim every direction in 0..directions {
-    every k in 0..row_lanes {
+    every k in 0..byte_lanes {
       result[direction][k] == top_rival(@parent(k), cube, direction, max_cubes)
     }
   }
@@ -604,7 +604,7 @@ inline fn Survey.top_rivals(self, cube: Int) -> Around {
     prove @has_numbered(cube)
       and @is_tip_row(@tip_places[tip], @tip_scores[tip], tip, @layout.cubes)
     prove every direction in 0..directions {
-      every k in 0..row_lanes {
+      every k in 0..byte_lanes {
         rivals[direction][k] == top_rival(@parent(k), cube, direction, tip + 1)
       }
     } by {
@@ -618,22 +618,22 @@ inline fn Survey.top_rivals(self, cube: Int) -> Around {
 inline fn add_rival(
   edit rivals: Around,
   tip: u8,
-  counts: Row,
-  own_number: Row,
-  scores: Row,
+  counts: ByteRow,
+  own_number: ByteRow,
+  scores: ByteRow,
   apart: Places,
 ) {
   claim every direction in 0..directions {
-    every k in 0..row_lanes {
+    every k in 0..byte_lanes {
       is_rival = tip < counts[k] and tip != own_number[k]
       score = rival_score(scores[k], point_in(apart, k), direction)
       rivals[direction][k] == max_if(is_rival, (old rivals)[direction][k], score)
     }
   }
 
-  for k in 0..row_lanes {
+  for k in 0..byte_lanes {
     invariant every direction in 0..directions {
-      every j in 0..row_lanes {
+      every j in 0..byte_lanes {
         is_counted = j < k and tip < counts[j] and tip != own_number[j]
         rival = rival_score(scores[j], point_in(apart, j), direction)
         rivals[direction][j] == max_if(is_counted, (old rivals)[direction][j], rival)
@@ -668,7 +668,7 @@ simd fn Survey.choose_tipless(edit self) {
     invariant every left in cube..@layout.cubes { @has_chosen_repeated(left, false) }
 
     var repeated = zeros
-    for k in 0..row_lanes {
+    for k in 0..byte_lanes {
       is_tried = (counts[k] == 0) | (@tip_numbers[cube][k] == 0)
       closing = closing_faces(@crowded[cube][k], @covered[cube][k], by_all_tips[k])
       repeated[k] = @repeated[cube][k] | if is_tried { closing } else { 0 }
@@ -677,7 +677,7 @@ simd fn Survey.choose_tipless(edit self) {
     prove @has_counted(cube, @layout.cubes)
       and @has_numbered(cube)
       and @has_chosen_repeated(cube, false)
-    prove every k in 0..row_lanes {
+    prove every k in 0..byte_lanes {
       are_repeated_faces(repeated[k], @parent(k), cube, true, @mirror)
     } by {
       closing_faces_are_added(@parent(k), cube, @repeated[cube][k], @mirror)
@@ -692,21 +692,21 @@ inline fn closing_faces(crowded: u8, covered: u8, by_all_tips: u8) -> u8 {
 }
 
 // Returns the faces of the first tip where a new cube would touch all the other tips.
-inline fn Survey.faces_by_all_tips(self) -> Row {
+inline fn Survey.faces_by_all_tips(self) -> ByteRow {
   proved require @has_compared() and @has_listed_tips()
-  claim every k in 0..row_lanes {
+  claim every k in 0..byte_lanes {
     result[k] == faces_by_tips(tips_of(@parent(k)), @tip_counts[k])
   }
 
   counts = @tip_counts
-  var faces = [all_faces; row_lanes]
+  var faces = [all_faces; byte_lanes]
   for tip in 1..@most_tips {
-    invariant every k in 0..row_lanes {
+    invariant every k in 0..byte_lanes {
       faces[k] == faces_by_tips(tips_of(@parent(k)), min(tip, counts[k]))
     }
 
     apart = difference(@tip_places[0], @tip_places[tip])
-    prove every k in 0..row_lanes {
+    prove every k in 0..byte_lanes {
       if tip < counts[k] {
         tips = tips_of(@parent(k))
         point_in(apart, k) == tips[0].minus(tips[tip]) and measures_faces(apart, k)
@@ -715,7 +715,7 @@ inline fn Survey.faces_by_all_tips(self) -> Row {
       the_tables_give_the_faces(apart, k)
     }
 
-    for k in 0..row_lanes {
+    for k in 0..byte_lanes {
       by_tip = if distance(apart, k) == 2 { faces_toward(apart, k) } else { 0 }
       faces[k] &= if u8(tip) < counts[k] { by_tip } else { all_faces }
     }

@@ -3,13 +3,15 @@ part proofs/walk, proofs/walk_shapes
 
 import ./geometry { Point, is_polycube, place_of }
 import ./packing
-import ./shape { Cell, Cubes, Rows, directions, lanes, max_cubes, point_at, x_stride, y_stride }
+import ./shape {
+  Cell, CellRow, Cubes, CellRows, directions, cell_lanes, max_cubes, point_at, x_stride, y_stride,
+}
 
 // This is above every face.
 const unseen: i16 = 1000
 
 // Row i has the face that cube i was found on, for each lane's shape.
-pub type Faces = [[i16; lanes]; max_cubes]
+pub type Faces = [[i16; cell_lanes]; max_cubes]
 
 // The cells in the order that they're found, and the face that each is found on.
 pub spec data Walk { order: List<Cell>, faces: List<Int> }
@@ -63,19 +65,19 @@ spec fn direction_of(step: Int) -> Int {
   }
 }
 
-pub spec fn cells_in(rows: Rows, cubes: Cubes, lane: Int) -> [Cell] {
+pub spec fn cells_in(rows: CellRows, cubes: Cubes, lane: Int) -> [Cell] {
   opaque
 
-  require 0 <= lane < lanes
+  require 0 <= lane < cell_lanes
   claim result.size == cubes and every cube in 0..cubes { result[cube] == rows[cube][lane] }
 
   range_list(0, cubes).map(cube => rows[cube][lane])
 }
 
-pub spec fn walk_in(rows: Rows, faces: Faces, cubes: Cubes, lane: Int) -> Walk {
+pub spec fn walk_in(rows: CellRows, faces: Faces, cubes: Cubes, lane: Int) -> Walk {
   opaque
 
-  require 0 <= lane < lanes
+  require 0 <= lane < cell_lanes
   claim result.order == cells_in(rows, cubes, lane) and result.faces.size == cubes
   claim every cube in 0..cubes { result.faces[cube] == faces[cube][lane] }
 
@@ -87,35 +89,35 @@ pub spec fn walk_in(rows: Rows, faces: Faces, cubes: Cubes, lane: Int) -> Walk {
 
 // A queue would differ from lane to lane. So the walk is a selection sort instead: each waiting
 // cube keeps the earliest face that it's been seen on, and the earliest of those goes next.
-pub inline fn find_faces(edit cells: Rows, size: Cubes) -> Faces {
-  claim every k in 0..lanes {
+pub inline fn find_faces(edit cells: CellRows, size: Cubes) -> Faces {
+  claim every k in 0..cell_lanes {
     walk_in(cells, result, size, k).covers(cells_in(old cells, size, k))
   }
 
   put_lowest_first(edit cells, size)
-  var faces = [[unseen; lanes]; max_cubes]
+  var faces = [[unseen; cell_lanes]; max_cubes]
 
   for cube in 1..size {
     find_next(edit cells, edit faces, size, cube, proof_only(old cells))
   }
 
   // No cube is waiting now, so each walk is of its whole shape.
-  prove every k in 0..lanes {
+  prove every k in 0..cell_lanes {
     walk_in(cells, faces, size, k).covers(cells_in(old cells, size, k))
   }
 
   faces
 }
 
-inline fn put_lowest_first(edit cells: Rows, size: Cubes) {
-  claim every k in 0..lanes {
+inline fn put_lowest_first(edit cells: CellRows, size: Cubes) {
+  claim every k in 0..cell_lanes {
     is_lowest_first(cells_in(cells, size, k), cells_in(old cells, size, k), size)
   }
 
   var lowest = copy cells[0]
 
   for waiting in 1..size {
-    invariant every k in 0..lanes {
+    invariant every k in 0..cell_lanes {
       is_lowest_first(
         cells_in(cells, size, k).with_item_at(0, lowest[k]),
         cells_in(old cells, size, k),
@@ -126,10 +128,10 @@ inline fn put_lowest_first(edit cells: Rows, size: Cubes) {
     spec (was, was_lowest) = (cells, lowest)
     row = cells[waiting]
     var higher = copy row
-    for k in 0..lanes { higher[k] = max(row[k], lowest[k]) }
-    for k in 0..lanes { lowest[k] = min(row[k], lowest[k]) }
+    for k in 0..cell_lanes { higher[k] = max(row[k], lowest[k]) }
+    for k in 0..cell_lanes { lowest[k] = min(row[k], lowest[k]) }
     cells[waiting] = higher
-    prove every k in 0..lanes {
+    prove every k in 0..cell_lanes {
       is_lowest_first(
         cells_in(cells, size, k).with_item_at(0, lowest[k]),
         cells_in(old cells, size, k),
@@ -150,30 +152,30 @@ inline fn put_lowest_first(edit cells: Rows, size: Cubes) {
 
 // Shows the waiting cubes the faces of the one before, and moves the earliest to this place.
 inline fn find_next(
-  edit cells: Rows,
+  edit cells: CellRows,
   edit faces: Faces,
   size: Cubes,
   cube: Int,
-  given: ProofOnly<Rows>,
+  given: ProofOnly<CellRows>,
 ) {
   proved require 1 <= cube < size
-  proved require every k in 0..lanes {
+  proved require every k in 0..cell_lanes {
     walk_in(cells, faces, size, k).is_at(cells_in(given, size, k), cube, cube)
   }
 
-  claim every k in 0..lanes {
+  claim every k in 0..cell_lanes {
     walk_in(cells, faces, size, k).is_at(cells_in(given, size, k), cube + 1, cube + 1)
   }
 
   (current, first_face) = (cells[cube - 1], i16(directions * (cube - 1)))
   var next = cells[cube], next_face = faces[cube]
-  for k in 0..lanes {
+  for k in 0..cell_lanes {
     next_face[k] = look(current[k], next[k], first_face, next_face[k])
   }
 
   for waiting in cube + 1..size {
     invariant cells[cube - 1] == current
-    invariant every k in 0..lanes {
+    invariant every k in 0..cell_lanes {
       walk_in(cells, faces, size, k)
         .with_cube(cube, next[k], next_face[k])
         .is_at(cells_in(given, size, k), cube, waiting)
@@ -183,7 +185,7 @@ inline fn find_next(
     var cell = cells[waiting], face = faces[waiting]
     keep_earlier(current, first_face, edit next, edit next_face, edit cell, edit face)
     (cells[waiting], faces[waiting]) = (cell, face)
-    prove every k in 0..lanes {
+    prove every k in 0..cell_lanes {
       walk_in(cells, faces, size, k)
         .with_cube(cube, next[k], next_face[k])
         .is_at(cells_in(given, size, k), cube, waiting + 1)
@@ -200,7 +202,7 @@ inline fn find_next(
 
   spec (last, last_faces) = (cells, faces)
   (cells[cube], faces[cube]) = (next, next_face)
-  prove every k in 0..lanes {
+  prove every k in 0..cell_lanes {
     walk_in(cells, faces, size, k).is_at(cells_in(given, size, k), cube + 1, cube + 1)
   } by {
     found = walk_in(last, last_faces, size, k).with_cube(cube, next[k], next_face[k])
@@ -210,8 +212,7 @@ inline fn find_next(
   }
 }
 
-type CellRow = [Cell; lanes]
-type FaceRow = [i16; lanes]
+type FaceRow = [i16; cell_lanes]
 
 inline fn keep_earlier(
   current: CellRow,
@@ -222,13 +223,13 @@ inline fn keep_earlier(
   edit face: FaceRow,
 ) {
   proved require 0 <= first_face < 6 * max_cubes
-  claim every k in 0..lanes {
+  claim every k in 0..cell_lanes {
     seen = look(current[k], (old cell)[k], first_face, (old face)[k])
     (next[k], next_face[k], cell[k], face[k])
       == in_order((old next)[k], (old next_face)[k], (old cell)[k], seen)
   }
 
-  for k in 0..lanes {
+  for k in 0..cell_lanes {
     seen = look(current[k], cell[k], first_face, face[k])
     (next[k], next_face[k], cell[k], face[k]) = in_order(next[k], next_face[k], cell[k], seen)
   }

@@ -1,7 +1,7 @@
 import ./plain
 
 fn trees_of(shapes: [List<plain.Point>]) -> List<List<Int>> {
-  var rows: Rows = [[shape.origin; lanes]; max_cubes]
+  var rows: CellRows = [[shape.origin; cell_lanes]; max_cubes]
   for k, points in shapes {
     for cube, cell in plain.to_cells(points) { rows[cube][k] = cell }
   }
@@ -26,7 +26,7 @@ test "a shape's tree doesn't depend on its lane, or on the other lanes" (
   choices: List<u8>,
   cubes: Cubes,
 ) {
-  shapes = List.filled_by(lanes, k => plain.built_from(choices + [u8(5 * k)], cubes))
+  shapes = List.filled_by(cell_lanes, k => plain.built_from(choices + [u8(5 * k)], cubes))
   expect trees_of(shapes) == shapes.map(points => tree_of(points))
 }
 

@@ -4,7 +4,7 @@ part of canonical
 type Powers = (i16, i16, i16)
 
 spec fn Sums.in_lane(self, lane: Int) -> Powers {
-  require 0 <= lane < lanes
+  require 0 <= lane < cell_lanes
 
   (@firsts[lane], @seconds[lane], @thirds[lane])
 }
@@ -21,8 +21,8 @@ spec fn powers_of(cells: [Cell], direction: Int, count: Int) -> Powers {
   )
 }
 
-spec fn Sums.are_of(self, cells: Rows, cubes: Cubes, direction: Int, count: Int) -> Bool {
-  every k in 0..lanes {
+spec fn Sums.are_of(self, cells: CellRows, cubes: Cubes, direction: Int, count: Int) -> Bool {
+  every k in 0..cell_lanes {
     @in_lane(k) == powers_of(cells_in(cells, cubes, k), direction, count)
   }
 }

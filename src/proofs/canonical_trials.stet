@@ -153,7 +153,7 @@ proof fn the_first_bit_is_taken(set: RotationSet) {
 }
 
 spec fn Trials.have_run(self, keys: [ShapeKey], shapes: [List<Cell>], count: Int) -> Bool {
-  count <= lanes and every k in 0..count {
+  count <= cell_lanes and every k in 0..count {
     @owners[k] < min(keys.size, shapes.size)
       and is_no_greater(keys[@owners[k]], shapes[@owners[k]], @rotations[k])
   }

@@ -140,7 +140,7 @@ spec fn faces_in_lane(
     | inner_faces(place, x, y, z, k)
 }
 
-spec fn corner(x: Row, y: Row, z: Row, k: masks.Lane64) -> Point {
+spec fn corner(x: ByteRow, y: ByteRow, z: ByteRow, k: masks.Lane64) -> Point {
   Point { x: signed(x[k]), y: signed(y[k]), z: signed(z[k]) }
 }
 
@@ -197,7 +197,7 @@ proof fn the_bits_say_which_have_space(
 }
 
 proof fn a_row_fits(
-  row: Row,
+  row: ByteRow,
   parents: Layout,
   cube: Int,
   box: Sides,
@@ -206,18 +206,18 @@ proof fn a_row_fits(
   z: Bounds,
 ) {
   require 0 <= cube < parents.cubes
-  require every k in 0..row_lanes {
+  require every k in 0..byte_lanes {
     parent = parents.shape(k)
     x.are_of(parent, 0, k) and y.are_of(parent, 1, k) and z.are_of(parent, 2, k)
   }
 
-  require every k in 0..row_lanes {
+  require every k in 0..byte_lanes {
     row[k] == faces_in_lane(parents.places[cube], box, x, y, z, k)
   }
 
   claim is_fitting_row(row, parents, cube, box)
 
-  prove every k in 0..row_lanes {
+  prove every k in 0..byte_lanes {
     every direction in 0..6 {
       if fits(parents.shape(k), box) {
         has_face(row[k], direction)

@@ -55,7 +55,7 @@ proof fn the_members_are_the_faces(first_key: ShapeKey, chosen: u8, keys: [Shape
   }
 }
 
-proof fn one_more_lane(sole: Row, cube: Int, bodies: Bodies, used: u64, left: u64) {
+proof fn one_more_lane(sole: ByteRow, cube: Int, bodies: Bodies, used: u64, left: u64) {
   require left != 0, left & ~used == 0
 
   spec lane = masks.first_set_bit(left)
@@ -67,7 +67,7 @@ proof fn one_more_lane(sole: Row, cube: Int, bodies: Bodies, used: u64, left: u6
         or is_on_a_face(key, bodies[lane] +% u64.wrap(6 * cube), sole[lane]))
   }
 
-  prove every k in 0..row_lanes {
+  prove every k in 0..byte_lanes {
     has_bit(used & ~rest, k) == (has_bit(used & ~left, k) or k == lane)
   }
 }

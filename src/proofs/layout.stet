@@ -10,7 +10,7 @@ spec fn point_of(x: u8, y: u8, z: u8) -> Point {
 }
 
 pub spec fn point_in(place: Places, lane: Int) -> Point {
-  require 0 <= lane < row_lanes
+  require 0 <= lane < byte_lanes
 
   point_of(place[0][lane], place[1][lane], place[2][lane])
 }
@@ -18,7 +18,7 @@ pub spec fn point_in(place: Places, lane: Int) -> Point {
 pub spec fn shape_in(places: [Places; max_cubes], cubes: Cubes, lane: Int) -> [Point] {
   opaque
 
-  require 0 <= lane < row_lanes
+  require 0 <= lane < byte_lanes
   claim result.size == cubes
     and every cube in 0..cubes { result[cube] == point_in(places[cube], lane) }
 
@@ -26,18 +26,18 @@ pub spec fn shape_in(places: [Places; max_cubes], cubes: Cubes, lane: Int) -> [P
 }
 
 pub spec fn Layout.shape(self, lane: Int) -> [Point] {
-  require 0 <= lane < row_lanes
+  require 0 <= lane < byte_lanes
 
   shape_in(@places, @cubes, lane)
 }
 
 pub spec fn is_within(place: Places, limit: Int) -> Bool {
-  every k in 0..row_lanes { point_in(place, k).is_within(limit) }
+  every k in 0..byte_lanes { point_in(place, k).is_within(limit) }
 }
 
 // Whether the cube is one step from the cube whose face it's on. A spare lane's may be on none.
 spec fn is_placed(places: [Places; max_cubes], cube: Int, lane: Int, face: Int) -> Bool {
-  require 0 <= cube < max_cubes, 0 <= lane < row_lanes, face >= 0
+  require 0 <= cube < max_cubes, 0 <= lane < byte_lanes, face >= 0
 
   face >= 6 * cube
     or point_in(places[cube], lane) == point_in(places[face / 6], lane).plus(step(face % 6))
@@ -49,7 +49,7 @@ proof fn placed_cubes_make_the_shape(
   lane: Int,
   cubes: Int,
 ) {
-  require 0 <= lane < row_lanes, 1 <= cubes <= max_cubes, point_in(places[0], lane) == zero()
+  require 0 <= lane < byte_lanes, 1 <= cubes <= max_cubes, point_in(places[0], lane) == zero()
 
   spec faces = tree_in(trees, lane)
 

@@ -132,7 +132,7 @@ proof fn the_table_has_the_faces(faces: [Int], last: Int, rank: Int) {
   the_table_has_the_faces(faces, last - 1, rest)
 }
 
-spec fn is_unpacked(bodies: Trees, last: Row, lane: Int, faces: [Int], cubes: Int) -> Bool {
+spec fn is_unpacked(bodies: Trees, last: ByteRow, lane: Int, faces: [Int], cubes: Int) -> Bool {
   faces.size == cubes
     and is_packable(faces)
     and has_faces(bodies, lane, faces, 1, cubes - 1)

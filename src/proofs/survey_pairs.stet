@@ -46,22 +46,22 @@ spec fn total_gain(points: [Point], count: Int, of: Point, direction: Int) -> u8
   total_gain(points, count - 1, of, direction) +% gain(of.minus(points[count - 1]), direction)
 }
 
-spec fn tally_in(covered: Row, crowded: Row, scores: Row, lane: Int) -> Tally {
-  require 0 <= lane < row_lanes
+spec fn tally_in(covered: ByteRow, crowded: ByteRow, scores: ByteRow, lane: Int) -> Tally {
+  require 0 <= lane < byte_lanes
 
   Tally { covered: covered[lane], crowded: crowded[lane], score: scores[lane] }
 }
 
 spec fn are_tallies(
-  covered: Row,
-  crowded: Row,
-  scores: Row,
+  covered: ByteRow,
+  crowded: ByteRow,
+  scores: ByteRow,
   places: [Places; max_cubes],
   cubes: Cubes,
   cube: Int,
   count: Int,
 ) -> Bool {
-  0 <= cube < cubes and every k in 0..row_lanes {
+  0 <= cube < cubes and every k in 0..byte_lanes {
     points = shape_in(places, cubes, k)
     tally_in(covered, crowded, scores, k) == tally(points, count, points[cube])
   }
@@ -76,7 +76,7 @@ spec fn are_gains(
   count: Int,
 ) -> Bool {
   0 <= cube < cubes and every direction in 0..directions {
-    every k in 0..row_lanes {
+    every k in 0..byte_lanes {
       points = shape_in(places, cubes, k)
       rows[direction][k] == start +% total_gain(points, count, points[cube], direction)
     }
@@ -113,7 +113,7 @@ spec fn have_gained(
   done: Int,
 ) -> Bool {
   every direction in 0..directions {
-    every k in 0..row_lanes {
+    every k in 0..byte_lanes {
       offset = point_in(apart, k)
       if direction < done {
         after[direction][k] == before[direction][k] +% gain(offset, direction)

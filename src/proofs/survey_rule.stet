@@ -356,7 +356,7 @@ proof fn one_face_follows_the_rule(points: [Point], cube: Int, direction: Int, m
 }
 
 spec fn Survey.has_chosen(self, lane: Int) -> Bool {
-  0 <= lane < row_lanes and every cube in 0..@layout.cubes {
+  0 <= lane < byte_lanes and every cube in 0..@layout.cubes {
     are_sole_faces(@sole[cube][lane], @parent(lane), cube, @mirror)
       and are_repeated_faces(@repeated[cube][lane], @parent(lane), cube, true, @mirror)
   }

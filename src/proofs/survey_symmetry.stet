@@ -21,14 +21,14 @@ spec fn digests_of(points: [Point]) -> [u8] {
 spec fn bytes_in(rows: Around, lane: Int) -> [u8] {
   opaque
 
-  require 0 <= lane < row_lanes
+  require 0 <= lane < byte_lanes
   claim result.size == 6 and every direction in 0..6 { result[direction] == rows[direction][lane] }
 
   range_list(0, 6).map(direction => rows[direction][lane])
 }
 
-spec fn Survey.are_digests(self, row: Row, direction: Int, count: Int) -> Bool {
-  every k in 0..row_lanes { row[k] == digest(@parent(k), count, direction) }
+spec fn Survey.are_digests(self, row: ByteRow, direction: Int, count: Int) -> Bool {
+  every k in 0..byte_lanes { row[k] == digest(@parent(k), count, direction) }
 }
 
 // Counts the pairs that come before (a, b).

@@ -23,18 +23,18 @@ spec fn tip_number(points: [Point], cube: Int) -> Int {
 
 spec fn Survey.has_numbered(self, cube: Int) -> Bool {
   0 <= cube < @layout.cubes
-    and every k in 0..row_lanes { @tip_numbers[cube][k] == tip_number(@parent(k), cube) }
+    and every k in 0..byte_lanes { @tip_numbers[cube][k] == tip_number(@parent(k), cube) }
 }
 
 spec fn Survey.has_counted_tips(self) -> Bool {
-  every k in 0..row_lanes {
+  every k in 0..byte_lanes {
     @tip_counts[k] == tips_of(@parent(k)).size and @tip_counts[k] <= @most_tips
   }
 }
 
 // Whether the rows have that tip, in each lane where it's one of the first cubes.
-spec fn Survey.is_tip_row(self, place: Places, scores: Row, tip: Int, count: Int) -> Bool {
-  every k in 0..row_lanes {
+spec fn Survey.is_tip_row(self, place: Places, scores: ByteRow, tip: Int, count: Int) -> Bool {
+  every k in 0..byte_lanes {
     tips = tips_among(@parent(k), count)
     if 0 <= tip < tips.size {
       point_in(place, k) == tips[tip]
@@ -97,7 +97,7 @@ proof fn one_more_rival(points: [Point], cube: Int, direction: Int, tip: Int) {
 
 spec fn Survey.are_rivals(self, rivals: Around, cube: Int, count: Int) -> Bool {
   0 <= cube < @layout.cubes and every direction in 0..directions {
-    every k in 0..row_lanes {
+    every k in 0..byte_lanes {
       rivals[direction][k] == top_rival(@parent(k), cube, direction, count)
     }
   }
@@ -112,21 +112,21 @@ spec fn lead(points: [Point], cube: Int, direction: Int) -> Int {
   Int(score) - Int(top_rival(points, cube, direction, max_cubes))
 }
 
-spec fn lead_in(scores: Row, gains: Around, rivals: Around, direction: Int, lane: Int) -> Int {
-  require 0 <= direction < directions, 0 <= lane < row_lanes
+spec fn lead_in(scores: ByteRow, gains: Around, rivals: Around, direction: Int, lane: Int) -> Int {
+  require 0 <= direction < directions, 0 <= lane < byte_lanes
 
   Int(scores[lane] +% gains[direction][lane]) - Int(rivals[direction][lane])
 }
 
 spec fn are_ranked(
-  unbeaten: Row,
-  ahead: Row,
-  scores: Row,
+  unbeaten: ByteRow,
+  ahead: ByteRow,
+  scores: ByteRow,
   gains: Around,
   rivals: Around,
   done: Int,
 ) -> Bool {
-  every k in 0..row_lanes {
+  every k in 0..byte_lanes {
     unbeaten[k] < 64 and every direction in 0..directions {
       margin = lead_in(scores, gains, rivals, direction, k)
       has_face(unbeaten[k], direction) == (direction < done and margin >= 0)
@@ -190,11 +190,11 @@ spec fn are_repeated_faces(
 
 spec fn Survey.has_chosen_sole(self, cube: Int) -> Bool {
   0 <= cube < @layout.cubes
-    and every k in 0..row_lanes { are_sole_faces(@sole[cube][k], @parent(k), cube, @mirror) }
+    and every k in 0..byte_lanes { are_sole_faces(@sole[cube][k], @parent(k), cube, @mirror) }
 }
 
 spec fn Survey.has_chosen_repeated(self, cube: Int, with_tipless: Bool) -> Bool {
-  0 <= cube < @layout.cubes and every k in 0..row_lanes {
+  0 <= cube < @layout.cubes and every k in 0..byte_lanes {
     are_repeated_faces(@repeated[cube][k], @parent(k), cube, with_tipless, @mirror)
   }
 }
