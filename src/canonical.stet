@@ -66,8 +66,8 @@ const strides = rotated_strides()
 fn rotated_strides() -> [[i16; 3]; rotations] {
   var all = [[i16(0); 3]; rotations]
   for rotation in 0..rotations {
-    (first, turn) = (rotation / 4, rotation % 4)
-    for axis, direction in [first, across[first][turn], third[first][turn]] {
+    (x, y, z) = frame(rotation)
+    for axis, direction in [x, y, z] {
       all[rotation][direction / 2] = i16(steps[2 * axis + direction % 2])
     }
   }
@@ -108,9 +108,10 @@ pub spec fn is_canonical_key(key: ShapeKey, cells: [Cell]) -> Bool {
 spec fn reflected(cells: [Cell]) -> [Cell] {
   opaque
 
-  claim result.size == cells.size and every i, cell in cells { result[i] == shape.opposite(cell) }
+  claim result.size == cells.size
+    and every i, cell in cells { result[i] == shape.reflected_cell(cell) }
 
-  cells.map(cell => shape.opposite(cell))
+  cells.map(cell => shape.reflected_cell(cell))
 }
 
 // Whether it's the lesser of the shape's canonical key and its mirror image's.
@@ -169,7 +170,7 @@ simd fn Batch.reflect(edit self) {
 
   for cube in 0..@cubes {
     invariant every done in 0..cube {
-      every i in 0..@size { @rows[done][i] == shape.opposite((old @rows)[done][i]) }
+      every i in 0..@size { @rows[done][i] == shape.reflected_cell((old @rows)[done][i]) }
     }
 
     reflect_row(edit @rows[cube][..@size])
@@ -177,9 +178,9 @@ simd fn Batch.reflect(edit self) {
 }
 
 inline fn reflect_row(edit cells: [Cell]) {
-  claim every i, cell in old cells { cells[i] == shape.opposite(cell) }
+  claim every i, cell in old cells { cells[i] == shape.reflected_cell(cell) }
 
-  for edit cell in cells { cell = shape.opposite(cell) }
+  for edit cell in cells { cell = shape.reflected_cell(cell) }
 }
 
 // Returns keys that keep mirror images apart.

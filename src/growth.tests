@@ -4,11 +4,11 @@ type ParentCubes = Int where 1 <= it < max_cubes
 
 fn children(
   parents: [ShapeKey],
-  size: Cubes,
+  cubes: Cubes,
   box: Sides? = none,
   mirror: Bool = false,
 ) -> List<ShapeKey> {
-  var grower = Grower.new(size, box, mirror), keys = List<ShapeKey>()
+  var grower = Grower.new(cubes, box, mirror), keys = List<ShapeKey>()
   grower.grow(parents, grown => keys.extend(grown))
   keys
 }
@@ -27,10 +27,10 @@ test "growing finds each shape of the plain enumeration under exactly one key" {
   set_time_limit(120s)
   var keys = Set.of([packing.one_cube_key])
   for i, expected in plain.enumerate(9) {
-    size = i + 1
-    found = keys.map(each => plain.canonical(plain.points_of_key(each, size)))
+    cubes = i + 1
+    found = keys.map(each => plain.canonical(plain.points_of_key(each, cubes)))
     expect found.size == expected.size and Set.of(found) == expected
-    keys = Set.of(children(keys.keys(), size))
+    keys = Set.of(children(keys.keys(), cubes))
   }
 }
 

@@ -36,7 +36,7 @@ pub inline fn neighbor(cell: Cell, direction: Int) -> Cell {
 }
 
 // The cell that's as far from the origin, on the other side.
-pub inline fn opposite(cell: Cell) -> Cell { origin -% (cell -% origin) }
+pub inline fn reflected_cell(cell: Cell) -> Cell { origin -% (cell -% origin) }
 
 // Returns x, y and z, measured from the origin.
 pub inline fn coordinates(cell: Cell) -> (i16, i16, i16) {

@@ -295,12 +295,12 @@ inline fn tally_pair(
     steps = distance(apart, k)
     faces = if steps <= 2 { faces_toward(apart, k) } else { 0 }
     crowded[k] |= faces
-    other_crowded[k] |= opposite(faces)
+    other_crowded[k] |= opposite_faces(faces)
 
     // No face is covered twice, so adding sets its bit.
     covered[k] = if steps == 1 { covered[k] +% faces } else { covered[k] }
     was = other_covered[k]
-    other_covered[k] = if steps == 1 { was +% opposite(faces) } else { was }
+    other_covered[k] = if steps == 1 { was +% opposite_faces(faces) } else { was }
     score[k] +%= weight(apart, k)
     other_score[k] +%= weight(apart, k)
   }
@@ -736,7 +736,7 @@ inline fn faces_toward(apart: Places, k: masks.Lane64) -> u8 {
   facing_x.at(apart[0][k]) | facing_y.at(apart[1][k]) | facing_z.at(apart[2][k])
 }
 
-inline fn opposite(faces: u8) -> u8 { ((faces & 0b010101) << 1) | ((faces >> 1) & 0b010101) }
+inline fn opposite_faces(faces: u8) -> u8 { ((faces & 0b010101) << 1) | ((faces >> 1) & 0b010101) }
 
 inline fn weight(apart: Places, k: masks.Lane64) -> u8 {
   weights.at(apart[0][k]) +% weights.at(apart[1][k]) +% weights.at(apart[2][k])

@@ -89,38 +89,38 @@ pub spec fn walk_in(rows: CellRows, faces: Faces, cubes: Cubes, lane: Int) -> Wa
 
 // A queue would differ from lane to lane. So the walk is a selection sort instead: each waiting
 // cube keeps the earliest face that it's been seen on, and the earliest of those goes next.
-pub inline fn find_faces(edit cells: CellRows, size: Cubes) -> Faces {
+pub inline fn find_faces(edit cells: CellRows, cubes: Cubes) -> Faces {
   claim every k in 0..cell_lanes {
-    walk_in(cells, result, size, k).covers(cells_in(old cells, size, k))
+    walk_in(cells, result, cubes, k).covers(cells_in(old cells, cubes, k))
   }
 
-  put_lowest_first(edit cells, size)
+  put_lowest_first(edit cells, cubes)
   var faces = [[unseen; cell_lanes]; max_cubes]
 
-  for cube in 1..size {
-    find_next(edit cells, edit faces, size, cube, proof_only(old cells))
+  for cube in 1..cubes {
+    find_next(edit cells, edit faces, cubes, cube, proof_only(old cells))
   }
 
   // No cube is waiting now, so each walk is of its whole shape.
   prove every k in 0..cell_lanes {
-    walk_in(cells, faces, size, k).covers(cells_in(old cells, size, k))
+    walk_in(cells, faces, cubes, k).covers(cells_in(old cells, cubes, k))
   }
 
   faces
 }
 
-inline fn put_lowest_first(edit cells: CellRows, size: Cubes) {
+inline fn put_lowest_first(edit cells: CellRows, cubes: Cubes) {
   claim every k in 0..cell_lanes {
-    is_lowest_first(cells_in(cells, size, k), cells_in(old cells, size, k), size)
+    is_lowest_first(cells_in(cells, cubes, k), cells_in(old cells, cubes, k), cubes)
   }
 
   var lowest = copy cells[0]
 
-  for waiting in 1..size {
+  for waiting in 1..cubes {
     invariant every k in 0..cell_lanes {
       is_lowest_first(
-        cells_in(cells, size, k).with_item_at(0, lowest[k]),
-        cells_in(old cells, size, k),
+        cells_in(cells, cubes, k).with_item_at(0, lowest[k]),
+        cells_in(old cells, cubes, k),
         waiting,
       )
     }
@@ -133,15 +133,15 @@ inline fn put_lowest_first(edit cells: CellRows, size: Cubes) {
     cells[waiting] = higher
     prove every k in 0..cell_lanes {
       is_lowest_first(
-        cells_in(cells, size, k).with_item_at(0, lowest[k]),
-        cells_in(old cells, size, k),
+        cells_in(cells, cubes, k).with_item_at(0, lowest[k]),
+        cells_in(old cells, cubes, k),
         waiting + 1,
       )
     } by {
       the_lower_goes_first(
-        cells_in(was, size, k).with_item_at(0, was_lowest[k]),
-        cells_in(cells, size, k).with_item_at(0, lowest[k]),
-        cells_in(old cells, size, k),
+        cells_in(was, cubes, k).with_item_at(0, was_lowest[k]),
+        cells_in(cells, cubes, k).with_item_at(0, lowest[k]),
+        cells_in(old cells, cubes, k),
         waiting,
       )
     }
@@ -154,17 +154,17 @@ inline fn put_lowest_first(edit cells: CellRows, size: Cubes) {
 inline fn find_next(
   edit cells: CellRows,
   edit faces: Faces,
-  size: Cubes,
+  cubes: Cubes,
   cube: Int,
   given: ProofOnly<CellRows>,
 ) {
-  proved require 1 <= cube < size
+  proved require 1 <= cube < cubes
   proved require every k in 0..cell_lanes {
-    walk_in(cells, faces, size, k).is_at(cells_in(given, size, k), cube, cube)
+    walk_in(cells, faces, cubes, k).is_at(cells_in(given, cubes, k), cube, cube)
   }
 
   claim every k in 0..cell_lanes {
-    walk_in(cells, faces, size, k).is_at(cells_in(given, size, k), cube + 1, cube + 1)
+    walk_in(cells, faces, cubes, k).is_at(cells_in(given, cubes, k), cube + 1, cube + 1)
   }
 
   (current, first_face) = (cells[cube - 1], i16(directions * (cube - 1)))
@@ -173,12 +173,12 @@ inline fn find_next(
     next_face[k] = look(current[k], next[k], first_face, next_face[k])
   }
 
-  for waiting in cube + 1..size {
+  for waiting in cube + 1..cubes {
     invariant cells[cube - 1] == current
     invariant every k in 0..cell_lanes {
-      walk_in(cells, faces, size, k)
+      walk_in(cells, faces, cubes, k)
         .with_cube(cube, next[k], next_face[k])
-        .is_at(cells_in(given, size, k), cube, waiting)
+        .is_at(cells_in(given, cubes, k), cube, waiting)
     }
 
     spec (was, was_faces, was_next, was_face) = (cells, faces, next, next_face)
@@ -186,14 +186,14 @@ inline fn find_next(
     keep_earlier(current, first_face, edit next, edit next_face, edit cell, edit face)
     (cells[waiting], faces[waiting]) = (cell, face)
     prove every k in 0..cell_lanes {
-      walk_in(cells, faces, size, k)
+      walk_in(cells, faces, cubes, k)
         .with_cube(cube, next[k], next_face[k])
-        .is_at(cells_in(given, size, k), cube, waiting + 1)
+        .is_at(cells_in(given, cubes, k), cube, waiting + 1)
     } by {
       the_earlier_goes_next(
-        walk_in(was, was_faces, size, k).with_cube(cube, was_next[k], was_face[k]),
-        walk_in(cells, faces, size, k).with_cube(cube, next[k], next_face[k]),
-        cells_in(given, size, k),
+        walk_in(was, was_faces, cubes, k).with_cube(cube, was_next[k], was_face[k]),
+        walk_in(cells, faces, cubes, k).with_cube(cube, next[k], next_face[k]),
+        cells_in(given, cubes, k),
         cube,
         waiting,
       )
@@ -203,12 +203,12 @@ inline fn find_next(
   spec (last, last_faces) = (cells, faces)
   (cells[cube], faces[cube]) = (next, next_face)
   prove every k in 0..cell_lanes {
-    walk_in(cells, faces, size, k).is_at(cells_in(given, size, k), cube + 1, cube + 1)
+    walk_in(cells, faces, cubes, k).is_at(cells_in(given, cubes, k), cube + 1, cube + 1)
   } by {
-    found = walk_in(last, last_faces, size, k).with_cube(cube, next[k], next_face[k])
-    prove found.order == walk_in(cells, faces, size, k).order
-      and found.faces == walk_in(cells, faces, size, k).faces
-    a_cube_is_found(found, cells_in(given, size, k), cube)
+    found = walk_in(last, last_faces, cubes, k).with_cube(cube, next[k], next_face[k])
+    prove found.order == walk_in(cells, faces, cubes, k).order
+      and found.faces == walk_in(cells, faces, cubes, k).faces
+    a_cube_is_found(found, cells_in(given, cubes, k), cube)
   }
 }
 

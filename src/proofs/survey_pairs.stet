@@ -131,7 +131,7 @@ spec fn measures_faces(apart: Places, k: masks.Lane64) -> Bool {
   offset = point_in(apart, k)
   distance(apart, k) == offset.steps()
     and near_faces(offset) == (if offset.steps() <= 2 { faces_toward(apart, k) } else { 0 })
-    and near_faces(zero().minus(offset)) == opposite(near_faces(offset))
+    and near_faces(zero().minus(offset)) == opposite_faces(near_faces(offset))
 }
 
 proof fn the_tables_give_the_faces(apart: Places, k: masks.Lane64) {
@@ -147,7 +147,7 @@ proof fn the_tables_give_the_faces(apart: Places, k: masks.Lane64) {
     cases faces_along(offset.x), faces_along(offset.y), faces_along(offset.z)
   }
 
-  prove near_faces(zero().minus(offset)) == opposite(near_faces(offset))
+  prove near_faces(zero().minus(offset)) == opposite_faces(near_faces(offset))
 }
 
 proof fn one_axis_has_its_faces(offset: u8) {

@@ -62,13 +62,13 @@ spec fn Walk.shown(self, cube: Int, waiting: Int) -> Int {
 }
 
 proof fn the_earlier_goes_next(before: Walk, after: Walk, cells: [Cell], cube: Int, waiting: Int) {
-  spec size = cells.size
+  spec cubes = cells.size
 
-  require before.order.size == size,
-    before.faces.size == size,
-    after.order.size == size,
-    after.faces.size == size
-  require 1 <= cube < waiting < size, before.is_at(cells, cube, waiting)
+  require before.order.size == cubes,
+    before.faces.size == cubes,
+    after.order.size == cubes,
+    after.faces.size == cubes
+  require 1 <= cube < waiting < cubes, before.is_at(cells, cube, waiting)
 
   spec seen = before.shown(cube, waiting)
   spec is_swapped = seen < before.faces[cube]
@@ -77,7 +77,7 @@ proof fn the_earlier_goes_next(before: Walk, after: Walk, cells: [Cell], cube: I
     after.faces[waiting] == max(seen, before.faces[cube])
   require after.order[cube] == before.order[if is_swapped { waiting } else { cube }]
   require after.order[waiting] == before.order[if is_swapped { cube } else { waiting }]
-  require every i in 0..size {
+  require every i in 0..cubes {
     i == cube
       or i == waiting
       or (after.order[i] == before.order[i] and after.faces[i] == before.faces[i])
