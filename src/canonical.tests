@@ -1,22 +1,9 @@
 import ./plain
+import ./samples { block, key, keys_of, rod, star }
 
 type ChildCubes = Int where 2 <= it <= max_cubes
 
 const screw: List<plain.Point> = [(0, 0, 0), (1, 0, 0), (1, 1, 0), (1, 1, 1)]
-
-// The shapes have to be of one size, and have at least two cubes.
-fn keys_of(shapes: [List<plain.Point>], mirror: Bool = false) -> List<ShapeKey> {
-  cubes = shapes[0].size
-  var batch = Batch.new(cubes, mirror)
-  for points in shapes {
-    cells = plain.to_cells(points)
-    batch.add(cube => cells[cube], cells[cubes - 1])
-  }
-
-  batch.take_keys()
-}
-
-fn key(points: [plain.Point]) -> ShapeKey { keys_of([copy points])[0] }
 
 // Together these say that two shapes get one key exactly when one is a rotation of the other.
 fn check_key(points: [plain.Point], first: Int) {
@@ -50,12 +37,9 @@ test "every rotation has one key, which describes the shape" (
 }
 
 test "so do shapes that have ties between their directions, or the largest coordinates" {
-  rod = List.filled_by(max_cubes, i => (i, 0, 0))
-  hook = rod[..max_cubes - 1] + [(0, 1, 0)]
+  hook = rod(max_cubes - 1) + [(0, 1, 0)]
   cube = List.filled_by(8, i => (i / 4, i / 2 % 2, i % 2))
-  block = List.filled_by(18, i => (i / 9, i / 3 % 3, i % 3))
-  star = plain.neighbors((0, 0, 0)) + [(0, 0, 0)]
-  points = [rod, hook, cube, block, star, screw][each(0..6)]
+  points = [rod(max_cubes), hook, cube, block(18), star(), screw][each(0..6)]
   check_key(points, each(0, points.size - 2, points.size - 1))
 }
 

@@ -1,8 +1,8 @@
 import sim { Sim }
 import system { FakeDisk, FakeLog }
-import ./canonical { Batch }
 import ./plain { Point }
 import ./plain_blocks
+import ./samples { key }
 import ./spill
 
 with Fs, Disk, FileInfo, FileControl = FakeDisk.new()
@@ -130,13 +130,6 @@ test "threads that outgrow the budget together stop the run before that size's c
   expect simulate(only: [], () => counts_in_memory(plan)) == published[..2]
 }
 
-fn key(points: [Point]) -> u64 {
-  cells = plain.to_cells(points)
-  var batch = Batch.new(points.size)
-  batch.add(cube => cells[cube], cells[points.size - 1])
-  batch.take_keys()[0]
-}
-
 fn plain_children(parents: Set<List<Point>>) -> Set<List<Point>> {
   var children = Set<List<Point>>()
   for points in parents {
@@ -201,11 +194,8 @@ test "the largest sizes go from growth to a spill file and back to parents" (
 test "so do rods, blocks and rings of each of those sizes, even through splits" {
   set_time_limit(120s)
   cubes = each(15..=18)
-  rod = List.filled_by(18, i => (i, 0, 0))
-  block = List.filled_by(18, i => (i / 9, i / 3 % 3, i % 3))
-  ring =
-    List.filled_by(7, i => (i, 0, 0)) + [(0, 1, 0), (6, 1, 0)] + List.filled_by(9, i => (i, 2, 0))
-  points = [rod, block, ring][each(0..3)]
+  ring = samples.rod(7) + [(0, 1, 0), (6, 1, 0)] + List.filled_by(9, i => (i, 2, 0))
+  points = [samples.rod(18), samples.block(18), ring][each(0..3)]
   check_two_passes(points[..cubes], 2)
 }
 

@@ -1,4 +1,5 @@
 import ./plain { Point }
+import ./samples { block, key, keys_of, rod, star }
 
 type ParentCubes = Int where 1 <= it < max_cubes
 
@@ -11,15 +12,6 @@ fn children(
   var grower = Grower.new(cubes, box, mirror), keys = List<ShapeKey>()
   grower.grow(parents, grown => keys.extend(grown))
   keys
-}
-
-// Returns a key that describes the shape, and is the same for all of its rotations.
-fn key(points: [Point]) -> ShapeKey {
-  if points.size == 1 { return packing.one_cube_key }
-  cells = plain.to_cells(points)
-  var batch = Batch.new(points.size)
-  batch.add(cube => cells[cube], cells[points.size - 1])
-  batch.take_keys()[0]
 }
 
 // Eight cubes are the fewest that make a ring with a hole, so at nine it has been a parent too.
@@ -55,15 +47,10 @@ fn check_is_grown(points: [Point]) {
   parents =
     points.map(gone => points.filter(point => point != gone)).filter(rest => plain.is_joined(rest))
   grown = children(Set.of(parents.map(parent => key(parent))).keys(), points.size - 1)
-  var batch = Batch.new(points.size), found = Set<ShapeKey>()
+  var found = Set<ShapeKey>()
   wanted = key(points)
   for some_grown in grown.chunks(batch_capacity) {
-    for child in some_grown {
-      cells = plain.to_cells(plain.points_of_key(child, points.size))
-      batch.add(cube => cells[cube], cells[points.size - 1])
-    }
-
-    for i, turned in batch.take_keys() {
+    for i, turned in keys_of(some_grown.map(child => plain.points_of_key(child, points.size))) {
       if turned == wanted { found.add(some_grown[i]) }
     }
   }
@@ -86,19 +73,15 @@ test "no shape is skipped by all of its parents, or gets two keys from them" (
 }
 
 test "nor is one that has no tips, or tips that tie, or the largest distances" {
-  block = List.filled_by(18, i => (i / 9, i / 3 % 3, i % 3))
-  ring = block[..9].filter(point => point != (0, 1, 1))
-  star = plain.neighbors((0, 0, 0)) + [(0, 0, 0)]
-  rod = List.filled_by(max_cubes, i => (i, 0, 0))
-  hook = [(0, 1, 0)] + rod[..max_cubes - 1]
-  points = [block, ring, star, rod, hook][each(0..5)]
+  ring = block(9).filter(point => point != (0, 1, 1))
+  hook = [(0, 1, 0)] + rod(max_cubes - 1)
+  points = [block(18), ring, star(), rod(max_cubes), hook][each(0..5)]
   check_is_grown(points)
   check_children(points[..min(points.size, max_cubes - 1)])
 }
 
 test "the longest rod, which has the most free faces, grows into the longest shape" {
-  rod = List.filled_by(max_cubes, i => (i, 0, 0))
-  expect children([key(rod[1..])], max_cubes - 1).has(key(rod))
+  expect children([key(rod(max_cubes - 1))], max_cubes - 1).has(key(rod(max_cubes)))
 }
 
 // Each rotation is one of a kind: a half turn about an axis or a diagonal, or a third of a turn.
@@ -159,10 +142,9 @@ test "a box leaves just the children that fit it" (choices: List<u8>, cubes: Par
 }
 
 test "even those of a single cube, the longest rod or a block with one gap" {
-  block = List.filled_by(17, i => (i / 9, i / 3 % 3, i % 3))
-  check_boxes(block[..1])
-  check_boxes(block)
-  check_boxes(List.filled_by(17, i => (i, 0, 0)))
+  check_boxes(rod(1))
+  check_boxes(block(17))
+  check_boxes(rod(17))
 }
 
 test "with mirror images as one, growing finds each pair under exactly one key" {

@@ -1,13 +1,5 @@
-import ./canonical { Batch }
 import ./plain { Point }
-
-fn key(points: [Point]) -> ShapeKey {
-  if points.size == 1 { return packing.one_cube_key }
-  cells = plain.to_cells(points)
-  var batch = Batch.new(points.size)
-  batch.add(cube => cells[cube], cells[points.size - 1])
-  batch.take_keys()[0]
-}
+import ./samples { block, key, rod }
 
 fn check_lines(shapes: [List<Point>]) {
   for mirror in [false, true] {
@@ -21,9 +13,7 @@ test "a shape's line is the plain version's" (choices: List<u8>, cubes: Cubes) {
 }
 
 test "so is that of a shape with symmetries, or with the largest coordinates" {
-  rod = List.filled_by(18, i => (i, 0, 0))
-  block = List.filled_by(18, i => (i / 9, i / 3 % 3, i % 3))
-  check_lines([rod, block, rod[..17] + [(0, 1, 0)], rod[..16] + [(0, 1, 0), (15, 0, 1)]])
+  check_lines([rod(18), block(18), rod(17) + [(0, 1, 0)], rod(16) + [(0, 1, 0), (15, 0, 1)]])
 }
 
 test "shapes keep their own lines when there are more of them than lanes" {
@@ -37,6 +27,6 @@ test "one cube has a line, and no shapes have none" {
 
 // As text, the other way round would be less, since it ends with 0,1,10.
 test "lines are compared by their numbers" {
-  points = List.filled_by(13, i => (i, 0, 0)) + [(10, 1, 0)]
+  points = rod(13) + [(10, 1, 0)]
   expect lines([key(points)], 14, false).ends_with(" 0,0,9 0,0,10 0,0,11 0,0,12 0,1,2\n")
 }

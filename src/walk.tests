@@ -1,4 +1,5 @@
 import ./plain
+import ./samples { block, rod }
 
 fn trees_of(shapes: [List<plain.Point>]) -> List<List<Int>> {
   var rows: CellRows = [[shape.origin; cell_lanes]; max_cubes]
@@ -32,9 +33,9 @@ test "a shape's tree doesn't depend on its lane, or on the other lanes" (
 
 test "the longest rods fit, in each direction" {
   (x, y, z) = plain.neighbors((0, 0, 0))[each(0..6)]
-  expect comes_back(List.filled_by(max_cubes, i => (i * x, i * y, i * z)))
+  expect comes_back(rod(max_cubes).map(((i, _, _)) => (i * x, i * y, i * z)))
 }
 
 test "a solid block comes back, though the walk meets its cubes many times" {
-  expect comes_back(List.filled_by(18, i => (i / 9, i / 3 % 3, i % 3)))
+  expect comes_back(block(18))
 }
