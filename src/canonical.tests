@@ -36,7 +36,7 @@ test "every rotation has one key, which describes the shape" (
   check_key(plain.built_from(choices, cubes), first)
 }
 
-test "so do shapes that have ties between their directions, or the largest coordinates" {
+test "a shape with tied directions, or the largest coordinates, has one key in every rotation" {
   hook = rod(max_cubes - 1) + [(0, 1, 0)]
   cube = List.filled_by(8, i => (i / 4, i / 2 % 2, i % 2))
   points = [rod(max_cubes), hook, cube, block(18), star(), screw][each(0..6)]

@@ -32,7 +32,7 @@ test "the counts are those of the plain enumeration" {
   expect counts_of(Plan { ..roomy, cubes: 8 }) == plain.enumerate(8).map(shapes => shapes.size)
 }
 
-test "with a box, they're those of the plain enumeration's shapes that fit" {
+test "with a box, the counts are those of the plain enumeration's shapes that fit" {
   by_size = plain.enumerate(6)
   for (x, y, z) in [
     (1, 1, 1),
@@ -191,7 +191,7 @@ test "the largest sizes go from growth to a spill file and back to parents" (
   check_two_passes(plain.built_from(choices, cubes), 1024)
 }
 
-test "so do rods, blocks and rings of each of those sizes, even through splits" {
+test "rods, blocks and rings of 15 to 18 cubes go through spill files and splits" {
   set_time_limit(120s)
   cubes = each(15..=18)
   ring = samples.rod(7) + [(0, 1, 0), (6, 1, 0)] + List.filled_by(9, i => (i, 2, 0))
@@ -255,7 +255,7 @@ type FewKeys = Int where 1 <= it <= 30
 type Seconds = Int where 1 <= it <= 10
 
 // A report can only be late by the file operations that are under way when it's due.
-test "reports are an interval apart, however long the partitions take" (
+test "progress reports are an interval apart, however long the partitions take" (
   key_counts: [FewKeys; 3],
   seconds: Seconds,
 ) with Log = TimedLog {} {

@@ -154,13 +154,13 @@ LateDamage is Disk {
   }
 }
 
-test "damage behind the check's reads is refused too" {
+test "a draft that's damaged behind the check's reads is refused" {
   save_old()
   with Disk = LateDamage {} { expect save("out/list", write_new) fails Damaged { .. } }
   expect holds_only("old")
 }
 
-test "a cancel stops the check" {
+test "a cancel stops the reading back of a draft" {
   save_old()
   expect tasks.limit_waits(0s, () => check_contents(io.open("out/list"), Summary {
     size: 3,

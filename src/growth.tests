@@ -72,7 +72,7 @@ test "no shape is skipped by all of its parents, or gets two keys from them" (
   check_is_grown(plain.built_from(choices, cubes + 1))
 }
 
-test "nor is one that has no tips, or tips that tie, or the largest distances" {
+test "a shape with no tips, tied tips or the largest distances is grown, under one key" {
   ring = block(9).filter(point => point != (0, 1, 1))
   hook = [(0, 1, 0)] + rod(max_cubes - 1)
   points = [block(18), ring, star(), rod(max_cubes), hook][each(0..5)]
@@ -141,7 +141,7 @@ test "a box leaves just the children that fit it" (choices: List<u8>, cubes: Par
   check_boxes(plain.built_from(choices, cubes))
 }
 
-test "even those of a single cube, the longest rod or a block with one gap" {
+test "a box leaves the fitting children of one cube, the longest rod and a block with a gap" {
   check_boxes(rod(1))
   check_boxes(block(17))
   check_boxes(rod(17))

@@ -3,7 +3,7 @@ import ./plain_blocks
 type SomeTailBits = Int where 3 <= it <= 56
 
 // The tails come from a small range, so that many repeat and the table often fills.
-test "for each partition, it keeps the tails that a Set would" (
+test "for each partition, the table keeps the tails that a Set would" (
   partitions: List<List<List<u8>>>,
   tail_bits: SomeTailBits,
 ) {

@@ -12,7 +12,7 @@ test "a shape's line is the plain version's" (choices: List<u8>, cubes: Cubes) {
   check_lines([plain.built_from(choices, cubes)])
 }
 
-test "so is that of a shape with symmetries, or with the largest coordinates" {
+test "a shape with symmetries, or the largest coordinates, gets the plain version's line" {
   check_lines([rod(18), block(18), rod(17) + [(0, 1, 0)], rod(16) + [(0, 1, 0), (15, 0, 1)]])
 }
 

@@ -16,7 +16,7 @@ fn is_tidy() -> Bool {
   main_host().run_function(() => io.list_names("big") == ["notes"])
 }
 
-test "it prints a count for each size" with scenarios {
+test "a run prints a count for each size" with scenarios {
   with_tool(() => {
     expect run_command("1") == CommandResult { stdout: "1 1\n" }
     expect run_command("6") == CommandResult { stdout: up_to_six }
@@ -161,7 +161,7 @@ test "a list that fills the disk leaves the older file, and the last count isn't
   })
 }
 
-test "a reader that goes away early leaves the older file too" with scenarios {
+test "a reader that goes away early leaves the older list" with scenarios {
   with_tool(() => {
     run = start_command("5 --list big/notes")
     run.close_output()

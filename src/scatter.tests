@@ -47,7 +47,7 @@ test "every key reaches the part that its hash names" (
   }
 }
 
-test "so does every key of a partition that's split" (
+test "every key of a partition that's split reaches the part that its tail names" (
   numbers: List<u64>,
   bits: SplitBits,
   budget_bytes: u8,
