@@ -1,6 +1,7 @@
 import file_details
 import system { FakeDisk }
 import tasks
+import ./draft_damage { Damage }
 
 with Fs, Disk, FileInfo, FileControl = FakeDisk.new()
 
@@ -89,20 +90,6 @@ test "two saves of one file leave each other's drafts alone, and the last to fin
   expect holds_only("new")
 }
 
-type Damage = cut(u8) | lengthen(u8) | flip_bit(u8)
-
-fn Damage.apply(self, file: io.File) {
-  bytes = file.read_all()
-  match self {
-    :cut(kept) => file.resize(Int(kept) % bytes.size)
-    :lengthen(more) => file.resize(bytes.size + 1 + Int(more))
-    :flip_bit(bit) => {
-      at = Int(bit / 8) % bytes.size
-      file.write_at(at, [bytes[at] ^ (1 << (bit % 8))])
-    }
-  }
-}
-
 test "damage after any write is refused, even if later writes would cover it" (damage: Damage) {
   save_old()
   damaged_after = each(0..3)
@@ -110,7 +97,7 @@ test "damage after any write is refused, even if later writes would cover it" (d
     var writer = Writer.new()
     for i in 0..3 {
       writer.add(file, "line {i}\n")
-      if i == damaged_after { damage.apply(file) }
+      if i == damaged_after { damage.apply("out") }
     }
 
     writer.summary()

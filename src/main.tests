@@ -5,6 +5,7 @@ import unix
 import server/scenarios {
   CommandResult, main_host, read_file, run_command, start_command, write_file,
 }
+import ./draft_damage { Damage }
 
 const up_to_six = "1 1\n2 1\n3 2\n4 8\n5 29\n6 166\n"
 
@@ -278,27 +279,10 @@ test "the help explains --no-spill" with scenarios {
   with_tool(() => { expect run_command("--help").stdout.contains("--no-spill") })
 }
 
-type Damage = cut(u8) | lengthen(u8) | overwrite(u8) | replace
 type ListingOperation = Int where 1 <= it <= 100
 
 fn has_begun_draft(disk: system.FakeDisk) -> Bool {
   disk.files.any((name, bytes) => name.ends_with(".partial") and not bytes.is_empty())
-}
-
-fn damage_draft(damage: Damage) {
-  name = io.list_names("big").first_where(name => name.ends_with(".partial"))
-    else panic("the run is still writing its draft")
-  path: Path = "big/{name}"
-  size = io.read(path).size
-  match damage {
-    :cut(kept) => io.open_to_write(path).resize(Int(kept) % size)
-    :lengthen(more) => io.open_to_write(path).resize(size + 1 + Int(more))
-    :overwrite(at) => io.open_to_write(path).write_at(Int(at) % size, "x")
-    :replace => {
-      io.rename(path, "moved")
-      io.save(path, "x")
-    }
-  }
 }
 
 // The run can only be paused outside a lock, so it's paused as it reads its spill files.
@@ -313,7 +297,7 @@ test "whatever damages a draft, and whenever, the run fails and the older file s
       operation,
       1m,
       () => run.wait_for_exit(1h),
-      _ => main_host().run_function(() => damage_draft(damage)),
+      _ => main_host().run_function(() => damage.apply("big")),
     )
 
     expect damaged is not none and exit_code == 1 and run.stdout() == "1 1\n2 1\n3 2\n4 8\n"
