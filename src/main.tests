@@ -7,7 +7,14 @@ import server/scenarios {
 }
 import ./draft_damage { Damage }
 
-const up_to_six = "1 1\n2 1\n3 2\n4 8\n5 29\n6 166\n"
+// OEIS A000162 and A038119.
+const published: List<Int> = [1, 1, 2, 8, 29, 166]
+const mirrored: List<Int> = [1, 1, 2, 7, 23, 112]
+
+// What a run that succeeds with these counts gives.
+fn printed(counts: [Int]) -> CommandResult {
+  CommandResult { stdout: List.filled_by(counts.size, i => "{i + 1} {counts[i]}\n").join("") }
+}
 
 fn with_tool(scene: fn()) {
   scenarios.run(main, autostart: false, files: [("big/notes", "mine")], scene)
@@ -17,11 +24,14 @@ fn is_tidy() -> Bool {
   main_host().run_function(() => io.list_names("big") == ["notes"])
 }
 
-test "a run prints a count for each size" with scenarios {
+// The command line
+
+test "the help gives the usage, and the options that choose, list and keep shapes" with scenarios {
   with_tool(() => {
-    expect run_command("1") == CommandResult { stdout: "1 1\n" }
-    expect run_command("6") == CommandResult { stdout: up_to_six }
-    expect run_command("--help").stdout.contains("usage")
+    help = run_command("--help").stdout
+    for words in ["usage", "--mirror", "--box AxBxC", "--list FILE", "--no-spill"] {
+      expect help.contains(words)
+    }
   })
 }
 
@@ -37,19 +47,76 @@ test "a wrong command line is refused" with scenarios {
   })
 }
 
+test "a wrong box is a wrong command line" with scenarios {
+  with_tool(() => {
+    refusal = run_command("5 --box 3x0x3")
+    expect refusal.exit_code == 2 and refusal.stdout == "" and refusal.stderr.contains("--box")
+  })
+}
+
+test "--spill needs a value, and without --no-spill one that can be a folder" with scenarios {
+  with_tool(() => {
+    for options in [
+      "--spill ''",
+      "--spill -",
+      "--spill -3",
+      "--spill",
+      "--no-spill --spill",
+      "--spill --no-spill",
+      "--no-spill --spill --mirror",
+    ] {
+      refusal = run_command("5 {options}")
+      expect refusal.exit_code == 2 and refusal.stdout == "" and refusal.stderr.contains("--spill")
+    }
+  })
+}
+
+// Counting
+
+test "a run prints a count for each size" with scenarios {
+  with_tool(() => {
+    expect run_command("1") == printed(published[..1])
+    expect run_command("6") == printed(published)
+  })
+}
+
 test "no option changes the counts, and no spill file is left" with scenarios {
   options = each("-j 1", "-j 3 -m 0", "--threads 2 --memory 1K --table 16")
   with_tool(() => {
-    expect run_command("6 --spill big {options}") == CommandResult { stdout: up_to_six }
+    expect run_command("6 --spill big {options}") == printed(published)
     expect is_tidy()
   })
 }
+
+test "with a box, a size that has no shapes still gets its line" with scenarios {
+  with_tool(() => {
+    expect run_command("10 --box 2x2x2") == printed([1, 1, 1, 4, 2, 3, 1, 1, 0, 0])
+  })
+}
+
+test "mirror images count as one, alone or in a box" with scenarios {
+  with_tool(() => {
+    expect run_command("6 --mirror") == printed(mirrored)
+    expect run_command("6 --mirror --box 3x2x3 -j 3 -m 0") == printed([1, 1, 2, 6, 19, 70])
+  })
+}
+
+test "a reader that goes away ends the run quietly" with scenarios {
+  with_tool(() => {
+    run = start_command("6 -m 0 --spill big")
+    run.close_output()
+    expect run.wait_for_exit(1h) == 141 and run.stderr() == ""
+    expect is_tidy()
+  })
+}
+
+// Spilling
 
 test "two runs can spill in one folder at the same time" with scenarios {
   with_tool(() => {
     runs = [start_command("6 -m 0 --spill big"), start_command("6 -m 0 --spill big")]
     for run in runs {
-      expect run.wait_for_exit(1h) == 0 and run.stdout() == up_to_six
+      expect run.wait_for_exit(1h) == 0 and run.stdout() == printed(published).stdout
     }
 
     expect is_tidy()
@@ -68,43 +135,72 @@ test "a disk that fills stops the run, after the counts that were complete" with
     main_host().edit_disk(disk => { disk.free_bytes = 1500 })
     stopped = run_command("6 -m 0 --spill big")
     expect stopped.exit_code == 1 and stopped.stderr.contains("full")
-    expect stopped.stdout == "1 1\n2 1\n3 2\n4 8\n"
+    expect stopped.stdout == printed(published[..4]).stdout
     expect is_tidy()
   })
 }
 
-test "a reader that goes away ends the run quietly" with scenarios {
+// Counting with --no-spill
+
+test "--no-spill ignores a spill folder that would stop the run" with scenarios {
   with_tool(() => {
-    run = start_command("6 -m 0 --spill big")
-    run.close_output()
-    expect run.wait_for_exit(1h) == 141 and run.stderr() == ""
-    expect is_tidy()
+    expect run_command("5 --no-spill --spill missing") == printed(published[..5])
+    expect run_command("5 --no-spill --spill big/notes") == printed(published[..5])
+    expect run_command("5 --spill missing")
+      == CommandResult { exit_code: 1, stderr: "polycubes: missing: no such file or folder\n" }
   })
 }
 
-fn printed(counts: [Int]) -> CommandResult {
-  CommandResult { stdout: List.filled_by(counts.size, i => "{i + 1} {counts[i]}\n").join("") }
-}
-
-test "with a box, a size that has no shapes still gets its line" with scenarios {
+test "--no-spill ignores an empty --spill, or a dash" with scenarios {
   with_tool(() => {
-    expect run_command("10 --box 2x2x2") == printed([1, 1, 1, 4, 2, 3, 1, 1, 0, 0])
+    expect run_command("5 --no-spill --spill ''") == printed(published[..5])
+    expect run_command("6 --spill - --mirror --no-spill") == printed(mirrored)
+
+    write_file("shapes.txt", "an older list\n")
+    expect run_command("3 --list shapes.txt -j 256 --spill '' --no-spill")
+      == printed(published[..3])
+    expect has_lines("shapes.txt", ["0,0,0 0,0,1 0,0,2", "0,0,0 0,0,1 0,1,0"])
   })
 }
 
-test "a wrong box is a wrong command line" with scenarios {
+test "--no-spill ignores any value of --spill, in either order" (text: Text) with scenarios {
+  if text.contains("\u{0}") { return }  // No command line can hold that.
+
   with_tool(() => {
-    refusal = run_command("5 --box 3x0x3")
-    expect refusal.exit_code == 2 and refusal.stdout == "" and refusal.stderr.contains("--box")
+    for value in [text, "-{text}", "", "-"] {
+      // A separate word that looks like an option is one, and not a value.
+      is_joined = value.starts_with("-") and value != "-"
+      spill = shlex.join(if is_joined { ["--spill={value}"] } else { ["--spill", value] })
+      expect run_command("1 -j 1 {spill} --no-spill") == printed(published[..1])
+      expect run_command("1 -j 1 --no-spill {spill}") == printed(published[..1])
+    }
   })
 }
 
-test "mirror images count as one, alone or in a box" with scenarios {
+test "--no-spill works with the other options, even on a full disk" with scenarios {
   with_tool(() => {
-    expect run_command("6 --mirror") == printed([1, 1, 2, 7, 23, 112])
-    expect run_command("6 --mirror --box 3x2x3 -j 3 -m 0") == printed([1, 1, 2, 6, 19, 70])
+    main_host().edit_disk(disk => { disk.free_bytes = 0 })
+    expect run_command("--no-spill 6 --mirror -j 3") == printed(mirrored)
+    expect run_command("13 --box 2x3x2 --table 16 -j 2 --no-spill")
+      == printed([1, 1, 2, 7, 19, 45, 62, 59, 29, 12, 2, 1, 0])
   })
 }
+
+test "with --no-spill, keys that outgrow the budget stop the run, and leave an older list"
+    with scenarios {
+  list = each("", " --list big/notes")
+  with_tool(() => {
+    expect run_command("6 --no-spill -j 1 -m 1K --spill big{list}") == CommandResult {
+      exit_code: 1,
+      stdout: printed(published[..4]).stdout,
+      stderr: "polycubes: the waiting keys don't fit in --memory: raise it, or leave out --no-spill\n",
+    }
+
+    expect is_tidy() and read_file("big/notes") == "mine"
+  })
+}
+
+// Lists
 
 const in_small_box: List<Text> = [
   "0,0,0 0,0,1 0,1,0 0,1,1",
@@ -118,11 +214,11 @@ fn has_lines(path: Str, lines: [Text]) -> Bool {
   text.ends_with("\n") and text.lines().sorted().join("\n") == lines.join("\n")
 }
 
-test "the last size's shapes are listed, and the counts are printed as ever" with scenarios {
+test "the last size's shapes are listed, and every count is printed" with scenarios {
   with_tool(() => {
     expect run_command("4 --box 2x2x2 --list shapes.txt") == printed([1, 1, 1, 4])
     expect has_lines("shapes.txt", in_small_box)
-    expect run_command("1 --list one.txt") == printed([1])
+    expect run_command("1 --list one.txt") == printed(published[..1])
     expect read_file("one.txt") == "0,0,0\n"
   })
 }
@@ -151,13 +247,27 @@ test "a list that can't be saved is reported before any counting" with scenarios
   })
 }
 
+test "with --no-spill, a list is saved or refused as it is without" with scenarios {
+  with_tool(() => {
+    write_file("shapes.txt", "an older list\n")
+    expect run_command("4 --box 2x2x2 --mirror --no-spill --spill missing --list shapes.txt")
+      == printed([1, 1, 1, 3])
+    expect has_lines("shapes.txt", in_small_box[..3])
+
+    for name in ["missing/shapes.txt", "big", "/dev/null"] {
+      refusal = run_command("5 --no-spill --list {name}")
+      expect refusal.exit_code == 1 and refusal == run_command("5 --list {name}")
+    }
+  })
+}
+
 test "a list that fills the disk leaves the older file, and the last count isn't printed"
     with scenarios {
   with_tool(() => {
     main_host().edit_disk(disk => { disk.free_bytes = 500 })
     stopped = run_command("5 --list big/notes")
     expect stopped.exit_code == 1 and stopped.stderr.contains("polycubes: big/notes: ")
-    expect stopped.stdout == "1 1\n2 1\n3 2\n4 8\n"
+    expect stopped.stdout == printed(published[..4]).stdout
     expect is_tidy() and read_file("big/notes") == "mine"
   })
 }
@@ -178,105 +288,6 @@ test "no kill, power loss or failing disk leaves part of a list in the file" wit
   with_tool(() => scenarios.check_all_or_nothing("{run} --list big/notes", ignored_files: [
     "big/*.partial",
   ]))
-}
-
-test "the help explains how to choose and list shapes" with scenarios {
-  with_tool(() => {
-    help = run_command("--help").stdout
-    expect ["--mirror", "--box AxBxC", "--list FILE"].all(option => help.contains(option))
-  })
-}
-
-test "--no-spill ignores a spill folder that would stop the run" with scenarios {
-  with_tool(() => {
-    expect run_command("5 --no-spill --spill missing") == printed([1, 1, 2, 8, 29])
-    expect run_command("5 --no-spill --spill big/notes") == printed([1, 1, 2, 8, 29])
-    expect run_command("5 --spill missing")
-      == CommandResult { exit_code: 1, stderr: "polycubes: missing: no such file or folder\n" }
-  })
-}
-
-test "--no-spill ignores an empty --spill, or a dash" with scenarios {
-  with_tool(() => {
-    expect run_command("5 --no-spill --spill ''") == printed([1, 1, 2, 8, 29])
-    expect run_command("6 --spill - --mirror --no-spill") == printed([1, 1, 2, 7, 23, 112])
-
-    write_file("shapes.txt", "an older list\n")
-    expect run_command("3 --list shapes.txt -j 256 --spill '' --no-spill") == printed([1, 1, 2])
-    expect has_lines("shapes.txt", ["0,0,0 0,0,1 0,0,2", "0,0,0 0,0,1 0,1,0"])
-  })
-}
-
-test "--no-spill ignores any value of --spill, in either order" (text: Text) with scenarios {
-  if text.contains("\u{0}") { return }  // No command line can hold that.
-
-  with_tool(() => {
-    for value in [text, "-{text}", "", "-"] {
-      // A separate word that looks like an option is one, and not a value.
-      is_joined = value.starts_with("-") and value != "-"
-      spill = shlex.join(if is_joined { ["--spill={value}"] } else { ["--spill", value] })
-      expect run_command("1 -j 1 {spill} --no-spill") == printed([1])
-      expect run_command("1 -j 1 --no-spill {spill}") == printed([1])
-    }
-  })
-}
-
-test "--spill needs a value, and without --no-spill one that can be a folder" with scenarios {
-  with_tool(() => {
-    for options in [
-      "--spill ''",
-      "--spill -",
-      "--spill -3",
-      "--spill",
-      "--no-spill --spill",
-      "--spill --no-spill",
-      "--no-spill --spill --mirror",
-    ] {
-      refusal = run_command("5 {options}")
-      expect refusal.exit_code == 2 and refusal.stdout == "" and refusal.stderr.contains("--spill")
-    }
-  })
-}
-
-test "--no-spill works with the other options, even on a full disk" with scenarios {
-  with_tool(() => {
-    main_host().edit_disk(disk => { disk.free_bytes = 0 })
-    expect run_command("--no-spill 6 --mirror -j 3") == printed([1, 1, 2, 7, 23, 112])
-    expect run_command("13 --box 2x3x2 --table 16 -j 2 --no-spill")
-      == printed([1, 1, 2, 7, 19, 45, 62, 59, 29, 12, 2, 1, 0])
-  })
-}
-
-test "with --no-spill, a list is saved or refused as ever" with scenarios {
-  with_tool(() => {
-    write_file("shapes.txt", "an older list\n")
-    expect run_command("4 --box 2x2x2 --mirror --no-spill --spill missing --list shapes.txt")
-      == printed([1, 1, 1, 3])
-    expect has_lines("shapes.txt", in_small_box[..3])
-
-    for name in ["missing/shapes.txt", "big", "/dev/null"] {
-      refusal = run_command("5 --no-spill --list {name}")
-      expect refusal.exit_code == 1 and refusal == run_command("5 --list {name}")
-    }
-  })
-}
-
-test "with --no-spill, keys that outgrow the budget stop the run, and leave an older list"
-    with scenarios {
-  list = each("", " --list big/notes")
-  with_tool(() => {
-    expect run_command("6 --no-spill -j 1 -m 1K --spill big{list}") == CommandResult {
-      exit_code: 1,
-      stdout: "1 1\n2 1\n3 2\n4 8\n",
-      stderr: "polycubes: the waiting keys don't fit in --memory: raise it, or leave out --no-spill\n",
-    }
-
-    expect is_tidy() and read_file("big/notes") == "mine"
-  })
-}
-
-test "the help explains --no-spill" with scenarios {
-  with_tool(() => { expect run_command("--help").stdout.contains("--no-spill") })
 }
 
 type ListingOperation = Int where 1 <= it <= 100
@@ -300,12 +311,14 @@ test "whatever damages a draft, and whenever, the run fails and the older file s
       _ => main_host().run_function(() => damage.apply("big")),
     )
 
-    expect damaged is not none and exit_code == 1 and run.stdout() == "1 1\n2 1\n3 2\n4 8\n"
+    expect damaged is not none and exit_code == 1 and run.stdout() == printed(published[..4]).stdout
     expect run.stderr()
       == "polycubes: big/notes: the list wasn't saved, because its draft was damaged\n"
     expect is_tidy() and read_file("big/notes") == "mine"
   })
 }
+
+// Signals
 
 const interrupted = "polycubes: interrupted\n"
 const notice = "polycubes: stopping, and removing its files: a second Ctrl-C would leave them\n"
