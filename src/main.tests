@@ -47,10 +47,17 @@ test "a wrong command line is refused" with scenarios {
   })
 }
 
-test "a wrong box is a wrong command line" with scenarios {
+test "a refused command line names the option or the limit that it broke" with scenarios {
   with_tool(() => {
-    refusal = run_command("5 --box 3x0x3")
-    expect refusal.exit_code == 2 and refusal.stdout == "" and refusal.stderr.contains("--box")
+    for (arguments, word) in [
+      ("5 --box 3x0x3", "--box"),
+      ("19", "18"),
+      ("4 --table 3K", "--table"),
+      ("4 -j 257", "threads"),
+    ] {
+      refusal = run_command(arguments)
+      expect refusal.exit_code == 2 and refusal.stdout == "" and refusal.stderr.contains(word)
+    }
   })
 }
 
@@ -155,6 +162,7 @@ test "--no-spill ignores an empty --spill, or a dash" with scenarios {
   with_tool(() => {
     expect run_command("5 --no-spill --spill ''") == printed(published[..5])
     expect run_command("6 --spill - --mirror --no-spill") == printed(mirrored)
+    expect run_command("7 --box 04x1x2 --no-spill --spill=-x") == printed([1, 1, 2, 5, 5, 7, 2])
 
     write_file("shapes.txt", "an older list\n")
     expect run_command("3 --list shapes.txt -j 256 --spill '' --no-spill")
@@ -244,6 +252,14 @@ test "a list that can't be saved is reported before any counting" with scenarios
       expect refusal.exit_code == 1 and refusal.stdout == ""
       expect refusal.stderr.starts_with("polycubes: {name}: ")
     }
+  })
+}
+
+test "a folder that's named as the list is refused, and left as it was" with scenarios {
+  with_tool(() => {
+    refusal = run_command("5 --list big")
+    expect refusal.exit_code == 1 and refusal.stdout == "" and refusal.stderr.contains("folder")
+    expect is_tidy() and read_file("big/notes") == "mine"
   })
 }
 
