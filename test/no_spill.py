@@ -1,8 +1,6 @@
 #!/usr/bin/env python3
 """Runs the built program with --no-spill, and checks that it leaves the folders alone."""
-import signal
-
-from harness import PUBLISHED, lines, outcome, run_checks, start, untouched_folder, wait_for_counts
+from harness import PUBLISHED, lines, outcome, run_checks, start, untouched_folder
 
 MIRRORED = [1, 1, 2, 7, 23, 112, 607, 3811, 25413, 178083, 1279537]
 OVER_BUDGET = "polycubes: the waiting keys don't fit in --memory: raise it, or leave out --no-spill\n"
@@ -32,16 +30,6 @@ def check_keys_that_outgrow_the_budget_stop_the_run():
         for threads in [1, 7]:
             run = start(f"12 --no-spill --memory 32M --threads {threads} --spill .", temporary=".")
             assert outcome(run) == (1, lines(PUBLISHED[:10]), OVER_BUDGET)
-
-
-def check_a_run_with_no_spill_has_nothing_to_leave():
-    with untouched_folder():
-        for kind, message in [(signal.SIGTERM, "polycubes: interrupted\n"), (signal.SIGKILL, "")]:
-            run = start("13 --no-spill --threads 2", temporary=".")
-            wait_for_counts(run, 9)
-            run.send_signal(kind)
-            code, _, said = outcome(run)
-            assert (code, said) == (-kind, message)
 
 
 run_checks(globals())

@@ -39,7 +39,7 @@ def check_many_threads_finish_a_long_run():
 
 
 def check_many_threads_finish_under_every_limit_that_one_does():
-    # Below six, the runtime may not start. The small table has threads read and write files at once.
+    # Below six, the runtime may not start. A small table has threads read and write files at once.
     for keys in ["-m 1G", "-m 0 --table 16", "--no-spill"]:
         for options in [keys, f"{keys} --list list"]:
             for limit in [*range(6, 26), 32, 64, 100]:
