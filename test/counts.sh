@@ -27,5 +27,8 @@ diff published out
 "$PROGRAM" 12 --threads 7 --memory 50M --table 2K --spill . > out
 diff published out
 
+"$PROGRAM" 9 --threads 1 --memory 1.5K --table 256 --spill . --progress > out
+head -n 9 published | diff - out
+
 # No spill folder is left.
 [ "$(ls -A | tr '\n' ' ')" = "out published " ]

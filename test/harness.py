@@ -95,7 +95,7 @@ def start_listing(cubes=12):
 
 
 def listing_ends_early(run, cubes=12):
-    """Checks that the last count is missing and only the older list is left."""
+    """Checks that the counts stop before that size, and only the older list is left."""
     code, counts, message = outcome(run)
     assert counts == lines(PUBLISHED[:cubes - 1]), counts
     assert os.listdir(".") == [LIST.name] and LIST.read_text() == OLDER

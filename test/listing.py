@@ -1,6 +1,7 @@
 #!/usr/bin/env python3
 """Checks the built program's lists."""
 import itertools
+import os
 import resource
 
 from harness import LIST, OLDER, listed, listing_ends_early, run_checks, start
@@ -31,6 +32,20 @@ def check_a_list_that_outgrows_the_limit_on_file_size_leaves_the_older_one():
     LIST.write_text(OLDER)
     run = start(f"9 --spill . --list {LIST}", limits={resource.RLIMIT_FSIZE: 100_000})
     assert listing_ends_early(run, 9) == (1, "polycubes: shapes.txt: it's too large\n")
+
+
+def check_keys_that_outgrow_the_budget_leave_the_older_list():
+    LIST.write_text(OLDER)
+    run = start(f"12 -j 1 --no-spill --memory 32M --list {LIST}")
+    code, message = listing_ends_early(run, 11)
+    assert code == 1 and "memory" in message, (code, message)
+
+
+def check_another_hard_link_keeps_the_older_list():
+    LIST.write_text(OLDER)
+    os.link(LIST, "other")
+    listed("4", 8)
+    assert open("other").read() == OLDER
 
 
 run_checks(globals())
