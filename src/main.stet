@@ -28,13 +28,25 @@ fn fit_to_open_files(plan: Plan, options: Options) -> Plan {
 
 fn print_count(cubes: Int, shapes: Size) { io.write_stdout("{cubes} {shapes}\n") }
 
-// A whole run. The last count is held back until any list has been saved.
+// The last count is held back until any list has been saved.
 fn count(plan: Plan, options: Options) {
   claim before io.rename(_) { census.run returned _ }
   claim before print_count(cubes, _) {
     cubes < plan.cubes or options.list is none or io.rename returned _
   }
 
+  spill_folder.lend(options, folder => stopping.interruptible(() => {
+    var last_count: Size = 0
+    list_file.count_and_save(folder, plan, options.list, (cubes, shapes) => {
+      if cubes < plan.cubes { print_count(cubes, shapes) } else { last_count = shapes }
+    })
+
+    print_count(plan.cubes, last_count)
+  }))
+}
+
+// Counts, and says why if that fails. Returns the exit code.
+fn run(plan: Plan, options: Options) -> u8 {
   claim if options.no_spill {
     file_changes.with_temp_folder_in never called and io.temp_folder never called
   }
@@ -49,21 +61,7 @@ fn count(plan: Plan, options: Options) {
     list_file.add_lines,
   ]
 
-  spill_folder.lend(options, folder => stopping.interruptible(() => {
-    var last_count: Size = 0
-    list_file.count_and_save(folder, plan, options.list, (cubes, shapes) => {
-      if cubes < plan.cubes { print_count(cubes, shapes) } else { last_count = shapes }
-    })
-
-    print_count(plan.cubes, last_count)
-  }))
-}
-
-// Does the work, and says why if it fails.
-fn exit_code_of(
-  work: fn() fails spill.Damaged | draft.Damaged | OverBudget | Stopped | io.Error,
-) -> u8 {
-  work() catch failure {
+  stopping.watch(() => count(plan, options)) catch failure {
     return match failure {
       spill.Damaged(found) => report_error("spill file {found.file} {found.damage.message}")
       draft.Damaged(found) =>
@@ -92,5 +90,5 @@ fn main() -> u8 {
     return report_error("too many files are open, even for one thread: raise ulimit -n")
   }
 
-  stopping.with_signals(() => exit_code_of(() => stopping.watch(() => count(plan, options))))
+  stopping.with_signals(() => run(plan, options))
 }
