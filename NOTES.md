@@ -17,17 +17,15 @@ None.
 
 ## Other rules
 - Sizes are in powers of 1,024, so `1G` is 1 GiB.
-- An eighth of the budget is kept for splitting partitions, so spilling starts at seven eighths. With `--no-spill` nothing is kept back, and the run only stops when the whole budget is too small, even if that's the default.
+- An eighth of the budget is kept for splitting partitions, so spilling starts at seven eighths.
 - Without `--no-spill`, each run spills in a private folder of its own inside the spill folder, so runs can share one. It's made at the start, so a spill folder that can't be written fails at once, even if nothing would have spilled.
 - A `--spill` that's empty or `-` is a wrong command line, except with `--no-spill`. One with no value always is. A next word that looks like an option, such as `-x`, isn't a value, so write `--spill=-x`.
-- A partition's file is removed as soon as it has been read. The run's folder is removed at the end, after a failure, and after SIGINT, SIGTERM or SIGHUP. A kill or a crash leaves it behind.
+- A partition's file is removed as soon as it has been read. The run's folder is removed at the end, even after a failure.
 - A progress report counts only the partitions that are finished, of 256. With many threads it can stay at 0% for much of a pass.
 - The notice that a run is stopping has the same words after any of the three signals, and even if the run has no files. A second SIGTERM or SIGHUP changes nothing.
 - A limit on open files that leaves no room to make the spill folder or the draft is refused before any count. One that's just above that fails when the run first needs more, as at its first spill.
 - A stopped run can't be resumed. It starts again from one cube.
-- If the reader of the counts goes away, the run ends quietly with 141 at the next count.
 - A side of a box is written in digits alone, so `03` is 3, and `+3` is refused.
-- A symbolic link at FILE is refused, wherever it leads.
 - A list that replaces an older FILE keeps its permissions, even if it was read-only. Until then the disk has to hold both.
 - A draft that's cut or lengthened stops the run at the next write. One that's overwritten is only noticed at the end, when even a `touch` during the reading back counts as damage.
 - Once the whole list has become FILE it stays, even if a signal or a failure then keeps the last count from being printed.
